@@ -1,0 +1,50 @@
+# Notes
+
+## Open questions
+The brief leaves these open. Each says what the app does until the owner decides otherwise.
+
+1. **Does a direct application cancel an introduction that came before it?** No. The first introduction holds until its period ends, so the application only comes into force after that, for what's left of its own period. Otherwise any fee could be avoided by asking the candidate to apply.
+2. **What if an application came first, but is recorded after an agency was told that its introduction stands?** It overturns the introduction. Only an admin can record such an application, after a warning, and the agency sees that it was overturned. If both have the same date, the one that was recorded first wins.
+3. **Does an interview extend a period?** No. It's evidence, and changes nobody's claim.
+4. **Which day is the day of a hire?** The day that the offer was accepted, which can't be in the future.
+5. **Can someone be hired twice?** No. A hire closes the candidate's file, and later submissions earn nothing.
+6. **What if one person has two email addresses?** They're two candidates. The employer is warned when two have the same name, but can't merge them.
+
+## Rules that always hold
+### Who may see and do what
+- A **recruiter** works for one agency. They submit candidates in its name, and see its submissions and its fees.
+- The **hiring team** sees the whole register. They record direct applications, interviews and hires, and invite recruiters.
+- An **admin** can also set the terms, add agencies, record payments, strike out mistakes and give roles.
+- Nobody else sees anything, and nobody joins without an invitation.
+
+### Introductions
+- An agency never sees who else submitted a candidate. A refusal looks the same whether another agency came first, the candidate applied directly or they've been hired.
+- The first introduction holds until its period ends, and submissions during that period earn nothing, then or later.
+- No two introductions of one candidate are ever in force on the same day.
+- An agency that submits someone whom nobody holds is never turned down, unless they've been hired or the agency is paused.
+- Nobody can backdate a submission, or make one for another agency.
+- An introduction keeps the period and the rate that it was given, whatever the terms become.
+
+### Hires and fees
+- A hire credits at most one agency: the one whose introduction was in force on the day of the hire.
+- A hire credits no agency if a direct application was in force.
+- No fee is paid twice.
+
+### The record
+- Nothing in a candidate's history is edited or deleted. An admin can strike out an entry of the employer's, with a reason, and it stays visible.
+- Nobody can strike out an agency's submission.
+- Nothing is dated in the future.
+
+## Other rules that a user would notice
+- A period is counted in whole days in the employer's time zone, and includes its first and last: 30 days from March 1 run through March 30.
+- Introductions and direct applications each have a length, from 1 to 730 days. Both start at 180. An application gets the length that's set when it's recorded.
+- Addresses match without regard to capitals or a `+tag`, or to dots in a Gmail address.
+- Submitting your own candidate again doesn't extend your period. Once it has ended, any agency may submit them, including yours.
+- A refused agency isn't told when to try again. Its repeats on the same day aren't recorded.
+- An agency sees only the name that it typed, and only the interviews and the hire that fall in its own period. It never sees the employer's notes.
+- A fee is the agency's rate times the first year's salary, rounded to two decimals, with halves going up.
+- While a hire stands, applications can't be added or struck out. A hire can't be struck out until its payment has been.
+- Striking out an application restores an introduction that it overturned. It's refused if another introduction has since been given any of the same days.
+- A paused agency can't submit, but keeps its periods and its fees.
+- The currency can't be changed once a hire has been recorded.
+- A recruiter can't move to another agency or to the hiring team. They need a new account.
