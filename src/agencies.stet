@@ -1,0 +1,53 @@
+// The agencies that the employer works with.
+import calls { Edit }
+import fields
+import unicode
+import server/backend { Staff, Tx }
+import ../share/money { Rate }
+import ./access
+import ./state { Agency, Name, State }
+
+pub data Details { name: Name, rate: Rate, is_paused: Bool = false }
+
+fn Details.new(agency: Agency) -> Details {
+  Details { name: agency.name, rate: agency.rate, is_paused: agency.is_paused }
+}
+
+pub data ListedAgency { key id: Text, details: Details }
+pub ListedAgency is fields.Fields
+
+export query list(staff: Staff, db: State) -> List<ListedAgency> {
+  access.agencies(db, staff).map((id, agency) => ListedAgency { id, details: Details(agency) })
+}
+
+export mutation add(staff: Staff, edit db: State, edit tx: Tx, details: Details) -> Text {
+  access.check_admin(tx.role)
+  id = tx.new_id()
+  save(edit db, staff, id, details)
+  id
+}
+
+export mutation update(
+  staff: Staff,
+  edit db: State,
+  edit tx: Tx,
+  id: Text,
+  change: Edit<Details>,
+) -> Details {
+  access.check_admin(tx.role)
+  details = change.over(Details(access.agency(db, staff, id)))
+  save(edit db, staff, id, details)
+  details
+}
+
+// People tell agencies apart by name, so no two may share one.
+fn save(edit db: State, staff: Staff, id: Str, details: Details) {
+  Details { name, rate, is_paused } = details
+  for other_id, other in access.agencies(db, staff) {
+    if other_id != id and unicode.name_key(other.name) == unicode.name_key(name) {
+      fail calls.invalid("There's already an agency with that name.")
+    }
+  }
+
+  db.agencies.put(id, Agency { name, rate, is_paused })
+}
