@@ -15,3 +15,11 @@ pub fn agencies(db: State, _: Staff) -> Map<Text, Agency> { db.agencies.all().to
 pub fn agency(db: State, _: Staff, id: Str) -> Agency {
   db.agencies.get(id) else fail calls.not_found("There's no such agency.")
 }
+
+// Someone who works for an agency. Only this module can make one.
+pub check Recruiter { pub readonly agency_id: Text, pub readonly agency: Agency }
+
+pub fn find_recruiter(db: State, user_id: Str) -> Recruiter? {
+  agency_id = try db.recruiters.get(user_id)
+  Recruiter { agency: try db.agencies.get(agency_id), agency_id }
+}

@@ -15,6 +15,7 @@ pub data Agency { name: Name, rate: Rate, is_paused: Bool = false }
 pub type State {
   pub names: store.Table<Text, Name> = store.Table(),       // by user id
   pub agencies: store.Table<Text, Agency> = store.Table(),  // by id
+  pub recruiters: store.Table<Text, Text> = store.Table(),  // their agency's id, by user id
 }
 
 pub State is store.Tables
@@ -40,7 +41,7 @@ pub State is saved_state.Stored {
   // This runs after every change, whichever mutation made it. If a rule is broken, nothing is
   // saved, and `proved require` shows that no mutation ever breaks it.
   fn rules(before: State, after: State, edit tx: saved_state.Tx) {
-    State { names, agencies } = after
+    State { names, agencies, recruiters } = after
     is_staff = tx.role >= Role.staff.rank()
     is_admin = tx.role >= Role.admin.rank()
 
@@ -53,5 +54,8 @@ pub State is saved_state.Stored {
       "only an admin adds or edits an agency, and none is removed",
       admin_keeps_agencies,
     )
+
+    staff_place_recruiters = recruiters.all_changes(before.recruiters, (_, _, _) => is_staff)
+    tx.guard_rule("only staff say which agency a recruiter works for", staff_place_recruiters)
   }
 }

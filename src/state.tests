@@ -16,8 +16,8 @@ fn is_allowed(user_id: Str, role: Role, make_edit: fn(edit State)) -> Bool {
 }
 
 test "only staff can set someone else's name" {
-  expect is_allowed("ann", :member, db => db.names.put("ann", "Ann"))
-  expect not is_allowed("bo", :member, db => db.names.put("ann", "Ann"))
+  expect is_allowed("ann", :recruiter, db => db.names.put("ann", "Ann"))
+  expect not is_allowed("bo", :recruiter, db => db.names.put("ann", "Ann"))
   expect is_allowed("hal", :staff, db => db.names.put("ann", "Ann"))
 }
 
@@ -26,4 +26,9 @@ test "only an admin adds or edits an agency, and none is removed" {
   expect is_allowed("ada", :admin, db => db.agencies.put(id, agency))
   expect not is_allowed("hal", :staff, db => db.agencies.put(id, agency))
   expect not is_allowed("ada", :admin, db => db.agencies.remove("north"))
+}
+
+test "only staff say which agency a recruiter works for" {
+  expect is_allowed("hal", :staff, db => db.recruiters.put("wes", "north"))
+  expect not is_allowed("wes", :recruiter, db => db.recruiters.put("wes", "north"))
 }
