@@ -6,6 +6,7 @@
 
 /* Forms */
 .field { display: grid; gap: .25rem; align-content: start }
+.contents { display: contents }
 .short-form { max-width: 34rem }
 
 /* Tables */
@@ -21,4 +22,3 @@
 .sign-in-again[open] { display: grid; gap: 1rem }
 .sign-in-again > .row { order: -1 }
 .sign-in-again::backdrop { background: var(--background) }
-fieldset[name=code] { display: contents }

@@ -1,5 +1,6 @@
 // Signing in, and a user's own account.
-import server/backend { Password, Session, User }
+import time { Date }
+import server/backend { Now, Password, Session, User }
 import ./access
 import ./roles { Role }
 import ./state { database, State }
@@ -7,14 +8,23 @@ import ./state { database, State }
 pub fn name_of(db: State, user_id: Str) -> Text { db.names.get(user_id) else "" }
 
 // What every screen needs to know about whoever is looking at it.
-pub data Me { name: Text, agency: Text?, is_staff: Bool, is_admin: Bool }
+pub data Me {
+  name: Text,
+  agency: Text?,
+  is_staff: Bool,
+  is_admin: Bool,
+  today: Date,
+  currency: Text,
+}
 
-export query me(user: User, db: State) -> Me {
+export query me(user: User, db: State, now: Now) -> Me {
   Me {
     name: name_of(db, user.id),
     agency: access.find_recruiter(db, user.id)?.agency.name,
     is_staff: user.role >= Role.staff.rank(),
     is_admin: user.role >= Role.admin.rank(),
+    today: db.terms.day_at(now),
+    currency: db.terms.currency,
   }
 }
 

@@ -5,6 +5,7 @@ import server/saved_state
 import server/store
 import ../share/money { Rate }
 import ./roles { Role }
+import ./terms { Terms }
 
 // A form shows the message that follows each `where`.
 pub type Name = Text
@@ -13,6 +14,7 @@ pub type Name = Text
 pub data Agency { name: Name, rate: Rate, is_paused: Bool = false }
 
 pub type State {
+  pub terms: Terms = Terms {},
   pub names: store.Table<Text, Name> = store.Table(),       // by user id
   pub agencies: store.Table<Text, Agency> = store.Table(),  // by id
   pub recruiters: store.Table<Text, Text> = store.Table(),  // their agency's id, by user id
@@ -41,9 +43,11 @@ pub State is saved_state.Stored {
   // This runs after every change, whichever mutation made it. If a rule is broken, nothing is
   // saved, and `proved require` shows that no mutation ever breaks it.
   fn rules(before: State, after: State, edit tx: saved_state.Tx) {
-    State { names, agencies, recruiters } = after
+    State { terms: new_terms, names, agencies, recruiters } = after
     is_staff = tx.role >= Role.staff.rank()
     is_admin = tx.role >= Role.admin.rank()
+
+    tx.guard_rule("only an admin sets the terms", new_terms == before.terms or is_admin)
 
     only_own_name = names.all_changes(before.names, (member_id, _, _) => member_id == tx.user_id)
     tx.guard_rule("only staff can set someone else's name", only_own_name or is_staff)

@@ -32,3 +32,8 @@ test "only staff say which agency a recruiter works for" {
   expect is_allowed("hal", :staff, db => db.recruiters.put("wes", "north"))
   expect not is_allowed("wes", :recruiter, db => db.recruiters.put("wes", "north"))
 }
+
+test "only an admin sets the terms" {
+  expect is_allowed("ada", :admin, db => { db.terms.introduction_days = 1 })
+  expect not is_allowed("hal", :staff, db => { db.terms.introduction_days = 1 })
+}

@@ -41,6 +41,7 @@ pub view Shell(children: view()) in Layout {
       <nav>
         if @me.is_staff {
           <NavLink section="people"><Icon name={icons.users}/>"People"</NavLink>
+          <NavLink section="terms"><Icon name={icons.scale}/>"Terms"</NavLink>
         }
       </nav>
       <menus.Menu aria-label="Your account" class="ghost">

@@ -1,0 +1,55 @@
+import test_tabs
+import server/scenarios { TestClient }
+import ./account { signed_in }
+import ./main { play }
+import ./people { invited }
+
+pub fn change_terms(client: TestClient, make_edit: fn(edit TermsForm)) {
+  saved = client.send(Server.employer.current_terms())
+  var typed = copy saved
+  make_edit(edit typed)
+  _ = client.send(Server.employer.set_terms(Edit.of(saved, typed)))
+}
+
+test "an admin sets the terms, and the employer's zone decides what day it is"
+    with scenarios, test_tabs {
+  play(() => {
+    admin = signed_in("admin")
+    tab = admin.open_tab("/terms")
+    tab.type("Days that an introduction is protected", "0")
+    tab.click("Save")
+    expect tab.is_visible("Enter from 1 to 730 days.")
+
+    tab.type("Days that an introduction is protected", "90")
+    tab.type("Currency", "EUR")
+    tab.type("Time zone", "Pacific/Honolulu")
+    tab.press("tab")
+    tab.click("Save")
+    expect admin.send(Server.employer.current_terms()) == TermsForm {
+      introduction_days: 90,
+      application_days: 180,
+      currency: "EUR",
+      zone: "Pacific/Honolulu",
+    }
+
+    expect "{admin.send(Server.account.me()).today}" == "2027-02-28"
+  })
+}
+
+test "the hiring team can read the terms, but not change them" with scenarios, test_tabs {
+  play(() => {
+    (hal, _) = invited("hal", :staff)
+    tab = hal.open_tab("/terms")
+    expect tab.value("Days that an introduction is protected") == "180"
+      and not tab.is_visible("Save")
+    expect change_terms(hal, form => { form.introduction_days = 1 }) fails e
+      and e.kind is :forbidden
+  })
+}
+
+test "a zone that doesn't exist is refused" with scenarios {
+  play(() => {
+    expect change_terms(signed_in("admin"), form => { form.zone = "Mars/Olympus" }) fails e
+      and e.message == "Choose a time zone from the list."
+  })
+}
