@@ -1,0 +1,46 @@
+// A candidate's history, and whose claim it puts in force on each day.
+part recording
+
+import time { Date }
+import /share/period { Period }
+import ./entry { Entry, Introduction, Stamp }
+
+// The entries are in the order that they were recorded.
+pub data Candidate { email: Text, name: Text, entries: List<Entry> = [] }
+
+pub type Holder = agency(Introduction) | direct | nobody
+
+// An application that was made during an introduction's period waits for that to end.
+pub fn Candidate.holder_on(self, day: Date) -> Holder {
+  for entry in @entries {
+    if @standing(entry) is some(introduction) and introduction.period.covers(day) {
+      return :agency(introduction)
+    }
+  }
+
+  has_applied = @entries.any(entry => entry.application() is some(period) and period.covers(day))
+  if has_applied { :direct } else { :nobody }
+}
+
+// The entry's introduction, unless it has none or that has been overturned.
+pub fn Candidate.standing(self, entry: Entry) -> Introduction? {
+  :introduction(introduction) = entry.event else return none
+  is_overturned =
+    @entries.any(other => other.application() is some(period) and overturns(period, introduction))
+  if is_overturned { none } else { introduction }
+}
+
+// An application that's recorded late can show that an introduction wasn't first after all.
+pub fn overturns(application: Period, introduction: Introduction) -> Bool {
+  application.first < introduction.period.first and introduction.period.first <= application.last
+}
+
+// Whether a submission would stand. A period that starts after `day` counts against it too, since
+// today can move back when the employer changes its time zone.
+pub fn Candidate.is_open_on(self, day: Date) -> Bool {
+  @entries.all(entry => {
+    if @standing(entry) is some(introduction) { return introduction.period.last < day }
+    if entry.application() is some(period) { return period.last < day }
+    true
+  })
+}

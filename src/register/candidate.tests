@@ -1,0 +1,90 @@
+import ./entry { Pitch }
+
+// Days are numbered from March 1, 2027, which is day 1.
+pub fn march(day: Int) -> Date {
+  (Date.of(2027, 3, 1)?.plus_days(day - 1)) else panic("that's a date")
+}
+
+pub fn stamp_of(user_id: Str) -> Stamp { Stamp { user_id, at: Moment.epoch() } }
+
+pub fn jane() -> Candidate { Candidate { email: "jane@example.org", name: "Jane" } }
+
+pub fn asking(agency_id: Str, day: Int, days: Int = 10) -> Introduction {
+  pitch = Pitch { agency_id, name: "Jane", position: "Welder" }
+  Introduction { pitch, period: Period.lasting(march(day), days), rate: 20 }
+}
+
+// Returns whether the agency is told that its introduction stands.
+pub fn submits(edit person: Candidate, agency_id: Str, day: Int, days: Int = 10) -> Bool {
+  position = person.submit(asking(agency_id, day, days), "", stamp_of(agency_id))
+  person.entries[position].event is :introduction(_)
+}
+
+pub fn applies(edit person: Candidate, day: Int, days: Int = 10) {
+  person.apply(Period.lasting(march(day), days), "", stamp_of("hal"))
+}
+
+fn holders(person: Candidate, days: [Int]) -> List<Text> {
+  days.map(day => match person.holder_on(march(day)) {
+    :agency(introduction) => introduction.pitch.agency_id
+    :direct => "direct"
+    :nobody => "nobody"
+  })
+}
+
+test "an introduction holds from its first day through its last" {
+  var person = jane()
+  expect submits(edit person, "north", 1)
+  expect holders(person, [0, 1, 10, 11]) == ["nobody", "north", "north", "nobody"]
+}
+
+test "a submission during a period earns nothing, even once that has ended" {
+  var person = jane()
+  expect submits(edit person, "north", 1)
+  expect not submits(edit person, "west", each(1, 5, 10))
+  expect holders(person, [10, 11]) == ["north", "nobody"]
+}
+
+test "any agency can submit on the day after a period ends" {
+  var person = jane()
+  agency = each("north", "west")
+  expect submits(edit person, "north", 1) and submits(edit person, agency, 11)
+  expect holders(person, [10, 11, 20, 21]) == ["north", agency, agency, "nobody"]
+}
+
+test "a repeat gets the same answer, and extends nothing" {
+  var person = jane()
+  expect submits(edit person, "north", 1) and submits(edit person, "north", 9)
+  expect not submits(edit person, "west", 9) and not submits(edit person, "west", 9)
+  expect person.entries.size == 2 and holders(person, [11]) == ["nobody"]
+}
+
+test "a direct application keeps agencies out until it ends" {
+  var person = jane()
+  applies(edit person, 1)
+  expect not submits(edit person, "north", each(1, 10))
+  expect submits(edit person, "north", 11)
+  expect holders(person, [1, 10, 11]) == ["direct", "direct", "north"]
+}
+
+test "an application during an introduction comes into force when that ends" {
+  var person = jane()
+  expect submits(edit person, "north", 1)
+  applies(edit person, 5)
+  expect holders(person, [5, 10, 11, 14, 15]) == ["north", "north", "direct", "direct", "nobody"]
+  expect not submits(edit person, "west", 14)
+}
+
+test "an application that's recorded late overturns an introduction only if it was in force first" {
+  (day, holder) = each((0, "north"), (1, "nobody"), (9, "direct"), (10, "north"))
+  var person = jane()
+  expect submits(edit person, "north", 10)
+  applies(edit person, day)
+  expect holders(person, [12]) == [holder]
+}
+
+test "an agency can't get in ahead of another if the calendar moves back" {
+  var person = jane()
+  expect submits(edit person, "north", 2)
+  expect not submits(edit person, "west", 1)
+}

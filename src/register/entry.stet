@@ -1,0 +1,34 @@
+// The entries that make up a candidate's history.
+import time { Date }
+import /share/money { Rate }
+import /share/period { Period }
+
+// What an agency said when it submitted someone. Each agency is shown only its own.
+pub data Pitch { agency_id: Text, name: Text, position: Text }
+
+// A submission that came first. It keeps the period and the rate that it was given.
+pub data Introduction { pitch: Pitch, period: Period, rate: Rate }
+
+pub type Event =
+  | introduction(Introduction)
+  | refused_submission(Pitch)
+  | application(Period)
+
+// Who recorded something, and when.
+pub data Stamp { user_id: Text, at: Moment }
+
+// `day` is when it happened, which may be before it was recorded.
+pub data Entry { day: Date, event: Event, note: Text, stamp: Stamp }
+
+// This is none for the employer's own entries.
+pub fn Entry.pitch(self) -> Pitch? {
+  match @event {
+    :introduction(introduction) => introduction.pitch
+    :refused_submission(pitch) => pitch
+    else => none
+  }
+}
+
+pub fn Entry.application(self) -> Period? {
+  if @event is :application(period) { period } else { none }
+}

@@ -1,0 +1,30 @@
+// The ways that a candidate's history can change.
+part of candidate
+
+// Gives an agency the introduction that it asks for if the candidate is open, and otherwise records
+// that it was refused. Returns the position of the entry that answers it.
+pub fn Candidate.submit(edit self, asked: Introduction, note: Str, stamp: Stamp) -> Int {
+  day = asked.period.first
+  if @is_open_on(day) {
+    @entries.push(Entry { day, event: :introduction(asked), note, stamp })
+  } else if @earlier_answer(asked.pitch.agency_id, day) is some(position) {
+    return position
+  } else {
+    @entries.push(Entry { day, event: :refused_submission(asked.pitch), note, stamp })
+  }
+
+  @entries.size - 1
+}
+
+// An agency that holds the candidate, or was refused today, just gets the same answer again.
+fn Candidate.earlier_answer(self, agency_id: Str, day: Date) -> Int? {
+  @entries.find_last_where(entry => {
+    if entry.pitch()?.agency_id != agency_id { return false }
+    if @standing(entry) is some(introduction) { return day <= introduction.period.last }
+    entry.event is :refused_submission(_) and entry.day == day
+  })
+}
+
+pub fn Candidate.apply(edit self, period: Period, note: Str, stamp: Stamp) {
+  @entries.push(Entry { day: period.first, event: :application(period), note, stamp })
+}
