@@ -1,13 +1,21 @@
 // Who may see and do what. Queries and mutations get their rows from these functions, and don't
 // test the user themselves.
 import calls
-import server/backend { Staff }
+import time { Date }
+import server/backend { Staff, Tx }
+import server/private_rows { Private }
+import ./register/address
+import ./register/agency_view { Submission }
+import ./register/candidate { Candidate }
+import ./register/entry { Introduction, Stamp }
 import ./roles { Role }
 import ./state { Agency, State }
 
 pub fn check_admin(rank: Int) {
   if rank < Role.admin.rank() { fail calls.forbidden("Only an admin can do that.") }
 }
+
+// ## Agencies
 
 // Every agency, by id. Recruiters never get these, since an agency isn't told who its rivals are.
 pub fn agencies(db: State, _: Staff) -> Map<Text, Agency> { db.agencies.all().to_map() }
@@ -22,4 +30,58 @@ pub check Recruiter { pub readonly agency_id: Text, pub readonly agency: Agency 
 pub fn find_recruiter(db: State, user_id: Str) -> Recruiter? {
   agency_id = try db.recruiters.get(user_id)
   Recruiter { agency: try db.agencies.get(agency_id), agency_id }
+}
+
+pub fn recruiter(db: State, user_id: Str) -> Recruiter {
+  find_recruiter(db, user_id) else fail calls.forbidden("That's only for agencies' recruiters.")
+}
+
+// ## Candidates
+// A whole Candidate names every agency that submitted them, so one only leaves this module for a
+// caller who has a Staff. A Recruiter gets what agency_view makes of it.
+
+fn unseal(stored: Private<Candidate>) -> read Candidate {
+  from stored
+
+  stored.read(private_rows.read_as(stored.owner)) else never
+}
+
+// The id and the history of whoever has this address, both new if they aren't in the register.
+fn find_or_start(db: State, edit tx: Tx, email: Str, name: Str) -> (Text, Candidate) {
+  match db.candidates.find(it => it.mailbox, address.key(email)) {
+    some((id, stored)) => (id, unseal(stored))
+    none => (tx.new_id(), Candidate { email, name })
+  }
+}
+
+pub fn stamp(tx: Tx) -> Stamp { Stamp { user_id: tx.user_id, at: tx.now } }
+
+pub fn save(edit db: State, id: Str, take person: Candidate) {
+  db.candidates.put(id, Private(state.employer, person))
+}
+
+// The newest is first. The table's own order would tell when each candidate was first known.
+pub fn own_submissions(db: State, viewer: Recruiter, today: Date) -> List<Submission> {
+  var found = List<Submission>()
+  for row in db.candidates.all_with_key(it => it.agency, viewer.agency_id) {
+    found.append(agency_view.submissions(unseal(row.value()), viewer.agency_id, today))
+  }
+
+  found.sorted_by(it => (it.sent_at, it.email[..])).reversed()
+}
+
+pub fn submit(
+  edit db: State,
+  edit tx: Tx,
+  sender: Recruiter,
+  asked: Introduction,
+  note: Str,
+) -> Submission {
+  require asked.pitch.agency_id == sender.agency_id
+
+  var (id, person) = find_or_start(db, edit tx, asked.pitch.email, asked.pitch.name)
+  position = person.submit(asked, note, stamp(tx))
+  save(edit db, id, person)
+  agency_view.submission(person, person.entries[position], sender.agency_id, asked.period.first)
+    else panic("an agency is answered with an entry of its own")
 }

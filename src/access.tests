@@ -4,13 +4,17 @@ import server/two_worlds
 import ./account { signed_in }
 import ./agencies { add_agency }
 import ./main { play }
-import ./people { invited, recruiter }
+import ./office { Office, as_email, open_office, submitting }
+import ./people { invited, new_recruiter }
 
 // This fails if an agency can see or change what's another's, or use what's only for staff. It
 // finds each export by itself.
 test "each route keeps agencies apart" with scenarios {
   set_time_limit(5m)
-  access_test.run(play, set_up_users, [:shared("/_calls/reset/*")])
+  access_test.run(play, set_up_users, [
+    :shared("/_calls/reset/*"),
+    :shared_table("candidates"),  // Rivals add to one history.
+  ])
 }
 
 // Each of these plays a scene twice, changing only a secret, and fails if any route then sends an
@@ -20,7 +24,7 @@ test "only staff can tell what a member's email address is" with scenarios {
   two_worlds.run(play, worlds => {
     admin = signed_in("admin")
     north = add_agency(admin, "North")
-    bo = recruiter("bo", north)
+    bo = new_recruiter("bo", north)
     _ = worlds.secretly_either(
       owner: admin,
       outsiders: [bo, anonymous()],
@@ -41,7 +45,7 @@ const only_for_admins = """
 fn set_up_users(name: Str) -> Customer {
   admin = signed_in("admin")
   agency = add_agency(admin, "{name} agency")
-  (user, signed_out) = (recruiter(name, agency), recruiter("old-{name}", agency))
+  (user, signed_out) = (new_recruiter(name, agency), new_recruiter("old-{name}", agency))
   expect signed_out.post("/_calls/sign_out", "").status() == 204
   ((clerk, _), (leaver, leaver_id)) =
     (invited("clerk-{name}", :staff), invited("left-{name}", :staff))

@@ -15,7 +15,7 @@ pub fn invited(name: Str, role: Role, agency_id: Text? = none) -> (TestClient, T
   (signed_in(name), id_of(admin, name))
 }
 
-pub fn recruiter(name: Str, agency_id: Text) -> TestClient {
+pub fn new_recruiter(name: Str, agency_id: Text) -> TestClient {
   invited(name, :recruiter, agency_id).0
 }
 

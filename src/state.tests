@@ -1,15 +1,33 @@
 // These tests break each rule in `State.rules` on purpose. The mutations never do, so nothing else
 // would notice if a rule were weakened or removed.
 
+import ./register/candidate { applies, asking, jane, march, stamp_of, submits }
+
+// North introduced Jane for days 1 to 10, and it's now day 5. Each recruiter has their agency's id.
 fn sample_state() -> State {
-  var sample = State {}
-  sample.agencies.insert("north", Agency { name: "North", rate: 20 })
+  var sample = State {}, person = jane()
+  for id in ["north", "west"] {
+    sample.agencies.insert(id, Agency { name: "An agency", rate: 20 })
+    sample.recruiters.insert(id, id)
+  }
+
+  _ = submits(edit person, "north", 1)
+  sample.candidates.insert("jane", Private(employer, person))
   sample
+}
+
+fn may_change_jane(user_id: Str, role: Role, make_edit: fn(edit Candidate)) -> Bool {
+  is_allowed(user_id, role, db => {
+    stored = db.candidates.get("jane") else panic("she's in the sample")
+    var person: Candidate = copy (stored.read(private_rows.read_as(stored.owner)) else never)
+    make_edit(edit person)
+    db.candidates.put("jane", Private(employer, person))
+  })
 }
 
 fn is_allowed(user_id: Str, role: Role, make_edit: fn(edit State)) -> Bool {
   before = sample_state()
-  var after = copy before, tx = saved_state.fake_tx(user_id, Moment.epoch(), role.rank())
+  var after = copy before, tx = saved_state.fake_tx(user_id, stamp_of(user_id).at, role.rank())
   make_edit(edit after)
   saved_state.run_rules(before, after, edit tx)
   tx.broken_rule is none
@@ -36,4 +54,44 @@ test "only staff say which agency a recruiter works for" {
 test "only an admin sets the terms" {
   expect is_allowed("ada", :admin, db => { db.terms.introduction_days = 1 })
   expect not is_allowed("hal", :staff, db => { db.terms.introduction_days = 1 })
+}
+
+test "nothing in a history is edited or deleted" {
+  expect not is_allowed("ada", :admin, db => db.candidates.remove("jane"))
+  expect not may_change_jane("ada", :admin, person => person.entries.clear())
+  expect not may_change_jane("ada", :admin, person => { person.email = "joan@example.org" })
+  expect not may_change_jane("ada", :admin, person => {
+    person.entries[0].event = :introduction(asking("north", 1, days: 3))
+  })
+}
+
+test "a recruiter submits only for their own agency, and only today" {
+  expect may_change_jane("west", :recruiter, person => { _ = submits(edit person, "west", 5) })
+  day = each(4, 6)
+  expect not may_change_jane("west", :recruiter, person => {
+    _ = submits(edit person, "west", day)
+  })
+
+  (user_id, role) = each(("north", Role.recruiter), ("ada", Role.admin))
+  expect not may_change_jane(user_id, role, person => {
+    _ = person.submit(asking("west", 5), "", stamp_of(user_id))
+  })
+}
+
+test "only staff record an application, in their own name, and not for the future" {
+  expect may_change_jane("hal", :staff, person => applies(edit person, 3))
+  expect not may_change_jane("hal", :recruiter, person => applies(edit person, 3))
+  expect not may_change_jane("ada", :admin, person => applies(edit person, 3))
+  expect not may_change_jane("hal", :staff, person => applies(edit person, 6))
+}
+
+test "the first introduction holds until its period ends" {
+  second = Entry {
+    day: march(5),
+    event: :introduction(asking("west", 5)),
+    note: "",
+    stamp: stamp_of("west"),
+  }
+
+  expect not may_change_jane("west", :recruiter, person => person.entries.push(second))
 }

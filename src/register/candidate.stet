@@ -44,3 +44,8 @@ pub fn Candidate.is_open_on(self, day: Date) -> Bool {
     true
   })
 }
+
+// Each agency that has submitted them, in the order that they first did.
+pub fn Candidate.agency_ids(self) -> Set<Text> {
+  Set.of(@entries.filter_map(entry => entry.pitch()?.agency_id))
+}

@@ -5,12 +5,12 @@ pub fn march(day: Int) -> Date {
   (Date.of(2027, 3, 1)?.plus_days(day - 1)) else panic("that's a date")
 }
 
-pub fn stamp_of(user_id: Str) -> Stamp { Stamp { user_id, at: Moment.epoch() } }
+pub fn stamp_of(user_id: Str) -> Stamp { Stamp { user_id, at: march(5).start_of_day() } }
 
 pub fn jane() -> Candidate { Candidate { email: "jane@example.org", name: "Jane" } }
 
 pub fn asking(agency_id: Str, day: Int, days: Int = 10) -> Introduction {
-  pitch = Pitch { agency_id, name: "Jane", position: "Welder" }
+  pitch = Pitch { agency_id, email: "jane@example.org", name: "Jane", position: "Welder" }
   Introduction { pitch, period: Period.lasting(march(day), days), rate: 20 }
 }
 

@@ -1,0 +1,35 @@
+// The cast of most scenes, and the things that they often do. A scene starts on March 1, 2027.
+import calls { ExportCall }
+import email { Email }
+import server/scenarios { TestClient, move_clock }
+import ./account { signed_in }
+import ./agencies { add_agency }
+import ./employer { change_terms }
+import ./people { invited, new_recruiter }
+import ./register/agency_view { Submission }
+import ./submissions
+
+// Hal is on the hiring team. Nora works for North, at 20%, and Wes for West, at 17.5%.
+pub data Office { admin: TestClient, hal: TestClient, nora: TestClient, wes: TestClient }
+
+// An introduction is protected for 10 days, and a direct application for 6.
+pub fn open_office() -> Office {
+  admin = signed_in("admin")
+  change_terms(admin, form => { (form.introduction_days, form.application_days) = (10, 6) })
+  Office {
+    hal: invited("hal", :staff).0,
+    nora: new_recruiter("nora", add_agency(admin, "North", 20)),
+    wes: new_recruiter("wes", add_agency(admin, "West", 17.5)),
+    admin,
+  }
+}
+
+pub fn pass_days(count: Int) { move_clock(24h * count) }
+
+pub fn as_email(text: Str) -> Email { Email.read(text) else panic("that's an address") }
+
+pub fn email_of(name: Str) -> Email { as_email("{name.replace(" ", ".")}@example.org") }
+
+pub fn submitting(name: Str) -> ExportCall<Submission> {
+  Server.submissions.submit(email_of(name), name, "Welder", "")
+}

@@ -1,0 +1,44 @@
+// All that an agency is told about a candidate.
+import fields
+import time { Date }
+import /share/money { Rate }
+import /share/period { Period }
+import ./candidate { Candidate }
+import ./entry { Entry, Pitch }
+
+pub type Outcome = protected | ended | overturned | refused
+
+// Even the address is the one that the agency typed, since a +tag in another's might name them.
+pub data Submission {
+  name: Text,
+  email: Text,
+  position: Text,
+  day: Date,
+  sent_at: Moment,
+  outcome: Outcome = :refused,
+  period: Period? = none,
+  rate: Rate? = none,
+}
+
+pub Submission is fields.Fields
+
+pub fn submissions(person: Candidate, agency_id: Str, today: Date) -> List<Submission> {
+  person.entries.filter_map(entry => submission(person, entry, agency_id, today))
+}
+
+// This is none unless the entry is that agency's own.
+pub fn submission(person: Candidate, entry: Entry, agency_id: Str, today: Date) -> Submission? {
+  pitch = try entry.pitch()
+  if pitch.agency_id != agency_id { return none }
+
+  Pitch { name, email, position, .. } = pitch
+  sent = Submission { name, email, position, day: entry.day, sent_at: entry.stamp.at }
+  if entry.event is :refused_submission(_) { return sent }
+  introduction = person.standing(entry) else return Submission { ..sent, outcome: :overturned }
+  Submission {
+    ..sent,
+    outcome: if today <= introduction.period.last { :protected } else { :ended },
+    period: introduction.period,
+    rate: introduction.rate,
+  }
+}

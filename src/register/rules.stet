@@ -1,0 +1,22 @@
+// What has to be true of every candidate's history. `State.rules` holds each change to these.
+import ./candidate { Candidate }
+
+// Each introduction that stands begins after all the earlier ones have ended.
+pub fn introductions_take_turns(person: Candidate) -> Bool {
+  for position, entry in person.entries {
+    later = person.standing(entry) else continue
+    for earlier in person.entries[..position] {
+      if person.standing(earlier) is some(first) and later.period.first <= first.period.last {
+        return false
+      }
+    }
+  }
+
+  true
+}
+
+pub fn keeps_history(before: Candidate, after: Candidate) -> Bool {
+  after.email == before.email
+    and after.entries.size >= before.entries.size
+    and after.entries[..before.entries.size] == before.entries
+}
