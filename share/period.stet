@@ -14,3 +14,5 @@ pub fn Period.days(self) -> Int { time.days_between(@first, @last) + 1 }
 
 // This counts today, so it's 1 on the last day.
 pub fn Period.days_left(self, today: Date) -> Int { time.days_between(today, @last) + 1 }
+
+pub fn Period.ends_soon(self, today: Date) -> Bool { 1 <= @days_left(today) <= 7 }

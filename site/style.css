@@ -2,10 +2,34 @@
 
 @palette { color: #27508f; gray: cool }
 
-:root { --font-heading: "Iowan Old Style", "Palatino Linotype", Charter, Georgia, serif }
+:root {
+  --font-heading: "Iowan Old Style", "Palatino Linotype", Charter, Georgia, serif;
+  --good: light-dark(#17703f, #5cc98a);
+  --caution: light-dark(#9a5200, #f0b35a);
+}
+
+/* An answer to the question of who holds a candidate, in the color --hue. */
+.verdict {
+  display: grid;
+  grid-template-columns: auto 1fr;
+  gap: .125rem 1rem;
+  padding: 1rem 1.25rem;
+  border: 1px solid color-mix(in srgb, var(--hue) 35%, transparent);
+  border-radius: var(--radius);
+  background: color-mix(in srgb, var(--hue) 8%, var(--card));
+  overflow-wrap: anywhere;
+}
+.verdict > svg { grid-row: span 2; align-self: center; width: 1.75rem; height: 1.75rem; color: var(--hue) }
+.verdict > strong { font-size: 1.125rem }
+.verdict > p { margin: 0 }
+.verdict.good { --hue: var(--good) }
+.verdict.bad { --hue: var(--caution) }
+.answer:empty { position: absolute }
 
 /* Forms */
 .field { display: grid; gap: .25rem; align-content: start }
+.field-row { display: grid; gap: 1rem; grid-template-columns: repeat(auto-fit, minmax(11rem, 1fr)) }
+.field-and-button { display: grid; gap: 1rem; grid-template-columns: 1fr auto; align-items: end }
 .contents { display: contents }
 .short-form { max-width: 34rem }
 

@@ -26,3 +26,7 @@ pub fn rows(tab: BrowserTab) -> List<Text> {
     })
     .filter(row => not row.is_empty())
 }
+
+pub fn stats(tab: BrowserTab) -> List<Text> { tab.texts(css(".stats > div")) }
+
+pub fn verdict(tab: BrowserTab) -> Text { tab.texts(css(".verdict > :is(strong, p)")).join(": ") }

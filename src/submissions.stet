@@ -2,11 +2,20 @@
 import calls
 import email { Email }
 import server/backend { Now, Tx, User }
+import ../share/money { Rate }
 import ../share/period { Period }
 import ./access
 import ./register/agency_view { Submission }
 import ./register/entry { Introduction, Pitch }
 import ./state { Name, Note, Position, State }
+
+// What the agency would get for an introduction today.
+pub data Offer { days: Int, rate: Rate, is_paused: Bool }
+
+export query offer(user: User, db: State) -> Offer {
+  agency = access.recruiter(db, user.id).agency
+  Offer { days: db.terms.introduction_days, rate: agency.rate, is_paused: agency.is_paused }
+}
 
 // The newest is first.
 export query list(user: User, db: State, now: Now) -> List<Submission> {

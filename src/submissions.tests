@@ -1,9 +1,10 @@
 import calls { Edit }
 import tasks
+import test_tabs { BrowserTab, css }
 import server/scenarios { anonymous }
 import ./agencies { Details }
 import ./employer { change_terms }
-import ./main { play }
+import ./main { play, rows, stats, verdict }
 import ./office { Office, as_email, open_office, pass_days, submitting }
 import ./register/candidate { march }
 
@@ -75,5 +76,66 @@ test "only a recruiter can submit" {
   play(() => {
     expect open_office().admin.send(submitting("Jane")) fails e and e.kind is :forbidden
     expect anonymous().send(submitting("Jane")) fails e and e.kind is :signed_out
+  })
+}
+
+// ## Through the page
+
+fn submit_by_form(tab: BrowserTab, name: Str, address: Str) {
+  tab.type("Email address", address)
+  tab.type("Full name", name)
+  tab.type("For the position of", "Welder")
+  tab.click("Submit")
+}
+
+test "a recruiter is told at once whether an introduction stands" with test_tabs {
+  play(() => {
+    Office { nora, wes, .. } = open_office()
+    _ = nora.send(submitting("Jane"))
+    tab = wes.open_tab("/submissions")
+    expect tab.is_visible(
+      "An introduction is protected for 10 days, and earns 17.5% of the first year's salary."
+    )
+    submit_by_form(tab, "Omar", "omar at example.org")
+    expect tab.count(css(".field-error")) == 1 and verdict(tab) == ""
+    submit_by_form(tab, "Omar", "omar@example.org")
+    expect verdict(tab)
+      == "Your introduction of Omar stands: It's protected from Mar 1, 2027 through Mar 10, 2027, at 17.5%."
+    submit_by_form(tab, "Janet", "jane@example.org")
+    expect verdict(tab)
+      == "The employer already knows Janet: This submission is on record, but won't earn a fee."
+  })
+}
+
+test "a recruiter whose reply is lost still hears that they were first" with test_tabs {
+  play(() => {
+    tab = open_office().nora.open_tab("/submissions")
+    tab.set_network(each(:lost_request(1), :lost_reply(1)))
+    submit_by_form(tab, "Jane", "jane@example.org")
+    scenarios.wait(45s)
+    expect tab.is_visible("Your introduction of Jane stands") and rows(tab).size == 1
+  })
+}
+
+test "a recruiter's list has their own submissions, and the days that are left" with test_tabs {
+  play(() => {
+    Office { nora, wes, .. } = open_office()
+    _ = nora.send(submitting("Jane"))
+    pass_days(5)
+    _ = (nora.send(submitting("Omar")), wes.send(submitting("Pia")), wes.send(submitting("Raj")))
+    pass_days(5)
+    _ = nora.send(submitting("Pia"))
+    pass_days(1)
+    _ = nora.send(submitting("Sam"))
+
+    tab = nora.open_tab("/submissions")
+    expect stats(tab) == ["Protected today 2", "Ending within a week 1", "Submissions 4"]
+    expect rows(tab) == [
+      "Sam sam@example.org | Welder | Mar 12, 2027 | Protected | Through Mar 21, 2027 10 days left",
+      "Pia pia@example.org | Welder | Mar 11, 2027 | Already known",
+      "Omar omar@example.org | Welder | Mar 6, 2027 | Protected | Through Mar 15, 2027 4 days left",
+      "Jane jane@example.org | Welder | Mar 1, 2027 | Ended | Ended Mar 10, 2027",
+    ]
+    expect tab.attribute(css(".soon .gauge > div"), "style") == "width: 40%;"
   })
 }

@@ -42,6 +42,8 @@ pub view Shell(children: view()) in Layout {
         if @me.is_staff {
           <NavLink section="people"><Icon name={icons.users}/>"People"</NavLink>
           <NavLink section="terms"><Icon name={icons.scale}/>"Terms"</NavLink>
+        } else {
+          <NavLink section="submissions"><Icon name={icons.send}/>"Submissions"</NavLink>
         }
       </nav>
       <menus.Menu aria-label="Your account" class="ghost">

@@ -2,3 +2,5 @@
 import ../../share/money { Percent }
 
 pub fn percent(rate: Percent) -> Text { "{rate.text().without_trailing_zeros()}%" }
+
+pub fn days(count: Int) -> Text { count.with_noun("day", "days") }

@@ -1,0 +1,50 @@
+// Where a recruiter submits a candidate, and gets the answer.
+import icons { Icon }
+import locale
+import ../../src/register/agency_view { Submission }
+import ../../src/submissions
+import ./forms { Field }
+import ./words
+
+pub view SubmitForm() {
+  var answer: Submission? = none
+
+  <form
+    class="card"
+    on.submit={
+      @answer = none
+      @answer = await Server.submissions.submit(form)
+      form.reset()
+    }
+  >
+    <h2>"Submit a candidate"</h2>
+    <div class="field-row">
+      <Field label="Email address" name="address" type="email" required autocomplete="off"/>
+      <Field label="Full name" name="name" required autocomplete="off"/>
+      <Field label="For the position of" name="position" required/>
+    </div>
+    <div class="field-and-button">
+      <Field label="Note to the employer (optional)" name="note" autocomplete="off"/>
+      <button class="primary"><Icon name={icons.send}/>"Submit"</button>
+    </div>
+    <div role="status" class="answer">
+      if @answer is some(answer) { <Answer submission={answer}/> }
+    </div>
+  </form>
+}
+
+view Answer(submission: Submission) {
+  if submission.period is some(period) and submission.rate is some(rate) {
+    <div class="verdict good">
+      <Icon name={icons.shield_check}/>
+      <strong>"Your introduction of {submission.name} stands"</strong>
+      <p>"It's protected from {locale.date(period.first)} through {locale.date(period.last)}, at {words.percent(rate)}."</p>
+    </div>
+  } else {
+    <div class="verdict bad">
+      <Icon name={icons.shield_x}/>
+      <strong>"The employer already knows {submission.name}"</strong>
+      <p>"This submission is on record, but won't earn a fee."</p>
+    </div>
+  }
+}
