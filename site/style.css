@@ -8,6 +8,27 @@
   --caution: light-dark(#9a5200, #f0b35a);
 }
 
+/* Each agency has a tint, and direct applications have tint 0. */
+.tint-0 { --hue: light-dark(#475569, #a8b5c8) }
+.tint-1 { --hue: light-dark(#2563c9, #7fb0ff) }
+.tint-2 { --hue: light-dark(#b84d0e, #f7a065) }
+.tint-3 { --hue: light-dark(#0b7d73, #4fd1c1) }
+.tint-4 { --hue: light-dark(#8746c9, #c7a0f5) }
+.tint-5 { --hue: light-dark(#be2f6b, #f78fb8) }
+.tint-6 { --hue: light-dark(#64750f, #bcd15a) }
+
+.dotted::before {
+  content: "";
+  display: inline-block;
+  width: .625em;
+  height: .625em;
+  margin-inline-end: .5em;
+  border-radius: 50%;
+  background: var(--hue);
+}
+.dotted.hollow { color: var(--muted-foreground) }
+.dotted.hollow::before { background: none; box-shadow: inset 0 0 0 1.5px currentColor }
+
 /* An answer to the question of who holds a candidate, in the color --hue. */
 .verdict {
   display: grid;

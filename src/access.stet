@@ -46,6 +46,10 @@ fn unseal(stored: Private<Candidate>) -> read Candidate {
   stored.read(private_rows.read_as(stored.owner)) else never
 }
 
+pub fn map_candidates<T: Owned>(db: State, _: Staff, convert: fn(Str, Candidate) -> T) -> List<T> {
+  db.candidates.all().map(row => convert(row.key(), unseal(row.value())))
+}
+
 // The id and the history of whoever has this address, both new if they aren't in the register.
 fn find_or_start(db: State, edit tx: Tx, email: Str, name: Str) -> (Text, Candidate) {
   match db.candidates.find(it => it.mailbox, address.key(email)) {

@@ -4,7 +4,6 @@ import server/two_worlds
 import ./account { signed_in }
 import ./agencies { add_agency }
 import ./main { play }
-import ./office { Office, as_email, open_office, submitting }
 import ./people { invited, new_recruiter }
 
 // This fails if an agency can see or change what's another's, or use what's only for staff. It
@@ -52,7 +51,9 @@ fn set_up_users(name: Str) -> Customer {
   Customer {
     people: [user],
     staff: [copy admin, copy clerk],  // They may see every user's data.
-    staff_only: ["/_calls/people/*", "/_calls/agencies/*", "/_calls/employer/*"],
+    staff_only: [
+      "/_calls/people/*", "/_calls/agencies/*", "/_calls/candidates/*", "/_calls/employer/*",
+    ],
     refused: [(signed_out, "/_calls/account/me"), (clerk, only_for_admins)],
     leavers: [(leaver, admin.new_call(Server.people.set_disabled(leaver_id, true)))],
   }

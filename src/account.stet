@@ -14,6 +14,7 @@ pub data Me {
   is_staff: Bool,
   is_admin: Bool,
   today: Date,
+  zone: Text,
   currency: Text,
 }
 
@@ -24,6 +25,7 @@ export query me(user: User, db: State, now: Now) -> Me {
     is_staff: user.role >= Role.staff.rank(),
     is_admin: user.role >= Role.admin.rank(),
     today: db.terms.day_at(now),
+    zone: db.terms.zone,
     currency: db.terms.currency,
   }
 }

@@ -12,7 +12,7 @@ pub fn add_agency(admin: TestClient, name: Str, rate: Rate = 20) -> Text {
 
 test "an admin adds an agency, changes its rate and pauses it" with scenarios, test_tabs {
   play(() => {
-    tab = signed_in("admin").open_tab("/")
+    tab = signed_in("admin").open_tab("/agencies")
     expect tab.is_visible("There are no agencies yet.")
     tab.click("Add an agency")
     tab.type("Name", "North")
@@ -42,7 +42,7 @@ test "two agencies can't have the same name" with scenarios {
 test "the hiring team can't add or edit an agency" with scenarios, test_tabs {
   play(() => {
     (id, (hal, _)) = (add_agency(signed_in("admin"), "North"), invited("hal", :staff))
-    tab = hal.open_tab("/")
+    tab = hal.open_tab("/agencies")
     expect not tab.is_visible("Add an agency") and not tab.is_visible("Edit North")
     expect add_agency(hal, "West") fails e and e.message == "Only an admin can do that."
     change = Edit.of(Details { name: "North", rate: 20 }, Details { name: "North", rate: 1 })

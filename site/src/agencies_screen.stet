@@ -9,7 +9,7 @@ import ./forms { DialogButtons, Field }
 import ./layout { Shell }
 import ./words
 
-view AgenciesScreen() at "/" in Shell {
+view AgenciesScreen() at "/agencies" in Shell {
   live me = await Server.account.me()
   live listed = await Server.agencies.list()
   live columns = [

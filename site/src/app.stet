@@ -1,10 +1,13 @@
 // The page. Each screen is a view with an address. To add one, write it in a file of its own and
 // import that file here.
 import calls { CallError }
+import router
 import site
-import ./layout { Lobby }
+import ../../src/account
+import ./layout { Lobby, Shell }
 import ./account_screen
 import ./agencies_screen
+import ./candidates_screen
 import ./people_screen
 import ./reset_screens
 import ./sign_in { SignInForm }
@@ -13,6 +16,17 @@ import ./terms_screen
 
 // The page's settings, which an ordinary app leaves as they are.
 const config = site.Config {}
+
+// Each side of the register has a first screen of its own.
+view Home() at "/" in Shell {
+  live me = await Server.account.me()
+
+  task forward {
+    router.replace(if @me.is_staff { "/candidates" } else { "/submissions" })
+  }
+
+  <title>"Who Introduced This Candidate"</title>
+}
 
 // This takes a screen's place if there's no such address, or if a query that the screen awaits is
 // refused.

@@ -40,6 +40,8 @@ pub view Shell(children: view()) in Layout {
       <a class="brand" href="/"><Icon name={icons.handshake}/>"Who Introduced"</a>
       <nav>
         if @me.is_staff {
+          <NavLink section="candidates"><Icon name={icons.book_user}/>"Candidates"</NavLink>
+          <NavLink section="agencies"><Icon name={icons.briefcase}/>"Agencies"</NavLink>
           <NavLink section="people"><Icon name={icons.users}/>"People"</NavLink>
           <NavLink section="terms"><Icon name={icons.scale}/>"Terms"</NavLink>
         } else {

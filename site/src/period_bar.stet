@@ -11,7 +11,9 @@ pub view PeriodBar(period: Period, today: Date) {
     left = min(period.days_left(today), period.days())
     <div class="period" class.soon={period.ends_soon(today)}>
       <span>"Through {locale.date(period.last)}"</span>
-      <small>if left == 1 { "Last day" } else { "{words.days(left)} left" }</small>
+      <small>
+        if left == 1 { "Last day" } else { "{words.days(left)} left" }
+      </small>
       <div class="gauge"><div style.width="{left * 100 / period.days()}%"></div></div>
     </div>
   }

@@ -11,17 +11,17 @@ import ./submit_form { SubmitForm }
 import ./words
 
 table outcome_name(outcome: Outcome) -> Str {
-  :protected => "Protected"
-  :ended => "Ended"
+  :protected  => "Protected"
+  :ended      => "Ended"
   :overturned => "Overturned"
-  :refused => "Already known"
+  :refused    => "Already known"
 }
 
 table outcome_tone(outcome: Outcome) -> Literal {
-  :protected => "success"
+  :protected  => "success"
   :overturned => "danger"
-  :refused => "warning"
-  :ended => "neutral"
+  :refused    => "warning"
+  :ended      => "neutral"
 }
 
 view SubmissionsScreen() at "/submissions" in Shell {
@@ -34,17 +34,23 @@ view SubmissionsScreen() at "/submissions" in Shell {
   <header>
     <hgroup>
       <h1>{@me.agency else ""}</h1>
-      <p>"An introduction is protected for {words.days(@offer.days)}, and earns {words.percent(@offer.rate)} of the first year's salary."</p>
+      <p>
+        "An introduction is protected for {words.days(@offer.days)}, and earns {words.percent(@offer.rate)} of the first year's salary."
+      </p>
     </hgroup>
   </header>
   if @offer.is_paused {
-    <p class="alert warning">"The employer has paused submissions from your agency. Your introductions still run to their last day."</p>
+    <p class="alert warning">
+      "The employer has paused submissions from your agency. Your introductions still run to their last day."
+    </p>
   } else {
     <SubmitForm/>
   }
   <dl class="stats">
     <div><dt>"Protected today"</dt><dd>"{@protected.size}"</dd></div>
-    <div><dt>"Ending within a week"</dt><dd>"{@protected.count(it => it.ends_soon(@me.today))}"</dd></div>
+    <div>
+      <dt>"Ending within a week"</dt><dd>"{@protected.count(it => it.ends_soon(@me.today))}"</dd>
+    </div>
     <div><dt>"Submissions"</dt><dd>"{@sent.size}"</dd></div>
   </dl>
   <SubmissionsTable sent={@sent} today={@me.today}/>
@@ -61,13 +67,21 @@ view SubmissionsTable(sent: List<Submission>, today: Date) {
   ]
   live table = data_table.table(sent, it => "{it.email} {it.sent_at} {it.outcome.name}", @columns)
 
-  <data_table.DataTable table={@table} label="Your submissions" empty="The candidates that you submit will be listed here.">
+  <data_table.DataTable
+    table={@table}
+    label="Your submissions"
+    empty="The candidates that you submit will be listed here."
+  >
     view cell(row, field) {
       match field {
         "name" => <div class="two-lines"><strong>{row.name}</strong><small>{row.email}</small></div>
         "day" => "{locale.date(row.day)}"
-        "outcome" => <span class="badge {outcome_tone(row.outcome)}">{outcome_name(row.outcome)}</span>
-        "period.last" => if row.period is some(period) { <PeriodBar period={period} today={today}/> }
+        "outcome" => <span class="badge {outcome_tone(row.outcome)}">
+          {outcome_name(row.outcome)}
+        </span>
+        "period.last" => if row.period is some(period) {
+          <PeriodBar period={period} today={today}/>
+        }
         else => "{@table.cell_text(row, field)}"
       }
     }

@@ -38,7 +38,9 @@ view Answer(submission: Submission) {
     <div class="verdict good">
       <Icon name={icons.shield_check}/>
       <strong>"Your introduction of {submission.name} stands"</strong>
-      <p>"It's protected from {locale.date(period.first)} through {locale.date(period.last)}, at {words.percent(rate)}."</p>
+      <p>
+        "It's protected from {locale.date(period.first)} through {locale.date(period.last)}, at {words.percent(rate)}."
+      </p>
     </div>
   } else {
     <div class="verdict bad">

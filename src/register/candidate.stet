@@ -8,7 +8,7 @@ import ./entry { Entry, Introduction, Stamp }
 // The entries are in the order that they were recorded.
 pub data Candidate { email: Text, name: Text, entries: List<Entry> = [] }
 
-pub type Holder = agency(Introduction) | direct | nobody
+pub type Holder = agency(Introduction) | direct(Period) | nobody
 
 // An application that was made during an introduction's period waits for that to end.
 pub fn Candidate.holder_on(self, day: Date) -> Holder {
@@ -18,8 +18,11 @@ pub fn Candidate.holder_on(self, day: Date) -> Holder {
     }
   }
 
-  has_applied = @entries.any(entry => entry.application() is some(period) and period.covers(day))
-  if has_applied { :direct } else { :nobody }
+  applications = @entries.filter_map(entry => entry.application())
+  match applications.filter(period => period.covers(day)).max_by(period => period.last) {
+    some(period) => :direct(period)
+    none => :nobody
+  }
 }
 
 // The entry's introduction, unless it has none or that has been overturned.

@@ -27,7 +27,7 @@ pub fn applies(edit person: Candidate, day: Int, days: Int = 10) {
 fn holders(person: Candidate, days: [Int]) -> List<Text> {
   days.map(day => match person.holder_on(march(day)) {
     :agency(introduction) => introduction.pitch.agency_id
-    :direct => "direct"
+    :direct(_) => "direct"
     :nobody => "nobody"
   })
 }

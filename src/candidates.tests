@@ -1,0 +1,73 @@
+import test_tabs { css }
+import server/scenarios
+import ./main { play, rows, stats }
+import ./office { Office, open_office, pass_days, submitting }
+
+with scenarios
+
+// On March 12, Jane's period is over, Omar's has 4 days left, and Pia's has just begun.
+fn busy_office() -> Office {
+  cast = open_office()
+  _ = cast.nora.send(submitting("Jane"))
+  pass_days(5)
+  _ = cast.wes.send(submitting("Omar"))
+  pass_days(6)
+  _ = cast.nora.send(submitting("Pia"))
+  scenarios.wait(1s)
+  _ = cast.nora.send(submitting("Omar"))
+  cast
+}
+
+test "the register says who holds each candidate, and for how long" with test_tabs {
+  play(() => {
+    tab = busy_office().hal.open_tab("/")
+    expect stats(tab) == [
+      "Held by an agency 2",
+      "Of those, ending within a week 1",
+      "Applied directly 0",
+      "Open to anyone 1",
+    ]
+    expect rows(tab) == [
+      "Omar omar@example.org | West | Through Mar 15, 2027 4 days left | 2 agencies | Mar 12, 2027",
+      "Pia pia@example.org | North | Through Mar 21, 2027 10 days left | 1 agency | Mar 12, 2027",
+      "Jane jane@example.org | Open to anyone | 1 agency | Mar 1, 2027",
+    ]
+  })
+}
+
+test "the register can be searched, filtered and sorted" with test_tabs {
+  play(() => {
+    tab = busy_office().hal.open_tab("/candidates")
+    for (query, names) in [
+      ("search=JANE@", "Jane"),
+      ("search=west", "Omar"),
+      ("filter=status:introduced", "Omar Pia"),
+      ("sort=-name", "Pia Omar Jane"),
+      ("sort=period", "Omar Pia Jane"),
+      ("sort=status", "Pia Omar Jane"),
+      ("sort=agencies", "Jane Pia Omar"),
+    ] {
+      tab.visit("/candidates?{query}")
+      expect tab.texts(css("tbody strong")).join(" ") == names
+    }
+  })
+}
+
+test "a submission appears in a register that's already open" with test_tabs {
+  play(() => {
+    Office { hal, nora, .. } = open_office()
+    tab = hal.open_tab("/candidates")
+    expect tab.has_text(css("main"), "Nobody is in the register yet.")
+    _ = nora.send(submitting("Jane"))
+    expect scenarios.becomes_true(15s, () => tab.is_visible("Jane"))
+  })
+}
+
+test "a recruiter starts at their submissions, and can't open the register" with test_tabs {
+  play(() => {
+    tab = open_office().nora.open_tab("/")
+    expect tab.address() == "/submissions"
+    tab.visit("/candidates")
+    expect tab.texts(css("h1")) == ["You don't have permission to do that."]
+  })
+}

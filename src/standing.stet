@@ -1,0 +1,21 @@
+// Where a candidate stands today, as the employer is told it.
+import time { Date }
+import ../share/period { Period }
+import ./badges { Badge, Badges }
+import ./register/candidate { Candidate }
+
+pub type Status = introduced | direct | open
+
+pub data Standing { status: Status, agency: Badge? = none, period: Period? = none }
+
+pub fn Standing.new(person: Candidate, today: Date, agencies: Badges) -> Standing {
+  match person.holder_on(today) {
+    :agency(introduction) => Standing {
+      status: :introduced,
+      agency: agencies.get(introduction.pitch.agency_id),
+      period: introduction.period,
+    }
+    :direct(period) => Standing { status: :direct, period }
+    :nobody => Standing { status: :open }
+  }
+}
