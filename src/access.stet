@@ -11,8 +11,10 @@ import ./register/entry { Introduction, Stamp }
 import ./roles { Role }
 import ./state { Agency, State }
 
+pub fn is_admin(rank: Int) -> Bool { rank >= Role.admin.rank() }
+
 pub fn check_admin(rank: Int) {
-  if rank < Role.admin.rank() { fail calls.forbidden("Only an admin can do that.") }
+  if not is_admin(rank) { fail calls.forbidden("Only an admin can do that.") }
 }
 
 // ## Agencies
@@ -56,6 +58,10 @@ fn find_or_start(db: State, edit tx: Tx, email: Str, name: Str) -> (Text, Candid
     some((id, stored)) => (id, unseal(stored))
     none => (tx.new_id(), Candidate { email, name })
   }
+}
+
+pub fn candidate_at(db: State, _: Staff, edit tx: Tx, email: Str, name: Str) -> (Text, Candidate) {
+  find_or_start(db, edit tx, email, name)
 }
 
 pub fn stamp(tx: Tx) -> Stamp { Stamp { user_id: tx.user_id, at: tx.now } }

@@ -4,7 +4,9 @@ import server/two_worlds
 import ./account { signed_in }
 import ./agencies { add_agency }
 import ./main { play }
+import ./office { Office, applying, as_email, open_office, submitting }
 import ./people { invited, new_recruiter }
+import ./submissions
 
 // This fails if an agency can see or change what's another's, or use what's only for staff. It
 // finds each export by itself.
@@ -33,6 +35,45 @@ test "only staff can tell what a member's email address is" with scenarios {
   })
 }
 
+test "an agency can't tell which rival came first, or what it said" with scenarios {
+  set_time_limit(5m)
+  two_worlds.run(play, worlds => {
+    Office { admin, nora, wes, .. } = open_office()
+    eve = new_recruiter("eve", add_agency(admin, "East"))
+    tagged = as_email("jane+west@example.org")
+    _ = worlds.secretly_either(
+      owner: admin,
+      outsiders: [copy eve, anonymous()],
+      () => nora.post_call(submitting("Jane")),
+      () => wes.post_call(Server.submissions.submit(tagged, "Janet", "Cook", "From West")),
+    )
+    expect eve.send(submitting("Jane")).outcome is :refused
+  })
+}
+
+test "an agency can't tell that a rival has tried its candidate" with scenarios {
+  set_time_limit(5m)
+  two_worlds.run(play, worlds => {
+    Office { admin, nora, wes, .. } = open_office()
+    _ = nora.send(submitting("Jane"))
+    _ = worlds.secretly(owner: admin, outsiders: [nora], () => wes.post_call(submitting("Jane")))
+  })
+}
+
+test "an agency can't tell a rival from a direct application, or when either ends" with scenarios {
+  set_time_limit(5m)
+  two_worlds.run(play, worlds => {
+    Office { admin, hal, nora, wes } = open_office()
+    _ = worlds.secretly_either(
+      owner: admin,
+      outsiders: [copy wes],
+      () => nora.post_call(submitting("Jane")),
+      () => hal.post_call(applying("Jane", 0)),
+    )
+    expect wes.send(submitting("Jane")).outcome is :refused
+  })
+}
+
 // List what a lower role may use after `except`, so that a route that's added later is refused too.
 const only_for_admins = """
   /_calls/people/* except /_calls/people/list /_calls/people/invite /_calls/people/withdraw
@@ -53,6 +94,7 @@ fn set_up_users(name: Str) -> Customer {
     staff: [copy admin, copy clerk],  // They may see every user's data.
     staff_only: [
       "/_calls/people/*", "/_calls/agencies/*", "/_calls/candidates/*", "/_calls/employer/*",
+      "/_calls/entries/*",
     ],
     refused: [(signed_out, "/_calls/account/me"), (clerk, only_for_admins)],
     leavers: [(leaver, admin.new_call(Server.people.set_disabled(leaver_id, true)))],

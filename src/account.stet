@@ -23,7 +23,7 @@ export query me(user: User, db: State, now: Now) -> Me {
     name: name_of(db, user.id),
     agency: access.find_recruiter(db, user.id)?.agency.name,
     is_staff: user.role >= Role.staff.rank(),
-    is_admin: user.role >= Role.admin.rank(),
+    is_admin: access.is_admin(user.role),
     today: db.terms.day_at(now),
     zone: db.terms.zone,
     currency: db.terms.currency,

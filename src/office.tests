@@ -5,8 +5,10 @@ import server/scenarios { TestClient, move_clock }
 import ./account { signed_in }
 import ./agencies { add_agency }
 import ./employer { change_terms }
+import ./entries
 import ./people { invited, new_recruiter }
-import ./register/agency_view { Submission }
+import ./register/agency_view { Outcome, Submission }
+import ./register/candidate { march }
 import ./submissions
 
 // Hal is on the hiring team. Nora works for North, at 20%, and Wes for West, at 17.5%.
@@ -32,4 +34,14 @@ pub fn email_of(name: Str) -> Email { as_email("{name.replace(" ", ".")}@example
 
 pub fn submitting(name: Str) -> ExportCall<Submission> {
   Server.submissions.submit(email_of(name), name, "Welder", "")
+}
+
+// `day` is a day of March.
+pub fn applying(name: Str, day: Int) -> ExportCall<Text> {
+  Server.entries.add_application(email_of(name), name, march(day), "")
+}
+
+// What has become of an agency's submissions, newest first.
+pub fn outcomes(recruiter: TestClient) -> List<Outcome> {
+  recruiter.send(Server.submissions.list()).map(it => it.outcome)
 }

@@ -6,6 +6,7 @@ import ./account_mail
 import ./agencies
 import ./candidates
 import ./employer
+import ./entries
 import ./people
 import ./reset
 import ./state { database }
@@ -24,6 +25,7 @@ pub fn add(edit router: backend.Router) {
   agencies.add_routes(edit router)
   candidates.add_routes(edit router)
   employer.add_routes(edit router)
+  entries.add_routes(edit router)
   people.add_routes(edit router)
   reset.add_routes(edit router)
   submissions.add_routes(edit router)

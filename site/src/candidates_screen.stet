@@ -1,9 +1,11 @@
 // The employer's register of candidates.
+import icons { Icon }
 import locale
 import extra/data_table { column, FilterOption, Query }
 import ../../src/account { Me }
 import ../../src/candidates { Counts, Listed }
 import ../../src/standing { Status }
+import ./application_dialog { ApplicationDialog }
 import ./labels { StandingLabel, status_name }
 import ./layout { Shell }
 import ./period_bar { PeriodBar }
@@ -50,6 +52,7 @@ view CandidatesScreen(
     is_loading: @listing.page.query != @query,
     on.query: (@search, @filter, @sort, @page, @page_size) = value.parts(),
   )
+  var is_recording = false
 
   <title>"Candidates"</title>
   <header>
@@ -57,7 +60,13 @@ view CandidatesScreen(
       <h1>"Candidates"</h1>
       <p>"Whose introduction is in force today, {locale.date(@me.today, :long)}."</p>
     </hgroup>
+    <button class="primary" on.click={@is_recording = true}>
+      <Icon name={icons.plus}/>"Record a direct application"
+    </button>
   </header>
+  if @is_recording {
+    <ApplicationDialog today={@me.today} on.close={@is_recording = false}/>
+  }
   <Totals counts={@listing.counts}/>
   <data_table.DataTable
     table={@table}

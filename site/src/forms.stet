@@ -1,4 +1,5 @@
 // What the forms share.
+import time { Date }
 
 // An input and its label. If what's typed is refused, Stet puts the reason after the label, inside
 // the div.
@@ -7,6 +8,11 @@ pub view Field(label: Str, hint: Str = "", ...input) {
     <label>{label} <input .../></label>
     if not hint.is_empty() { <small class="muted">{hint}</small> }
   </div>
+}
+
+// The day that something happened, which is today unless the person says otherwise.
+pub view DayField(label: Str, today: Date) {
+  <Field label={label} name="day" type="date" value="{today}" required/>
 }
 
 // The buttons at the end of a form in a dialog.

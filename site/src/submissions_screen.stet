@@ -79,6 +79,9 @@ view SubmissionsTable(sent: List<Submission>, today: Date) {
         "outcome" => <span class="badge {outcome_tone(row.outcome)}">
           {outcome_name(row.outcome)}
         </span>
+        "period.last" if row.outcome is :overturned => <span class="muted">
+          "The employer already knew them"
+        </span>
         "period.last" => if row.period is some(period) {
           <PeriodBar period={period} today={today}/>
         }

@@ -34,8 +34,12 @@ pub fn Candidate.standing(self, entry: Entry) -> Introduction? {
 }
 
 // An application that's recorded late can show that an introduction wasn't first after all.
-pub fn overturns(application: Period, introduction: Introduction) -> Bool {
+fn overturns(application: Period, introduction: Introduction) -> Bool {
   application.first < introduction.period.first and introduction.period.first <= application.last
+}
+
+pub fn Candidate.would_overturn(self, application: Period) -> Introduction? {
+  @entries.filter_map(entry => @standing(entry)).first_where(it => overturns(application, it))
 }
 
 // Whether a submission would stand. A period that starts after `day` counts against it too, since

@@ -1,0 +1,56 @@
+// What the employer records about a candidate.
+import calls
+import email { Email }
+import time { Date }
+import server/backend { Staff, Tx }
+import ../share/period { Period }
+import ./access
+import ./state { Name, Note, State }
+
+// No period is longer than this, so an older date is a slip of the finger.
+const oldest_application_days = 730
+
+// Adds the candidate if they're new, and returns their id.
+export mutation add_application(
+  staff: Staff,
+  edit db: State,
+  edit tx: Tx,
+  address: Email,
+  name: Name,
+  day: Date,
+  note: Note,
+  may_overturn: Bool = false,
+) -> Text {
+  today = db.terms.day_at(tx.now)
+  check_not_future(day, today)
+  if time.days_between(day, today) > oldest_application_days {
+    fail calls.invalid("Enter a day in the last two years.", field: "day")
+  }
+
+  var (id, person) = access.candidate_at(db, staff, edit tx, "{address}", name.trim())
+  period = Period.lasting(day, db.terms.application_days)
+  if person.would_overturn(period) is some(introduction) {
+    if not (may_overturn and access.is_admin(tx.role)) {
+      fail overturn_warning(access.agency(db, staff, introduction.pitch.agency_id).name, tx.role)
+    }
+  }
+
+  person.apply(period, note, access.stamp(tx))
+  access.save(edit db, id, person)
+  id
+}
+
+fn overturn_warning(agency: Str, rank: Int) -> calls.CallError {
+  warning = "{agency} was told that its introduction stands, and this earlier application would overturn it."
+  if access.is_admin(rank) {
+    calls.invalid(warning).with_code("would_overturn")
+  } else {
+    calls.forbidden("{warning} Ask an admin to record it.")
+  }
+}
+
+pub fn check_not_future(day: Date, today: Date) {
+  if day > today {
+    fail calls.invalid("That day hasn't come yet.", field: "day")
+  }
+}

@@ -1,0 +1,74 @@
+import test_tabs { BrowserTab, css }
+import server/scenarios
+import ./main { play, rows, stats }
+import ./office { Office, applying, email_of, open_office, outcomes, pass_days, submitting }
+import ./register/candidate { march }
+
+with scenarios
+
+fn apply_by_form(tab: BrowserTab, day: Str) {
+  tab.click("Record a direct application")
+  tab.type("Email address", "jane@example.org")
+  tab.type("Full name", "Jane")
+  tab.type("Applied on", day)
+  tab.click("Save")
+}
+
+test "a direct application keeps agencies out for its own number of days" with test_tabs {
+  play(() => {
+    Office { hal, nora, .. } = open_office()
+    tab = hal.open_tab("/candidates")
+    apply_by_form(tab, "2027-02-27")
+    tab.visit("/candidates")
+    expect rows(tab) == [
+      "Jane jane@example.org | Applied directly | Through Mar 4, 2027 4 days left | Mar 1, 2027",
+    ]
+    expect stats(tab) == [
+      "Held by an agency 0",
+      "Of those, ending within a week 0",
+      "Applied directly 1",
+      "Open to anyone 0",
+    ]
+    pass_days(3)
+    expect nora.send(submitting("Jane")).outcome is :refused
+    pass_days(1)
+    expect nora.send(submitting("Jane")).outcome is :protected
+  })
+}
+
+test "an application can't be dated tomorrow or long ago, or come from a recruiter" {
+  play(() => {
+    Office { hal, nora, .. } = open_office()
+    expect hal.send(applying("Jane", 2)) fails e and e.message == "That day hasn't come yet."
+    expect hal.send(applying("Jane", -800)) fails e and e.message.contains("last two years")
+    expect nora.send(applying("Jane", 1)) fails e and e.kind is :forbidden
+  })
+}
+
+test "an application on the day of an introduction, or after it, leaves it standing" {
+  play(() => {
+    Office { hal, nora, .. } = open_office()
+    _ = nora.send(submitting("Jane"))
+    pass_days(1)
+    _ = hal.send(applying("Jane", each(1, 2)))
+    expect outcomes(nora) == [:protected]
+  })
+}
+
+test "only an admin can overturn an introduction, and only after a warning" with test_tabs {
+  play(() => {
+    Office { admin, hal, nora, .. } = open_office()
+    _ = nora.send(submitting("Jane"))
+    insisting = Server.entries.add_application(email_of("Jane"), "Jane", march(0), "", true)
+    expect hal.send(insisting) fails e and e.message.contains("Ask an admin to record it.")
+
+    tab = admin.open_tab("/candidates")
+    apply_by_form(tab, "2027-02-28")
+    expect tab.has_text(css("dialog"), "North was told that its introduction stands")
+    expect outcomes(nora) == [:protected]
+    tab.click("Save and overturn")
+    expect rows(nora.open_tab("/submissions")) == [
+      "Jane jane@example.org | Welder | Mar 1, 2027 | Overturned | The employer already knew them",
+    ]
+  })
+}
