@@ -4,7 +4,7 @@ import calls
 import time { Date }
 import server/backend { Staff, Tx }
 import server/private_rows { Private }
-import ./register/address
+import ./register/matching
 import ./register/agency_view { Submission }
 import ./register/candidate { Candidate }
 import ./register/entry { Introduction, Stamp }
@@ -48,13 +48,28 @@ fn unseal(stored: Private<Candidate>) -> read Candidate {
   stored.read(private_rows.read_as(stored.owner)) else never
 }
 
+pub fn candidate(db: State, _: Staff, id: Str) -> Candidate {
+  stored = db.candidates.get(id) else fail calls.not_found("There's no such candidate.")
+  unseal(stored)
+}
+
+// By id.
+pub fn candidates_named(db: State, _: Staff, name: Str) -> Map<Text, Candidate> {
+  var found = Map<Text, Candidate>()
+  for row in db.candidates.all_with_key(it => it.name, matching.name_key(name)) {
+    found[row.key()] = unseal(row.value())
+  }
+
+  found
+}
+
 pub fn map_candidates<T: Owned>(db: State, _: Staff, convert: fn(Str, Candidate) -> T) -> List<T> {
   db.candidates.all().map(row => convert(row.key(), unseal(row.value())))
 }
 
 // The id and the history of whoever has this address, both new if they aren't in the register.
 fn find_or_start(db: State, edit tx: Tx, email: Str, name: Str) -> (Text, Candidate) {
-  match db.candidates.find(it => it.mailbox, address.key(email)) {
+  match db.candidates.find(it => it.mailbox, matching.mailbox_key(email)) {
     some((id, stored)) => (id, unseal(stored))
     none => (tx.new_id(), Candidate { email, name })
   }

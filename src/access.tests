@@ -75,6 +75,11 @@ test "an agency can't tell a rival from a direct application, or when either end
 }
 
 // List what a lower role may use after `except`, so that a route that's added later is refused too.
+const only_for_staff = """
+  /_calls/* except /_calls/submissions/* /_calls/account/* /_calls/reset/* /_calls/session
+  /_calls/sign_out
+  """
+
 const only_for_admins = """
   /_calls/people/* except /_calls/people/list /_calls/people/invite /_calls/people/withdraw
   /_calls/people/set_disabled
@@ -92,10 +97,7 @@ fn set_up_users(name: Str) -> Customer {
   Customer {
     people: [user],
     staff: [copy admin, copy clerk],  // They may see every user's data.
-    staff_only: [
-      "/_calls/people/*", "/_calls/agencies/*", "/_calls/candidates/*", "/_calls/employer/*",
-      "/_calls/entries/*",
-    ],
+    staff_only: [only_for_staff],
     refused: [(signed_out, "/_calls/account/me"), (clerk, only_for_admins)],
     leavers: [(leaver, admin.new_call(Server.people.set_disabled(leaver_id, true)))],
   }

@@ -19,3 +19,7 @@ pub fn all(db: State, staff: Staff) -> Badges {
 
   dealt
 }
+
+pub fn of(agencies: Badges, id: Str) -> Badge {
+  agencies.get(id) else panic("no agency is removed")
+}

@@ -7,6 +7,7 @@ import ./agencies
 import ./candidates
 import ./employer
 import ./entries
+import ./history
 import ./people
 import ./reset
 import ./state { database }
@@ -26,6 +27,7 @@ pub fn add(edit router: backend.Router) {
   candidates.add_routes(edit router)
   employer.add_routes(edit router)
   entries.add_routes(edit router)
+  history.add_routes(edit router)
   people.add_routes(edit router)
   reset.add_routes(edit router)
   submissions.add_routes(edit router)

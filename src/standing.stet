@@ -12,7 +12,7 @@ pub fn Standing.new(person: Candidate, today: Date, agencies: Badges) -> Standin
   match person.holder_on(today) {
     :agency(introduction) => Standing {
       status: :introduced,
-      agency: agencies.get(introduction.pitch.agency_id),
+      agency: badges.of(agencies, introduction.pitch.agency_id),
       period: introduction.period,
     }
     :direct(period) => Standing { status: :direct, period }

@@ -5,7 +5,7 @@ import server/private_rows { Private }
 import server/saved_state
 import server/store
 import ../share/money { Rate }
-import ./register/address
+import ./register/matching
 import ./register/candidate { Candidate }
 import ./register/entry { Entry }
 import ./register/rules { introductions_take_turns, keeps_history }
@@ -23,12 +23,17 @@ pub type Note = Text where it.char_count() <= 1_000, "Keep the note to 1,000 cha
 
 pub data Agency { name: Name, rate: Rate, is_paused: Bool = false }
 
-pub data CandidateIndexes { mailbox: store.Index<Text>, agency: store.Index<Text> }
+pub data CandidateIndexes {
+  mailbox: store.Index<Text>,
+  name: store.Index<Text>,
+  agency: store.Index<Text>,
+}
 
 pub CandidateIndexes is store.Indexes<Text, Private<Candidate>> {
   fn add_keys(edit self, _id: Text, stored: Private<Candidate>) {
     person = stored.read_for_index(@mailbox)
-    @mailbox.add_unique(address.key(person.email))
+    @mailbox.add_unique(matching.mailbox_key(person.email))
+    @name.add(matching.name_key(person.name))
     for agency_id in person.agency_ids() { @agency.add(agency_id) }
   }
 }

@@ -7,6 +7,7 @@ import ../../src/account
 import ./layout { Lobby, Shell }
 import ./account_screen
 import ./agencies_screen
+import ./candidate_screen
 import ./candidates_screen
 import ./people_screen
 import ./reset_screens

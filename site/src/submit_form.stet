@@ -1,6 +1,5 @@
 // Where a recruiter submits a candidate, and gets the answer.
 import icons { Icon }
-import locale
 import ../../src/register/agency_view { Submission }
 import ../../src/submissions
 import ./forms { Field }
@@ -38,9 +37,7 @@ view Answer(submission: Submission) {
     <div class="verdict good">
       <Icon name={icons.shield_check}/>
       <strong>"Your introduction of {submission.name} stands"</strong>
-      <p>
-        "It's protected from {locale.date(period.first)} through {locale.date(period.last)}, at {words.percent(rate)}."
-      </p>
+      <p>"It's protected {words.period(period)}, at {words.percent(rate)}."</p>
     </div>
   } else {
     <div class="verdict bad">

@@ -25,6 +25,13 @@ pub fn Candidate.holder_on(self, day: Date) -> Holder {
   }
 }
 
+// What's left of an application's period once any earlier introduction has ended.
+pub fn Candidate.days_in_force(self, application: Period) -> Period? {
+  :agency(introduction) = @holder_on(application.first) else return application
+  first = try introduction.period.last.plus_days(1)
+  if first <= application.last { Period { first, last: application.last } } else { none }
+}
+
 // The entry's introduction, unless it has none or that has been overturned.
 pub fn Candidate.standing(self, entry: Entry) -> Introduction? {
   :introduction(introduction) = entry.event else return none

@@ -1,0 +1,54 @@
+// One candidate: who holds them, and how that came about.
+import icons { Icon }
+import ../../src/account
+import ../../src/history { Namesake }
+import ./application_dialog { ApplicationDialog }
+import ./history_list { HistoryList }
+import ./layout { Shell }
+import ./verdict { Verdict }
+
+type Recording = | application
+
+view CandidateScreen(id: Text) at "/candidates/{id}" in Shell {
+  live me = await Server.account.me()
+  live person = await Server.history.get(id)
+  var recording: Recording? = none
+
+  <title>{@person.name}</title>
+  <header>
+    <hgroup><h1>{@person.name}</h1><p>{@person.email}</p></hgroup>
+    <div class="row">
+      <button on.click={@recording = :application}>
+        <Icon name={icons.inbox}/>"Record an application"
+      </button>
+    </div>
+  </header>
+  <Verdict standing={@person.standing} me={@me}/>
+  <Namesakes others={@person.namesakes}/>
+  <section>
+    <h2>"History"</h2>
+    <HistoryList person={@person} me={@me}/>
+  </section>
+  if @recording is some(kind) {
+    match kind {
+      :application => <ApplicationDialog
+        today={@me.today}
+        known_name={@person.name}
+        known_email={@person.email}
+        on.close={@recording = none}
+      />
+    }
+  }
+}
+
+pub view Namesakes(others: List<Namesake>) {
+  for other in others {
+    <div class="alert warning">
+      <p>
+        "Someone with the same name is in the register as "
+        <a href="/candidates/{other.id}">{other.email}</a>
+        ". If that's the same person, check who holds them there before you record a hire."
+      </p>
+    </div>
+  }
+}

@@ -1,0 +1,72 @@
+// A candidate's entries, newest first.
+import icons { Icon }
+import locale
+import ../../src/account { Me }
+import ../../src/history { Happening, History, Line, Sender, Signature }
+import ./words
+
+pub view HistoryList(person: History, me: Me) {
+  <ol class="history">
+    for line in person.lines.reversed() { <HistoryLine person={person} line={line} me={me}/> }
+  </ol>
+}
+
+view HistoryLine(person: History, line: Line, me: Me) {
+  live sender = sender_of(line.what)
+
+  <li class="tint-{@sender?.agency.tint else 0}">
+    <time datetime="{line.day}">{locale.date(line.day)}</time>
+    <span class="symbol"><Symbol what={line.what}/></span>
+    <div class="story">
+      <strong>{headline(line.what)}</strong>
+      <p class="detail">{detail(line.what)}</p>
+      if @sender is some(sender) and sender.name != person.name {
+        <p>"They gave the name {sender.name}."</p>
+      }
+      if not line.note.is_blank() { <p class="note">{line.note}</p> }
+      <small>"Recorded by {signed(line.recorded, me)}"</small>
+    </div>
+  </li>
+}
+
+view Symbol(what: Happening) {
+  match what {
+    :introduction(_, _, _) => <Icon name={icons.shield_check}/>
+    :overturned_introduction(_, _) => <Icon name={icons.shield_off}/>
+    :refused_submission(_) => <Icon name={icons.x}/>
+    :application(_, _) => <Icon name={icons.inbox}/>
+  }
+}
+
+pub fn sender_of(what: Happening) -> Sender? {
+  match what {
+    :introduction(sender, _, _)
+      | :overturned_introduction(sender, _)
+      | :refused_submission(sender) => sender
+    else => none
+  }
+}
+
+pub fn headline(what: Happening) -> Text {
+  match what {
+    :introduction(sender, _, _) => "{sender.agency.name} introduced them for {sender.position}"
+    :overturned_introduction(sender, _) | :refused_submission(sender) =>
+      "{sender.agency.name} submitted them for {sender.position}"
+    :application(_, _) => "Applied directly"
+  }
+}
+
+fn detail(what: Happening) -> Text {
+  match what {
+    :introduction(_, period, rate) =>
+      "Protected through {locale.date(period.last)}, at {words.percent(rate)}."
+    :overturned_introduction(_, _) => "Overturned by a direct application that came first."
+    :refused_submission(_) => "Earns nothing, since they were already known."
+    :application(_, some(in_force)) => "In force {words.period(in_force)}."
+    :application(_, none) => "Never in force, since an agency's earlier introduction outlasts it."
+  }
+}
+
+fn signed(signature: Signature, me: Me) -> Text {
+  "{signature.name} on {locale.date_time(signature.at, zone: me.zone)}"
+}

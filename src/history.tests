@@ -1,0 +1,69 @@
+import test_tabs { css }
+import server/scenarios
+import ./main { play, verdict }
+import ./office { Office, applying, as_email, open_office, pass_days, submitting }
+import ./submissions
+
+with scenarios
+
+// North holds Jane from March 1 to 10, and West tries on the 5th. She applies on the 8th, which is
+// today. This also returns her id.
+pub fn contested_jane() -> (Office, Text) {
+  cast = open_office()
+  _ = cast.nora.send(submitting("Jane"))
+  pass_days(4)
+  _ = cast.wes.send(
+    Server.submissions.submit(as_email("jane@example.org"), "Janet", "Cook", "Keen")
+  )
+  pass_days(3)
+  id = cast.hal.send(applying("Jane", 8))
+  (cast, id)
+}
+
+test "a candidate's screen tells their story, newest first" with test_tabs {
+  play(() => {
+    tab = contested_jane().0.hal.open_tab("/candidates")
+    tab.click(css(".row-link"))
+    expect tab.texts(css(".history > li")) == [
+      "Mar 8, 2027 Applied directly In force from Mar 11, 2027 through Mar 13, 2027. Recorded by hal on Mar 8, 2027, 9:00 AM",
+      "Mar 5, 2027 West submitted them for Cook Earns nothing, since they were already known. They gave the name Janet. Keen Recorded by wes on Mar 5, 2027, 9:00 AM",
+      "Mar 1, 2027 North introduced them for Welder Protected through Mar 10, 2027, at 20%. Recorded by nora on Mar 1, 2027, 9:00 AM",
+    ]
+  })
+}
+
+test "the verdict passes from the agency to the application, and then to nobody" with test_tabs {
+  play(() => {
+    (cast, id) = contested_jane()
+    tab = cast.hal.open_tab("/candidates/{id}")
+    expect verdict(tab)
+      == "Introduced by North: A hire on or before Mar 10, 2027 would owe them a fee. That's 3 days, counting today."
+    pass_days(3)
+    tab.reload()
+    expect verdict(tab)
+      == "Applied directly: No agency can earn a fee for a hire on or before Mar 13, 2027."
+    pass_days(3)
+    tab.reload()
+    expect verdict(tab).starts_with("Open to anyone")
+  })
+}
+
+test "the employer is warned of another candidate with the same name" with test_tabs {
+  play(() => {
+    Office { hal, nora, .. } = open_office()
+    tab = hal.open_tab("/candidates/{hal.send(applying("Jane Doe", 1))}")
+    expect tab.count(css(".alert")) == 0
+    _ = nora.send(Server.submissions.submit(as_email("jd@example.net"), "JANE  doe", "Cook", ""))
+    tab.reload()
+    tab.click("jd@example.net")
+    expect verdict(tab).starts_with("Introduced by North")
+  })
+}
+
+test "a recruiter can't read a history, even of their own candidate" {
+  play(() => {
+    (cast, id) = contested_jane()
+    expect cast.nora.send(Server.history.get(id)) fails e and e.kind is :forbidden
+    expect cast.hal.send(Server.history.get("nobody")) fails e and e.kind is :not_found
+  })
+}

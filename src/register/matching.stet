@@ -1,0 +1,24 @@
+// Telling when two addresses, or two names, are the same.
+import text_search
+
+// Addresses that reach one mailbox have one key, so a new spelling can't get round an introduction.
+pub fn mailbox_key(address: Str) -> Text {
+  lower = address.lower_ascii()
+  (local_part, domain) = lower.cut_last('@')
+  (mailbox, _) = local_part.cut('+')
+  match domain else "" {
+    "gmail.com" | "googlemail.com" => "{mailbox.replace(".", "")}@gmail.com"
+    other => "{mailbox}@{other}"
+  }
+}
+
+expect mailbox_key("Jane.Doe+jobs@Example.org") == "jane.doe@example.org"
+expect mailbox_key("j.a.n.e+a+b@googlemail.com") == "jane@gmail.com"
+
+// This ignores capitals, accents and the order of the words. It's only used for a warning.
+pub fn name_key(name: Str) -> Text {
+  folded = text_search.fold(name).replace(",", " ")
+  folded.words().list().sorted().join(" ")
+}
+
+expect name_key("DOE,  Zoë") == name_key("Zoe Doe")
