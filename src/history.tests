@@ -1,4 +1,4 @@
-import test_tabs { css }
+import test_tabs { BrowserTab, css }
 import server/scenarios
 import ./main { play, verdict }
 import ./office { Office, applying, as_email, open_office, pass_days, submitting }
@@ -45,6 +45,33 @@ test "the verdict passes from the agency to the application, and then to nobody"
     pass_days(3)
     tab.reload()
     expect verdict(tab).starts_with("Open to anyone")
+  })
+}
+
+// Reads back one figure of the timeline: what it says, and where it is.
+pub fn drawn(tab: BrowserTab, selector: Str) -> Text {
+  figure = css(".plot {selector}")
+  "{tab.attribute(figure, "aria-label") else tab.texts(figure)[0]}, {tab.attribute(figure, "style") else ""}"
+}
+
+// The axis runs from February 28 through March 24, so each of its 25 days takes 4%.
+test "the timeline puts each period in its owner's lane, to scale" with test_tabs {
+  play(() => {
+    (cast, id) = contested_jane()
+    pass_days(6)
+    _ = cast.wes.send(submitting("Jane"))
+    tab = cast.hal.open_tab("/candidates/{id}")
+    expect tab.texts(css(".owner")) == ["North", "West", "Direct"]
+    expect tab.count(css(".track > *")) == 5
+    expect drawn(tab, ".tint-1 .protected")
+      == "Protected from Mar 1, 2027 through Mar 10, 2027, left: 4%; width: 40%;"
+    expect drawn(tab, ".tint-2 .refused") == "Refused submission on Mar 5, 2027, left: 22%;"
+    expect drawn(tab, ".tint-2 .protected")
+      == "Protected from Mar 14, 2027 through Mar 23, 2027, left: 56%; width: 40%;"
+    expect drawn(tab, ".tint-0 .waiting").ends_with("through Mar 10, 2027, left: 32%; width: 12%;")
+    expect drawn(tab, ".tint-0 .direct").ends_with("through Mar 13, 2027, left: 44%; width: 12%;")
+    expect drawn(tab, ".marked") == "Today, left: 58%;"
+    expect drawn(tab, ".tick:nth-child(2)") == "Mar 8, left: 32%;"
   })
 }
 

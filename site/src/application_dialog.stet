@@ -29,6 +29,7 @@ pub view ApplicationDialog(today: Date, known_name: Str = "", known_email: Str =
   }
 
   <dialog.Dialog aria-label="Direct application" on.close={on.close()}>
+    // allow(unchecked-edit): this adds an entry, and the saved address only says whose it is.
     <form on.submit={await record(form)} on.input={@warning = none}>
       <hgroup>
         <h2>"Direct application"</h2><p>"No agency can introduce them while it's in force."</p>

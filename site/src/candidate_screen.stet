@@ -5,6 +5,7 @@ import ../../src/history { Namesake }
 import ./application_dialog { ApplicationDialog }
 import ./history_list { HistoryList }
 import ./layout { Shell }
+import ./timeline { Timeline }
 import ./verdict { Verdict }
 
 type Recording = | application
@@ -25,6 +26,7 @@ view CandidateScreen(id: Text) at "/candidates/{id}" in Shell {
   </header>
   <Verdict standing={@person.standing} me={@me}/>
   <Namesakes others={@person.namesakes}/>
+  <Timeline lines={@person.lines} marked_day={@me.today} marked_as="Today"/>
   <section>
     <h2>"History"</h2>
     <HistoryList person={@person} me={@me}/>

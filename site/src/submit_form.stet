@@ -12,6 +12,7 @@ pub view SubmitForm() {
     class="card"
     on.submit={
       @answer = none
+      // allow(unchecked-edit): the fields start blank, and a submission replaces nothing.
       @answer = await Server.submissions.submit(form)
       form.reset()
     }

@@ -1,0 +1,61 @@
+// What a candidate's timeline has in it: a lane for each agency, and one for the employer.
+import locale
+import ../../share/period { Period }
+import ../../src/badges { Badge }
+import ../../src/history { Line }
+import ./history_list { sender_of }
+import ./words
+
+pub table Shape | label: Str                            | is_bar: Bool {
+  protected     | "Protected"                           | true
+  direct        | "Direct application"                  | true
+  waiting       | "Waiting for the introduction to end" | true
+  overturned    | "Overturned"                          | true
+  refused       | "Refused submission"                  | false
+}
+
+// A figure that isn't a bar lasts for one day.
+pub data Figure { shape: Shape, period: Period }
+
+pub data Lane { owner: Badge, figures: List<Figure> = [] }
+
+pub fn of(lines: [Line]) -> List<Lane> {
+  var by_owner = Map<Badge, Lane>()
+  for line in lines {
+    owner = sender_of(line.what)?.agency else Badge { name: "Direct", tint: 0 }
+    by_owner.get_or_insert(owner, Lane { owner }).figures.append(figures(line))
+  }
+
+  by_owner.values()
+    .filter(lane => not lane.figures.is_empty())
+    .sorted_by(lane => lane.owner.tint == 0)
+}
+
+fn figures(line: Line) -> List<Figure> {
+  that_day = Period { first: line.day, last: line.day }
+  match line.what {
+    :introduction(_, period, _) => [Figure { shape: :protected, period }]
+    :overturned_introduction(_, period) => [Figure { shape: :overturned, period }]
+    :refused_submission(_) => [Figure { shape: :refused, period: that_day }]
+    :application(period, in_force) => application_figures(period, in_force)
+  }
+}
+
+fn application_figures(whole: Period, in_force: Period?) -> List<Figure> {
+  var parts = List<Figure>()
+  waiting_days = whole.days() - (in_force?.days() else 0)
+  if waiting_days > 0 {
+    parts.push(Figure { shape: :waiting, period: Period.lasting(whole.first, waiting_days) })
+  }
+
+  if in_force is some(period) { parts.push(Figure { shape: :direct, period }) }
+  parts
+}
+
+pub fn Figure.description(self) -> Text {
+  if @shape.is_bar {
+    "{@shape.label} {words.period(@period)}"
+  } else {
+    "{@shape.label} on {locale.date(@period.first)}"
+  }
+}
