@@ -52,9 +52,11 @@
 .field-row { display: grid; gap: 1rem; grid-template-columns: repeat(auto-fit, minmax(11rem, 1fr)) }
 .field-and-button { display: grid; gap: 1rem; grid-template-columns: 1fr auto; align-items: end }
 .contents { display: contents }
+.wide-form { max-width: none }
 .short-form { max-width: 34rem }
 
 /* Tables */
+.stats { margin-block: .75rem }
 .two-lines { display: grid; line-height: 1.35; justify-items: start; padding-block: .2rem }
 .two-lines > small { color: var(--muted-foreground); font-weight: 400 }
 

@@ -49,6 +49,20 @@ fn overturn_warning(agency: Str, rank: Int) -> calls.CallError {
   }
 }
 
+export mutation add_interview(
+  staff: Staff,
+  edit db: State,
+  edit tx: Tx,
+  id: Text,
+  day: Date,
+  note: Note,
+) {
+  var person = access.candidate(db, staff, id)
+  check_not_future(day, db.terms.day_at(tx.now))
+  person.interview(day, note, access.stamp(tx))
+  access.save(edit db, id, person)
+}
+
 pub fn check_not_future(day: Date, today: Date) {
   if day > today {
     fail calls.invalid("That day hasn't come yet.", field: "day")

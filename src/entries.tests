@@ -1,8 +1,10 @@
 import test_tabs { BrowserTab, css }
 import server/scenarios
+import ./history { contested_jane, drawn }
 import ./main { play, rows, stats }
 import ./office { Office, applying, email_of, open_office, outcomes, pass_days, submitting }
 import ./register/candidate { march }
+import ./submissions
 
 with scenarios
 
@@ -70,5 +72,33 @@ test "only an admin can overturn an introduction, and only after a warning" with
     expect rows(nora.open_tab("/submissions")) == [
       "Jane jane@example.org | Welder | Mar 1, 2027 | Overturned | The employer already knew them",
     ]
+  })
+}
+
+test "an interview is shown only to the agency whose period it falls in" with test_tabs {
+  play(() => {
+    (Office { hal, nora, wes, .. }, id) = contested_jane()
+    tab = hal.open_tab("/candidates/{id}")
+    tab.click("Record an interview")
+    tab.type("Held on", "2027-03-06")
+    tab.type("Note (optional)", "A bit nervous")
+    tab.click("Save")
+    expect drawn(tab, ".interview").starts_with("Interview on Mar 6, 2027")
+    expect tab.texts(css(".history > li"))[1].starts_with("Mar 6, 2027 Interviewed A bit nervous")
+
+    pass_days(3)
+    for day in [2, 11] { hal.send(Server.entries.add_interview(id, march(day), "")) }
+    agency_tab = nora.open_tab("/submissions")
+    expect agency_tab.is_visible("Interviewed Mar 6, 2027") and outcomes(nora) == [:ended]
+    expect not agency_tab.received_text().contains("nervous")
+    expect wes.send(Server.submissions.list())[0].last_interview is none
+  })
+}
+
+test "an interview can't be dated tomorrow, or before the candidate was known" {
+  play(() => {
+    (cast, id) = contested_jane()
+    expect cast.hal.send(Server.entries.add_interview(id, march(each(0, 9)), "")) fails e
+      and e.field == "day"
   })
 }

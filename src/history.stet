@@ -18,6 +18,7 @@ pub type Happening =
   | overturned_introduction(sender: Sender, period: Period)
   | refused_submission(sender: Sender)
   | application(period: Period, in_force: Period?)
+  | interview
 
 pub data Signature { name: Text, at: Moment }
 
@@ -68,6 +69,7 @@ fn happening(person: Candidate, entry: Entry, agencies: Badges) -> Happening {
     :introduction(it) => :introduction(Sender(it.pitch, agencies), it.period, it.rate)
     :refused_submission(pitch) => :refused_submission(Sender(pitch, agencies))
     :application(period) => :application(period, person.days_in_force(period))
+    :interview => :interview
   }
 }
 

@@ -4,11 +4,12 @@ import ../../src/account
 import ../../src/history { Namesake }
 import ./application_dialog { ApplicationDialog }
 import ./history_list { HistoryList }
+import ./interview_dialog { InterviewDialog }
 import ./layout { Shell }
 import ./timeline { Timeline }
 import ./verdict { Verdict }
 
-type Recording = | application
+type Recording = application | interview
 
 view CandidateScreen(id: Text) at "/candidates/{id}" in Shell {
   live me = await Server.account.me()
@@ -22,6 +23,7 @@ view CandidateScreen(id: Text) at "/candidates/{id}" in Shell {
       <button on.click={@recording = :application}>
         <Icon name={icons.inbox}/>"Record an application"
       </button>
+      <button on.click={@recording = :interview}><Icon name={icons.messages_square}/>"Record an interview"</button>
     </div>
   </header>
   <Verdict standing={@person.standing} me={@me}/>
@@ -33,6 +35,7 @@ view CandidateScreen(id: Text) at "/candidates/{id}" in Shell {
   </section>
   if @recording is some(kind) {
     match kind {
+      :interview => <InterviewDialog id={id} today={@me.today} on.close={@recording = none}/>
       :application => <ApplicationDialog
         today={@me.today}
         known_name={@person.name}

@@ -35,6 +35,7 @@ view Symbol(what: Happening) {
     :overturned_introduction(_, _) => <Icon name={icons.shield_off}/>
     :refused_submission(_) => <Icon name={icons.x}/>
     :application(_, _) => <Icon name={icons.inbox}/>
+    :interview => <Icon name={icons.messages_square}/>
   }
 }
 
@@ -53,6 +54,7 @@ pub fn headline(what: Happening) -> Text {
     :overturned_introduction(sender, _) | :refused_submission(sender) =>
       "{sender.agency.name} submitted them for {sender.position}"
     :application(_, _) => "Applied directly"
+    :interview => "Interviewed"
   }
 }
 
@@ -64,6 +66,7 @@ fn detail(what: Happening) -> Text {
     :refused_submission(_) => "Earns nothing, since they were already known."
     :application(_, some(in_force)) => "In force {words.period(in_force)}."
     :application(_, none) => "Never in force, since an agency's earlier introduction outlasts it."
+    :interview => ""
   }
 }
 

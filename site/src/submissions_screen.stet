@@ -75,6 +75,10 @@ view SubmissionsTable(sent: List<Submission>, today: Date) {
     view cell(row, field) {
       match field {
         "name" => <div class="two-lines"><strong>{row.name}</strong><small>{row.email}</small></div>
+        "position" => <div class="two-lines">
+          <span>{row.position}</span>
+          if row.last_interview is some(day) { <small>"Interviewed {locale.date(day)}"</small> }
+        </div>
         "day" => "{locale.date(row.day)}"
         "outcome" => <span class="badge {outcome_tone(row.outcome)}">
           {outcome_name(row.outcome)}

@@ -9,7 +9,7 @@ pub view SubmitForm() {
   var answer: Submission? = none
 
   <form
-    class="card"
+    class="card wide-form"
     on.submit={
       @answer = none
       // allow(unchecked-edit): the fields start blank, and a submission replaces nothing.

@@ -60,6 +60,7 @@
   background: var(--card);
   font-size: .75rem;
 }
+.interview { width: .75rem; height: .75rem; border-radius: 2px; rotate: 45deg; background: var(--hue); outline: 2px solid var(--card) }
 
 figcaption { display: flex; flex-wrap: wrap; gap: .5rem 1.5rem; margin-top: 1rem; color: var(--muted-foreground); font-size: .8125rem }
 figcaption > span { display: flex; align-items: center; gap: .5rem }

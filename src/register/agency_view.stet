@@ -18,6 +18,7 @@ pub data Submission {
   outcome: Outcome = :refused,
   period: Period? = none,
   rate: Rate? = none,
+  last_interview: Date? = none,  // in its own period
 }
 
 pub Submission is fields.Fields
@@ -40,5 +41,11 @@ pub fn submission(person: Candidate, entry: Entry, agency_id: Str, today: Date) 
     outcome: if today <= introduction.period.last { :protected } else { :ended },
     period: introduction.period,
     rate: introduction.rate,
+    last_interview: last_interview(person, introduction.period),
   }
+}
+
+fn last_interview(person: Candidate, period: Period) -> Date? {
+  held = person.entries.filter(entry => entry.event is :interview and period.covers(entry.day))
+  held.map(entry => entry.day).max()
 }

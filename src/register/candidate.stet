@@ -1,6 +1,7 @@
 // A candidate's history, and whose claim it puts in force on each day.
 part recording
 
+import calls
 import time { Date }
 import /share/period { Period }
 import ./entry { Entry, Introduction, Stamp }

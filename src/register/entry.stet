@@ -9,7 +9,7 @@ pub data Pitch { agency_id: Text, email: Text, name: Text, position: Text }
 // A submission that came first. It keeps the period and the rate that it was given.
 pub data Introduction { pitch: Pitch, period: Period, rate: Rate }
 
-pub type Event = introduction(Introduction) | refused_submission(Pitch) | application(Period)
+pub type Event = introduction(Introduction) | refused_submission(Pitch) | application(Period) | interview
 
 // Who recorded something, and when.
 pub data Stamp { user_id: Text, at: Moment }

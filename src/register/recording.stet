@@ -28,3 +28,14 @@ fn Candidate.earlier_answer(self, agency_id: Str, day: Date) -> Int? {
 pub fn Candidate.apply(edit self, period: Period, note: Str, stamp: Stamp) {
   @entries.push(Entry { day: period.first, event: :application(period), note, stamp })
 }
+
+pub fn Candidate.interview(edit self, day: Date, note: Str, stamp: Stamp) {
+  @check_known_by(day)
+  @entries.push(Entry { day, event: :interview, note, stamp })
+}
+
+fn Candidate.check_known_by(self, day: Date) {
+  if @entries.all(entry => day < entry.day) {
+    fail calls.invalid("They hadn't applied or been submitted by then.", field: "day")
+  }
+}
