@@ -23,7 +23,7 @@ export query current_terms(_: Staff, db: State) -> TermsForm { TermsForm(db.term
 export query zones(_: Staff, _db: State) -> List<Text> { tzdata.names() }
 
 export mutation set_terms(
-  _: Staff,
+  staff: Staff,
   edit db: State,
   edit tx: Tx,
   change: Edit<TermsForm>,
@@ -33,6 +33,11 @@ export mutation set_terms(
   TermsForm { introduction_days, application_days, currency, .. } = typed
   zone = typed.zone else ""
   if tzdata.load(zone) is none { fail calls.invalid("Choose a time zone from the list.") }
+  if currency != db.terms.currency
+      and access.map_candidates(db, staff, (_, it) => it.hired() is not none).has(true) {
+    fail calls.invalid("Hires have been recorded in {db.terms.currency}, so that has to stay.")
+  }
+
   db.terms = Terms { introduction_days, application_days, currency, zone }
   TermsForm(db.terms)
 }

@@ -1,17 +1,22 @@
 // One candidate's whole history, as the employer sees it.
 import time { Date }
 import server/backend { Now, Staff }
-import ../share/money { Rate }
+import ../share/money { Money, Rate, Salary }
 import ../share/period { Period }
 import ./access
 import ./account
 import ./badges { Badge, Badges }
 import ./register/candidate { Candidate }
-import ./register/entry { Entry, Pitch, Stamp }
+import ./register/entry { Entry, Fee, Pitch, Stamp }
 import ./standing { Standing }
 import ./state { State }
 
 pub data Sender { agency: Badge, name: Text, position: Text }
+
+pub data Credit { agency: Badge, rate: Rate, amount: Money }
+
+// Who is owed what for a hire.
+pub data Settlement { day: Date, salary: Salary, credit: Credit?, was_direct: Bool }
 
 pub type Happening =
   | introduction(sender: Sender, period: Period, rate: Rate)
@@ -19,6 +24,7 @@ pub type Happening =
   | refused_submission(sender: Sender)
   | application(period: Period, in_force: Period?)
   | interview
+  | hire(position: Text, settlement: Settlement)
 
 pub data Signature { name: Text, at: Moment }
 
@@ -32,6 +38,7 @@ pub data History {
   name: Text,
   email: Text,
   standing: Standing,
+  settlement: Settlement?,
   lines: List<Line>,  // in the order that they happened
   namesakes: List<Namesake>,
 }
@@ -55,6 +62,7 @@ export query get(staff: Staff, db: State, now: Now, id: Text) -> History {
     name: person.name,
     email: person.email,
     standing: Standing(person, db.terms.day_at(now), agencies),
+    settlement: person.hired().map(it => Settlement(person, it.day, it.salary, it.fee, agencies)),
     lines: lines.sorted_by(line => line.day),
     namesakes: access.candidates_named(db, staff, person.name)
       .map((other_id, other) => Namesake { id: other_id, email: other.email })
@@ -70,6 +78,7 @@ fn happening(person: Candidate, entry: Entry, agencies: Badges) -> Happening {
     :refused_submission(pitch) => :refused_submission(Sender(pitch, agencies))
     :application(period) => :application(period, person.days_in_force(period))
     :interview => :interview
+    :hire(it) => :hire(it.position, Settlement(person, it.day, it.salary, it.fee, agencies))
   }
 }
 
@@ -79,6 +88,21 @@ fn Sender.new(pitch: Pitch, agencies: Badges) -> Sender {
     name: pitch.name,
     position: pitch.position,
   }
+}
+
+pub fn Settlement.new(
+  person: Candidate,
+  day: Date,
+  salary: Salary,
+  fee: Fee?,
+  agencies: Badges,
+) -> Settlement {
+  credit = fee.map(it => Credit(it, agencies))
+  Settlement { day, salary, credit, was_direct: person.holder_on(day) is :direct(_) }
+}
+
+fn Credit.new(fee: Fee, agencies: Badges) -> Credit {
+  Credit { agency: badges.of(agencies, fee.agency_id), rate: fee.rate, amount: fee.amount }
 }
 
 fn Signature.new(db: State, stamp: Stamp) -> Signature {

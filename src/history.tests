@@ -41,7 +41,7 @@ test "the verdict passes from the agency to the application, and then to nobody"
     pass_days(3)
     tab.reload()
     expect verdict(tab)
-      == "Applied directly: No agency can earn a fee for a hire on or before Mar 13, 2027."
+      == "Applied directly: No agency can earn a fee for a hire between now and Mar 13, 2027."
     pass_days(3)
     tab.reload()
     expect verdict(tab).starts_with("Open to anyone")

@@ -1,11 +1,13 @@
 // The cast of most scenes, and the things that they often do. A scene starts on March 1, 2027.
-import calls { ExportCall }
+import calls { ExportCall, Seen }
 import email { Email }
 import server/scenarios { TestClient, move_clock }
+import ../share/money { Salary }
 import ./account { signed_in }
 import ./agencies { add_agency }
 import ./employer { change_terms }
 import ./entries
+import ./hires
 import ./people { invited, new_recruiter }
 import ./register/agency_view { Outcome, Submission }
 import ./register/candidate { march }
@@ -44,4 +46,9 @@ pub fn applying(name: Str, day: Int) -> ExportCall<Text> {
 // What has become of an agency's submissions, newest first.
 pub fn outcomes(recruiter: TestClient) -> List<Outcome> {
   recruiter.send(Server.submissions.list()).map(it => it.outcome)
+}
+
+pub fn hire_on(staff: TestClient, id: Str, day: Int, salary: Salary = 50_000) {
+  quoted = staff.send(Server.hires.quote(id, march(day), salary))
+  staff.send(Server.hires.add(id, Seen.of(quoted), "Welder"))
 }

@@ -4,11 +4,18 @@ import ../share/period { Period }
 import ./badges { Badge, Badges }
 import ./register/candidate { Candidate }
 
-pub type Status = introduced | direct | open
+pub type Status = introduced | direct | open | hired
 
 pub data Standing { status: Status, agency: Badge? = none, period: Period? = none }
 
 pub fn Standing.new(person: Candidate, today: Date, agencies: Badges) -> Standing {
+  if person.hired() is some(hire) {
+    return Standing {
+      status: :hired,
+      agency: hire.fee.map(fee => badges.of(agencies, fee.agency_id)),
+    }
+  }
+
   match person.holder_on(today) {
     :agency(introduction) => Standing {
       status: :introduced,

@@ -8,7 +8,9 @@ import ../share/money { Rate }
 import ./register/matching
 import ./register/candidate { Candidate }
 import ./register/entry { Entry }
-import ./register/rules { introductions_take_turns, keeps_history }
+import ./register/rules {
+  hire_credits_holder, introductions_take_turns, is_hired_at_most_once, keeps_history,
+}
 import ./roles { Role }
 import ./terms { Terms }
 
@@ -118,6 +120,14 @@ pub State is saved_state.Stored {
     })
 
     tx.guard_rule("the first introduction holds until its period ends", first_holds)
+
+    credits_holder = candidates.all_changes(before.candidates, (_, _, new_row) => {
+      new_row?.read(reader) is some(person)
+        and is_hired_at_most_once(person)
+        and hire_credits_holder(person)
+    })
+
+    tx.guard_rule("a hire credits just the agency that was in force", credits_holder)
   }
 }
 

@@ -1,7 +1,8 @@
 // These tests break each rule in `State.rules` on purpose. The mutations never do, so nothing else
 // would notice if a rule were weakened or removed.
 
-import ./register/candidate { applies, asking, jane, march, stamp_of, submits }
+import ./register/candidate { applies, asking, hires, jane, march, stamp_of, submits }
+import ./register/entry { Fee, Hire }
 
 // North introduced Jane for days 1 to 10, and it's now day 5. Each recruiter has their agency's id.
 fn sample_state() -> State {
@@ -94,4 +95,21 @@ test "the first introduction holds until its period ends" {
   }
 
   expect not may_change_jane("west", :recruiter, person => person.entries.push(second))
+}
+
+test "a hire credits just the agency that was in force" {
+  expect may_change_jane("hal", :staff, person => { _ = hires(edit person, 5) })
+  expect not may_change_jane("hal", :staff, person => {
+    _ = hires(edit person, 5)
+    person.entries.push(copy person.entries[1])
+  })
+
+  fee: Fee? = each(
+    none,
+    some(Fee { agency_id: "west", rate: 20, amount: 10_000 }),
+    some(Fee { agency_id: "north", rate: 20, amount: 1 }),
+  )
+  hire = Hire { day: march(5), position: "Welder", salary: 50_000, fee }
+  wrong = Entry { day: march(5), event: :hire(hire), note: "", stamp: stamp_of("hal") }
+  expect not may_change_jane("hal", :staff, person => person.entries.push(wrong))
 }

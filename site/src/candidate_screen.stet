@@ -7,7 +7,7 @@ import ./history_list { HistoryList }
 import ./interview_dialog { InterviewDialog }
 import ./layout { Shell }
 import ./timeline { Timeline }
-import ./verdict { Verdict }
+import ./verdict { FeeVerdict, StandingVerdict }
 
 type Recording = application | interview
 
@@ -23,12 +23,19 @@ view CandidateScreen(id: Text) at "/candidates/{id}" in Shell {
       <button on.click={@recording = :application}>
         <Icon name={icons.inbox}/>"Record an application"
       </button>
-      <button on.click={@recording = :interview}><Icon name={icons.messages_square}/>"Record an interview"</button>
+      <button on.click={@recording = :interview}>
+        <Icon name={icons.messages_square}/>"Record an interview"
+      </button>
     </div>
   </header>
-  <Verdict standing={@person.standing} me={@me}/>
   <Namesakes others={@person.namesakes}/>
-  <Timeline lines={@person.lines} marked_day={@me.today} marked_as="Today"/>
+  if @person.settlement is some(settlement) {
+    <FeeVerdict settlement={settlement} currency={@me.currency}/>
+    <Timeline lines={@person.lines} marked_day={settlement.day} marked_as="Hired"/>
+  } else {
+    <StandingVerdict standing={@person.standing} me={@me}/>
+    <Timeline lines={@person.lines} marked_day={@me.today} marked_as="Today"/>
+  }
   <section>
     <h2>"History"</h2>
     <HistoryList person={@person} me={@me}/>
@@ -46,13 +53,13 @@ view CandidateScreen(id: Text) at "/candidates/{id}" in Shell {
   }
 }
 
-pub view Namesakes(others: List<Namesake>) {
+view Namesakes(others: List<Namesake>) {
   for other in others {
     <div class="alert warning">
       <p>
         "Someone with the same name is in the register as "
         <a href="/candidates/{other.id}">{other.email}</a>
-        ". If that's the same person, check who holds them there before you record a hire."
+        ". If that's the same person, check who holds them there too."
       </p>
     </div>
   }

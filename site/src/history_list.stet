@@ -19,7 +19,7 @@ view HistoryLine(person: History, line: Line, me: Me) {
     <span class="symbol"><Symbol what={line.what}/></span>
     <div class="story">
       <strong>{headline(line.what)}</strong>
-      <p class="detail">{detail(line.what)}</p>
+      <p class="detail">{detail(line.what, me.currency)}</p>
       if @sender is some(sender) and sender.name != person.name {
         <p>"They gave the name {sender.name}."</p>
       }
@@ -36,6 +36,7 @@ view Symbol(what: Happening) {
     :refused_submission(_) => <Icon name={icons.x}/>
     :application(_, _) => <Icon name={icons.inbox}/>
     :interview => <Icon name={icons.messages_square}/>
+    :hire(_, _) => <Icon name={icons.badge_check}/>
   }
 }
 
@@ -55,10 +56,11 @@ pub fn headline(what: Happening) -> Text {
       "{sender.agency.name} submitted them for {sender.position}"
     :application(_, _) => "Applied directly"
     :interview => "Interviewed"
+    :hire(position, _) => "Hired as {position}"
   }
 }
 
-fn detail(what: Happening) -> Text {
+fn detail(what: Happening, currency: Str) -> Text {
   match what {
     :introduction(_, period, rate) =>
       "Protected through {locale.date(period.last)}, at {words.percent(rate)}."
@@ -67,6 +69,7 @@ fn detail(what: Happening) -> Text {
     :application(_, some(in_force)) => "In force {words.period(in_force)}."
     :application(_, none) => "Never in force, since an agency's earlier introduction outlasts it."
     :interview => ""
+    :hire(_, it) => "On {words.amount(it.salary, currency)} a year, credited to {it.credit?.agency.name else "no agency"}."
   }
 }
 

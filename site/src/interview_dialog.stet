@@ -15,10 +15,17 @@ pub view InterviewDialog(id: Text, today: Date, on.close) {
     >
       <hgroup>
         <h2>"New interview"</h2>
-        <p>"An agency that held them on that day will see the date. It doesn't extend anyone's period."</p>
+        <p>
+          "An agency that held them on that day will see the date. It doesn't extend anyone's period."
+        </p>
       </hgroup>
       <DayField label="Held on" today={today}/>
-      <Field label="Note (optional)" hint="Agencies never see your notes." name="note" autocomplete="off"/>
+      <Field
+        label="Note (optional)"
+        hint="Agencies never see your notes."
+        name="note"
+        autocomplete="off"
+      />
       <DialogButtons submit="Save" on.cancel={on.close()}/>
     </form>
   </dialog.Dialog>

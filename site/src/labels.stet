@@ -6,6 +6,7 @@ pub table status_name(status: Status) -> Str {
   :introduced => "Held by an agency"
   :direct     => "Applied directly"
   :open       => "Open to anyone"
+  :hired      => "Hired"
 }
 
 pub view AgencyLabel(agency: Badge) {
@@ -13,7 +14,10 @@ pub view AgencyLabel(agency: Badge) {
 }
 
 pub view StandingLabel(standing: Standing) {
-  if standing.agency is some(agency) {
+  if standing.status is :hired {
+    <span class="badge success">"Hired"</span>
+    if standing.agency is some(agency) { " through {agency.name}" } else { " with no fee" }
+  } else if standing.agency is some(agency) {
     <AgencyLabel agency={agency}/>
   } else {
     <span class="dotted tint-0" class.hollow={standing.status is :open}>

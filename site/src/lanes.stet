@@ -12,7 +12,7 @@ pub table Shape | label: Str                            | is_bar: Bool {
   waiting       | "Waiting for the introduction to end" | true
   overturned    | "Overturned"                          | true
   refused       | "Refused submission"                  | false
-  interview | "Interview" | false
+  interview     | "Interview"                           | false
 }
 
 // A figure that isn't a bar lasts for one day.
@@ -23,7 +23,8 @@ pub data Lane { owner: Badge, figures: List<Figure> = [] }
 pub fn of(lines: [Line]) -> List<Lane> {
   var by_owner = Map<Badge, Lane>()
   for line in lines {
-    owner = sender_of(line.what)?.agency else Badge { name: if line.what is :interview { "Interviews" } else { "Direct" }, tint: 0 }
+    owner = sender_of(line.what)?.agency
+      else Badge { name: if line.what is :interview { "Interviews" } else { "Direct" }, tint: 0 }
     by_owner.get_or_insert(owner, Lane { owner }).figures.append(figures(line))
   }
 
@@ -40,6 +41,7 @@ fn figures(line: Line) -> List<Figure> {
     :refused_submission(_) => [Figure { shape: :refused, period: that_day }]
     :application(period, in_force) => application_figures(period, in_force)
     :interview => [Figure { shape: :interview, period: that_day }]
+    :hire(_, _) => []
   }
 }
 

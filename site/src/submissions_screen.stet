@@ -12,13 +12,15 @@ import ./words
 
 table outcome_name(outcome: Outcome) -> Str {
   :protected  => "Protected"
+  :hired      => "Hired"
   :ended      => "Ended"
   :overturned => "Overturned"
   :refused    => "Already known"
 }
 
 table outcome_tone(outcome: Outcome) -> Literal {
-  :protected  => "success"
+  :protected  => "primary"
+  :hired      => "success"
   :overturned => "danger"
   :refused    => "warning"
   :ended      => "neutral"

@@ -34,7 +34,13 @@ pub view SubmitForm() {
 }
 
 view Answer(submission: Submission) {
-  if submission.period is some(period) and submission.rate is some(rate) {
+  if submission.outcome is :hired {
+    <div class="verdict good">
+      <Icon name={icons.badge_check}/>
+      <strong>"{submission.name} has already been hired"</strong>
+      <p>"Your earlier introduction earned the fee."</p>
+    </div>
+  } else if submission.period is some(period) and submission.rate is some(rate) {
     <div class="verdict good">
       <Icon name={icons.shield_check}/>
       <strong>"Your introduction of {submission.name} stands"</strong>

@@ -2,32 +2,52 @@
 import icons { Icon }
 import locale
 import ../../src/account { Me }
+import ../../src/history { Settlement }
 import ../../src/standing { Standing }
 import ./words
 
-pub view Verdict(standing: Standing, me: Me) {
-  live agency = Text(standing.agency?.name else "")
+// For a candidate who hasn't been hired.
+pub view StandingVerdict(standing: Standing, me: Me) {
   live last_day = standing.period.map(period => locale.date(period.last)) else ""
   live days_left = words.days(standing.period?.days_left(me.today) else 0)
 
   <div class="verdict tint-{standing.agency?.tint else 0}">
-    match standing.status {
-      :introduced => {
-        <Icon name={icons.shield_check}/>
-        <strong>"Introduced by {@agency}"</strong>
-        <p>
-          "A hire on or before {@last_day} would owe them a fee. That's {@days_left}, counting today."
-        </p>
-      }
-      :direct => {
-        <Icon name={icons.inbox}/>
-        <strong>"Applied directly"</strong>
-        <p>"No agency can earn a fee for a hire on or before {@last_day}."</p>
-      }
-      :open => {
-        <Icon name={icons.circle_dashed}/>
-        <strong>"Open to anyone"</strong>
-        <p>"A hire today would owe no fee. The next agency to submit them will be protected."</p>
+    if standing.agency is some(agency) {
+      <Icon name={icons.shield_check}/>
+      <strong>"Introduced by {agency.name}"</strong>
+      <p>
+        "A hire on or before {@last_day} would owe them a fee. That's {@days_left}, counting today."
+      </p>
+    } else if standing.status is :direct {
+      <Icon name={icons.inbox}/>
+      <strong>"Applied directly"</strong>
+      <p>"No agency can earn a fee for a hire between now and {@last_day}."</p>
+    } else {
+      <Icon name={icons.circle_dashed}/>
+      <strong>"Open to anyone"</strong>
+      <p>"A hire today would owe no fee. The next agency to submit them will be protected."</p>
+    }
+  </div>
+}
+
+// For a hire, whether it has been recorded or is about to be.
+pub view FeeVerdict(settlement: Settlement, currency: Str) {
+  live day = locale.date(settlement.day)
+
+  <div class="verdict tint-{settlement.credit?.agency.tint else 0}">
+    if settlement.credit is some(credit) {
+      <Icon name={icons.receipt}/>
+      <strong>"{credit.agency.name} is owed {words.amount(credit.amount, currency)}"</strong>
+      <p>
+        "Its introduction was in force on {@day}, and earns {words.percent(credit.rate)} of {words.amount(settlement.salary, currency)}."
+      </p>
+    } else {
+      <Icon name={icons.badge_check}/>
+      <strong>"No agency is owed a fee"</strong>
+      if settlement.was_direct {
+        <p>"A direct application was in force on {@day}."</p>
+      } else {
+        <p>"No introduction was in force on {@day}."</p>
       }
     }
   </div>

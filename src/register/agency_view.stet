@@ -6,7 +6,7 @@ import /share/period { Period }
 import ./candidate { Candidate }
 import ./entry { Entry, Pitch }
 
-pub type Outcome = protected | ended | overturned | refused
+pub type Outcome = protected | hired | ended | overturned | refused
 
 // Even the address is the one that the agency typed, since a +tag in another's might name them.
 pub data Submission {
@@ -35,14 +35,25 @@ pub fn submission(person: Candidate, entry: Entry, agency_id: Str, today: Date) 
   Pitch { name, email, position, .. } = pitch
   sent = Submission { name, email, position, day: entry.day, sent_at: entry.stamp.at }
   if entry.event is :refused_submission(_) { return sent }
-  introduction = person.standing(entry) else return Submission { ..sent, outcome: :overturned }
+  overturned = Submission { ..sent, outcome: :overturned }
+  introduction = person.standing(entry) else return overturned
+
+  // A hire that's recorded late may turn out to have come before the introduction.
+  hire_day = person.hired()?.day
+  if hire_day is some(day) and day < introduction.period.first { return overturned }
   Submission {
     ..sent,
-    outcome: if today <= introduction.period.last { :protected } else { :ended },
+    outcome: outcome(introduction.period, hire_day, today),
     period: introduction.period,
     rate: introduction.rate,
     last_interview: last_interview(person, introduction.period),
   }
+}
+
+// An agency isn't told of a hire after its period.
+fn outcome(period: Period, hire_day: Date?, today: Date) -> Outcome {
+  if hire_day is some(day) and period.covers(day) { return :hired }
+  if today <= period.last { :protected } else { :ended }
 }
 
 fn last_interview(person: Candidate, period: Period) -> Date? {

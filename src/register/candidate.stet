@@ -3,8 +3,9 @@ part recording
 
 import calls
 import time { Date }
+import /share/money { Salary }
 import /share/period { Period }
-import ./entry { Entry, Introduction, Stamp }
+import ./entry { Entry, Fee, Hire, Introduction, Stamp }
 
 // The entries are in the order that they were recorded.
 pub data Candidate { email: Text, name: Text, entries: List<Entry> = [] }
@@ -56,8 +57,18 @@ pub fn Candidate.is_open_on(self, day: Date) -> Bool {
   @entries.all(entry => {
     if @standing(entry) is some(introduction) { return introduction.period.last < day }
     if entry.application() is some(period) { return period.last < day }
-    true
+    entry.hire() is none
   })
+}
+
+pub fn Candidate.hired(self) -> Hire? {
+  @entries.first_where(entry => entry.hire() is not none)?.hire()
+}
+
+// What a hire on this day would owe.
+pub fn Candidate.fee_on(self, day: Date, salary: Salary) -> Fee? {
+  :agency(Introduction { pitch, rate, .. }) = @holder_on(day) else return none
+  Fee { agency_id: pitch.agency_id, rate, amount: money.share_of(salary, rate) }
 }
 
 // Each agency that has submitted them, in the order that they first did.

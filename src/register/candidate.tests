@@ -24,6 +24,12 @@ pub fn applies(edit person: Candidate, day: Int, days: Int = 10) {
   person.apply(Period.lasting(march(day), days), "", stamp_of("hal"))
 }
 
+// Returns the agency that's credited.
+pub fn hires(edit person: Candidate, day: Int) -> Text? {
+  person.hire(march(day), "Welder", 50_000, stamp_of("hal"))
+  person.hired()?.fee?.agency_id
+}
+
 fn holders(person: Candidate, days: [Int]) -> List<Text> {
   days.map(day => match person.holder_on(march(day)) {
     :agency(introduction) => introduction.pitch.agency_id
@@ -87,4 +93,23 @@ test "an agency can't get in ahead of another if the calendar moves back" {
   var person = jane()
   expect submits(edit person, "north", 2)
   expect not submits(edit person, "west", 1)
+}
+
+test "a hire credits whoever was in force on its day" {
+  var person = jane()
+  expect submits(edit person, "north", 1) and not submits(edit person, "west", 9)
+  applies(edit person, 9, days: 4)
+  expect submits(edit person, "west", 15)
+  for (day, credited) in [(1, "north"), (10, "north"), (11, ""), (14, ""), (15, "west"), (25, "")] {
+    var hired = copy person
+    expect (hires(edit hired, day) else "") == credited
+  }
+}
+
+test "a hire closes the candidate's file" {
+  var person = jane()
+  expect submits(edit person, "north", 1) and hires(edit person, 2) == "north"
+  expect not submits(edit person, each("north", "west"), 50)
+  expect hires(edit person, 3) fails _
+  expect applies(edit person, 0) fails _
 }

@@ -1,6 +1,6 @@
 // The entries that make up a candidate's history.
 import time { Date }
-import /share/money { Rate }
+import /share/money { Money, Rate, Salary }
 import /share/period { Period }
 
 // What an agency said when it submitted someone. Each agency is shown only its own.
@@ -9,13 +9,32 @@ pub data Pitch { agency_id: Text, email: Text, name: Text, position: Text }
 // A submission that came first. It keeps the period and the rate that it was given.
 pub data Introduction { pitch: Pitch, period: Period, rate: Rate }
 
-pub type Event = introduction(Introduction) | refused_submission(Pitch) | application(Period) | interview
+pub data Fee { agency_id: Text, rate: Rate, amount: Money }
+
+// A hire has room for only one fee, so it can't credit two agencies.
+pub data Hire { day: Date, position: Text, salary: Salary, fee: Fee? }
+
+pub type Event =
+  | introduction(Introduction)
+  | refused_submission(Pitch)
+  | application(Period)
+  | interview
+  | hire(Hire)
+
+fn Event.can_be_dated(self, day: Date) -> Bool {
+  match self {
+    :introduction(introduction) => introduction.period.first == day
+    :application(period) => period.first == day
+    :hire(hire) => hire.day == day
+    else => true
+  }
+}
 
 // Who recorded something, and when.
 pub data Stamp { user_id: Text, at: Moment }
 
 // `day` is when it happened, which may be before it was recorded.
-pub data Entry { day: Date, event: Event, note: Text, stamp: Stamp }
+pub data Entry { day: Date, event: Event, note: Text, stamp: Stamp } where event.can_be_dated(day)
 
 // This is none for the employer's own entries.
 pub fn Entry.pitch(self) -> Pitch? {
@@ -28,4 +47,8 @@ pub fn Entry.pitch(self) -> Pitch? {
 
 pub fn Entry.application(self) -> Period? {
   if @event is :application(period) { period } else { none }
+}
+
+pub fn Entry.hire(self) -> Hire? {
+  if @event is :hire(hire) { hire } else { none }
 }

@@ -26,12 +26,24 @@ fn Candidate.earlier_answer(self, agency_id: Str, day: Date) -> Int? {
 }
 
 pub fn Candidate.apply(edit self, period: Period, note: Str, stamp: Stamp) {
+  @check_not_hired()
   @entries.push(Entry { day: period.first, event: :application(period), note, stamp })
 }
 
 pub fn Candidate.interview(edit self, day: Date, note: Str, stamp: Stamp) {
   @check_known_by(day)
   @entries.push(Entry { day, event: :interview, note, stamp })
+}
+
+pub fn Candidate.hire(edit self, day: Date, position: Str, salary: Salary, stamp: Stamp) {
+  @check_not_hired()
+  @check_known_by(day)
+  hire = Hire { day, position, salary, fee: @fee_on(day, salary) }
+  @entries.push(Entry { day, event: :hire(hire), note: "", stamp })
+}
+
+fn Candidate.check_not_hired(self) {
+  if @hired() is not none { fail calls.invalid("{@name} has already been hired.") }
 }
 
 fn Candidate.check_known_by(self, day: Date) {

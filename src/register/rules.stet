@@ -15,6 +15,17 @@ pub fn introductions_take_turns(person: Candidate) -> Bool {
   true
 }
 
+pub fn is_hired_at_most_once(person: Candidate) -> Bool {
+  person.entries.count(entry => entry.hire() is not none) <= 1
+}
+
+pub fn hire_credits_holder(person: Candidate) -> Bool {
+  person.entries.all(entry => {
+    hire = entry.hire() else return true
+    hire.fee == person.fee_on(hire.day, hire.salary)
+  })
+}
+
 pub fn keeps_history(before: Candidate, after: Candidate) -> Bool {
   after.email == before.email
     and after.entries.size >= before.entries.size

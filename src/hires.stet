@@ -1,0 +1,36 @@
+// Recording a hire, which settles who is owed a fee.
+import calls { Seen }
+import time { Date }
+import server/backend { Staff, Tx }
+import ../share/money { Salary }
+import ./access
+import ./badges
+import ./entries { check_not_future }
+import ./history { Settlement }
+import ./state { Position, State }
+
+// What a hire on this day, at this salary, would owe.
+export query quote(staff: Staff, db: State, id: Text, day: Date, salary: Salary) -> Settlement {
+  person = access.candidate(db, staff, id)
+  Settlement(person, day, salary, person.fee_on(day, salary), badges.all(db, staff))
+}
+
+// The page passes back the quote that it showed, so nobody commits to a fee that they haven't seen.
+export mutation add(
+  staff: Staff,
+  edit db: State,
+  edit tx: Tx,
+  id: Text,
+  quoted: Seen<Settlement>,
+  position: Position,
+) {
+  var person = access.candidate(db, staff, id)
+  Settlement { day, salary, .. } = quoted.value
+  check_not_future(day, db.terms.day_at(tx.now))
+  quoted.check_unchanged(
+    quote(staff, db, id, day, salary),
+    message: "Who would be owed a fee has just changed. Check it, and try again.",
+  )
+  person.hire(day, position.trim(), salary, access.stamp(tx))
+  access.save(edit db, id, person)
+}
