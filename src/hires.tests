@@ -1,8 +1,9 @@
 import tasks
+import test_tabs { css }
 import server/scenarios
 import ./employer { change_terms }
-import ./history { contested_jane }
-import ./main { play }
+import ./history { contested_jane, drawn }
+import ./main { play, rows, verdict }
 import ./office { Office, applying, hire_on, open_office, outcomes, pass_days, submitting }
 import ./register/candidate { march }
 
@@ -69,5 +70,65 @@ test "the currency can't change after a hire" {
     hire_on(cast.hal, id, 8)
     expect change_terms(cast.admin, form => { form.currency = "EUR" }) fails e
       and e.message.contains("recorded in USD")
+  })
+}
+
+// ## Through the page
+
+test "the form shows who each day would credit, and the hire is saved as shown" with test_tabs {
+  play(() => {
+    (Office { hal, wes, .. }, id) = contested_jane()
+    pass_days(6)
+    _ = wes.send(submitting("Jane"))
+    pass_days(10)
+    tab = hal.open_tab("/candidates/{id}")
+    tab.click("Record a hire")
+    tab.type("Yearly salary (USD)", "65000")
+    for (day, quoted) in [
+      (24, "No agency is owed a fee No introduction was in force on Mar 24, 2027."),
+      (11, "No agency is owed a fee A direct application was in force on Mar 11, 2027."),
+      (10, "North is owed $13,000.00"),
+      (20, "West is owed $11,375.00"),
+    ] {
+      tab.type("Offer accepted on", "{march(day)}")
+      expect tab.texts(css("dialog .verdict"))[0].starts_with(quoted)
+    }
+
+    tab.click("Record the hire")
+    expect verdict(tab)
+      == "West is owed $11,375.00: Its introduction was in force on Mar 20, 2027, and earns 17.5% of $65,000.00."
+    expect tab.texts(css(".history > li"))[0]
+      .starts_with("Mar 20, 2027 Hired as Welder On $65,000.00 a year, credited to West.")
+    expect drawn(tab, ".marked") == "Hired, left: 82%;" and not tab.is_visible("Record a hire")
+    tab.visit("/candidates")
+    expect rows(tab) == ["Jane jane@example.org | Hired through West | 2 agencies | Mar 24, 2027"]
+  })
+}
+
+test "a salary that can't be read is explained, and nothing is saved" with test_tabs {
+  play(() => {
+    (cast, id) = contested_jane()
+    tab = cast.hal.open_tab("/candidates/{id}")
+    tab.click("Record a hire")
+    tab.type("Yearly salary (USD)", "65")
+    tab.type("Yearly salary (USD)", each("65k", "0", "-5"))
+    tab.click("Record the hire")
+    expect tab.count(css(".field-error, .form-error")) == 1 and outcomes(cast.nora) == [:protected]
+  })
+}
+
+test "a hire whose reply is lost is recorded once, and outlasts a restart" with test_tabs {
+  play(() => {
+    (cast, id) = contested_jane()
+    tab = cast.hal.open_tab("/candidates/{id}")
+    tab.click("Record a hire")
+    tab.type("Yearly salary (USD)", "50,000")
+    tab.set_network(:lost_reply(1))
+    tab.click("Record the hire")
+    scenarios.kill()
+    scenarios.start([])
+    scenarios.wait(45s)
+    expect tab.count(css("dialog")) == 0 and tab.count(css(".history > li")) == 4
+    expect verdict(tab).starts_with("North is owed $10,000.00")
   })
 }

@@ -3,13 +3,14 @@ import icons { Icon }
 import ../../src/account
 import ../../src/history { Namesake }
 import ./application_dialog { ApplicationDialog }
+import ./hire_dialog { HireDialog }
 import ./history_list { HistoryList }
 import ./interview_dialog { InterviewDialog }
 import ./layout { Shell }
 import ./timeline { Timeline }
 import ./verdict { FeeVerdict, StandingVerdict }
 
-type Recording = application | interview
+type Recording = application | interview | hire
 
 view CandidateScreen(id: Text) at "/candidates/{id}" in Shell {
   live me = await Server.account.me()
@@ -19,14 +20,13 @@ view CandidateScreen(id: Text) at "/candidates/{id}" in Shell {
   <title>{@person.name}</title>
   <header>
     <hgroup><h1>{@person.name}</h1><p>{@person.email}</p></hgroup>
-    <div class="row">
-      <button on.click={@recording = :application}>
-        <Icon name={icons.inbox}/>"Record an application"
-      </button>
-      <button on.click={@recording = :interview}>
-        <Icon name={icons.messages_square}/>"Record an interview"
-      </button>
-    </div>
+    if @person.settlement is none {
+      <div class="row">
+        <button on.click={@recording = :application}>"Record an application"</button>
+        <button on.click={@recording = :interview}>"Record an interview"</button>
+        <button class="primary" on.click={@recording = :hire}><Icon name={icons.badge_check}/>"Record a hire"</button>
+      </div>
+    }
   </header>
   <Namesakes others={@person.namesakes}/>
   if @person.settlement is some(settlement) {
@@ -42,13 +42,14 @@ view CandidateScreen(id: Text) at "/candidates/{id}" in Shell {
   </section>
   if @recording is some(kind) {
     match kind {
-      :interview => <InterviewDialog id={id} today={@me.today} on.close={@recording = none}/>
       :application => <ApplicationDialog
         today={@me.today}
         known_name={@person.name}
         known_email={@person.email}
         on.close={@recording = none}
       />
+      :interview => <InterviewDialog id={id} today={@me.today} on.close={@recording = none}/>
+      :hire => <HireDialog person={@person} me={@me} on.close={@recording = none}/>
     }
   }
 }

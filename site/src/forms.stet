@@ -16,9 +16,9 @@ pub view DayField(label: Str, today: Date) {
 }
 
 // The buttons at the end of a form in a dialog.
-pub view DialogButtons(submit: Str, on.cancel) {
+pub view DialogButtons(submit: Str, is_ready: Bool = true, on.cancel) {
   <footer>
     <button type="button" on.click={on.cancel()}>"Cancel"</button>
-    <button class="primary">{submit}</button>
+    <button class="primary" disabled={not is_ready}>{submit}</button>
   </footer>
 }
