@@ -58,6 +58,8 @@
 /* Tables */
 .stats { margin-block: .75rem }
 .two-lines { display: grid; line-height: 1.35; justify-items: start; padding-block: .2rem }
+.two-lines.figures { justify-items: stretch }
+td dialog { white-space: normal; text-align: start }
 .two-lines > small { color: var(--muted-foreground); font-weight: 400 }
 
 /* Signing in */

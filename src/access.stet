@@ -63,8 +63,11 @@ pub fn candidates_named(db: State, _: Staff, name: Str) -> Map<Text, Candidate> 
   found
 }
 
-pub fn map_candidates<T: Owned>(db: State, _: Staff, convert: fn(Str, Candidate) -> T) -> List<T> {
-  db.candidates.all().map(row => convert(row.key(), unseal(row.value())))
+// Returns what `pick` makes of each candidate, leaving out those for whom it gives none.
+pub fn find_candidates<T: Owned>(db: State, _: Staff, pick: fn(Str, Candidate) -> T?) -> List<T> {
+  var found = List<T>()
+  for row in db.candidates.all() { found.push(pick(row.key(), unseal(row.value())) else continue) }
+  found
 }
 
 // The id and the history of whoever has this address, both new if they aren't in the register.

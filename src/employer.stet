@@ -33,11 +33,14 @@ export mutation set_terms(
   TermsForm { introduction_days, application_days, currency, .. } = typed
   zone = typed.zone else ""
   if tzdata.load(zone) is none { fail calls.invalid("Choose a time zone from the list.") }
-  if currency != db.terms.currency
-      and access.map_candidates(db, staff, (_, it) => it.hired() is not none).has(true) {
+  if currency != db.terms.currency and has_hires(db, staff) {
     fail calls.invalid("Hires have been recorded in {db.terms.currency}, so that has to stay.")
   }
 
   db.terms = Terms { introduction_days, application_days, currency, zone }
   TermsForm(db.terms)
+}
+
+fn has_hires(db: State, staff: Staff) -> Bool {
+  not access.find_candidates(db, staff, (_, person) => person.hired()).is_empty()
 }

@@ -25,6 +25,7 @@ pub type Happening =
   | application(period: Period, in_force: Period?)
   | interview
   | hire(position: Text, settlement: Settlement)
+  | payment
 
 pub data Signature { name: Text, at: Moment }
 
@@ -39,6 +40,7 @@ pub data History {
   email: Text,
   standing: Standing,
   settlement: Settlement?,
+  is_paid: Bool,
   lines: List<Line>,  // in the order that they happened
   namesakes: List<Namesake>,
 }
@@ -63,6 +65,7 @@ export query get(staff: Staff, db: State, now: Now, id: Text) -> History {
     email: person.email,
     standing: Standing(person, db.terms.day_at(now), agencies),
     settlement: person.hired().map(it => Settlement(person, it.day, it.salary, it.fee, agencies)),
+    is_paid: person.paid_on() is not none,
     lines: lines.sorted_by(line => line.day),
     namesakes: access.candidates_named(db, staff, person.name)
       .map((other_id, other) => Namesake { id: other_id, email: other.email })
@@ -78,6 +81,7 @@ fn happening(person: Candidate, entry: Entry, agencies: Badges) -> Happening {
     :refused_submission(pitch) => :refused_submission(Sender(pitch, agencies))
     :application(period) => :application(period, person.days_in_force(period))
     :interview => :interview
+    :payment => :payment
     :hire(it) => :hire(it.position, Settlement(person, it.day, it.salary, it.fee, agencies))
   }
 }
@@ -101,7 +105,7 @@ pub fn Settlement.new(
   Settlement { day, salary, credit, was_direct: person.holder_on(day) is :direct(_) }
 }
 
-fn Credit.new(fee: Fee, agencies: Badges) -> Credit {
+pub fn Credit.new(fee: Fee, agencies: Badges) -> Credit {
   Credit { agency: badges.of(agencies, fee.agency_id), rate: fee.rate, amount: fee.amount }
 }
 

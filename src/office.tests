@@ -1,10 +1,12 @@
 // The cast of most scenes, and the things that they often do. A scene starts on March 1, 2027.
 import calls { ExportCall, Seen }
 import email { Email }
+import extra/data_table { Query }
 import server/scenarios { TestClient, move_clock }
 import ../share/money { Salary }
 import ./account { signed_in }
 import ./agencies { add_agency }
+import ./candidates
 import ./employer { change_terms }
 import ./entries
 import ./hires
@@ -51,4 +53,8 @@ pub fn outcomes(recruiter: TestClient) -> List<Outcome> {
 pub fn hire_on(staff: TestClient, id: Str, day: Int, salary: Salary = 50_000) {
   quoted = staff.send(Server.hires.quote(id, march(day), salary))
   staff.send(Server.hires.add(id, Seen.of(quoted), "Welder"))
+}
+
+pub fn id_of(staff: TestClient, name: Str) -> Text {
+  staff.send(Server.candidates.list(Query { search: name })).page.rows[0].id
 }

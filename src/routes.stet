@@ -7,6 +7,7 @@ import ./agencies
 import ./candidates
 import ./employer
 import ./entries
+import ./fees
 import ./hires
 import ./history
 import ./people
@@ -28,6 +29,7 @@ pub fn add(edit router: backend.Router) {
   candidates.add_routes(edit router)
   employer.add_routes(edit router)
   entries.add_routes(edit router)
+  fees.add_routes(edit router)
   hires.add_routes(edit router)
   history.add_routes(edit router)
   people.add_routes(edit router)

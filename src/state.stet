@@ -10,6 +10,7 @@ import ./register/candidate { Candidate }
 import ./register/entry { Entry }
 import ./register/rules {
   hire_credits_holder, introductions_take_turns, is_hired_at_most_once, keeps_history,
+  pays_each_fee_at_most_once,
 }
 import ./roles { Role }
 import ./terms { Terms }
@@ -128,6 +129,12 @@ pub State is saved_state.Stored {
     })
 
     tx.guard_rule("a hire credits just the agency that was in force", credits_holder)
+
+    paid_once = candidates.all_changes(before.candidates, (_, _, new_row) => {
+      new_row?.read(reader) is some(person) and pays_each_fee_at_most_once(person)
+    })
+
+    tx.guard_rule("no fee is paid twice", paid_once)
   }
 }
 
@@ -139,5 +146,6 @@ fn State.may_record(self, tx: saved_state.Tx, entry: Entry) -> Bool {
     return @recruiters.get(tx.user_id) == pitch.agency_id and entry.day == today
   }
 
-  tx.role >= Role.staff.rank() and entry.day <= today
+  needed = if entry.event is :payment { Role.admin } else { Role.staff }
+  tx.role >= needed.rank() and entry.day <= today
 }

@@ -113,3 +113,15 @@ test "a hire credits just the agency that was in force" {
   wrong = Entry { day: march(5), event: :hire(hire), note: "", stamp: stamp_of("hal") }
   expect not may_change_jane("hal", :staff, person => person.entries.push(wrong))
 }
+
+test "only an admin records a payment, and no fee is paid twice" {
+  payment = Entry { day: march(5), event: :payment, note: "", stamp: stamp_of("hal") }
+  (role, count) = (each(Role.staff, Role.admin), each(1, 2))
+  is_saved = may_change_jane("hal", role, person => {
+    _ = hires(edit person, 5)
+    person.entries.grow_by(count, payment)
+  })
+
+  expect is_saved == (role is :admin and count == 1)
+  expect not may_change_jane("hal", :admin, person => person.entries.push(payment))
+}

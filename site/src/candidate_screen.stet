@@ -30,7 +30,7 @@ view CandidateScreen(id: Text) at "/candidates/{id}" in Shell {
   </header>
   <Namesakes others={@person.namesakes}/>
   if @person.settlement is some(settlement) {
-    <FeeVerdict settlement={settlement} currency={@me.currency}/>
+    <FeeVerdict settlement={settlement} currency={@me.currency} is_paid={@person.is_paid}/>
     <Timeline lines={@person.lines} marked_day={settlement.day} marked_as="Hired"/>
   } else {
     <StandingVerdict standing={@person.standing} me={@me}/>

@@ -37,6 +37,7 @@ view Symbol(what: Happening) {
     :application(_, _) => <Icon name={icons.inbox}/>
     :interview => <Icon name={icons.messages_square}/>
     :hire(_, _) => <Icon name={icons.badge_check}/>
+    :payment => <Icon name={icons.receipt}/>
   }
 }
 
@@ -57,6 +58,7 @@ pub fn headline(what: Happening) -> Text {
     :application(_, _) => "Applied directly"
     :interview => "Interviewed"
     :hire(position, _) => "Hired as {position}"
+    :payment => "Fee paid"
   }
 }
 
@@ -68,7 +70,7 @@ fn detail(what: Happening, currency: Str) -> Text {
     :refused_submission(_) => "Earns nothing, since they were already known."
     :application(_, some(in_force)) => "In force {words.period(in_force)}."
     :application(_, none) => "Never in force, since an agency's earlier introduction outlasts it."
-    :interview => ""
+    :interview | :payment => ""
     :hire(_, it) => "On {words.amount(it.salary, currency)} a year, credited to {it.credit?.agency.name else "no agency"}."
   }
 }

@@ -43,6 +43,7 @@ pub view Shell(children: view()) in Layout {
       <nav>
         if @me.is_staff {
           <NavLink section="candidates"><Icon name={icons.book_user}/>"Candidates"</NavLink>
+          <NavLink section="fees"><Icon name={icons.receipt}/>"Fees"</NavLink>
           <NavLink section="agencies"><Icon name={icons.briefcase}/>"Agencies"</NavLink>
           <NavLink section="people"><Icon name={icons.users}/>"People"</NavLink>
           <NavLink section="terms"><Icon name={icons.scale}/>"Terms"</NavLink>

@@ -31,13 +31,14 @@ pub view StandingVerdict(standing: Standing, me: Me) {
 }
 
 // For a hire, whether it has been recorded or is about to be.
-pub view FeeVerdict(settlement: Settlement, currency: Str) {
+pub view FeeVerdict(settlement: Settlement, currency: Str, is_paid: Bool = false) {
+  live verb = if is_paid { "was paid" } else { "is owed" }
   live day = locale.date(settlement.day)
 
   <div class="verdict tint-{settlement.credit?.agency.tint else 0}">
     if settlement.credit is some(credit) {
       <Icon name={icons.receipt}/>
-      <strong>"{credit.agency.name} is owed {words.amount(credit.amount, currency)}"</strong>
+      <strong>"{credit.agency.name} {@verb} {words.amount(credit.amount, currency)}"</strong>
       <p>
         "Its introduction was in force on {@day}, and earns {words.percent(credit.rate)} of {words.amount(settlement.salary, currency)}."
       </p>

@@ -65,6 +65,8 @@ pub fn Candidate.hired(self) -> Hire? {
   @entries.first_where(entry => entry.hire() is not none)?.hire()
 }
 
+pub fn Candidate.paid_on(self) -> Date? { @entries.first_where(entry => entry.is_payment())?.day }
+
 // What a hire on this day would owe.
 pub fn Candidate.fee_on(self, day: Date, salary: Salary) -> Fee? {
   :agency(Introduction { pitch, rate, .. }) = @holder_on(day) else return none

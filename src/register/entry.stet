@@ -20,6 +20,7 @@ pub type Event =
   | application(Period)
   | interview
   | hire(Hire)
+  | payment
 
 fn Event.can_be_dated(self, day: Date) -> Bool {
   match self {
@@ -52,3 +53,5 @@ pub fn Entry.application(self) -> Period? {
 pub fn Entry.hire(self) -> Hire? {
   if @event is :hire(hire) { hire } else { none }
 }
+
+pub fn Entry.is_payment(self) -> Bool { @event is :payment }

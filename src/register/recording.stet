@@ -42,6 +42,14 @@ pub fn Candidate.hire(edit self, day: Date, position: Str, salary: Salary, stamp
   @entries.push(Entry { day, event: :hire(hire), note: "", stamp })
 }
 
+pub fn Candidate.pay(edit self, day: Date, note: Str, stamp: Stamp) {
+  hire = @hired() else fail calls.invalid("{@name} hasn't been hired.")
+  if hire.fee is none { fail calls.invalid("No fee is owed for {@name}.") }
+  if @paid_on() is not none { fail calls.invalid("That fee has already been paid.") }
+  if day < hire.day { fail calls.invalid("That's before the hire.", field: "day") }
+  @entries.push(Entry { day, event: :payment, note, stamp })
+}
+
 fn Candidate.check_not_hired(self) {
   if @hired() is not none { fail calls.invalid("{@name} has already been hired.") }
 }

@@ -26,6 +26,11 @@ pub fn hire_credits_holder(person: Candidate) -> Bool {
   })
 }
 
+pub fn pays_each_fee_at_most_once(person: Candidate) -> Bool {
+  fee_count = person.entries.count(entry => entry.hire()?.fee is not none)
+  person.entries.count(entry => entry.is_payment()) <= fee_count
+}
+
 pub fn keeps_history(before: Candidate, after: Candidate) -> Bool {
   after.email == before.email
     and after.entries.size >= before.entries.size

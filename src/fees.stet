@@ -1,0 +1,64 @@
+// The fees that the employer owes, and those that it has paid.
+import calls { Seen }
+import fields
+import time { Date }
+import server/backend { Staff, Tx }
+import ../share/money { Money }
+import ./access
+import ./badges { Badges }
+import ./entries { check_not_future }
+import ./history { Credit }
+import ./register/candidate { Candidate }
+import ./state { Note, State }
+
+pub data Placement {
+  key id: Text,  // the candidate's
+  name: Text,
+  position: Text,
+  day: Date,
+  salary: Money,
+  credit: Credit,
+  paid_on: Date?,
+}
+
+pub Placement is fields.Fields
+
+// This is none unless they were hired through an agency.
+fn placement(id: Str, person: Candidate, agencies: Badges) -> Placement? {
+  hire = try person.hired()
+  Placement {
+    id,
+    name: person.name,
+    position: hire.position,
+    day: hire.day,
+    salary: hire.salary,
+    credit: Credit(try hire.fee, agencies),
+    paid_on: person.paid_on(),
+  }
+}
+
+// Unpaid fees are first, and then the newest.
+export query list(staff: Staff, db: State) -> List<Placement> {
+  agencies = badges.all(db, staff)
+  found = access.find_candidates(db, staff, (id, person) => placement(id, person, agencies))
+  found.sorted_by(it => (it.paid_on is none, it.day)).reversed()
+}
+
+export mutation pay(
+  staff: Staff,
+  edit db: State,
+  edit tx: Tx,
+  seen: Seen<Placement>,
+  day: Date,
+  note: Note,
+) {
+  access.check_admin(tx.role)
+  id = seen.value.id
+  var person = access.candidate(db, staff, id)
+  current = placement(id, person, badges.all(db, staff))
+    else fail calls.invalid("That fee is no longer owed.")
+  check_not_future(day, db.terms.day_at(tx.now))
+  person.pay(day, note, access.stamp(tx))
+  seen.check_unchanged(current)
+  access.save(edit db, id, person)
+}

@@ -1,0 +1,58 @@
+import test_tabs
+import server/scenarios
+import ./main { play, rows, stats, verdict }
+import ./office { Office, applying, hire_on, id_of, open_office, pass_days, submitting }
+import ./register/candidate { march }
+
+with scenarios
+
+// North has placed Jane and Omar, and West has placed Pia. Raj came directly. It's March 4.
+fn office_with_hires() -> Office {
+  cast = open_office()
+  Office { hal, nora, wes, .. } = cast
+  for name in ["Jane", "Omar"] { _ = nora.send(submitting(name)) }
+  for name in ["Jane", "Pia"] { _ = wes.send(submitting(name)) }
+  hire_on(hal, hal.send(applying("Raj", 1)), 1)
+  pass_days(3)
+  hire_on(hal, id_of(hal, "Jane"), 2, 50_000)
+  hire_on(hal, id_of(hal, "Pia"), 3, 61_001)
+  hire_on(hal, id_of(hal, "Omar"), 4, 40_000)
+  cast
+}
+
+pub fn pay_newest_fee(admin: scenarios.TestClient, day: Int) {
+  admin.send(Server.fees.pay(Seen.of(admin.send(Server.fees.list())[0]), march(day), ""))
+}
+
+test "an admin records a payment, which moves a fee from owed to paid" with test_tabs {
+  play(() => {
+    tab = office_with_hires().admin.open_tab("/fees")
+    expect stats(tab) == ["Owed $28,675.18", "Paid $0.00", "Hires 3"]
+    tab.click("Record payment for Omar")
+    tab.click("Save")
+    expect stats(tab) == ["Owed $20,675.18", "Paid $8,000.00", "Hires 3"]
+    expect rows(tab) == [
+      "Pia Welder | West | Mar 3, 2027 | $10,675.18 17.5% of $61,001.00 | Owed Record payment",
+      "Jane Welder | North | Mar 2, 2027 | $10,000.00 20% of $50,000.00 | Owed Record payment",
+      "Omar Welder | North | Mar 4, 2027 | $8,000.00 20% of $40,000.00 | Paid Mar 4, 2027",
+    ]
+    tab.click("Omar")
+    expect verdict(tab).starts_with("North was paid $8,000.00")
+  })
+}
+
+test "a fee is paid once, by an admin, on a day between the hire and today" with test_tabs {
+  play(() => {
+    Office { admin, hal, .. } = office_with_hires()
+    seen = Seen.of(admin.send(Server.fees.list())[0])
+    paying = Server.fees.pay(seen, march(4), "")
+    expect not hal.open_tab("/fees").is_visible("Record payment for Omar")
+    expect hal.send(paying) fails e and e.kind is :forbidden
+    for day in [3, 5] {
+      expect pay_newest_fee(admin, day) fails e and e.field == "day"
+    }
+
+    admin.send(paying)
+    expect admin.send(paying) fails e and e.message == "That fee has already been paid."
+  })
+}
