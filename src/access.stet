@@ -5,7 +5,7 @@ import time { Date }
 import server/backend { Staff, Tx }
 import server/private_rows { Private }
 import ./register/matching
-import ./register/agency_view { Submission }
+import ./register/agency_view { Earning, Submission }
 import ./register/candidate { Candidate }
 import ./register/entry { Introduction, Stamp }
 import ./roles { Role }
@@ -96,6 +96,15 @@ pub fn own_submissions(db: State, viewer: Recruiter, today: Date) -> List<Submis
   }
 
   found.sorted_by(it => (it.sent_at, it.email[..])).reversed()
+}
+
+pub fn own_earnings(db: State, viewer: Recruiter) -> List<Earning> {
+  var found = List<Earning>()
+  for row in db.candidates.all_with_key(it => it.agency, viewer.agency_id) {
+    found.push(agency_view.earning(unseal(row.value()), viewer.agency_id) else continue)
+  }
+
+  found.sorted_by(it => (it.day, it.email[..])).reversed()
 }
 
 pub fn submit(

@@ -56,3 +56,17 @@ test "a fee is paid once, by an admin, on a day between the hire and today" with
     expect admin.send(paying) fails e and e.message == "That fee has already been paid."
   })
 }
+
+test "each agency sees its own fees, and whether they've been paid" with test_tabs {
+  play(() => {
+    Office { admin, nora, wes, .. } = office_with_hires()
+    pay_newest_fee(admin, 4)
+    tab = nora.open_tab("/earnings")
+    expect stats(tab) == ["Owed $10,000.00", "Paid $8,000.00", "Hires 2"]
+    expect rows(tab) == [
+      "Omar Welder | Mar 4, 2027 | $8,000.00 20% of $40,000.00 | Paid Mar 4, 2027",
+      "Jane Welder | Mar 2, 2027 | $10,000.00 20% of $50,000.00 | Owed",
+    ]
+    expect stats(wes.open_tab("/earnings")) == ["Owed $10,675.18", "Paid $0.00", "Hires 1"]
+  })
+}

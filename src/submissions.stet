@@ -5,7 +5,7 @@ import server/backend { Now, Tx, User }
 import ../share/money { Rate }
 import ../share/period { Period }
 import ./access
-import ./register/agency_view { Submission }
+import ./register/agency_view { Earning, Submission }
 import ./register/entry { Introduction, Pitch }
 import ./state { Name, Note, Position, State }
 
@@ -20,6 +20,10 @@ export query offer(user: User, db: State) -> Offer {
 // The newest is first.
 export query list(user: User, db: State, now: Now) -> List<Submission> {
   access.own_submissions(db, access.recruiter(db, user.id), db.terms.day_at(now))
+}
+
+export query earnings(user: User, db: State) -> List<Earning> {
+  access.own_earnings(db, access.recruiter(db, user.id))
 }
 
 // A submission that isn't first is still recorded, so it gets an answer and doesn't fail.

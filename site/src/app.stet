@@ -9,6 +9,7 @@ import ./account_screen
 import ./agencies_screen
 import ./candidate_screen
 import ./candidates_screen
+import ./earnings_screen
 import ./fees_screen
 import ./people_screen
 import ./reset_screens

@@ -49,6 +49,7 @@ pub view Shell(children: view()) in Layout {
           <NavLink section="terms"><Icon name={icons.scale}/>"Terms"</NavLink>
         } else {
           <NavLink section="submissions"><Icon name={icons.send}/>"Submissions"</NavLink>
+          <NavLink section="earnings"><Icon name={icons.receipt}/>"Earnings"</NavLink>
         }
       </nav>
       <menus.Menu aria-label="Your account" class="ghost">

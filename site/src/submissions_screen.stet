@@ -88,6 +88,7 @@ view SubmissionsTable(sent: List<Submission>, today: Date) {
         "period.last" if row.outcome is :overturned => <span class="muted">
           "The employer already knew them"
         </span>
+        "period.last" if row.outcome is :hired => <a href="/earnings">"See your fee"</a>
         "period.last" => if row.period is some(period) {
           <PeriodBar period={period} today={today}/>
         }

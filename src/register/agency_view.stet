@@ -1,10 +1,10 @@
 // All that an agency is told about a candidate.
 import fields
 import time { Date }
-import /share/money { Rate }
+import /share/money { Money, Rate }
 import /share/period { Period }
 import ./candidate { Candidate }
-import ./entry { Entry, Pitch }
+import ./entry { Entry, Fee, Hire, Introduction, Pitch }
 
 pub type Outcome = protected | hired | ended | overturned | refused
 
@@ -59,4 +59,17 @@ fn outcome(period: Period, hire_day: Date?, today: Date) -> Outcome {
 fn last_interview(person: Candidate, period: Period) -> Date? {
   held = person.entries.filter(entry => entry.event is :interview and period.covers(entry.day))
   held.map(entry => entry.day).max()
+}
+
+pub data Earning { name: Text, email: Text, position: Text, day: Date, salary: Money, rate: Rate, amount: Money, paid_on: Date? }
+
+pub Earning is fields.Fields
+
+// This is none unless the candidate's hire credits that agency.
+pub fn earning(person: Candidate, agency_id: Str) -> Earning? {
+  Hire { day, position, salary, fee } = try person.hired()
+  Fee { rate, amount, .. } = try fee
+  :agency(Introduction { pitch, .. }) = person.holder_on(day) else return none
+  if pitch.agency_id != agency_id { return none }
+  Earning { name: pitch.name, email: pitch.email, position, day, salary, rate, amount, paid_on: person.paid_on() }
 }
