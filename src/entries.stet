@@ -5,7 +5,8 @@ import time { Date }
 import server/backend { Staff, Tx }
 import ../share/period { Period }
 import ./access
-import ./state { Name, Note, State }
+import ./register/entry { Strike }
+import ./state { Name, Note, Reason, State }
 
 // No period is longer than this, so an older date is a slip of the finger.
 const oldest_application_days = 730
@@ -60,6 +61,21 @@ export mutation add_interview(
   var person = access.candidate(db, staff, id)
   check_not_future(day, db.terms.day_at(tx.now))
   person.interview(day, note, access.stamp(tx))
+  access.save(edit db, id, person)
+}
+
+// An entry's number always means the same entry, so this is safe from a screen that's out of date.
+export mutation strike_out(
+  staff: Staff,
+  edit db: State,
+  edit tx: Tx,
+  id: Text,
+  number: Int,
+  reason: Reason,
+) {
+  access.check_admin(tx.role)
+  var person = access.candidate(db, staff, id)
+  person.strike_out(number, Strike { reason, stamp: access.stamp(tx) })
   access.save(edit db, id, person)
 }
 

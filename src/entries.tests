@@ -1,8 +1,10 @@
 import test_tabs { BrowserTab, css }
 import server/scenarios
 import ./history { contested_jane, drawn }
-import ./main { play, rows, stats }
-import ./office { Office, applying, email_of, open_office, outcomes, pass_days, submitting }
+import ./main { play, rows, stats, verdict }
+import ./office {
+  Office, applying, email_of, hire_on, open_office, outcomes, pass_days, submitting,
+}
 import ./register/candidate { march }
 import ./submissions
 
@@ -100,5 +102,29 @@ test "an interview can't be dated tomorrow, or before the candidate was known" {
     (cast, id) = contested_jane()
     expect cast.hal.send(Server.entries.add_interview(id, march(each(0, 9)), "")) fails e
       and e.field == "day"
+  })
+}
+
+test "an admin strikes out a mistaken hire, which stays visible and owes nothing" with test_tabs {
+  play(() => {
+    (Office { admin, hal, nora, .. }, id) = contested_jane()
+    hire_on(hal, id, 8)
+    expect not hal.open_tab("/candidates/{id}").has_text(css(".history"), "Strike out")
+    expect hal.send(Server.entries.strike_out(id, 3, "Oops")) fails e and e.kind is :forbidden
+    expect admin.send(Server.entries.strike_out(id, 0, "Too dear")) fails e
+      and e.message == "An agency's submission can't be struck out."
+
+    tab = admin.open_tab("/candidates/{id}")
+    expect tab.count(css(".history button")) == 1
+    tab.click("Strike out: Hired as Welder on Mar 8, 2027")
+    tab.type("Reason", "The wrong Jane")
+    tab.click("Strike it out")
+    expect tab.is_visible("Struck out by Admin on Mar 8, 2027, 9:00 AM: The wrong Jane")
+    expect verdict(tab).starts_with("Introduced by North") and outcomes(nora) == [:protected]
+    expect nora.send(Server.submissions.earnings()).is_empty()
+
+    admin.send(Server.entries.strike_out(id, 2, "The wrong Jane"))
+    tab.reload()
+    expect tab.texts(css(".owner")) == ["North", "West"]
   })
 }

@@ -1,5 +1,6 @@
 import test_tabs
 import server/scenarios
+import ./entries
 import ./main { play, rows, stats, verdict }
 import ./office { Office, applying, hire_on, id_of, open_office, pass_days, submitting }
 import ./register/candidate { march }
@@ -68,5 +69,17 @@ test "each agency sees its own fees, and whether they've been paid" with test_ta
       "Jane Welder | Mar 2, 2027 | $10,000.00 20% of $50,000.00 | Owed",
     ]
     expect stats(wes.open_tab("/earnings")) == ["Owed $10,675.18", "Paid $0.00", "Hires 1"]
+  })
+}
+
+test "a payment from a screen that shows an earlier fee is refused" {
+  play(() => {
+    Office { admin, hal, .. } = office_with_hires()
+    seen = copy admin.send(Server.fees.list())[0]
+    paying = Server.fees.pay(Seen.of(seen), march(4), "")
+    admin.send(Server.entries.strike_out(seen.id, 1, "The wrong salary"))
+    expect admin.send(paying) fails e and e.message == "That fee is no longer owed."
+    hire_on(hal, seen.id, 4, 90_000)
+    expect admin.send(paying) fails e and e.code == "changed_elsewhere"
   })
 }

@@ -24,6 +24,9 @@ pub type Position = Text
 
 pub type Note = Text where it.char_count() <= 1_000, "Keep the note to 1,000 characters."
 
+pub type Reason = Text
+  where not it.is_blank() and it.char_count() <= 200, "Give a reason of up to 200 characters."
+
 pub data Agency { name: Name, rate: Rate, is_paused: Bool = false }
 
 pub data CandidateIndexes {
@@ -100,7 +103,7 @@ pub State is saved_state.Stored {
     reader = private_rows.read_as(employer)
     history_stays = candidates.all_changes(before.candidates, (_, old_row, new_row) => {
       was = old_row?.read(reader) else return true
-      new_row?.read(reader) is some(person) and keeps_history(was, person)
+      new_row?.read(reader) is some(person) and keeps_history(was, person, may_strike: is_admin)
     })
 
     tx.guard_rule("nothing in a history is edited or deleted", history_stays)

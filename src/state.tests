@@ -1,8 +1,8 @@
 // These tests break each rule in `State.rules` on purpose. The mutations never do, so nothing else
 // would notice if a rule were weakened or removed.
 
-import ./register/candidate { applies, asking, hires, jane, march, stamp_of, submits }
-import ./register/entry { Fee, Hire }
+import ./register/candidate { applies, asking, hires, jane, march, stamp_of, strikes, submits }
+import ./register/entry { Fee, Hire, Strike }
 
 // North introduced Jane for days 1 to 10, and it's now day 5. Each recruiter has their agency's id.
 fn sample_state() -> State {
@@ -13,6 +13,7 @@ fn sample_state() -> State {
   }
 
   _ = submits(edit person, "north", 1)
+  person.interview(march(2), "", stamp_of("hal"))
   sample.candidates.insert("jane", Private(employer, person))
   sample
 }
@@ -101,7 +102,7 @@ test "a hire credits just the agency that was in force" {
   expect may_change_jane("hal", :staff, person => { _ = hires(edit person, 5) })
   expect not may_change_jane("hal", :staff, person => {
     _ = hires(edit person, 5)
-    person.entries.push(copy person.entries[1])
+    person.entries.push(copy person.entries[2])
   })
 
   fee: Fee? = each(
@@ -124,4 +125,12 @@ test "only an admin records a payment, and no fee is paid twice" {
 
   expect is_saved == (role is :admin and count == 1)
   expect not may_change_jane("hal", :admin, person => person.entries.push(payment))
+}
+
+test "only an admin strikes out an entry, and never an agency's" {
+  expect may_change_jane("ada", :admin, person => strikes(edit person, 1))
+  expect not may_change_jane("hal", :staff, person => strikes(edit person, 1))
+  expect not may_change_jane("ada", :admin, person => {
+    person.entries[0].strike = Strike { reason: "Too dear", stamp: stamp_of("ada") }
+  })
 }

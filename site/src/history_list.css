@@ -18,6 +18,8 @@ li:not(:last-child)::before { content: ""; position: absolute; inset-block: 2rem
 .story p { margin: 0 }
 .story small { color: var(--muted-foreground) }
 .story .note { margin-block: .25rem; padding-inline-start: .625rem; border-inline-start: 2px solid var(--border); font-style: italic }
+.struck .story > strong, .struck .detail { color: var(--muted-foreground); text-decoration: line-through }
+.struck .symbol { opacity: .5 }
 
 @media (width < 40rem) {
   li { grid-template-columns: 2rem 1fr auto; column-gap: .75rem }

@@ -3,6 +3,7 @@ import icons { Icon }
 import locale
 import ../../src/account { Me }
 import ../../src/history { Happening, History, Line, Sender, Signature }
+import ./strike_dialog { StrikeDialog }
 import ./words
 
 pub view HistoryList(person: History, me: Me) {
@@ -13,8 +14,10 @@ pub view HistoryList(person: History, me: Me) {
 
 view HistoryLine(person: History, line: Line, me: Me) {
   live sender = sender_of(line.what)
+  live subject = "{headline(line.what)} on {locale.date(line.day)}"
+  var is_striking = false
 
-  <li class="tint-{@sender?.agency.tint else 0}">
+  <li class="tint-{@sender?.agency.tint else 0}" class.struck={line.struck is not none}>
     <time datetime="{line.day}">{locale.date(line.day)}</time>
     <span class="symbol"><Symbol what={line.what}/></span>
     <div class="story">
@@ -25,7 +28,16 @@ view HistoryLine(person: History, line: Line, me: Me) {
       }
       if not line.note.is_blank() { <p class="note">{line.note}</p> }
       <small>"Recorded by {signed(line.recorded, me)}"</small>
+      if line.struck is some(correction) {
+        <p class="danger">"Struck out by {signed(correction.signature, me)}: {correction.reason}"</p>
+      }
     </div>
+    if line.may_strike {
+      <button class="ghost small" aria-label="Strike out: {@subject}" on.click={@is_striking = true}>"Strike out"</button>
+    }
+    if @is_striking {
+      <StrikeDialog id={person.id} number={line.number} subject={@subject} on.close={@is_striking = false}/>
+    }
   </li>
 }
 

@@ -23,6 +23,7 @@ pub data Lane { owner: Badge, figures: List<Figure> = [] }
 pub fn of(lines: [Line]) -> List<Lane> {
   var by_owner = Map<Badge, Lane>()
   for line in lines {
+    if line.struck is not none { continue }
     owner = sender_of(line.what)?.agency
       else Badge { name: if line.what is :interview { "Interviews" } else { "Direct" }, tint: 0 }
     by_owner.get_or_insert(owner, Lane { owner }).figures.append(figures(line))

@@ -57,11 +57,20 @@ fn outcome(period: Period, hire_day: Date?, today: Date) -> Outcome {
 }
 
 fn last_interview(person: Candidate, period: Period) -> Date? {
-  held = person.entries.filter(entry => entry.event is :interview and period.covers(entry.day))
+  held = person.entries.filter(entry => entry.is_interview() and period.covers(entry.day))
   held.map(entry => entry.day).max()
 }
 
-pub data Earning { name: Text, email: Text, position: Text, day: Date, salary: Money, rate: Rate, amount: Money, paid_on: Date? }
+pub data Earning {
+  name: Text,
+  email: Text,
+  position: Text,
+  day: Date,
+  salary: Money,
+  rate: Rate,
+  amount: Money,
+  paid_on: Date?,
+}
 
 pub Earning is fields.Fields
 
@@ -71,5 +80,14 @@ pub fn earning(person: Candidate, agency_id: Str) -> Earning? {
   Fee { rate, amount, .. } = try fee
   :agency(Introduction { pitch, .. }) = person.holder_on(day) else return none
   if pitch.agency_id != agency_id { return none }
-  Earning { name: pitch.name, email: pitch.email, position, day, salary, rate, amount, paid_on: person.paid_on() }
+  Earning {
+    name: pitch.name,
+    email: pitch.email,
+    position,
+    day,
+    salary,
+    rate,
+    amount,
+    paid_on: person.paid_on(),
+  }
 }

@@ -5,7 +5,8 @@ import calls
 import time { Date }
 import /share/money { Salary }
 import /share/period { Period }
-import ./entry { Entry, Fee, Hire, Introduction, Stamp }
+import ./entry { Entry, Fee, Hire, Introduction, Stamp, Strike }
+import ./rules { introductions_take_turns }
 
 // The entries are in the order that they were recorded.
 pub data Candidate { email: Text, name: Text, entries: List<Entry> = [] }

@@ -30,6 +30,10 @@ pub fn hires(edit person: Candidate, day: Int) -> Text? {
   person.hired()?.fee?.agency_id
 }
 
+pub fn strikes(edit person: Candidate, number: Int) {
+  person.strike_out(number, Strike { reason: "A slip", stamp: stamp_of("hal") })
+}
+
 fn holders(person: Candidate, days: [Int]) -> List<Text> {
   days.map(day => match person.holder_on(march(day)) {
     :agency(introduction) => introduction.pitch.agency_id
@@ -112,4 +116,36 @@ test "a hire closes the candidate's file" {
   expect not submits(edit person, each("north", "west"), 50)
   expect hires(edit person, 3) fails _
   expect applies(edit person, 0) fails _
+}
+
+test "striking out an application restores the introduction that it overturned" {
+  var person = jane()
+  expect submits(edit person, "north", 10)
+  applies(edit person, 9)
+  strikes(edit person, 1)
+  expect holders(person, [9, 10]) == ["nobody", "north"]
+  expect strikes(edit person, each(-1, 0, 1, 2)) fails _
+}
+
+test "an introduction isn't restored over days that another has been promised" {
+  var person = jane()
+  expect submits(edit person, "north", 10)
+  applies(edit person, 2)
+  expect submits(edit person, "west", 12)
+  expect strikes(edit person, 1) fails _
+  expect holders(person, [12]) == ["west"]
+}
+
+test "a payment, a hire and an application are struck out in that order" {
+  var person = jane()
+  expect submits(edit person, "north", 1)
+  applies(edit person, 2)
+  _ = hires(edit person, 3)
+  person.pay(march(4), "", stamp_of("hal"))
+  for number in [3, 2, 1] {
+    expect strikes(edit person, number - 1) fails _
+    strikes(edit person, number)
+  }
+
+  expect person.paid_on() is none and hires(edit person, 11) is none
 }

@@ -34,8 +34,12 @@ fn Event.can_be_dated(self, day: Date) -> Bool {
 // Who recorded something, and when.
 pub data Stamp { user_id: Text, at: Moment }
 
+// An entry that's struck out stays in the history, and counts for nothing.
+pub data Strike { reason: Text, stamp: Stamp }
+
 // `day` is when it happened, which may be before it was recorded.
-pub data Entry { day: Date, event: Event, note: Text, stamp: Stamp } where event.can_be_dated(day)
+pub data Entry { day: Date, event: Event, note: Text, stamp: Stamp, strike: Strike? = none }
+  where event.can_be_dated(day)
 
 // This is none for the employer's own entries.
 pub fn Entry.pitch(self) -> Pitch? {
@@ -47,11 +51,12 @@ pub fn Entry.pitch(self) -> Pitch? {
 }
 
 pub fn Entry.application(self) -> Period? {
-  if @event is :application(period) { period } else { none }
+  if @event is :application(period) and @strike is none { period } else { none }
 }
 
 pub fn Entry.hire(self) -> Hire? {
-  if @event is :hire(hire) { hire } else { none }
+  if @event is :hire(hire) and @strike is none { hire } else { none }
 }
 
-pub fn Entry.is_payment(self) -> Bool { @event is :payment }
+pub fn Entry.is_payment(self) -> Bool { @event is :payment and @strike is none }
+pub fn Entry.is_interview(self) -> Bool { @event is :interview and @strike is none }

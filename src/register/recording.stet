@@ -50,12 +50,36 @@ pub fn Candidate.pay(edit self, day: Date, note: Str, stamp: Stamp) {
   @entries.push(Entry { day, event: :payment, note, stamp })
 }
 
+pub fn Candidate.strike_out(edit self, number: Int, strike: Strike) {
+  entry = @entries.get(number) else fail calls.not_found("There's no such entry.")
+  if @strike_refusal(entry) is some(reason) { fail calls.invalid(reason) }
+
+  // Without an application, whatever it overturned stands again.
+  var struck = copy self
+  struck.entries[number].strike = strike
+  if not introductions_take_turns(struck) {
+    fail calls.invalid("That would restore an introduction whose days now belong to another.")
+  }
+
+  self = struck
+}
+
+pub fn Candidate.strike_refusal(self, entry: Entry) -> Literal? {
+  if entry.strike is not none { return "That has already been struck out." }
+  match entry.event {
+    :introduction(_) | :refused_submission(_) => "An agency's submission can't be struck out."
+    :application(_) if @hired() is not none => "Strike out the hire first."
+    :hire(_) if @paid_on() is not none => "Strike out the payment first."
+    else => none
+  }
+}
+
 fn Candidate.check_not_hired(self) {
   if @hired() is not none { fail calls.invalid("{@name} has already been hired.") }
 }
 
 fn Candidate.check_known_by(self, day: Date) {
-  if @entries.all(entry => day < entry.day) {
+  if @entries.all(entry => day < entry.day or entry.strike is not none) {
     fail calls.invalid("They hadn't applied or been submitted by then.", field: "day")
   }
 }
