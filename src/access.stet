@@ -63,6 +63,10 @@ pub fn candidates_named(db: State, _: Staff, name: Str) -> Map<Text, Candidate> 
   found
 }
 
+pub fn candidates_sent_by(db: State, _: Staff, agency_id: Str) -> List<Candidate> {
+  db.candidates.all_with_key(it => it.agency, agency_id).map(row => copy unseal(row.value()))
+}
+
 // Returns what `pick` makes of each candidate, leaving out those for whom it gives none.
 pub fn find_candidates<T: Owned>(db: State, _: Staff, pick: fn(Str, Candidate) -> T?) -> List<T> {
   var found = List<T>()

@@ -5,6 +5,7 @@ import unicode
 import server/backend { Staff, Tx }
 import ../share/money { Rate }
 import ./access
+import ./scores { Score }
 import ./state { Agency, Name, State }
 
 pub data Details { name: Name, rate: Rate, is_paused: Bool = false }
@@ -13,11 +14,15 @@ fn Details.new(agency: Agency) -> Details {
   Details { name: agency.name, rate: agency.rate, is_paused: agency.is_paused }
 }
 
-pub data ListedAgency { key id: Text, details: Details }
+pub data ListedAgency { key id: Text, details: Details, score: Score }
 pub ListedAgency is fields.Fields
 
 export query list(staff: Staff, db: State) -> List<ListedAgency> {
-  access.agencies(db, staff).map((id, agency) => ListedAgency { id, details: Details(agency) })
+  access.agencies(db, staff).map((id, agency) => ListedAgency {
+    id,
+    details: Details(agency),
+    score: scores.of(db, staff, id),
+  })
 }
 
 export mutation add(staff: Staff, edit db: State, edit tx: Tx, details: Details) -> Text {

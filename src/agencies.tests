@@ -21,13 +21,13 @@ test "an admin adds an agency, changes its rate and pauses it" with scenarios, t
     expect tab.is_visible("Enter a percentage above 0, and up to 100.")
     tab.type("Rate (%)", "20")
     tab.click("Add agency")
-    expect rows(tab) == ["North | 20%"]
+    expect rows(tab) == ["North | 20% | 0 | 0 | 0 | $0.00"]
 
     tab.click("Edit North")
     tab.type("Rate (%)", "17.5")
     tab.click("Pause new submissions")
     tab.click("Save")
-    expect rows(tab) == ["North Paused | 17.5%"]
+    expect rows(tab) == ["North Paused | 17.5% | 0 | 0 | 0 | $0.00"]
   })
 }
 

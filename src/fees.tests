@@ -83,3 +83,13 @@ test "a payment from a screen that shows an earlier fee is refused" {
     expect admin.send(paying) fails e and e.code == "changed_elsewhere"
   })
 }
+
+test "the list of agencies says how each has done, and what it's still owed" with test_tabs {
+  play(() => {
+    Office { admin, hal, wes, .. } = office_with_hires()
+    pay_newest_fee(admin, 4)
+    for name in ["Jane", "Sam"] { _ = wes.send(submitting(name)) }
+    expect rows(hal.open_tab("/agencies"))
+      == ["North | 20% | 2 | 2 | 2 | $10,000.00", "West | 17.5% | 3 | 2 | 1 | $10,675.18"]
+  })
+}

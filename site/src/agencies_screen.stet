@@ -15,6 +15,10 @@ view AgenciesScreen() at "/agencies" in Shell {
   live columns = [
     column("details.name", "Agency"),
     column("details.rate", "Rate"),
+    column("score.sent", "Candidates sent"),
+    column("score.introduced", "First with"),
+    column("score.hired", "Hired"),
+    column("score.owed", "Owed"),
     data_table.actions_column("Actions"),
   ]
   live table =
@@ -39,6 +43,7 @@ view AgenciesScreen() at "/agencies" in Shell {
           if agency.details.is_paused { " " <span class="badge">"Paused"</span> }
         }
         "details.rate" => "{words.percent(agency.details.rate)}"
+        "score.owed" => "{words.amount(agency.score.owed, @me.currency)}"
         "actions" => if @me.is_admin {
           <button
             class="ghost icon small"
