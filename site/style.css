@@ -52,15 +52,18 @@
 .field-row { display: grid; gap: 1rem; grid-template-columns: repeat(auto-fit, minmax(11rem, 1fr)) }
 .field-and-button { display: grid; gap: 1rem; grid-template-columns: 1fr auto; align-items: end }
 .contents { display: contents }
+.contents input { width: 100% }
 .wide-form { max-width: none }
 .short-form { max-width: 34rem }
 
 /* Tables */
-.stats { margin-block: .75rem }
+.stats { padding-block: .5rem 1rem }
 .two-lines { display: grid; line-height: 1.35; justify-items: start; padding-block: .2rem }
 .two-lines.figures { justify-items: stretch }
 td dialog { white-space: normal; text-align: start }
 .two-lines > small { color: var(--muted-foreground); font-weight: 400 }
+
+.explainer small { white-space: normal }
 
 /* Signing in */
 .lobby { padding-top: 10vh }

@@ -28,7 +28,8 @@ pub data Listing { page: ServerPage<Listed>, counts: Counts }
 
 export query list(staff: Staff, db: State, now: Now, query: Query) -> Listing {
   (today, agencies) = (db.terms.day_at(now), badges.all(db, staff))
-  var found = access.find_candidates(db, staff, (id, person) => some(Listed(id, person, today, agencies)))
+  var found =
+    access.find_candidates(db, staff, (id, person) => some(Listed(id, person, today, agencies)))
   counts = Counts(found, today)
 
   (words, statuses) = (query.search_words(), query.filter_values("status"))

@@ -16,7 +16,7 @@ view AgenciesScreen() at "/agencies" in Shell {
     column("details.name", "Agency"),
     column("details.rate", "Rate"),
     column("score.sent", "Candidates sent"),
-    column("score.introduced", "First with"),
+    column("score.introduced", "Introduced"),
     column("score.hired", "Hired"),
     column("score.owed", "Owed"),
     data_table.actions_column("Actions"),
@@ -28,7 +28,13 @@ view AgenciesScreen() at "/agencies" in Shell {
 
   <title>"Agencies"</title>
   <header>
-    <hgroup><h1>"Agencies"</h1><p>"Who sends you candidates, and on what terms."</p></hgroup>
+    <hgroup>
+      <h1>"Agencies"</h1>
+      <p>
+        "Who sends you candidates, and on what terms. Invite their recruiters under "
+        <a href="/people">"People"</a> "."
+      </p>
+    </hgroup>
     if @me.is_admin {
       <button class="primary" on.click={@is_adding = true}>
         <Icon name={icons.plus}/>"Add an agency"

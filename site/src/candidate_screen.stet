@@ -24,7 +24,9 @@ view CandidateScreen(id: Text) at "/candidates/{id}" in Shell {
       <div class="row">
         <button on.click={@recording = :application}>"Record an application"</button>
         <button on.click={@recording = :interview}>"Record an interview"</button>
-        <button class="primary" on.click={@recording = :hire}><Icon name={icons.badge_check}/>"Record a hire"</button>
+        <button class="primary" on.click={@recording = :hire}>
+          <Icon name={icons.badge_check}/>"Record a hire"
+        </button>
       </div>
     }
   </header>

@@ -18,14 +18,27 @@ view EarningsScreen() at "/earnings" in Shell {
   live table = data_table.table(@earned, it => it.email, @columns)
 
   <title>"Earnings"</title>
-  <header><hgroup><h1>"Earnings"</h1><p>"Each hire that your introduction was in force for."</p></hgroup></header>
+  <header>
+    <hgroup><h1>"Earnings"</h1><p>"Each hire that your introduction was in force for."</p></hgroup>
+  </header>
   <FeeTotals fees={@earned.map(it => (it.amount, it.paid_on))} currency={@me.currency}/>
-  <data_table.DataTable table={@table} label="Earnings" empty="None of your candidates has been hired yet.">
+  <data_table.DataTable
+    table={@table}
+    label="Earnings"
+    empty="None of your candidates has been hired yet."
+  >
     view cell(row, field) {
       match field {
-        "name" => <div class="two-lines"><strong>{row.name}</strong><small>{row.position}</small></div>
+        "name" => <div class="two-lines">
+          <strong>{row.name}</strong><small>{row.position}</small>
+        </div>
         "day" => "{locale.date(row.day)}"
-        "amount" => <FeeAmount amount={row.amount} rate={row.rate} salary={row.salary} currency={@me.currency}/>
+        "amount" => <FeeAmount
+          amount={row.amount}
+          rate={row.rate}
+          salary={row.salary}
+          currency={@me.currency}
+        />
         else => <PaymentStatus paid_on={row.paid_on}/>
       }
     }

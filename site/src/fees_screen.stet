@@ -24,15 +24,30 @@ view FeesScreen() at "/fees" in Shell {
   live table = data_table.table(@placements, it => it.id, @columns)
 
   <title>"Fees"</title>
-  <header><hgroup><h1>"Fees"</h1><p>"Each hire that an agency's introduction was in force for."</p></hgroup></header>
+  <header>
+    <hgroup>
+      <h1>"Fees"</h1><p>"Each hire that an agency's introduction was in force for."</p>
+    </hgroup>
+  </header>
   <FeeTotals fees={@placements.map(it => (it.credit.amount, it.paid_on))} currency={@me.currency}/>
-  <data_table.DataTable table={@table} label="Fees" empty="Nobody has been hired through an agency yet.">
+  <data_table.DataTable
+    table={@table}
+    label="Fees"
+    empty="Nobody has been hired through an agency yet."
+  >
     view cell(row, field) {
       match field {
-        "name" => <div class="two-lines"><a href="/candidates/{row.id}">{row.name}</a><small>{row.position}</small></div>
+        "name" => <div class="two-lines">
+          <a href="/candidates/{row.id}">{row.name}</a><small>{row.position}</small>
+        </div>
         "credit.agency.name" => <AgencyLabel agency={row.credit.agency}/>
         "day" => "{locale.date(row.day)}"
-        "credit.amount" => <FeeAmount amount={row.credit.amount} rate={row.credit.rate} salary={row.salary} currency={@me.currency}/>
+        "credit.amount" => <FeeAmount
+          amount={row.credit.amount}
+          rate={row.credit.rate}
+          salary={row.salary}
+          currency={@me.currency}
+        />
         else => <Payment placement={row} me={@me}/>
       }
     }
@@ -47,7 +62,13 @@ view Payment(placement: Placement, me: Me) {
   <div class="row">
     <PaymentStatus paid_on={placement.paid_on}/>
     if me.is_admin and placement.paid_on is none {
-      <button class="small" aria-label="Record payment for {placement.name}" on.click={@is_paying = true}>"Record payment"</button>
+      <button
+        class="small"
+        aria-label="Record payment for {placement.name}"
+        on.click={@is_paying = true}
+      >
+        "Record payment"
+      </button>
     }
   </div>
   if @is_paying {
@@ -61,7 +82,9 @@ view Payment(placement: Placement, me: Me) {
       >
         <hgroup>
           <h2>"New payment"</h2>
-          <p>"{words.amount(@credit.amount, me.currency)} to {@credit.agency.name}, for {placement.name}."</p>
+          <p>
+            "{words.amount(@credit.amount, me.currency)} to {@credit.agency.name}, for {placement.name}."
+          </p>
         </hgroup>
         <DayField label="Paid on" today={me.today}/>
         <Field label="Invoice number or note (optional)" name="note" autocomplete="off"/>

@@ -13,7 +13,8 @@ import ./verdict { FeeVerdict }
 pub view HireDialog(person: History, me: Me, on.close) {
   var day: Date? = me.today
   var salary: Salary? = none
-  live latest_position = Text(person.lines.filter_map(line => sender_of(line.what)).last()?.position else "")
+  live latest_position =
+    Text(person.lines.filter_map(line => sender_of(line.what)).last()?.position else "")
 
   // A query needs all of its arguments, so it has stand-ins until both fields are filled in. The
   // last quote stays up while the next is on its way, but can't be accepted.
@@ -24,23 +25,33 @@ pub view HireDialog(person: History, me: Me, on.close) {
   <dialog.Dialog aria-label="New hire" on.close={on.close()}>
     <form
       on.submit={
-        settlement = @quoted else fail calls.invalid("Enter the day, and a yearly salary such as 65000.")
+        settlement =
+          @quoted else fail calls.invalid("Enter the day, and a yearly salary such as 65000.")
         // allow(unchecked-edit): this adds an entry, and only suggests a position.
         await Server.hires.add(person.id, Seen.of(settlement), form)
         on.close()
       }
     >
-      <hgroup><h2>"Hire {person.name}"</h2><p>"This settles who is owed a fee, and closes their file."</p></hgroup>
+      <hgroup>
+        <h2>"Hire {person.name}"</h2><p>"This settles who is owed a fee, and closes their file."</p>
+      </hgroup>
       <Field label="Position" name="position" value={@latest_position} required/>
       <div class="field-row">
         <Field label="Offer accepted on" type="date" value={edit @day} required/>
-        <Field label="Yearly salary ({me.currency})" inputmode="decimal" value={edit @salary} required/>
+        <Field
+          label="Yearly salary ({me.currency})"
+          inputmode="decimal"
+          value={edit @salary}
+          required
+        />
       </div>
       <div role="status">
         if @quoted is some(settlement) {
           <FeeVerdict settlement={settlement} currency={me.currency}/>
         } else {
-          <p class="muted">"Enter the day and a salary, such as 65000, to see who would be owed a fee."</p>
+          <p class="muted">
+            "Enter the day and a salary, such as 65000, to see who would be owed a fee."
+          </p>
         }
       </div>
       <DialogButtons submit="Record the hire" is_ready={not @kept.is_stale} on.cancel={on.close()}/>

@@ -1,4 +1,4 @@
-.history { margin-block: 1rem 0; padding: 0; list-style: none }
+.history { max-width: 52rem; margin-block: 1rem 0; padding: 0; list-style: none }
 li { position: relative; display: grid; grid-template-columns: 6.5rem 2rem 1fr auto; gap: 0 1rem; align-items: start; padding-bottom: 1.5rem; margin: 0 }
 time { padding-top: .3rem; text-align: end; color: var(--muted-foreground); font-variant-numeric: tabular-nums }
 

@@ -29,14 +29,27 @@ view HistoryLine(person: History, line: Line, me: Me) {
       if not line.note.is_blank() { <p class="note">{line.note}</p> }
       <small>"Recorded by {signed(line.recorded, me)}"</small>
       if line.struck is some(correction) {
-        <p class="danger">"Struck out by {signed(correction.signature, me)}: {correction.reason}"</p>
+        <p class="danger">
+          "Struck out by {signed(correction.signature, me)}: {correction.reason}"
+        </p>
       }
     </div>
     if line.may_strike {
-      <button class="ghost small" aria-label="Strike out: {@subject}" on.click={@is_striking = true}>"Strike out"</button>
+      <button
+        class="ghost small"
+        aria-label="Strike out: {@subject}"
+        on.click={@is_striking = true}
+      >
+        "Strike out"
+      </button>
     }
     if @is_striking {
-      <StrikeDialog id={person.id} number={line.number} subject={@subject} on.close={@is_striking = false}/>
+      <StrikeDialog
+        id={person.id}
+        number={line.number}
+        subject={@subject}
+        on.close={@is_striking = false}
+      />
     }
   </li>
 }
@@ -49,7 +62,7 @@ view Symbol(what: Happening) {
     :application(_, _) => <Icon name={icons.inbox}/>
     :interview => <Icon name={icons.messages_square}/>
     :hire(_, _) => <Icon name={icons.badge_check}/>
-    :payment => <Icon name={icons.receipt}/>
+    :payment => <Icon name={icons.receipt_text}/>
   }
 }
 

@@ -2,7 +2,6 @@
 import avatar { Avatar }
 import icons { Icon }
 import router
-import widgets/dialog
 import widgets/menus
 import widgets/toasts
 import widgets/tooltips
@@ -17,7 +16,6 @@ pub view Layout(children: view()) {
   // An invisible screen keeps its typing and its scroll position.
   <div class.signed-out={Server.session_ended}>
     children()
-    <dialog.ConfirmDialog/>
     <toasts.ToastList/>
     <tooltips.Tooltips/>
   </div>
@@ -43,13 +41,13 @@ pub view Shell(children: view()) in Layout {
       <nav>
         if @me.is_staff {
           <NavLink section="candidates"><Icon name={icons.book_user}/>"Candidates"</NavLink>
-          <NavLink section="fees"><Icon name={icons.receipt}/>"Fees"</NavLink>
+          <NavLink section="fees"><Icon name={icons.receipt_text}/>"Fees"</NavLink>
           <NavLink section="agencies"><Icon name={icons.briefcase}/>"Agencies"</NavLink>
           <NavLink section="people"><Icon name={icons.users}/>"People"</NavLink>
           <NavLink section="terms"><Icon name={icons.scale}/>"Terms"</NavLink>
         } else {
           <NavLink section="submissions"><Icon name={icons.send}/>"Submissions"</NavLink>
-          <NavLink section="earnings"><Icon name={icons.receipt}/>"Earnings"</NavLink>
+          <NavLink section="earnings"><Icon name={icons.receipt_text}/>"Earnings"</NavLink>
         }
       </nav>
       <menus.Menu aria-label="Your account" class="ghost">

@@ -3,3 +3,5 @@ small { color: var(--muted-foreground) }
 .gauge { grid-column: 1 / -1; height: 4px; border-radius: 2px; background: var(--border) }
 .gauge > div { height: 100%; min-width: 4px; border-radius: inherit; background: var(--hue, var(--primary)) }
 .soon small { color: var(--caution); font-weight: 600 }
+
+@media (width < 40rem) { .period { width: auto } }

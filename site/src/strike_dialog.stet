@@ -13,7 +13,9 @@ pub view StrikeDialog(id: Text, number: Int, subject: Str, on.close) {
     >
       <hgroup>
         <h2>"Strike out this entry?"</h2>
-        <p>"“{subject}” will stop counting, and stay in the history with your reason. This can't be undone."</p>
+        <p>
+          "“{subject}” will stop counting, and stay in the history with your reason. This can't be undone."
+        </p>
       </hgroup>
       <Field label="Reason" name="reason" required autocomplete="off"/>
       <DialogButtons submit="Strike it out" on.cancel={on.close()}/>

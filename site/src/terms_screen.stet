@@ -82,7 +82,7 @@ view TermsScreen() at "/terms" in Shell {
 view HowItWorks() {
   <section>
     <h2>"How a fee is settled"</h2>
-    <ul class="list">
+    <ul class="list explainer">
       <li>
         <div>
           "The first introduction holds"

@@ -15,6 +15,7 @@ pub view Timeline(lines: List<Line>, marked_day: Date, marked_as: Str) {
     @figures.map(it => it.period.first) + @figures.map(it => it.period.last) + [marked_day]
 
   if @rows.is_empty() { return }
+
   scale = Axis.around(@days) else return
 
   <figure class="card timeline" aria-label="Periods of protection">

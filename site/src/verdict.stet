@@ -37,7 +37,7 @@ pub view FeeVerdict(settlement: Settlement, currency: Str, is_paid: Bool = false
 
   <div class="verdict tint-{settlement.credit?.agency.tint else 0}">
     if settlement.credit is some(credit) {
-      <Icon name={icons.receipt}/>
+      <Icon name={icons.receipt_text}/>
       <strong>"{credit.agency.name} {@verb} {words.amount(credit.amount, currency)}"</strong>
       <p>
         "Its introduction was in force on {@day}, and earns {words.percent(credit.rate)} of {words.amount(settlement.salary, currency)}."
