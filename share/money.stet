@@ -7,6 +7,10 @@ pub type Money = Decimal(2)
 pub type Salary = Money where 0 < it < 1_000_000_000_000, "Enter a yearly salary, such as 65000."
 
 pub fn share_of(salary: Salary, rate: Rate) -> Money {
+  // It's the nearest hundredth, with a half going up, and is never more than the salary.
+  claim result.units == (salary.units * rate.units + 5_000) / 10_000
+  claim 0 <= result.units <= salary.units
+
   Money.units(salary.units).mul_div(rate.units, 10_000, :half_up) else never
 }
 

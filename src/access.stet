@@ -8,6 +8,7 @@ import ./register/matching
 import ./register/agency_view { Earning, Submission }
 import ./register/candidate { Candidate }
 import ./register/entry { Introduction, Stamp }
+import ./register/rules { is_sound, keeps_history, stays_sound }
 import ./roles { Role }
 import ./state { Agency, State }
 
@@ -45,7 +46,7 @@ pub fn recruiter(db: State, user_id: Str) -> Recruiter {
 fn unseal(stored: Private<Candidate>) -> read Candidate {
   from stored
 
-  stored.read(private_rows.read_as(stored.owner)) else never
+  stored.read(private_rows.read_as(state.employer)) else panic("the employer owns every row")
 }
 
 pub fn candidate(db: State, _: Staff, id: Str) -> Candidate {
@@ -70,16 +71,22 @@ pub fn candidates_sent_by(db: State, _: Staff, agency_id: Str) -> List<Candidate
 // Returns what `pick` makes of each candidate, leaving out those for whom it gives none.
 pub fn find_candidates<T: Owned>(db: State, _: Staff, pick: fn(Str, Candidate) -> T?) -> List<T> {
   var found = List<T>()
-  for row in db.candidates.all() { found.push(pick(row.key(), unseal(row.value())) else continue) }
+  for row in db.candidates.all() {
+    found.push(pick(row.key(), unseal(row.value())) else continue)
+  }
+
   found
 }
 
 // The id and the history of whoever has this address, both new if they aren't in the register.
 fn find_or_start(db: State, edit tx: Tx, email: Str, name: Str) -> (Text, Candidate) {
-  match db.candidates.find(it => it.mailbox, matching.mailbox_key(email)) {
-    some((id, stored)) => (id, unseal(stored))
-    none => (tx.new_id(), Candidate { email, name })
+  id = match db.candidates.find(it => it.mailbox, matching.mailbox_key(email)) {
+    some((known_id, _)) => known_id
+    none => tx.new_id()
   }
+
+  stored = db.candidates.get(id) else return (id, Candidate { email, name })
+  (id, unseal(stored))
 }
 
 pub fn candidate_at(db: State, _: Staff, edit tx: Tx, email: Str, name: Str) -> (Text, Candidate) {
@@ -89,6 +96,12 @@ pub fn candidate_at(db: State, _: Staff, edit tx: Tx, email: Str, name: Str) -> 
 pub fn stamp(tx: Tx) -> Stamp { Stamp { user_id: tx.user_id, at: tx.now } }
 
 pub fn save(edit db: State, id: Str, take person: Candidate) {
+  // Every mutation keeps a history sound, and keeps all that was in it.
+  proved require match db.candidates.row(id) {
+    some(stored) => stays_sound(unseal(stored), person) and keeps_history(unseal(stored), person)
+    none => is_sound(person)
+  }
+
   db.candidates.put(id, Private(state.employer, person))
 }
 

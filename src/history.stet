@@ -31,7 +31,15 @@ pub data Signature { name: Text, at: Moment }
 
 pub data Correction { reason: Text, signature: Signature }
 
-pub data Line { key number: Int, day: Date, what: Happening, note: Text, recorded: Signature, struck: Correction?, may_strike: Bool }
+pub data Line {
+  key number: Int,
+  day: Date,
+  what: Happening,
+  note: Text,
+  recorded: Signature,
+  struck: Correction?,
+  may_strike: Bool,
+}
 
 // Another candidate with the same name, who may be the same person.
 pub data Namesake { key id: Text, email: Text }
@@ -58,7 +66,10 @@ export query get(staff: Staff, db: State, now: Now, id: Text) -> History {
       what,
       note: entry.note,
       recorded: Signature(db, entry.stamp),
-      struck: entry.strike.map(it => Correction { reason: it.reason, signature: Signature(db, it.stamp) }),
+      struck: entry.strike.map(it => Correction {
+        reason: it.reason,
+        signature: Signature(db, it.stamp),
+      }),
       may_strike: access.is_admin(staff.role) and person.strike_refusal(entry) is none,
     })
   }

@@ -1,17 +1,14 @@
 // What the server saves, and the rules that it follows. Rows are held in memory, and each change is
 // synced to a log on disk before the reply is sent.
 import server/members
-import server/private_rows { Private }
+import server/private_rows { Private, Reader }
 import server/saved_state
 import server/store
 import ../share/money { Rate }
 import ./register/matching
 import ./register/candidate { Candidate }
 import ./register/entry { Entry }
-import ./register/rules {
-  hire_credits_holder, introductions_take_turns, is_hired_at_most_once, keeps_history,
-  pays_each_fee_at_most_once,
-}
+import ./register/rules { is_sound, keeps_history }
 import ./roles { Role }
 import ./terms { Terms }
 
@@ -44,6 +41,8 @@ pub CandidateIndexes is store.Indexes<Text, Private<Candidate>> {
   }
 }
 
+pub type Candidates = store.Table<Text, Private<Candidate>, store.InMemory, CandidateIndexes>
+
 pub type State {
   pub terms: Terms = Terms {},
   pub names: store.Table<Text, Name> = store.Table(),       // by user id
@@ -51,8 +50,7 @@ pub type State {
   pub recruiters: store.Table<Text, Text> = store.Table(),  // their agency's id, by user id
 
   // By id. Only access.stet can look inside one.
-  pub candidates: store.Table<Text, Private<Candidate>, store.InMemory, CandidateIndexes> =
-    store.Table(),
+  pub candidates: Candidates = store.Table(),
 }
 
 pub State is store.Tables
@@ -79,76 +77,87 @@ pub State is saved_state.Stored {
   staff_role = Role.staff.rank()  // The lowest rank for an export that takes `Staff`.
 
   // This runs after every change, whichever mutation made it. If a rule is broken, nothing is
-  // saved, and `proved require` shows that no mutation ever breaks it.
+  // saved. Where there's a `proved require`, it's also proved that no mutation breaks it.
   fn rules(before: State, after: State, edit tx: saved_state.Tx) {
     State { terms: new_terms, names, agencies, recruiters, candidates } = after
     is_staff = tx.role >= Role.staff.rank()
     is_admin = tx.role >= Role.admin.rank()
 
-    tx.guard_rule("only an admin sets the terms", new_terms == before.terms or is_admin)
+    kept_terms =
+      tx.keeps_rule("only an admin sets the terms", new_terms == before.terms or is_admin)
+    proved require kept_terms
 
     only_own_name = names.all_changes(before.names, (member_id, _, _) => member_id == tx.user_id)
-    tx.guard_rule("only staff can set someone else's name", only_own_name or is_staff)
+    kept_names = tx.keeps_rule("only staff can set someone else's name", only_own_name or is_staff)
+    proved require kept_names
 
     admin_keeps_agencies =
       agencies.all_changes(before.agencies, (_, _, agency) => is_admin and agency is not none)
-    tx.guard_rule(
+    kept_agencies = tx.keeps_rule(
       "only an admin adds or edits an agency, and none is removed",
       admin_keeps_agencies,
     )
+    proved require kept_agencies
 
     staff_place_recruiters = recruiters.all_changes(before.recruiters, (_, _, _) => is_staff)
-    tx.guard_rule("only staff say which agency a recruiter works for", staff_place_recruiters)
+    kept_recruiters =
+      tx.keeps_rule("only staff say which agency a recruiter works for", staff_place_recruiters)
+    proved require kept_recruiters
 
     reader = private_rows.read_as(employer)
-    history_stays = candidates.all_changes(before.candidates, (_, old_row, new_row) => {
-      was = old_row?.read(reader) else return true
-      new_row?.read(reader) is some(person) and keeps_history(was, person, may_strike: is_admin)
-    })
-
+    history_stays = all_histories(before.candidates, candidates, reader, keeps_history)
     tx.guard_rule("nothing in a history is edited or deleted", history_stays)
 
-    entries_are_allowed = candidates.all_changes(before.candidates, (_, old_row, new_row) => {
-      person = new_row?.read(reader) else return false
-      known = min(old_row?.read(reader)?.entries.size else 0, person.entries.size)
-      person.entries[known..].all(entry => before.may_record(tx, entry))
-    })
+    all_sound = all_histories(before.candidates, candidates, reader, (_, now) => is_sound(now))
+    tx.guard_rule("one agency holds a day, and only it is credited and paid", all_sound)
 
-    tx.guard_rule(
-      "people record only what's theirs to record, and truly dated",
-      entries_are_allowed,
+    all_allowed = all_histories(
+      before.candidates,
+      candidates,
+      reader,
+      (was, now) => before.may_change(tx, was, now),
     )
-
-    first_holds = candidates.all_changes(before.candidates, (_, _, new_row) => {
-      new_row?.read(reader) is some(person) and introductions_take_turns(person)
-    })
-
-    tx.guard_rule("the first introduction holds until its period ends", first_holds)
-
-    credits_holder = candidates.all_changes(before.candidates, (_, _, new_row) => {
-      new_row?.read(reader) is some(person)
-        and is_hired_at_most_once(person)
-        and hire_credits_holder(person)
-    })
-
-    tx.guard_rule("a hire credits just the agency that was in force", credits_holder)
-
-    paid_once = candidates.all_changes(before.candidates, (_, _, new_row) => {
-      new_row?.read(reader) is some(person) and pays_each_fee_at_most_once(person)
-    })
-
-    tx.guard_rule("no fee is paid twice", paid_once)
+    tx.guard_rule("people record only what they may, truly dated", all_allowed)
   }
 }
 
+// Whether `rule` holds for each candidate that a change touches, given their history before and
+// after it. A new candidate had an empty history, and none may be removed.
+fn all_histories(
+  before: Candidates,
+  after: Candidates,
+  reader: Reader,
+  rule: fn(Candidate, Candidate) -> Bool,
+) -> Bool {
+  after.all_changes(before, (_, old_row, new_row) => {
+    now = new_row?.read(reader) else return false
+    was = old_row?.read(reader)
+      else return rule(Candidate { email: now.email, name: now.name }, now)
+    rule(was, now)
+  })
+}
+
+// A change adds at most one entry, and only an admin's can touch an older one, to strike it out.
+fn State.may_change(self, tx: saved_state.Tx, was: Candidate, now: Candidate) -> Bool {
+  if now.entries.size <= was.entries.size { return now == was or tx.role >= Role.admin.rank() }
+  last = now.entries.size - 1
+  now.entries[..last] == was.entries and @may_record(tx, was, now.entries[last])
+}
+
 // A recruiter submits for their own agency, today. The rest is the employer's, and may be earlier.
-fn State.may_record(self, tx: saved_state.Tx, entry: Entry) -> Bool {
+fn State.may_record(self, tx: saved_state.Tx, person: Candidate, entry: Entry) -> Bool {
   if entry.stamp.user_id != tx.user_id or entry.stamp.at != tx.now { return false }
   today = @terms.day_at(tx.now)
   if entry.pitch() is some(pitch) {
+    if entry.event is :introduction(_) and not person.is_open_on(today) { return false }
     return @recruiters.get(tx.user_id) == pitch.agency_id and entry.day == today
   }
 
-  needed = if entry.event is :payment { Role.admin } else { Role.staff }
+  needed: Role = match entry.event {
+    :payment => :admin
+    :application(period) if person.would_overturn(period) is not none => :admin
+    else => :staff
+  }
+
   tx.role >= needed.rank() and entry.day <= today
 }

@@ -18,17 +18,32 @@ fn sample_state() -> State {
   sample
 }
 
-fn may_change_jane(user_id: Str, role: Role, make_edit: fn(edit Candidate)) -> Bool {
-  is_allowed(user_id, role, db => {
-    stored = db.candidates.get("jane") else panic("she's in the sample")
-    var person: Candidate = copy (stored.read(private_rows.read_as(stored.owner)) else never)
-    make_edit(edit person)
-    db.candidates.put("jane", Private(employer, person))
-  })
+fn change_jane(edit db: State, make_edit: fn(edit Candidate)) {
+  stored = db.candidates.get("jane") else panic("she's in the sample")
+  var person: Candidate = copy (stored.read(private_rows.read_as(stored.owner)) else never)
+  make_edit(edit person)
+  db.candidates.put("jane", Private(employer, person))
 }
 
-fn is_allowed(user_id: Str, role: Role, make_edit: fn(edit State)) -> Bool {
-  before = sample_state()
+fn may_change_jane(user_id: Str, role: Role, make_edit: fn(edit Candidate)) -> Bool {
+  is_allowed(user_id, role, db => change_jane(edit db, make_edit))
+}
+
+fn may_add(before: State, role: Role, entry: Entry) -> Bool {
+  is_allowed(
+    entry.stamp.user_id,
+    role,
+    before,
+    db => change_jane(edit db, person => person.entries.push(entry)),
+  )
+}
+
+fn is_allowed(
+  user_id: Str,
+  role: Role,
+  before: State = sample_state(),
+  make_edit: fn(edit State),
+) -> Bool {
   var after = copy before, tx = saved_state.fake_tx(user_id, stamp_of(user_id).at, role.rank())
   make_edit(edit after)
   saved_state.run_rules(before, after, edit tx)
@@ -98,33 +113,30 @@ test "the first introduction holds until its period ends" {
   expect not may_change_jane("west", :recruiter, person => person.entries.push(second))
 }
 
-test "a hire credits just the agency that was in force" {
-  expect may_change_jane("hal", :staff, person => { _ = hires(edit person, 5) })
-  expect not may_change_jane("hal", :staff, person => {
-    _ = hires(edit person, 5)
-    person.entries.push(copy person.entries[2])
-  })
-
-  fee: Fee? = each(
-    none,
-    some(Fee { agency_id: "west", rate: 20, amount: 10_000 }),
-    some(Fee { agency_id: "north", rate: 20, amount: 1 }),
-  )
+fn hire_entry(fee: Fee?) -> Entry {
   hire = Hire { day: march(5), position: "Welder", salary: 50_000, fee }
-  wrong = Entry { day: march(5), event: :hire(hire), note: "", stamp: stamp_of("hal") }
-  expect not may_change_jane("hal", :staff, person => person.entries.push(wrong))
+  Entry { day: march(5), event: :hire(hire), note: "", stamp: stamp_of("hal") }
+}
+
+test "a hire credits just the agency that was in force, once" {
+  var db = sample_state()
+  fee = Fee { agency_id: "north", rate: 20, amount: 10_000 }
+  expect may_add(db, :staff, hire_entry(fee))
+  expect not may_add(db, :staff, hire_entry(none))
+  expect not may_add(db, :staff, hire_entry(Fee { ..fee, agency_id: "west" }))
+  expect not may_add(db, :staff, hire_entry(Fee { ..fee, amount: 1 }))
+  change_jane(edit db, person => { _ = hires(edit person, 5) })
+  expect not may_add(db, :staff, hire_entry(fee))
 }
 
 test "only an admin records a payment, and no fee is paid twice" {
+  var db = sample_state()
   payment = Entry { day: march(5), event: :payment, note: "", stamp: stamp_of("hal") }
-  (role, count) = (each(Role.staff, Role.admin), each(1, 2))
-  is_saved = may_change_jane("hal", role, person => {
-    _ = hires(edit person, 5)
-    person.entries.grow_by(count, payment)
-  })
-
-  expect is_saved == (role is :admin and count == 1)
-  expect not may_change_jane("hal", :admin, person => person.entries.push(payment))
+  expect not may_add(db, :admin, payment)
+  change_jane(edit db, person => { _ = hires(edit person, 5) })
+  expect may_add(db, :admin, payment) and not may_add(db, :staff, payment)
+  change_jane(edit db, person => person.entries.push(payment))
+  expect not may_add(db, :admin, payment)
 }
 
 test "only an admin strikes out an entry, and never an agency's" {
@@ -133,4 +145,9 @@ test "only an admin strikes out an entry, and never an agency's" {
   expect not may_change_jane("ada", :admin, person => {
     person.entries[0].strike = Strike { reason: "Too dear", stamp: stamp_of("ada") }
   })
+}
+
+test "only an admin records an application that overturns an introduction" {
+  expect may_change_jane("hal", :admin, person => applies(edit person, 0))
+  expect not may_change_jane("hal", :staff, person => applies(edit person, 0))
 }

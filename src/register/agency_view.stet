@@ -91,3 +91,25 @@ pub fn earning(person: Candidate, agency_id: Str) -> Earning? {
     paid_on: person.paid_on(),
   }
 }
+
+// An agency is shown nothing of an entry that isn't its own, and a refusal is the same whatever
+// else is in the candidate's history.
+pub proof fn gives_nothing_away(
+  person: Candidate,
+  other: Candidate,
+  entry: Entry,
+  agency_id: Str,
+  today: Date,
+) {
+  claim if submission(person, entry, agency_id, today) is some(shown) {
+    match entry.event {
+      :introduction(Introduction { pitch, .. }) | :refused_submission(pitch) => pitch
+        == Pitch { agency_id, email: shown.email, name: shown.name, position: shown.position }
+      else => false
+    }
+  }
+
+  claim if entry.event is :refused_submission(_) {
+    submission(person, entry, agency_id, today) == submission(other, entry, agency_id, today)
+  }
+}

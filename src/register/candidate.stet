@@ -1,4 +1,5 @@
 // A candidate's history, and whose claim it puts in force on each day.
+part definitions
 part recording
 
 import calls
@@ -6,7 +7,7 @@ import time { Date }
 import /share/money { Salary }
 import /share/period { Period }
 import ./entry { Entry, Fee, Hire, Introduction, Stamp, Strike }
-import ./rules { introductions_take_turns }
+import ./rules { introductions_take_turns, keeps_history, stays_sound }
 
 // The entries are in the order that they were recorded.
 pub data Candidate { email: Text, name: Text, entries: List<Entry> = [] }
@@ -49,7 +50,11 @@ fn overturns(application: Period, introduction: Introduction) -> Bool {
 }
 
 pub fn Candidate.would_overturn(self, application: Period) -> Introduction? {
-  @entries.filter_map(entry => @standing(entry)).first_where(it => overturns(application, it))
+  for entry in @entries {
+    if @standing(entry) is some(it) and overturns(application, it) { return it }
+  }
+
+  none
 }
 
 // Whether a submission would stand. A period that starts after `day` counts against it too, since
@@ -70,6 +75,23 @@ pub fn Candidate.paid_on(self) -> Date? { @entries.first_where(entry => entry.is
 
 // What a hire on this day would owe.
 pub fn Candidate.fee_on(self, day: Date, salary: Salary) -> Fee? {
+  // A fee is owed exactly when an introduction is in force.
+  claim (result is not none) == (any entry in @entries {
+    entry.event is :introduction(introduction) and @is_in_force(introduction, day)
+  })
+
+  // It goes to that agency, at its rate, and never while an earlier application is still running.
+  claim if result is some(fee) {
+    any entry in @entries {
+      entry.event is :introduction(introduction)
+        and @is_in_force(introduction, day)
+        and fee.agency_id == introduction.pitch.agency_id
+        and fee.rate == introduction.rate
+        and fee.amount == money.share_of(salary, introduction.rate)
+        and not @has_applied(introduction.period.first, day)
+    }
+  }
+
   :agency(Introduction { pitch, rate, .. }) = @holder_on(day) else return none
   Fee { agency_id: pitch.agency_id, rate, amount: money.share_of(salary, rate) }
 }

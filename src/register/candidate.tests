@@ -1,4 +1,5 @@
 import ./entry { Pitch }
+import ./rules { is_sound }
 
 // Days are numbered from March 1, 2027, which is day 1.
 pub fn march(day: Int) -> Date {
@@ -148,4 +149,18 @@ test "a payment, a hire and an application are struck out in that order" {
   }
 
   expect person.paid_on() is none and hires(edit person, 11) is none
+}
+
+test "a history in which two introductions share a day isn't sound" {
+  var person = jane()
+  day = each(10, 11)
+  _ = submits(edit person, "north", 1)
+  person.entries.push(Entry {
+    day: march(day),
+    event: :introduction(asking("west", day)),
+    note: "",
+    stamp: stamp_of("west"),
+  })
+
+  expect is_sound(person) == (day == 11)
 }

@@ -4,6 +4,20 @@ part of candidate
 // Gives an agency the introduction that it asks for if the candidate is open, and otherwise records
 // that it was refused. Returns the position of the entry that answers it.
 pub fn Candidate.submit(edit self, asked: Introduction, note: Str, stamp: Stamp) -> Int {
+  claim stays_sound(old self, self) and keeps_history(old self, self)
+
+  // A candidate whom nobody holds is never refused.
+  claim if not (old self).is_taken(asked.period.first) {
+    @entries.get(result)?.event == some(:introduction(asked)) and @was_first(asked)
+  }
+
+  // Otherwise nobody gains an introduction, for that day or any other.
+  claim if (old self).is_taken(asked.period.first) {
+    every entry in @entries {
+      if entry.event is :introduction(_) { (old @entries).has(entry) }
+    }
+  }
+
   day = asked.period.first
   if @is_open_on(day) {
     @entries.push(Entry { day, event: :introduction(asked), note, stamp })
@@ -26,16 +40,31 @@ fn Candidate.earlier_answer(self, agency_id: Str, day: Date) -> Int? {
 }
 
 pub fn Candidate.apply(edit self, period: Period, note: Str, stamp: Stamp) {
+  claim stays_sound(old self, self) and keeps_history(old self, self)
+
   @check_not_hired()
   @entries.push(Entry { day: period.first, event: :application(period), note, stamp })
 }
 
 pub fn Candidate.interview(edit self, day: Date, note: Str, stamp: Stamp) {
+  claim stays_sound(old self, self) and keeps_history(old self, self)
+
   @check_known_by(day)
   @entries.push(Entry { day, event: :interview, note, stamp })
 }
 
 pub fn Candidate.hire(edit self, day: Date, position: Str, salary: Salary, stamp: Stamp) {
+  claim stays_sound(old self, self) and keeps_history(old self, self)
+
+  // Nobody is hired twice, and the fee that's recorded is the one that `fee_on` gives.
+  claim if succeeds {
+    every entry in old @entries { entry.event is not :hire(_) or entry.strike is not none }
+  }
+
+  claim if succeeds {
+    @entries.last()?.event is some(:hire(saved)) and saved.fee == (old self).fee_on(day, salary)
+  }
+
   @check_not_hired()
   @check_known_by(day)
   hire = Hire { day, position, salary, fee: @fee_on(day, salary) }
@@ -43,6 +72,13 @@ pub fn Candidate.hire(edit self, day: Date, position: Str, salary: Salary, stamp
 }
 
 pub fn Candidate.pay(edit self, day: Date, note: Str, stamp: Stamp) {
+  claim stays_sound(old self, self) and keeps_history(old self, self)
+
+  // No fee is paid twice.
+  claim if succeeds {
+    every entry in old @entries { entry.event is not :payment or entry.strike is not none }
+  }
+
   hire = @hired() else fail calls.invalid("{@name} hasn't been hired.")
   if hire.fee is none { fail calls.invalid("No fee is owed for {@name}.") }
   if @paid_on() is not none { fail calls.invalid("That fee has already been paid.") }
@@ -51,6 +87,8 @@ pub fn Candidate.pay(edit self, day: Date, note: Str, stamp: Stamp) {
 }
 
 pub fn Candidate.strike_out(edit self, number: Int, strike: Strike) {
+  claim stays_sound(old self, self) and keeps_history(old self, self)
+
   entry = @entries.get(number) else fail calls.not_found("There's no such entry.")
   if @strike_refusal(entry) is some(reason) { fail calls.invalid(reason) }
 
