@@ -3,9 +3,11 @@ import server/scenarios { anonymous }
 import server/two_worlds
 import ./account { signed_in }
 import ./agencies { add_agency }
+import ./hires
 import ./main { play }
-import ./office { Office, applying, as_email, open_office, submitting }
+import ./office { Office, applying, as_email, hire_on, id_of, open_office, pass_days, submitting }
 import ./people { invited, new_recruiter }
+import ./register/candidate { march }
 import ./submissions
 
 // This fails if an agency can see or change what's another's, or use what's only for staff. It
@@ -74,6 +76,22 @@ test "an agency can't tell a rival from a direct application, or when either end
   })
 }
 
+test "an agency can't tell that a rival was credited with its old candidate" with scenarios {
+  set_time_limit(5m)
+  two_worlds.run(play, worlds => {
+    Office { admin, nora, wes, .. } = open_office()
+    _ = nora.send(submitting("Jane"))
+    pass_days(10)
+    _ = wes.send(submitting("Jane"))
+    id = id_of(admin, "Jane")
+    quoting = Server.hires.quote(id, march(11), 50_000)
+    hiring = Server.hires.add(id, calls.Seen.of(admin.send(quoting)), "Welder")
+    _ = worlds.secretly(owner: admin, outsiders: [copy nora], () => admin.post_call(hiring))
+    expect nora.send(quoting) fails e and e.kind is :forbidden
+    expect nora.send(submitting("Jane")).outcome is :refused
+  })
+}
+
 // List what a lower role may use after `except`, so that a route that's added later is refused too.
 const only_for_staff = """
   /_calls/* except /_calls/submissions/* /_calls/account/* /_calls/reset/* /_calls/session
@@ -81,8 +99,11 @@ const only_for_staff = """
   """
 
 const only_for_admins = """
-  /_calls/people/* except /_calls/people/list /_calls/people/invite /_calls/people/withdraw
-  /_calls/people/set_disabled
+  /_calls/people/* /_calls/agencies/* /_calls/employer/* /_calls/entries/* /_calls/fees/*
+  except /_calls/people/list /_calls/people/invite /_calls/people/withdraw
+  /_calls/people/set_disabled /_calls/agencies/list /_calls/employer/current_terms
+  /_calls/employer/zones /_calls/entries/add_application /_calls/entries/add_interview
+  /_calls/fees/list
   """
 
 // This is called for each of two users, on one server. If the test can't make an export work, it
@@ -94,6 +115,8 @@ fn set_up_users(name: Str) -> Customer {
   expect signed_out.post("/_calls/sign_out", "").status() == 204
   ((clerk, _), (leaver, leaver_id)) =
     (invited("clerk-{name}", :staff), invited("left-{name}", :staff))
+  _ = user.send(submitting("{name} Smith"))
+  hire_on(admin, id_of(admin, "{name} Smith"), 1)
   Customer {
     people: [user],
     staff: [copy admin, copy clerk],  // They may see every user's data.
