@@ -71,6 +71,9 @@ test "only an admin can overturn an introduction, and only after a warning" with
     expect tab.has_text(css("dialog"), "North was told that its introduction stands")
     expect outcomes(nora) == [:protected]
     tab.click("Save and overturn")
+    expect verdict(tab).starts_with("Applied directly") and tab.count(css(".plot .protected")) == 0
+    expect drawn(tab, ".overturned").starts_with("Overturned from Mar 1, 2027 through Mar 10, 2027")
+    expect drawn(tab, ".direct").contains("from Feb 28, 2027 through Mar 5, 2027")
     expect rows(nora.open_tab("/submissions")) == [
       "Jane jane@example.org | Welder | Mar 1, 2027 | Overturned | The employer already knew them",
     ]

@@ -132,3 +132,16 @@ test "a hire whose reply is lost is recorded once, and outlasts a restart" with 
     expect verdict(tab).starts_with("North is owed $10,000.00")
   })
 }
+
+test "a hire while a direct application is in force owes nobody" with test_tabs {
+  play(() => {
+    (Office { hal, nora, .. }, id) = contested_jane()
+    pass_days(3)
+    hire_on(hal, id, 11)
+    tab = hal.open_tab("/candidates/{id}")
+    expect verdict(tab)
+      == "No agency is owed a fee: A direct application was in force on Mar 11, 2027."
+    tab.visit("/candidates")
+    expect rows(tab)[0].contains("| Hired with no fee |") and outcomes(nora) == [:ended]
+  })
+}

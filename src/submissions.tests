@@ -55,7 +55,7 @@ test "an introduction is saved once, even if the server crashes or its disk fail
   })
 }
 
-test "new terms, a new rate and a pause leave an introduction as it was" {
+test "new terms, a new rate and a pause leave an introduction as it was" with test_tabs {
   play(() => {
     Office { admin, nora, wes, .. } = open_office()
     answer = nora.send(submitting("Jane"))
@@ -69,6 +69,8 @@ test "new terms, a new rate and a pause leave an introduction as it was" {
     expect wes.send(submitting("Omar")).period == Period { first: march(4), last: march(4) }
     expect nora.send(submitting("Pia")) fails e and e.message.contains("has paused")
     expect nora.send(Server.submissions.list()) == [answer]
+    tab = nora.open_tab("/submissions")
+    expect tab.has_text(css(".alert"), "has paused") and not tab.is_visible("Submit")
   })
 }
 
@@ -137,5 +139,20 @@ test "a recruiter's list has their own submissions, and the days that are left" 
       "Jane jane@example.org | Welder | Mar 1, 2027 | Ended | Ended Mar 10, 2027",
     ]
     expect tab.attribute(css(".soon .gauge > div"), "style") == "width: 40%;"
+  })
+}
+
+test "a period is flagged for its last seven days" with test_tabs {
+  play(() => {
+    nora = open_office().nora
+    _ = nora.send(submitting("Jane"))
+    tab = nora.open_tab("/submissions")
+    for (days, left, flagged) in [
+      (2, "8 days left", 0), (1, "7 days left", 1), (6, "Last day", 1),
+    ] {
+      pass_days(days)
+      tab.reload()
+      expect tab.is_visible(left) and stats(tab)[1] == "Ending within a week {flagged}"
+    }
   })
 }
