@@ -164,3 +164,9 @@ test "a history in which two introductions share a day isn't sound" {
 
   expect is_sound(person) == (day == 11)
 }
+
+test "of two applications in force, the one that ends later is named" {
+  var person = jane()
+  for day in [1, 4, 2] { applies(edit person, day) }
+  expect person.holder_on(march(5)) is :direct(period) and period.last == march(13)
+}
