@@ -43,8 +43,12 @@ The brief leaves these open. Each says what the app does until the owner decides
 - A refused agency isn't told when to try again. Its repeats on the same day aren't recorded.
 - An agency sees only the name that it typed, and only the interviews and the hire that fall in its own period. It never sees the employer's notes.
 - A fee is the agency's rate times the first year's salary, rounded to two decimals, with halves going up.
+- The credited agency sees the salary that its fee is worked out from.
+- An application can be dated up to two years back. An interview or a hire can't be dated before the candidate was known, nor a payment before the hire.
+- A hire that's recorded late goes by its own day. An introduction made after that day earns nothing, and its agency sees it as overturned.
+- The employer sees a candidate under the name and address that they were first recorded with.
 - While a hire stands, applications can't be added or struck out. A hire can't be struck out until its payment has been.
 - Striking out an application restores an introduction that it overturned. It's refused if another introduction has since been given any of the same days.
 - A paused agency can't submit, but keeps its periods and its fees.
-- The currency can't be changed once a hire has been recorded.
+- The currency can't be changed while any hire stands.
 - A recruiter can't move to another agency or to the hiring team. They need a new account.
