@@ -28,6 +28,7 @@ To check a change, run `stet prove --thorough` and `stet test --thorough --scrip
 **Only tested**
 - That no route tells an agency about a rival. Scenes are played twice with a different secret, and the agency's replies are compared. The compiler also checks that only src/access.stet and the rules can open a saved candidate.
 - Matching addresses, working out today and a period's last day, and giving an introduction the current terms.
+- That a valid application, interview, hire or payment is accepted, and saved as it was typed.
 - Accounts, races, lost replies and restarts, and a register of 10,000 candidates.
 - Everything on the screens, including the totals and the timeline.
 
