@@ -41,7 +41,7 @@ The brief leaves these open. Each says what the app does until the owner decides
 - Addresses match without regard to capitals or a `+tag`, or to dots in a Gmail address.
 - Submitting your own candidate again doesn't extend your period. Once it has ended, any agency may submit them, including yours.
 - A refused agency isn't told when to try again. Its repeats on the same day aren't recorded.
-- An agency sees only the name that it typed, and only the interviews and the hire that fall in its own period. It never sees the employer's notes.
+- An agency sees only the name, address and position that it typed, even beside its fee, and only the interviews and the hire that fall in its own period. It never sees the employer's notes.
 - A fee is the agency's rate times the first year's salary, rounded to two decimals, with halves going up.
 - The credited agency sees the salary that its fee is worked out from.
 - An application can be dated up to two years back. An interview or a hire can't be dated before the candidate was known, nor a payment before the hire.

@@ -2,8 +2,9 @@ import test_tabs
 import server/scenarios
 import ./entries
 import ./main { play, rows, stats, verdict }
-import ./office { Office, applying, hire_on, id_of, open_office, pass_days, submitting }
+import ./office { Office, applying, email_of, hire_on, id_of, open_office, pass_days, submitting }
 import ./register/candidate { march }
+import ./submissions
 
 with scenarios
 
@@ -69,6 +70,22 @@ test "each agency sees its own fees, and whether they've been paid" with test_ta
       "Jane Welder | Mar 2, 2027 | $10,000.00 20% of $50,000.00 | Owed",
     ]
     expect stats(wes.open_tab("/earnings")) == ["Owed $10,675.18", "Paid $0.00", "Hires 1"]
+  })
+}
+
+test "a position that a rival typed doesn't reach an agency by way of the hire" with test_tabs {
+  play(() => {
+    Office { hal, nora, wes, .. } = open_office()
+    _ = nora.send(submitting("Jane"))
+    _ = wes.send(Server.submissions.submit(email_of("Jane"), "Jane", "Welder (ref. West 12)", ""))
+
+    // The form suggests the latest submission's position, and Hal leaves it as it is.
+    tab = hal.open_tab("/candidates/{id_of(hal, "Jane")}")
+    tab.click("Record a hire")
+    tab.type("Yearly salary (USD)", "50000")
+    tab.click("Record the hire")
+    expect hal.send(Server.fees.list()).map(it => it.position) == ["Welder (ref. West 12)"]
+    expect nora.send(Server.submissions.earnings()).map(it => it.position) == ["Welder"]
   })
 }
 

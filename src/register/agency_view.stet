@@ -61,6 +61,7 @@ fn last_interview(person: Candidate, period: Period) -> Date? {
   held.map(entry => entry.day).max()
 }
 
+// The position is the agency's own too, since the hire's may have been copied from a rival's pitch.
 pub data Earning {
   name: Text,
   email: Text,
@@ -76,14 +77,14 @@ pub Earning is fields.Fields
 
 // This is none unless the candidate's hire credits that agency.
 pub fn earning(person: Candidate, agency_id: Str) -> Earning? {
-  Hire { day, position, salary, fee } = try person.hired()
+  Hire { day, salary, fee, .. } = try person.hired()
   Fee { rate, amount, .. } = try fee
   :agency(Introduction { pitch, .. }) = person.holder_on(day) else return none
   if pitch.agency_id != agency_id { return none }
   Earning {
     name: pitch.name,
     email: pitch.email,
-    position,
+    position: pitch.position,
     day,
     salary,
     rate,
