@@ -128,6 +128,15 @@ test "striking out an application restores the introduction that it overturned" 
   expect strikes(edit person, each(-1, 0, 1, 2)) fails _
 }
 
+test "an agency whose introduction is restored is told so, even if it was refused that day" {
+  var person = jane()
+  expect submits(edit person, "north", 10)
+  applies(edit person, 9)
+  expect not submits(edit person, "north", 11)
+  strikes(edit person, 1)
+  expect submits(edit person, "north", 11) and person.entries.size == 3
+}
+
 test "an introduction isn't restored over days that another has been promised" {
   var person = jane()
   expect submits(edit person, "north", 10)

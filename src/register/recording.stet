@@ -18,6 +18,22 @@ pub fn Candidate.submit(edit self, asked: Introduction, note: Str, stamp: Stamp)
     }
   }
 
+  // The answer is always an entry of the agency's own.
+  claim match @entries.get(result)?.event {
+    some(:introduction(Introduction { pitch, .. })) | some(:refused_submission(pitch)) =>
+      pitch.agency_id == asked.pitch.agency_id
+    else => false
+  }
+
+  // An agency that holds the candidate is never told that it doesn't.
+  claim every entry in old @entries {
+    if entry.event is :introduction(own)
+        and own.pitch.agency_id == asked.pitch.agency_id
+        and (old self).is_in_force(own, asked.period.first) {
+      @entries.get(result)?.event is some(:introduction(_))
+    }
+  }
+
   day = asked.period.first
   if @is_open_on(day) {
     @entries.push(Entry { day, event: :introduction(asked), note, stamp })
@@ -30,12 +46,16 @@ pub fn Candidate.submit(edit self, asked: Introduction, note: Str, stamp: Stamp)
   @entries.size - 1
 }
 
-// An agency that holds the candidate, or was refused today, just gets the same answer again.
+// An agency that holds the candidate, or was refused today, just gets the same answer again. It can
+// be both, if its introduction has been restored since, and then the introduction is the answer.
 fn Candidate.earlier_answer(self, agency_id: Str, day: Date) -> Int? {
+  held = @entries.find_last_where(entry => {
+    @standing(entry) is some(own) and own.pitch.agency_id == agency_id and day <= own.period.last
+  })
+
+  if held is not none { return held }
   @entries.find_last_where(entry => {
-    if entry.pitch()?.agency_id != agency_id { return false }
-    if @standing(entry) is some(introduction) { return day <= introduction.period.last }
-    entry.event is :refused_submission(_) and entry.day == day
+    entry.event is :refused_submission(pitch) and pitch.agency_id == agency_id and entry.day == day
   })
 }
 
