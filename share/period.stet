@@ -10,6 +10,10 @@ pub fn Period.lasting(first: Date, days: Int) -> Period {
 
 pub fn Period.covers(self, day: Date) -> Bool { @first <= day and day <= @last }
 
+pub fn Period.overlaps(self, other: Period) -> Bool {
+  @first <= other.last and other.first <= @last
+}
+
 pub fn Period.days(self) -> Int { time.days_between(@first, @last) + 1 }
 
 // This counts today, so it's 1 on the last day.

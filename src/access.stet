@@ -50,6 +50,10 @@ fn unseal(stored: Private<Candidate>) -> read Candidate {
 }
 
 pub fn candidate(db: State, _: Staff, id: Str) -> Candidate {
+  claim if succeeds {
+    db.candidates.row(id) is some(row) and identical(result, unseal(row))
+  }
+
   stored = db.candidates.get(id) else fail calls.not_found("There's no such candidate.")
   unseal(stored)
 }

@@ -77,6 +77,7 @@ test "nothing in a history is edited or deleted" {
   expect not is_allowed("ada", :admin, db => db.candidates.remove("jane"))
   expect not may_change_jane("ada", :admin, person => person.entries.clear())
   expect not may_change_jane("ada", :admin, person => { person.email = "joan@example.org" })
+  expect not may_change_jane("ada", :admin, person => { person.name = "Joan" })
   expect not may_change_jane("ada", :admin, person => {
     person.entries[0].event = :introduction(asking("north", 1, days: 3))
   })

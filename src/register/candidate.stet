@@ -7,7 +7,7 @@ import time { Date }
 import /share/money { Salary }
 import /share/period { Period }
 import ./entry { Entry, Fee, Hire, Introduction, Stamp, Strike }
-import ./rules { introductions_take_turns, keeps_history, stays_sound }
+import ./rules { introductions_take_turns, keeps_history, others_keep_clear, stays_sound }
 
 // The entries are in the order that they were recorded.
 pub data Candidate { email: Text, name: Text, entries: List<Entry> = [] }
@@ -38,6 +38,8 @@ pub fn Candidate.days_in_force(self, application: Period) -> Period? {
 
 // The entry's introduction, unless it has none or that has been overturned.
 pub fn Candidate.standing(self, entry: Entry) -> Introduction? {
+  claim result == if entry.event is :introduction(it) and @was_first(it) { some(it) } else { none }
+
   :introduction(introduction) = entry.event else return none
   is_overturned =
     @entries.any(other => other.application() is some(period) and overturns(period, introduction))

@@ -174,6 +174,21 @@ test "a history in which two introductions share a day isn't sound" {
   expect is_sound(person) == (day == 11)
 }
 
+test "a history that has one introduction twice isn't sound" {
+  var person = jane()
+  _ = submits(edit person, "north", 1)
+  person.entries.push(person.entries[0])
+  expect not is_sound(person)
+}
+
+test "a history in which a payment comes before its hire isn't sound" {
+  var person = jane()
+  day = each(2, 3)
+  expect submits(edit person, "north", 1) and hires(edit person, 3) == "north"
+  person.entries.push(Entry { day: march(day), event: :payment, note: "", stamp: stamp_of("ada") })
+  expect is_sound(person) == (day == 3)
+}
+
 test "of two applications in force, the one that ends later is named" {
   var person = jane()
   for day in [1, 4, 2] { applies(edit person, day) }

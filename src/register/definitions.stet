@@ -1,34 +1,41 @@
-// The terms that the claims are stated in. They read the entries' own fields, and call none of the
-// code that they judge, so that one slip can't change both.
+// The terms that the claims and the rules are stated in. They read the entries' own fields, and
+// share no function with the code that they judge, so that one slip can't change both.
 part of candidate
 
 // A direct application runs from before the first of these days through the second.
-spec fn Candidate.has_applied(self, since: Date, through: Date) -> Bool {
-  any entry in @entries {
+fn Candidate.has_applied(self, since: Date, through: Date) -> Bool {
+  @entries.any(entry => {
     entry.strike is none
       and entry.event is :application(period)
       and period.first < since
       and through <= period.last
-  }
+  })
 }
 
 // No direct application from an earlier day was still running when it was made.
-spec fn Candidate.was_first(self, introduction: Introduction) -> Bool {
+pub fn Candidate.was_first(self, introduction: Introduction) -> Bool {
   not @has_applied(introduction.period.first, introduction.period.first)
 }
 
-spec fn Candidate.is_in_force(self, introduction: Introduction, day: Date) -> Bool {
+pub fn Candidate.is_in_force(self, introduction: Introduction, day: Date) -> Bool {
   introduction.period.first <= day and day <= introduction.period.last and @was_first(introduction)
 }
 
 // They've been hired, or someone's period hasn't ended by `day`.
-spec fn Candidate.is_taken(self, day: Date) -> Bool {
-  any entry in @entries {
+pub fn Candidate.is_taken(self, day: Date) -> Bool {
+  @entries.any(entry => {
     match entry.event {
       :introduction(introduction) => day <= introduction.period.last and @was_first(introduction)
       :application(period) => day <= period.last and entry.strike is none
       :hire(_) => entry.strike is none
       else => false
     }
-  }
+  })
+}
+
+// A hire that owes a fee stands, and is dated on or before `day`.
+pub fn Candidate.has_earned_fee_by(self, day: Date) -> Bool {
+  @entries.any(entry => {
+    entry.event is :hire(hire) and entry.strike is none and hire.fee is not none and hire.day <= day
+  })
 }

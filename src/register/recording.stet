@@ -115,11 +115,37 @@ pub fn Candidate.strike_out(edit self, number: Int, strike: Strike) {
   // Without an application, whatever it overturned stands again.
   var struck = copy self
   struck.entries[number].strike = strike
-  if not introductions_take_turns(struck) {
+  if struck.has_shared_day() {
     fail calls.invalid("That would restore an introduction whose days now belong to another.")
   }
 
   self = struck
+}
+
+fn Candidate.has_shared_day(self) -> Bool {
+  claim result != introductions_take_turns(self)
+
+  for number, entry in @entries {
+    invariant every earlier in 0..number {
+      if @entries[earlier].event is :introduction(it) and @was_first(it) {
+        others_keep_clear(self, earlier, it.period)
+      }
+    }
+
+    introduction = @standing(entry) else continue
+    if @is_promised_elsewhere(number, introduction.period) { return true }
+  }
+
+  false
+}
+
+// Whether any entry but this one holds a day of the period.
+fn Candidate.is_promised_elsewhere(self, number: Int, period: Period) -> Bool {
+  claim result != others_keep_clear(self, number, period)
+
+  any other, entry in @entries {
+    other != number and @standing(entry) is some(held) and held.period.overlaps(period)
+  }
 }
 
 pub fn Candidate.strike_refusal(self, entry: Entry) -> Literal? {

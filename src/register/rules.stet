@@ -1,5 +1,7 @@
 // What has to be true of every candidate's history. `State.rules` holds each change to these.
+// They're stated only in the terms of definitions.stet, and of `share_of`, which has its own claim.
 import /share/money
+import /share/period { Period }
 import ./candidate { Candidate }
 import ./entry { Entry, Fee, Hire }
 
@@ -12,45 +14,66 @@ pub fn is_sound(person: Candidate) -> Bool {
   introductions_take_turns(person)
     and hires_credit_holders(person)
     and is_hired_and_paid_at_most_once(person)
+    and payments_follow_hires(person)
 }
 
-// No two introductions that stand have a day in common.
+// No two entries have introductions that stand and have a day in common, even if they're equal.
 pub fn introductions_take_turns(person: Candidate) -> Bool {
-  person.entries.all(entry => {
-    one = person.standing(entry) else return true
-    person.entries.all(other_entry => {
-      other = person.standing(other_entry) else return true
-      other == one or one.period.last < other.period.first or other.period.last < one.period.first
-    })
-  })
+  for number, entry in person.entries {
+    :introduction(it) = entry.event else continue
+    if person.was_first(it) and not others_keep_clear(person, number, it.period) { return false }
+  }
+
+  true
 }
 
-pub fn hires_credit_holders(person: Candidate) -> Bool {
-  person.entries.all(entry => credits_holder(person, entry.hire() else return true))
+pub fn others_keep_clear(person: Candidate, number: Int, period: Period) -> Bool {
+  every other, entry in person.entries {
+    match entry.event {
+      :introduction(it) if other != number and person.was_first(it) =>
+        it.period.last < period.first or period.last < it.period.first
+      else => true
+    }
+  }
+}
+
+fn hires_credit_holders(person: Candidate) -> Bool {
+  person.entries.all(entry => {
+    :hire(hire) = entry.event else return true
+    entry.strike is not none or credits_holder(person, hire)
+  })
 }
 
 fn credits_holder(person: Candidate, hire: Hire) -> Bool {
   match hire.fee {
-    none => not person.entries.any(
-      entry => person.standing(entry) is some(held) and held.period.covers(hire.day)
-    )
+    none => not person.entries.any(entry => {
+      entry.event is :introduction(held) and person.is_in_force(held, hire.day)
+    })
     some(Fee { agency_id, rate, amount }) => amount == money.share_of(hire.salary, rate)
       and person.entries.any(entry => {
-        held = person.standing(entry) else return false
-        held.period.covers(hire.day) and held.pitch.agency_id == agency_id and held.rate == rate
+        entry.event is :introduction(held)
+          and person.is_in_force(held, hire.day)
+          and held.pitch.agency_id == agency_id
+          and held.rate == rate
       })
   }
 }
 
-pub fn is_hired_and_paid_at_most_once(person: Candidate) -> Bool {
-  payments = person.entries.count(entry => entry.is_payment())
-  hires = person.entries.count(entry => entry.hire() is not none)
-  owes_fee = person.entries.any(entry => entry.hire()?.fee is not none)
-  payments <= hires <= 1 and (payments == 0 or owes_fee)
+fn is_hired_and_paid_at_most_once(person: Candidate) -> Bool {
+  person.entries.count(entry => entry.event is :hire(_) and entry.strike is none) <= 1
+    and person.entries.count(entry => entry.event is :payment and entry.strike is none) <= 1
+}
+
+// A payment is for a hire that owes a fee, and isn't dated before it.
+fn payments_follow_hires(person: Candidate) -> Bool {
+  person.entries.all(entry => {
+    entry.event is not :payment or entry.strike is not none or person.has_earned_fee_by(entry.day)
+  })
 }
 
 pub fn keeps_history(before: Candidate, after: Candidate) -> Bool {
-  if after.email != before.email or after.entries.size < before.entries.size { return false }
+  if after.email != before.email or after.name != before.name { return false }
+  if after.entries.size < before.entries.size { return false }
   for number, was in before.entries {
     now = after.entries[number]
     if now != was and not is_struck_out(was, now) { return false }
@@ -60,5 +83,6 @@ pub fn keeps_history(before: Candidate, after: Candidate) -> Bool {
 }
 
 fn is_struck_out(was: Entry, now: Entry) -> Bool {
-  was.pitch() is none and was.strike is none and now == Entry { ..was, strike: now.strike }
+  if was.event is :introduction(_) | :refused_submission(_) { return false }
+  was.strike is none and now == Entry { ..was, strike: now.strike }
 }
