@@ -7,7 +7,7 @@ import time { Date }
 import /share/money { Salary }
 import /share/period { Period }
 import ./entry { Entry, Fee, Hire, Introduction, Stamp, Strike }
-import ./rules { introductions_take_turns, keeps_history, others_keep_clear, stays_sound }
+import ./rules { introductions_take_turns, is_sound, keeps_history, others_keep_clear, stays_sound }
 
 // The entries are in the order that they were recorded.
 pub data Candidate { email: Text, name: Text, entries: List<Entry> = [] }

@@ -39,3 +39,36 @@ pub fn Candidate.has_earned_fee_by(self, day: Date) -> Bool {
     entry.event is :hire(hire) and entry.strike is none and hire.fee is not none and hire.day <= day
   })
 }
+
+pub fn Candidate.has_hire(self) -> Bool {
+  @entries.any(entry => entry.event is :hire(_) and entry.strike is none)
+}
+
+pub fn Candidate.has_payment(self) -> Bool {
+  @entries.any(entry => entry.event is :payment and entry.strike is none)
+}
+
+pub fn Candidate.was_known_by(self, day: Date) -> Bool {
+  @entries.any(entry => entry.day <= day and entry.strike is none)
+}
+
+// It's one of the employer's entries, it still stands, and no hire or payment rests on it.
+pub fn Candidate.can_spare(self, entry: Entry) -> Bool {
+  entry.strike is none and match entry.event {
+    :introduction(_) | :refused_submission(_) => false
+    :application(_) => not @has_hire()
+    :hire(_) => not @has_payment()
+    :interview | :payment => true
+  }
+}
+
+// This is the history `before`, with that one entry added.
+spec fn Candidate.has_gained(self, before: Candidate, entry: Entry) -> Bool {
+  @email == before.email and @name == before.name and @entries == before.entries + [entry]
+}
+
+spec fn Candidate.with_strike(self, number: Int, strike: Strike) -> Candidate {
+  var struck = copy self
+  if 0 <= number < @entries.size { struck.entries[number].strike = strike }
+  struck
+}

@@ -18,6 +18,25 @@ pub fn Candidate.submit(edit self, asked: Introduction, note: Str, stamp: Stamp)
     }
   }
 
+  // It's saved as it was given. Only a repeat adds nothing, and it gets an earlier answer that's
+  // still true: a refusal on the same day, or an introduction that hasn't ended.
+  spec today = asked.period.first
+  claim if not (old self).is_taken(today) {
+    @has_gained(old self, Entry { day: today, event: :introduction(asked), note, stamp })
+  } else if (old @entries).get(result) is some(earlier) {
+    self == old self and match earlier.event {
+      :introduction(own) => today <= own.period.last and @was_first(own)
+      else => earlier.day == today
+    }
+  } else {
+    @has_gained(old self, Entry {
+      day: today,
+      event: :refused_submission(asked.pitch),
+      note,
+      stamp,
+    })
+  }
+
   // The answer is always an entry of the agency's own.
   claim match @entries.get(result)?.event {
     some(:introduction(Introduction { pitch, .. })) | some(:refused_submission(pitch)) =>
@@ -62,12 +81,28 @@ fn Candidate.earlier_answer(self, agency_id: Str, day: Date) -> Int? {
 pub fn Candidate.apply(edit self, period: Period, note: Str, stamp: Stamp) {
   claim stays_sound(old self, self) and keeps_history(old self, self)
 
+  // It's saved as it was given, unless a hire stands, which freezes the applications.
+  claim fails == (old self).has_hire()
+  claim if fails {
+    self == old self
+  } else {
+    @has_gained(old self, Entry { day: period.first, event: :application(period), note, stamp })
+  }
+
   @check_not_hired()
   @entries.push(Entry { day: period.first, event: :application(period), note, stamp })
 }
 
 pub fn Candidate.interview(edit self, day: Date, note: Str, stamp: Stamp) {
   claim stays_sound(old self, self) and keeps_history(old self, self)
+
+  // It's saved as it was given, unless the candidate wasn't known by then.
+  claim succeeds == (old self).was_known_by(day)
+  claim if fails {
+    self == old self
+  } else {
+    @has_gained(old self, Entry { day, event: :interview, note, stamp })
+  }
 
   @check_known_by(day)
   @entries.push(Entry { day, event: :interview, note, stamp })
@@ -76,13 +111,15 @@ pub fn Candidate.interview(edit self, day: Date, note: Str, stamp: Stamp) {
 pub fn Candidate.hire(edit self, day: Date, position: Str, salary: Salary, stamp: Stamp) {
   claim stays_sound(old self, self) and keeps_history(old self, self)
 
-  // Nobody is hired twice, and the fee that's recorded is the one that `fee_on` gives.
-  claim if succeeds {
-    every entry in old @entries { entry.event is not :hire(_) or entry.strike is not none }
-  }
+  // Nobody is hired twice, and anyone else can be, once they're known.
+  claim succeeds == (not (old self).has_hire() and (old self).was_known_by(day))
 
-  claim if succeeds {
-    @entries.last()?.event is some(:hire(saved)) and saved.fee == (old self).fee_on(day, salary)
+  // It's saved as it was given, with the fee that `fee_on` gives.
+  spec settled = Hire { day, position, salary, fee: (old self).fee_on(day, salary) }
+  claim if fails {
+    self == old self
+  } else {
+    @has_gained(old self, Entry { day, event: :hire(settled), note: "", stamp })
   }
 
   @check_not_hired()
@@ -94,9 +131,14 @@ pub fn Candidate.hire(edit self, day: Date, position: Str, salary: Salary, stamp
 pub fn Candidate.pay(edit self, day: Date, note: Str, stamp: Stamp) {
   claim stays_sound(old self, self) and keeps_history(old self, self)
 
-  // No fee is paid twice.
-  claim if succeeds {
-    every entry in old @entries { entry.event is not :payment or entry.strike is not none }
+  // A fee that's owed can be paid, but not twice, and not before the day of its hire.
+  spec is_owed = (old self).has_earned_fee_by(day) and not (old self).has_payment()
+  claim if succeeds { is_owed }
+  claim if is_owed and is_sound(old self) { succeeds }
+  claim if fails {
+    self == old self
+  } else {
+    @has_gained(old self, Entry { day, event: :payment, note, stamp })
   }
 
   hire = @hired() else fail calls.invalid("{@name} hasn't been hired.")
@@ -108,6 +150,14 @@ pub fn Candidate.pay(edit self, day: Date, note: Str, stamp: Stamp) {
 
 pub fn Candidate.strike_out(edit self, number: Int, strike: Strike) {
   claim stays_sound(old self, self) and keeps_history(old self, self)
+
+  // It strikes out just that entry, if it can be spared and no day would then have two holders.
+  spec wanted = (old self).with_strike(number, strike)
+  claim succeeds
+    == ((old @entries).get(number) is some(it)
+      and (old self).can_spare(it)
+      and introductions_take_turns(wanted))
+  claim self == if fails { old self } else { wanted }
 
   entry = @entries.get(number) else fail calls.not_found("There's no such entry.")
   if @strike_refusal(entry) is some(reason) { fail calls.invalid(reason) }
