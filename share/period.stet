@@ -5,6 +5,8 @@ import time { Date }
 pub data Period { first: Date, last: Date } where first <= last
 
 pub fn Period.lasting(first: Date, days: Int) -> Period {
+  claim result.first == first and time.days_between(first, result.last) == days - 1
+
   Period { first, last: first.plus_days(days - 1) else panic("that's after the year 9999") }
 }
 

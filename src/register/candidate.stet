@@ -6,7 +6,7 @@ import calls
 import time { Date }
 import /share/money { Salary }
 import /share/period { Period }
-import ./entry { Entry, Fee, Hire, Introduction, Stamp, Strike }
+import ./entry { Entry, Event, Fee, Hire, Introduction, Stamp, Strike }
 import ./rules { introductions_take_turns, is_sound, keeps_history, others_keep_clear, stays_sound }
 
 // The entries are in the order that they were recorded.
@@ -16,6 +16,13 @@ pub type Holder = agency(Introduction) | direct(Period) | nobody
 
 // An application that was made during an introduction's period waits for that to end.
 pub fn Candidate.holder_on(self, day: Date) -> Holder {
+  claim match result {
+    :agency(held) => @has_event(:introduction(held)) and @is_in_force(held, day)
+    :direct(period) => not @is_introduced_on(day) and @has_application(period, day)
+    :nobody => not @is_introduced_on(day)
+      and every period: Period { not @has_application(period, day) }
+  }
+
   for entry in @entries {
     if @standing(entry) is some(introduction) and introduction.period.covers(day) {
       return :agency(introduction)
@@ -78,9 +85,7 @@ pub fn Candidate.paid_on(self) -> Date? { @entries.first_where(entry => entry.is
 // What a hire on this day would owe.
 pub fn Candidate.fee_on(self, day: Date, salary: Salary) -> Fee? {
   // A fee is owed exactly when an introduction is in force.
-  claim (result is not none) == (any entry in @entries {
-    entry.event is :introduction(introduction) and @is_in_force(introduction, day)
-  })
+  claim (result is not none) == @is_introduced_on(day)
 
   // It goes to that agency, at its rate, and never while an earlier application is still running.
   claim if result is some(fee) {

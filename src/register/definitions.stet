@@ -21,6 +21,10 @@ pub fn Candidate.is_in_force(self, introduction: Introduction, day: Date) -> Boo
   introduction.period.first <= day and day <= introduction.period.last and @was_first(introduction)
 }
 
+pub fn Candidate.is_introduced_on(self, day: Date) -> Bool {
+  @entries.any(entry => entry.event is :introduction(held) and @is_in_force(held, day))
+}
+
 // They've been hired, or someone's period hasn't ended by `day`.
 pub fn Candidate.is_taken(self, day: Date) -> Bool {
   @entries.any(entry => {
@@ -60,6 +64,17 @@ pub fn Candidate.can_spare(self, entry: Entry) -> Bool {
     :hire(_) => not @has_payment()
     :interview | :payment => true
   }
+}
+
+pub spec fn Candidate.has_event(self, event: Event) -> Bool {
+  any entry in @entries { entry.event == event }
+}
+
+// An application for that period stands, and runs on `day`.
+spec fn Candidate.has_application(self, period: Period, day: Date) -> Bool {
+  period.first <= day
+    and day <= period.last
+    and any entry in @entries { entry.event == :application(period) and entry.strike is none }
 }
 
 // This is the history `before`, with that one entry added.

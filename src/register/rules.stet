@@ -46,9 +46,7 @@ fn hires_credit_holders(person: Candidate) -> Bool {
 
 fn credits_holder(person: Candidate, hire: Hire) -> Bool {
   match hire.fee {
-    none => not person.entries.any(entry => {
-      entry.event is :introduction(held) and person.is_in_force(held, hire.day)
-    })
+    none => not person.is_introduced_on(hire.day)
     some(Fee { agency_id, rate, amount }) => amount == money.share_of(hire.salary, rate)
       and person.entries.any(entry => {
         entry.event is :introduction(held)
