@@ -140,6 +140,5 @@ pub fn submit(
   var (id, person) = find_or_start(db, edit tx, asked.pitch.email, asked.pitch.name)
   position = person.submit(asked, note, stamp(tx))
   save(edit db, id, person)
-  agency_view.submission(person, person.entries[position], sender.agency_id, asked.period.first)
-    else panic("an agency is answered with an entry of its own")
+  agency_view.answer(person, position, sender.agency_id, asked.period.first)
 }

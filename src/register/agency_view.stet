@@ -1,10 +1,13 @@
 // All that an agency is told about a candidate.
+part secrecy
+
 import fields
 import time { Date }
 import /share/money { Money, Rate }
 import /share/period { Period }
-import ./candidate { Candidate }
+import ./candidate { Candidate, is_from }
 import ./entry { Entry, Fee, Hire, Introduction, Pitch }
+import ./rules { is_sound }
 
 pub type Outcome = protected | hired | ended | overturned | refused
 
@@ -29,6 +32,26 @@ pub fn submissions(person: Candidate, agency_id: Str, today: Date) -> List<Submi
 
 // This is none unless the entry is that agency's own.
 pub fn submission(person: Candidate, entry: Entry, agency_id: Str, today: Date) -> Submission? {
+  claim (result is not none) == is_from(entry, agency_id)
+
+  claim if result is some(shown) and entry.event is :refused_submission(it) {
+    shown == echo(it, entry, :refused)
+  }
+
+  // An introduction's row is settled by that entry, and by the facts that its agency may learn.
+  claim if result is some(shown) and entry.event is :introduction(own) and is_sound(person) {
+    match outcome_by_facts(person, own.period, today) {
+      :overturned => shown == echo(own.pitch, entry, :overturned)
+      due => is_last_interview(person, own.period, shown.last_interview)
+        and shown == Submission {
+          ..echo(own.pitch, entry, due),
+          period: own.period,
+          rate: own.rate,
+          last_interview: shown.last_interview,
+        }
+    }
+  }
+
   pitch = try entry.pitch()
   if pitch.agency_id != agency_id { return none }
 
@@ -48,6 +71,14 @@ pub fn submission(person: Candidate, entry: Entry, agency_id: Str, today: Date) 
     rate: introduction.rate,
     last_interview: last_interview(person, introduction.period),
   }
+}
+
+// The row for the entry that answers an agency's submission.
+pub fn answer(person: Candidate, number: Int, agency_id: Str, today: Date) -> Submission {
+  proved require person.entries.get(number) is some(entry) and is_from(entry, agency_id)
+  claim never panics
+
+  submission(person, person.entries[number], agency_id, today) else never
 }
 
 // An agency isn't told of a hire after its period.
@@ -77,6 +108,42 @@ pub Earning is fields.Fields
 
 // This is none unless the candidate's hire credits that agency.
 pub fn earning(person: Candidate, agency_id: Str) -> Earning? {
+  claim if is_sound(person) {
+    (result is not none) == any entry in person.entries {
+      entry.event is :hire(it) and entry.strike is none and it.fee?.agency_id == agency_id
+    }
+  }
+
+  // Its words are all the agency's own, from the introduction that earned the fee.
+  claim if result is some(shown) {
+    any entry in person.entries {
+      entry.event is :introduction(own)
+        and person.is_in_force(own, shown.day)
+        and own.pitch
+          == Pitch { agency_id, email: shown.email, name: shown.name, position: shown.position }
+    }
+  }
+
+  // Its figures are the hire's.
+  claim if result is some(shown) {
+    any entry in person.entries {
+      entry.event is :hire(it)
+        and entry.strike is none
+        and it.fee is some(owed)
+        and (it.day, it.salary, owed.rate, owed.amount)
+          == (shown.day, shown.salary, shown.rate, shown.amount)
+    }
+  }
+
+  claim if result is some(shown) {
+    match shown.paid_on {
+      some(paid) => any entry in person.entries {
+        entry.event is :payment and entry.strike is none and entry.day == paid
+      }
+      none => not person.has_payment()
+    }
+  }
+
   Hire { day, salary, fee, .. } = try person.hired()
   Fee { rate, amount, .. } = try fee
   :agency(Introduction { pitch, .. }) = person.holder_on(day) else return none
@@ -90,27 +157,5 @@ pub fn earning(person: Candidate, agency_id: Str) -> Earning? {
     rate,
     amount,
     paid_on: person.paid_on(),
-  }
-}
-
-// An agency is shown nothing of an entry that isn't its own, and a refusal is the same whatever
-// else is in the candidate's history.
-pub proof fn gives_nothing_away(
-  person: Candidate,
-  other: Candidate,
-  entry: Entry,
-  agency_id: Str,
-  today: Date,
-) {
-  claim if submission(person, entry, agency_id, today) is some(shown) {
-    match entry.event {
-      :introduction(Introduction { pitch, .. }) | :refused_submission(pitch) => pitch
-        == Pitch { agency_id, email: shown.email, name: shown.name, position: shown.position }
-      else => false
-    }
-  }
-
-  claim if entry.event is :refused_submission(_) {
-    submission(person, entry, agency_id, today) == submission(other, entry, agency_id, today)
   }
 }

@@ -66,7 +66,15 @@ pub fn Candidate.can_spare(self, entry: Entry) -> Bool {
   }
 }
 
-pub spec fn Candidate.has_event(self, event: Event) -> Bool {
+pub spec fn is_from(entry: Entry, agency_id: Str) -> Bool {
+  match entry.event {
+    :introduction(Introduction { pitch, .. }) | :refused_submission(pitch) =>
+      pitch.agency_id == agency_id
+    else => false
+  }
+}
+
+spec fn Candidate.has_event(self, event: Event) -> Bool {
   any entry in @entries { entry.event == event }
 }
 

@@ -38,11 +38,7 @@ pub fn Candidate.submit(edit self, asked: Introduction, note: Str, stamp: Stamp)
   }
 
   // The answer is always an entry of the agency's own.
-  claim match @entries.get(result)?.event {
-    some(:introduction(Introduction { pitch, .. })) | some(:refused_submission(pitch)) =>
-      pitch.agency_id == asked.pitch.agency_id
-    else => false
-  }
+  claim @entries.get(result) is some(answer) and is_from(answer, asked.pitch.agency_id)
 
   // An agency that holds the candidate is never told that it doesn't.
   claim every entry in old @entries {
