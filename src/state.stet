@@ -1,13 +1,17 @@
 // What the server saves, and the rules that it follows. Rows are held in memory, and each change is
 // synced to a log on disk before the reply is sent.
+part entry_rules
+
+import time
 import server/members
 import server/private_rows { Private, Reader }
 import server/saved_state
 import server/store
 import ../share/money { Rate }
+import ../share/period { Period }
 import ./register/matching
 import ./register/candidate { Candidate }
-import ./register/entry { Entry }
+import ./register/entry { Entry, Introduction, Stamp }
 import ./register/rules { is_sound, keeps_history }
 import ./roles { Role }
 import ./terms { Terms }
@@ -110,13 +114,37 @@ pub State is saved_state.Stored {
     all_sound = all_histories(before.candidates, candidates, reader, (_, now) => is_sound(now))
     tx.guard_rule("one agency holds a day, and only it is credited and paid", all_sound)
 
-    all_allowed = all_histories(
+    all_allowed = all_added(
       before.candidates,
       candidates,
       reader,
-      (was, now) => before.may_change(tx, was, now),
+      (was, entry) => before.may_record(tx, was, entry),
     )
-    tx.guard_rule("people record only what they may, truly dated", all_allowed)
+    tx.guard_rule("people record only what they may", all_allowed)
+
+    all_dated = all_added(
+      before.candidates,
+      candidates,
+      reader,
+      (_, entry) => before.is_truly_dated(tx, entry),
+    )
+    tx.guard_rule("an entry is truly signed and dated", all_dated)
+
+    all_on_terms = all_added(
+      before.candidates,
+      candidates,
+      reader,
+      (was, entry) => before.follows_terms(was, entry),
+    )
+    tx.guard_rule("an entry follows the terms, and the history so far", all_on_terms)
+
+    fair_strikes = all_histories(
+      before.candidates,
+      candidates,
+      reader,
+      (was, now) => strikes_fairly(tx, was, now),
+    )
+    tx.guard_rule("an admin signs each strike, of an entry that nothing rests on", fair_strikes)
   }
 }
 
@@ -136,27 +164,17 @@ fn all_histories(
   })
 }
 
-// A change adds at most one entry, and only an admin's can touch an older one, to strike it out.
-fn State.may_change(self, tx: saved_state.Tx, was: Candidate, now: Candidate) -> Bool {
-  if now.entries.size <= was.entries.size { return now == was or tx.role >= Role.admin.rank() }
-  last = now.entries.size - 1
-  now.entries[..last] == was.entries and @may_record(tx, was, now.entries[last])
-}
-
-// A recruiter submits for their own agency, today. The rest is the employer's, and may be earlier.
-fn State.may_record(self, tx: saved_state.Tx, person: Candidate, entry: Entry) -> Bool {
-  if entry.stamp.user_id != tx.user_id or entry.stamp.at != tx.now { return false }
-  today = @terms.day_at(tx.now)
-  if entry.pitch() is some(pitch) {
-    if entry.event is :introduction(_) and not person.is_open_on(today) { return false }
-    return @recruiters.get(tx.user_id) == pitch.agency_id and entry.day == today
-  }
-
-  needed: Role = match entry.event {
-    :payment => :admin
-    :application(period) if person.would_overturn(period) is not none => :admin
-    else => :staff
-  }
-
-  tx.role >= needed.rank() and entry.day <= today
+// The same for each entry that's added, given the history before it. A change that adds to a
+// history adds just one entry, which stands, and touches no other.
+fn all_added(
+  before: Candidates,
+  after: Candidates,
+  reader: Reader,
+  rule: fn(Candidate, Entry) -> Bool,
+) -> Bool {
+  all_histories(before, after, reader, (was, now) => {
+    last = now.entries.last() else return false
+    if now.entries.size == was.entries.size { return true }
+    now.entries[..now.entries.size - 1] == was.entries and last.strike is none and rule(was, last)
+  })
 }

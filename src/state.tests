@@ -2,11 +2,12 @@
 // would notice if a rule were weakened or removed.
 
 import ./register/candidate { applies, asking, hires, jane, march, stamp_of, strikes, submits }
-import ./register/entry { Fee, Hire, Strike }
+import ./register/entry { Event, Fee, Hire, Strike }
 
 // North introduced Jane for days 1 to 10, and it's now day 5. Each recruiter has their agency's id.
 fn sample_state() -> State {
-  var sample = State {}, person = jane()
+  var sample = State { terms: Terms { introduction_days: 10, application_days: 10 } }
+  var person = jane()
   for id in ["north", "west"] {
     sample.agencies.insert(id, Agency { name: "An agency", rate: 20 })
     sample.recruiters.insert(id, id)
@@ -151,4 +152,103 @@ test "only an admin strikes out an entry, and never an agency's" {
 test "only an admin records an application that overturns an introduction" {
   expect may_change_jane("hal", :admin, person => applies(edit person, 0))
   expect not may_change_jane("hal", :staff, person => applies(edit person, 0))
+}
+
+fn submission_entry(event: Event) -> Entry {
+  Entry { day: march(5), event, note: "", stamp: stamp_of("west") }
+}
+
+// Whether West may begin a new candidate's history with these entries.
+fn may_start(before: State, entries: [Entry]) -> Bool {
+  omar = Candidate { email: "omar@example.org", name: "Omar", entries }
+  is_allowed("west", :recruiter, before, db => db.candidates.put("omar", Private(employer, omar)))
+}
+
+test "an introduction gets the length and the rate that are set, and no others" {
+  var db = sample_state()
+  db.terms.application_days = 11
+  db.agencies.put("north", Agency { name: "North", rate: 20.01 })
+  (days, rate) = (each(9, 10, 11), each(Rate(19.99), Rate(20), Rate(20.01)))
+  asked = Introduction { ..asking("west", 5, days), rate }
+  expect may_start(db, [submission_entry(:introduction(asked))]) == (days == 10 and rate == 20)
+}
+
+test "an application gets the length that's set, and no other" {
+  var db = sample_state()
+  db.terms.introduction_days = 11
+  days = each(9, 10, 11)
+  expect may_add(db, :staff, application_entry(days)) == (days == 10)
+}
+
+fn application_entry(days: Int) -> Entry {
+  period = Period.lasting(march(5), days)
+  Entry { day: march(5), event: :application(period), note: "", stamp: stamp_of("hal") }
+}
+
+test "a paused agency records nothing" {
+  var db = sample_state()
+  (is_paused, asked) = (each(false, true), asking("west", 5))
+  db.agencies.put("west", Agency { name: "West", rate: 20, is_paused })
+  expect may_start(db, [submission_entry(:introduction(asked))]) != is_paused
+  expect may_add(db, :recruiter, submission_entry(:refused_submission(asked.pitch))) != is_paused
+}
+
+test "an agency isn't refused a candidate whom nobody holds" {
+  refusal = submission_entry(:refused_submission(asking("west", 5).pitch))
+  expect not may_start(sample_state(), [refusal])
+}
+
+test "a history begins with one entry, which stands" {
+  (db, asked) = (sample_state(), asking("west", 5))
+  first = submission_entry(:introduction(asked))
+  expect may_start(db, [first]) and not may_start(db, [])
+  expect not may_start(db, [
+    application_entry(10),
+    submission_entry(:refused_submission(asked.pitch)),
+  ])
+  expect not may_start(db, [Entry { ..first, strike: Strike { reason: "No", stamp: first.stamp } }])
+}
+
+test "an entry's stamp has the time of its change" {
+  early = Stamp { user_id: "hal", at: march(4).start_of_day() }
+  expect not may_add(sample_state(), :staff, Entry { ..application_entry(10), stamp: early })
+}
+
+test "a strike has a reason, and the name and the time of its own change" {
+  fair = Strike { reason: "A slip", stamp: stamp_of("ada") }
+  strike = each(
+    fair,
+    Strike { ..fair, reason: " " },
+    Strike { ..fair, stamp: stamp_of("hal") },
+    Strike { ..fair, stamp: Stamp { user_id: "ada", at: march(4).start_of_day() } },
+  )
+  expect may_change_jane("ada", :admin, person => { person.entries[1].strike = strike })
+    == (strike == fair)
+}
+
+fn may_strike(before: State, number: Int) -> Bool {
+  strike = Strike { reason: "A slip", stamp: stamp_of("ada") }
+  is_allowed("ada", :admin, before, db => {
+    change_jane(edit db, person => { person.entries[number].strike = strike })
+  })
+}
+
+test "a hire freezes the applications, and a payment freezes the hire" {
+  var db = sample_state()
+  change_jane(edit db, person => applies(edit person, 3))
+  expect may_strike(db, 2) and may_add(db, :admin, application_entry(10))
+  change_jane(edit db, person => { _ = hires(edit person, 5) })
+  expect not may_strike(db, 2) and not may_add(db, :admin, application_entry(10))
+  expect may_strike(db, 3)
+  change_jane(edit db, person => person.pay(march(5), "", stamp_of("ada")))
+  expect not may_strike(db, 3) and may_strike(db, 4)
+}
+
+test "nobody is interviewed before they were known, or paid for before they were hired" {
+  var db = sample_state()
+  change_jane(edit db, person => { _ = hires(edit person, 4) })
+  (event, first_day) = each((Event.interview, 1), (Event.payment, 4))
+  entry = Entry { day: march(first_day), event, note: "", stamp: stamp_of("ada") }
+  expect may_add(db, :admin, entry)
+  expect not may_add(db, :admin, Entry { ..entry, day: march(first_day - 1) })
 }

@@ -32,7 +32,7 @@ pub fn hires(edit person: Candidate, day: Int) -> Text? {
 }
 
 pub fn strikes(edit person: Candidate, number: Int) {
-  person.strike_out(number, Strike { reason: "A slip", stamp: stamp_of("hal") })
+  person.strike_out(number, Strike { reason: "A slip", stamp: stamp_of("ada") })
 }
 
 fn holders(person: Candidate, days: [Int]) -> List<Text> {

@@ -25,6 +25,16 @@ pub fn Candidate.is_introduced_on(self, day: Date) -> Bool {
   @entries.any(entry => entry.event is :introduction(held) and @is_in_force(held, day))
 }
 
+// An introduction that stands was made while this application ran, after its first day.
+pub fn Candidate.has_introduction_during(self, application: Period) -> Bool {
+  @entries.any(entry => {
+    entry.event is :introduction(it)
+      and application.first < it.period.first
+      and it.period.first <= application.last
+      and @was_first(it)
+  })
+}
+
 // They've been hired, or someone's period hasn't ended by `day`.
 pub fn Candidate.is_taken(self, day: Date) -> Bool {
   @entries.any(entry => {

@@ -1,0 +1,53 @@
+// What `State.rules` asks of each entry that's added to a history, or struck out of it. These use
+// the terms of register/definitions.stet, and not the mutations' own tests.
+part of state
+
+// A recruiter submits for their own agency, unless it's paused. The rest is the employer's.
+fn State.may_record(self, tx: saved_state.Tx, person: Candidate, entry: Entry) -> Bool {
+  match entry.event {
+    :introduction(Introduction { pitch, .. }) | :refused_submission(pitch) => @recruiters.get(
+      tx.user_id
+    ) == pitch.agency_id and @agencies.get(pitch.agency_id)?.is_paused == false
+    :application(period) if person.has_introduction_during(period) => tx.role >= Role.admin.rank()
+    :payment => tx.role >= Role.admin.rank()
+    else => tx.role >= Role.staff.rank()
+  }
+}
+
+// A submission is dated today. The employer's entries may be earlier.
+fn State.is_truly_dated(self, tx: saved_state.Tx, entry: Entry) -> Bool {
+  today = @terms.day_at(tx.now)
+  is_submission = entry.event is :introduction(_) | :refused_submission(_)
+  is_signed(tx, entry.stamp) and if is_submission { entry.day == today } else { entry.day <= today }
+}
+
+fn State.follows_terms(self, person: Candidate, entry: Entry) -> Bool {
+  match entry.event {
+    :introduction(Introduction { pitch, period, rate }) => not person.is_taken(entry.day)
+      and lasts(period, @terms.introduction_days)
+      and @agencies.get(pitch.agency_id)?.rate == rate
+    :refused_submission(_) => person.is_taken(entry.day)
+    :application(period) => not person.has_hire() and lasts(period, @terms.application_days)
+    :interview | :hire(_) | :payment => person.was_known_by(entry.day)
+  }
+}
+
+fn lasts(period: Period, days: Int) -> Bool {
+  time.days_between(period.first, period.last) + 1 == days
+}
+
+fn strikes_fairly(tx: saved_state.Tx, was: Candidate, now: Candidate) -> Bool {
+  every number, entry in was.entries {
+    match now.entries.get(number)?.strike {
+      some(strike) if entry.strike is none => tx.role >= Role.admin.rank()
+        and is_signed(tx, strike.stamp)
+        and not strike.reason.is_blank()
+        and was.can_spare(entry)
+      else => true
+    }
+  }
+}
+
+fn is_signed(tx: saved_state.Tx, stamp: Stamp) -> Bool {
+  stamp.user_id == tx.user_id and stamp.at == tx.now
+}
