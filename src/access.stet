@@ -18,6 +18,11 @@ pub fn check_admin(rank: Int) {
   if not is_admin(rank) { fail calls.forbidden("Only an admin can do that.") }
 }
 
+// Taking a `Staff` already refuses anyone else, but the proof of `save` has to see it tested.
+pub fn check_staff(rank: Int) {
+  if rank < Role.staff.rank() { fail calls.forbidden("Only the hiring team can do that.") }
+}
+
 // ## Agencies
 
 // Every agency, by id. Recruiters never get these, since an agency isn't told who its rivals are.
@@ -84,6 +89,12 @@ pub fn find_candidates<T: Owned>(db: State, _: Staff, pick: fn(Str, Candidate) -
 
 // The id and the history of whoever has this address, both new if they aren't in the register.
 fn find_or_start(db: State, edit tx: Tx, email: Str, name: Str) -> (Text, Candidate) {
+  claim (tx.user_id, tx.role, tx.now) == old (tx.user_id, tx.role, tx.now)
+  claim match db.candidates.row(result.0) {
+    some(row) => identical(result.1, unseal(row))
+    none => result.1.entries.is_empty()
+  }
+
   id = match db.candidates.find(it => it.mailbox, matching.mailbox_key(email)) {
     some((known_id, _)) => known_id
     none => tx.new_id()
@@ -99,14 +110,30 @@ pub fn candidate_at(db: State, _: Staff, edit tx: Tx, email: Str, name: Str) -> 
 
 pub fn stamp(tx: Tx) -> Stamp { Stamp { user_id: tx.user_id, at: tx.now } }
 
-pub fn save(edit db: State, id: Str, take person: Candidate) {
+pub fn save(edit db: State, tx: Tx, id: Str, take person: Candidate) {
   // Every mutation keeps a history sound, and keeps all that was in it.
   proved require match db.candidates.row(id) {
     some(stored) => stays_sound(unseal(stored), person) and keeps_history(unseal(stored), person)
     none => is_sound(person)
   }
 
+  // It adds at most one entry, and meets the rules in entry_rules.stet.
+  spec was = saved_history(old db, id, old person)
+  spec added = (old person).entries.get(was.entries.size)
+  proved require person.entries.size <= was.entries.size + 1
+  proved require if added is some(entry) { db.may_record(tx, was, entry) }
+  proved require if added is some(entry) { db.follows_terms(was, entry) }
+  proved require state.strikes_fairly(tx, was, person)
+  proved require if db.terms.day_at(tx.now) returns today {
+    if added is some(entry) { state.is_truly_dated(tx, entry, today) }
+  }
+
   db.candidates.put(id, Private(state.employer, person))
+}
+
+spec fn saved_history(db: State, id: Str, person: Candidate) -> Candidate {
+  stored = db.candidates.row(id) else return Candidate { ..person, entries: [] }
+  unseal(stored)
 }
 
 // The newest is first. The table's own order would tell when each candidate was first known.
@@ -136,9 +163,15 @@ pub fn submit(
   note: Str,
 ) -> Submission {
   require asked.pitch.agency_id == sender.agency_id
+  proved require db.recruiters.row(tx.user_id) == sender.agency_id
+  proved require db.agencies.row(sender.agency_id) is some(it)
+    and not it.is_paused
+    and it.rate == asked.rate
+  proved require asked.period.first == db.terms.day_at(tx.now)
+  proved require state.lasts(asked.period, db.terms.introduction_days)
 
   var (id, person) = find_or_start(db, edit tx, asked.pitch.email, asked.pitch.name)
   position = person.submit(asked, note, stamp(tx))
-  save(edit db, id, person)
+  save(edit db, tx, id, person)
   agency_view.answer(person, position, sender.agency_id, asked.period.first)
 }

@@ -22,6 +22,7 @@ export mutation add_application(
   note: Note,
   may_overturn: Bool = false,
 ) -> Text {
+  access.check_staff(tx.role)
   today = db.terms.day_at(tx.now)
   check_not_future(day, today)
   if time.days_between(day, today) > oldest_application_days {
@@ -37,7 +38,7 @@ export mutation add_application(
   }
 
   person.apply(period, note, access.stamp(tx))
-  access.save(edit db, id, person)
+  access.save(edit db, tx, id, person)
   id
 }
 
@@ -58,10 +59,11 @@ export mutation add_interview(
   day: Date,
   note: Note,
 ) {
+  access.check_staff(tx.role)
   var person = access.candidate(db, staff, id)
   check_not_future(day, db.terms.day_at(tx.now))
   person.interview(day, note, access.stamp(tx))
-  access.save(edit db, id, person)
+  access.save(edit db, tx, id, person)
 }
 
 // An entry's number always means the same entry, so this is safe from a screen that's out of date.
@@ -76,7 +78,7 @@ export mutation strike_out(
   access.check_admin(tx.role)
   var person = access.candidate(db, staff, id)
   person.strike_out(number, Strike { reason, stamp: access.stamp(tx) })
-  access.save(edit db, id, person)
+  access.save(edit db, tx, id, person)
 }
 
 pub fn check_not_future(day: Date, today: Date) {

@@ -1,9 +1,10 @@
 // What `State.rules` asks of each entry that's added to a history, or struck out of it. These use
-// the terms of register/definitions.stet, and not the mutations' own tests.
+// the terms of register/definitions.stet, and not the mutations' own tests. `access.save` has
+// each mutation prove them too.
 part of state
 
 // A recruiter submits for their own agency, unless it's paused. The rest is the employer's.
-fn State.may_record(self, tx: saved_state.Tx, person: Candidate, entry: Entry) -> Bool {
+pub fn State.may_record(self, tx: saved_state.Tx, person: Candidate, entry: Entry) -> Bool {
   match entry.event {
     :introduction(Introduction { pitch, .. }) | :refused_submission(pitch) => @recruiters.get(
       tx.user_id
@@ -15,13 +16,12 @@ fn State.may_record(self, tx: saved_state.Tx, person: Candidate, entry: Entry) -
 }
 
 // A submission is dated today. The employer's entries may be earlier.
-fn State.is_truly_dated(self, tx: saved_state.Tx, entry: Entry) -> Bool {
-  today = @terms.day_at(tx.now)
+pub fn is_truly_dated(tx: saved_state.Tx, entry: Entry, today: Date) -> Bool {
   is_submission = entry.event is :introduction(_) | :refused_submission(_)
   is_signed(tx, entry.stamp) and if is_submission { entry.day == today } else { entry.day <= today }
 }
 
-fn State.follows_terms(self, person: Candidate, entry: Entry) -> Bool {
+pub fn State.follows_terms(self, person: Candidate, entry: Entry) -> Bool {
   match entry.event {
     :introduction(Introduction { pitch, period, rate }) => not person.is_taken(entry.day)
       and lasts(period, @terms.introduction_days)
@@ -32,11 +32,11 @@ fn State.follows_terms(self, person: Candidate, entry: Entry) -> Bool {
   }
 }
 
-fn lasts(period: Period, days: Int) -> Bool {
+pub fn lasts(period: Period, days: Int) -> Bool {
   time.days_between(period.first, period.last) + 1 == days
 }
 
-fn strikes_fairly(tx: saved_state.Tx, was: Candidate, now: Candidate) -> Bool {
+pub fn strikes_fairly(tx: saved_state.Tx, was: Candidate, now: Candidate) -> Bool {
   every number, entry in was.entries {
     match now.entries.get(number)?.strike {
       some(strike) if entry.strike is none => tx.role >= Role.admin.rank()

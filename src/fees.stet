@@ -60,5 +60,5 @@ export mutation pay(
   check_not_future(day, db.terms.day_at(tx.now))
   person.pay(day, note, access.stamp(tx))
   seen.check_unchanged(current)
-  access.save(edit db, id, person)
+  access.save(edit db, tx, id, person)
 }

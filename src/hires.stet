@@ -24,6 +24,7 @@ export mutation add(
   quoted: Seen<Settlement>,
   position: Position,
 ) {
+  access.check_staff(tx.role)
   var person = access.candidate(db, staff, id)
   Settlement { day, salary, .. } = quoted.value
   check_not_future(day, db.terms.day_at(tx.now))
@@ -32,5 +33,5 @@ export mutation add(
     message: "Who would be owed a fee has just changed. Check it, and try again.",
   )
   person.hire(day, position.trim(), salary, access.stamp(tx))
-  access.save(edit db, id, person)
+  access.save(edit db, tx, id, person)
 }

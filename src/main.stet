@@ -20,6 +20,9 @@ import ./state { database }
 // Only access.stet and the rules can look inside a saved candidate.
 claim never uses private_rows.read_as except [access.unseal, state.State.rules]
 
+// Only access.save can make a row, so no mutation can edit a history without its proofs.
+claim never uses private_rows.Private.new except [access.save]
+
 fn main() {
   system.private_file_modes()  // so that this machine's other users can't read what it saves
   host = settings.host("HOST") else "127.0.0.1"

@@ -2,7 +2,7 @@
 // synced to a log on disk before the reply is sent.
 part entry_rules
 
-import time
+import time { Date }
 import server/members
 import server/private_rows { Private, Reader }
 import server/saved_state
@@ -126,7 +126,7 @@ pub State is saved_state.Stored {
       before.candidates,
       candidates,
       reader,
-      (_, entry) => before.is_truly_dated(tx, entry),
+      (_, entry) => is_truly_dated(tx, entry, before.terms.day_at(tx.now)),
     )
     tx.guard_rule("an entry is truly signed and dated", all_dated)
 

@@ -59,6 +59,8 @@ fn overturns(application: Period, introduction: Introduction) -> Bool {
 }
 
 pub fn Candidate.would_overturn(self, application: Period) -> Introduction? {
+  claim (result is not none) == @has_introduction_during(application)
+
   for entry in @entries {
     if @standing(entry) is some(it) and overturns(application, it) { return it }
   }
