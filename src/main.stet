@@ -18,7 +18,11 @@ import ./routes
 import ./state { database }
 
 // Only access.stet and the rules can look inside a saved candidate.
-claim never uses private_rows.read_as except [access.unseal, state.State.rules]
+claim never uses private_rows.read_as except [
+  access.unseal,
+  state.State.rules,
+  state.State.invariants,
+]
 
 // Only access.save can make a row, so no mutation can edit a history without its proofs.
 claim never uses private_rows.Private.new except [access.save]

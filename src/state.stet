@@ -111,9 +111,6 @@ pub State is saved_state.Stored {
     history_stays = all_histories(before.candidates, candidates, reader, keeps_history)
     tx.guard_rule("nothing in a history is edited or deleted", history_stays)
 
-    all_sound = all_histories(before.candidates, candidates, reader, (_, now) => is_sound(now))
-    tx.guard_rule("one agency holds a day, and only it is credited and paid", all_sound)
-
     all_allowed = all_added(
       before.candidates,
       candidates,
@@ -145,6 +142,15 @@ pub State is saved_state.Stored {
       (was, now) => strikes_fairly(tx, was, now),
     )
     tx.guard_rule("an admin signs each strike, of an entry that nothing rests on", fair_strikes)
+  }
+
+  // The proofs take a saved history to be sound. So besides each change, this tests every row when
+  // a new build starts, in case it came from a backup or another release.
+  fn invariants(before: State, after: State, edit checks: saved_state.Checks) {
+    reader = private_rows.read_as(employer)
+    all_sound =
+      all_histories(before.candidates, after.candidates, reader, (_, now) => is_sound(now))
+    checks.guard_rule("one agency holds a day, and only it is credited and paid", all_sound)
   }
 }
 
