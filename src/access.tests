@@ -1,11 +1,15 @@
 import server/access_test { Customer }
-import server/scenarios { anonymous }
+import server/scenarios { Reply, TestClient, anonymous }
 import server/two_worlds
 import ./account { signed_in }
 import ./agencies { add_agency }
+import ./entries
+import ./fees
 import ./hires
 import ./main { play }
-import ./office { Office, applying, as_email, hire_on, id_of, open_office, pass_days, submitting }
+import ./office {
+  Office, applying, as_email, email_of, hire_on, id_of, open_office, pass_days, submitting,
+}
 import ./people { invited, new_recruiter }
 import ./register/candidate { march }
 import ./submissions
@@ -30,10 +34,11 @@ test "only staff can tell what a member's email address is" with scenarios {
     bo = new_recruiter("bo", north)
     _ = worlds.secretly_either(
       owner: admin,
-      outsiders: [bo, anonymous()],
+      outsiders: [copy bo, anonymous()],
       () => admin.post_call(Server.people.invite("Ann", "ann@example.com", :recruiter, north)),
       () => admin.post_call(Server.people.invite("Ann", "amy@example.com", :recruiter, north)),
     )
+    expect_no_quote([bo, anonymous()], north)
   })
 }
 
@@ -50,6 +55,7 @@ test "an agency can't tell which rival came first, or what it said" with scenari
       () => wes.post_call(Server.submissions.submit(tagged, "Janet", "Cook", "From West")),
     )
     expect eve.send(submitting("Jane")).outcome is :refused
+    expect_no_quote([eve, anonymous()], id_of(admin, "Jane"))
   })
 }
 
@@ -58,7 +64,12 @@ test "an agency can't tell that a rival has tried its candidate" with scenarios 
   two_worlds.run(play, worlds => {
     Office { admin, nora, wes, .. } = open_office()
     _ = nora.send(submitting("Jane"))
-    _ = worlds.secretly(owner: admin, outsiders: [nora], () => wes.post_call(submitting("Jane")))
+    _ = worlds.secretly(
+      owner: admin,
+      outsiders: [copy nora],
+      () => wes.post_call(submitting("Jane")),
+    )
+    expect_no_quote([nora], id_of(admin, "Jane"))
   })
 }
 
@@ -73,6 +84,7 @@ test "an agency can't tell a rival from a direct application, or when either end
       () => hal.post_call(applying("Jane", 0)),
     )
     expect wes.send(submitting("Jane")).outcome is :refused
+    expect_no_quote([wes], id_of(admin, "Jane"))
   })
 }
 
@@ -90,6 +102,92 @@ test "an agency can't tell that a rival was credited with its old candidate" wit
     expect nora.send(quoting) fails e and e.kind is :forbidden
     expect nora.send(submitting("Jane")).outcome is :refused
   })
+}
+
+test "a refused agency can't tell that the candidate was hired, or a rival paid" with scenarios {
+  set_time_limit(5m)
+  two_worlds.run(play, worlds => {
+    Office { admin, nora, wes, .. } = open_office()
+    _ = (nora.send(submitting("Jane")), wes.send(submitting("Jane")))
+    id = id_of(admin, "Jane")
+    _ = worlds.secretly(
+      owner: admin,
+      outsiders: [copy wes],
+      () => hire_and_pay(admin, id, "Welder"),
+    )
+    pass_days(1)
+    expect wes.send(submitting("Jane")).outcome is :refused
+    expect_no_quote([wes], id)
+  })
+}
+
+test "an agency can't tell what the employer wrote, even about its own candidate" with scenarios {
+  set_time_limit(5m)
+  two_worlds.run(play, worlds => {
+    Office { admin, nora, wes, .. } = open_office()
+    _ = (nora.send(submitting("Jane")), wes.send(submitting("Jane")))
+    id = id_of(admin, "Jane")
+    _ = worlds.secretly_either(
+      owner: admin,
+      outsiders: [copy nora, copy wes],
+      () => write_everywhere(admin, id, "Keen"),
+      () => write_everywhere(admin, id, "Overpriced"),
+    )
+    expect nora.send(submitting("Jane")).last_interview == march(1)
+    expect nora.send(Server.submissions.earnings()).map(it => it.paid_on) == [some(march(1))]
+    expect_no_quote([nora, wes], id)
+  })
+}
+
+// Puts these words in every text that the employer can record about a candidate.
+fn write_everywhere(admin: TestClient, id: Str, words: Str) -> Reply {
+  _ = admin.send(Server.entries.add_application(email_of("Jane"), words, march(1), words))
+  for _ in 0..2 {
+    admin.send(Server.entries.add_interview(id, march(1), words))
+  }
+
+  admin.send(Server.entries.strike_out(id, 3, words))
+  hire_and_pay(admin, id, words)
+}
+
+fn hire_and_pay(admin: TestClient, id: Str, words: Str) -> Reply {
+  quoted = admin.send(Server.hires.quote(id, march(1), 50_000))
+  admin.send(Server.hires.add(id, calls.Seen.of(quoted), words))
+  owed = calls.Seen.of(admin.send(Server.fees.list())[0])
+  admin.post_call(Server.fees.pay(owed, march(1), words))
+}
+
+test "an agency can't tell of an interview on the day before its period, or the day after"
+    with scenarios {
+  set_time_limit(5m)
+  two_worlds.run(play, worlds => {
+    // West holds Jane from March 1 to 10, and North from the 11th to the 20th.
+    Office { admin, hal, nora, wes } = open_office()
+    for recruiter in [wes, copy nora] {
+      expect recruiter.send(submitting("Jane")).outcome is :protected
+      pass_days(10)
+    }
+
+    pass_days(1)  // so that a new period of North's wouldn't cover the 21st
+
+    // The first write after the clock jumps shifts the random numbers, so both worlds make one.
+    _ = hal.send(applying("Omar", 22))
+    id = id_of(admin, "Jane")
+    _ = worlds.secretly(owner: admin, outsiders: [copy nora], () => {
+      hal.send(Server.entries.add_interview(id, march(10), ""))
+      hal.post_call(Server.entries.add_interview(id, march(21), ""))
+    })
+
+    expect_no_quote([nora], id)
+  })
+}
+
+// A quote has too many inputs for two_worlds to combine, so each outsider asks for a real one.
+fn expect_no_quote(outsiders: [TestClient], id: Str) {
+  for outsider in outsiders {
+    expect outsider.send(Server.hires.quote(id, march(1), 50_000)) fails e
+      and e.kind is :forbidden | :signed_out
+  }
 }
 
 // List what a lower role may use after `except`, so that a route that's added later is refused too.
