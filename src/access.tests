@@ -4,7 +4,7 @@ import server/two_worlds
 import ./account { signed_in }
 import ./agencies { add_agency }
 import ./entries
-import ./fees
+import ./fees { made_up_fee }
 import ./hires
 import ./main { play }
 import ./office {
@@ -178,7 +178,9 @@ test "an agency can't tell of an interview on the day before its period, or the 
       hal.post_call(Server.entries.add_interview(id, march(21), ""))
     })
 
-    expect_no_quote([nora], id)
+    expect_no_quote([copy nora], id)
+    paying = Server.fees.pay(calls.Seen.of(made_up_fee(id)), march(21), "")
+    expect nora.send(paying) fails e and e.kind is :forbidden
   })
 }
 

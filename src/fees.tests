@@ -26,6 +26,20 @@ pub fn pay_newest_fee(admin: scenarios.TestClient, day: Int) {
   admin.send(Server.fees.pay(Seen.of(admin.send(Server.fees.list())[0]), march(day), ""))
 }
 
+// What someone might send who tries to pay a fee that isn't on their screen.
+pub fn made_up_fee(id: Str) -> Placement {
+  credit = Credit { agency: badges.Badge { name: "North", tint: 1 }, rate: 20, amount: 10_000 }
+  Placement {
+    id,
+    name: "Jane",
+    position: "Welder",
+    day: march(1),
+    salary: 50_000,
+    credit,
+    paid_on: none,
+  }
+}
+
 test "an admin records a payment, which moves a fee from owed to paid" with test_tabs {
   play(() => {
     tab = office_with_hires().admin.open_tab("/fees")
