@@ -1,0 +1,49 @@
+// Plays long drawn histories on the real server and on the model.
+import random
+import sim
+import server/scenarios
+import ./main { play }
+import ./model { Action, Agency, Calendar, Clerk, Deal, Model, Person }
+import ./stage { open_stage }
+
+test "the server agrees with the model through a long history" (seed: sim.Seed) with scenarios {
+  set_time_limit(120s)
+  play(() => {
+    var stage = open_stage(), dice = random.new(seed)
+    for _ in 0..120 { stage.act(draw(edit dice, stage.model)) }
+  })
+}
+
+// Periods are short and days are near today, so that they often meet at their ends.
+fn draw(edit dice: random.Rng, model: Model) -> Action {
+  agency = Agency.all[dice.below(3)]
+  person: Person = if dice.below(4) == 0 { :omar } else { :jane }
+  clerk: Clerk = if dice.below(4) == 0 { :hal } else { :admin }
+  days_ago = [-1, 0, 0, 0, 0, 0, 1, 1, 1, 1, 2, 2, 3, 5, 730, 731]
+  day = model.today() - days_ago[dice.below(days_ago.size)]
+
+  // Most strikes go for a recent entry of the employer's, or files would stay closed by their
+  // hires.
+  records = model.files[Int(person)].records
+  target =
+    records.find_last_where(it => it.kind is :application | :hire | :payment and not it.is_struck)
+
+  match dice.below(100) {
+    0..=27 => :submit(agency, person)
+    28..=39 => :apply(clerk, person, day, dice.below(4) > 0)
+    40..=46 => :interview(clerk, person, day)
+    47..=52 => :hire(clerk, person, day, 5_000_000 + dice.below(100))
+    53..=59 => :pay(clerk, person, day)
+    60..=71 => :strike(clerk, person, target else 0)
+    72..=76 => :strike(clerk, person, dice.below(records.size + 2) - 1)
+    77..=80 =>
+      :set_deal(agency, Deal { percent: 1 + dice.below(100), is_paused: dice.below(3) == 0 })
+    81..=85 => :set_calendar(Calendar {
+      introduction_days: 1 + dice.below(5),
+      application_days: 1 + dice.below(4),
+      is_honolulu: dice.below(2) == 0,
+    })
+    86..=98 if model.utc_day < 28 => :next_day  // A sign-in lasts 30 days.
+    else => :restart
+  }
+}
