@@ -4,13 +4,17 @@ import sim
 import server/scenarios
 import ./main { play }
 import ./model { Action, Agency, Calendar, Clerk, Deal, Model, Person }
+import ./read_back { expect_agreement }
 import ./stage { open_stage }
 
 test "the server agrees with the model through a long history" (seed: sim.Seed) with scenarios {
   set_time_limit(120s)
   play(() => {
     var stage = open_stage(), dice = random.new(seed)
-    for _ in 0..120 { stage.act(draw(edit dice, stage.model)) }
+    for _ in 0..120 {
+      stage.act(draw(edit dice, stage.model))
+      expect_agreement(stage)
+    }
   })
 }
 

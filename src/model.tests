@@ -56,7 +56,9 @@ pub fn File.is_overturned(self, introduction: Record) -> Bool {
   @all(:application).any(it => it.day < introduction.day <= it.last)
 }
 
-fn File.standing(self) -> List<Record> { @all(:introduction).filter(it => not @is_overturned(it)) }
+pub fn File.standing(self) -> List<Record> {
+  @all(:introduction).filter(it => not @is_overturned(it))
+}
 
 pub fn File.holders(self, day: Int) -> List<Record> {
   @standing().filter(it => it.day <= day <= it.last)

@@ -1,0 +1,170 @@
+// Reads back all that the agencies and the employer are shown, and compares it with the model.
+import ../share/money { Money, Percent }
+import ../share/period { Period }
+import ./agencies
+import ./badges { Badge }
+import ./fees
+import ./history { Credit, Happening, Sender, Settlement }
+import ./model { Agency, File, Person, Record }
+import ./register/agency_view { Earning, Outcome, Submission }
+import ./register/candidate { march }
+import ./scores { Score }
+import ./stage { Stage, unknown_id }
+import ./standing { Standing }
+import ./submissions
+
+pub fn expect_agreement(stage: Stage) {
+  for agency in Agency.all { expect_agency_rows(stage, agency) }
+  for person in Person.all { expect_history(stage, person) }
+  scores = stage.hal.send(Server.agencies.list()).map(it => it.score)
+  expect scores == Agency.all.map(agency => score(stage.model.files, agency))
+}
+
+// ## What an agency is shown
+
+fn expect_agency_rows(stage: Stage, agency: Agency) {
+  var sent = List<Submission>(), earned = List<Earning>()
+  for person in Person.all {
+    file = stage.model.files[Int(person)]
+    (name, position) = ("{agency.name}'s name", "{agency.name}'s job")
+    email = "{person.name}+{agency.name}@example.org"
+    for own in file.records.filter(it => it.author == agency.name) {
+      outcome = Outcome.from_name(file.outcome(own, stage.model.today()).name) else never
+      var row = Submission {
+        name,
+        email,
+        position,
+        day: march(own.day),
+        sent_at: Moment.epoch(),
+        outcome,
+      }
+
+      if outcome is :protected | :hired | :ended {
+        held = file.all(:interview).filter(it => own.day <= it.day <= own.last)
+        row.last_interview = held.map(it => march(it.day)).max()
+        row.period = period_of(own)
+        row.rate = rate_of(own)
+      }
+
+      sent.push(row)
+    }
+
+    for hire in file.all(:hire).filter(it => it.agency == agency) {
+      (day, salary, amount) = (march(hire.day), Money.units(hire.salary), Money.units(hire.fee()))
+      paid_on = file.only(:payment).map(it => march(it.day))
+      earned.push(Earning {
+        name,
+        email,
+        position,
+        day,
+        salary,
+        rate: rate_of(hire),
+        amount,
+        paid_on,
+      })
+    }
+  }
+
+  // The model has no times of day, so it doesn't know those, or the rows' order.
+  recruiter = stage.recruiters[Int(agency)]
+  listed = recruiter.send(Server.submissions.list())
+    .map(it => Submission { ..it, sent_at: Moment.epoch() })
+  expect in_fixed_order(listed) == in_fixed_order(sent)
+  expect recruiter.send(Server.submissions.earnings()).sorted_by(it => it.email[..]) == earned
+}
+
+fn in_fixed_order(rows: [Submission]) -> List<Submission> {
+  rows.sorted_by(it => (it.email[..], it.day, Int(it.outcome)))
+}
+
+// ## What the employer is shown
+
+fn expect_history(stage: Stage, person: Person) {
+  (file, id) = (stage.model.files[Int(person)], stage.id_of(person))
+  expect (id == unknown_id) == file.records.is_empty()
+  first = file.records.first() else return
+
+  shown = stage.hal.send(Server.history.get(id))
+  expect shown.name == "{first.author}'s name"
+  expect shown.standing == standing_on(file, stage.model.today())
+  expect shown.lines.size == file.records.size
+  for line in shown.lines {
+    record = file.records[line.number]
+    expect (line.day, line.what) == (march(record.day), happening(file, record))
+    expect line.recorded.name == if record.author == "admin" { "Admin" } else { record.author }
+    expect (line.struck is not none) == record.is_struck
+    if record.kind is not :hire { expect line.note == "{record.author}'s note" }
+  }
+
+  listed = stage.hal.send(Server.fees.list()).filter(it => it.id == id)
+  expect listed.map(it => it.credit) == file.all(:hire).filter_map(credit_for)
+  expect listed.filter_map(it => it.paid_on) == file.all(:payment).map(it => march(it.day))
+}
+
+fn happening(file: File, record: Record) -> Happening {
+  match record.kind {
+    :introduction if file.is_overturned(record) =>
+      :overturned_introduction(sender_of(record), period_of(record))
+    :introduction => :introduction(sender_of(record), period_of(record), rate_of(record))
+    :refusal => :refused_submission(sender_of(record))
+    :application => {
+      day = file.holders(record.day).first().map(it => it.last + 1) else record.day
+      in_force = if day <= record.last { some(period_of(Record { ..record, day })) } else { none }
+      :application(period_of(record), in_force)
+    }
+    :interview => :interview
+    :hire => :hire("{record.author}'s job", Settlement {
+      day: march(record.day),
+      salary: Money.units(record.salary),
+      credit: credit_for(record),
+      was_direct: file.is_direct(record.day),
+    })
+    :payment => :payment
+  }
+}
+
+fn standing_on(file: File, today: Int) -> Standing {
+  if file.only(:hire) is some(hire) {
+    return Standing { status: :hired, agency: hire.agency.map(badge_of) }
+  }
+
+  if file.holders(today) is [held] {
+    return Standing {
+      status: :introduced,
+      agency: held.agency.map(badge_of),
+      period: period_of(held),
+    }
+  }
+
+  running = file.all(:application).filter(it => it.day <= today <= it.last)
+  longest = running.max_by(it => it.last) else return Standing { status: :open }
+  Standing { status: :direct, period: period_of(longest) }
+}
+
+fn score(files: [File], agency: Agency) -> Score {
+  placed = files.filter(file => file.only(:hire)?.agency == agency)
+  unpaid = placed.filter(file => file.only(:payment) is none)
+  Score {
+    sent: files.count(file => file.records.any(it => it.author == agency.name)),
+    introduced: files.count(file => file.standing().any(it => it.agency == agency)),
+    hired: placed.size,
+    owed: Money.units(unpaid.flat_map(file => file.all(:hire)).sum(it => it.fee())),
+  }
+}
+
+fn period_of(record: Record) -> Period {
+  Period { first: march(record.day), last: march(record.last) }
+}
+
+fn rate_of(record: Record) -> Percent { Percent.units(record.percent * 100) }
+
+fn badge_of(agency: Agency) -> Badge { Badge { name: agency.name, tint: Int(agency) + 1 } }
+
+fn sender_of(record: Record) -> Sender {
+  agency = badge_of(record.agency else panic("a submission has an agency"))
+  Sender { agency, name: "{record.author}'s name", position: "{record.author}'s job" }
+}
+
+fn credit_for(hire: Record) -> Credit? {
+  Credit { agency: badge_of(try hire.agency), rate: rate_of(hire), amount: Money.units(hire.fee()) }
+}
