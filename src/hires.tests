@@ -51,13 +51,18 @@ test "a hire is refused if an agency has got in since it was quoted as free" {
 }
 
 test "of two people who record a hire at once, one is told that it's done" {
+  delays = [each(0..4), each(0..4)]  // Each pair of head starts gets its own ten or so orders.
   play(() => {
     (Office { admin, hal, .. }, id) = contested_jane()
     hiring =
       Server.hires.add(id, Seen.of(hal.send(Server.hires.quote(id, march(8), 50_000))), "Welder")
     both = [admin, hal]
     simulate(only: [], () => {
-      replies = tasks.map_index(2, i => both[i].post_call(hiring))
+      replies = tasks.map_index(2, i => {
+        scenarios.wait(1ms * delays[i])
+        both[i].post_call(hiring)
+      })
+
       expect replies.count(reply => reply.status() == 200) == 1
       expect replies.any(reply => reply.contains("Jane has already been hired."))
     })

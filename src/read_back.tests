@@ -5,7 +5,7 @@ import ./agencies
 import ./badges { Badge }
 import ./fees
 import ./history { Credit, Happening, Sender, Settlement }
-import ./model { Agency, File, Person, Record }
+import ./model { Agency, File, Model, Person, Record }
 import ./register/agency_view { Earning, Outcome, Submission }
 import ./register/candidate { march }
 import ./scores { Score }
@@ -99,6 +99,13 @@ fn expect_history(stage: Stage, person: Person) {
   listed = stage.hal.send(Server.fees.list()).filter(it => it.id == id)
   expect listed.map(it => it.credit) == file.all(:hire).filter_map(credit_for)
   expect listed.filter_map(it => it.paid_on) == file.all(:payment).map(it => march(it.day))
+}
+
+pub fn has_same_history(stage: Stage, guess: Model, person: Person) -> Bool {
+  (file, id) = (guess.files[Int(person)], stage.id_of(person))
+  if id == unknown_id { return file.records.is_empty() }
+  lines = stage.hal.send(Server.history.get(id)).lines.sorted_by(it => it.number)
+  lines.map(it => copy it.what) == file.records.map(it => happening(file, it))
 }
 
 fn happening(file: File, record: Record) -> Happening {

@@ -35,11 +35,16 @@ test "another spelling of an address is the same candidate" {
 }
 
 test "of two agencies that submit at once, exactly one is first" {
+  delays = [each(0..4), each(0..4)]  // Each pair of head starts gets its own ten or so orders.
   play(() => {
     Office { nora, wes, .. } = open_office()
     rivals = [nora, wes]
     simulate(only: [], () => {
-      answers = tasks.map_index(2, i => rivals[i].send(submitting("Jane")))
+      answers = tasks.map_index(2, i => {
+        scenarios.wait(1ms * delays[i])
+        rivals[i].send(submitting("Jane"))
+      })
+
       expect answers.count(answer => answer.outcome is :protected) == 1
     })
   })
