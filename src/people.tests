@@ -75,6 +75,17 @@ test "a recruiter needs an agency, and nobody changes sides" with scenarios {
   })
 }
 
+test "a second invitation can't move a recruiter to a rival, or to the hiring team" with scenarios {
+  play(() => {
+    admin = signed_in("admin")
+    (nora, west) = (new_recruiter("nora", add_agency(admin, "North")), add_agency(admin, "West"))
+    inviting = Server.people.invite("nora", "nora@example.com", each(:recruiter, :staff), west)
+    expect admin.send(inviting) fails e and e.code == "taken"
+    me = nora.send(Server.account.me())
+    expect me.agency == "North" and not me.is_staff
+  })
+}
+
 test "staff can't give a role, or change their equals or an admin" with scenarios {
   play(() => {
     ((ann, _), _) = (invited("ann", :staff), invited("bo", :staff))
