@@ -14,29 +14,48 @@ Sign in at http://127.0.0.1:8081. Set your periods, time zone and currency under
 To check a change, run `stet prove --thorough` and `stet test --thorough --scripts`, and `stet accept` if a saved type has changed.
 
 ## What's proved, and what's only tested
-**Proved**
+**Proved of a candidate's history**
 - A hire owes a fee exactly when an introduction is in force on its day. The fee goes to that agency at its rate, correctly rounded, and never while an earlier direct application is still running.
-- A submission for someone who is held or hired gains no introduction, and one for anybody else gains one. Turning away a paused agency before that is only tested.
-- Each way of changing a history keeps it sound: no two standing introductions share a day, a hire credits the agency in force, and there's at most one hire and one payment. Earlier entries stay as they were, apart from being struck out. Striking out avoids a shared day by checking its own result on every call.
-- An entry is only turned into a row of an agency's list if it's that agency's own, and a refusal's row is the same whatever else is in the history.
+- A submission for someone who is held or hired gains no introduction, and one for anybody else gains one. The answer is always an entry of the agency's own, and an agency that holds the candidate never gets a refusal.
+- An application is accepted unless a hire stands. An interview is accepted if the candidate was known by its day, and so is a hire unless one already stands. A payment is accepted if a fee is unpaid and it isn't dated before the hire. Each is then added just as it was given. Otherwise it's refused, and nothing changes.
+- A strike changes just its own entry. It's refused only if that's a submission, is already struck out or is frozen by a hire or a payment, or if two introductions would then share a day. That last test is made on the result, on every call.
+
+**Proved of every mutation**
+- It keeps a history sound: no two standing introductions share a day, a hire credits the agency in force, there's at most one hire and one payment, and a payment isn't dated before its hire.
+- The candidate's name, address and earlier entries stay as they were, apart from being struck out.
+- Each entry is made by someone who may make it, in their own name, and never by a paused agency. A submission is dated today, and nothing is dated later.
+- An introduction gets the current length and its agency's current rate, and an application gets the current length.
+- Only an admin strikes out an entry, with a reason and in their own name.
 - Only an admin changes the terms or the agencies, and only staff say which agency a recruiter works for.
 
-**Checked on every write,** by `State.rules`
-- Every history is sound, and nothing in it is edited or deleted.
-- Each entry is made by someone who may make it. A submission is dated today, and nothing is dated later.
+**Proved of each row that an agency is shown**
+- An entry becomes a row exactly when it's that agency's own. A refusal's row has only what the agency sent, and when.
+- An introduction's row depends on only three things in the rest of the history: whether an application or a hire came before it, whether a hire falls in its period, and the last interview in its period. So no rival's entry and no note can change it.
+- An agency is shown an earning exactly when the hire credits it. The words in it are that agency's own, and the figures and days are those of the hire and the payment.
+
+**Where the proofs stop**
+- They take each saved history to be sound, and trust Stet's store, and its sign-in to say who is calling.
+- Those about every mutation are made at `access.save`, apart from the last. The compiler checks that no other code can make a candidate's row, and that only src/access.stet and the rules can open one. That no row is removed is only checked on each write.
+- They say what a history accepts, but a route could still refuse a valid request or pass on the wrong values. They cover each row of an agency's lists, but not how a route gathers, orders and sends those. Both are only tested.
+
+**Checked as it runs**
+- `State.rules` and `State.invariants` check on every write all that's proved of every mutation.
+- A new build tests that every saved history is sound, and doesn't start if one isn't.
 
 **Only tested**
-- That no route tells an agency about a rival. Scenes are played twice with a different secret, and the agency's replies are compared. The compiler also checks that only src/access.stet and the rules can open a saved candidate.
-- Matching addresses, working out today and a period's last day, and giving an introduction the current terms.
-- That a valid application, interview, hire or payment is accepted, and saved as it was typed.
-- Accounts, races, lost replies and restarts, and a register of 10,000 candidates.
+- That the routes accept what they should, save it as it was typed, and show each person the right rows. 128 drawn histories of 120 steps are played against a plain model, with changes of terms, time zone and rates, pauses and power cuts.
+- That no route tells an agency about a rival, the employer's notes, or an interview or a hire outside its period, apart from what's said below. Scenes are played twice with a different secret, and the agency's replies are compared.
+- Races. Two or three people act at once, in some hundreds of runs each. With three, the ending has to be the model's for some order.
+- Matching addresses, and working out today in the employer's time zone. The proofs take both as given.
+- That the currency stays while a hire stands.
+- Accounts, lost replies and restarts, and a register of 10,000 candidates.
 - Everything on the screens, including the totals and the timeline.
 
-A refusal does tell an agency that the candidate is known, and by trying every day it can find out when they come free.
+A refusal does tell an agency that the candidate is known, and by trying every day it can find out when they come free. An overturned introduction tells it that an application or a hire came first, but not which. Nothing checks what the timing of a reply, or of a page's refresh, gives away.
 
 ## Reading the code
-- src/register/ has the rules, as plain functions. Start with entry.stet and candidate.stet.
-- src/state.stet has the saved data, and src/access.stet says who may see it. The rest of src/ serves the page.
+- src/register/ has the rules, as plain functions. Start with entry.stet and candidate.stet. The claims are stated in the terms of definitions.stet, rules.stet and secrecy.stet.
+- src/state.stet has the saved data, src/entry_rules.stet says who may record what, and src/access.stet says who may see it. The rest of src/ serves the page.
 - site/src/ is the page. Its tables, dialogs, menus, tooltips, toasts and zone picker are Stet's own parts. The timeline is drawn by hand, since there's no part for charts. It doesn't use tabs, since each section has an address of its own.
 
 ## Putting it online
