@@ -121,6 +121,25 @@ test "a refused agency can't tell that the candidate was hired, or a rival paid"
   })
 }
 
+test "an overturned agency can't tell an earlier hire from an earlier application" with scenarios {
+  set_time_limit(5m)
+  two_worlds.run(play, worlds => {
+    Office { admin, nora, .. } = open_office()
+    id = admin.send(applying("Jane", -20))
+    expect nora.send(submitting("Jane")).outcome is :protected
+    quoted = admin.send(Server.hires.quote(id, march(0), 50_000))
+    insisting = Server.entries.add_application(email_of("Jane"), "Jane", march(0), "", true)
+    _ = worlds.secretly_either(
+      owner: admin,
+      outsiders: [copy nora],
+      () => admin.post_call(Server.hires.add(id, calls.Seen.of(quoted), "Welder")),
+      () => admin.post_call(insisting),
+    )
+    expect nora.send(submitting("Jane")).outcome is :refused
+    expect_no_quote([nora], id)
+  })
+}
+
 test "an agency can't tell what the employer wrote, even about its own candidate" with scenarios {
   set_time_limit(5m)
   two_worlds.run(play, worlds => {

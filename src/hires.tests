@@ -110,6 +110,23 @@ test "the form shows who each day would credit, and the hire is saved as shown" 
   })
 }
 
+test "the employer sees an introduction as overturned if a hire came before it" with test_tabs {
+  play(() => {
+    Office { admin, hal, nora, .. } = open_office()
+    id = hal.send(applying("Jane", -20))
+    _ = nora.send(submitting("Jane"))
+    hire_on(hal, id, 0)
+    tab = hal.open_tab("/candidates/{id}")
+    expect tab.count(css(".plot .protected")) == 0 and tab.count(css(".plot .overturned")) == 1
+    expect tab.texts(css(".history .detail"))[0].starts_with("Overturned")
+    expect rows(hal.open_tab("/agencies"))[0] == "North | 20% | 1 | 0 | 0 | $0.00"
+
+    admin.send(Server.entries.strike_out(id, 2, "The wrong Jane"))
+    tab.reload()
+    expect tab.count(css(".plot .protected")) == 1 and outcomes(nora) == [:protected]
+  })
+}
+
 test "a salary that can't be read is explained, and nothing is saved" with test_tabs {
   play(() => {
     (cast, id) = contested_jane()
