@@ -54,6 +54,7 @@ pub fn File.only(self, kind: Kind) -> Record? { copy @all(kind).first() }
 
 pub fn File.is_overturned(self, introduction: Record) -> Bool {
   @all(:application).any(it => it.day < introduction.day <= it.last)
+    or @all(:hire).any(it => it.day < introduction.day)
 }
 
 pub fn File.standing(self) -> List<Record> {
@@ -71,11 +72,7 @@ pub fn File.is_direct(self, day: Int) -> Bool {
 pub fn File.outcome(self, submission: Record, today: Int) -> Answer {
   if submission.kind is :refusal { return :refused }
   if @is_overturned(submission) { return :overturned }
-  for hire in @all(:hire) {
-    if hire.day < submission.day { return :overturned }
-    if hire.day <= submission.last { return :hired }
-  }
-
+  if @all(:hire).any(it => it.day <= submission.last) { return :hired }
   if today <= submission.last { :protected } else { :ended }
 }
 

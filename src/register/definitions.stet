@@ -12,9 +12,15 @@ fn Candidate.has_applied(self, since: Date, through: Date) -> Bool {
   })
 }
 
-// No direct application from an earlier day was still running when it was made.
+fn Candidate.was_hired_before(self, day: Date) -> Bool {
+  @entries.any(entry => entry.strike is none and entry.event is :hire(hire) and hire.day < day)
+}
+
+// When it was made, no direct application from an earlier day was still running, and they hadn't
+// been hired.
 pub fn Candidate.was_first(self, introduction: Introduction) -> Bool {
-  not @has_applied(introduction.period.first, introduction.period.first)
+  day = introduction.period.first
+  not @has_applied(day, day) and not @was_hired_before(day)
 }
 
 pub fn Candidate.is_in_force(self, introduction: Introduction, day: Date) -> Bool {

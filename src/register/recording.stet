@@ -49,6 +49,16 @@ pub fn Candidate.submit(edit self, asked: Introduction, note: Str, stamp: Stamp)
     }
   }
 
+  // One that doesn't hold them can't tell what's in its way by whether its refusal is recorded.
+  claim every entry in old @entries {
+    if entry.event is :refused_submission(own)
+        and own.agency_id == asked.pitch.agency_id
+        and entry.day == today
+        and (old self).is_taken(today) {
+      self == old self
+    }
+  }
+
   day = asked.period.first
   if @is_open_on(day) {
     @entries.push(Entry { day, event: :introduction(asked), note, stamp })
