@@ -136,7 +136,8 @@ test "an overturned agency can't tell an earlier hire from an earlier applicatio
       () => admin.post_call(insisting),
     )
     expect nora.send(submitting("Jane")).outcome is :refused
-    expect_no_quote([nora], id)
+    expect_no_quote([copy nora], id)
+    expect_no_payment(nora, id)
   })
 }
 
@@ -198,8 +199,7 @@ test "an agency can't tell of an interview on the day before its period, or the 
     })
 
     expect_no_quote([copy nora], id)
-    paying = Server.fees.pay(calls.Seen.of(made_up_fee(id)), march(21), "")
-    expect nora.send(paying) fails e and e.kind is :forbidden
+    expect_no_payment(nora, id)
   })
 }
 
@@ -209,6 +209,12 @@ fn expect_no_quote(outsiders: [TestClient], id: Str) {
     expect outsider.send(Server.hires.quote(id, march(1), 50_000)) fails e
       and e.kind is :forbidden | :signed_out
   }
+}
+
+// Nor can it make up a payment, in a scene that has no fee.
+fn expect_no_payment(outsider: TestClient, id: Str) {
+  paying = Server.fees.pay(calls.Seen.of(made_up_fee(id)), march(1), "")
+  expect outsider.send(paying) fails e and e.kind is :forbidden
 }
 
 // List what a lower role may use after `except`, so that a route that's added later is refused too.

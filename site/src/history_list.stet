@@ -91,7 +91,8 @@ fn detail(what: Happening, currency: Str) -> Text {
   match what {
     :introduction(_, period, rate) =>
       "Protected through {locale.date(period.last)}, at {words.percent(rate)}."
-    :overturned_introduction(_, _) => "Overturned by a direct application that came first."
+    :overturned_introduction(_, _) =>
+      "Overturned by a direct application or a hire that came first."
     :refused_submission(_) => "Earns nothing, since they were already known."
     :application(_, some(in_force)) => "In force {words.period(in_force)}."
     :application(_, none) => "Never in force, since an agency's earlier introduction outlasts it."

@@ -58,15 +58,10 @@ pub fn submission(person: Candidate, entry: Entry, agency_id: Str, today: Date) 
   Pitch { name, email, position, .. } = pitch
   sent = Submission { name, email, position, day: entry.day, sent_at: entry.stamp.at }
   if entry.event is :refused_submission(_) { return sent }
-  overturned = Submission { ..sent, outcome: :overturned }
-  introduction = person.standing(entry) else return overturned
-
-  // A hire that's recorded late may turn out to have come before the introduction.
-  hire_day = person.hired()?.day
-  if hire_day is some(day) and day < introduction.period.first { return overturned }
+  introduction = person.standing(entry) else return Submission { ..sent, outcome: :overturned }
   Submission {
     ..sent,
-    outcome: outcome(introduction.period, hire_day, today),
+    outcome: outcome(introduction.period, person.hired()?.day, today),
     period: introduction.period,
     rate: introduction.rate,
     last_interview: last_interview(person, introduction.period),

@@ -43,13 +43,16 @@ pub fn Candidate.days_in_force(self, application: Period) -> Period? {
   if first <= application.last { Period { first, last: application.last } } else { none }
 }
 
-// The entry's introduction, unless it has none or that has been overturned.
+// The entry's introduction, unless it has none or an earlier application or hire has overturned it.
 pub fn Candidate.standing(self, entry: Entry) -> Introduction? {
   claim result == if entry.event is :introduction(it) and @was_first(it) { some(it) } else { none }
 
   :introduction(introduction) = entry.event else return none
-  is_overturned =
-    @entries.any(other => other.application() is some(period) and overturns(period, introduction))
+  is_overturned = @entries.any(other => {
+    if other.hire() is some(hire) { return hire.day < introduction.period.first }
+    other.application() is some(period) and overturns(period, introduction)
+  })
+
   if is_overturned { none } else { introduction }
 }
 
