@@ -1,0 +1,50 @@
+#!/usr/bin/env python3
+"""Has one recruiter flood the built server, and checks that the employer can still stop them.
+
+This takes two minutes:  stet build && PROGRAM=tmp/main PORT=8090 slow/flooded_register.py
+"""
+import re
+import sys
+import time
+from concurrent.futures import ThreadPoolExecutor
+from pathlib import Path
+
+sys.path.insert(0, str(Path(__file__).resolve().parent.parent / "test"))
+from support.built_server import Client, running_server
+
+SUBMISSIONS = 60_000
+WIDEST_CHARACTER = "\U0001F600"
+
+
+def new_recruiter(admin, log):
+    login = {"email": "nora@example.com", "password": "a-long-test-password"}
+    north = admin.call("agencies/add", details={"name": "North", "rate": 20})
+    admin.call("people/invite", name="Nora", email=login["email"], role="recruiter", agency_id=north)
+    for _ in range(300):
+        if link := re.search(r"/reset#([\w.-]+)", log.read_text()):
+            recruiter = Client()
+            recruiter.call("reset/set_password", code=link[1], password=login["password"])
+            recruiter.call("account/sign_in", **login)
+            return recruiter
+        time.sleep(0.1)
+    raise SystemExit("no invitation was mailed")
+
+
+with running_server() as (admin, log):
+    nora = new_recruiter(admin, log)
+
+    def submit(number):
+        words = WIDEST_CHARACTER * 100
+        address = f"person{number}@example.org"
+        nora.call("submissions/submit", address=address, name=words, position=words, note=words * 10)
+
+    with ThreadPoolExecutor(16) as pool:
+        list(pool.map(submit, range(SUBMISSIONS)))
+
+    # The screens that pause an agency and disable a recruiter both wait for this query.
+    assert admin.call("agencies/list")[0]["score"]["sent"] == SUBMISSIONS
+
+    page = admin.call("candidates/list", query={"sort": "name"})["page"]
+    assert page["total"] == SUBMISSIONS
+    assert len(admin.call("history/get", id=page["rows"][0]["id"])["lines"]) == 1
+    print(f"the employer's screens still load after {SUBMISSIONS} submissions")

@@ -1,0 +1,65 @@
+"""Starts the built server for a script, and calls it as the page would."""
+import contextlib
+import json
+import os
+import subprocess
+import tempfile
+import time
+import urllib.request
+import uuid
+from pathlib import Path
+
+ADMIN = {"email": "admin@example.com", "password": "a-long-test-password"}
+
+
+class Client:
+    def __init__(self):
+        self.origin = f"http://127.0.0.1:{os.environ['PORT']}"
+        self.cookie = ""
+        self.opener = urllib.request.build_opener(urllib.request.ProxyHandler({}))
+
+    def wait_until_up(self):
+        for _ in range(300):
+            try:
+                return self.opener.open(f"{self.origin}/healthz", timeout=5).close()
+            except OSError:
+                time.sleep(0.1)
+        raise SystemExit("the server didn't start")
+
+    def call(self, export, **arguments):
+        headers = {
+            "content-type": "application/json",
+            "origin": self.origin,
+            "cookie": self.cookie,
+            "idempotency-key": str(uuid.uuid4()),
+        }
+        body = json.dumps(arguments).encode()
+        request = urllib.request.Request(f"{self.origin}/_calls/{export}", body, headers)
+        with self.opener.open(request, timeout=30) as reply:
+            cookies = reply.headers.get_all("set-cookie")
+            if cookies:
+                self.cookie = "; ".join(cookie.split(";")[0] for cookie in cookies)
+            return json.loads(reply.read() or "null")
+
+
+@contextlib.contextmanager
+def running_server():
+    """Gives the admin's client, and the path of the log, in which mail is printed."""
+    with tempfile.TemporaryDirectory() as folder, open(f"{folder}/log", "w") as log:
+        settings = {
+            "DATA": f"{folder}/data",
+            "ADMIN_EMAIL": ADMIN["email"],
+            "ADMIN_PASSWORD": ADMIN["password"],
+            "SMTP": "log",
+        }
+        server = subprocess.Popen(
+            [os.environ["PROGRAM"]], env={**os.environ, **settings}, stdout=log, stderr=log
+        )
+        try:
+            admin = Client()
+            admin.wait_until_up()
+            admin.call("account/sign_in", **ADMIN)
+            yield admin, Path(log.name)
+        finally:
+            server.terminate()
+            server.wait()
