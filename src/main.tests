@@ -3,17 +3,34 @@ import test_tabs { BrowserTab, css }
 import server/scenarios
 import ./account { signed_in }  // so that stet eval has it
 
-// Starts the server and runs a scene. Put any settings that the server needs here, as in "LIMIT=5".
+// Starts the server and runs a scene.
 pub fn play(scene: fn()) {
-  settings: [Str] = [
+  with_settings(given => scenarios.run(main, settings: given, scene))
+}
+
+// The same, where a request may only use this much memory.
+pub fn play_within(bytes: http.PositiveSize, scene: fn()) {
+  with_settings(given => {
+    scenarios.run(
+      () => {
+        serve(http.Config { ..routes.config(), memory: bytes })
+        0
+      },
+      settings: given,
+      scene,
+    )
+  })
+}
+
+// Put any settings that the server needs here, as in "LIMIT=5".
+fn with_settings(run: fn([Str])) {
+  run([
     "ADMIN_EMAIL=admin@example.com",
     "ADMIN_PASSWORD=a-password",
     "SMTP={scenarios.mail_relay_address("smtp")}",
     "MAIL_FROM=app@example.com",
     "SITE_URL=https://app.example",
-  ]
-
-  scenarios.run(main, settings: settings, scene)
+  ])
 }
 
 // Reads back a screen's table, with a bar between the cells that have any text.
