@@ -47,6 +47,7 @@ The brief leaves these open. Each says what the app does until the owner decides
 - An application can be dated up to two years back. An interview or a hire can't be dated before the candidate was known, nor a payment before the hire.
 - A hire that's recorded late goes by its own day. An introduction made after that day earns nothing, and both its agency and the employer see it as overturned. Striking out the hire restores it.
 - The employer sees a candidate under the name and address that they were first recorded with.
+- A candidate's screen lists up to ten others with the same name, and links to a search for the rest.
 - While a hire stands, applications can't be added or struck out. A hire can't be struck out until its payment has been.
 - Striking out an application restores an introduction that it overturned. It's refused if another introduction has since been given any of the same days.
 - A paused agency can't submit, but keeps its periods and its fees.

@@ -63,26 +63,29 @@ pub fn candidate(db: State, _: Staff, id: Str) -> Candidate {
   unseal(stored)
 }
 
-// By id.
-pub fn candidates_named(db: State, _: Staff, name: Str) -> Map<Text, Candidate> {
-  var found = Map<Text, Candidate>()
-  for row in db.candidates.all_with_key(it => it.name, matching.name_key(name)) {
-    found[row.key()] = unseal(row.value())
-  }
-
-  found
+// An agency can add any number of candidates, so these three lend each in turn, with their id.
+pub fn visit_all(db: State, _: Staff, visit: fn(Str, Candidate)) {
+  for row in db.candidates.all() { visit(row.key(), unseal(row.value())) }
 }
 
-pub fn candidates_sent_by(db: State, _: Staff, agency_id: Str) -> List<Candidate> {
-  db.candidates.all_with_key(it => it.agency, agency_id).map(row => copy unseal(row.value()))
+pub fn visit_named(db: State, _: Staff, name: Str, visit: fn(Str, Candidate)) {
+  for row in db.candidates.all_with_key(it => it.name, matching.name_key(name)) {
+    visit(row.key(), unseal(row.value()))
+  }
+}
+
+pub fn visit_sent_by(db: State, _: Staff, agency_id: Str, visit: fn(Str, Candidate)) {
+  for row in db.candidates.all_with_key(it => it.agency, agency_id) {
+    visit(row.key(), unseal(row.value()))
+  }
 }
 
 // Returns what `pick` makes of each candidate, leaving out those for whom it gives none.
-pub fn find_candidates<T: Owned>(db: State, _: Staff, pick: fn(Str, Candidate) -> T?) -> List<T> {
+pub fn find_candidates<T: Owned>(db: State, staff: Staff, pick: fn(Str, Candidate) -> T?) -> List<T> {
   var found = List<T>()
-  for row in db.candidates.all() {
-    found.push(pick(row.key(), unseal(row.value())) else continue)
-  }
+  visit_all(db, staff, (id, person) => {
+    if pick(id, person) is some(picked) { found.push(picked) }
+  })
 
   found
 }

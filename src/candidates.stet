@@ -22,21 +22,32 @@ pub data Listed {
 pub Listed is fields.Fields
 
 // These count the whole register, whatever is being searched for.
-pub data Counts { introduced: Int, ending_soon: Int, direct: Int, open: Int }
+pub data Counts { introduced: Int = 0, ending_soon: Int = 0, direct: Int = 0, open: Int = 0 }
 
 pub data Listing { page: ServerPage<Listed>, counts: Counts }
 
 export query list(staff: Staff, db: State, now: Now, query: Query) -> Listing {
   (today, agencies) = (db.terms.day_at(now), badges.all(db, staff))
-  var found =
-    access.find_candidates(db, staff, (id, person) => some(Listed(id, person, today, agencies)))
-  counts = Counts(found, today)
-
   (words, statuses) = (query.search_words(), query.filter_values("status"))
-  found.retain(row => statuses.is_empty() or statuses.has(row.standing.status.name))
-  found.retain(row => words.all(word => row.mentions(word)))
-  sort(edit found, query.order("-updated"))
-  Listing { page: query.page_of(found), counts }
+  (order, needed) = (query.order("-updated"), query.offset() + query.limit())
+  var found = List<Listed>(), total = 0, counts = Counts {}
+  access.visit_all(db, staff, (id, person) => {
+    row = Listed(id, person, today, agencies)
+    counts.add(row.standing, today)
+    if not statuses.is_empty() and not statuses.has(row.standing.status.name) { return }
+    if not words.all(word => row.mentions(word)) { return }
+    total += 1
+    found.push(row)
+
+    // The register can outgrow a request's memory, so rows that come after the page are dropped.
+    if found.size / 2 >= needed {
+      sort(edit found, order)
+      found.truncate(needed)
+    }
+  })
+
+  sort(edit found, order)
+  Listing { page: ServerPage { ..query.page_of(found), total }, counts }
 }
 
 fn Listed.new(id: Str, person: Candidate, today: Date, agencies: Badges) -> Listed {
@@ -54,17 +65,20 @@ fn Listed.mentions(self, word: Str) -> Bool {
   text_search.contains("{@name} {@email} {@standing.agency?.name else ""}", word)
 }
 
-fn Counts.new(rows: [Listed], today: Date) -> Counts {
-  introduced = rows.filter(row => row.standing.status is :introduced)
-  Counts {
-    introduced: introduced.size,
-    ending_soon: introduced.count(row => row.standing.period?.ends_soon(today) == true),
-    direct: rows.count(row => row.standing.status is :direct),
-    open: rows.count(row => row.standing.status is :open),
+fn Counts.add(edit self, standing: Standing, today: Date) {
+  match standing.status {
+    :introduced => {
+      @introduced += 1
+      if standing.period?.ends_soon(today) == true { @ending_soon += 1 }
+    }
+    :direct => @direct += 1
+    :open => @open += 1
+    :hired => {}
   }
 }
 
 fn sort(edit rows: List<Listed>, order: data_table.Sort) {
+  rows.sort_by(row => row.id[..])  // This settles ties.
   match order.field {
     "name" => rows.sort_by(row => text_search.fold(row.name))
     "status" =>

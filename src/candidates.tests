@@ -53,6 +53,27 @@ test "the register can be searched, filtered and sorted" with test_tabs {
   })
 }
 
+test "the pages of a list add up to the whole of it, even where rows tie" {
+  play(() => {
+    Office { hal, nora, wes, .. } = busy_office()
+    for number in 0..20 {
+      _ = [nora, wes][number % 2].send(submitting("Person {number * 7 % 20}"))
+    }
+
+    for sort in ["", "name", "-name", "status", "-status", "period", "-agencies"] {
+      whole = hal.send(Server.candidates.list(Query { sort })).page.rows
+      expect whole.size == 23
+
+      // A page that's past the end gives the last one, which is the fifth.
+      for page in 1..=6 {
+        shown = hal.send(Server.candidates.list(Query { sort, page, page_size: 5 })).page
+        start = (min(page, 5) - 1) * 5
+        expect shown.total == 23 and shown.rows == whole[start..min(start + 5, 23)]
+      }
+    }
+  })
+}
+
 test "a submission appears in a register that's already open" with test_tabs {
   play(() => {
     Office { hal, nora, .. } = open_office()

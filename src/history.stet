@@ -44,6 +44,10 @@ pub data Line {
 // Another candidate with the same name, who may be the same person.
 pub data Namesake { key id: Text, email: Text }
 
+pub data Namesakes { listed: List<Namesake> = [], unlisted: Int = 0 }
+
+const most_namesakes_listed = 10
+
 pub data History {
   id: Text,
   name: Text,
@@ -52,7 +56,7 @@ pub data History {
   settlement: Settlement?,
   is_paid: Bool,
   lines: List<Line>,  // in the order that they happened
-  namesakes: List<Namesake>,
+  namesakes: Namesakes,
 }
 
 export query get(staff: Staff, db: State, now: Now, id: Text) -> History {
@@ -82,10 +86,22 @@ export query get(staff: Staff, db: State, now: Now, id: Text) -> History {
     settlement: person.hired().map(it => Settlement(person, it.day, it.salary, it.fee, agencies)),
     is_paid: person.paid_on() is not none,
     lines: lines.sorted_by(line => line.day),
-    namesakes: access.candidates_named(db, staff, person.name)
-      .map((other_id, other) => Namesake { id: other_id, email: other.email })
-      .filter(other => other.id != id),
+    namesakes: namesakes(db, staff, id, person.name),
   }
+}
+
+fn namesakes(db: State, staff: Staff, own_id: Str, name: Str) -> Namesakes {
+  var found = Namesakes {}
+  access.visit_named(db, staff, name, (id, other) => {
+    if id == own_id { return }
+    if found.listed.size < most_namesakes_listed {
+      found.listed.push(Namesake { id, email: other.email })
+    } else {
+      found.unlisted += 1
+    }
+  })
+
+  found
 }
 
 fn happening(person: Candidate, entry: Entry, agencies: Badges) -> Happening {

@@ -87,6 +87,22 @@ test "the employer is warned of another candidate with the same name" with test_
   })
 }
 
+test "ten namesakes are listed, with a link to the rest" with test_tabs {
+  play(() => {
+    Office { hal, nora, .. } = open_office()
+    for number in 0..12 {
+      _ = nora.send(
+        Server.submissions.submit(as_email("{number}@example.net"), "Jane Doe", "Cook", "")
+      )
+    }
+
+    tab = hal.open_tab("/candidates/{hal.send(applying("Jane Doe", 1))}")
+    expect tab.count(css(".alert")) == 11 and tab.has_text(css("main"), "has 2 more with that name")
+    tab.click("Search for them")
+    expect tab.count(css(".row-link")) == 13
+  })
+}
+
 test "a recruiter can't read a history, even of their own candidate" {
   play(() => {
     (cast, id) = contested_jane()

@@ -9,15 +9,17 @@ import ./state { State }
 pub data Score { sent: Int, introduced: Int, hired: Int, owed: Money }
 
 pub fn of(db: State, staff: Staff, agency_id: Str) -> Score {
-  sent = access.candidates_sent_by(db, staff, agency_id)
-  hired = sent.filter(person => person.hired()?.fee?.agency_id == agency_id)
-  unpaid = hired.filter(person => person.paid_on() is none)
-  Score {
-    sent: sent.size,
-    introduced: sent.count(person => was_introduced_by(person, agency_id)),
-    hired: hired.size,
-    owed: unpaid.filter_map(person => person.hired()?.fee).sum(fee => fee.amount),
-  }
+  var score = Score { sent: 0, introduced: 0, hired: 0, owed: 0 }
+  access.visit_sent_by(db, staff, agency_id, (_, person) => {
+    score.sent += 1
+    if was_introduced_by(person, agency_id) { score.introduced += 1 }
+    if person.hired()?.fee is some(fee) and fee.agency_id == agency_id {
+      score.hired += 1
+      if person.paid_on() is none { score.owed += fee.amount }
+    }
+  })
+
+  score
 }
 
 fn was_introduced_by(person: Candidate, agency_id: Str) -> Bool {

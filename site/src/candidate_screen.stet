@@ -1,7 +1,7 @@
 // One candidate: who holds them, and how that came about.
 import icons { Icon }
 import ../../src/account
-import ../../src/history { Namesake }
+import ../../src/history { History }
 import ./application_dialog { ApplicationDialog }
 import ./hire_dialog { HireDialog }
 import ./history_list { HistoryList }
@@ -30,7 +30,7 @@ view CandidateScreen(id: Text) at "/candidates/{id}" in Shell {
       </div>
     }
   </header>
-  <Namesakes others={@person.namesakes}/>
+  <Namesakes person={@person}/>
   if @person.settlement is some(settlement) {
     <FeeVerdict settlement={settlement} currency={@me.currency} is_paid={@person.is_paid}/>
     <Timeline lines={@person.lines} marked_day={settlement.day} marked_as="Hired"/>
@@ -56,13 +56,21 @@ view CandidateScreen(id: Text) at "/candidates/{id}" in Shell {
   }
 }
 
-view Namesakes(others: List<Namesake>) {
-  for other in others {
+view Namesakes(person: History) {
+  for other in person.namesakes.listed {
     <div class="alert warning">
       <p>
         "Someone with the same name is in the register as "
         <a href="/candidates/{other.id}">{other.email}</a>
         ". If that's the same person, check who holds them there too."
+      </p>
+    </div>
+  }
+  if person.namesakes.unlisted > 0 {
+    <div class="alert warning">
+      <p>
+        "The register has {person.namesakes.unlisted.with_commas()} more with that name. "
+        <a href="/candidates?search={person.name.replace(",", " ")}">"Search for them"</a>
       </p>
     </div>
   }
