@@ -1,5 +1,6 @@
 import test_tabs { BrowserTab, css }
 import server/scenarios
+import ./employer { change_terms }
 import ./history { contested_jane, drawn }
 import ./main { play, rows, stats, verdict }
 import ./office {
@@ -77,6 +78,30 @@ test "only an admin can overturn an introduction, and only after a warning" with
     expect rows(nora.open_tab("/submissions")) == [
       "Jane jane@example.org | Welder | Mar 1, 2027 | Overturned | The employer already knew them",
     ]
+  })
+}
+
+test "the warning names every agency that would lose, even one that has just got in"
+    with test_tabs {
+  is_west_late = each(false, true)
+  play(() => {
+    Office { admin, nora, wes, .. } = open_office()
+    change_terms(admin, form => { form.application_days = 30 })
+    _ = nora.send(submitting("Jane"))
+    pass_days(10)
+    if not is_west_late { _ = wes.send(submitting("Jane")) }
+    tab = admin.open_tab("/candidates")
+    apply_by_form(tab, "2027-02-28")
+    if is_west_late {
+      _ = wes.send(submitting("Jane"))
+      scenarios.wait(5s)
+      tab.click("Save and overturn")
+    }
+
+    expect outcomes(wes) == [:protected]
+    for agency in ["North", "West"] { expect tab.has_text(css("dialog"), "{agency} was told") }
+    tab.click("Save and overturn")
+    expect outcomes(nora) == [:overturned] and outcomes(wes) == [:overturned]
   })
 }
 
