@@ -61,6 +61,11 @@ pub fn File.standing(self) -> List<Record> {
   @all(:introduction).filter(it => not @is_overturned(it))
 }
 
+// Those that an application for these days would overturn.
+pub fn File.at_risk(self, day: Int, last: Int) -> List<Record> {
+  @standing().filter(it => day < it.day <= last)
+}
+
 pub fn File.holders(self, day: Int) -> List<Record> {
   @standing().filter(it => it.day <= day <= it.last)
 }
@@ -145,8 +150,9 @@ pub fn Model.act(edit self, action: Action, seen: Model) -> Answer {
     :apply(clerk, person, day, insists) => {
       last = day + @calendar.application_days - 1
       edit file = @files[Int(person)]
-      overturns = file.standing().any(it => day < it.day <= last)
-      if overturns and not (insists and clerk is :admin) { return :declined }
+      losers = file.at_risk(day, last)
+      is_accepted = insists and losers == seen.files[Int(person)].at_risk(day, last)
+      if not losers.is_empty() and not (is_accepted and clerk is :admin) { return :declined }
       record = Record { kind: :application, author: clerk.name, day, last }
       return file.add_if(today - 730 <= day <= today and file.only(:hire) is none, record)
     }

@@ -43,6 +43,17 @@ test "a hire races the application that would overturn its fee" {
   )
 }
 
+test "an admin who has accepted a warning races two agencies that it didn't name" {
+  race(
+    [
+      :set_calendar(Calendar { introduction_days: 1, application_days: 9 }),
+      :submit(:north, :jane),
+      :next_day,
+    ],
+    [:apply(:admin, :jane, 0, true), :submit(:west, :jane), :submit(:east, :jane)],
+  )
+}
+
 test "two payments race the striking out of their hire" {
   race(
     [:submit(:north, :jane), :hire(:hal, :jane, 1, 5_000_000)],

@@ -64,6 +64,11 @@ fn overturns(application: Period, introduction: Introduction) -> Bool {
 pub fn Candidate.would_overturn(self, application: Period) -> Introduction? {
   claim (result is not none) == @has_introduction_during(application)
 
+  // No agency that would lose its introduction is left out.
+  claim every entry in @entries {
+    if entry.event is :introduction(it) and @was_made_during(it, application) { result == some(it) }
+  }
+
   for entry in @entries {
     if @standing(entry) is some(it) and overturns(application, it) { return it }
   }

@@ -31,14 +31,14 @@ pub fn Candidate.is_introduced_on(self, day: Date) -> Bool {
   @entries.any(entry => entry.event is :introduction(held) and @is_in_force(held, day))
 }
 
-// An introduction that stands was made while this application ran, after its first day.
+// It stands, and was made while this application ran, after its first day.
+fn Candidate.was_made_during(self, introduction: Introduction, application: Period) -> Bool {
+  day = introduction.period.first
+  application.first < day and day <= application.last and @was_first(introduction)
+}
+
 pub fn Candidate.has_introduction_during(self, application: Period) -> Bool {
-  @entries.any(entry => {
-    entry.event is :introduction(it)
-      and application.first < it.period.first
-      and it.period.first <= application.last
-      and @was_first(it)
-  })
+  @entries.any(entry => entry.event is :introduction(it) and @was_made_during(it, application))
 }
 
 // They've been hired, or someone's period hasn't ended by `day`.
