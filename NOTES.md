@@ -49,6 +49,7 @@ The brief leaves these open. Each says what the app does until the owner decides
 - The employer sees a candidate under the name and address that they were first recorded with.
 - A candidate's screen lists up to ten others with the same name, and links to a search for the rest.
 - While a hire stands, applications can't be added or struck out. A hire can't be struck out until its payment has been.
+- The warning before an overturn names every introduction that would be lost. If those change before it's accepted, the admin is warned again.
 - Striking out an application restores an introduction that it overturned. It's refused if another introduction has since been given any of the same days.
 - A paused agency can't submit, but keeps its periods and its fees.
 - The currency can't be changed while any hire stands.

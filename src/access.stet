@@ -81,7 +81,11 @@ pub fn visit_sent_by(db: State, _: Staff, agency_id: Str, visit: fn(Str, Candida
 }
 
 // Returns what `pick` makes of each candidate, leaving out those for whom it gives none.
-pub fn find_candidates<T: Owned>(db: State, staff: Staff, pick: fn(Str, Candidate) -> T?) -> List<T> {
+pub fn find_candidates<T: Owned>(
+  db: State,
+  staff: Staff,
+  pick: fn(Str, Candidate) -> T?,
+) -> List<T> {
   var found = List<T>()
   visit_all(db, staff, (id, person) => {
     if pick(id, person) is some(picked) { found.push(picked) }

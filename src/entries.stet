@@ -5,13 +5,14 @@ import time { Date }
 import server/backend { Staff, Tx }
 import ../share/period { Period }
 import ./access
-import ./register/entry { Strike }
+import ./register/entry { Introduction, Strike }
 import ./state { Name, Note, Reason, State }
 
 // No period is longer than this, so an older date is a slip of the finger.
 const oldest_application_days = 730
 
-// Adds the candidate if they're new, and returns their id.
+// Adds the candidate if they're new, and returns their id. If it would overturn any introductions,
+// an admin has to pass back the warning that names just those.
 export mutation add_application(
   staff: Staff,
   edit db: State,
@@ -20,7 +21,7 @@ export mutation add_application(
   name: Name,
   day: Date,
   note: Note,
-  may_overturn: Bool = false,
+  accepted_warning: Text? = none,
 ) -> Text {
   access.check_staff(tx.role)
   today = db.terms.day_at(tx.now)
@@ -31,10 +32,9 @@ export mutation add_application(
 
   var (id, person) = access.candidate_at(db, staff, edit tx, "{address}", name.trim())
   period = Period.lasting(day, db.terms.application_days)
-  if person.would_overturn(period) is some(introduction) {
-    if not (may_overturn and access.is_admin(tx.role)) {
-      fail overturn_warning(access.agency(db, staff, introduction.pitch.agency_id).name, tx.role)
-    }
+  if overturn_warning(db, staff, person.would_overturn(period)) is some(warning) {
+    if not access.is_admin(tx.role) { fail calls.forbidden("{warning} Ask an admin to record it.") }
+    if accepted_warning != warning { fail calls.invalid(warning).with_code("would_overturn") }
   }
 
   person.apply(period, note, access.stamp(tx))
@@ -42,13 +42,15 @@ export mutation add_application(
   id
 }
 
-fn overturn_warning(agency: Str, rank: Int) -> calls.CallError {
-  warning = "{agency} was told that its introduction stands, and this earlier application would overturn it."
-  if access.is_admin(rank) {
-    calls.invalid(warning).with_code("would_overturn")
-  } else {
-    calls.forbidden("{warning} Ask an admin to record it.")
-  }
+fn overturn_warning(db: State, staff: Staff, losers: [Introduction]) -> Text? {
+  if losers.is_empty() { return none }
+  promises = losers.map(it => {
+    agency = access.agency(db, staff, it.pitch.agency_id)
+    "On {it.period.first}, {agency.name} was told that its introduction stands."
+  })
+
+  pronoun = if losers.size == 1 { "it" } else { "them" }
+  "{promises.join(" ")} This earlier application would overturn {pronoun}."
 }
 
 export mutation add_interview(

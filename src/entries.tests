@@ -4,7 +4,7 @@ import ./employer { change_terms }
 import ./history { contested_jane, drawn }
 import ./main { play, rows, stats, verdict }
 import ./office {
-  Office, applying, email_of, hire_on, open_office, outcomes, pass_days, submitting,
+  Office, applying, email_of, hire_on, insisting, open_office, outcomes, pass_days, submitting,
 }
 import ./register/candidate { march }
 import ./submissions
@@ -64,8 +64,7 @@ test "only an admin can overturn an introduction, and only after a warning" with
   play(() => {
     Office { admin, hal, nora, .. } = open_office()
     _ = nora.send(submitting("Jane"))
-    insisting = Server.entries.add_application(email_of("Jane"), "Jane", march(0), "", true)
-    expect hal.send(insisting) fails e and e.message.contains("Ask an admin to record it.")
+    expect hal.send(insisting()) fails e and e.message.contains("Ask an admin to record it.")
 
     tab = admin.open_tab("/candidates")
     apply_by_form(tab, "2027-02-28")

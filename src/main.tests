@@ -11,14 +11,10 @@ pub fn play(scene: fn()) {
 // The same, where a request may only use this much memory.
 pub fn play_within(bytes: http.PositiveSize, scene: fn()) {
   with_settings(given => {
-    scenarios.run(
-      () => {
-        serve(http.Config { ..routes.config(), memory: bytes })
-        0
-      },
-      settings: given,
-      scene,
-    )
+    scenarios.run(() => {
+      serve(http.Config { ..routes.config(), memory: bytes })
+      0
+    }, settings: given, scene)
   })
 }
 

@@ -45,6 +45,12 @@ pub fn applying(name: Str, day: Int) -> ExportCall<Text> {
   Server.entries.add_application(email_of(name), name, march(day), "")
 }
 
+// Jane applied on February 28, and the sender accepts that this overturns North's of March 1.
+pub fn insisting() -> ExportCall<Text> {
+  warning = "On 2027-03-01, North was told that its introduction stands. This earlier application would overturn it."
+  Server.entries.add_application(email_of("Jane"), "Jane", march(0), "", warning)
+}
+
 // What has become of an agency's submissions, newest first.
 pub fn outcomes(recruiter: TestClient) -> List<Outcome> {
   recruiter.send(Server.submissions.list()).map(it => it.outcome)

@@ -65,8 +65,9 @@ pub fn Stage.prepare(self, action: Action) -> Call? {
     :apply(clerk, person, day, insists) => {
       address = as_email("{person.name}+{clerk.name}@example.org")
       (name, note) = ("{clerk.name}'s name", "{clerk.name}'s note")
+      accepted = if insists { some(@warning(person, day)) } else { none }
       @client(clerk)
-        .new_call(Server.entries.add_application(address, name, march(day), note, insists))
+        .new_call(Server.entries.add_application(address, name, march(day), note, accepted))
     }
     :interview(clerk, person, day) => @client(clerk)
       .new_call(Server.entries.add_interview(@id_of(person), march(day), "{clerk.name}'s note"))
@@ -100,6 +101,14 @@ pub fn Stage.prepare(self, action: Action) -> Call? {
     }
     :next_day | :restart => none
   }
+}
+
+// The warning that the model expects for an application. The server accepts no other.
+fn Stage.warning(self, person: Person, day: Int) -> Text {
+  losers = @model.files[Int(person)].at_risk(day, day + @model.calendar.application_days - 1)
+  told = losers.map(it => "On {march(it.day)}, {it.author} was told that its introduction stands. ")
+  ending = if losers.size == 1 { "it." } else { "them." }
+  "{told.join("")}This earlier application would overturn {ending}"
 }
 
 fn Stage.client(self, clerk: Clerk) -> TestClient {

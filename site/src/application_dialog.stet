@@ -12,13 +12,7 @@ pub view ApplicationDialog(today: Date, known_name: Str = "", known_email: Str =
   var warning: Text? = none
 
   fn record(address: Email, name: Name, day: Date, note: Note) {
-    id = await Server.entries.add_application(
-      address,
-      name,
-      day,
-      note,
-      @warning is not none,
-    ) catch error {
+    id = await Server.entries.add_application(address, name, day, note, @warning) catch error {
       if error.code != "would_overturn" { fail error }
       @warning = error.message
       return

@@ -61,19 +61,15 @@ fn overturns(application: Period, introduction: Introduction) -> Bool {
   application.first < introduction.period.first and introduction.period.first <= application.last
 }
 
-pub fn Candidate.would_overturn(self, application: Period) -> Introduction? {
-  claim (result is not none) == @has_introduction_during(application)
+pub fn Candidate.would_overturn(self, application: Period) -> List<Introduction> {
+  claim result.is_empty() != @has_introduction_during(application)
 
   // No agency that would lose its introduction is left out.
   claim every entry in @entries {
-    if entry.event is :introduction(it) and @was_made_during(it, application) { result == some(it) }
+    if entry.event is :introduction(it) and @was_made_during(it, application) { result.has(it) }
   }
 
-  for entry in @entries {
-    if @standing(entry) is some(it) and overturns(application, it) { return it }
-  }
-
-  none
+  @entries.filter_map(entry => @standing(entry)).filter(it => overturns(application, it))
 }
 
 // Whether a submission would stand. A period that starts after `day` counts against it too, since
