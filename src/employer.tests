@@ -2,6 +2,7 @@ import test_tabs
 import server/scenarios { TestClient }
 import ./account { signed_in }
 import ./main { play }
+import ./office { Office, open_office, submitting }
 import ./people { invited }
 
 pub fn change_terms(client: TestClient, make_edit: fn(edit TermsForm)) {
@@ -51,5 +52,16 @@ test "a zone that doesn't exist is refused" with scenarios {
   play(() => {
     expect change_terms(signed_in("admin"), form => { form.zone = "Mars/Olympus" }) fails e
       and e.message == "Choose a time zone from the list."
+  })
+}
+
+test "a new zone has to wait while it would put an introduction in the future" with scenarios {
+  play(() => {
+    Office { admin, nora, .. } = open_office()
+    _ = nora.send(submitting("Jane"))
+    expect change_terms(admin, form => { form.zone = "Pacific/Honolulu" }) fails e
+      and e.message.contains("still 2027-02-28")
+    scenarios.move_clock(1h)  // to just after midnight there
+    change_terms(admin, form => { form.zone = "Pacific/Honolulu" })
   })
 }
