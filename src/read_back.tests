@@ -91,6 +91,7 @@ fn expect_history(stage: Stage, person: Person) {
   for line in shown.lines {
     record = file.records[line.number]
     expect (line.day, line.what) == (march(record.day), happening(file, record))
+    expect line.day <= march(stage.model.today())
     expect line.recorded.name == if record.author == "admin" { "Admin" } else { record.author }
     expect (line.struck is not none) == record.is_struck
     if record.kind is not :hire { expect line.note == "{record.author}'s note" }
