@@ -52,5 +52,6 @@ The brief leaves these open. Each says what the app does until the owner decides
 - The warning before an overturn names every introduction that would be lost. If those change before it's accepted, the admin is warned again.
 - Striking out an application restores an introduction that it overturned. It's refused if another introduction has since been given any of the same days.
 - A paused agency can't submit, but keeps its periods and its fees.
+- The time zone can't be changed while that would leave an entry dated in the future. Periods keep their dates, so a new zone moves the hour at which they end.
 - The currency can't be changed while any hire stands.
 - A recruiter can't move to another agency or to the hiring team. They need a new account.

@@ -1,5 +1,6 @@
 // Reading and setting the employer's terms.
 import calls { Edit }
+import time { Date }
 import tzdata
 import server/backend { Staff, Tx }
 import ./access
@@ -37,10 +38,27 @@ export mutation set_terms(
     fail calls.invalid("Hires have been recorded in {db.terms.currency}, so that has to stay.")
   }
 
-  db.terms = Terms { introduction_days, application_days, currency, zone }
+  wanted = Terms { introduction_days, application_days, currency, zone }
+  today = wanted.day_at(tx.now)
+  if zone != db.terms.zone and has_entries_after(db, staff, today) {
+    fail calls.invalid(
+      "It's still {today} in that zone, and the register has later entries. Try again after midnight there."
+    )
+  }
+
+  db.terms = wanted
   TermsForm(db.terms)
 }
 
 fn has_hires(db: State, staff: Staff) -> Bool {
   not access.find_candidates(db, staff, (_, person) => person.hired()).is_empty()
+}
+
+fn has_entries_after(db: State, staff: Staff, day: Date) -> Bool {
+  var is_found = false
+  access.visit_all(db, staff, (_, person) => {
+    if person.entries.any(entry => entry.day > day) { is_found = true }
+  })
+
+  is_found
 }

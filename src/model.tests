@@ -177,7 +177,11 @@ pub fn Model.act(edit self, action: Action, seen: Model) -> Answer {
     :strike(:hal, _, _) => return :declined
     :strike(:admin, person, number) => return @files[Int(person)].strike(number)
     :set_deal(agency, deal) => @deals[Int(agency)] = deal
-    :set_calendar(calendar) => @calendar = calendar
+    :set_calendar(calendar) => {
+      after = Model { ..self, calendar }
+      if @files.any(file => file.records.any(it => it.day > after.today())) { return :declined }
+      self = after
+    }
     :next_day => @utc_day += 1
     :restart => {}
   }

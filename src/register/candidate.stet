@@ -73,7 +73,7 @@ pub fn Candidate.would_overturn(self, application: Period) -> List<Introduction>
 }
 
 // Whether a submission would stand. A period that starts after `day` counts against it too, since
-// today can move back when the employer changes its time zone.
+// today can move back if the server's clock is corrected.
 pub fn Candidate.is_open_on(self, day: Date) -> Bool {
   @entries.all(entry => {
     if @standing(entry) is some(introduction) { return introduction.period.last < day }
