@@ -34,6 +34,14 @@ test "another spelling of an address is the same candidate" {
   })
 }
 
+test "two addresses that begin with a plus are two candidates" {
+  play(() => {
+    Office { nora, wes, .. } = open_office()
+    _ = nora.send(submitting("+15550100"))
+    expect wes.send(submitting("+15550199")).outcome is :protected
+  })
+}
+
 test "of two agencies that submit at once, exactly one is first" {
   delays = [each(0..4), each(0..4)]  // Each pair of head starts gets its own ten or so orders.
   play(() => {
