@@ -5,11 +5,20 @@ import text_search
 pub fn mailbox_key(address: Str) -> Text {
   lower = address.lower_ascii()
   (local_part, domain) = lower.cut_last('@')
-  (mailbox, _) = local_part.cut('+')
+  mailbox = without_tag(local_part)
   match domain else "" {
     "gmail.com" | "googlemail.com" => "{mailbox.replace(".", "")}@gmail.com"
     other => "{mailbox}@{other}"
   }
+}
+
+const plus = ascii_set("+")
+
+// A tag follows a name, so a plus at the start doesn't begin one.
+fn without_tag(local_part: Str) -> Str {
+  name_start = local_part.bytes.skip(0, plus)
+  (name, _) = local_part[name_start..].cut('+')
+  local_part[..name_start + name.size]
 }
 
 expect mailbox_key("Jane.Doe+jobs@Example.org") == "jane.doe@example.org"
