@@ -1,7 +1,8 @@
 import test_tabs { css }
 import server/scenarios
 import ./main { play, rows, stats }
-import ./office { Office, open_office, pass_days, submitting }
+import ./office { Office, as_email, open_office, pass_days, submitting }
+import ./submissions
 
 with scenarios
 
@@ -50,6 +51,15 @@ test "the register can be searched, filtered and sorted" with test_tabs {
       tab.visit("/candidates?{query}")
       expect tab.texts(css("tbody strong")).join(" ") == names
     }
+  })
+}
+
+test "a candidate who was submitted with a tag is found by their plain address" with test_tabs {
+  play(() => {
+    Office { hal, nora, .. } = open_office()
+    _ = nora.send(Server.submissions.submit(as_email("jane+north@example.org"), "Jane", "Cook", ""))
+    tab = hal.open_tab("/candidates?search=jane@example.org")
+    expect tab.texts(css("tbody strong")) == ["Jane"]
   })
 }
 
