@@ -63,6 +63,27 @@ test "a candidate who was submitted with a tag is found by their plain address" 
   })
 }
 
+test "a search finds an address exactly when a submission of it is refused" {
+  spellings = ["jane.doe", "Jane.Doe+north", "janedoe", "j.anedoe+", "joan.doe"]
+  play(() => {
+    Office { hal, nora, wes, .. } = open_office()
+    var number = 100
+    for domain in ["example.org", "gmail.com"] {
+      for first in spellings {
+        for second in spellings {
+          number += 1
+          saved = as_email("{first.replace("oe", "oe{number}")}@{domain}")
+          typed = "{second.replace("oe", "oe{number}")}@{domain}"
+          _ = nora.send(Server.submissions.submit(saved, "Jane", "Cook", ""))
+          found = hal.send(Server.candidates.list(Query { search: typed })).page.total
+          answer = wes.send(Server.submissions.submit(as_email(typed), "Jane", "Cook", ""))
+          expect (typed, found) == (typed, if answer.outcome is :refused { 1 } else { 0 })
+        }
+      }
+    }
+  })
+}
+
 test "the pages of a list add up to the whole of it, even where rows tie" {
   play(() => {
     Office { hal, nora, wes, .. } = busy_office()
