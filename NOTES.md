@@ -38,7 +38,7 @@ The brief leaves these open. Each says what the app does until the owner decides
 ## Other rules that a user would notice
 - A period is counted in whole days in the employer's time zone, and includes its first and last: 30 days from March 1 run through March 30.
 - Introductions and direct applications each have a length, from 1 to 730 days. Both start at 180. An application gets the length that's set when it's recorded.
-- Addresses match without regard to capitals or a `+tag`, or to dots in a Gmail address. A plus at the start isn't a tag.
+- Addresses match, in a search too, without regard to capitals or a `+tag`, or to dots in a Gmail address. A plus at the start isn't a tag.
 - Submitting your own candidate again doesn't extend your period, and you're shown your introduction again, even if it has only just been restored. Once it has ended, any agency may submit them, including yours.
 - A refused agency isn't told when to try again. Its repeats on the same day aren't recorded.
 - An agency sees only the name, address and position that it typed, even beside its fee, and only the interviews and the hire that fall in its own period. It never sees the employer's notes.

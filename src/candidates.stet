@@ -7,6 +7,7 @@ import server/backend { Now, Staff }
 import ./access
 import ./badges { Badges }
 import ./register/candidate { Candidate }
+import ./register/matching { mailbox_key }
 import ./standing { Standing }
 import ./state { State }
 
@@ -62,6 +63,7 @@ fn Listed.new(id: Str, person: Candidate, today: Date, agencies: Badges) -> List
 }
 
 fn Listed.mentions(self, word: Str) -> Bool {
+  if word.has('@') and mailbox_key(word) == mailbox_key(@email) { return true }
   text_search.contains("{@name} {@email} {@standing.agency?.name else ""}", word)
 }
 
