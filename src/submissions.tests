@@ -122,6 +122,22 @@ test "a recruiter is told at once whether an introduction stands" with test_tabs
   })
 }
 
+const note_label = "Note to the employer (optional)"
+
+test "a recruiter who submits their own candidate again keeps the note, and is told why"
+    with test_tabs {
+  play(() => {
+    nora = open_office().nora
+    _ = nora.send(submitting("Jane"))
+    tab = nora.open_tab("/submissions")
+    tab.type(note_label, "She has another offer")
+    submit_by_form(tab, "Jane", "jane@example.org")
+    expect tab.is_visible("Your introduction of Jane stands")
+    expect tab.value(note_label) == "She has another offer"
+    expect tab.has_text(css(".answer"), "wasn't sent to the employer")
+  })
+}
+
 test "a recruiter whose reply is lost still hears that they were first" with test_tabs {
   play(() => {
     tab = open_office().nora.open_tab("/submissions")
