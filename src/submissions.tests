@@ -4,8 +4,9 @@ import test_tabs { BrowserTab, css }
 import server/scenarios { anonymous }
 import ./agencies { Details }
 import ./employer { change_terms }
+import ./history
 import ./main { play, rows, stats, verdict }
-import ./office { Office, as_email, open_office, pass_days, submitting }
+import ./office { Office, as_email, hire_on, id_of, open_office, pass_days, submitting }
 import ./register/candidate { march }
 
 with scenarios
@@ -135,6 +136,24 @@ test "a recruiter who submits their own candidate again keeps the note, and is t
     expect tab.is_visible("Your introduction of Jane stands")
     expect tab.value(note_label) == "She has another offer"
     expect tab.has_text(css(".answer"), "wasn't sent to the employer")
+  })
+}
+
+test "a note reaches the employer, or else stays in the form with a warning" with test_tabs {
+  (is_rival, is_hired, days) = (each(false, true), each(false, true), each(0, 1, 10))
+  play(() => {
+    Office { hal, nora, wes, .. } = open_office()
+    _ = (nora.send(submitting("Jane")), wes.send(submitting("Jane")))
+    id = id_of(hal, "Jane")
+    if is_hired { hire_on(hal, id, 1) }
+    pass_days(days)
+
+    tab = (if is_rival { wes } else { nora }).open_tab("/submissions")
+    tab.type(note_label, "News")
+    submit_by_form(tab, "Jane", "jane@example.org")
+    has_arrived = hal.send(Server.history.get(id)).lines.any(it => it.note == "News")
+    expect tab.value(note_label) == if has_arrived { "" } else { "News" }
+    expect tab.has_text(css(".answer"), "wasn't sent to the employer") != has_arrived
   })
 }
 
