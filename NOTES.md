@@ -41,6 +41,7 @@ The brief leaves these open. Each says what the app does until the owner decides
 - Addresses match, in a search too, without regard to capitals or a `+tag`, or to dots in a Gmail address. A plus at the start isn't a tag.
 - Submitting your own candidate again doesn't extend your period, and you're shown your introduction again, even if it has only just been restored. Once it has ended, any agency may submit them, including yours.
 - A refused agency isn't told when to try again. Its repeats on the same day aren't recorded.
+- If a repeat isn't recorded, the recruiter is told that the employer didn't get it, and what they typed stays in the form.
 - An agency sees only the name, address and position that it typed, even beside its fee, and only the interviews and the hire that fall in its own period. It never sees the employer's notes.
 - A fee is the agency's rate times the first year's salary, rounded to two decimals, with halves going up.
 - The credited agency sees the salary that its fee is worked out from.

@@ -178,7 +178,9 @@ pub fn submit(
   proved require state.lasts(asked.period, db.terms.introduction_days)
 
   var (id, person) = find_or_start(db, edit tx, asked.pitch.email, asked.pitch.name)
+  earlier_count = person.entries.size
   position = person.submit(asked, note, stamp(tx))
   save(edit db, tx, id, person)
-  agency_view.answer(person, position, sender.agency_id, asked.period.first)
+  answer = agency_view.answer(person, position, sender.agency_id, asked.period.first)
+  Submission { ..answer, is_repeat: position < earlier_count }
 }

@@ -119,7 +119,7 @@ test "a recruiter is told at once whether an introduction stands" with test_tabs
       == "Your introduction of Omar stands: It's protected from Mar 1, 2027 through Mar 10, 2027, at 17.5%."
     submit_by_form(tab, "Janet", "jane@example.org")
     expect verdict(tab)
-      == "The employer already knows Janet: This submission is on record, but won't earn a fee."
+      == "The employer already knows Janet: Your submission is on record, but won't earn a fee."
   })
 }
 

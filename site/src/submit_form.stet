@@ -14,7 +14,7 @@ pub view SubmitForm() {
       @answer = none
       // allow(unchecked-edit): the fields start blank, and a submission replaces nothing.
       @answer = await Server.submissions.submit(form)
-      form.reset()
+      if @answer?.is_repeat == false { form.reset() }
     }
   >
     <h2>"Submit a candidate"</h2>
@@ -27,8 +27,13 @@ pub view SubmitForm() {
       <Field label="Note to the employer (optional)" name="note" autocomplete="off"/>
       <button class="primary"><Icon name={icons.send}/>"Submit"</button>
     </div>
-    <div role="status" class="answer">
+    <div role="status" class="answer stack">
       if @answer is some(answer) { <Answer submission={answer}/> }
+      if @answer?.is_repeat == true {
+        <p class="alert warning">
+          "That answers your agency's earlier submission. What you've just typed wasn't sent to the employer."
+        </p>
+      }
     </div>
   </form>
 }
@@ -50,7 +55,7 @@ view Answer(submission: Submission) {
     <div class="verdict bad">
       <Icon name={icons.shield_x}/>
       <strong>"The employer already knows {submission.name}"</strong>
-      <p>"This submission is on record, but won't earn a fee."</p>
+      <p>"Your submission is on record, but won't earn a fee."</p>
     </div>
   }
 }
