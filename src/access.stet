@@ -124,10 +124,11 @@ pub fn save(edit db: State, tx: Tx, id: Str, take person: Candidate) {
     none => is_sound(person)
   }
 
-  // It adds at most one entry, and meets the rules in entry_rules.stet.
+  // It adds at most one entry, which stands, and meets the rules in entry_rules.stet.
   spec was = saved_history(old db, id, old person)
   spec added = (old person).entries.get(was.entries.size)
   proved require person.entries.size <= was.entries.size + 1
+  proved require if added is some(entry) { entry.strike is none }
   proved require if added is some(entry) { db.may_record(tx, was, entry) }
   proved require if added is some(entry) { db.follows_terms(was, entry) }
   proved require state.strikes_fairly(tx, was, person)

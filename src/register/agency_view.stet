@@ -22,7 +22,7 @@ pub data Submission {
   period: Period? = none,
   rate: Rate? = none,
   last_interview: Date? = none,  // in its own period
-  is_repeat: Bool = false,  // It answers a later submission, which wasn't recorded.
+  is_repeat: Bool = false,       // It answers a later submission, which wasn't recorded.
 }
 
 pub Submission is fields.Fields
