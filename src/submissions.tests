@@ -190,6 +190,21 @@ test "a recruiter's list has their own submissions, and the days that are left" 
   })
 }
 
+test "an open page is sent nothing when a rival submits, not even an empty refresh" with test_tabs {
+  play(() => {
+    Office { nora, wes, .. } = open_office()
+    _ = nora.send(submitting("Jane"))
+    tab = nora.open_tab("/submissions")
+    scenarios.wait(5s)
+    received = tab.received_text()
+    for name in ["Jane", "Omar"] { _ = wes.send(submitting(name)) }
+    scenarios.wait(5s)
+    expect tab.received_text() == received
+    _ = nora.send(submitting("Pia"))
+    expect scenarios.becomes_true(5s, () => tab.is_visible("Pia"))
+  })
+}
+
 test "a period is flagged for its last seven days" with test_tabs {
   play(() => {
     nora = open_office().nora
