@@ -16,14 +16,15 @@ To check a change, run `stet prove --thorough` and `stet test --thorough --scrip
 ## What's proved, and what's only tested
 **Proved of a candidate's history**
 - A hire owes a fee exactly when an introduction is in force on its day. The fee goes to that agency at its rate, correctly rounded, and never while an earlier direct application is still running.
-- A submission for someone who is held or hired gains no introduction, and one for anybody else gains one. The answer is always an entry of the agency's own, and an agency that holds the candidate never gets a refusal.
+- A submission for someone who is held or hired gains no introduction, and one for anybody else gains one. The answer is always an entry of the agency's own, and never an overturned introduction. An agency that holds the candidate never gets a refusal, and no agency has two refusals recorded on one day.
+- An introduction is overturned exactly when a hire has an earlier day, or an application from an earlier day was still running. Every introduction that an application would overturn is found. Putting them in the warning is only tested.
 - An application is accepted unless a hire stands. An interview is accepted if the candidate was known by its day, and so is a hire unless one already stands. A payment is accepted if a fee is unpaid and it isn't dated before the hire. Each is then added just as it was given. Otherwise it's refused, and nothing changes.
 - A strike changes just its own entry. It's refused only if that's a submission, is already struck out or is frozen by a hire or a payment, or if two introductions would then share a day. That last test is made on the result, on every call.
 
 **Proved of every mutation**
 - It keeps a history sound: no two standing introductions share a day, a hire credits the agency in force, there's at most one hire and one payment, and a payment isn't dated before its hire.
 - The candidate's name, address and earlier entries stay as they were, apart from being struck out.
-- Each entry is made by someone who may make it, in their own name, and never by a paused agency. A submission is dated today, and nothing is dated later.
+- Each entry is made by someone who may make it, in their own name, and never by a paused agency. A submission is dated today, and no entry is dated after the day that it's made.
 - An introduction gets the current length and its agency's current rate, and an application gets the current length.
 - Only an admin strikes out an entry, with a reason and in their own name.
 - Only an admin changes the terms or the agencies, and only staff say which agency a recruiter works for.
@@ -35,7 +36,8 @@ To check a change, run `stet prove --thorough` and `stet test --thorough --scrip
 
 **Where the proofs stop**
 - They take each saved history to be sound, and trust Stet's store, and its sign-in to say who is calling.
-- Those about every mutation are made at `access.save`, apart from the last. The compiler checks that no other code can make a candidate's row, and that only src/access.stet and the rules can open one. That no row is removed is only checked on each write.
+- Those about every mutation are made at `access.save`, apart from the last. The compiler checks that no other code can make a candidate's row, and that only src/access.stet and the rules can open one. That no row is removed, or put in another's place, is only checked on each write.
+- Any code can read the indexes, which say which agencies submitted an address. That no route passes this on is only tested.
 - They say what a history accepts, but a route could still refuse a valid request or pass on the wrong values. They cover each row of an agency's lists, but not how a route gathers, orders and sends those. Both are only tested.
 
 **Checked as it runs**
@@ -46,12 +48,14 @@ To check a change, run `stet prove --thorough` and `stet test --thorough --scrip
 - That the routes accept what they should, save it as it was typed, and show each person the right rows. 128 drawn histories of 120 steps are played against a plain model, with changes of terms, time zone and rates, pauses and power cuts.
 - That no route tells an agency about a rival, the employer's notes, or an interview or a hire outside its period, apart from what's said below. Scenes are played twice with a different secret, and the agency's replies are compared.
 - Races. Two or three people act at once, in some hundreds of runs each. With three, the ending has to be the model's for some order.
-- Matching addresses, and working out today in the employer's time zone. The proofs take both as given.
-- That the currency stays while a hire stands.
+- Matching addresses, in submissions and searches, and working out today in the employer's time zone. The proofs take both as given.
+- That an admin overturns only the introductions that they were warned of.
+- That the currency stays while a hire stands, that a new time zone leaves no entry in the future, and that a recruiter stays with one agency.
 - Accounts, lost replies and restarts, and a register of 10,000 candidates.
+- That the employer's screens still load after one agency has sent 60,000 of the largest submissions. That's slow/flooded_register.py, which you run by hand, and the other tests have a small version. An agency's own list isn't sent in pages, so it does grow.
 - Everything on the screens, including the totals and the timeline.
 
-A refusal does tell an agency that the candidate is known, and by trying every day it can find out when they come free. An overturned introduction tells it that an application or a hire came first, but not which. Nothing checks what the timing of a reply, or of a page's refresh, gives away.
+A refusal does tell an agency that the candidate is known, and by trying every day it can find out when they come free. An overturned introduction tells it that an application or a hire came first, but not which. A test checks that a rival's submission sends nothing to an open page, but none checks what the time that a reply takes gives away.
 
 ## Reading the code
 - src/register/ has the rules, as plain functions. Start with entry.stet and candidate.stet. The claims are stated in the terms of definitions.stet, rules.stet and secrecy.stet.
