@@ -1,14 +1,18 @@
 # Notes
 
 ## Open questions
-The brief leaves these open. Each says what the app does until the owner decides otherwise.
+The brief leaves these open. Each says what the app does until the owner decides otherwise. Settle 1, 2 and 7 to 9 before a release, since each can change who is paid.
 
-1. **Does a direct application cancel an introduction that came before it?** No. The first introduction holds until its period ends, so the application only comes into force after that, for what's left of its own period. Otherwise any fee could be avoided by asking the candidate to apply.
-2. **What if an application came first, but is recorded after an agency was told that its introduction stands?** It overturns the introduction. Only an admin can record such an application, after a warning, and the agency sees that it was overturned. If both have the same date, the one that was recorded first wins.
+1. **Does a direct application cancel an introduction that came before it?** No. The first introduction holds until its period ends, so the application only comes into force after that, for what's left of its own period. Otherwise any fee could be avoided by asking the candidate to apply. But the brief's "none if a direct application was in force" can also mean that such a hire owes nothing.
+2. **What if an application came first, but is recorded after an agency was told that its introduction stands?** It overturns the introduction. Only an admin can record such an application, after a warning, and the agency sees that it was overturned. If both have the same date, the one that was recorded first wins, so an agency earns a fee for someone who applied that morning and hadn't been recorded yet.
 3. **Does an interview extend a period?** No. It's evidence, and changes nobody's claim.
 4. **Which day is the day of a hire?** The day that the offer was accepted, which can't be in the future.
 5. **Can someone be hired twice?** No. A hire closes the candidate's file, and later submissions earn nothing.
 6. **What if one person has two email addresses?** They're two candidates. The employer is warned when two have the same name, but can't merge them.
+7. **Who may date a hire before an introduction?** Anyone on the hiring team, with no warning, if the candidate was known by that day. That overturns the introduction and its fee. It could instead need an admin and a warning, as an application does.
+8. **What if an application was a mistake?** Striking it out doesn't help an agency that it got refused, so a rival that submits next earns the fee. If it overturned an introduction, and another has since been given any of those days, it can't be struck out at all. The first agency could instead get its place back, at the cost of the second's.
+9. **How many people may an agency submit?** Any number, though the server stops each account at about 100,000 a day. So an agency can claim a whole mailing list, submit it again as each period ends, or fill the server's memory, and pausing it undoes none of that. There could instead be a daily limit, or a way for an admin to void submissions.
+10. **Who decides a candidate's name?** Whoever records them first, for good. If an agency gives a wrong one, the name on a later application isn't kept, and a search for the right name finds nobody. The employer could instead be able to correct it.
 
 ## Rules that always hold
 ### Who may see and do what
