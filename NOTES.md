@@ -1,61 +1,63 @@
 # Notes
 
 ## Open questions
-The brief leaves these open. Each says what the app does until the owner decides otherwise. Settle 1, 2 and 7 to 9 before a release, since each can change who is paid.
-
-1. **Does a direct application cancel an introduction that came before it?** No. The first introduction holds until its period ends, so the application only comes into force after that, for what's left of its own period. Otherwise any fee could be avoided by asking the candidate to apply. But the brief's "none if a direct application was in force" can also mean that such a hire owes nothing.
-2. **What if an application came first, but is recorded after an agency was told that its introduction stands?** It overturns the introduction. Only an admin can record such an application, after a warning, and the agency sees that it was overturned. If both have the same date, the one that was recorded first wins, so an agency earns a fee for someone who applied that morning and hadn't been recorded yet.
-3. **Does an interview extend a period?** No. It's evidence, and changes nobody's claim.
-4. **Which day is the day of a hire?** The day that the offer was accepted, which can't be in the future.
-5. **Can someone be hired twice?** No. A hire closes the candidate's file, and later submissions earn nothing.
-6. **What if one person has two email addresses?** They're two candidates. The employer is warned when two have the same name, but can't merge them.
-7. **Who may date a hire before an introduction?** Anyone on the hiring team, with no warning, if the candidate was known by that day. That overturns the introduction and its fee. It could instead need an admin and a warning, as an application does.
-8. **What if an application was a mistake?** Striking it out doesn't help an agency that it got refused, so a rival that submits next earns the fee. If it overturned an introduction, and another has since been given any of those days, it can't be struck out at all. The first agency could instead get its place back, at the cost of the second's.
-9. **How many people may an agency submit?** Any number, though the server stops each account at about 100,000 a day. So an agency can claim a whole mailing list, submit it again as each period ends, or fill the server's memory, and pausing it undoes none of that. There could instead be a daily limit, or a way for an admin to void submissions.
-10. **Who decides a candidate's name?** Whoever records them first, for good. If an agency gives a wrong one, the name on a later application isn't kept, and a search for the right name finds nobody. The employer could instead be able to correct it.
+None.
 
 ## Rules that always hold
 ### Who may see and do what
 - A **recruiter** works for one agency. They submit candidates in its name, and see its submissions and its fees.
-- The **hiring team** sees the whole register. They record direct applications, interviews and hires, and invite recruiters.
-- An **admin** can also set the terms, add agencies, record payments, strike out mistakes and give roles.
+- The **hiring team** sees the whole register. They record direct applications, interviews and hires, correct candidates' names, and invite recruiters.
+- An **admin** can also set the terms, add agencies, set their rates and daily limits, record payments, strike out mistakes and give roles.
 - Nobody else sees anything, and nobody joins without an invitation.
 
 ### Introductions
 - An agency never sees who else submitted a candidate. A refusal looks the same whether another agency came first, the candidate applied directly or they've been hired.
 - The first introduction holds until its period ends, and submissions during that period earn nothing, then or later.
 - No two introductions of one candidate are ever in force on the same day.
-- An agency that submits someone whom nobody holds is never turned down, unless they've been hired or the agency is paused.
+- An agency that submits someone whom nobody holds is never turned down, unless they've been hired, or the agency is paused or has reached its daily limit.
+- No submission is recorded beyond an agency's daily limit, and the answer there doesn't depend on the candidate.
+- Only an admin can overturn an introduction, after a warning that names it.
 - Nobody can backdate a submission, or make one for another agency.
 - An introduction keeps the period and the rate that it was given, whatever the terms become.
 
 ### Hires and fees
 - A hire credits at most one agency: the one whose introduction was in force on the day of the hire.
 - A hire credits no agency if a direct application was in force.
+- Nobody is hired twice. A hire closes the candidate's file, and later submissions earn nothing.
 - No fee is paid twice.
 
 ### The record
 - Nothing in a candidate's history is edited or deleted. An admin can strike out an entry of the employer's, with a reason and in their own name, and it stays visible.
-- Nobody can strike out an agency's submission.
+- Nobody can strike out an agency's submission, or the correction of a name.
+- Only a correction changes a candidate's name. It changes no period, no fee and nothing that an agency sees.
 - Nothing is dated in the future.
 
 ## Other rules that a user would notice
 - A period is counted in whole days in the employer's time zone, and includes its first and last: 30 days from March 1 run through March 30.
 - Introductions and direct applications each have a length, from 1 to 730 days. Both start at 180. An application gets the length that's set when it's recorded.
+- An application that's made during an introduction's period isn't in force until that period ends, and then only for what's left of its own.
+- An application that's recorded late overturns any introduction that was made on a later day of its period, and the agency sees that it was overturned. If both have the same date, the one that was recorded first wins.
+- An interview extends no period.
 - Addresses match, in a search too, without regard to capitals or a `+tag`, or to dots in a Gmail address. A plus at the start isn't a tag.
+- Two addresses that don't match are two candidates, and can't be merged.
 - Submitting your own candidate again doesn't extend your period, and you're shown your introduction again, even if it has only just been restored. Once it has ended, any agency may submit them, including yours.
 - A refused agency isn't told when to try again. Its repeats on the same day aren't recorded.
 - If a repeat isn't recorded, the recruiter is told that the employer didn't get it, and what they typed stays in the form.
+- An agency's daily limit is from 1 to 100,000, and starts at 50. It counts the submissions dated today by all of its recruiters, whether they stood or were refused, but not a repeat that wasn't recorded. The form shows how many are left.
+- With none left, every submission, even a repeat, is told that today's limit has been reached, and what was typed stays in the form. A paused agency is told that it's paused instead. Lowering a limit undoes no submission.
 - An agency sees only the name, address and position that it typed, even beside its fee, and only the interviews and the hire that fall in its own period. It never sees the employer's notes.
 - A fee is the agency's rate times the first year's salary, rounded to two decimals, with halves going up.
 - The credited agency sees the salary that its fee is worked out from.
 - An application can be dated up to two years back. An interview or a hire can't be dated before the candidate was known, nor a payment before the hire.
-- A hire that's recorded late goes by its own day. An introduction made after that day earns nothing, and both its agency and the employer see it as overturned. Striking out the hire restores it.
-- The employer sees a candidate under the name and address that they were first recorded with.
+- A hire is dated on the day that its offer was accepted, even if it's recorded late. An introduction made after that day earns nothing, and both its agency and the employer see it as overturned. Striking out the hire restores it.
+- The employer sees a candidate under the address that they were first recorded with. Its screens, the search and the namesakes go by the current name.
+- A name can be corrected even after a hire. The history shows the old name, the new one, who changed it and when. Giving the same name again records nothing, and a correction is undone by another.
+- A correction doesn't count as knowing a candidate, so it allows no interview or hire for someone whose other entries are all struck out.
 - A candidate's screen lists up to ten others with the same name, and links to a search for the rest.
 - While a hire stands, applications can't be added or struck out. A hire can't be struck out until its payment has been.
-- The warning before an overturn names every introduction that would be lost. If those change before it's accepted, the admin is warned again.
+- Before an application or a hire overturns any standing introduction, even an ended one, the warning names each agency and the day of its introduction. If those change before it's accepted, the admin is warned again. Anyone else on the hiring team is shown who would lose and told to ask an admin, and nothing is recorded.
 - Striking out an application restores an introduction that it overturned. It's refused if another introduction has since been given any of the same days.
+- Striking out an application never turns a refusal into an introduction. Its dialog names, once each, the agencies with a refusal dated in its period, even on a day when it wasn't in force yet, so that the admin can ask them to submit again.
 - A paused agency can't submit, but keeps its periods and its fees.
 - The time zone can't be changed while that would leave an entry dated in the future. Periods keep their dates, so a new zone moves the hour at which they end.
 - The currency can't be changed while any hire stands.
