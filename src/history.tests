@@ -1,7 +1,7 @@
 import test_tabs { BrowserTab, css }
 import server/scenarios
 import ./main { play, verdict }
-import ./office { Office, applying, as_email, open_office, pass_days, submitting }
+import ./office { Office, applying, as_email, id_of, open_office, pass_days, submitting }
 import ./submissions
 
 with scenarios
@@ -100,6 +100,20 @@ test "ten namesakes are listed, with a link to the rest" with test_tabs {
     expect tab.count(css(".alert")) == 11 and tab.has_text(css("main"), "has 2 more with that name")
     tab.click("Search for them")
     expect tab.count(css(".row-link")) == 13
+  })
+}
+
+test "a name of 100 Ws wraps on the candidate's screen" with test_tabs {
+  play(() => {
+    Office { hal, nora, .. } = open_office()
+    name = "W".repeat(100)
+    _ = nora.send(Server.submissions.submit(as_email("w@example.org"), name, "Welder", ""))
+    tab = hal.open_tab("/candidates/{id_of(hal, "w@")}")
+    for width in [1280, 390] {
+      tab.resize(width, 800)
+      expect tab.texts(css("h1")) == [name]
+      expect not tab.overflows_horizontally(css("html, h1"))
+    }
   })
 }
 
