@@ -8,6 +8,9 @@
   --caution: light-dark(#9a5200, #f0b35a);
 }
 
+/* A name or an address may be one word that's wider than the screen. */
+h1, h2, p { overflow-wrap: anywhere }
+
 /* Each agency has a tint, and direct applications have tint 0. */
 .tint-0 { --hue: light-dark(#475569, #a8b5c8) }
 .tint-1 { --hue: light-dark(#2563c9, #7fb0ff) }
