@@ -1,10 +1,10 @@
 import tasks
-import test_tabs { css }
+import test_tabs { BrowserTab, css }
 import server/scenarios
 import ./employer { change_terms }
 import ./history { contested_jane, drawn }
 import ./main { play, rows, verdict }
-import ./office { Office, applying, hire_on, open_office, outcomes, pass_days, submitting }
+import ./office { Office, applying, hire_on, id_of, open_office, outcomes, pass_days, submitting }
 import ./register/candidate { march }
 
 with scenarios
@@ -165,5 +165,39 @@ test "a hire while a direct application is in force owes nobody" with test_tabs 
       == "No agency is owed a fee: A direct application was in force on Mar 11, 2027."
     tab.visit("/candidates")
     expect rows(tab)[0].contains("| Hired with no fee |") and outcomes(nora) == [:ended]
+  })
+}
+
+// ## A hire that's dated before an introduction
+
+// North submits Jane on March 1, and West on the 13th. This also returns her id.
+fn twice_introduced_jane(today: Int) -> (Office, Text) {
+  cast = open_office()
+  _ = cast.nora.send(submitting("Jane"))
+  pass_days(12)
+  _ = cast.wes.send(submitting("Jane"))
+  pass_days(today - 13)
+  id = id_of(cast.hal, "Jane")
+  (cast, id)
+}
+
+fn hire_by_form(staff: scenarios.TestClient, id: Str, day: Int) -> BrowserTab {
+  tab = staff.open_tab("/candidates/{id}")
+  tab.click("Record a hire")
+  tab.type("Offer accepted on", "{march(day)}")
+  tab.type("Yearly salary (USD)", "50000")
+  tab.click("Record the hire")
+  tab
+}
+
+const west_warning =
+  "On 2027-03-13, West was told that its introduction stands. This earlier hire would overturn it."
+
+test "the hiring team is shown who a hire would overturn, and told to ask an admin" with test_tabs {
+  play(() => {
+    (Office { hal, wes, .. }, id) = twice_introduced_jane(15)
+    tab = hire_by_form(hal, id, 12)
+    expect outcomes(wes) == [:protected] and hal.send(Server.history.get(id)).lines.size == 2
+    expect tab.has_text(css("dialog"), "{west_warning} Ask an admin to record it.")
   })
 }
