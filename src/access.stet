@@ -132,6 +132,7 @@ pub fn save(edit db: State, tx: Tx, id: Str, take person: Candidate) {
   proved require if added is some(entry) { db.may_record(tx, was, entry) }
   proved require if added is some(entry) { db.follows_terms(was, entry) }
   proved require state.strikes_fairly(tx, was, person)
+  proved require state.overturns_fairly(tx, was, person)
   proved require if db.terms.day_at(tx.now) returns today {
     if added is some(entry) { state.is_truly_dated(tx, entry, today) }
   }

@@ -36,6 +36,16 @@ pub fn lasts(period: Period, days: Int) -> Bool {
   time.days_between(period.first, period.last) + 1 == days
 }
 
+// Whatever the change is, an introduction that stood before it still does, unless an admin made it.
+pub fn overturns_fairly(tx: saved_state.Tx, was: Candidate, now: Candidate) -> Bool {
+  tx.role >= Role.admin.rank() or was.entries.all(entry => {
+    match entry.event {
+      :introduction(it) if was.was_first(it) => now.was_first(it)
+      else => true
+    }
+  })
+}
+
 pub fn strikes_fairly(tx: saved_state.Tx, was: Candidate, now: Candidate) -> Bool {
   every number, entry in was.entries {
     match now.entries.get(number)?.strike {

@@ -142,6 +142,14 @@ pub State is saved_state.Stored {
       (was, now) => strikes_fairly(tx, was, now),
     )
     tx.guard_rule("an admin signs each strike, of an entry that nothing rests on", fair_strikes)
+
+    fair_overturns = all_histories(
+      before.candidates,
+      candidates,
+      reader,
+      (was, now) => overturns_fairly(tx, was, now),
+    )
+    tx.guard_rule("only an admin overturns an introduction", fair_overturns)
   }
 
   // The proofs take a saved history to be sound. So besides each change, this tests every row when

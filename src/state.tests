@@ -154,6 +154,17 @@ test "only an admin records an application that overturns an introduction" {
   expect not may_change_jane("hal", :staff, person => applies(edit person, 0))
 }
 
+test "only an admin records a hire that overturns an introduction" {
+  var db = sample_state()
+  change_jane(edit db, person => applies(edit person, -20))
+  (role, day) = (each(Role.staff, Role.admin), each(0, 1))
+  is_saved = is_allowed("hal", role, db, after => {
+    change_jane(edit after, person => { _ = hires(edit person, day) })
+  })
+
+  expect is_saved == (role is :admin or day == 1)
+}
+
 fn submission_entry(event: Event) -> Entry {
   Entry { day: march(5), event, note: "", stamp: stamp_of("west") }
 }
