@@ -8,8 +8,8 @@ import ./fees { made_up_fee }
 import ./hires
 import ./main { play }
 import ./office {
-  Office, applying, as_email, email_of, hire_on, id_of, insisting, open_office, pass_days,
-  submitting,
+  Office, applying, as_email, email_of, hire_on, id_of, insisting, insisting_on_hire, open_office,
+  pass_days, submitting,
 }
 import ./people { invited, new_recruiter }
 import ./register/candidate { march }
@@ -128,11 +128,11 @@ test "an overturned agency can't tell an earlier hire from an earlier applicatio
     Office { admin, nora, .. } = open_office()
     id = admin.send(applying("Jane", -20))
     expect nora.send(submitting("Jane")).outcome is :protected
-    quoted = admin.send(Server.hires.quote(id, march(0), 50_000))
+    hiring = insisting_on_hire(admin, id)
     _ = worlds.secretly_either(
       owner: admin,
       outsiders: [copy nora],
-      () => admin.post_call(Server.hires.add(id, calls.Seen.of(quoted), "Welder")),
+      () => admin.post_call(hiring),
       () => admin.post_call(insisting()),
     )
     expect nora.send(submitting("Jane")).outcome is :refused

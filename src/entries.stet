@@ -32,25 +32,38 @@ export mutation add_application(
 
   var (id, person) = access.candidate_at(db, staff, edit tx, "{address}", name.trim())
   period = Period.lasting(day, db.terms.application_days)
-  if overturn_warning(db, staff, person.would_overturn(period)) is some(warning) {
-    if not access.is_admin(tx.role) { fail calls.forbidden("{warning} Ask an admin to record it.") }
-    if accepted_warning != warning { fail calls.invalid(warning).with_code("would_overturn") }
-  }
-
+  losers = person.application_would_overturn(period)
+  check_may_overturn(db, staff, tx, losers, :application, accepted_warning)
   person.apply(period, note, access.stamp(tx))
   access.save(edit db, tx, id, person)
   id
 }
 
-fn overturn_warning(db: State, staff: Staff, losers: [Introduction]) -> Text? {
-  if losers.is_empty() { return none }
+pub type Overturner = application | hire
+
+// Passes if nobody would lose, or if an admin has sent back the warning that names just these.
+pub fn check_may_overturn(
+  db: State,
+  staff: Staff,
+  tx: Tx,
+  losers: [Introduction],
+  cause: Overturner,
+  accepted_warning: Text?,
+) {
+  if losers.is_empty() { return }
+  warning = overturn_warning(db, staff, losers, cause)
+  if not access.is_admin(tx.role) { fail calls.forbidden("{warning} Ask an admin to record it.") }
+  if accepted_warning != warning { fail calls.invalid(warning).with_code("would_overturn") }
+}
+
+fn overturn_warning(db: State, staff: Staff, losers: [Introduction], cause: Overturner) -> Text {
   promises = losers.map(it => {
     agency = access.agency(db, staff, it.pitch.agency_id)
     "On {it.period.first}, {agency.name} was told that its introduction stands."
   })
 
   pronoun = if losers.size == 1 { "it" } else { "them" }
-  "{promises.join(" ")} This earlier application would overturn {pronoun}."
+  "{promises.join(" ")} This earlier {cause.name} would overturn {pronoun}."
 }
 
 export mutation add_interview(

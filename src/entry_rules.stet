@@ -10,6 +10,7 @@ pub fn State.may_record(self, tx: saved_state.Tx, person: Candidate, entry: Entr
       tx.user_id
     ) == pitch.agency_id and @agencies.get(pitch.agency_id)?.is_paused == false
     :application(period) if person.has_introduction_during(period) => tx.role >= Role.admin.rank()
+    :hire(hire) if person.has_introduction_after(hire.day) => tx.role >= Role.admin.rank()
     :payment => tx.role >= Role.admin.rank()
     else => tx.role >= Role.staff.rank()
   }

@@ -5,7 +5,7 @@ import server/backend { Staff, Tx }
 import ../share/money { Salary }
 import ./access
 import ./badges
-import ./entries { check_not_future }
+import ./entries { check_may_overturn, check_not_future }
 import ./history { Settlement }
 import ./state { Position, State }
 
@@ -16,6 +16,7 @@ export query quote(staff: Staff, db: State, id: Text, day: Date, salary: Salary)
 }
 
 // The page passes back the quote that it showed, so nobody commits to a fee that they haven't seen.
+// If it would overturn any introductions, an admin has to pass back the warning too.
 export mutation add(
   staff: Staff,
   edit db: State,
@@ -23,6 +24,7 @@ export mutation add(
   id: Text,
   quoted: Seen<Settlement>,
   position: Position,
+  accepted_warning: Text? = none,
 ) {
   access.check_staff(tx.role)
   var person = access.candidate(db, staff, id)
@@ -32,6 +34,10 @@ export mutation add(
     quote(staff, db, id, day, salary),
     message: "Who would be owed a fee has just changed. Check it, and try again.",
   )
+
+  // The warning comes last, so that nobody is warned of a hire that can't be recorded anyway.
+  losers = person.hire_would_overturn(day)
   person.hire(day, position.trim(), salary, access.stamp(tx))
+  check_may_overturn(db, staff, tx, losers, :hire, accepted_warning)
   access.save(edit db, tx, id, person)
 }

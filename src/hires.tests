@@ -4,7 +4,9 @@ import server/scenarios
 import ./employer { change_terms }
 import ./history { contested_jane, drawn }
 import ./main { play, rows, verdict }
-import ./office { Office, applying, hire_on, id_of, open_office, outcomes, pass_days, submitting }
+import ./office {
+  Office, applying, hire_on, id_of, insisting_on_hire, open_office, outcomes, pass_days, submitting,
+}
 import ./register/candidate { march }
 
 with scenarios
@@ -20,12 +22,12 @@ test "only the agency that's credited learns of a hire" {
   })
 }
 
-test "a hire that's recorded late goes by its own day" {
+test "a hire that's recorded late goes by its own day" with test_tabs {
   play(() => {
-    (Office { hal, nora, wes, .. }, id) = contested_jane()
+    (Office { admin, nora, wes, .. }, id) = contested_jane()
     pass_days(6)
     _ = wes.send(submitting("Jane"))
-    hire_on(hal, id, 10)
+    hire_by_form(admin, id, 10).click("Record and overturn")
     expect outcomes(nora) == [:hired] and outcomes(wes) == [:overturned, :refused]
   })
 }
@@ -115,7 +117,8 @@ test "the employer sees an introduction as overturned if a hire came before it" 
     Office { admin, hal, nora, .. } = open_office()
     id = hal.send(applying("Jane", -20))
     _ = nora.send(submitting("Jane"))
-    hire_on(hal, id, 0)
+    expect hal.send(insisting_on_hire(hal, id)) fails e and e.kind is :forbidden
+    admin.send(insisting_on_hire(admin, id))
     tab = hal.open_tab("/candidates/{id}")
     expect tab.count(css(".plot .protected")) == 0 and tab.count(css(".plot .overturned")) == 1
     expect tab.texts(css(".history .detail"))[0].starts_with("Overturned")
@@ -199,5 +202,54 @@ test "the hiring team is shown who a hire would overturn, and told to ask an adm
     tab = hire_by_form(hal, id, 12)
     expect outcomes(wes) == [:protected] and hal.send(Server.history.get(id)).lines.size == 2
     expect tab.has_text(css("dialog"), "{west_warning} Ask an admin to record it.")
+  })
+}
+
+test "an admin's hire overturns an introduction once its warning is accepted" with test_tabs {
+  (day, settled) = each((12, "No agency is owed a fee"), (10, "North is owed $10,000.00"))
+  play(() => {
+    (Office { admin, wes, .. }, id) = twice_introduced_jane(15)
+    tab = hire_by_form(admin, id, day)
+    expect warning(tab).starts_with(west_warning) and not warning(tab).contains("North")
+    expect outcomes(wes) == [:protected]
+    tab.click("Record and overturn")
+    expect verdict(tab).starts_with(settled) and outcomes(wes) == [:overturned]
+  })
+}
+
+fn warning(tab: BrowserTab) -> Text { tab.texts(css("dialog .alert")).join("") }
+
+test "a hire on the day of an introduction needs no warning" with test_tabs {
+  play(() => {
+    (cast, id) = twice_introduced_jane(15)
+    tab = hire_by_form(cast.hal, id, 13)
+    expect verdict(tab).starts_with("West is owed $8,750.00") and outcomes(cast.wes) == [:hired]
+  })
+}
+
+test "changing the hire's day takes its warning away" with test_tabs {
+  play(() => {
+    (cast, id) = twice_introduced_jane(15)
+    tab = hire_by_form(cast.admin, id, 12)
+    tab.type("Offer accepted on", "2027-03-13")
+    expect warning(tab) == "" and tab.is_visible("Record the hire")
+  })
+}
+
+test "an admin is warned of an ended introduction, and again if another gets in" with test_tabs {
+  play(() => {
+    (Office { admin, nora, wes, .. }, id) = twice_introduced_jane(23)
+    tab = hire_by_form(admin, id, 12)
+    expect warning(tab).starts_with(west_warning)
+    expect nora.send(submitting("Jane")).outcome is :protected
+    scenarios.wait(5s)
+
+    tab.click("Record and overturn")
+    expect outcomes(nora) == [:protected, :ended] and outcomes(wes) == [:ended]
+    expect warning(tab).starts_with(
+      "On 2027-03-13, West was told that its introduction stands. On 2027-03-23, North was told"
+    )
+    tab.click("Record and overturn")
+    expect outcomes(nora) == [:overturned, :ended] and outcomes(wes) == [:overturned]
   })
 }

@@ -36,7 +36,7 @@ fn draw(edit dice: random.Rng, model: Model) -> Action {
     0..=27 => :submit(agency, person)
     28..=39 => :apply(clerk, person, day, dice.below(4) > 0)
     40..=46 => :interview(clerk, person, day)
-    47..=52 => :hire(clerk, person, day, 5_000_000 + dice.below(100))
+    47..=52 => :hire(clerk, person, day, 5_000_000 + dice.below(100), dice.below(4) > 0)
     53..=59 => :pay(clerk, person, day)
     60..=71 => :strike(clerk, person, target else 0)
     72..=76 => :strike(clerk, person, dice.below(records.size + 2) - 1)

@@ -9,7 +9,7 @@ pub type Action =
   | submit(Agency, Person)
   | apply(Clerk, Person, day: Int, insists: Bool)
   | interview(Clerk, Person, day: Int)
-  | hire(Clerk, Person, day: Int, salary: Int)
+  | hire(Clerk, Person, day: Int, salary: Int, insists: Bool)
   | pay(Clerk, Person, day: Int)
   | strike(Clerk, Person, number: Int)
   | set_deal(Agency, Deal)
@@ -65,6 +65,9 @@ pub fn File.standing(self) -> List<Record> {
 pub fn File.at_risk(self, day: Int, last: Int) -> List<Record> {
   @standing().filter(it => day < it.day <= last)
 }
+
+// Those that a hire on this day would overturn.
+pub fn File.made_after(self, day: Int) -> List<Record> { @standing().filter(it => day < it.day) }
 
 pub fn File.holders(self, day: Int) -> List<Record> {
   @standing().filter(it => it.day <= day <= it.last)
@@ -161,9 +164,12 @@ pub fn Model.act(edit self, action: Action, seen: Model) -> Answer {
       record = Record { kind: :interview, author: clerk.name, day }
       return file.add_if(day <= today and file.is_known(day), record)
     }
-    :hire(clerk, person, day, salary) => {
+    :hire(clerk, person, day, salary, insists) => {
       edit file = @files[Int(person)]
       if file.quote(day) != seen.files[Int(person)].quote(day) { return :declined }
+      losers = file.made_after(day)
+      is_accepted = insists and losers == seen.files[Int(person)].made_after(day)
+      if not losers.is_empty() and not (is_accepted and clerk is :admin) { return :declined }
       (agency, percent, _) = file.quote(day)
       record = Record { kind: :hire, author: clerk.name, day, agency, percent, salary }
       return file.add_if(day <= today and file.is_known(day) and file.only(:hire) is none, record)

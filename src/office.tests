@@ -47,8 +47,23 @@ pub fn applying(name: Str, day: Int) -> ExportCall<Text> {
 
 // Jane applied on February 28, and the sender accepts that this overturns North's of March 1.
 pub fn insisting() -> ExportCall<Text> {
-  warning = "On 2027-03-01, North was told that its introduction stands. This earlier application would overturn it."
-  Server.entries.add_application(email_of("Jane"), "Jane", march(0), "", warning)
+  Server.entries.add_application(
+    email_of("Jane"),
+    "Jane",
+    march(0),
+    "",
+    north_warning("application"),
+  )
+}
+
+// The same, for her hire on that day.
+pub fn insisting_on_hire(staff: TestClient, id: Str) -> ExportCall<()> {
+  quoted = staff.send(Server.hires.quote(id, march(0), 50_000))
+  Server.hires.add(id, Seen.of(quoted), "Welder", north_warning("hire"))
+}
+
+fn north_warning(cause: Str) -> Text {
+  "On 2027-03-01, North was told that its introduction stands. This earlier {cause} would overturn it."
 }
 
 // What has become of an agency's submissions, newest first.

@@ -32,14 +32,21 @@ test "a submission races a pause or a new rate, and new terms" {
 test "two hires that were quoted as free race a submission" {
   race(
     [:apply(:hal, :jane, -5, false)],
-    [:hire(:hal, :jane, 1, 5_000_000), :hire(:admin, :jane, 1, 6_000_000), :submit(:north, :jane)],
+    [
+      :hire(:hal, :jane, 1, 5_000_000, false),
+      :hire(:admin, :jane, 1, 6_000_000, false),
+      :submit(:north, :jane),
+    ],
   )
 }
 
 test "a hire races the application that would overturn its fee" {
   race(
     [:submit(:north, :jane)],
-    [:hire(:hal, :jane, 1, 5_000_000), :apply(:admin, :jane, 0, true), :submit(:north, :jane)],
+    [
+      :hire(:hal, :jane, 1, 5_000_000, false), :apply(:admin, :jane, 0, true),
+      :submit(:north, :jane),
+    ],
   )
 }
 
@@ -54,9 +61,23 @@ test "an admin who has accepted a warning races two agencies that it didn't name
   )
 }
 
+test "two backdated hires race an agency that no warning has named" {
+  is_west_in = each(false, true)
+  var beforehand: List<Action> = [
+    :set_calendar(Calendar { introduction_days: 1 }),
+    :submit(:north, :jane),
+    :next_day,
+  ]
+  if is_west_in { beforehand += [:submit(:west, :jane), :next_day] }
+  race(beforehand, [
+    :hire(:admin, :jane, 1, 5_000_000, true), :hire(:hal, :jane, 1, 6_000_000, true),
+    :submit(:east, :jane),
+  ])
+}
+
 test "two payments race the striking out of their hire" {
   race(
-    [:submit(:north, :jane), :hire(:hal, :jane, 1, 5_000_000)],
+    [:submit(:north, :jane), :hire(:hal, :jane, 1, 5_000_000, false)],
     [:pay(:admin, :jane, 1), :pay(:admin, :jane, 1), :strike(:admin, :jane, 1)],
   )
 }

@@ -11,7 +11,7 @@ import ./entries
 import ./fees { made_up_fee }
 import ./hires
 import ./history { Settlement }
-import ./model { Action, Agency, Answer, Calendar, Clerk, Model, Person }
+import ./model { Action, Agency, Answer, Calendar, Clerk, Model, Person, Record }
 import ./office { as_email, pass_days }
 import ./people { invited, new_recruiter }
 import ./register/candidate { march }
@@ -65,20 +65,23 @@ pub fn Stage.prepare(self, action: Action) -> Call? {
     :apply(clerk, person, day, insists) => {
       address = as_email("{person.name}+{clerk.name}@example.org")
       (name, note) = ("{clerk.name}'s name", "{clerk.name}'s note")
-      accepted = if insists { some(@warning(person, day)) } else { none }
+      losers = @model.files[Int(person)].at_risk(day, day + @model.calendar.application_days - 1)
+      accepted = if insists { some(warning(losers, "application")) } else { none }
       @client(clerk)
         .new_call(Server.entries.add_application(address, name, march(day), note, accepted))
     }
     :interview(clerk, person, day) => @client(clerk)
       .new_call(Server.entries.add_interview(@id_of(person), march(day), "{clerk.name}'s note"))
-    :hire(clerk, person, day, cents) => {
+    :hire(clerk, person, day, cents, insists) => {
       (id, salary) = (@id_of(person), Money.units(cents))
       var quoted = Settlement { day: march(day), salary, credit: none, was_direct: false }
       if id != unknown_id {
         quoted = @hal.send(Server.hires.quote(id, march(day), salary))
       }
 
-      @client(clerk).new_call(Server.hires.add(id, Seen.of(quoted), "{clerk.name}'s job"))
+      losers = @model.files[Int(person)].made_after(day)
+      accepted = if insists { some(warning(losers, "hire")) } else { none }
+      @client(clerk).new_call(Server.hires.add(id, Seen.of(quoted), "{clerk.name}'s job", accepted))
     }
     :pay(clerk, person, day) => {
       (id, listed) = (@id_of(person), @hal.send(Server.fees.list()))
@@ -103,12 +106,11 @@ pub fn Stage.prepare(self, action: Action) -> Call? {
   }
 }
 
-// The warning that the model expects for an application. The server accepts no other.
-fn Stage.warning(self, person: Person, day: Int) -> Text {
-  losers = @model.files[Int(person)].at_risk(day, day + @model.calendar.application_days - 1)
+// The warning that the model expects. The server accepts no other.
+fn warning(losers: [Record], cause: Str) -> Text {
   told = losers.map(it => "On {march(it.day)}, {it.author} was told that its introduction stands. ")
   ending = if losers.size == 1 { "it." } else { "them." }
-  "{told.join("")}This earlier application would overturn {ending}"
+  "{told.join("")}This earlier {cause} would overturn {ending}"
 }
 
 fn Stage.client(self, clerk: Clerk) -> TestClient {

@@ -5,7 +5,7 @@ import time { Date }
 import widgets/dialog
 import ../../src/entries
 import ../../src/state { Name, Note }
-import ./forms { DayField, DialogButtons, Field }
+import ./forms { DayField, DialogButtons, Field, OverturnWarning }
 
 pub view ApplicationDialog(today: Date, known_name: Str = "", known_email: Str = "", on.close) {
   // The server's warning that this would overturn an introduction. Sending it again accepts that.
@@ -52,11 +52,7 @@ pub view ApplicationDialog(today: Date, known_name: Str = "", known_email: Str =
         name="note"
         autocomplete="off"
       />
-      if @warning is some(warning) {
-        <p class="alert warning" role="alert">
-          "{warning} The agency will see that it was overturned."
-        </p>
-      }
+      if @warning is some(warning) { <OverturnWarning warning={warning}/> }
       <DialogButtons
         submit={if @warning is none { "Save" } else { "Save and overturn" }}
         on.cancel={on.close()}

@@ -6,7 +6,8 @@ import ../../share/money { Salary }
 import ../../src/account { Me }
 import ../../src/hires
 import ../../src/history { History }
-import ./forms { DialogButtons, Field }
+import ../../src/state { Position }
+import ./forms { DialogButtons, Field, OverturnWarning }
 import ./history_list { sender_of }
 import ./verdict { FeeVerdict }
 
@@ -22,16 +23,26 @@ pub view HireDialog(person: History, me: Me, on.close) {
   live kept = calls.keep_previous(@latest)
   live quoted = if @day is not none and @salary is not none { @kept.value } else { none }
 
+  // The server's warning that this would overturn an introduction. Sending it again accepts that.
+  var warning: Text? = none
+
+  fn record(position: Position) {
+    settlement =
+      @quoted else fail calls.invalid("Enter the day, and a yearly salary such as 65000.")
+
+    // allow(unchecked-edit): the quote is meant to keep changing as they watch.
+    await Server.hires.add(person.id, Seen.of(settlement), position, @warning) catch error {
+      if error.code != "would_overturn" { fail error }
+      @warning = error.message
+      return
+    }
+
+    await on.close()
+  }
+
   <dialog.Dialog aria-label="New hire" on.close={on.close()}>
-    <form
-      on.submit={
-        settlement =
-          @quoted else fail calls.invalid("Enter the day, and a yearly salary such as 65000.")
-        // allow(unchecked-edit): this adds an entry, and only suggests a position.
-        await Server.hires.add(person.id, Seen.of(settlement), form)
-        on.close()
-      }
-    >
+    // allow(unchecked-edit): this adds an entry, and only suggests a position.
+    <form on.submit={await record(form)} on.input={@warning = none}>
       <hgroup>
         <h2>"Hire {person.name}"</h2><p>"This settles who is owed a fee, and closes their file."</p>
       </hgroup>
@@ -54,7 +65,12 @@ pub view HireDialog(person: History, me: Me, on.close) {
           </p>
         }
       </div>
-      <DialogButtons submit="Record the hire" is_ready={not @kept.is_stale} on.cancel={on.close()}/>
+      if @warning is some(warning) { <OverturnWarning warning={warning}/> }
+      <DialogButtons
+        submit={if @warning is none { "Record the hire" } else { "Record and overturn" }}
+        is_ready={not @kept.is_stale}
+        on.cancel={on.close()}
+      />
     </form>
   </dialog.Dialog>
 }

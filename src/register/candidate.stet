@@ -61,7 +61,7 @@ fn overturns(application: Period, introduction: Introduction) -> Bool {
   application.first < introduction.period.first and introduction.period.first <= application.last
 }
 
-pub fn Candidate.would_overturn(self, application: Period) -> List<Introduction> {
+pub fn Candidate.application_would_overturn(self, application: Period) -> List<Introduction> {
   claim result.is_empty() != @has_introduction_during(application)
 
   // No agency that would lose its introduction is left out.
@@ -70,6 +70,17 @@ pub fn Candidate.would_overturn(self, application: Period) -> List<Introduction>
   }
 
   @entries.filter_map(entry => @standing(entry)).filter(it => overturns(application, it))
+}
+
+pub fn Candidate.hire_would_overturn(self, day: Date) -> List<Introduction> {
+  claim result.is_empty() != @has_introduction_after(day)
+
+  // No agency that would lose its introduction is left out, and no other is named.
+  claim every entry in @entries {
+    if entry.event is :introduction(it) { result.has(it) == @was_made_after(it, day) }
+  }
+
+  @entries.filter_map(entry => @standing(entry)).filter(it => day < it.period.first)
 }
 
 // Whether a submission would stand. A period that starts after `day` counts against it too, since

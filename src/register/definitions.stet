@@ -41,6 +41,15 @@ pub fn Candidate.has_introduction_during(self, application: Period) -> Bool {
   @entries.any(entry => entry.event is :introduction(it) and @was_made_during(it, application))
 }
 
+// It stands, and was made on a later day than this.
+fn Candidate.was_made_after(self, introduction: Introduction, day: Date) -> Bool {
+  day < introduction.period.first and @was_first(introduction)
+}
+
+pub fn Candidate.has_introduction_after(self, day: Date) -> Bool {
+  @entries.any(entry => entry.event is :introduction(it) and @was_made_after(it, day))
+}
+
 // They've been hired, or someone's period hasn't ended by `day`.
 pub fn Candidate.is_taken(self, day: Date) -> Bool {
   @entries.any(entry => {
