@@ -3,15 +3,22 @@ import calls { Edit }
 import fields
 import unicode
 import server/backend { Staff, Tx }
+import ../share/daily_limit { DailyLimit, first_daily_limit }
 import ../share/money { Rate }
 import ./access
 import ./scores { Score }
 import ./state { Agency, Name, State }
 
-pub data Details { name: Name, rate: Rate, is_paused: Bool = false }
+pub data Details {
+  name: Name,
+  rate: Rate,
+  is_paused: Bool = false,
+  daily_limit: DailyLimit = first_daily_limit,
+}
 
 fn Details.new(agency: Agency) -> Details {
-  Details { name: agency.name, rate: agency.rate, is_paused: agency.is_paused }
+  Agency { name, rate, is_paused, daily_limit } = agency
+  Details { name, rate, is_paused, daily_limit }
 }
 
 pub data ListedAgency { key id: Text, details: Details, score: Score }
@@ -47,12 +54,12 @@ export mutation update(
 
 // People tell agencies apart by name, so no two may share one.
 fn save(edit db: State, staff: Staff, id: Str, details: Details) {
-  Details { name, rate, is_paused } = details
+  Details { name, rate, is_paused, daily_limit } = details
   for other_id, other in access.agencies(db, staff) {
     if other_id != id and unicode.name_key(other.name) == unicode.name_key(name) {
       fail calls.invalid("There's already an agency with that name.")
     }
   }
 
-  db.agencies.put(id, Agency { name, rate, is_paused })
+  db.agencies.put(id, Agency { name, rate, is_paused, daily_limit })
 }

@@ -10,6 +10,13 @@ pub fn add_agency(admin: TestClient, name: Str, rate: Rate = 20) -> Text {
   admin.send(Server.agencies.add(Details { name, rate }))
 }
 
+pub fn set_limit(staff: TestClient, name: Str, daily_limit: DailyLimit) {
+  listed = staff.send(Server.agencies.list())
+  saved = listed.first_where(it => it.details.name == name) else panic("not listed")
+  typed = Details { ..saved.details, daily_limit }
+  _ = staff.send(Server.agencies.update(saved.id, Edit.of(saved.details, typed)))
+}
+
 test "an admin adds an agency, changes its rate and pauses it" with scenarios, test_tabs {
   play(() => {
     tab = signed_in("admin").open_tab("/agencies")
@@ -21,13 +28,40 @@ test "an admin adds an agency, changes its rate and pauses it" with scenarios, t
     expect tab.is_visible("Enter a percentage above 0, and up to 100.")
     tab.type("Rate (%)", "20")
     tab.click("Add agency")
-    expect rows(tab) == ["North | 20% | 0 | 0 | 0 | $0.00"]
+    expect rows(tab) == ["North | 20% | 50 | 0 | 0 | 0 | $0.00"]
 
     tab.click("Edit North")
     tab.type("Rate (%)", "17.5")
     tab.click("Pause new submissions")
     tab.click("Save")
-    expect rows(tab) == ["North Paused | 17.5% | 0 | 0 | 0 | $0.00"]
+    expect rows(tab) == ["North Paused | 17.5% | 50 | 0 | 0 | 0 | $0.00"]
+  })
+}
+
+test "an admin sets a daily limit from 1 to 100,000" with scenarios, test_tabs {
+  play(() => {
+    admin = signed_in("admin")
+    tab = admin.open_tab("/agencies")
+    tab.click("Add an agency")
+    tab.type("Name", "North")
+    tab.type("Rate (%)", "20")
+    tab.type("Daily limit", "1")
+    tab.click("Add agency")
+    expect rows(tab) == ["North | 20% | 1 | 0 | 0 | 0 | $0.00"]
+
+    tab.click("Edit North")
+    for limit in [0, 100_001, 100_000] {
+      is_valid = limit == 100_000
+      tab.type("Daily limit", "{limit}")
+      tab.click("Save")
+      expect tab.is_visible("Enter from 1 to 100,000 submissions.") != is_valid
+
+      // The server decides the same without the form.
+      body = `{"details": {"name": "West", "rate": 20, "daily_limit": ` + "{limit}}}"
+      expect admin.post("/_calls/agencies/add", body).status() == if is_valid { 200 } else { 400 }
+    }
+
+    expect rows(tab)[0] == "North | 20% | 100,000 | 0 | 0 | 0 | $0.00"
   })
 }
 
@@ -47,5 +81,6 @@ test "the hiring team can't add or edit an agency" with scenarios, test_tabs {
     expect add_agency(hal, "West") fails e and e.message == "Only an admin can do that."
     change = Edit.of(Details { name: "North", rate: 20 }, Details { name: "North", rate: 1 })
     expect hal.send(Server.agencies.update(id, change)) fails e and e.kind is :forbidden
+    expect set_limit(hal, "North", 51) fails e and e.kind is :forbidden
   })
 }

@@ -121,6 +121,6 @@ test "the list of agencies says how each has done, and what it's still owed" wit
     pay_newest_fee(admin, 4)
     for name in ["Jane", "Sam"] { _ = wes.send(submitting(name)) }
     expect rows(hal.open_tab("/agencies"))
-      == ["North | 20% | 2 | 2 | 2 | $10,000.00", "West | 17.5% | 3 | 2 | 1 | $10,675.18"]
+      == ["North | 20% | 50 | 2 | 2 | 2 | $10,000.00", "West | 17.5% | 50 | 3 | 2 | 1 | $10,675.18"]
   })
 }

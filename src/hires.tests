@@ -122,7 +122,7 @@ test "the employer sees an introduction as overturned if a hire came before it" 
     tab = hal.open_tab("/candidates/{id}")
     expect tab.count(css(".plot .protected")) == 0 and tab.count(css(".plot .overturned")) == 1
     expect tab.texts(css(".history .detail"))[0].starts_with("Overturned")
-    expect rows(hal.open_tab("/agencies"))[0] == "North | 20% | 1 | 0 | 0 | $0.00"
+    expect rows(hal.open_tab("/agencies"))[0] == "North | 20% | 50 | 1 | 0 | 0 | $0.00"
 
     admin.send(Server.entries.strike_out(id, 2, "The wrong Jane"))
     tab.reload()

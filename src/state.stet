@@ -7,6 +7,7 @@ import server/members
 import server/private_rows { Private, Reader }
 import server/saved_state
 import server/store
+import ../share/daily_limit { DailyLimit, first_daily_limit }
 import ../share/money { Rate }
 import ../share/period { Period }
 import ./register/matching
@@ -28,7 +29,7 @@ pub type Note = Text where it.char_count() <= 1_000, "Keep the note to 1,000 cha
 pub type Reason = Text
   where not it.is_blank() and it.char_count() <= 200, "Give a reason of up to 200 characters."
 
-pub data Agency { name: Name, rate: Rate, is_paused: Bool = false }
+pub data Agency { name: Name, rate: Rate, is_paused: Bool = false, daily_limit: DailyLimit = first_daily_limit }
 
 pub data CandidateIndexes {
   mailbox: store.Index<Text>,

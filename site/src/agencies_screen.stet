@@ -3,6 +3,7 @@ import editing { Draft }
 import icons { Icon }
 import extra/data_table { column }
 import widgets/dialog
+import ../../share/daily_limit { first_daily_limit }
 import ../../src/account
 import ../../src/agencies { ListedAgency }
 import ./forms { DialogButtons, Field }
@@ -15,6 +16,7 @@ view AgenciesScreen() at "/agencies" in Shell {
   live columns = [
     column("details.name", "Agency"),
     column("details.rate", "Rate"),
+    column("details.daily_limit", "Daily limit"),
     column("score.sent", "Candidates sent"),
     column("score.introduced", "Introduced"),
     column("score.hired", "Hired"),
@@ -49,6 +51,7 @@ view AgenciesScreen() at "/agencies" in Shell {
           if agency.details.is_paused { " " <span class="badge">"Paused"</span> }
         }
         "details.rate" => "{words.percent(agency.details.rate)}"
+        "details.daily_limit" => "{agency.details.daily_limit.with_commas()}"
         "score.owed" => "{words.amount(agency.score.owed, @me.currency)}"
         "actions" => if @me.is_admin {
           <button
@@ -87,6 +90,14 @@ view NewAgencyDialog(on.close) {
         inputmode="decimal"
         required
       />
+      <Field
+        label="Daily limit"
+        hint="How many submissions its recruiters may make in a day, between them."
+        name="daily_limit"
+        value="{first_daily_limit}"
+        inputmode="numeric"
+        required
+      />
       <DialogButtons submit="Add agency" on.cancel={on.close()}/>
     </form>
   </dialog.Dialog>
@@ -111,6 +122,13 @@ view EditAgencyDialog(agency: ListedAgency, on.close) {
         hint="Introductions that it has already made keep their rate."
         value={edit @draft.rate}
         inputmode="decimal"
+        required
+      />
+      <Field
+        label="Daily limit"
+        hint="How many submissions it may make in a day. Lowering this undoes none."
+        value={edit @draft.daily_limit}
+        inputmode="numeric"
         required
       />
       <label>
