@@ -131,6 +131,7 @@ pub fn save(edit db: State, tx: Tx, id: Str, take person: Candidate) {
   proved require if added is some(entry) { entry.strike is none }
   proved require if added is some(entry) { db.may_record(tx, was, entry) }
   proved require if added is some(entry) { db.follows_terms(was, entry) }
+  proved require if added is some(entry) { db.keeps_to_limit(entry, unsaved: 1) }
   proved require state.strikes_fairly(tx, was, person)
   proved require state.overturns_fairly(tx, was, person)
   proved require if db.terms.day_at(tx.now) returns today {

@@ -33,6 +33,17 @@ pub fn State.follows_terms(self, person: Candidate, entry: Entry) -> Bool {
   }
 }
 
+// A submission's agency is within its limit for that day, counting `unsaved` more than are saved.
+pub fn State.keeps_to_limit(self, entry: Entry, unsaved: Size = 0) -> Bool {
+  match entry.event {
+    :introduction(Introduction { pitch, .. }) | :refused_submission(pitch) => {
+      saved = @candidates.sum_by(it => it.sent, (pitch.agency_id, entry.day))
+      @agencies.get(pitch.agency_id) is some(agency) and saved + unsaved <= agency.daily_limit
+    }
+    else => true
+  }
+}
+
 pub fn lasts(period: Period, days: Int) -> Bool {
   time.days_between(period.first, period.last) + 1 == days
 }

@@ -29,12 +29,18 @@ pub type Note = Text where it.char_count() <= 1_000, "Keep the note to 1,000 cha
 pub type Reason = Text
   where not it.is_blank() and it.char_count() <= 200, "Give a reason of up to 200 characters."
 
-pub data Agency { name: Name, rate: Rate, is_paused: Bool = false, daily_limit: DailyLimit = first_daily_limit }
+pub data Agency {
+  name: Name,
+  rate: Rate,
+  is_paused: Bool = false,
+  daily_limit: DailyLimit = first_daily_limit,
+}
 
 pub data CandidateIndexes {
   mailbox: store.Index<Text>,
   name: store.Index<Text>,
   agency: store.Index<Text>,
+  sent: store.Index<(Text, Date)>,  // This totals the submissions, by agency id and day.
 }
 
 pub CandidateIndexes is store.Indexes<Text, Private<Candidate>> {
@@ -43,6 +49,9 @@ pub CandidateIndexes is store.Indexes<Text, Private<Candidate>> {
     @mailbox.add_unique(matching.mailbox_key(person.email))
     @name.add(matching.name_key(person.name))
     for agency_id in person.agency_ids() { @agency.add(agency_id) }
+    for entry in person.entries {
+      if entry.pitch() is some(pitch) { @sent.add_amount((pitch.agency_id, entry.day), 1) }
+    }
   }
 }
 
@@ -135,6 +144,11 @@ pub State is saved_state.Stored {
       (was, entry) => before.follows_terms(was, entry),
     )
     tx.guard_rule("an entry follows the terms, and the history so far", all_on_terms)
+
+    // This counts after the change, so it also stops one that submits many candidates at once.
+    all_in_limits =
+      all_added(before.candidates, candidates, reader, (_, entry) => after.keeps_to_limit(entry))
+    tx.guard_rule("no submission is recorded beyond its agency's daily limit", all_in_limits)
 
     fair_strikes = all_histories(
       before.candidates,

@@ -204,6 +204,26 @@ test "a paused agency records nothing" {
   expect may_add(db, :recruiter, submission_entry(:refused_submission(asked.pitch))) != is_paused
 }
 
+test "no change records a submission beyond its agency's daily limit" {
+  var db = sample_state()
+  (daily_limit, count) = (each(1..=4), each(1, 2))
+  db.agencies.put("west", Agency { name: "West", rate: 20, daily_limit })
+  for day in [4, 5] {
+    change_jane(edit db, person => { _ = submits(edit person, "west", day) })
+  }
+
+  // Of those two refusals, only today's counts.
+  is_saved = is_allowed("west", :recruiter, db, after => {
+    for number in 0..count {
+      var person = Candidate { email: "{number}@example.org", name: "Omar" }
+      _ = submits(edit person, "west", 5)
+      after.candidates.put("{number}", Private(employer, person))
+    }
+  })
+
+  expect is_saved == (1 + count <= daily_limit)
+}
+
 test "an agency isn't refused a candidate whom nobody holds" {
   refusal = submission_entry(:refused_submission(asking("west", 5).pitch))
   expect not may_start(sample_state(), [refusal])
