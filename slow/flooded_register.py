@@ -18,7 +18,7 @@ WIDEST_CHARACTER = "\U0001F600"
 
 def new_recruiter(admin, log):
     login = {"email": "nora@example.com", "password": "a-long-test-password"}
-    north = admin.call("agencies/add", details={"name": "North", "rate": 20})
+    north = admin.call("agencies/add", details={"name": "North", "rate": 20, "daily_limit": SUBMISSIONS})
     admin.call("people/invite", name="Nora", email=login["email"], role="recruiter", agency_id=north)
     for _ in range(300):
         if link := re.search(r"/reset#([\w.-]+)", log.read_text()):

@@ -165,6 +165,12 @@ pub fn own_earnings(db: State, viewer: Recruiter) -> List<Earning> {
   found.sorted_by(it => (it.day, it.email[..])).reversed()
 }
 
+// An admin can lower a limit to less than has been used.
+pub fn submissions_left(db: State, sender: Recruiter, today: Date) -> Int {
+  used = db.candidates.sum_by(it => it.sent, (sender.agency_id, today))
+  max(0, sender.agency.daily_limit - used)
+}
+
 pub fn submit(
   edit db: State,
   edit tx: Tx,
@@ -179,6 +185,9 @@ pub fn submit(
     and it.rate == asked.rate
   proved require asked.period.first == db.terms.day_at(tx.now)
   proved require state.lasts(asked.period, db.terms.introduction_days)
+
+  // With none left, nobody is even looked up, or an agency could ask about addresses without end.
+  proved require db.has_room_for(1, sender.agency_id, asked.period.first)
 
   var (id, person) = find_or_start(db, edit tx, asked.pitch.email, asked.pitch.name)
   earlier_count = person.entries.size

@@ -2,7 +2,7 @@ import server/access_test { Customer }
 import server/scenarios { Reply, TestClient, anonymous }
 import server/two_worlds
 import ./account { signed_in }
-import ./agencies { add_agency }
+import ./agencies { add_agency, set_limit }
 import ./entries
 import ./fees { made_up_fee }
 import ./hires
@@ -86,6 +86,25 @@ test "an agency can't tell a rival from a direct application, or when either end
     )
     expect wes.send(submitting("Jane")).outcome is :refused
     expect_no_quote([wes], id_of(admin, "Jane"))
+  })
+}
+
+test "an agency that has reached its limit can't tell whether anyone holds an address"
+    with scenarios {
+  set_time_limit(5m)
+  two_worlds.run(play, worlds => {
+    Office { admin, nora, wes, .. } = open_office()
+    set_limit(admin, "North", 1)
+    _ = nora.send(submitting("Ann"))
+    _ = worlds.secretly(
+      owner: admin,
+      outsiders: [copy nora],
+      () => wes.post_call(submitting("Jane")),
+    )
+    expect nora.send(submitting("Jane")) fails e and e.kind is :forbidden
+    id = id_of(admin, "Ann")
+    expect_no_quote([copy nora], id)
+    expect_no_payment(nora, id)
   })
 }
 

@@ -36,12 +36,15 @@ pub fn State.follows_terms(self, person: Candidate, entry: Entry) -> Bool {
 // A submission's agency is within its limit for that day, counting `unsaved` more than are saved.
 pub fn State.keeps_to_limit(self, entry: Entry, unsaved: Size = 0) -> Bool {
   match entry.event {
-    :introduction(Introduction { pitch, .. }) | :refused_submission(pitch) => {
-      saved = @candidates.sum_by(it => it.sent, (pitch.agency_id, entry.day))
-      @agencies.get(pitch.agency_id) is some(agency) and saved + unsaved <= agency.daily_limit
-    }
+    :introduction(Introduction { pitch, .. }) | :refused_submission(pitch) =>
+      @has_room_for(unsaved, pitch.agency_id, entry.day)
     else => true
   }
+}
+
+pub fn State.has_room_for(self, more: Size, agency_id: Str, day: Date) -> Bool {
+  saved = @candidates.sum_by(it => it.sent, (agency_id, day))
+  @agencies.get(agency_id) is some(agency) and saved + more <= agency.daily_limit
 }
 
 pub fn lasts(period: Period, days: Int) -> Bool {

@@ -2,7 +2,7 @@
 // would one day fail for good. Here a request has so little memory that a small flood shows that.
 import extra/data_table { Query }
 import server/scenarios
-import ./agencies
+import ./agencies { set_limit }
 import ./candidates
 import ./employer { change_terms }
 import ./fees { pay_newest_fee }
@@ -18,6 +18,7 @@ test "the employer's work needs no more memory after a flood of submissions" wit
   set_time_limit(120s)
   play_within(512 << 10, () => {
     Office { admin, nora, .. } = open_office()
+    set_limit(admin, "North", flood_size)
     words = "😀".repeat(100)
     for number in 0..flood_size {
       _ = nora.send(Server.submissions.submit(email_of("no{number}"), words, words, words))

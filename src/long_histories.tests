@@ -40,8 +40,11 @@ fn draw(edit dice: random.Rng, model: Model) -> Action {
     53..=59 => :pay(clerk, person, day)
     60..=71 => :strike(clerk, person, target else 0)
     72..=76 => :strike(clerk, person, dice.below(records.size + 2) - 1)
-    77..=80 =>
-      :set_deal(agency, Deal { percent: 1 + dice.below(100), is_paused: dice.below(3) == 0 })
+    77..=80 => :set_deal(agency, Deal {
+      percent: 1 + dice.below(100),
+      is_paused: dice.below(3) == 0,
+      limit: [1, 1, 2, 50][dice.below(4)],
+    })
     81..=85 => :set_calendar(Calendar {
       introduction_days: 1 + dice.below(5),
       application_days: 1 + dice.below(4),

@@ -17,7 +17,7 @@ pub type Action =
   | next_day
   | restart
 
-pub data Deal { percent: Int = 20, is_paused: Bool = false }
+pub data Deal { percent: Int = 20, is_paused: Bool = false, limit: Int = 50 }
 
 // While a scene runs, it's a day earlier in Honolulu than in UTC.
 pub data Calendar {
@@ -139,13 +139,18 @@ pub fn Model.today(self) -> Int {
   if @calendar.is_honolulu { @utc_day - 1 } else { @utc_day }
 }
 
+pub fn Model.left(self, agency: Agency) -> Int {
+  sent = @files.flat_map(file => file.all(:introduction) + file.all(:refusal))
+  max(0, @deals[Int(agency)].limit - sent.count(it => it.agency == agency and it.day == @today()))
+}
+
 // `seen` is the register as it was when the screen was loaded, which is earlier only in a race.
 pub fn Model.act(edit self, action: Action, seen: Model) -> Answer {
   today = @today()
   match action {
     :submit(agency, person) => {
-      Deal { percent, is_paused } = @deals[Int(agency)]
-      if is_paused { return :declined }
+      Deal { percent, is_paused, .. } = @deals[Int(agency)]
+      if is_paused or @left(agency) == 0 { return :declined }
       last = today + @calendar.introduction_days - 1
       asked = Record { kind: :introduction, author: agency.name, day: today, last, agency, percent }
       return @files[Int(person)].submit(asked)

@@ -29,6 +29,14 @@ test "a submission races a pause or a new rate, and new terms" {
   )
 }
 
+test "two submissions race for an agency's last, and race a new limit" {
+  (limit, new_limit) = each((1, 2), (2, 1))
+  race(
+    [:set_deal(:north, Deal { limit })],
+    [:submit(:north, :jane), :submit(:north, :omar), :set_deal(:north, Deal { limit: new_limit })],
+  )
+}
+
 test "two hires that were quoted as free race a submission" {
   race(
     [:apply(:hal, :jane, -5, false)],

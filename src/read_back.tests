@@ -71,6 +71,7 @@ fn expect_agency_rows(stage: Stage, agency: Agency) {
     .map(it => Submission { ..it, sent_at: Moment.epoch() })
   expect in_fixed_order(listed) == in_fixed_order(sent)
   expect recruiter.send(Server.submissions.earnings()).sorted_by(it => it.email[..]) == earned
+  expect recruiter.send(Server.submissions.offer()).submissions_left == stage.model.left(agency)
 }
 
 fn in_fixed_order(rows: [Submission]) -> List<Submission> {

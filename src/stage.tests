@@ -93,7 +93,7 @@ pub fn Stage.prepare(self, action: Action) -> Call? {
     :set_deal(agency, deal) => {
       saved = copy @admin.send(Server.agencies.list())[Int(agency)]
       rate = Percent.units(deal.percent * 100)
-      typed = Details { name: agency.name, rate, is_paused: deal.is_paused }
+      typed = Details { name: agency.name, rate, is_paused: deal.is_paused, daily_limit: deal.limit }
       @admin.new_call(Server.agencies.update(saved.id, Edit.of(saved.details, typed)))
     }
     :set_calendar(Calendar { introduction_days, application_days, is_honolulu }) => {

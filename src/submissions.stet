@@ -10,11 +10,16 @@ import ./register/entry { Introduction, Pitch }
 import ./state { Name, Note, Position, State }
 
 // What the agency would get for an introduction today.
-pub data Offer { days: Int, rate: Rate, is_paused: Bool }
+pub data Offer { days: Int, rate: Rate, is_paused: Bool, submissions_left: Int }
 
-export query offer(user: User, db: State) -> Offer {
-  agency = access.recruiter(db, user.id).agency
-  Offer { days: db.terms.introduction_days, rate: agency.rate, is_paused: agency.is_paused }
+export query offer(user: User, db: State, now: Now) -> Offer {
+  recruiter = access.recruiter(db, user.id)
+  Offer {
+    days: db.terms.introduction_days,
+    rate: recruiter.agency.rate,
+    is_paused: recruiter.agency.is_paused,
+    submissions_left: access.submissions_left(db, recruiter, db.terms.day_at(now)),
+  }
 }
 
 // The newest is first.
@@ -40,6 +45,11 @@ export mutation submit(
     fail calls.forbidden("The employer has paused submissions from your agency.")
   }
 
+  today = db.terms.day_at(tx.now)
+  if access.submissions_left(db, recruiter, today) == 0 {
+    fail calls.forbidden("Today's limit has been reached, so this wasn't sent to the employer.")
+  }
+
   asked = Introduction {
     pitch: Pitch {
       agency_id: recruiter.agency_id,
@@ -47,7 +57,7 @@ export mutation submit(
       name: name.trim(),
       position: position.trim(),
     },
-    period: Period.lasting(db.terms.day_at(tx.now), db.terms.introduction_days),
+    period: Period.lasting(today, db.terms.introduction_days),
     rate: recruiter.agency.rate,
   }
 

@@ -97,7 +97,7 @@ test "only a recruiter can submit" {
 
 // ## Through the page
 
-fn submit_by_form(tab: BrowserTab, name: Str, address: Str) {
+pub fn submit_by_form(tab: BrowserTab, name: Str, address: Str) {
   tab.type("Email address", address)
   tab.type("Full name", name)
   tab.type("For the position of", "Welder")

@@ -77,6 +77,7 @@ view NewAgencyDialog(on.close) {
   <dialog.Dialog aria-label="New agency" on.close={on.close()}>
     <form
       on.submit={
+        // allow(undrawn-field): a new agency isn't paused.
         _ = await Server.agencies.add(form)
         on.close()
       }

@@ -46,7 +46,7 @@ view SubmissionsScreen() at "/submissions" in Shell {
       "The employer has paused submissions from your agency. Your introductions still run to their last day."
     </p>
   } else {
-    <SubmitForm/>
+    <SubmitForm left={@offer.submissions_left}/>
   }
   <dl class="stats">
     <div><dt>"Protected today"</dt><dd>"{@protected.size}"</dd></div>

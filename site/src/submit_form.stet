@@ -5,7 +5,8 @@ import ../../src/submissions
 import ./forms { Field }
 import ./words
 
-pub view SubmitForm() {
+// It can still be sent with none left, since a screen may stay open past midnight.
+pub view SubmitForm(left: Int) {
   var answer: Submission? = none
 
   <form
@@ -17,7 +18,10 @@ pub view SubmitForm() {
       if @answer?.is_repeat == false { form.reset() }
     }
   >
-    <h2>"Submit a candidate"</h2>
+    <hgroup>
+      <h2>"Submit a candidate"</h2>
+      <p>"Your agency has {left.with_noun("submission", "submissions")} left today."</p>
+    </hgroup>
     <div class="field-row">
       <Field label="Email address" name="address" type="email" required autocomplete="off"/>
       <Field label="Full name" name="name" required autocomplete="off"/>
