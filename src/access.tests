@@ -6,10 +6,11 @@ import ./agencies { add_agency, set_limit }
 import ./entries
 import ./fees { made_up_fee }
 import ./hires
+import ./history { Settlement }
 import ./main { play }
 import ./office {
-  Office, applying, as_email, email_of, hire_on, id_of, insisting, insisting_on_hire, open_office,
-  pass_days, submitting,
+  Office, applying, as_email, correcting, email_of, hire_on, id_of, insisting, insisting_on_hire,
+  open_office, pass_days, submitting,
 }
 import ./people { invited, new_recruiter }
 import ./register/candidate { march }
@@ -104,7 +105,7 @@ test "an agency that has reached its limit can't tell whether anyone holds an ad
     expect nora.send(submitting("Jane")) fails e and e.kind is :forbidden
     id = id_of(admin, "Ann")
     expect_no_quote([copy nora], id)
-    expect_no_payment(nora, id)
+    expect_no_entry(nora, id)
   })
 }
 
@@ -156,7 +157,7 @@ test "an overturned agency can't tell an earlier hire from an earlier applicatio
     )
     expect nora.send(submitting("Jane")).outcome is :refused
     expect_no_quote([copy nora], id)
-    expect_no_payment(nora, id)
+    expect_no_entry(nora, id)
   })
 }
 
@@ -218,7 +219,7 @@ test "an agency can't tell of an interview on the day before its period, or the 
     })
 
     expect_no_quote([copy nora], id)
-    expect_no_payment(nora, id)
+    expect_no_entry(nora, id)
   })
 }
 
@@ -230,10 +231,15 @@ fn expect_no_quote(outsiders: [TestClient], id: Str) {
   }
 }
 
-// Nor can it make up a payment, in a scene that has no fee.
-fn expect_no_payment(outsider: TestClient, id: Str) {
+// Nor can it make up a payment or a hire, or guess at the name that the employer has.
+fn expect_no_entry(outsider: TestClient, id: Str) {
   paying = Server.fees.pay(calls.Seen.of(made_up_fee(id)), march(1), "")
   expect outsider.send(paying) fails e and e.kind is :forbidden
+
+  free = Settlement { day: march(1), salary: 50_000, credit: none, was_direct: false }
+  hiring = Server.hires.add(id, calls.Seen.of(free), "Welder")
+  expect outsider.send(hiring) fails e and e.kind is :forbidden
+  expect outsider.send(correcting(id, "Jane", "Joan")) fails e and e.kind is :forbidden
 }
 
 // List what a lower role may use after `except`, so that a route that's added later is refused too.
@@ -247,7 +253,7 @@ const only_for_admins = """
   except /_calls/people/list /_calls/people/invite /_calls/people/withdraw
   /_calls/people/set_disabled /_calls/agencies/list /_calls/employer/current_terms
   /_calls/employer/zones /_calls/entries/add_application /_calls/entries/add_interview
-  /_calls/fees/list
+  /_calls/entries/correct_name /_calls/fees/list
   """
 
 // This is called for each of two users, on one server. If the test can't make an export work, it
@@ -261,6 +267,9 @@ fn set_up_users(name: Str) -> Customer {
     (invited("clerk-{name}", :staff), invited("left-{name}", :staff))
   _ = user.send(submitting("{name} Smith"))
   hire_on(admin, id_of(admin, "{name} Smith"), 1)
+  applicant_id = admin.send(applying("{name} Jones", -200))
+  _ = user.send(submitting("{name} Jones"))
+  admin.send(insisting_on_hire(admin, applicant_id, "{name} agency"))
   Customer {
     people: [user],
     staff: [copy admin, copy clerk],  // They may see every user's data.

@@ -1,5 +1,5 @@
 // What the employer records about a candidate.
-import calls
+import calls { Edit }
 import email { Email }
 import time { Date }
 import server/backend { Staff, Tx }
@@ -79,6 +79,21 @@ export mutation add_interview(
   check_not_future(day, db.terms.day_at(tx.now))
   person.interview(day, note, access.stamp(tx))
   access.save(edit db, tx, id, person)
+}
+
+export mutation correct_name(
+  staff: Staff,
+  edit db: State,
+  edit tx: Tx,
+  id: Text,
+  change: Edit<Name>,
+) -> Name {
+  access.check_staff(tx.role)
+  var person = access.candidate(db, staff, id)
+  name = Name(change.over(person.name).trim())
+  person.rename(name, db.terms.day_at(tx.now), access.stamp(tx))
+  access.save(edit db, tx, id, person)
+  name
 }
 
 // An entry's number always means the same entry, so this is safe from a screen that's out of date.

@@ -16,10 +16,10 @@ pub fn State.may_record(self, tx: saved_state.Tx, person: Candidate, entry: Entr
   }
 }
 
-// A submission is dated today. The employer's entries may be earlier.
+// A submission or a renaming is dated today. The other entries may be earlier.
 pub fn is_truly_dated(tx: saved_state.Tx, entry: Entry, today: Date) -> Bool {
-  is_submission = entry.event is :introduction(_) | :refused_submission(_)
-  is_signed(tx, entry.stamp) and if is_submission { entry.day == today } else { entry.day <= today }
+  is_immediate = entry.event is :introduction(_) | :refused_submission(_) | :renaming(_)
+  is_signed(tx, entry.stamp) and if is_immediate { entry.day == today } else { entry.day <= today }
 }
 
 pub fn State.follows_terms(self, person: Candidate, entry: Entry) -> Bool {
@@ -30,6 +30,7 @@ pub fn State.follows_terms(self, person: Candidate, entry: Entry) -> Bool {
     :refused_submission(_) => person.is_taken(entry.day)
     :application(period) => not person.has_hire() and lasts(period, @terms.application_days)
     :interview | :hire(_) | :payment => person.was_known_by(entry.day)
+    :renaming(_) => true  // `keeps_history` tests its names.
   }
 }
 

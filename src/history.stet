@@ -26,6 +26,7 @@ pub type Happening =
   | interview
   | hire(position: Text, settlement: Settlement)
   | payment
+  | renaming(old_name: Text, new_name: Text)
 
 pub data Signature { name: Text, at: Moment }
 
@@ -113,6 +114,7 @@ fn happening(person: Candidate, entry: Entry, agencies: Badges) -> Happening {
     :application(period) => :application(period, person.days_in_force(period))
     :interview => :interview
     :payment => :payment
+    :renaming(it) => :renaming(it.old_name, it.new_name)
     :hire(it) => :hire(it.position, Settlement(person, it.day, it.salary, it.fee, agencies))
   }
 }

@@ -32,6 +32,11 @@ test "no screen or dialog is made too wide by what's typed" with scenarios, test
     spills += spill(tab, "a warning")
     tab.click("Cancel")
 
+    tab.click("Correct the name")
+    spills += spill(tab, "a correction")
+    tab.type("Full name", "M".repeat(100))
+    tab.click("Save")
+
     tab.click("Record a hire")
     tab.type("Yearly salary (USD)", "50000")
     spills += spill(tab, "a hire")
@@ -44,7 +49,7 @@ test "no screen or dialog is made too wide by what's typed" with scenarios, test
       spills += spill(tab, path)
     }
 
-    tab.click("Record payment for {word}")
+    tab.click("Record payment for {"M".repeat(100)}")
     spills += spill(tab, "a payment")
 
     agency_tab = recruiter.open_tab("/")

@@ -1,5 +1,5 @@
 // The cast of most scenes, and the things that they often do. A scene starts on March 1, 2027.
-import calls { ExportCall, Seen }
+import calls { Edit, ExportCall, Seen }
 import email { Email }
 import extra/data_table { Query }
 import server/scenarios { TestClient, move_clock }
@@ -13,6 +13,7 @@ import ./hires
 import ./people { invited, new_recruiter }
 import ./register/agency_view { Outcome, Submission }
 import ./register/candidate { march }
+import ./state { Name }
 import ./submissions
 
 // Hal is on the hiring team. Nora works for North, at 20%, and Wes for West, at 17.5%.
@@ -52,18 +53,22 @@ pub fn insisting() -> ExportCall<Text> {
     "Jane",
     march(0),
     "",
-    north_warning("application"),
+    warning("North", "application"),
   )
 }
 
 // The same, for her hire on that day.
-pub fn insisting_on_hire(staff: TestClient, id: Str) -> ExportCall<()> {
+pub fn insisting_on_hire(staff: TestClient, id: Str, agency: Str = "North") -> ExportCall<()> {
   quoted = staff.send(Server.hires.quote(id, march(0), 50_000))
-  Server.hires.add(id, Seen.of(quoted), "Welder", north_warning("hire"))
+  Server.hires.add(id, Seen.of(quoted), "Welder", warning(agency, "hire"))
 }
 
-fn north_warning(cause: Str) -> Text {
-  "On 2027-03-01, North was told that its introduction stands. This earlier {cause} would overturn it."
+fn warning(agency: Str, cause: Str) -> Text {
+  "On 2027-03-01, {agency} was told that its introduction stands. This earlier {cause} would overturn it."
+}
+
+pub fn correcting(id: Str, old_name: Str, new_name: Str) -> ExportCall<Name> {
+  Server.entries.correct_name(id, Edit.of(Name(old_name), Name(new_name)))
 }
 
 // What has become of an agency's submissions, newest first.

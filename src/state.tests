@@ -2,7 +2,7 @@
 // would notice if a rule were weakened or removed.
 
 import ./register/candidate { applies, asking, hires, jane, march, stamp_of, strikes, submits }
-import ./register/entry { Event, Fee, Hire, Strike }
+import ./register/entry { Event, Fee, Hire, Renaming, Strike }
 
 // North introduced Jane for days 1 to 10, and it's now day 5. Each recruiter has their agency's id.
 fn sample_state() -> State {
@@ -82,6 +82,25 @@ test "nothing in a history is edited or deleted" {
   expect not may_change_jane("ada", :admin, person => {
     person.entries[0].event = :introduction(asking("north", 1, days: 3))
   })
+}
+
+test "only staff correct a name, today, with an entry that has both names" {
+  (role, day) = (each(Role.recruiter, Role.staff), each(4, 5))
+  (old_name, new_name, name) = (each("Jane", "Jo"), each("Jane", "Joan"), each("Jane", "Joan"))
+  event = Event.renaming(Renaming { old_name, new_name })
+  is_saved = may_change_jane("hal", role, person => {
+    person.entries.push(Entry { day: march(day), event, note: "", stamp: stamp_of("hal") })
+    person.name = name
+  })
+
+  is_true = old_name == "Jane" and new_name == "Joan" and name == "Joan"
+  expect is_saved == (role is :staff and day == 5 and is_true)
+}
+
+test "nobody strikes out the correction of a name" {
+  var db = sample_state()
+  change_jane(edit db, person => person.rename("Joan", march(5), stamp_of("hal")))
+  expect may_strike(db, 1) and not may_strike(db, 2)
 }
 
 test "a recruiter submits only for their own agency, and only today" {

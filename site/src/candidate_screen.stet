@@ -7,10 +7,11 @@ import ./hire_dialog { HireDialog }
 import ./history_list { HistoryList }
 import ./interview_dialog { InterviewDialog }
 import ./layout { Shell }
+import ./name_dialog { NameDialog }
 import ./timeline { Timeline }
 import ./verdict { FeeVerdict, StandingVerdict }
 
-type Recording = application | interview | hire
+type Recording = application | interview | hire | name
 
 view CandidateScreen(id: Text) at "/candidates/{id}" in Shell {
   live me = await Server.account.me()
@@ -20,15 +21,18 @@ view CandidateScreen(id: Text) at "/candidates/{id}" in Shell {
   <title>{@person.name}</title>
   <header>
     <hgroup><h1>{@person.name}</h1><p>{@person.email}</p></hgroup>
-    if @person.settlement is none {
-      <div class="row">
+    <div class="row">
+      <button class="ghost" on.click={@recording = :name}>
+        <Icon name={icons.pencil}/>"Correct the name"
+      </button>
+      if @person.settlement is none {
         <button on.click={@recording = :application}>"Record an application"</button>
         <button on.click={@recording = :interview}>"Record an interview"</button>
         <button class="primary" on.click={@recording = :hire}>
           <Icon name={icons.badge_check}/>"Record a hire"
         </button>
-      </div>
-    }
+      }
+    </div>
   </header>
   <Namesakes person={@person}/>
   if @person.settlement is some(settlement) {
@@ -52,6 +56,7 @@ view CandidateScreen(id: Text) at "/candidates/{id}" in Shell {
       />
       :interview => <InterviewDialog id={id} today={@me.today} on.close={@recording = none}/>
       :hire => <HireDialog person={@person} me={@me} on.close={@recording = none}/>
+      :name => <NameDialog person={@person} on.close={@recording = none}/>
     }
   }
 }

@@ -63,6 +63,7 @@ view Symbol(what: Happening) {
     :interview => <Icon name={icons.messages_square}/>
     :hire(_, _) => <Icon name={icons.badge_check}/>
     :payment => <Icon name={icons.receipt_text}/>
+    :renaming(_, _) => <Icon name={icons.pencil}/>
   }
 }
 
@@ -84,6 +85,7 @@ pub fn headline(what: Happening) -> Text {
     :interview => "Interviewed"
     :hire(position, _) => "Hired as {position}"
     :payment => "Fee paid"
+    :renaming(_, _) => "Name corrected"
   }
 }
 
@@ -97,6 +99,7 @@ fn detail(what: Happening, currency: Str) -> Text {
     :application(_, some(in_force)) => "In force {words.period(in_force)}."
     :application(_, none) => "Never in force, since an agency's earlier introduction outlasts it."
     :interview | :payment => ""
+    :renaming(old_name, new_name) => "From “{old_name}” to “{new_name}”."
     :hire(_, it) => "On {words.amount(it.salary, currency)} a year, credited to {it.credit?.agency.name else "no agency"}."
   }
 }

@@ -14,6 +14,9 @@ pub data Fee { agency_id: Text, rate: Rate, amount: Money }
 // A hire has room for only one fee, so it can't credit two agencies.
 pub data Hire { day: Date, position: Text, salary: Salary, fee: Fee? }
 
+// The employer's correction of a candidate's name.
+pub data Renaming { old_name: Text, new_name: Text }
+
 pub type Event =
   | introduction(Introduction)
   | refused_submission(Pitch)
@@ -21,6 +24,7 @@ pub type Event =
   | interview
   | hire(Hire)
   | payment
+  | renaming(Renaming)
 
 fn Event.can_be_dated(self, day: Date) -> Bool {
   match self {

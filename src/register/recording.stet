@@ -154,6 +154,24 @@ pub fn Candidate.pay(edit self, day: Date, note: Str, stamp: Stamp) {
   @entries.push(Entry { day, event: :payment, note, stamp })
 }
 
+pub fn Candidate.rename(edit self, name: Str, today: Date, stamp: Stamp) {
+  claim stays_sound(old self, self) and keeps_history(old self, self)
+
+  // Both names are saved, unless they're the same.
+  spec change = Renaming { old_name: old @name, new_name: name }
+  claim @name == name
+  claim if name == old @name {
+    self == old self
+  } else {
+    @entries == old @entries + [Entry { day: today, event: :renaming(change), note: "", stamp }]
+  }
+
+  if name == @name { return }
+  renaming = Renaming { old_name: @name, new_name: name }
+  @entries.push(Entry { day: today, event: :renaming(renaming), note: "", stamp })
+  @name = name
+}
+
 pub fn Candidate.strike_out(edit self, number: Int, strike: Strike) {
   claim stays_sound(old self, self) and keeps_history(old self, self)
 
@@ -208,6 +226,7 @@ pub fn Candidate.strike_refusal(self, entry: Entry) -> Literal? {
   if entry.strike is not none { return "That has already been struck out." }
   match entry.event {
     :introduction(_) | :refused_submission(_) => "An agency's submission can't be struck out."
+    :renaming(_) => "A correction can't be struck out. Correct the name again instead."
     :application(_) if @hired() is not none => "Strike out the hire first."
     :hire(_) if @paid_on() is not none => "Strike out the payment first."
     else => none
@@ -219,7 +238,7 @@ fn Candidate.check_not_hired(self) {
 }
 
 fn Candidate.check_known_by(self, day: Date) {
-  if @entries.all(entry => day < entry.day or entry.strike is not none) {
+  if @entries.all(it => day < it.day or it.strike is not none or it.event is :renaming(_)) {
     fail calls.invalid("They hadn't applied or been submitted by then.", field: "day")
   }
 }

@@ -70,7 +70,7 @@ fn payments_follow_hires(person: Candidate) -> Bool {
 }
 
 pub fn keeps_history(before: Candidate, after: Candidate) -> Bool {
-  if after.email != before.email or after.name != before.name { return false }
+  if after.email != before.email or not accounts_for_name(before, after) { return false }
   if after.entries.size < before.entries.size { return false }
   for number, was in before.entries {
     now = after.entries[number]
@@ -78,6 +78,15 @@ pub fn keeps_history(before: Candidate, after: Candidate) -> Bool {
   }
 
   true
+}
+
+// The name changes exactly when the next entry is a renaming, and that has both names right.
+fn accounts_for_name(before: Candidate, after: Candidate) -> Bool {
+  match after.entries.get(before.entries.size)?.event {
+    some(:renaming(it)) =>
+      it.old_name == before.name and it.new_name == after.name and after.name != before.name
+    else => after.name == before.name
+  }
 }
 
 fn is_struck_out(was: Entry, now: Entry) -> Bool {
