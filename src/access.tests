@@ -187,6 +187,7 @@ fn write_everywhere(admin: TestClient, id: Str, words: Str) -> Reply {
   }
 
   admin.send(Server.entries.strike_out(id, 3, words))
+  _ = admin.send(correcting(id, "Jane", words))
   hire_and_pay(admin, id, words)
 }
 

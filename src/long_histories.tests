@@ -32,7 +32,7 @@ fn draw(edit dice: random.Rng, model: Model) -> Action {
   target =
     records.find_last_where(it => it.kind is :application | :hire | :payment and not it.is_struck)
 
-  match dice.below(100) {
+  match dice.below(105) {
     0..=27 => :submit(agency, person)
     28..=39 => :apply(clerk, person, day, dice.below(4) > 0)
     40..=46 => :interview(clerk, person, day)
@@ -51,6 +51,7 @@ fn draw(edit dice: random.Rng, model: Model) -> Action {
       is_honolulu: dice.below(2) == 0,
     })
     86..=98 if model.utc_day < 28 => :next_day  // A sign-in lasts 30 days.
+    100..=104 => :rename(clerk, person, "name {dice.below(3)}")
     else => :restart
   }
 }

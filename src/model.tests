@@ -11,6 +11,7 @@ pub type Action =
   | interview(Clerk, Person, day: Int)
   | hire(Clerk, Person, day: Int, salary: Int, insists: Bool)
   | pay(Clerk, Person, day: Int)
+  | rename(Clerk, Person, name: Text)
   | strike(Clerk, Person, number: Int)
   | set_deal(Agency, Deal)
   | set_calendar(Calendar)
@@ -29,7 +30,7 @@ pub data Calendar {
 // A submission that's refused is still saved. An action that's declined isn't.
 pub type Answer = saved | declined | protected | hired | ended | overturned | refused
 
-pub type Kind = introduction | refusal | application | interview | hire | payment
+pub type Kind = introduction | refusal | application | interview | hire | payment | renaming
 
 pub data Record {
   kind: Kind,
@@ -39,6 +40,7 @@ pub data Record {
   agency: Agency? = none,  // that submitted, or is credited
   percent: Int = 0,
   salary: Int = 0,
+  names: (Text, Text) = ("", ""),  // the old and the new
   is_struck: Bool = false,
 }
 
@@ -51,6 +53,12 @@ pub fn File.all(self, kind: Kind) -> List<Record> {
 }
 
 pub fn File.only(self, kind: Kind) -> Record? { copy @all(kind).first() }
+
+// Whoever records someone first calls them after themselves.
+pub fn File.name(self) -> Text {
+  if @all(:renaming).last() is some(latest) { return latest.names.1 }
+  "{@records.first()?.author else "nobody"}'s name"
+}
 
 pub fn File.is_overturned(self, introduction: Record) -> Bool {
   @all(:application).any(it => it.day < introduction.day <= it.last)
@@ -107,11 +115,13 @@ fn File.add_if(edit self, is_allowed: Bool, record: Record) -> Answer {
   :saved
 }
 
-fn File.is_known(self, day: Int) -> Bool { @records.any(it => it.day <= day and not it.is_struck) }
+fn File.is_known(self, day: Int) -> Bool {
+  @records.any(it => it.day <= day and not it.is_struck and it.kind is not :renaming)
+}
 
 fn File.strike(edit self, number: Int) -> Answer {
   record = @records.get(number) else return :declined
-  if record.is_struck or record.kind is :introduction | :refusal { return :declined }
+  if record.is_struck or record.kind is :introduction | :refusal | :renaming { return :declined }
   if record.kind is :application and @only(:hire) is not none { return :declined }
   if record.kind is :hire and @only(:payment) is not none { return :declined }
 
@@ -184,6 +194,14 @@ pub fn Model.act(edit self, action: Action, seen: Model) -> Answer {
       is_due = file.all(:hire).any(it => it.agency is not none and it.day <= day <= today)
       record = Record { kind: :payment, author: clerk.name, day }
       return file.add_if(clerk is :admin and is_due and file.only(:payment) is none, record)
+    }
+    :rename(clerk, person, name) => {
+      edit file = @files[Int(person)]
+      names = (file.name(), name)
+      if file.records.is_empty() or names.0 != seen.files[Int(person)].name() { return :declined }
+      if name != names.0 {
+        file.records.push(Record { kind: :renaming, author: clerk.name, day: today, names })
+      }
     }
     :strike(:hal, _, _) => return :declined
     :strike(:admin, person, number) => return @files[Int(person)].strike(number)

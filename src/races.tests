@@ -97,6 +97,16 @@ test "restoring an introduction races two rivals for its last days" {
   )
 }
 
+test "two corrections of a name race a hire" {
+  race(
+    [:submit(:north, :jane)],
+    [
+      :rename(:hal, :jane, "Ann"), :rename(:admin, :jane, "Bo"),
+      :hire(:hal, :jane, 1, 5_000_000, false),
+    ],
+  )
+}
+
 const orders = [[0, 1, 2], [0, 2, 1], [1, 0, 2], [1, 2, 0], [2, 0, 1], [2, 1, 0]]
 
 fn race(beforehand: [Action], racing: [Action]) {

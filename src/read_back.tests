@@ -83,10 +83,10 @@ fn in_fixed_order(rows: [Submission]) -> List<Submission> {
 fn expect_history(stage: Stage, person: Person) {
   (file, id) = (stage.model.files[Int(person)], stage.id_of(person))
   expect (id == unknown_id) == file.records.is_empty()
-  first = file.records.first() else return
+  if file.records.is_empty() { return }
 
   shown = stage.hal.send(Server.history.get(id))
-  expect shown.name == "{first.author}'s name"
+  expect shown.name == file.name()
   expect shown.standing == standing_on(file, stage.model.today())
   expect shown.lines.size == file.records.size
   for line in shown.lines {
@@ -95,10 +95,11 @@ fn expect_history(stage: Stage, person: Person) {
     expect line.day <= march(stage.model.today())
     expect line.recorded.name == if record.author == "admin" { "Admin" } else { record.author }
     expect (line.struck is not none) == record.is_struck
-    if record.kind is not :hire { expect line.note == "{record.author}'s note" }
+    if record.kind is not :hire | :renaming { expect line.note == "{record.author}'s note" }
   }
 
   listed = stage.hal.send(Server.fees.list()).filter(it => it.id == id)
+  expect listed.all(it => it.name == file.name())
   expect listed.map(it => it.credit) == file.all(:hire).filter_map(credit_for)
   expect listed.filter_map(it => it.paid_on) == file.all(:payment).map(it => march(it.day))
 }
@@ -129,6 +130,7 @@ fn happening(file: File, record: Record) -> Happening {
       was_direct: file.is_direct(record.day),
     })
     :payment => :payment
+    :renaming => :renaming(record.names.0, record.names.1)
   }
 }
 

@@ -12,7 +12,7 @@ import ./fees { made_up_fee }
 import ./hires
 import ./history { Settlement }
 import ./model { Action, Agency, Answer, Calendar, Clerk, Model, Person, Record }
-import ./office { as_email, pass_days }
+import ./office { as_email, correcting, pass_days }
 import ./people { invited, new_recruiter }
 import ./register/candidate { march }
 import ./submissions
@@ -88,12 +88,20 @@ pub fn Stage.prepare(self, action: Action) -> Call? {
       owed = copy listed.first_where(it => it.id == id) else made_up_fee(id)
       @client(clerk).new_call(Server.fees.pay(Seen.of(owed), march(day), "{clerk.name}'s note"))
     }
+    :rename(clerk, person, name) =>
+      @client(clerk).new_call(correcting(@id_of(person), @model.files[Int(person)].name(), name))
     :strike(clerk, person, number) =>
       @client(clerk).new_call(Server.entries.strike_out(@id_of(person), number, "A slip"))
     :set_deal(agency, deal) => {
       saved = copy @admin.send(Server.agencies.list())[Int(agency)]
       rate = Percent.units(deal.percent * 100)
-      typed = Details { name: agency.name, rate, is_paused: deal.is_paused, daily_limit: deal.limit }
+      typed = Details {
+        name: agency.name,
+        rate,
+        is_paused: deal.is_paused,
+        daily_limit: deal.limit,
+      }
+
       @admin.new_call(Server.agencies.update(saved.id, Edit.of(saved.details, typed)))
     }
     :set_calendar(Calendar { introduction_days, application_days, is_honolulu }) => {

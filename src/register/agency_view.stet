@@ -3,7 +3,7 @@ part secrecy
 
 import fields
 import time { Date }
-import /share/money { Money, Rate }
+import /share/money { Money, Rate, Salary }
 import /share/period { Period }
 import ./candidate { Candidate, is_from }
 import ./entry { Entry, Fee, Hire, Introduction, Pitch }

@@ -78,7 +78,9 @@ pub fn Candidate.has_payment(self) -> Bool {
 }
 
 pub fn Candidate.was_known_by(self, day: Date) -> Bool {
-  @entries.any(entry => entry.day <= day and entry.strike is none and entry.event is not :renaming(_))
+  @entries.any(
+    entry => entry.day <= day and entry.strike is none and entry.event is not :renaming(_)
+  )
 }
 
 // It isn't a submission or a renaming, it still stands, and no hire or payment rests on it.

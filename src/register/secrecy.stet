@@ -79,3 +79,29 @@ pub proof fn gives_nothing_away(
     submission(person, entry, agency_id, today) == submission(other, entry, agency_id, today)
   }
 }
+
+// Correcting a name changes nobody's period, no fee, and nothing that an agency is shown.
+// `Candidate.rename` claims to add just such an entry.
+pub proof fn renaming_changes_nothing_else(
+  person: Candidate,
+  renamed: Candidate,
+  correction: Entry,
+  entry: Entry,
+  agency_id: Str,
+  day: Date,
+  salary: Salary,
+) {
+  require is_sound(person) and is_sound(renamed)
+  require correction.event is :renaming(_) and renamed.entries == person.entries + [correction]
+
+  claim if entry.event is :introduction(it) {
+    renamed.is_in_force(it, day) == person.is_in_force(it, day)
+  }
+
+  claim renamed.is_taken(day) == person.is_taken(day)
+  claim renamed.was_known_by(day) == person.was_known_by(day)
+  claim renamed.fee_on(day, salary) == person.fee_on(day, salary)
+  claim renamed.hired() == person.hired() and renamed.paid_on() == person.paid_on()
+  claim submission(renamed, entry, agency_id, day) == submission(person, entry, agency_id, day)
+  claim earning(renamed, agency_id) == earning(person, agency_id)
+}
