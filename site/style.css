@@ -9,7 +9,7 @@
 }
 
 /* A name or an address may be one word that's wider than the screen. */
-h1, h2, p { overflow-wrap: anywhere }
+h1, h2, p, li { overflow-wrap: anywhere }
 
 /* Each agency has a tint, and direct applications have tint 0. */
 .tint-0 { --hue: light-dark(#475569, #a8b5c8) }

@@ -1,11 +1,13 @@
 import test_tabs { BrowserTab, css }
 import server/scenarios
+import ./agencies { add_agency }
 import ./employer { change_terms }
 import ./history { contested_jane, drawn }
 import ./main { play, rows, stats, verdict }
 import ./office {
   Office, applying, email_of, hire_on, insisting, open_office, outcomes, pass_days, submitting,
 }
+import ./people { new_recruiter }
 import ./register/candidate { march }
 import ./submissions
 
@@ -153,5 +155,44 @@ test "an admin strikes out a mistaken hire, which stays visible and owes nothing
     admin.send(Server.entries.strike_out(id, 2, "The wrong Jane"))
     tab.reload()
     expect tab.texts(css(".owner")) == ["North", "West"]
+  })
+}
+
+test "striking out an application names the agencies that were refused, and leaves them so"
+    with test_tabs {
+  play(() => {
+    Office { admin, hal, nora, .. } = open_office()
+    id = hal.send(applying("Jane", 1))
+    for _ in 2..=3 {
+      pass_days(1)
+      _ = nora.send(submitting("Jane"))
+    }
+
+    pass_days(1)
+    tab = admin.open_tab("/candidates/{id}")
+    tab.click("Strike out: Applied directly on Mar 1, 2027")
+    expect tab.texts(css("dialog li")) == ["North"] and not tab.has_text(css("dialog"), "West")
+    tab.type("Reason", "The wrong Jane")
+    tab.click("Strike it out")
+    expect outcomes(nora) == [:refused, :refused]
+    expect nora.send(submitting("Jane")).period == Period { first: march(4), last: march(13) }
+  })
+}
+
+test "a refusal is named if it's on any day of the application's period, and no other"
+    with test_tabs {
+  day = each(2, 3, 8, 9)
+  play(() => {
+    // North holds Jane through March 10, so her application of the 3rd to the 8th is never in
+    // force.
+    Office { admin, nora, wes, .. } = open_office()
+    eve = new_recruiter("eve", add_agency(admin, "East"))
+    _ = nora.send(submitting("Jane"))
+    pass_days(day - 1)
+    _ = (wes.send(submitting("Jane")), eve.send(submitting("Jane")))
+    pass_days(1)
+    tab = admin.open_tab("/candidates/{admin.send(applying("Jane", 3))}")
+    tab.click("Strike out: Applied directly on Mar 3, 2027")
+    expect tab.texts(css("dialog li")).join(" ") == if 3 <= day <= 8 { "West East" } else { "" }
   })
 }

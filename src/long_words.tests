@@ -21,6 +21,8 @@ test "no screen or dialog is made too wide by what's typed" with scenarios, test
       _ = recruiter.send(Server.submissions.submit(address, word, word, word.repeat(10)))
     }
 
+    rival = new_recruiter("rival", add_agency(admin, "M".repeat(100)))
+    _ = rival.send(Server.submissions.submit(addresses[0], word, word, ""))
     id = admin.send(Server.entries.add_application(addresses[0], word, march(1), word.repeat(10)))
     tab = admin.open_tab("/candidates/{id}")
     tab.resize(width, 800)
@@ -30,6 +32,10 @@ test "no screen or dialog is made too wide by what's typed" with scenarios, test
     tab.type("Applied on", "2027-02-28")
     tab.click("Save")
     spills += spill(tab, "a warning")
+    tab.click("Cancel")
+
+    tab.click("Strike out: Applied directly on Mar 1, 2027")
+    spills += spill(tab, "the refused agencies")
     tab.click("Cancel")
 
     tab.click("Correct the name")

@@ -48,10 +48,23 @@ view HistoryLine(person: History, line: Line, me: Me) {
         id={person.id}
         number={line.number}
         subject={@subject}
+        refused={refused_during(line.what, person.lines)}
         on.close={@is_striking = false}
       />
     }
   </li>
+}
+
+// The agencies with a refusal dated in an application's period, once each.
+fn refused_during(what: Happening, lines: [Line]) -> List<Text> {
+  :application(period, _) = what else return []
+  var names = List<Text>()
+  for line in lines {
+    :refused_submission(Sender { agency, .. }) = line.what else continue
+    if period.covers(line.day) and not names.has(agency.name) { names.push(agency.name) }
+  }
+
+  names
 }
 
 view Symbol(what: Happening) {

@@ -3,7 +3,8 @@ import widgets/dialog
 import ../../src/entries
 import ./forms { DialogButtons, Field }
 
-pub view StrikeDialog(id: Text, number: Int, subject: Str, on.close) {
+// `refused` names the agencies that the entry may have kept out.
+pub view StrikeDialog(id: Text, number: Int, subject: Str, refused: List<Text>, on.close) {
   <dialog.Dialog aria-label="Strike out this entry?" on.close={on.close()}>
     <form
       on.submit={
@@ -17,6 +18,18 @@ pub view StrikeDialog(id: Text, number: Int, subject: Str, on.close) {
           "“{subject}” will stop counting, and stay in the history with your reason. This can't be undone."
         </p>
       </hgroup>
+      if not refused.is_empty() {
+        <div class="alert warning">
+          <div>
+            <p>
+              "These agencies were refused during its period. That won't be undone, so ask them to submit again."
+            </p>
+            <ul>
+              for name in refused { <li>{name}</li> }
+            </ul>
+          </div>
+        </div>
+      }
       <Field label="Reason" name="reason" required autocomplete="off"/>
       <DialogButtons submit="Strike it out" on.cancel={on.close()}/>
     </form>
