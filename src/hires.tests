@@ -227,6 +227,16 @@ test "a hire on the day of an introduction needs no warning" with test_tabs {
   })
 }
 
+test "a double click doesn't accept a warning unread" with test_tabs {
+  play(() => {
+    (cast, id) = twice_introduced_jane(15)
+    tab = hire_by_form(cast.admin, id, 12)
+    tab.type("Offer accepted on", "2027-03-11")
+    tab.double_click("Record the hire")
+    expect warning(tab).starts_with(west_warning) and outcomes(cast.wes) == [:protected]
+  })
+}
+
 test "changing the hire's day takes its warning away" with test_tabs {
   play(() => {
     (cast, id) = twice_introduced_jane(15)
