@@ -7,6 +7,7 @@ import tempfile
 import time
 import urllib.request
 import uuid
+import zipfile
 from pathlib import Path
 
 ADMIN = {"email": "admin@example.com", "password": "a-long-test-password"}
@@ -43,9 +44,11 @@ class Client:
 
 
 @contextlib.contextmanager
-def running_server():
+def running_server(zipped_store=None):
     """Gives the admin's client, and the path of the log, in which mail is printed."""
     with tempfile.TemporaryDirectory() as folder, open(f"{folder}/log", "w") as log:
+        if zipped_store:
+            zipfile.ZipFile(zipped_store).extractall(f"{folder}/data")
         settings = {
             "DATA": f"{folder}/data",
             "ADMIN_EMAIL": ADMIN["email"],
