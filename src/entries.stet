@@ -90,6 +90,8 @@ export mutation correct_name(
 ) -> Name {
   access.check_staff(tx.role)
   var person = access.candidate(db, staff, id)
+
+  // allow(slow-guard): a name has at most 100 characters.
   name = Name(change.over(person.name).trim())
   person.rename(name, db.terms.day_at(tx.now), access.stamp(tx))
   access.save(edit db, tx, id, person)
