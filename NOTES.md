@@ -45,6 +45,7 @@ None.
 - If a repeat isn't recorded, the recruiter is told that the employer didn't get it, and what they typed stays in the form.
 - An agency's daily limit is from 1 to 100,000, and starts at 50. It counts the submissions dated today by all of its recruiters, whether they stood or were refused, but not a repeat that wasn't recorded. The form shows how many are left.
 - With none left, every submission, even a repeat, is told that today's limit has been reached, and what was typed stays in the form. A paused agency is told that it's paused instead. Lowering a limit undoes no submission.
+- Whatever the limit, the server stops an account after 250,000 writes in 24 hours, counting repeats.
 - An agency sees only the name, address and position that it typed, even beside its fee, and only the interviews and the hire that fall in its own period. It never sees the employer's notes.
 - A fee is the agency's rate times the first year's salary, rounded to two decimals, with halves going up.
 - The credited agency sees the salary that its fee is worked out from.

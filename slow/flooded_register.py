@@ -6,13 +6,14 @@ This takes two minutes:  stet build && PROGRAM=tmp/main PORT=8090 slow/flooded_r
 import re
 import sys
 import time
+import urllib.error
 from concurrent.futures import ThreadPoolExecutor
 from pathlib import Path
 
 sys.path.insert(0, str(Path(__file__).resolve().parent.parent / "test"))
 from support.built_server import Client, running_server
 
-SUBMISSIONS = 60_000
+SUBMISSIONS = 100_000  # the highest daily limit
 WIDEST_CHARACTER = "\U0001F600"
 
 
@@ -41,10 +42,20 @@ with running_server() as (admin, log):
     with ThreadPoolExecutor(16) as pool:
         list(pool.map(submit, range(SUBMISSIONS)))
 
+    assert nora.call("submissions/offer")["submissions_left"] == 0
+    try:
+        submit(SUBMISSIONS)
+        raise SystemExit("a submission was accepted beyond the limit")
+    except urllib.error.HTTPError as refusal:
+        assert b"limit has been reached" in refusal.read()
+
     # The screens that pause an agency and disable a recruiter both wait for this query.
     assert admin.call("agencies/list")[0]["score"]["sent"] == SUBMISSIONS
 
     page = admin.call("candidates/list", query={"sort": "name"})["page"]
     assert page["total"] == SUBMISSIONS
-    assert len(admin.call("history/get", id=page["rows"][0]["id"])["lines"]) == 1
+    first = page["rows"][0]
+    assert len(admin.call("history/get", id=first["id"])["lines"]) == 1
+    admin.call("entries/correct_name", id=first["id"], change={"was": first["name"], "now": "Jane"})
+    assert admin.call("candidates/list", query={"search": "Jane"})["page"]["total"] == 1
     print(f"the employer's screens still load after {SUBMISSIONS} submissions")
