@@ -2,14 +2,19 @@
 
 An employer's register of the candidates that recruiting agencies send it. An agency submits someone by email address, and is told at once whether its introduction stands. The employer records direct applications, interviews, hires and payments. The app draws each candidate's periods of protection, and names the agency that's owed a fee.
 
-NOTES.md has the rules, and the questions that the brief left open.
+NOTES.md has the rules.
+
+## What it doesn't do
+- **It goes by dates, and not by times of day.** An earlier application overturns an introduction, once an admin records it. But on the same date the first recorded wins, so an agency earns its fee for someone who applied that morning and hadn't been recorded yet.
+- **Two addresses are two candidates,** each with their own periods and fee. The employer is warned when two have the same name, but can't merge them.
+- **Striking out an application never turns a refusal into an introduction.** Its dialog names the agencies that were refused, so that the admin can ask them to submit again, but a rival may get in first. And it can't be struck out at all if two introductions would then share a day.
 
 ## Starting it
 It's written in Stet. Its tests and `stet run --watch` need Node 22.15 or later.
 
     ADMIN_EMAIL=you@example.com ADMIN_PASSWORD=a-long-password stet run --watch
 
-Sign in at http://127.0.0.1:8081. Set your periods, time zone and currency under Terms, add an agency, and invite its recruiters under People. `stet run` prints each invitation in place of mailing it. Admins can demote or disable each other.
+Sign in at http://127.0.0.1:8081. Set your periods, time zone and currency under Terms, add an agency with its rate and daily limit, and invite its recruiters under People. `stet run` prints each invitation in place of mailing it. Admins can demote or disable each other.
 
 To check a change, run `stet prove --thorough` and `stet test --thorough --scripts`, and `stet accept` if a saved type has changed.
 
@@ -17,14 +22,17 @@ To check a change, run `stet prove --thorough` and `stet test --thorough --scrip
 **Proved of a candidate's history**
 - A hire owes a fee exactly when an introduction is in force on its day. The fee goes to that agency at its rate, correctly rounded, and never while an earlier direct application is still running.
 - A submission for someone who is held or hired gains no introduction, and one for anybody else gains one. The answer is always an entry of the agency's own, and never an overturned introduction. An agency that holds the candidate never gets a refusal, and no agency has two refusals recorded on one day.
-- An introduction is overturned exactly when a hire has an earlier day, or an application from an earlier day was still running. Every introduction that an application would overturn is found. Putting them in the warning is only tested.
+- An introduction is overturned exactly when a hire has an earlier day, or an application from an earlier day was still running. Every introduction that an application or a hire would overturn is found. Putting them in the warning is only tested.
 - An application is accepted unless a hire stands. An interview is accepted if the candidate was known by its day, and so is a hire unless one already stands. A payment is accepted if a fee is unpaid and it isn't dated before the hire. Each is then added just as it was given. Otherwise it's refused, and nothing changes.
-- A strike changes just its own entry. It's refused only if that's a submission, is already struck out or is frozen by a hire or a payment, or if two introductions would then share a day. That last test is made on the result, on every call.
+- A strike changes just its own entry. It's refused only if that's a submission or a name's correction, is already struck out or is frozen by a hire or a payment, or if two introductions would then share a day. That last test is made on the result, on every call.
+- Correcting a name adds one entry with the old name and the new, or nothing if they're the same. It changes no introduction's days in force, no fee or payment, nor whether the candidate can be submitted.
 
 **Proved of every mutation**
 - It keeps a history sound: no two standing introductions share a day, a hire credits the agency in force, there's at most one hire and one payment, and a payment isn't dated before its hire.
-- The candidate's name, address and earlier entries stay as they were, apart from being struck out.
-- Each entry is made by someone who may make it, in their own name, and never by a paused agency. A submission is dated today, and no entry is dated after the day that it's made.
+- The candidate's address and earlier entries stay as they were, apart from being struck out. Their name changes only with a correction that has both names right.
+- An introduction that stood still stands, unless the caller is an admin.
+- No submission is recorded once its agency's count for the day has reached its limit. An agency's request doesn't then reach `access.submit`, which is what looks the candidate up. Keeping that count is only tested.
+- Each entry is made by someone who may make it, in their own name, and never by a paused agency. A submission or a correction is dated today, and no entry is dated after the day that it's made.
 - An introduction gets the current length and its agency's current rate, and an application gets the current length.
 - Only an admin strikes out an entry, with a reason and in their own name.
 - Only an admin changes the terms or the agencies, and only staff say which agency a recruiter works for.
@@ -33,11 +41,12 @@ To check a change, run `stet prove --thorough` and `stet test --thorough --scrip
 - An entry becomes a row exactly when it's that agency's own. A refusal's row has only what the agency sent, and when.
 - An introduction's row depends on only three things in the rest of the history: whether an application or a hire came before it, whether a hire falls in its period, and the last interview in its period. So no rival's entry and no note can change it.
 - An agency is shown an earning exactly when the hire credits it. The words in it are that agency's own, and the figures and days are those of the hire and the payment.
+- Correcting a name changes no submission's row and no earning.
 
 **Where the proofs stop**
 - They take each saved history to be sound, and trust Stet's store, and its sign-in to say who is calling.
 - Those about every mutation are made at `access.save`, apart from the last. The compiler checks that no other code can make a candidate's row, and that only src/access.stet and the rules can open one. That no row is removed, or put in another's place, is only checked on each write.
-- Any code can read the indexes, which say which agencies submitted an address. That no route passes this on is only tested.
+- Any code can read the indexes, which say which agencies submitted an address, on which days, and the candidate's current name. That no route passes this on is only tested.
 - They say what a history accepts, but a route could still refuse a valid request or pass on the wrong values. They cover each row of an agency's lists, but not how a route gathers, orders and sends those. Both are only tested.
 
 **Checked as it runs**
@@ -45,15 +54,16 @@ To check a change, run `stet prove --thorough` and `stet test --thorough --scrip
 - A new build tests that every saved history is sound, and doesn't start if one isn't.
 
 **Only tested**
-- That the routes accept what they should, save it as it was typed, and show each person the right rows. 128 drawn histories of 120 steps are played against a plain model, with changes of terms, time zone and rates, pauses and power cuts.
-- That no route tells an agency about a rival, the employer's notes, or an interview or a hire outside its period, apart from what's said below. Scenes are played twice with a different secret, and the agency's replies are compared.
+- That the routes accept what they should, save it as it was typed, and show each person the right rows. 128 drawn histories of 120 steps are played against a plain model, with changes of terms, time zone, rates, limits and names, pauses and power cuts.
+- That no route tells an agency about a rival, the employer's notes, a corrected name, or an interview or a hire outside its period, apart from what's said below. Scenes are played twice with a different secret, and the agency's replies are compared.
 - Races. Two or three people act at once, in some hundreds of runs each. With three, the ending has to be the model's for some order.
 - Matching addresses, in submissions and searches, and working out today in the employer's time zone. The proofs take both as given.
 - That an admin overturns only the introductions that they were warned of.
+- Which submissions count toward a daily limit, and that the answer at the limit is the same for every candidate.
 - That the currency stays while a hire stands, that a new time zone leaves no entry in the future, and that a recruiter stays with one agency.
-- Accounts, lost replies and restarts, and a register of 10,000 candidates.
-- That the employer's screens still load after one agency has sent 60,000 of the largest submissions. That's slow/flooded_register.py, which you run by hand, and the other tests have a small version. An agency's own list isn't sent in pages, so it does grow.
-- Everything on the screens, including the totals and the timeline.
+- Accounts, lost replies and restarts, a register of 10,000 candidates, and a store from before there were daily limits.
+- That the employer's screens still load after one agency has sent 100,000 of the largest submissions. That's slow/flooded_register.py, which you run by hand, and the other tests have a small version. An agency's own list isn't sent in pages, so it does grow.
+- Everything on the screens, including the totals, the timeline, the agencies named before a strike, and that long words wrap.
 
 A refusal does tell an agency that the candidate is known, and by trying every day it can find out when they come free. An overturned introduction tells it that an application or a hire came first, but not which. A test checks that a rival's submission sends nothing to an open page, but none checks what the time that a reply takes gives away.
 
