@@ -31,7 +31,7 @@ To check a change, run `stet prove --thorough` and `stet test --thorough --scrip
 - It keeps a history sound: no two standing introductions share a day, a hire credits the agency in force, there's at most one hire and one payment, and a payment isn't dated before its hire.
 - The candidate's address and earlier entries stay as they were, apart from being struck out. Their name changes only with a correction that has both names right.
 - An introduction that stood still stands, unless the caller is an admin.
-- No submission is recorded once its agency's count for the day has reached its limit. An agency's request doesn't then reach `access.submit`, which is what looks the candidate up. Keeping that count is only tested.
+- No submission is recorded once its agency's count for the day has reached its limit. Keeping that count is only tested.
 - Each entry is made by someone who may make it, in their own name, and never by a paused agency. A submission or a correction is dated today, and no entry is dated after the day that it's made.
 - An introduction gets the current length and its agency's current rate, and an application gets the current length.
 - Only an admin strikes out an entry, with a reason and in their own name.
@@ -42,6 +42,7 @@ To check a change, run `stet prove --thorough` and `stet test --thorough --scrip
 - An introduction's row depends on only three things in the rest of the history: whether an application or a hire came before it, whether a hire falls in its period, and the last interview in its period. So no rival's entry and no note can change it.
 - An agency is shown an earning exactly when the hire credits it. The words in it are that agency's own, and the figures and days are those of the hire and the payment.
 - Correcting a name changes no submission's row and no earning.
+- An agency whose count has reached its limit gets no answer about a candidate from `access.submit`, since no route may then call that.
 
 **Where the proofs stop**
 - They take each saved history to be sound, and trust Stet's store, and its sign-in to say who is calling.

@@ -82,8 +82,7 @@ pub const store_options: saved_state.Options = saved_state.Options {
     // So that an admin who leaves can be removed by another.
     top_role: Role.admin.rank(),
   },
-  // This caps an account's writes in any 24 hours, which can take in two of the highest daily
-  // limit.
+  // This caps an account's writes in 24 hours, which may span two days at the highest daily limit.
   max_idempotency_keys_per_caller: 250_000,
 }
 
