@@ -1,13 +1,14 @@
 # Notes
 
 ## Open questions
-None.
+- A merge can leave a hire with the same agency and amount but another rate, if the salary is tiny. Should it be accepted? It's refused, since a fee includes its rate.
+- An introduction may be overturned already when its candidate is merged with one whose application was recorded earlier on the same date. Should striking out everything that came before it restore it? It stays overturned until the merge is undone, like the merge's other losers.
 
 ## Rules that always hold
 ### Who may see and do what
 - A **recruiter** works for one agency. They submit candidates in its name, and see its submissions and its fees.
 - The **hiring team** sees the whole register. They record direct applications, interviews and hires, correct candidates' names, and invite recruiters.
-- An **admin** can also set the terms, add agencies, set their rates and daily limits, record payments, strike out mistakes and give roles.
+- An **admin** can also set the terms, add agencies, set their rates and daily limits, record payments, merge candidates, strike out mistakes and give roles.
 - Nobody else sees anything, and nobody joins without an invitation.
 
 ### Introductions
@@ -26,6 +27,12 @@ None.
 - Nobody is hired twice. A hire closes the candidate's file, and later submissions earn nothing.
 - No fee is paid twice.
 
+### Merges
+- An address belongs to just one candidate at a time, and nobody is merged with themselves.
+- Whichever of the two is kept, the same introductions stand.
+- Merging or undoing never loses an entry, or changes a standing hire's fee or payment.
+- No agency is told of a merge, or shown a name or an address that it didn't type. Each keeps all of its rows, and as many submissions left as before.
+
 ### The record
 - Nothing in a candidate's history is edited or deleted. An admin can strike out an entry of the employer's, with a reason and in their own name, and it stays visible.
 - Nobody can strike out an agency's submission, or the correction of a name.
@@ -39,7 +46,7 @@ None.
 - An application that's recorded late overturns any introduction that was made on a later day of its period, and the agency sees that it was overturned. If both have the same date, the one that was recorded first wins.
 - An interview extends no period.
 - Addresses match, in a search too, without regard to capitals or a `+tag`, or to dots in a Gmail address. A plus at the start isn't a tag.
-- Two addresses that don't match are two candidates, and can't be merged.
+- Two addresses that don't match are two candidates, until an admin merges them.
 - Submitting your own candidate again doesn't extend your period, and you're shown your introduction again, even if it has only just been restored. Once it has ended, any agency may submit them, including yours.
 - A refused agency isn't told when to try again. Its repeats on the same day aren't recorded.
 - If a repeat isn't recorded, the recruiter is told that the employer didn't get it, and what they typed stays in the form.
@@ -53,7 +60,7 @@ None.
 - A hire is dated on the day that its offer was accepted, even if it's recorded late. An introduction made after that day earns nothing, and both its agency and the employer see it as overturned. Striking out the hire restores it.
 - The employer sees a candidate under the address that they were first recorded with. Its screens, the search and the namesakes go by the current name.
 - A name can be corrected even after a hire. The history shows the old name, the new one, who changed it and when. Giving the same name again records nothing, and a correction is undone by another.
-- A correction doesn't count as knowing a candidate, so it allows no interview or hire for someone whose other entries are all struck out.
+- A correction or a merge doesn't count as knowing a candidate, so it allows no interview or hire for someone whose other entries are all struck out.
 - A candidate's screen lists up to ten others with the same name, and links to a search for the rest.
 - While a hire stands, applications can't be added or struck out. A hire can't be struck out until its payment has been.
 - Before an application or a hire overturns any standing introduction, even an ended one, the warning names each agency and the day of its introduction. If those change before it's accepted, the admin is warned again. Anyone else on the hiring team is shown who would lose and told to ask an admin, and nothing is recorded.
@@ -63,3 +70,19 @@ None.
 - The time zone can't be changed while that would leave an entry dated in the future. Periods keep their dates, so a new zone moves the hour at which they end.
 - The currency can't be changed while any hire stands.
 - A recruiter can't move to another agency or to the hiring team. They need a new account.
+
+### Merging
+- An admin merges another candidate into the one on the screen, with a reason, and picks them from the namesakes or by a search. A merged candidate can be merged again.
+- The admin is first shown both names, all the addresses, each introduction that would be overturned and who would hold the candidate today. If any of that changes before they accept, nothing is recorded and they're shown it again.
+- The result keeps this candidate's name and main address, lists the other addresses, and counts once in every total. Any of the addresses then means this candidate, and a link to the other leads here.
+- Its history has every entry of both, and the merge. While a candidate has several addresses, each submission and application shows the one that it came under. An application that's recorded from their own screen comes under the main one.
+- A merge goes through the standing introductions of both, even ended ones, oldest first. It overturns each that was made during an earlier one that still stands, even the same agency's, or during a direct application's period, or after the hire. On the same date, whichever was recorded first came first.
+- A loser loses its whole period and blocks nobody, and its agency sees "Overturned". It stays so until the merge is undone, whatever else is struck out. No refusal becomes an introduction.
+- A merge is refused if both have a standing hire. If one has, it's refused where that hire would then owe a different fee, counting no fee as one. The admin is shown both fees, and told to strike out the hire first.
+- The rules on repeats and interviews apply across all the addresses.
+
+### Undoing a merge
+- An admin undoes a merge by striking it out, latest merge first. Both candidates come back with their own entries, names, addresses and links, and both histories show the struck-out merge. If they're merged again, it's shown once.
+- What the merge overturned is restored, unless that candidate's own application overturns it.
+- Submissions and applications since the merge go with the address that was typed. Other entries since then, including corrections of the name, stay with the candidate that was kept.
+- Undoing is refused while a hire stands, or if two introductions of one candidate would then share a day.
