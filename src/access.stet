@@ -183,6 +183,7 @@ pub fn submit(
   proved require db.agencies.row(sender.agency_id) is some(it)
     and not it.is_paused
     and it.rate == asked.rate
+  proved require asked.lost_in is none
   proved require asked.period.first == db.terms.day_at(tx.now)
   proved require state.lasts(asked.period, db.terms.introduction_days)
 

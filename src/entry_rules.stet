@@ -24,7 +24,8 @@ pub fn is_truly_dated(tx: saved_state.Tx, entry: Entry, today: Date) -> Bool {
 
 pub fn State.follows_terms(self, person: Candidate, entry: Entry) -> Bool {
   match entry.event {
-    :introduction(Introduction { pitch, period, rate }) => not person.is_taken(entry.day)
+    :introduction(Introduction { pitch, period, rate, lost_in }) => not person.is_taken(entry.day)
+      and lost_in is none
       and lasts(period, @terms.introduction_days)
       and @agencies.get(pitch.agency_id)?.rate == rate
     :refused_submission(_) => person.is_taken(entry.day)

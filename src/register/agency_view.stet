@@ -41,7 +41,7 @@ pub fn submission(person: Candidate, entry: Entry, agency_id: Str, today: Date) 
 
   // An introduction's row is settled by that entry, and by the facts that its agency may learn.
   claim if result is some(shown) and entry.event is :introduction(own) and is_sound(person) {
-    match outcome_by_facts(person, own.period, today) {
+    match outcome_by_facts(person, own, today) {
       :overturned => shown == echo(own.pitch, entry, :overturned)
       due => is_last_interview(person, own.period, shown.last_interview)
         and shown == Submission {

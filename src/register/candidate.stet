@@ -1,5 +1,6 @@
 // A candidate's history, and whose claim it puts in force on each day.
 part definitions
+part merging
 part recording
 
 import calls
@@ -43,7 +44,8 @@ pub fn Candidate.days_in_force(self, application: Period) -> Period? {
   if first <= application.last { Period { first, last: application.last } } else { none }
 }
 
-// The entry's introduction, unless it has none or an earlier application or hire has overturned it.
+// The entry's introduction, unless it has none, or a merge or an earlier application or hire has
+// overturned it.
 pub fn Candidate.standing(self, entry: Entry) -> Introduction? {
   claim result == if entry.event is :introduction(it) and @was_first(it) { some(it) } else { none }
 
@@ -53,7 +55,7 @@ pub fn Candidate.standing(self, entry: Entry) -> Introduction? {
     other.application() is some(period) and overturns(period, introduction)
   })
 
-  if is_overturned { none } else { introduction }
+  if is_overturned or introduction.lost_in is not none { none } else { introduction }
 }
 
 // An application that's recorded late can show that an introduction wasn't first after all.

@@ -17,10 +17,10 @@ fn Candidate.was_hired_before(self, day: Date) -> Bool {
 }
 
 // When it was made, no direct application from an earlier day was still running, and they hadn't
-// been hired.
+// been hired. Nor has a merge found that something came before it.
 pub fn Candidate.was_first(self, introduction: Introduction) -> Bool {
   day = introduction.period.first
-  not @has_applied(day, day) and not @was_hired_before(day)
+  not @has_applied(day, day) and not @was_hired_before(day) and introduction.lost_in is none
 }
 
 pub fn Candidate.is_in_force(self, introduction: Introduction, day: Date) -> Bool {

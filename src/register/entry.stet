@@ -7,7 +7,12 @@ import /share/period { Period }
 pub data Pitch { agency_id: Text, email: Text, name: Text, position: Text }
 
 // A submission that came first. It keeps the period and the rate that it was given.
-pub data Introduction { pitch: Pitch, period: Period, rate: Rate }
+pub data Introduction {
+  pitch: Pitch,
+  period: Period,
+  rate: Rate,
+  lost_in: Text? = none,  // the id of the merge that overturned it
+}
 
 pub data Fee { agency_id: Text, rate: Rate, amount: Money }
 
@@ -42,8 +47,24 @@ pub data Stamp { user_id: Text, at: Moment }
 pub data Strike { reason: Text, stamp: Stamp }
 
 // `day` is when it happened, which may be before it was recorded.
-pub data Entry { day: Date, event: Event, note: Text, stamp: Stamp, strike: Strike? = none }
+pub data Entry {
+  day: Date,
+  event: Event,
+  note: Text,
+  stamp: Stamp,
+  strike: Strike? = none,
+  address: Text? = none,  // Whose it is, after a merge. See `Candidate.address_of`.
+}
   where event.can_be_dated(day)
+
+// Entries come in this order. On the same date, whichever was recorded first came first.
+pub fn Entry.turn(self) -> (Date, Moment) { (@day, @stamp.at) }
+
+// The same entry, but if it's an introduction, with this as the merge that it lost in.
+pub fn Entry.marked(self, lost_in: Text?) -> Entry {
+  :introduction(it) = @event else return self
+  Entry { ..self, event: :introduction(Introduction { ..it, lost_in }) }
+}
 
 // This is none for the employer's own entries.
 pub fn Entry.pitch(self) -> Pitch? {

@@ -4,6 +4,7 @@ part of candidate
 // Gives an agency the introduction that it asks for if the candidate is open, and otherwise records
 // that it was refused. Returns the position of the entry that answers it.
 pub fn Candidate.submit(edit self, asked: Introduction, note: Str, stamp: Stamp) -> Int {
+  proved require asked.lost_in is none
   claim stays_sound(old self, self) and keeps_history(old self, self)
 
   // A candidate whom nobody holds is never refused.

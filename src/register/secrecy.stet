@@ -21,8 +21,9 @@ spec fn has_fact(person: Candidate, own: Period, fact: Fact) -> Bool {
   any entry in person.entries { fact_in(entry, own) == some(fact) }
 }
 
-spec fn outcome_by_facts(person: Candidate, own: Period, today: Date) -> Outcome {
-  if has_fact(person, own, :known_first) { return :overturned }
+spec fn outcome_by_facts(person: Candidate, introduction: Introduction, today: Date) -> Outcome {
+  own = introduction.period
+  if introduction.lost_in is not none or has_fact(person, own, :known_first) { return :overturned }
   if any entry in person.entries { fact_in(entry, own) is some(:hired(_)) } { return :hired }
   if today <= own.last { :protected } else { :ended }
 }

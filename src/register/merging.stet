@@ -1,0 +1,78 @@
+// Making one history of two.
+part of candidate
+
+// This candidate with the entries of both, and a mark on each introduction that loses in the merge.
+pub fn Candidate.pooled_with(self, other: Candidate, merge_id: Str) -> Candidate {
+  // The addresses settle which goes first, so that nothing can depend on which is kept.
+  whole = if @email < other.email {
+    pool(self, other, merge_id)
+  } else {
+    pool(other, self, merge_id)
+  }
+
+  Candidate { email: @email, name: @name, entries: whole.entries }
+}
+
+// Each introduction at stake starts as a loser. Then, oldest first, it stands again unless
+// something came before it.
+fn pool(first: Candidate, second: Candidate, merge_id: Str) -> Candidate {
+  entries = first.brought_to(second, merge_id) + second.brought_to(first, merge_id)
+  var whole = Candidate { email: first.email, name: first.name, entries }
+  for number in oldest_first(entries) {
+    entry = copy whole.entries[number]
+    :introduction(it) = entry.event else continue
+    if it.lost_in != merge_id or whole.was_known_before(entry) { continue }
+    if whole.is_promised_elsewhere(number, it.period) { continue }
+    whole.entries[number] = entry.marked(none)
+  }
+
+  whole
+}
+
+// Each entry says whose it was, and each introduction that's at stake is marked.
+fn Candidate.brought_to(self, rival: Candidate, merge_id: Str) -> List<Entry> {
+  @entries.map(entry => {
+    filed = Entry { ..entry, address: @address_of(entry) }
+    if @is_at_stake(entry, rival) { filed.marked(merge_id) } else { filed }
+  })
+}
+
+// Only a merge compares two entries of one date. So it also has to mark an introduction that's
+// overturned for now, if a later strike could otherwise restore it ahead of an application.
+fn Candidate.is_at_stake(self, entry: Entry, rival: Candidate) -> Bool {
+  :introduction(Introduction { lost_in: none, .. }) = entry.event else return false
+  @standing(entry) is not none or rival.entries.any(it => {
+    it.application() is not none and it.day == entry.day and it.turn() < entry.turn()
+  })
+}
+
+fn oldest_first(entries: [Entry]) -> List<Int> {
+  List.filled_by(entries.size, number => number).sorted_by(number => entries[number].turn())
+}
+
+// Whether it was made during a direct application's period, or after the hire.
+fn Candidate.was_known_before(self, entry: Entry) -> Bool {
+  @entries.any(other => {
+    is_running = other.application() is some(period) and entry.day <= period.last
+    (is_running or other.hire() is not none) and other.turn() < entry.turn()
+  })
+}
+
+// The oldest is first.
+pub fn Candidate.merge_would_overturn(self, other: Candidate) -> List<Introduction> {
+  winners = @pooled_with(other, trial_id).standing_introductions()
+  stood = @standing_introductions() + other.standing_introductions()
+  stood.filter(it => not winners.has(it)).sorted_by(it => it.period.first)
+}
+
+// No saved merge has this id.
+pub const trial_id = "trial"
+
+fn Candidate.standing_introductions(self) -> List<Introduction> {
+  @entries.filter_map(entry => @standing(entry))
+}
+
+// The address that an entry came under.
+pub fn Candidate.address_of(self, entry: Entry) -> Text {
+  entry.pitch()?.email else entry.address else @email
+}

@@ -1,0 +1,96 @@
+import ./candidate { asking, march }
+import ./entry { Pitch }
+
+pub fn work() -> Candidate { Candidate { email: "jane@work.example", name: "Jane Doe" } }
+pub fn home() -> Candidate { Candidate { email: "jane@home.example", name: "J. Doe" } }
+
+fn at(day: Int, hour: Int) -> Stamp {
+  Stamp { user_id: "ada", at: march(day).start_of_day() + 1h * hour }
+}
+
+fn introduce(edit person: Candidate, agency_id: Str, day: Int, hour: Int = 9) {
+  asked = asking(agency_id, day)
+  pitch = Pitch { ..asked.pitch, email: person.email }
+  _ = person.submit(Introduction { ..asked, pitch }, "", at(day, hour))
+}
+
+fn apply_on(edit person: Candidate, day: Int, hour: Int = 9) {
+  person.apply(Period.lasting(march(day), 6), "", at(day, hour))
+}
+
+// Each loser's agency and day of March, which have to be the same whichever is kept.
+fn losers(one: Candidate, other: Candidate) -> List<Text> {
+  named = one.merge_would_overturn(other).map(it => "{it.pitch.agency_id} {it.period.first.day}")
+  expect other.merge_would_overturn(one).size == named.size
+  expect one.pooled_with(other, "m").entries == other.pooled_with(one, "m").entries
+  named
+}
+
+test "an introduction loses to an earlier one through its last day, even the same agency's" {
+  (agency, day) = (each("north", "west"), each(2, 10, 11))
+  var one = work(), other = home()
+  introduce(edit one, "north", 1)
+  introduce(edit other, agency, day)
+  expect losers(one, other) == if day <= 10 { ["{agency} {day}"] } else { [] }
+}
+
+test "a loser blocks nobody" {
+  var one = work(), other = home()
+  introduce(edit one, "north", 1)
+  introduce(edit other, "west", 5)
+  introduce(edit one, "east", 12)
+  introduce(edit other, "north", 15)
+  expect losers(one, other) == ["west 5", "north 15"]
+}
+
+test "an introduction loses to an application through its last day" {
+  day = each(0, 2, 6, 7)
+  var one = work(), other = home()
+  apply_on(edit one, 1)
+  introduce(edit other, "west", day)
+  expect losers(one, other) == if 2 <= day <= 6 { ["west {day}"] } else { [] }
+}
+
+test "on the same date, whichever was recorded first came first" {
+  (rival, hour) = (each("introduction", "application", "hire"), each(8, 10))
+  var one = work(), other = home()
+  apply_on(edit one, -20)
+  match rival {
+    "introduction" => introduce(edit one, "north", 5, hour)
+    "application" => apply_on(edit one, 5, hour)
+    else => one.hire(march(5), "Welder", 50_000, at(5, hour))
+  }
+
+  introduce(edit other, "west", 5, 9)
+  expect losers(one, other).has("west 5") == (hour == 8)
+}
+
+test "two introductions with the same stamp have one loser, whichever is kept" {
+  var one = work(), other = home()
+  introduce(edit one, "north", 1)
+  introduce(edit other, "west", 1)
+  expect losers(one, other).size == 1
+}
+
+test "a loser stays overturned when what beat it is struck out" {
+  var one = work(), other = home()
+  apply_on(edit one, each(1, -20))
+  one.hire(march(2), "Welder", 50_000, at(2, 9))
+  introduce(edit other, "west", 3)
+  var whole = one.pooled_with(other, "m")
+  whole.strike_out(2, Strike { reason: "A slip", stamp: at(4, 9) })
+  whole.strike_out(1, Strike { reason: "A slip", stamp: at(4, 9) })
+  expect whole.holder_on(march(3)) is :nobody
+}
+
+test "an introduction that was overturned already can be restored, unless it lost a tie" {
+  hour = each(8, 10)
+  var one = work(), other = home()
+  apply_on(edit one, 5, hour)
+  introduce(edit other, "west", 5, 9)
+  apply_on(edit other, 3)
+  expect losers(one, other) == []
+  var whole = one.pooled_with(other, "m")
+  whole.strike_out(1, Strike { reason: "A slip", stamp: at(6, 9) })
+  expect (whole.holder_on(march(6)) is :agency(_)) == (hour == 10)
+}
