@@ -12,6 +12,7 @@ pub fn State.may_record(self, tx: saved_state.Tx, person: Candidate, entry: Entr
     :application(period) if person.has_introduction_during(period) => tx.role >= Role.admin.rank()
     :hire(hire) if person.has_introduction_after(hire.day) => tx.role >= Role.admin.rank()
     :payment => tx.role >= Role.admin.rank()
+    :merge(_) => false  // That takes two histories.
     else => tx.role >= Role.staff.rank()
   }
 }
@@ -32,6 +33,7 @@ pub fn State.follows_terms(self, person: Candidate, entry: Entry) -> Bool {
     :application(period) => not person.has_hire() and lasts(period, @terms.application_days)
     :interview | :hire(_) | :payment => person.was_known_by(entry.day)
     :renaming(_) => true  // `keeps_history` tests its names.
+    :merge(_) => false
   }
 }
 

@@ -7,7 +7,7 @@ import ./access
 import ./account
 import ./badges { Badge, Badges }
 import ./register/candidate { Candidate }
-import ./register/entry { Entry, Fee, Pitch, Stamp }
+import ./register/entry { Entry, Fee, Party, Pitch, Stamp }
 import ./standing { Standing }
 import ./state { State }
 
@@ -18,6 +18,13 @@ pub data Credit { agency: Badge, rate: Rate, amount: Money }
 // Who is owed what for a hire.
 pub data Settlement { day: Date, salary: Salary, credit: Credit?, was_direct: Bool }
 
+// A candidate's name and addresses. The main one is first.
+pub data Identity { id: Text, name: Text, emails: List<Text> }
+
+pub fn Identity.new(party: Party) -> Identity {
+  Identity { id: party.id, name: party.name, emails: [party.email] + party.other_emails }
+}
+
 pub type Happening =
   | introduction(sender: Sender, period: Period, rate: Rate)
   | overturned_introduction(sender: Sender, period: Period)
@@ -27,6 +34,7 @@ pub type Happening =
   | hire(position: Text, settlement: Settlement)
   | payment
   | renaming(old_name: Text, new_name: Text)
+  | merge(kept: Identity, absorbed: Identity)
 
 pub data Signature { name: Text, at: Moment }
 
@@ -115,6 +123,7 @@ fn happening(person: Candidate, entry: Entry, agencies: Badges) -> Happening {
     :interview => :interview
     :payment => :payment
     :renaming(it) => :renaming(it.old_name, it.new_name)
+    :merge(it) => :merge(Identity(it.kept), Identity(it.absorbed))
     :hire(it) => :hire(it.position, Settlement(person, it.day, it.salary, it.fee, agencies))
   }
 }

@@ -2,7 +2,7 @@
 import icons { Icon }
 import locale
 import ../../src/account { Me }
-import ../../src/history { Happening, History, Line, Sender, Signature }
+import ../../src/history { Happening, History, Identity, Line, Sender, Signature }
 import ./strike_dialog { StrikeDialog }
 import ./words
 
@@ -77,6 +77,7 @@ view Symbol(what: Happening) {
     :hire(_, _) => <Icon name={icons.badge_check}/>
     :payment => <Icon name={icons.receipt_text}/>
     :renaming(_, _) => <Icon name={icons.pencil}/>
+    :merge(_, _) => <Icon name={icons.merge}/>
   }
 }
 
@@ -99,6 +100,7 @@ pub fn headline(what: Happening) -> Text {
     :hire(position, _) => "Hired as {position}"
     :payment => "Fee paid"
     :renaming(_, _) => "Name corrected"
+    :merge(_, _) => "Merged"
   }
 }
 
@@ -113,9 +115,12 @@ fn detail(what: Happening, currency: Str) -> Text {
     :application(_, none) => "Never in force, since an agency's earlier introduction outlasts it."
     :interview | :payment => ""
     :renaming(old_name, new_name) => "From “{old_name}” to “{new_name}”."
+    :merge(kept, absorbed) => "{named(absorbed)} into {named(kept)}."
     :hire(_, it) => "On {words.amount(it.salary, currency)} a year, credited to {it.credit?.agency.name else "no agency"}."
   }
 }
+
+fn named(person: Identity) -> Text { "{person.name} ({person.emails.join(", ")})" }
 
 fn signed(signature: Signature, me: Me) -> Text {
   "{signature.name} on {locale.date_time(signature.at, zone: me.zone)}"

@@ -42,7 +42,7 @@ fn figures(line: Line) -> List<Figure> {
     :refused_submission(_) => [Figure { shape: :refused, period: that_day }]
     :application(period, in_force) => application_figures(period, in_force)
     :interview => [Figure { shape: :interview, period: that_day }]
-    :hire(_, _) | :payment | :renaming(_, _) => []
+    :hire(_, _) | :payment | :renaming(_, _) | :merge(_, _) => []
   }
 }
 

@@ -7,10 +7,11 @@ import calls
 import time { Date }
 import /share/money { Salary }
 import /share/period { Period }
-import ./entry { Entry, Event, Fee, Hire, Introduction, Renaming, Stamp, Strike }
+import ./entry { Entry, Event, Fee, Hire, Introduction, Merge, Party, Renaming, Stamp, Strike }
 import ./rules { introductions_take_turns, is_sound, keeps_history, others_keep_clear, stays_sound }
 
-// The name is the current one. The entries are in the order that they were recorded.
+// The name is the current one, and the address is the main one. Each address's entries are in the
+// order that they were recorded.
 pub data Candidate { email: Text, name: Text, entries: List<Entry> = [] }
 
 pub type Holder = agency(Introduction) | direct(Period) | nobody

@@ -79,14 +79,17 @@ pub fn Candidate.has_payment(self) -> Bool {
 
 pub fn Candidate.was_known_by(self, day: Date) -> Bool {
   @entries.any(
-    entry => entry.day <= day and entry.strike is none and entry.event is not :renaming(_)
+    entry => entry.day <= day
+      and entry.strike is none
+      and entry.event is not :renaming(_) | :merge(_)
   )
 }
 
-// It isn't a submission or a renaming, it still stands, and no hire or payment rests on it.
+// It isn't a submission, a renaming or a merge, it still stands, and no hire or payment rests on
+// it.
 pub fn Candidate.can_spare(self, entry: Entry) -> Bool {
   entry.strike is none and match entry.event {
-    :introduction(_) | :refused_submission(_) | :renaming(_) => false
+    :introduction(_) | :refused_submission(_) | :renaming(_) | :merge(_) => false
     :application(_) => not @has_hire()
     :hire(_) => not @has_payment()
     :interview | :payment => true

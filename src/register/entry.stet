@@ -22,6 +22,11 @@ pub data Hire { day: Date, position: Text, salary: Salary, fee: Fee? }
 // The employer's correction of a candidate's name.
 pub data Renaming { old_name: Text, new_name: Text }
 
+// One of the two candidates in a merge, as they were just before it.
+pub data Party { id: Text, name: Text, email: Text, other_emails: List<Text> }
+
+pub data Merge { id: Text, kept: Party, absorbed: Party }
+
 pub type Event =
   | introduction(Introduction)
   | refused_submission(Pitch)
@@ -30,6 +35,7 @@ pub type Event =
   | hire(Hire)
   | payment
   | renaming(Renaming)
+  | merge(Merge)
 
 fn Event.can_be_dated(self, day: Date) -> Bool {
   match self {
@@ -54,8 +60,7 @@ pub data Entry {
   stamp: Stamp,
   strike: Strike? = none,
   address: Text? = none,  // Whose it is, after a merge. See `Candidate.address_of`.
-}
-  where event.can_be_dated(day)
+} where event.can_be_dated(day)
 
 // Entries come in this order. On the same date, whichever was recorded first came first.
 pub fn Entry.turn(self) -> (Date, Moment) { (@day, @stamp.at) }
@@ -81,6 +86,10 @@ pub fn Entry.application(self) -> Period? {
 
 pub fn Entry.hire(self) -> Hire? {
   if @event is :hire(hire) and @strike is none { hire } else { none }
+}
+
+pub fn Entry.merge(self) -> Merge? {
+  if @event is :merge(merge) and @strike is none { merge } else { none }
 }
 
 pub fn Entry.is_payment(self) -> Bool { @event is :payment and @strike is none }

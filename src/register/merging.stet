@@ -1,6 +1,37 @@
 // Making one history of two.
 part of candidate
 
+// The reason is saved as the merge's note.
+pub fn Candidate.merge(
+  edit self,
+  other: Candidate,
+  merge: Merge,
+  today: Date,
+  reason: Str,
+  stamp: Stamp,
+) {
+  match @merge_obstacle(other) {
+    some(:both_hired) =>
+      fail calls.invalid("Both have been hired. Strike out one of the hires first.")
+    some(:changed_fee(_, _)) =>
+      fail calls.invalid("That would change the fee for the hire. Strike out the hire first.")
+    none => {}
+  }
+
+  self = @pooled_with(other, merge.id)
+  @entries.push(Entry { day: today, event: :merge(merge), note: reason, stamp })
+}
+
+pub type Obstacle = both_hired | changed_fee(hire: Hire, would_owe: Fee?)
+
+pub fn Candidate.merge_obstacle(self, other: Candidate) -> Obstacle? {
+  if @hired() is not none and other.hired() is not none { return :both_hired }
+  whole = @pooled_with(other, trial_id)
+  hire = try whole.hired()
+  would_owe = whole.fee_on(hire.day, hire.salary)
+  if would_owe == hire.fee { none } else { :changed_fee(hire, would_owe) }
+}
+
 // This candidate with the entries of both, and a mark on each introduction that loses in the merge.
 pub fn Candidate.pooled_with(self, other: Candidate, merge_id: Str) -> Candidate {
   // The addresses settle which goes first, so that nothing can depend on which is kept.
@@ -75,4 +106,13 @@ fn Candidate.standing_introductions(self) -> List<Introduction> {
 // The address that an entry came under.
 pub fn Candidate.address_of(self, entry: Entry) -> Text {
   entry.pitch()?.email else entry.address else @email
+}
+
+// The merges that stand. The latest is last.
+pub fn Candidate.merges(self) -> List<Merge> { @entries.filter_map(entry => entry.merge()) }
+
+pub fn Candidate.other_emails(self) -> List<Text> { @merges().map(it => it.absorbed.email) }
+
+pub fn Candidate.as_party(self, id: Str) -> Party {
+  Party { id, name: @name, email: @email, other_emails: @other_emails() }
 }

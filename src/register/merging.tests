@@ -94,3 +94,76 @@ test "an introduction that was overturned already can be restored, unless it los
   whole.strike_out(1, Strike { reason: "A slip", stamp: at(6, 9) })
   expect (whole.holder_on(march(6)) is :agency(_)) == (hour == 10)
 }
+
+// Each candidate's id is their main address.
+pub fn merges(edit kept: Candidate, other: Candidate, id: Str = "m") {
+  merge = Merge { id, kept: kept.as_party(kept.email), absorbed: other.as_party(other.email) }
+  kept.merge(other, merge, march(5), "One person", candidate.stamp_of("ada"))
+}
+
+test "a merge keeps this name and address, and every entry under the address that it had" {
+  var one = work(), other = home(), third = candidate.jane()
+  apply_on(edit one, 1)
+  apply_on(edit other, 2)
+  apply_on(edit third, 3)
+  merges(edit other, third, "m1")
+  merges(edit one, other, "m2")
+  expect (one.name, one.email) == ("Jane Doe", "jane@work.example")
+  expect one.other_emails() == ["jane@example.org", "jane@home.example"]
+  expect one.entries
+      .filter(it => it.event is :application(_))
+      .map(it => (it.day.day, one.address_of(it)))
+    == [(3, "jane@example.org"), (2, "jane@home.example"), (1, "jane@work.example")]
+}
+
+test "a merge is refused if the hire would owe another fee, or none, or one where it owed none" {
+  // West's is the only introduction of the one who's hired, and it ends on the 14th.
+  (rival, rival_day, hire_day, is_refused) = each(
+    ("north", 1, 6, true),
+    ("north", 1, 12, true),
+    ("north", 15, 16, true),
+    ("west", 1, 6, false),
+    ("north", 6, 6, false),
+    ("north", 6, 15, false),
+    ("north", 17, 16, false),
+  )
+  var one = work(), other = home()
+  introduce(edit one, "west", 5)
+  introduce(edit other, rival, rival_day)
+  one.hire(march(hire_day), "Welder", 50_000, at(20, 9))
+  var (kept, absorbed) = if each(false, true) {
+    (copy one, copy other)
+  } else {
+    (copy other, copy one)
+  }
+
+  if is_refused {
+    expect merges(edit kept, absorbed) fails _
+  } else {
+    merges(edit kept, absorbed)
+    expect kept.hired() == one.hired() and is_sound(kept)
+  }
+}
+
+test "a merge is refused if the same agency would earn at another rate" {
+  var one = work(), other = home()
+  introduce(edit one, "west", 5)
+  _ = other.submit(Introduction { ..asking("west", 1), rate: 20.01 }, "", at(1, 9))
+  one.hire(march(6), "Welder", each(Salary(50_000), Salary(1)), at(6, 9))
+  expect one.merge_obstacle(other) is some(:changed_fee(_, _))
+}
+
+test "a merge is refused if both have been hired" {
+  var one = work(), other = home()
+  apply_on(edit one, 1)
+  apply_on(edit other, 1)
+  one.hire(march(2), "Welder", 50_000, at(2, 9))
+  other.hire(march(2), "Welder", 50_000, at(2, 9))
+  expect one.merge_obstacle(other) == some(:both_hired) and merges(edit one, other) fails _
+}
+
+test "a merge doesn't count as knowing a candidate" {
+  var one = work()
+  merges(edit one, home())
+  expect one.interview(march(6), "", at(6, 9)) fails _
+}

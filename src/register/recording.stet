@@ -228,6 +228,7 @@ pub fn Candidate.strike_refusal(self, entry: Entry) -> Literal? {
   match entry.event {
     :introduction(_) | :refused_submission(_) => "An agency's submission can't be struck out."
     :renaming(_) => "A correction can't be struck out. Correct the name again instead."
+    :merge(_) => "A merge can't be struck out."
     :application(_) if @hired() is not none => "Strike out the hire first."
     :hire(_) if @paid_on() is not none => "Strike out the payment first."
     else => none
@@ -239,7 +240,9 @@ fn Candidate.check_not_hired(self) {
 }
 
 fn Candidate.check_known_by(self, day: Date) {
-  if @entries.all(it => day < it.day or it.strike is not none or it.event is :renaming(_)) {
+  if @entries.all(
+    it => day < it.day or it.strike is not none or it.event is :renaming(_) | :merge(_)
+  ) {
     fail calls.invalid("They hadn't applied or been submitted by then.", field: "day")
   }
 }
