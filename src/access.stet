@@ -8,7 +8,7 @@ import ./register/matching
 import ./register/agency_view { Earning, Submission }
 import ./register/candidate { Candidate }
 import ./register/entry { Introduction, Stamp }
-import ./register/rules { is_sound, keeps_history, stays_sound }
+import ./register/rules { is_merge_of, is_sound, keeps_history, stays_sound }
 import ./roles { Role }
 import ./state { Agency, State }
 
@@ -54,13 +54,16 @@ fn unseal(stored: Private<Candidate>) -> read Candidate {
   stored.read(private_rows.read_as(state.employer)) else panic("the employer owns every row")
 }
 
-pub fn candidate(db: State, _: Staff, id: Str) -> Candidate {
+// The id and the history of whoever `link` leads to. That's their own id, or the id of someone who
+// has been merged into them.
+pub fn candidate(db: State, _: Staff, link: Str) -> (Text, Candidate) {
   claim if succeeds {
-    db.candidates.row(id) is some(row) and identical(result, unseal(row))
+    db.candidates.row(result.0) is some(row) and identical(result.1, unseal(row))
   }
 
+  id = db.candidates.find(it => it.absorbed, link)?.0 else link
   stored = db.candidates.get(id) else fail calls.not_found("There's no such candidate.")
-  unseal(stored)
+  (id, unseal(stored))
 }
 
 // An agency can add any number of candidates, so these three lend each in turn, with their id.
@@ -139,6 +142,23 @@ pub fn save(edit db: State, tx: Tx, id: Str, take person: Candidate) {
   }
 
   db.candidates.put(id, Private(state.employer, person))
+}
+
+// Saves the history that takes the place of two.
+pub fn save_merged(edit db: State, tx: Tx, id: Str, absorbed_id: Str, take whole: Candidate) {
+  // It has all that was in both, and is sound if they were.
+  proved require id != absorbed_id
+    and db.candidates.row(id) is some(kept)
+    and db.candidates.row(absorbed_id) is some(absorbed)
+    and is_merge_of(unseal(kept), unseal(absorbed), whole)
+    and if is_sound(unseal(kept)) and is_sound(unseal(absorbed)) { is_sound(whole) }
+
+  proved require if db.terms.day_at(tx.now) returns today {
+    state.merges_fairly(tx, id, absorbed_id, whole, today)
+  }
+
+  db.candidates.remove(absorbed_id)
+  db.candidates.put(id, Private(state.employer, whole))
 }
 
 spec fn saved_history(db: State, id: Str, person: Candidate) -> Candidate {

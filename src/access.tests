@@ -251,7 +251,7 @@ const only_for_staff = """
 
 const only_for_admins = """
   /_calls/people/* /_calls/agencies/* /_calls/employer/* /_calls/entries/* /_calls/fees/*
-  except /_calls/people/list /_calls/people/invite /_calls/people/withdraw
+  /_calls/merges/* except /_calls/people/list /_calls/people/invite /_calls/people/withdraw
   /_calls/people/set_disabled /_calls/agencies/list /_calls/employer/current_terms
   /_calls/employer/zones /_calls/entries/add_application /_calls/entries/add_interview
   /_calls/entries/correct_name /_calls/fees/list

@@ -36,7 +36,8 @@ export query list(staff: Staff, db: State, now: Now, query: Query) -> Listing {
     row = Listed(id, person, today, agencies)
     counts.add(row.standing, today)
     if not statuses.is_empty() and not statuses.has(row.standing.status.name) { return }
-    if not words.all(word => row.mentions(word)) { return }
+    emails = [person.email] + person.other_emails()
+    if not words.all(word => row.mentions(word, emails)) { return }
     total += 1
     found.push(row)
 
@@ -62,9 +63,9 @@ fn Listed.new(id: Str, person: Candidate, today: Date, agencies: Badges) -> List
   }
 }
 
-fn Listed.mentions(self, word: Str) -> Bool {
-  if word.has('@') and mailbox_key(word) == mailbox_key(@email) { return true }
-  text_search.contains("{@name} {@email} {@standing.agency?.name else ""}", word)
+fn Listed.mentions(self, word: Str, emails: [Text]) -> Bool {
+  if word.has('@') and emails.any(it => mailbox_key(it) == mailbox_key(word)) { return true }
+  text_search.contains("{@name} {emails.join(" ")} {@standing.agency?.name else ""}", word)
 }
 
 fn Counts.add(edit self, standing: Standing, today: Date) {

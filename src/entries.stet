@@ -75,10 +75,10 @@ export mutation add_interview(
   note: Note,
 ) {
   access.check_staff(tx.role)
-  var person = access.candidate(db, staff, id)
+  var (current_id, person) = access.candidate(db, staff, id)
   check_not_future(day, db.terms.day_at(tx.now))
   person.interview(day, note, access.stamp(tx))
-  access.save(edit db, tx, id, person)
+  access.save(edit db, tx, current_id, person)
 }
 
 export mutation correct_name(
@@ -89,12 +89,12 @@ export mutation correct_name(
   change: Edit<Name>,
 ) -> Name {
   access.check_staff(tx.role)
-  var person = access.candidate(db, staff, id)
+  var (current_id, person) = access.candidate(db, staff, id)
 
   // allow(slow-guard): a name has at most 100 characters.
   name = Name(change.over(person.name).trim())
   person.rename(name, db.terms.day_at(tx.now), access.stamp(tx))
-  access.save(edit db, tx, id, person)
+  access.save(edit db, tx, current_id, person)
   name
 }
 
@@ -108,9 +108,9 @@ export mutation strike_out(
   reason: Reason,
 ) {
   access.check_admin(tx.role)
-  var person = access.candidate(db, staff, id)
+  var (current_id, person) = access.candidate(db, staff, id)
   person.strike_out(number, Strike { reason, stamp: access.stamp(tx) })
-  access.save(edit db, tx, id, person)
+  access.save(edit db, tx, current_id, person)
 }
 
 pub fn check_not_future(day: Date, today: Date) {

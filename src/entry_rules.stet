@@ -12,7 +12,7 @@ pub fn State.may_record(self, tx: saved_state.Tx, person: Candidate, entry: Entr
     :application(period) if person.has_introduction_during(period) => tx.role >= Role.admin.rank()
     :hire(hire) if person.has_introduction_after(hire.day) => tx.role >= Role.admin.rank()
     :payment => tx.role >= Role.admin.rank()
-    :merge(_) => false  // That takes two histories.
+    :merge(_) => false  // See `merges_fairly`.
     else => tx.role >= Role.staff.rank()
   }
 }
@@ -75,6 +75,24 @@ pub fn strikes_fairly(tx: saved_state.Tx, was: Candidate, now: Candidate) -> Boo
       else => true
     }
   }
+}
+
+// An admin records a merge, today, with a reason, and with the ids that the two candidates had.
+pub fn merges_fairly(
+  tx: saved_state.Tx,
+  id: Str,
+  absorbed_id: Str,
+  whole: Candidate,
+  today: Date,
+) -> Bool {
+  whole.entries.last() is some(entry)
+    and entry.event is :merge(merge)
+    and merge.kept.id == id
+    and merge.absorbed.id == absorbed_id
+    and tx.role >= Role.admin.rank()
+    and is_signed(tx, entry.stamp)
+    and entry.day == today
+    and not entry.note.is_blank()
 }
 
 fn is_signed(tx: saved_state.Tx, stamp: Stamp) -> Bool {

@@ -53,8 +53,7 @@ export mutation pay(
   note: Note,
 ) {
   access.check_admin(tx.role)
-  id = seen.value.id
-  var person = access.candidate(db, staff, id)
+  var (id, person) = access.candidate(db, staff, seen.value.id)
   current = placement(id, person, badges.all(db, staff))
     else fail calls.invalid("That fee is no longer owed.")
   check_not_future(day, db.terms.day_at(tx.now))

@@ -11,7 +11,7 @@ import ./state { Position, State }
 
 // What a hire on this day, at this salary, would owe.
 export query quote(staff: Staff, db: State, id: Text, day: Date, salary: Salary) -> Settlement {
-  person = access.candidate(db, staff, id)
+  (_, person) = access.candidate(db, staff, id)
   Settlement(person, day, salary, person.fee_on(day, salary), badges.all(db, staff))
 }
 
@@ -27,7 +27,7 @@ export mutation add(
   accepted_warning: Text? = none,
 ) {
   access.check_staff(tx.role)
-  var person = access.candidate(db, staff, id)
+  var (current_id, person) = access.candidate(db, staff, id)
   Settlement { day, salary, .. } = quoted.value
   check_not_future(day, db.terms.day_at(tx.now))
   quoted.check_unchanged(
@@ -39,5 +39,5 @@ export mutation add(
   losers = person.hire_would_overturn(day)
   person.hire(day, position.trim(), salary, access.stamp(tx))
   check_may_overturn(db, staff, tx, losers, :hire, accepted_warning)
-  access.save(edit db, tx, id, person)
+  access.save(edit db, tx, current_id, person)
 }

@@ -69,7 +69,8 @@ pub data History {
 }
 
 export query get(staff: Staff, db: State, now: Now, id: Text) -> History {
-  (person, agencies) = (access.candidate(db, staff, id), badges.all(db, staff))
+  (current_id, person) = access.candidate(db, staff, id)
+  agencies = badges.all(db, staff)
   var lines = List<Line>()
   for number, entry in person.entries {
     what = happening(person, entry, agencies)
@@ -88,14 +89,14 @@ export query get(staff: Staff, db: State, now: Now, id: Text) -> History {
   }
 
   History {
-    id,
+    id: current_id,
     name: person.name,
     email: person.email,
     standing: Standing(person, db.terms.day_at(now), agencies),
     settlement: person.hired().map(it => Settlement(person, it.day, it.salary, it.fee, agencies)),
     is_paid: person.paid_on() is not none,
     lines: lines.sorted_by(line => line.day),
-    namesakes: namesakes(db, staff, id, person.name),
+    namesakes: namesakes(db, staff, current_id, person.name),
   }
 }
 

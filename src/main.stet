@@ -24,8 +24,8 @@ claim never uses private_rows.read_as except [
   state.State.invariants,
 ]
 
-// Only access.save can make a row, so no mutation can edit a history without its proofs.
-claim never uses private_rows.Private.new except [access.save]
+// Only these can make a row, so no mutation can edit a history without their proofs.
+claim never uses private_rows.Private.new except [access.save, access.save_merged]
 
 fn main() { serve(routes.config()) }
 

@@ -10,6 +10,7 @@ import ./entries
 import ./fees
 import ./hires
 import ./history
+import ./merges
 import ./people
 import ./reset
 import ./state { database }
@@ -32,6 +33,7 @@ pub fn add(edit router: backend.Router) {
   fees.add_routes(edit router)
   hires.add_routes(edit router)
   history.add_routes(edit router)
+  merges.add_routes(edit router)
   people.add_routes(edit router)
   reset.add_routes(edit router)
   submissions.add_routes(edit router)

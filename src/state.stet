@@ -13,7 +13,7 @@ import ../share/period { Period }
 import ./register/matching
 import ./register/candidate { Candidate }
 import ./register/entry { Entry, Introduction, Stamp }
-import ./register/rules { is_sound, keeps_history }
+import ./register/rules { is_merge_of, is_sound, keeps_history }
 import ./roles { Role }
 import ./terms { Terms }
 
@@ -38,6 +38,7 @@ pub data Agency {
 
 pub data CandidateIndexes {
   mailbox: store.Index<Text>,
+  absorbed: store.Index<Text>,  // the ids of those who have been merged into them
   name: store.Index<Text>,
   agency: store.Index<Text>,
   sent: store.Index<(Text, Date)>,  // This totals the submissions, by agency id and day.
@@ -47,6 +48,11 @@ pub CandidateIndexes is store.Indexes<Text, Private<Candidate>> {
   fn add_keys(edit self, _id: Text, stored: Private<Candidate>) {
     person = stored.read_for_index(@mailbox)
     @mailbox.add_unique(matching.mailbox_key(person.email))
+    for merge in person.merges() {
+      @mailbox.add_unique(matching.mailbox_key(merge.absorbed.email))
+      @absorbed.add_unique(merge.absorbed.id)
+    }
+
     @name.add(matching.name_key(person.name))
     for agency_id in person.agency_ids() { @agency.add(agency_id) }
     for entry in person.entries {
@@ -119,7 +125,10 @@ pub State is saved_state.Stored {
       tx.keeps_rule("only staff say which agency a recruiter works for", staff_place_recruiters)
     proved require kept_recruiters
 
+    // Only a merge moves entries between histories. The rules below refuse one that isn't fair.
     reader = private_rows.read_as(employer)
+    if is_fair_regrouping(before, after, tx, reader) { return }
+
     history_stays = all_histories(before.candidates, candidates, reader, keeps_history)
     tx.guard_rule("nothing in a history is edited or deleted", history_stays)
 
@@ -173,10 +182,37 @@ pub State is saved_state.Stored {
   // a new build starts, in case it came from a backup or another release.
   fn invariants(before: State, after: State, edit checks: saved_state.Checks) {
     reader = private_rows.read_as(employer)
-    all_sound =
-      all_histories(before.candidates, after.candidates, reader, (_, now) => is_sound(now))
+    all_sound = after.candidates.all_changes(before.candidates, (_, _, row) => {
+      row is none or (row?.read(reader) is some(person) and is_sound(person))
+    })
+
     checks.guard_rule("one agency holds a day, and only it is credited and paid", all_sound)
   }
+}
+
+// Whether a change merges two candidates as it may, and touches no other.
+fn is_fair_regrouping(before: State, after: State, tx: saved_state.Tx, reader: Reader) -> Bool {
+  var ids = List<Text>()
+  _ = after.candidates.all_changes(before.candidates, (id, _, _) => {
+    ids.push(id)
+    true
+  })
+
+  [one, other] = ids else return false
+  today = before.terms.day_at(tx.now)
+  [(one, other), (other, one)].any(((id, absorbed_id)) => {
+    was = history_in(before, id, reader) else return false
+    now = history_in(after, id, reader) else return false
+    match (history_in(before, absorbed_id, reader), history_in(after, absorbed_id, reader)) {
+      (some(absorbed), none) =>
+        is_merge_of(was, absorbed, now) and merges_fairly(tx, id, absorbed_id, now, today)
+      else => false
+    }
+  })
+}
+
+fn history_in(db: State, id: Str, reader: Reader) -> Candidate? {
+  copy db.candidates.get(id)?.read(reader)
 }
 
 // Whether `rule` holds for each candidate that a change touches, given their history before and

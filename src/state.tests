@@ -2,7 +2,7 @@
 // would notice if a rule were weakened or removed.
 
 import ./register/candidate { applies, asking, hires, jane, march, stamp_of, strikes, submits }
-import ./register/entry { Event, Fee, Hire, Renaming, Strike }
+import ./register/entry { Event, Fee, Hire, Merge, Party, Pitch, Renaming, Strike }
 
 // North introduced Jane for days 1 to 10, and it's now day 5. Each recruiter has their agency's id.
 fn sample_state() -> State {
@@ -301,4 +301,72 @@ test "nobody is interviewed before they were known, or paid for before they were
   entry = Entry { day: march(first_day), event, note: "", stamp: stamp_of("ada") }
   expect may_add(db, :admin, entry)
   expect not may_add(db, :admin, Entry { ..entry, day: march(first_day - 1) })
+}
+
+// The sample, in which West has also introduced Jane at her home address, on day 3.
+fn with_two_janes() -> State {
+  var db = sample_state(), home = Candidate { email: "jane@home.example", name: "J. Doe" }
+  asked = asking("west", 3)
+  pitch = Pitch { ..asked.pitch, email: home.email }
+  _ = home.submit(Introduction { ..asked, pitch }, "", stamp_of("west"))
+  db.candidates.insert("home", Private(employer, home))
+  db
+}
+
+fn saved(db: State, id: Str) -> Candidate {
+  history_in(db, id, private_rows.read_as(employer)) else panic("they're in the sample")
+}
+
+// Jane's entries are then North's introduction, the interview, West's introduction and the merge.
+fn merge_home(edit db: State) {
+  home = saved(db, "home")
+  db.candidates.remove("home")
+  change_jane(edit db, person => {
+    merge = Merge { id: "m", kept: person.as_party("jane"), absorbed: home.as_party("home") }
+    person.merge(home, merge, march(5), "One person", stamp_of("ada"))
+  })
+}
+
+test "only an admin merges, in their own name" {
+  (user_id, role) = (each("ada", "hal"), each(Role.staff, Role.admin))
+  expect is_allowed(user_id, role, with_two_janes(), db => merge_home(edit db))
+    == (user_id == "ada" and role is :admin)
+}
+
+test "a merge loses and edits nothing, says truly who was merged, and lets no two share a day" {
+  fault = each(0..11)
+  expect not is_allowed("ada", :admin, with_two_janes(), db => {
+    merge_home(edit db)
+    change_jane(edit db, person => {
+      :merge(merge) = copy person.entries[3].event else panic("the merge is last")
+      match fault {
+        0 => _ = person.entries.remove(1)
+        1 => person.entries[1].note = "Edited"
+        2 => person.entries[1].address = "jane@home.example"
+        3 => person.entries[2] = person.entries[2].marked(none)
+        4 => person.entries[2] = person.entries[2].marked("another")
+        5 => person.name = "J. Doe"
+        6 => person.entries[3].note = " "
+        7 => person.entries[3] = Entry { ..person.entries[3], day: march(4) }
+        8 => person.entries[3].event =
+          :merge(Merge { ..merge, absorbed: Party { ..merge.absorbed, id: "jo" } })
+        9 => person.entries[3].event =
+          :merge(Merge { ..merge, absorbed: Party { ..merge.absorbed, name: "Jo" } })
+        else => _ = person.entries.pop()
+      }
+    })
+  })
+}
+
+test "nothing but a merge of two candidates adds a merge, or marks a loser" {
+  var merged = with_two_janes()
+  merge_home(edit merged)
+  expect not may_add(sample_state(), :admin, saved(merged, "jane").entries[3])
+  expect not may_change_jane("ada", :admin, person => {
+    person.entries[0] = person.entries[0].marked("m")
+  })
+
+  expect not may_start(sample_state(), [
+    submission_entry(:introduction(asking("west", 5))).marked("m"),
+  ])
 }

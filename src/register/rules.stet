@@ -3,7 +3,7 @@
 import /share/money
 import /share/period { Period }
 import ./candidate { Candidate }
-import ./entry { Entry, Fee, Hire }
+import ./entry { Entry, Fee, Hire, Introduction, Party }
 
 // A history begins empty, which is sound, so one that keeps to this is always sound.
 pub fn stays_sound(before: Candidate, after: Candidate) -> Bool {
@@ -92,4 +92,46 @@ fn accounts_for_name(before: Candidate, after: Candidate) -> Bool {
 fn is_struck_out(was: Entry, now: Entry) -> Bool {
   if was.event is :introduction(_) | :refused_submission(_) { return false }
   was.strike is none and now == Entry { ..was, strike: now.strike }
+}
+
+// ## Merges
+
+// `whole` has the kept candidate's name and address, every entry of both, and then the merge.
+pub fn is_merge_of(kept: Candidate, absorbed: Candidate, whole: Candidate) -> Bool {
+  last = whole.entries.last() else return false
+  :merge(merge) = last.event else return false
+  ours = kept.entries.map(entry => but_for(merge.id, entry, kept.email))
+  theirs = absorbed.entries.map(entry => but_for(merge.id, entry, absorbed.email))
+  both = whole.entries[..whole.entries.size - 1].map(entry => but_for(merge.id, entry, kept.email))
+  (both == ours + theirs or both == theirs + ours)
+    and last.strike is none
+    and last.address is none
+    and whole.email == kept.email
+    and whole.name == kept.name
+    and describes(merge.kept, kept)
+    and describes(merge.absorbed, absorbed)
+}
+
+// An entry as it would be but for this merge, and with the address that it came under spelled out.
+fn but_for(merge_id: Str, entry: Entry, main_email: Str) -> Entry {
+  match entry.event {
+    :introduction(it) if it.lost_in == merge_id => Entry {
+      ..entry,
+      event: :introduction(Introduction { ..it, lost_in: none }),
+      address: it.pitch.email,
+    }
+    :introduction(Introduction { pitch, .. }) | :refused_submission(pitch) => Entry {
+      ..entry,
+      address: pitch.email,
+    }
+    else => Entry { ..entry, address: entry.address else main_email }
+  }
+}
+
+fn describes(party: Party, person: Candidate) -> Bool {
+  gained = person.entries.filter_map(entry => {
+    if entry.event is :merge(it) and entry.strike is none { some(it.absorbed.email) } else { none }
+  })
+
+  party.name == person.name and party.email == person.email and party.other_emails == gained
 }
