@@ -118,7 +118,10 @@ pub fn candidate_at(db: State, _: Staff, edit tx: Tx, email: Str, name: Str) -> 
   find_or_start(db, edit tx, email, name)
 }
 
-pub fn stamp(tx: Tx) -> Stamp { Stamp { user_id: tx.user_id, at: tx.now } }
+pub fn stamp(edit tx: Tx) -> Stamp {
+  serial = tx.new_id()
+  Stamp { user_id: tx.user_id, at: tx.now, serial }
+}
 
 pub fn save(edit db: State, tx: Tx, id: Str, take person: Candidate) {
   // Every mutation keeps a history sound, and keeps all that was in it.
@@ -212,7 +215,7 @@ pub fn submit(
 
   var (id, person) = find_or_start(db, edit tx, asked.pitch.email, asked.pitch.name)
   earlier_count = person.entries.size
-  position = person.submit(asked, note, stamp(tx))
+  position = person.submit(asked, note, stamp(edit tx))
   save(edit db, tx, id, person)
   answer = agency_view.answer(person, position, sender.agency_id, asked.period.first)
   Submission { ..answer, is_repeat: position < earlier_count }

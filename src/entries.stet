@@ -34,7 +34,7 @@ export mutation add_application(
   period = Period.lasting(day, db.terms.application_days)
   losers = person.application_would_overturn(period)
   check_may_overturn(db, staff, tx, losers, :application, accepted_warning)
-  person.apply(period, note, access.stamp(tx))
+  person.apply(period, note, access.stamp(edit tx))
   access.save(edit db, tx, id, person)
   id
 }
@@ -77,7 +77,7 @@ export mutation add_interview(
   access.check_staff(tx.role)
   var (current_id, person) = access.candidate(db, staff, id)
   check_not_future(day, db.terms.day_at(tx.now))
-  person.interview(day, note, access.stamp(tx))
+  person.interview(day, note, access.stamp(edit tx))
   access.save(edit db, tx, current_id, person)
 }
 
@@ -93,7 +93,7 @@ export mutation correct_name(
 
   // allow(slow-guard): a name has at most 100 characters.
   name = Name(change.over(person.name).trim())
-  person.rename(name, db.terms.day_at(tx.now), access.stamp(tx))
+  person.rename(name, db.terms.day_at(tx.now), access.stamp(edit tx))
   access.save(edit db, tx, current_id, person)
   name
 }
@@ -109,7 +109,7 @@ export mutation strike_out(
 ) {
   access.check_admin(tx.role)
   var (current_id, person) = access.candidate(db, staff, id)
-  person.strike_out(number, Strike { reason, stamp: access.stamp(tx) })
+  person.strike_out(number, Strike { reason, stamp: access.stamp(edit tx) })
   access.save(edit db, tx, current_id, person)
 }
 

@@ -57,7 +57,7 @@ export mutation pay(
   current = placement(id, person, badges.all(db, staff))
     else fail calls.invalid("That fee is no longer owed.")
   check_not_future(day, db.terms.day_at(tx.now))
-  person.pay(day, note, access.stamp(tx))
+  person.pay(day, note, access.stamp(edit tx))
   seen.check_unchanged(current)
   access.save(edit db, tx, id, person)
 }

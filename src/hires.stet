@@ -37,7 +37,7 @@ export mutation add(
 
   // The warning comes last, so that nobody is warned of a hire that can't be recorded anyway.
   losers = person.hire_would_overturn(day)
-  person.hire(day, position.trim(), salary, access.stamp(tx))
+  person.hire(day, position.trim(), salary, access.stamp(edit tx))
   check_may_overturn(db, staff, tx, losers, :hire, accepted_warning)
   access.save(edit db, tx, current_id, person)
 }

@@ -69,6 +69,6 @@ export mutation add(
   var (id, person) = access.candidate(db, staff, seen.value.kept.id)
   (other_id, other) = access.candidate(db, staff, seen.value.absorbed.id)
   merge = Merge { id: tx.new_id(), kept: person.as_party(id), absorbed: other.as_party(other_id) }
-  person.merge(other, merge, today, reason, access.stamp(tx))
+  person.merge(other, merge, today, reason, access.stamp(edit tx))
   access.save_merged(edit db, tx, id, other_id, person)
 }

@@ -162,6 +162,17 @@ test "on one date, North loses to whatever was recorded before it" {
   })
 }
 
+test "the first to be recorded wins, even if the server's clock is then set back" {
+  step = each(-30s, -1h)
+  play(() => {
+    Office { admin, nora, wes, .. } = open_office()
+    _ = submit_at(wes, :work)
+    scenarios.move_clock(step)
+    _ = submit_at(nora, :home)
+    expect merge(admin) == ["North 1"]
+  })
+}
+
 test "an application that was recorded later on the same date is never in force" {
   play(() => {
     Office { admin, hal, nora, .. } = open_office()

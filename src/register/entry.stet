@@ -47,7 +47,11 @@ fn Event.can_be_dated(self, day: Date) -> Bool {
 }
 
 // Who recorded something, and when.
-pub data Stamp { user_id: Text, at: Moment }
+pub data Stamp {
+  user_id: Text,
+  at: Moment,
+  serial: Text = "",  // A later one sorts later, whatever the clock does. Old entries have none.
+}
 
 // An entry that's struck out stays in the history, and counts for nothing.
 pub data Strike { reason: Text, stamp: Stamp }
@@ -63,7 +67,7 @@ pub data Entry {
 } where event.can_be_dated(day)
 
 // Entries come in this order. On the same date, whichever was recorded first came first.
-pub fn Entry.turn(self) -> (Date, Moment) { (@day, @stamp.at) }
+pub fn Entry.turn(self) -> (Date, Text, Moment) { (@day, @stamp.serial, @stamp.at) }
 
 // The same entry, but if it's an introduction, with this as the merge that it lost in.
 pub fn Entry.marked(self, lost_in: Text?) -> Entry {
