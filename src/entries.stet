@@ -5,6 +5,7 @@ import time { Date }
 import server/backend { Staff, Tx }
 import ../share/period { Period }
 import ./access
+import ./register/candidate { Place }
 import ./register/entry { Introduction, Strike }
 import ./state { Name, Note, Reason, State }
 
@@ -34,7 +35,7 @@ export mutation add_application(
   period = Period.lasting(day, db.terms.application_days)
   losers = person.application_would_overturn(period)
   check_may_overturn(db, staff, tx, losers, :application, accepted_warning)
-  person.apply(period, note, access.stamp(edit tx))
+  person.apply(period, "{address}", note, access.stamp(edit tx))
   access.save(edit db, tx, id, person)
   id
 }
@@ -98,7 +99,8 @@ export mutation correct_name(
   name
 }
 
-// An entry's number always means the same entry, so this is safe from a screen that's out of date.
+// The id and the number are a `Place`, which always means the same entry. So this is safe from a
+// screen that's out of date.
 export mutation strike_out(
   staff: Staff,
   edit db: State,
@@ -109,7 +111,9 @@ export mutation strike_out(
 ) {
   access.check_admin(tx.role)
   var (current_id, person) = access.candidate(db, staff, id)
-  person.strike_out(number, Strike { reason, stamp: access.stamp(edit tx) })
+  position = person.places(current_id).find(Place { link: id, number })
+    else fail calls.not_found("There's no such entry.")
+  person.strike_out(position, Strike { reason, stamp: access.stamp(edit tx) })
   access.save(edit db, tx, current_id, person)
 }
 

@@ -6,7 +6,7 @@ import ../share/period { Period }
 import ./access
 import ./account
 import ./badges { Badge, Badges }
-import ./register/candidate { Candidate }
+import ./register/candidate { Candidate, oldest_first }
 import ./register/entry { Entry, Fee, Party, Pitch, Stamp }
 import ./standing { Standing }
 import ./state { State }
@@ -27,7 +27,7 @@ pub fn Identity.new(party: Party) -> Identity {
 
 pub type Happening =
   | introduction(sender: Sender, period: Period, rate: Rate)
-  | overturned_introduction(sender: Sender, period: Period)
+  | overturned_introduction(sender: Sender, period: Period, by_merge: Bool)
   | refused_submission(sender: Sender)
   | application(period: Period, in_force: Period?)
   | interview
@@ -41,9 +41,11 @@ pub data Signature { name: Text, at: Moment }
 pub data Correction { reason: Text, signature: Signature }
 
 pub data Line {
-  key number: Int,
+  link: Text,  // This and the number are the entry's `Place`.
+  number: Int,
   day: Date,
   what: Happening,
+  address: Text?,  // of a submission or an application, if the candidate has several
   note: Text,
   recorded: Signature,
   struck: Correction?,
@@ -61,6 +63,7 @@ pub data History {
   id: Text,
   name: Text,
   email: Text,
+  other_emails: List<Text>,
   standing: Standing,
   settlement: Settlement?,
   is_paid: Bool,
@@ -71,13 +74,21 @@ pub data History {
 export query get(staff: Staff, db: State, now: Now, id: Text) -> History {
   (current_id, person) = access.candidate(db, staff, id)
   agencies = badges.all(db, staff)
+  (places, other_emails) = (person.places(current_id), person.other_emails())
   var lines = List<Line>()
-  for number, entry in person.entries {
-    what = happening(person, entry, agencies)
+  for position in oldest_first(person.entries) {
+    (entry, place) = (person.entries[position], places[position])
+    was_addressed = entry.event is :introduction(_) | :refused_submission(_) | :application(_)
     lines.push(Line {
-      number,
+      link: place.link,
+      number: place.number,
       day: entry.day,
-      what,
+      what: happening(person, entry, agencies),
+      address: if was_addressed and not other_emails.is_empty() {
+        person.address_of(entry)
+      } else {
+        none
+      },
       note: entry.note,
       recorded: Signature(db, entry.stamp),
       struck: entry.strike.map(it => Correction {
@@ -92,10 +103,11 @@ export query get(staff: Staff, db: State, now: Now, id: Text) -> History {
     id: current_id,
     name: person.name,
     email: person.email,
+    other_emails,
     standing: Standing(person, db.terms.day_at(now), agencies),
     settlement: person.hired().map(it => Settlement(person, it.day, it.salary, it.fee, agencies)),
     is_paid: person.paid_on() is not none,
-    lines: lines.sorted_by(line => line.day),
+    lines,
     namesakes: namesakes(db, staff, current_id, person.name),
   }
 }
@@ -117,7 +129,7 @@ fn namesakes(db: State, staff: Staff, own_id: Str, name: Str) -> Namesakes {
 fn happening(person: Candidate, entry: Entry, agencies: Badges) -> Happening {
   match entry.event {
     :introduction(it) if person.standing(entry) is none =>
-      :overturned_introduction(Sender(it.pitch, agencies), it.period)
+      :overturned_introduction(Sender(it.pitch, agencies), it.period, it.lost_in is not none)
     :introduction(it) => :introduction(Sender(it.pitch, agencies), it.period, it.rate)
     :refused_submission(pitch) => :refused_submission(Sender(pitch, agencies))
     :application(period) => :application(period, person.days_in_force(period))

@@ -114,7 +114,7 @@ pub fn has_same_history(stage: Stage, guess: Model, person: Person) -> Bool {
 fn happening(file: File, record: Record) -> Happening {
   match record.kind {
     :introduction if file.is_overturned(record) =>
-      :overturned_introduction(sender_of(record), period_of(record))
+      :overturned_introduction(sender_of(record), period_of(record), false)
     :introduction => :introduction(sender_of(record), period_of(record), rate_of(record))
     :refusal => :refused_submission(sender_of(record))
     :application => {

@@ -1,5 +1,6 @@
 // One candidate: who holds them, and how that came about.
 import icons { Icon }
+import router
 import ../../src/account
 import ../../src/history { History }
 import ./application_dialog { ApplicationDialog }
@@ -18,9 +19,20 @@ view CandidateScreen(id: Text) at "/candidates/{id}" in Shell {
   live person = await Server.history.get(id)
   var recording: Recording? = none
 
+  // A link to someone who has been merged into this candidate leads here.
+  task forward {
+    restart on @person.id
+
+    if @person.id != id { router.replace("/candidates/{@person.id}") }
+  }
+
   <title>{@person.name}</title>
   <header>
-    <hgroup><h1>{@person.name}</h1><p>{@person.email}</p></hgroup>
+    <hgroup>
+      <h1>{@person.name}</h1>
+      <p>{@person.email}</p>
+      if not @person.other_emails.is_empty() { <p>"Also {@person.other_emails.join(", ")}"</p> }
+    </hgroup>
     <div class="row">
       <button class="ghost" on.click={@recording = :name}>
         <Icon name={icons.pencil}/>"Correct the name"

@@ -8,7 +8,7 @@ import ./words
 
 pub view HistoryList(person: History, me: Me) {
   <ol class="history">
-    for line in person.lines.reversed() { <HistoryLine person={person} line={line} me={me}/> }
+    for line in person.lines.reversed() key (line.link, line.number) { <HistoryLine person={person} line={line} me={me}/> }
   </ol>
 }
 
@@ -23,6 +23,7 @@ view HistoryLine(person: History, line: Line, me: Me) {
     <div class="story">
       <strong>{headline(line.what)}</strong>
       <p class="detail">{detail(line.what, me.currency)}</p>
+      if line.address is some(address) { <p>"Came under {address}."</p> }
       if @sender is some(sender) and sender.name != person.name {
         <p>"They gave the name {sender.name}."</p>
       }
@@ -45,7 +46,7 @@ view HistoryLine(person: History, line: Line, me: Me) {
     }
     if @is_striking {
       <StrikeDialog
-        id={person.id}
+        id={line.link}
         number={line.number}
         subject={@subject}
         refused={refused_during(line.what, person.lines)}
@@ -70,7 +71,7 @@ fn refused_during(what: Happening, lines: [Line]) -> List<Text> {
 view Symbol(what: Happening) {
   match what {
     :introduction(_, _, _) => <Icon name={icons.shield_check}/>
-    :overturned_introduction(_, _) => <Icon name={icons.shield_off}/>
+    :overturned_introduction(_, _, _) => <Icon name={icons.shield_off}/>
     :refused_submission(_) => <Icon name={icons.x}/>
     :application(_, _) => <Icon name={icons.inbox}/>
     :interview => <Icon name={icons.messages_square}/>
@@ -84,7 +85,7 @@ view Symbol(what: Happening) {
 pub fn sender_of(what: Happening) -> Sender? {
   match what {
     :introduction(sender, _, _)
-      | :overturned_introduction(sender, _)
+      | :overturned_introduction(sender, _, _)
       | :refused_submission(sender) => sender
     else => none
   }
@@ -93,7 +94,7 @@ pub fn sender_of(what: Happening) -> Sender? {
 pub fn headline(what: Happening) -> Text {
   match what {
     :introduction(sender, _, _) => "{sender.agency.name} introduced them for {sender.position}"
-    :overturned_introduction(sender, _) | :refused_submission(sender) =>
+    :overturned_introduction(sender, _, _) | :refused_submission(sender) =>
       "{sender.agency.name} submitted them for {sender.position}"
     :application(_, _) => "Applied directly"
     :interview => "Interviewed"
@@ -108,7 +109,9 @@ fn detail(what: Happening, currency: Str) -> Text {
   match what {
     :introduction(_, period, rate) =>
       "Protected through {locale.date(period.last)}, at {words.percent(rate)}."
-    :overturned_introduction(_, _) =>
+    :overturned_introduction(_, _, true) =>
+      "Overturned by a merge, since they were already known under another address."
+    :overturned_introduction(_, _, false) =>
       "Overturned by a direct application or a hire that came first."
     :refused_submission(_) => "Earns nothing, since they were already known."
     :application(_, some(in_force)) => "In force {words.period(in_force)}."

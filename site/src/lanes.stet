@@ -38,7 +38,7 @@ fn figures(line: Line) -> List<Figure> {
   that_day = Period { first: line.day, last: line.day }
   match line.what {
     :introduction(_, period, _) => [Figure { shape: :protected, period }]
-    :overturned_introduction(_, period) => [Figure { shape: :overturned, period }]
+    :overturned_introduction(_, period, _) => [Figure { shape: :overturned, period }]
     :refused_submission(_) => [Figure { shape: :refused, period: that_day }]
     :application(period, in_force) => application_figures(period, in_force)
     :interview => [Figure { shape: :interview, period: that_day }]

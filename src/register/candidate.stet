@@ -8,6 +8,7 @@ import time { Date }
 import /share/money { Salary }
 import /share/period { Period }
 import ./entry { Entry, Event, Fee, Hire, Introduction, Merge, Party, Renaming, Stamp, Strike }
+import ./matching { mailbox_key }
 import ./rules { introductions_take_turns, is_sound, keeps_history, others_keep_clear, stays_sound }
 
 // The name is the current one, and the address is the main one. Each address's entries are in the

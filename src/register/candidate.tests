@@ -22,7 +22,7 @@ pub fn submits(edit person: Candidate, agency_id: Str, day: Int, days: Int = 10)
 }
 
 pub fn applies(edit person: Candidate, day: Int, days: Int = 10) {
-  person.apply(Period.lasting(march(day), days), "", stamp_of("hal"))
+  person.apply(Period.lasting(march(day), days), person.email, "", stamp_of("hal"))
 }
 
 // Returns the agency that's credited.

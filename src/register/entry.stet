@@ -63,7 +63,7 @@ pub data Entry {
   note: Text,
   stamp: Stamp,
   strike: Strike? = none,
-  address: Text? = none,  // Whose it is, after a merge. See `Candidate.address_of`.
+  address: Text? = none,  // An application's, or whose it was in a merge. See `address_of`.
 } where event.can_be_dated(day)
 
 // Entries come in this order. On the same date, whichever was recorded first came first.

@@ -77,7 +77,7 @@ fn Candidate.is_at_stake(self, entry: Entry, rival: Candidate) -> Bool {
   })
 }
 
-fn oldest_first(entries: [Entry]) -> List<Int> {
+pub fn oldest_first(entries: [Entry]) -> List<Int> {
   List.filled_by(entries.size, number => number).sorted_by(number => entries[number].turn())
 }
 
@@ -115,4 +115,21 @@ pub fn Candidate.other_emails(self) -> List<Text> { @merges().map(it => it.absor
 
 pub fn Candidate.as_party(self, id: Str) -> Party {
   Party { id, name: @name, email: @email, other_emails: @other_emails() }
+}
+
+// An entry's number among those of one address, and the id that that address was first given. A
+// merge moves entries about, but a place always means the same one.
+pub data Place { link: Text, number: Int }
+
+// One for each entry. `id` is this candidate's own.
+pub fn Candidate.places(self, id: Str) -> List<Place> {
+  links = Map.of(@merges(), it => (mailbox_key(it.absorbed.email), it.absorbed.id))
+  var counts = Map<Text, Int>(), places = List<Place>()
+  for entry in @entries {
+    link = links.get(mailbox_key(@address_of(entry))) else id
+    places.push(Place { link, number: counts.get_or_insert(link, 0) })
+    counts[link] += 1
+  }
+
+  places
 }

@@ -15,7 +15,7 @@ fn introduce(edit person: Candidate, agency_id: Str, day: Int, hour: Int = 9) {
 }
 
 fn apply_on(edit person: Candidate, day: Int, hour: Int = 9) {
-  person.apply(Period.lasting(march(day), 6), "", at(day, hour))
+  person.apply(Period.lasting(march(day), 6), person.email, "", at(day, hour))
 }
 
 // Each loser's agency and day of March, which have to be the same whichever is kept.

@@ -85,7 +85,7 @@ fn Candidate.earlier_answer(self, agency_id: Str, day: Date) -> Int? {
   })
 }
 
-pub fn Candidate.apply(edit self, period: Period, note: Str, stamp: Stamp) {
+pub fn Candidate.apply(edit self, period: Period, address: Str, note: Str, stamp: Stamp) {
   claim stays_sound(old self, self) and keeps_history(old self, self)
 
   // It's saved as it was given, unless a hire stands, which freezes the applications.
@@ -93,11 +93,11 @@ pub fn Candidate.apply(edit self, period: Period, note: Str, stamp: Stamp) {
   claim if fails {
     self == old self
   } else {
-    @has_gained(old self, Entry { day: period.first, event: :application(period), note, stamp })
+    @has_gained(old self, Entry { day: period.first, event: :application(period), note, stamp, address })
   }
 
   @check_not_hired()
-  @entries.push(Entry { day: period.first, event: :application(period), note, stamp })
+  @entries.push(Entry { day: period.first, event: :application(period), note, stamp, address })
 }
 
 pub fn Candidate.interview(edit self, day: Date, note: Str, stamp: Stamp) {
