@@ -53,7 +53,7 @@ pub data Line {
 }
 
 // Another candidate with the same name, who may be the same person.
-pub data Namesake { key id: Text, email: Text }
+pub data Namesake { key id: Text, name: Text, email: Text }
 
 pub data Namesakes { listed: List<Namesake> = [], unlisted: Int = 0 }
 
@@ -117,7 +117,7 @@ fn namesakes(db: State, staff: Staff, own_id: Str, name: Str) -> Namesakes {
   access.visit_named(db, staff, name, (id, other) => {
     if id == own_id { return }
     if found.listed.size < most_namesakes_listed {
-      found.listed.push(Namesake { id, email: other.email })
+      found.listed.push(Namesake { id, name: other.name, email: other.email })
     } else {
       found.unlisted += 1
     }

@@ -1,11 +1,12 @@
 // What the employer's screens show of a merge.
-import test_tabs { css }
+import test_tabs { BrowserTab, css }
 import server/scenarios
 import ./entries
+import ./fees { pay_newest_fee }
 import ./history
 import ./main { play, rows, verdict }
-import ./merges { apply_at, id_at, merge, submit_at, two_janes }
-import ./office { Office, as_email, open_office }
+import ./merges { apply_at, east, id_at, merge, submit_at, two_janes }
+import ./office { Office, as_email, hire_on, open_office, outcomes, pass_days }
 import ./register/candidate { march }
 
 with scenarios
@@ -67,5 +68,122 @@ test "a dialog that's open during a merge still strikes out its own entry" with 
     tab.type("Reason", "A slip")
     tab.click("Strike it out")
     expect tab.texts(css(".struck strong")) == ["Applied directly"]
+  })
+}
+
+fn pick_home(tab: BrowserTab) {
+  tab.click("Merge with another")
+  tab.type("The other candidate's name or address", "j. doe")
+  tab.click(css("[role=option]"))
+}
+
+fn preview(tab: BrowserTab) -> List<Text> { tab.texts(css("dialog form :is(dd, p, li)")) }
+
+test "an admin finds the other candidate, sees what a merge would do, and accepts" with test_tabs {
+  play(() => {
+    Office { admin, hal, wes, .. } = two_janes()
+    path = "/candidates/{id_at(hal, :work)}"
+    expect not hal.open_tab(path).is_visible("Merge with another")
+    tab = admin.open_tab(path)
+    pick_home(tab)
+    expect preview(tab) == [
+      "Jane Doe jane@work.example",
+      "J. Doe jane@home.example",
+      "These would be overturned, and each agency will see that.",
+      "West's introduction of Mar 5, 2027",
+      "North would hold them today, and through Mar 10, 2027.",
+    ]
+
+    tab.type("Reason", "  ")
+    tab.click("Merge and overturn")
+    expect tab.is_visible("Give a reason of up to 200 characters.")
+      and outcomes(wes) == [:protected]
+    tab.type("Reason", "One person")
+    tab.click("Merge and overturn")
+    expect tab.count(css("dialog")) == 0 and verdict(tab).starts_with("Introduced by North")
+    expect not tab.has_text(css("body"), "may not have been saved")
+  })
+}
+
+test "the namesakes are offered first, and a search leaves out the candidate themselves"
+    with test_tabs {
+  play(() => {
+    Office { admin, .. } = open_office()
+    apply_at(admin, :work, 1)
+    apply_at(admin, :home, 1)
+    _ = admin.send(
+      Server.entries.add_application(as_email("jd@example.org"), "DOE, Jane", march(1), "")
+    )
+    tab = admin.open_tab("/candidates/{id_at(admin, :work)}")
+    tab.click("Merge with another")
+    expect tab.texts(css("[role=option]")) == ["DOE, Jane jd@example.org"]
+    tab.type("The other candidate's name or address", "jane@")
+    expect tab.texts(css("[role=option]")) == ["J. Doe jane@home.example"]
+    tab.click(css("[role=option]"))
+    expect preview(tab)[2..] == [
+      "No introduction would be overturned.",
+      "No agency would hold them today. Their direct application runs through Mar 6, 2027.",
+    ]
+  })
+}
+
+test "if the merge changes while it's shown, accepting records nothing and shows it again"
+    with test_tabs {
+  is_page_told = each(false, true)
+  play(() => {
+    Office { admin, nora, wes, .. } = open_office()
+    eve = east(admin)
+    _ = submit_at(nora, :work)
+    pass_days(1)
+    _ = submit_at(wes, :home)
+    pass_days(10)
+    tab = admin.open_tab("/candidates/{id_at(admin, :work)}")
+    pick_home(tab)
+    expect preview(tab)[3..]
+      == ["West's introduction of Mar 2, 2027", "Nobody would hold them today."]
+    tab.type("Reason", "One person")
+    if not is_page_told {
+      tab.set_network(:late_request(5s))
+      tab.click("Merge and overturn")
+    }
+
+    _ = (submit_at(eve, :work), submit_at(nora, :home))
+    tab.set_network(:ok)
+    scenarios.wait(10s)
+    if is_page_told { tab.click("Merge and overturn") }
+    expect outcomes(wes) == [:ended]
+    expect preview(tab)[3..6] == [
+      "West's introduction of Mar 2, 2027",
+      "North's introduction of Mar 12, 2027",
+      "East would hold them today, and through Mar 21, 2027.",
+    ]
+
+    tab.click("Merge and overturn")
+    expect outcomes(wes) == [:overturned] and verdict(tab).starts_with("Introduced by East")
+  })
+}
+
+test "a merge that would move a fee shows both, and works once the hire is struck out"
+    with test_tabs {
+  play(() => {
+    Office { admin, hal, .. } = two_janes()
+    id = id_at(hal, :work)
+    hire_on(hal, id, 6)
+    pay_newest_fee(admin, 6)
+    tab = admin.open_tab("/candidates/{id}")
+    pick_home(tab)
+    expect preview(tab)[2..] == [
+      "They can't be merged, since the hire's fee would change. It's $8,750.00 to West at 17.5%, and would be $10,000.00 to North at 20%. Strike out the hire first.",
+    ]
+    expect tab.is_disabled("Merge and overturn")
+
+    for number in [2, 1] {
+      admin.send(Server.entries.strike_out(id, number, "North was first"))
+    }
+
+    _ = merge(admin)
+    hire_on(hal, id, 6)
+    tab.reload()
+    expect verdict(tab).starts_with("North is owed $10,000.00")
   })
 }

@@ -8,11 +8,12 @@ import ./hire_dialog { HireDialog }
 import ./history_list { HistoryList }
 import ./interview_dialog { InterviewDialog }
 import ./layout { Shell }
+import ./merge_dialog { MergeDialog }
 import ./name_dialog { NameDialog }
 import ./timeline { Timeline }
 import ./verdict { FeeVerdict, StandingVerdict }
 
-type Recording = application | interview | hire | name
+type Recording = application | interview | hire | name | merge
 
 view CandidateScreen(id: Text) at "/candidates/{id}" in Shell {
   live me = await Server.account.me()
@@ -37,6 +38,11 @@ view CandidateScreen(id: Text) at "/candidates/{id}" in Shell {
       <button class="ghost" on.click={@recording = :name}>
         <Icon name={icons.pencil}/>"Correct the name"
       </button>
+      if @me.is_admin {
+        <button class="ghost" on.click={@recording = :merge}>
+          <Icon name={icons.merge}/>"Merge with another"
+        </button>
+      }
       if @person.settlement is none {
         <button on.click={@recording = :application}>"Record an application"</button>
         <button on.click={@recording = :interview}>"Record an interview"</button>
@@ -68,6 +74,7 @@ view CandidateScreen(id: Text) at "/candidates/{id}" in Shell {
       />
       :interview => <InterviewDialog id={id} today={@me.today} on.close={@recording = none}/>
       :hire => <HireDialog person={@person} me={@me} on.close={@recording = none}/>
+      :merge => <MergeDialog person={@person} me={@me} on.close={@recording = none}/>
       :name => <NameDialog person={@person} on.close={@recording = none}/>
     }
   }
