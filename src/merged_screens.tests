@@ -42,6 +42,19 @@ test "a merged candidate has one screen, with every address and every entry" wit
   })
 }
 
+test "an introduction that lost to its own agency's is drawn in a second lane" with test_tabs {
+  play(() => {
+    Office { admin, nora, .. } = open_office()
+    _ = submit_at(nora, :work)
+    pass_days(4)
+    _ = submit_at(nora, :home)
+    _ = merge(admin)
+    tab = admin.open_tab("/candidates/{id_at(admin, :work)}")
+    expect tab.texts(css(".owner")) == ["North", "North"]
+    expect tab.count(css(".protected.bar:only-child, .overturned.bar:only-child")) == 2
+  })
+}
+
 test "a strike from a screen that was loaded before a merge hits the entry that it showed" {
   target = each(merges.Address.work, merges.Address.home)
   play(() => {

@@ -21,7 +21,7 @@ pub view Timeline(lines: List<Line>, marked_day: Date, marked_as: Str) {
   <figure class="card timeline" aria-label="Periods of protection">
     <div class="plot">
       <div class="scale"><Ticks scale={scale}/></div>
-      for lane in @rows key (lane.owner.name, lane.owner.tint) {
+      for row, lane in @rows key row {
         <div class="lane tint-{lane.owner.tint}">
           <div class="owner"><AgencyLabel agency={lane.owner}/></div>
           <div class="track">
