@@ -8,7 +8,7 @@ import ./register/matching
 import ./register/agency_view { Earning, Submission }
 import ./register/candidate { Candidate }
 import ./register/entry { Introduction, Stamp }
-import ./register/rules { is_merge_of, is_sound, keeps_history, stays_sound }
+import ./register/rules { is_merge_of, is_sound, is_undoing_of, keeps_history, stays_sound }
 import ./roles { Role }
 import ./state { Agency, State }
 
@@ -162,6 +162,27 @@ pub fn save_merged(edit db: State, tx: Tx, id: Str, absorbed_id: Str, take whole
 
   db.candidates.remove(absorbed_id)
   db.candidates.put(id, Private(state.employer, whole))
+}
+
+// Saves the two histories that take the place of a merged one.
+pub fn save_apart(
+  edit db: State,
+  tx: Tx,
+  id: Str,
+  take kept: Candidate,
+  absorbed_id: Str,
+  take absorbed: Candidate,
+) {
+  // Between them they have all that was in it, and are sound if it was.
+  proved require db.candidates.row(id) is some(whole)
+    and is_undoing_of(unseal(whole), kept, absorbed)
+    and if is_sound(unseal(whole)) { is_sound(kept) and is_sound(absorbed) }
+
+  proved require state.undoes_fairly(tx, absorbed_id, absorbed)
+
+  // The first gives up the addresses that the second takes.
+  db.candidates.put(id, Private(state.employer, kept))
+  db.candidates.insert(absorbed_id, Private(state.employer, absorbed))
 }
 
 spec fn saved_history(db: State, id: Str, person: Candidate) -> Candidate {

@@ -59,7 +59,8 @@ fn Listed.new(id: Str, person: Candidate, today: Date, agencies: Badges) -> List
     email: person.email,
     standing: Standing(person, today, agencies),
     agency_count: person.agency_ids().size,
-    updated_at: person.entries.last()?.stamp.at else panic("a history begins with an entry"),
+    updated_at: person.entries.map(it => it.stamp.at).max()
+      else panic("a history begins with an entry"),
   }
 }
 

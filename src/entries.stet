@@ -113,8 +113,14 @@ export mutation strike_out(
   var (current_id, person) = access.candidate(db, staff, id)
   position = person.places(current_id).find(Place { link: id, number })
     else fail calls.not_found("There's no such entry.")
-  person.strike_out(position, Strike { reason, stamp: access.stamp(edit tx) })
-  access.save(edit db, tx, current_id, person)
+  strike = Strike { reason, stamp: access.stamp(edit tx) }
+  if person.entries[position].event is :merge(_) {
+    (other_id, other) = person.undo_merge(position, strike)
+    access.save_apart(edit db, tx, current_id, person, other_id, other)
+  } else {
+    person.strike_out(position, strike)
+    access.save(edit db, tx, current_id, person)
+  }
 }
 
 pub fn check_not_future(day: Date, today: Date) {

@@ -95,6 +95,17 @@ pub fn merges_fairly(
     and not entry.note.is_blank()
 }
 
+// An admin strikes out a merge, with a reason, and the other candidate gets their own id back.
+pub fn undoes_fairly(tx: saved_state.Tx, absorbed_id: Str, absorbed: Candidate) -> Bool {
+  absorbed.entries.last() is some(entry)
+    and entry.event is :merge(merge)
+    and merge.absorbed.id == absorbed_id
+    and entry.strike is some(strike)
+    and tx.role >= Role.admin.rank()
+    and is_signed(tx, strike.stamp)
+    and not strike.reason.is_blank()
+}
+
 fn is_signed(tx: saved_state.Tx, stamp: Stamp) -> Bool {
   stamp.user_id == tx.user_id and stamp.at == tx.now
 }

@@ -75,9 +75,16 @@ export query get(staff: Staff, db: State, now: Now, id: Text) -> History {
   (current_id, person) = access.candidate(db, staff, id)
   agencies = badges.all(db, staff)
   (places, other_emails) = (person.places(current_id), person.other_emails())
-  var lines = List<Line>()
+  var lines = List<Line>(), merge_ids = Set<Text>()
   for position in oldest_first(person.entries) {
     (entry, place) = (person.entries[position], places[position])
+
+    // An undone merge is in both histories, so it's here twice if they've been merged again.
+    if entry.event is :merge(merge) {
+      if merge_ids.has(merge.id) { continue }
+      merge_ids.add(merge.id)
+    }
+
     was_addressed = entry.event is :introduction(_) | :refused_submission(_) | :application(_)
     lines.push(Line {
       link: place.link,

@@ -25,7 +25,11 @@ claim never uses private_rows.read_as except [
 ]
 
 // Only these can make a row, so no mutation can edit a history without their proofs.
-claim never uses private_rows.Private.new except [access.save, access.save_merged]
+claim never uses private_rows.Private.new except [
+  access.save,
+  access.save_merged,
+  access.save_apart,
+]
 
 fn main() { serve(routes.config()) }
 

@@ -13,7 +13,7 @@ import ../share/period { Period }
 import ./register/matching
 import ./register/candidate { Candidate }
 import ./register/entry { Entry, Introduction, Stamp }
-import ./register/rules { is_merge_of, is_sound, keeps_history }
+import ./register/rules { is_merge_of, is_sound, is_undoing_of, keeps_history }
 import ./roles { Role }
 import ./terms { Terms }
 
@@ -125,7 +125,8 @@ pub State is saved_state.Stored {
       tx.keeps_rule("only staff say which agency a recruiter works for", staff_place_recruiters)
     proved require kept_recruiters
 
-    // Only a merge moves entries between histories. The rules below refuse one that isn't fair.
+    // Only a merge or its undoing moves entries between histories. If it isn't fair, the rules
+    // below refuse it.
     reader = private_rows.read_as(employer)
     if is_fair_regrouping(before, after, tx, reader) { return }
 
@@ -190,7 +191,7 @@ pub State is saved_state.Stored {
   }
 }
 
-// Whether a change merges two candidates as it may, and touches no other.
+// Whether a change merges two candidates as it may, or undoes that, and touches no other.
 fn is_fair_regrouping(before: State, after: State, tx: saved_state.Tx, reader: Reader) -> Bool {
   var ids = List<Text>()
   _ = after.candidates.all_changes(before.candidates, (id, _, _) => {
@@ -206,6 +207,8 @@ fn is_fair_regrouping(before: State, after: State, tx: saved_state.Tx, reader: R
     match (history_in(before, absorbed_id, reader), history_in(after, absorbed_id, reader)) {
       (some(absorbed), none) =>
         is_merge_of(was, absorbed, now) and merges_fairly(tx, id, absorbed_id, now, today)
+      (none, some(absorbed)) =>
+        is_undoing_of(was, now, absorbed) and undoes_fairly(tx, absorbed_id, absorbed)
       else => false
     }
   })

@@ -370,3 +370,42 @@ test "nothing but a merge of two candidates adds a merge, or marks a loser" {
     submission_entry(:introduction(asking("west", 5))).marked("m"),
   ])
 }
+
+fn undo_home(edit db: State) {
+  var person = saved(db, "jane")
+  (id, home) = person.undo_merge(3, Strike { reason: "Two people", stamp: stamp_of("ada") })
+  db.candidates.put("jane", Private(employer, person))
+  db.candidates.put(id, Private(employer, home))
+}
+
+test "only an admin undoes a merge, in their own name" {
+  var merged = with_two_janes()
+  merge_home(edit merged)
+  (user_id, role) = (each("ada", "hal"), each(Role.staff, Role.admin))
+  expect is_allowed(user_id, role, merged, db => undo_home(edit db))
+    == (user_id == "ada" and role is :admin)
+  expect not may_strike(merged, 3)
+}
+
+test "undoing a merge gives each their own entries, name and id, and restores its losers" {
+  var merged = with_two_janes()
+  merge_home(edit merged)
+  fault = each(0..7)
+  expect not is_allowed("ada", :admin, merged, db => {
+    undo_home(edit db)
+    var person = saved(db, "jane"), home = saved(db, "home"), home_id = "home"
+    match fault {
+      0 => _ = person.entries.remove(1)
+      1 => _ = person.entries.pop()
+      2 => home.entries.insert(1, person.entries.remove(1))
+      3 => home.entries[0] = home.entries[0].marked("m")
+      4 => home.name = "Jo"
+      5 => person.name = "Jo"
+      else => home_id = "new"
+    }
+
+    db.candidates.remove("home")
+    db.candidates.put("jane", Private(employer, person))
+    db.candidates.put(home_id, Private(employer, home))
+  })
+}

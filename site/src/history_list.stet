@@ -8,7 +8,9 @@ import ./words
 
 pub view HistoryList(person: History, me: Me) {
   <ol class="history">
-    for line in person.lines.reversed() key (line.link, line.number) { <HistoryLine person={person} line={line} me={me}/> }
+    for line in person.lines.reversed() key (line.link, line.number) {
+      <HistoryLine person={person} line={line} me={me}/>
+    }
   </ol>
 }
 
@@ -50,6 +52,7 @@ view HistoryLine(person: History, line: Line, me: Me) {
         number={line.number}
         subject={@subject}
         refused={refused_during(line.what, person.lines)}
+        is_merge={line.what is :merge(_, _)}
         on.close={@is_striking = false}
       />
     }

@@ -26,7 +26,8 @@ pub fn of(lines: [Line]) -> List<Lane> {
     if line.struck is not none { continue }
     owner = sender_of(line.what)?.agency
       else Badge { name: if line.what is :interview { "Interviews" } else { "Direct" }, tint: 0 }
-    by_owner.get_or_insert((owner, lost_to_itself(line, lines)), Lane { owner }).figures.append(figures(line))
+    by_owner.get_or_insert((owner, lost_to_itself(line, lines)), Lane { owner }).figures
+      .append(figures(line))
   }
 
   by_owner.values()
@@ -34,12 +35,14 @@ pub fn of(lines: [Line]) -> List<Lane> {
     .sorted_by(lane => lane.owner.tint == 0)
 }
 
-// A merge can overturn an introduction for its own agency's. It gets a second lane, or it would hide
-// the one that stands.
+// A merge can overturn an introduction for its own agency's. It gets a second lane, or it would
+// hide the one that stands.
 fn lost_to_itself(line: Line, lines: [Line]) -> Bool {
   :overturned_introduction(loser, lost, true) = line.what else return false
   lines.any(it => {
-    it.what is :introduction(holder, held, _) and holder.agency == loser.agency and held.overlaps(lost)
+    it.what is :introduction(holder, held, _)
+      and holder.agency == loser.agency
+      and held.overlaps(lost)
   })
 }
 

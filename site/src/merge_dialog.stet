@@ -25,7 +25,9 @@ pub view MergeDialog(person: History, me: Me, on.close) {
       if @other_id is some(id) {
         <Review id={person.id} other_id={id} me={me} on.close={on.close()}/>
       } else {
-        <footer class="dismiss"><button type="button" on.click={on.close()}>"Cancel"</button></footer>
+        <footer class="dismiss">
+          <button type="button" on.click={on.close()}>"Cancel"</button>
+        </footer>
       }
     </div>
   </dialog.Dialog>
@@ -42,7 +44,9 @@ view Picker(person: History, edit picked: Text?) {
     person.namesakes.listed
   } else {
     rows = @found.value?.page.rows else []
-    rows.filter(it => it.id != person.id).map(it => Namesake { id: it.id, name: it.name, email: it.email })
+    rows
+      .filter(it => it.id != person.id)
+      .map(it => Namesake { id: it.id, name: it.name, email: it.email })
   }
 
   <div class="field">
@@ -103,7 +107,9 @@ view Decision(preview: Preview, me: Me, on.close) {
 }
 
 view Party(person: Identity) {
-  <div class="two-lines"><strong>{person.name}</strong><small>{person.emails.join(", ")}</small></div>
+  <div class="two-lines">
+    <strong>{person.name}</strong><small>{person.emails.join(", ")}</small>
+  </div>
 }
 
 view Outcome(preview: Preview) {
@@ -130,15 +136,16 @@ fn holder(standing: Standing) -> Text {
     :introduced => "{standing.agency?.name else ""} would hold them today, and through {last_day}."
     :direct => "No agency would hold them today. Their direct application runs through {last_day}."
     :open => "Nobody would hold them today."
-    :hired => "They've been hired, and that stays credited to {standing.agency?.name else "no agency"}."
+    :hired =>
+      "They've been hired, and that stays credited to {standing.agency?.name else "no agency"}."
   }
 }
 
 fn explanation(refusal: Refusal, currency: Str) -> Text {
   match refusal {
-    :both_hired => "They can't be merged, since both have been hired. Strike out one of the hires first."
-    :changed_fee(as_it_is, as_it_would_be) =>
-      "They can't be merged, since the hire's fee would change. It's {fee(as_it_is, currency)}, and would be {fee(as_it_would_be, currency)}. Strike out the hire first."
+    :both_hired =>
+      "They can't be merged, since both have been hired. Strike out one of the hires first."
+    :changed_fee(as_it_is, as_it_would_be) => "They can't be merged, since the hire's fee would change. It's {fee(as_it_is, currency)}, and would be {fee(as_it_would_be, currency)}. Strike out the hire first."
   }
 }
 

@@ -4,7 +4,14 @@ import ../../src/entries
 import ./forms { DialogButtons, Field }
 
 // `refused` names the agencies that the entry may have kept out.
-pub view StrikeDialog(id: Text, number: Int, subject: Str, refused: List<Text>, on.close) {
+pub view StrikeDialog(
+  id: Text,
+  number: Int,
+  subject: Str,
+  refused: List<Text>,
+  is_merge: Bool,
+  on.close,
+) {
   <dialog.Dialog aria-label="Strike out this entry?" on.close={on.close()}>
     <form
       on.submit={
@@ -18,6 +25,11 @@ pub view StrikeDialog(id: Text, number: Int, subject: Str, refused: List<Text>, 
           "“{subject}” will stop counting, and stay in the history with your reason. This can't be undone."
         </p>
       </hgroup>
+      if is_merge {
+        <p class="alert warning">
+          "They'll be two candidates again, and what the merge overturned will be restored. Submissions and applications since then go with the address that was typed, and other entries stay here."
+        </p>
+      }
       if not refused.is_empty() {
         <div class="alert warning">
           <div>

@@ -1,4 +1,4 @@
-// Making one history of two.
+// Making one history of two, and taking it apart again.
 part of candidate
 
 // The reason is saved as the merge's note.
@@ -106,6 +106,41 @@ fn Candidate.standing_introductions(self) -> List<Introduction> {
 // The address that an entry came under.
 pub fn Candidate.address_of(self, entry: Entry) -> Text {
   entry.pitch()?.email else entry.address else @email
+}
+
+// Strikes out the merge at that position, and returns the other candidate, with their id.
+pub fn Candidate.undo_merge(edit self, number: Int, strike: Strike) -> (Text, Candidate) {
+  :merge(merge) = copy @entries[number].event else panic("only a merge is undone")
+  if @strike_refusal(@entries[number]) is some(reason) { fail calls.invalid(reason) }
+
+  var restored = @entries.map(entry => {
+    filed = Entry { ..entry, address: @address_of(entry) }
+    if entry.event is :introduction(it) and it.lost_in == merge.id {
+      filed.marked(none)
+    } else {
+      filed
+    }
+  })
+
+  restored[number].strike = strike
+  Party { id, name, email, .. } = merge.absorbed
+  kept = Candidate { ..self, entries: restored.filter(entry => not goes_to(merge.absorbed, entry)) }
+  theirs = restored.filter(entry => goes_to(merge.absorbed, entry))
+  other = Candidate {
+    email,
+    name,
+    entries: theirs + [Entry { ..restored[number], address: email }],
+  }
+
+  if kept.has_shared_day() or other.has_shared_day() { fail calls.invalid(days_are_taken) }
+  self = kept
+  (id, other)
+}
+
+fn goes_to(party: Party, entry: Entry) -> Bool {
+  address = entry.address else return false
+  mailbox_key(party.email) == mailbox_key(address)
+    or party.other_emails.any(it => mailbox_key(it) == mailbox_key(address))
 }
 
 // The merges that stand. The latest is last.

@@ -93,7 +93,13 @@ pub fn Candidate.apply(edit self, period: Period, address: Str, note: Str, stamp
   claim if fails {
     self == old self
   } else {
-    @has_gained(old self, Entry { day: period.first, event: :application(period), note, stamp, address })
+    @has_gained(old self, Entry {
+      day: period.first,
+      event: :application(period),
+      note,
+      stamp,
+      address,
+    })
   }
 
   @check_not_hired()
@@ -174,6 +180,7 @@ pub fn Candidate.rename(edit self, name: Str, today: Date, stamp: Stamp) {
 }
 
 pub fn Candidate.strike_out(edit self, number: Int, strike: Strike) {
+  proved require @entries.get(number)?.event is not some(:merge(_))  // That's for `undo_merge`.
   claim stays_sound(old self, self) and keeps_history(old self, self)
 
   // It strikes out just that entry, if it can be spared and no day would then have two holders.
@@ -190,12 +197,11 @@ pub fn Candidate.strike_out(edit self, number: Int, strike: Strike) {
   // Without an application, whatever it overturned stands again.
   var struck = copy self
   struck.entries[number].strike = strike
-  if struck.has_shared_day() {
-    fail calls.invalid("That would restore an introduction whose days now belong to another.")
-  }
-
+  if struck.has_shared_day() { fail calls.invalid(days_are_taken) }
   self = struck
 }
+
+const days_are_taken = "That would restore an introduction whose days now belong to another."
 
 fn Candidate.has_shared_day(self) -> Bool {
   claim result != introductions_take_turns(self)
@@ -228,8 +234,9 @@ pub fn Candidate.strike_refusal(self, entry: Entry) -> Literal? {
   match entry.event {
     :introduction(_) | :refused_submission(_) => "An agency's submission can't be struck out."
     :renaming(_) => "A correction can't be struck out. Correct the name again instead."
-    :merge(_) => "A merge can't be struck out."
-    :application(_) if @hired() is not none => "Strike out the hire first."
+    :application(_) | :merge(_) if @hired() is not none => "Strike out the hire first."
+    :merge(_) if @entries.last_where(it => it.merge() is not none) != entry =>
+      "Strike out the later merge first."
     :hire(_) if @paid_on() is not none => "Strike out the payment first."
     else => none
   }

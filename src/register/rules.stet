@@ -1,9 +1,11 @@
 // What has to be true of every candidate's history. `State.rules` holds each change to these.
-// They're stated only in the terms of definitions.stet, and of `share_of`, which has its own claim.
+// They're stated only in the terms of definitions.stet, of `share_of`, which has its own claim, and
+// of `mailbox_key`.
 import /share/money
 import /share/period { Period }
 import ./candidate { Candidate }
 import ./entry { Entry, Fee, Hire, Introduction, Party }
+import ./matching { mailbox_key }
 
 // A history begins empty, which is sound, so one that keeps to this is always sound.
 pub fn stays_sound(before: Candidate, after: Candidate) -> Bool {
@@ -110,6 +112,30 @@ pub fn is_merge_of(kept: Candidate, absorbed: Candidate, whole: Candidate) -> Bo
     and whole.name == kept.name
     and describes(merge.kept, kept)
     and describes(merge.absorbed, absorbed)
+}
+
+// No hire stood, and the latest merge is struck out in both histories. Every other entry of `whole`
+// has gone to the one who has its address, and is as it would have been but for that merge.
+pub fn is_undoing_of(whole: Candidate, kept: Candidate, absorbed: Candidate) -> Bool {
+  number = whole.entries.find_last_where(it => it.event is :merge(_) and it.strike is none)
+    else return false
+  :merge(merge) = whole.entries[number].event else return false
+  strike = absorbed.entries.last()?.strike else return false
+  var entries = whole.entries.map(entry => but_for(merge.id, entry, whole.email))
+  entries[number].strike = strike
+  second_copy = Entry { ..entries[number], address: absorbed.email }
+  not whole.has_hire()
+    and kept.entries == entries.filter(entry => not came_under(merge.absorbed, entry))
+    and absorbed.entries
+      == entries.filter(entry => came_under(merge.absorbed, entry)) + [second_copy]
+    and (kept.email, kept.name) == (whole.email, whole.name)
+    and (absorbed.email, absorbed.name) == (merge.absorbed.email, merge.absorbed.name)
+}
+
+fn came_under(party: Party, entry: Entry) -> Bool {
+  entry.address is some(address)
+    and (mailbox_key(address) == mailbox_key(party.email)
+      or party.other_emails.any(it => mailbox_key(address) == mailbox_key(it)))
 }
 
 // An entry as it would be but for this merge, and with the address that it came under spelled out.
