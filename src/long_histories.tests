@@ -12,23 +12,46 @@ test "the server agrees with the model through a long history" (seed: sim.Seed) 
   play(() => {
     var stage = open_stage(), dice = random.new(seed)
     for _ in 0..120 {
-      stage.act(draw(edit dice, stage.model))
+      person: Person = if dice.below(4) == 0 { :omar } else { :jane }
+      stage.act(draw(edit dice, stage.model, person))
       expect_agreement(stage)
     }
   })
 }
 
+test "it agrees while three candidates are merged and parted" (seed: sim.Seed) with scenarios {
+  set_time_limit(120s)
+  play(() => {
+    var stage = open_stage(), dice = random.new(seed)
+    for _ in 0..80 {
+      stage.act(draw_with_merges(edit dice, stage.model))
+      expect_agreement(stage)
+    }
+  })
+}
+
+fn draw_with_merges(edit dice: random.Rng, model: Model) -> Action {
+  (person, other) = (Person.all[dice.below(3)], Person.all[dice.below(3)])
+  clerk: Clerk = if dice.below(10) == 0 { :hal } else { :admin }
+  merge =
+    model.file(person).under(person).find_last_where(it => it.kind is :merge and not it.is_struck)
+  match dice.below(10) {
+    0..=1 => :merge(clerk, person, other)
+    2..=4 if merge is some(number) => :strike(clerk, person, number)
+    else => draw(edit dice, model, person)
+  }
+}
+
 // Periods are short and days are near today, so that they often meet at their ends.
-fn draw(edit dice: random.Rng, model: Model) -> Action {
+fn draw(edit dice: random.Rng, model: Model, person: Person) -> Action {
   agency = Agency.all[dice.below(3)]
-  person: Person = if dice.below(4) == 0 { :omar } else { :jane }
   clerk: Clerk = if dice.below(4) == 0 { :hal } else { :admin }
   days_ago = [-1, 0, 0, 0, 0, 0, 1, 1, 1, 1, 2, 2, 3, 5, 730, 731]
   day = model.today() - days_ago[dice.below(days_ago.size)]
 
   // Most strikes go for a recent entry of the employer's, or files would stay closed by their
   // hires.
-  records = model.files[Int(person)].records
+  records = model.file(person).under(person)
   target =
     records.find_last_where(it => it.kind is :application | :hire | :payment and not it.is_struck)
 

@@ -47,6 +47,16 @@ pub fn accepting(shown: Preview) -> ExportCall<()> {
   Server.merges.add(Seen.of(shown), "One person")
 }
 
+pub fn made_up_preview(id: Str, other_id: Str) -> Preview {
+  Preview {
+    kept: Identity { id, name: "Jane", emails: [] },
+    absorbed: Identity { id: other_id, name: "Jane", emails: [] },
+    losers: [],
+    standing: Standing { status: :open },
+    refusal: none,
+  }
+}
+
 // Returns the losers that the admin was shown.
 pub fn merge(admin: TestClient, kept: Address = :work, other: Address = :home) -> List<Text> {
   shown = preview_of(admin, kept, other)

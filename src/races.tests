@@ -3,7 +3,7 @@
 import tasks
 import server/scenarios
 import ./main { play }
-import ./model { Action, Answer, Calendar, Deal, Model }
+import ./model { Action, Answer, Calendar, Deal, Model, Person }
 import ./read_back { expect_agreement, has_same_history }
 import ./stage { answer_in, open_stage }
 
@@ -107,6 +107,30 @@ test "two corrections of a name race a hire" {
   )
 }
 
+test "a merge races a submission and a hire, one for each candidate" {
+  race(
+    [:submit(:north, :omar), :next_day, :submit(:west, :jane)],
+    [:merge(:admin, :jane, :omar), :submit(:east, :omar), :hire(:hal, :jane, 2, 5_000_000, false)],
+  )
+}
+
+test "three merges race, and two of them are opposites" {
+  race(
+    [:submit(:north, :jane), :submit(:west, :omar), :submit(:east, :pia)],
+    [:merge(:admin, :jane, :omar), :merge(:admin, :omar, :jane), :merge(:admin, :pia, :omar)],
+  )
+}
+
+test "undoing a merge races a hire, and a submission for its loser's last day" {
+  race(
+    [
+      :submit(:north, :omar), :next_day, :submit(:west, :jane), :merge(:admin, :jane, :omar),
+      :next_day, :next_day,
+    ],
+    [:strike(:admin, :jane, 1), :submit(:east, :jane), :hire(:hal, :jane, 4, 5_000_000, false)],
+  )
+}
+
 const orders = [[0, 1, 2], [0, 2, 1], [1, 0, 2], [1, 2, 0], [2, 0, 1], [2, 1, 0]]
 
 fn race(beforehand: [Action], racing: [Action]) {
@@ -127,8 +151,9 @@ fn race(beforehand: [Action], racing: [Action]) {
     expect not possible.is_empty()
 
     // Several orders may give the same answers, so the history has to tell which it was.
-    stage.model =
-      copy possible.first_where(it => has_same_history(stage, it, :jane)) else possible[0]
+    fitting =
+      possible.first_where(guess => Person.all.all(it => has_same_history(stage, guess, it)))
+    stage.model = copy fitting else possible[0]
     expect_agreement(stage)
   })
 }

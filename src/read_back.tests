@@ -1,10 +1,12 @@
 // Reads back all that the agencies and the employer are shown, and compares it with the model.
+import extra/data_table { Query }
 import ../share/money { Money, Percent }
 import ../share/period { Period }
 import ./agencies
 import ./badges { Badge }
+import ./candidates
 import ./fees
-import ./history { Credit, Happening, Sender, Settlement }
+import ./history { Credit, Happening, Identity, Sender, Settlement }
 import ./model { Agency, File, Model, Person, Record }
 import ./register/agency_view { Earning, Outcome, Submission }
 import ./register/candidate { march }
@@ -16,6 +18,8 @@ import ./submissions
 pub fn expect_agreement(stage: Stage) {
   for agency in Agency.all { expect_agency_rows(stage, agency) }
   for person in Person.all { expect_history(stage, person) }
+  total = stage.hal.send(Server.candidates.list(Query {})).page.total
+  expect total == stage.model.files.count(it => not it.records.is_empty())
   scores = stage.hal.send(Server.agencies.list()).map(it => it.score)
   expect scores == Agency.all.map(agency => score(stage.model.files, agency))
 }
@@ -27,12 +31,11 @@ fn expect_agency_rows(stage: Stage, agency: Agency) {
   for person in Person.all {
     file = stage.model.files[Int(person)]
     (name, position) = ("{agency.name}'s name", "{agency.name}'s job")
-    email = "{person.name}+{agency.name}@example.org"
     for own in file.records.filter(it => it.author == agency.name) {
       outcome = Outcome.from_name(file.outcome(own, stage.model.today()).name) else never
       var row = Submission {
         name,
-        email,
+        email: typed_address(own),
         position,
         day: march(own.day),
         sent_at: Moment.epoch(),
@@ -54,7 +57,7 @@ fn expect_agency_rows(stage: Stage, agency: Agency) {
       paid_on = file.only(:payment).map(it => march(it.day))
       earned.push(Earning {
         name,
-        email,
+        email: typed_address(file.holders(hire.day)[0]),
         position,
         day,
         salary,
@@ -70,9 +73,12 @@ fn expect_agency_rows(stage: Stage, agency: Agency) {
   listed = recruiter.send(Server.submissions.list())
     .map(it => Submission { ..it, sent_at: Moment.epoch() })
   expect in_fixed_order(listed) == in_fixed_order(sent)
-  expect recruiter.send(Server.submissions.earnings()).sorted_by(it => it.email[..]) == earned
+  expect recruiter.send(Server.submissions.earnings()).sorted_by(it => it.email[..])
+    == earned.sorted_by(it => it.email[..])
   expect recruiter.send(Server.submissions.offer()).submissions_left == stage.model.left(agency)
 }
+
+fn typed_address(record: Record) -> Text { "{record.under.name}+{record.author}@example.org" }
 
 fn in_fixed_order(rows: [Submission]) -> List<Submission> {
   rows.sorted_by(it => (it.email[..], it.day, Int(it.outcome)))
@@ -81,17 +87,29 @@ fn in_fixed_order(rows: [Submission]) -> List<Submission> {
 // ## What the employer is shown
 
 fn expect_history(stage: Stage, person: Person) {
-  (file, id) = (stage.model.files[Int(person)], stage.id_of(person))
+  (file, id) = (stage.model.file(person), stage.id_of(person))
   expect (id == unknown_id) == file.records.is_empty()
   if file.records.is_empty() { return }
 
-  shown = stage.hal.send(Server.history.get(id))
+  shown = stage.hal.send(Server.history.get(stage.link_of(person)))
+  expect shown.id == id and shown.email == typed_address(file.under(file.person)[0])
+  if person != file.person { return }
+
+  others = file.people().filter(it => it != person)
+  expect shown.other_emails.sorted() == others.map(it => typed_address(file.under(it)[0]))
   expect shown.name == file.name()
   expect shown.standing == standing_on(file, stage.model.today())
-  expect shown.lines.size == file.records.size
-  for line in shown.lines {
-    record = file.records[line.number]
-    expect (line.day, line.what) == (march(record.day), happening(file, record))
+
+  // Each record is shown once, in the order that they happened. An undone merge may have a copy.
+  owners = Map.of(others, it => (stage.link_of(it), it))
+  records = shown.lines.map(line => file.under(owners.get(line.link) else person)[line.number])
+  expect records.map(it => it.turn)
+    == Set.of(file.records.sorted_by(it => (it.day, it.turn)).map(it => it.turn)).keys()
+  for i, line in shown.lines {
+    record = records[i]
+    expect (line.day, in_brief(line.what)) == (march(record.day), happening(file, record))
+    has_address = record.kind is :introduction | :refusal | :application and not others.is_empty()
+    expect line.address == if has_address { some(typed_address(record)) } else { none }
     expect line.day <= march(stage.model.today())
     expect line.recorded.name == if record.author == "admin" { "Admin" } else { record.author }
     expect (line.struck is not none) == record.is_struck
@@ -105,16 +123,28 @@ fn expect_history(stage: Stage, person: Person) {
 }
 
 pub fn has_same_history(stage: Stage, guess: Model, person: Person) -> Bool {
-  (file, id) = (guess.files[Int(person)], stage.id_of(person))
+  (file, id) = (guess.file(person), stage.id_of(person))
   if id == unknown_id { return file.records.is_empty() }
-  lines = stage.hal.send(Server.history.get(id)).lines.sorted_by(it => it.number)
-  lines.map(it => copy it.what) == file.records.map(it => happening(file, it))
+  lines = stage.hal.send(Server.history.get(id)).lines
+  lines.map(it => in_brief(it.what))
+    == file.records.sorted_by(it => (it.day, it.turn)).map(it => happening(file, it))
 }
+
+// The model knows the two in a merge only by their names and their Persons.
+fn in_brief(what: Happening) -> Happening {
+  :merge(kept, absorbed) = what else return what
+  :merge(
+    party(kept.name, kept.emails[0].cut('+').0),
+    party(absorbed.name, absorbed.emails[0].cut('+').0),
+  )
+}
+
+fn party(name: Str, person: Str) -> Identity { Identity { id: person, name, emails: [] } }
 
 fn happening(file: File, record: Record) -> Happening {
   match record.kind {
     :introduction if file.is_overturned(record) =>
-      :overturned_introduction(sender_of(record), period_of(record), false)
+      :overturned_introduction(sender_of(record), period_of(record), record.lost_in is not none)
     :introduction => :introduction(sender_of(record), period_of(record), rate_of(record))
     :refusal => :refused_submission(sender_of(record))
     :application => {
@@ -131,10 +161,14 @@ fn happening(file: File, record: Record) -> Happening {
     })
     :payment => :payment
     :renaming => :renaming(record.names.0, record.names.1)
+    :merge => :merge(
+      party(record.names.1, record.parties.1.name),
+      party(record.names.0, record.parties.0.name),
+    )
   }
 }
 
-fn standing_on(file: File, today: Int) -> Standing {
+pub fn standing_on(file: File, today: Int) -> Standing {
   if file.only(:hire) is some(hire) {
     return Standing { status: :hired, agency: hire.agency.map(badge_of) }
   }

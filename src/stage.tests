@@ -11,9 +11,11 @@ import ./entries
 import ./fees { made_up_fee }
 import ./hires
 import ./history { Settlement }
+import ./merges { Preview, made_up_preview }
 import ./model { Action, Agency, Answer, Calendar, Clerk, Model, Person, Record }
 import ./office { as_email, correcting, pass_days }
 import ./people { invited, new_recruiter }
+import ./read_back { standing_on }
 import ./register/candidate { march }
 import ./submissions
 
@@ -65,21 +67,21 @@ pub fn Stage.prepare(self, action: Action) -> Call? {
     :apply(clerk, person, day, insists) => {
       address = as_email("{person.name}+{clerk.name}@example.org")
       (name, note) = ("{clerk.name}'s name", "{clerk.name}'s note")
-      losers = @model.files[Int(person)].at_risk(day, day + @model.calendar.application_days - 1)
+      losers = @model.file(person).at_risk(day, day + @model.calendar.application_days - 1)
       accepted = if insists { some(warning(losers, "application")) } else { none }
       @client(clerk)
         .new_call(Server.entries.add_application(address, name, march(day), note, accepted))
     }
     :interview(clerk, person, day) => @client(clerk)
-      .new_call(Server.entries.add_interview(@id_of(person), march(day), "{clerk.name}'s note"))
+      .new_call(Server.entries.add_interview(@link_of(person), march(day), "{clerk.name}'s note"))
     :hire(clerk, person, day, cents, insists) => {
-      (id, salary) = (@id_of(person), Money.units(cents))
+      (id, salary) = (@link_of(person), Money.units(cents))
       var quoted = Settlement { day: march(day), salary, credit: none, was_direct: false }
       if id != unknown_id {
         quoted = @hal.send(Server.hires.quote(id, march(day), salary))
       }
 
-      losers = @model.files[Int(person)].made_after(day)
+      losers = @model.file(person).made_after(day)
       accepted = if insists { some(warning(losers, "hire")) } else { none }
       @client(clerk).new_call(Server.hires.add(id, Seen.of(quoted), "{clerk.name}'s job", accepted))
     }
@@ -89,9 +91,11 @@ pub fn Stage.prepare(self, action: Action) -> Call? {
       @client(clerk).new_call(Server.fees.pay(Seen.of(owed), march(day), "{clerk.name}'s note"))
     }
     :rename(clerk, person, name) =>
-      @client(clerk).new_call(correcting(@id_of(person), @model.files[Int(person)].name(), name))
+      @client(clerk).new_call(correcting(@link_of(person), @model.file(person).name(), name))
     :strike(clerk, person, number) =>
-      @client(clerk).new_call(Server.entries.strike_out(@id_of(person), number, "A slip"))
+      @client(clerk).new_call(Server.entries.strike_out(@link_of(person), number, "A slip"))
+    :merge(clerk, kept, absorbed) => @client(clerk)
+      .new_call(Server.merges.add(Seen.of(@preview(kept, absorbed)), "{clerk.name}'s note"))
     :set_deal(agency, deal) => {
       saved = copy @admin.send(Server.agencies.list())[Int(agency)]
       rate = Percent.units(deal.percent * 100)
@@ -114,6 +118,21 @@ pub fn Stage.prepare(self, action: Action) -> Call? {
   }
 }
 
+// Loads a merge's preview, which has to name the model's losers. If there's none, it makes one up.
+fn Stage.preview(self, kept: Person, absorbed: Person) -> Preview {
+  (id, other_id) = (@link_of(kept), @link_of(absorbed))
+  shown = @admin.send(Server.merges.preview(id, other_id)) catch _ {
+    return made_up_preview(id, other_id)
+  }
+
+  (whole, losers) = @model.file(kept).joined(@model.file(absorbed), @model.turn)
+  expect shown.losers.map(it => (copy it.agency.name, it.day))
+    == losers.map(it => (copy it.author, march(it.day)))
+  expect (shown.refusal is none) == whole.keeps_fee()
+  if shown.refusal is none { expect shown.standing == standing_on(whole, @model.today()) }
+  shown
+}
+
 // The warning that the model expects. The server accepts no other.
 fn warning(losers: [Record], cause: Str) -> Text {
   told = losers.map(it => "On {march(it.day)}, {it.author} was told that its introduction stands. ")
@@ -131,4 +150,17 @@ pub fn Stage.id_of(self, person: Person) -> Text {
   found = @hal.send(Server.candidates.list(Query { search: person.name })).page.rows
   expect found.size <= 1
   found.first()?.id else unknown_id
+}
+
+// The id that this address had before any merge.
+pub fn Stage.link_of(self, person: Person) -> Text {
+  id = @id_of(person)
+  if @model.file(person).person == person { return id }
+  for line in @hal.send(Server.history.get(id)).lines {
+    if line.what is :merge(_, absorbed) and absorbed.emails[0].starts_with(person.name) {
+      return absorbed.id
+    }
+  }
+
+  panic("a merge should name them")
 }
