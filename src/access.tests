@@ -8,6 +8,7 @@ import ./fees { made_up_fee }
 import ./hires
 import ./history { Settlement }
 import ./main { play }
+import ./merges { accepting, id_at, made_up_preview, preview_of, submit_at }
 import ./office {
   Office, applying, as_email, correcting, email_of, hire_on, id_of, insisting, insisting_on_hire,
   open_office, pass_days, submitting,
@@ -121,6 +122,7 @@ test "an agency can't tell that a rival was credited with its old candidate" wit
     hiring = Server.hires.add(id, calls.Seen.of(admin.send(quoting)), "Welder")
     _ = worlds.secretly(owner: admin, outsiders: [copy nora], () => admin.post_call(hiring))
     expect nora.send(quoting) fails e and e.kind is :forbidden
+    expect_no_merge(nora, id)
     expect nora.send(submitting("Jane")).outcome is :refused
   })
 }
@@ -156,6 +158,41 @@ test "an overturned agency can't tell an earlier hire from an earlier applicatio
       () => admin.post_call(insisting()),
     )
     expect nora.send(submitting("Jane")).outcome is :refused
+    expect_no_quote([copy nora], id)
+    expect_no_entry(nora, id)
+  })
+}
+
+test "an overturned agency can't tell if it lost in a merge, or which was kept" with scenarios {
+  set_time_limit(5m)
+  two_worlds.run(play, worlds => {
+    Office { admin, nora, wes, .. } = open_office()
+    _ = (submit_at(wes, :home), nora.send(submitting("Jane")))
+    (id, home_id) = (id_of(admin, "jane@example.org"), id_at(admin, :home))
+    _ = worlds.secretly_either(
+      owner: admin,
+      outsiders: [copy nora],
+      () => admin.post_call(accepting(admin.send(Server.merges.preview(home_id, id)))),
+      () => {
+        _ = admin.send(insisting())
+        admin.post_call(accepting(admin.send(Server.merges.preview(id, home_id))))
+      },
+    )
+    expect nora.send(submitting("Jane")).outcome is :refused
+    expect_no_quote([copy nora], id)
+    expect_no_entry(nora, id)
+  })
+}
+
+// It can tell by submitting the other address, since that's a repeat. So here it submits its own.
+test "an agency that keeps its introduction isn't told of a merge" with scenarios {
+  set_time_limit(5m)
+  two_worlds.run(play, except: ["POST /_calls/submissions/submit"], worlds => {
+    Office { admin, nora, wes, .. } = open_office()
+    _ = (submit_at(nora, :home), submit_at(wes, :work))
+    (id, merging) = (id_at(admin, :home), accepting(preview_of(admin)))
+    _ = worlds.secretly(owner: admin, outsiders: [copy nora], () => admin.post_call(merging))
+    expect submit_at(nora, :home).name == "J. Doe"
     expect_no_quote([copy nora], id)
     expect_no_entry(nora, id)
   })
@@ -229,7 +266,15 @@ fn expect_no_quote(outsiders: [TestClient], id: Str) {
   for outsider in outsiders {
     expect outsider.send(Server.hires.quote(id, march(1), 50_000)) fails e
       and e.kind is :forbidden | :signed_out
+    expect_no_merge(outsider, id)
   }
+}
+
+// So has a merge.
+fn expect_no_merge(outsider: TestClient, id: Str) {
+  expect outsider.send(Server.merges.preview(id, id)) fails e and e.kind is :forbidden | :signed_out
+  expect outsider.send(accepting(made_up_preview(id, id))) fails e
+    and e.kind is :forbidden | :signed_out
 }
 
 // Nor can it make up a payment or a hire, or guess at the name that the employer has.

@@ -5,9 +5,11 @@ import server/scenarios
 import ./agencies { set_limit }
 import ./candidates
 import ./employer { change_terms }
+import ./entries
 import ./fees { pay_newest_fee }
 import ./history
 import ./main { play_within }
+import ./merges { accepting }
 import ./office { Office, email_of, hire_on, id_of, open_office }
 import ./people
 import ./submissions
@@ -32,6 +34,9 @@ test "the employer's work needs no more memory after a flood of submissions" wit
 
     id = id_of(admin, "no7@")
     expect admin.send(Server.history.get(id)).lines.size == 1
+    shown = admin.send(Server.merges.preview(id, id_of(admin, "no8@")))
+    admin.send(accepting(shown))
+    admin.send(Server.entries.strike_out(id, 1, "Two people"))
     change_terms(admin, form => { form.currency = "EUR" })
     hire_on(admin, id, 1)
     pay_newest_fee(admin, 1)

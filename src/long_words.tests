@@ -38,6 +38,14 @@ test "no screen or dialog is made too wide by what's typed" with scenarios, test
     spills += spill(tab, "the refused agencies")
     tab.click("Cancel")
 
+    tab.click("Merge with another")
+    spills += spill(tab, "the namesakes")
+    tab.click(css("[role=option]"))
+    spills += spill(tab, "a merge")
+    tab.type("Reason", word.repeat(2))
+    tab.click("Merge and overturn")
+    spills += spill(tab, "a merged candidate")
+
     tab.click("Correct the name")
     spills += spill(tab, "a correction")
     tab.type("Full name", "M".repeat(100))
@@ -71,6 +79,6 @@ test "no screen or dialog is made too wide by what's typed" with scenarios, test
 
 // Names the parts that hold something wider than themselves. Only a table may, since it scrolls.
 fn spill(tab: BrowserTab, place: Str) -> List<Text> {
-  parts = ["html", "h1", "dialog", ".alert"].filter(it => tab.count(css(it)) > 0)
+  parts = ["html", "h1", "dialog", ".alert", "[role=option]"].filter(it => tab.count(css(it)) > 0)
   parts.filter(it => tab.overflows_horizontally(css(it))).map(it => "{place}: {it}")
 }
