@@ -175,7 +175,7 @@ pub fn save_apart(
 ) {
   // Between them they have all that was in it, and are sound if it was.
   proved require db.candidates.row(id) is some(whole)
-    and is_undoing_of(unseal(whole), kept, absorbed)
+    and (if is_undoing_of(unseal(whole), kept, absorbed) returns has_all { has_all })
     and if is_sound(unseal(whole)) { is_sound(kept) and is_sound(absorbed) }
 
   proved require state.undoes_fairly(tx, absorbed_id, absorbed)

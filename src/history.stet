@@ -102,7 +102,7 @@ export query get(staff: Staff, db: State, now: Now, id: Text) -> History {
         reason: it.reason,
         signature: Signature(db, it.stamp),
       }),
-      may_strike: access.is_admin(staff.role) and person.strike_refusal(entry) is none,
+      may_strike: access.is_admin(staff.role) and person.strike_refusal(position) is none,
     })
   }
 

@@ -41,7 +41,7 @@ fn Preview.new(db: State, staff: Staff, id: Str, other_id: Str, today: Date) -> 
     losers: kept.merge_would_overturn(absorbed)
       .map(it => Loser { agency: badges.of(agencies, it.pitch.agency_id), day: it.period.first }),
     standing: Standing(whole, today, agencies),
-    refusal: kept.merge_obstacle(absorbed).map(obstacle => match obstacle {
+    refusal: whole.merge_obstacle().map(obstacle => match obstacle {
       :both_hired => Refusal.both_hired
       :changed_fee(hire, would_owe) => Refusal.changed_fee(
         Settlement(hired, hire.day, hire.salary, hire.fee, agencies),

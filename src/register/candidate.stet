@@ -8,8 +8,12 @@ import time { Date }
 import /share/money { Salary }
 import /share/period { Period }
 import ./entry { Entry, Event, Fee, Hire, Introduction, Merge, Party, Renaming, Stamp, Strike }
-import ./matching { mailbox_key }
-import ./rules { introductions_take_turns, is_sound, keeps_history, others_keep_clear, stays_sound }
+import ./matching { is_among, mailbox_key }
+import ./rules {
+  but_for, came_under, describes, has_at, has_both, hires_credit_holders, introductions_take_turns,
+  is_merge_of, is_sound, is_undoing_of, keeps_history, others_keep_clear, payments_follow_hires,
+  stays_sound,
+}
 
 // The name is the current one, and the address is the main one. Each address's entries are in the
 // order that they were recorded.

@@ -125,3 +125,68 @@ spec fn Candidate.with_strike(self, number: Int, strike: Strike) -> Candidate {
   if 0 <= number < @entries.size { struck.entries[number].strike = strike }
   struck
 }
+
+spec fn Candidate.hire_count(self) -> Int {
+  @entries.count(entry => entry.event is :hire(_) and entry.strike is none)
+}
+
+spec fn Candidate.payment_count(self) -> Int {
+  @entries.count(entry => entry.event is :payment and entry.strike is none)
+}
+
+spec fn lost_in(entry: Entry, merge_id: Str) -> Bool {
+  entry.event is :introduction(it) and it.lost_in == merge_id
+}
+
+spec fn is_no_later(one: Entry, other: Entry) -> Bool {
+  (one.day, one.stamp.serial, one.stamp.at) <= (other.day, other.stamp.serial, other.stamp.at)
+}
+
+// The rival is a standing introduction or application that's still running on `day`, or a hire.
+spec fn Candidate.blocks(self, rival: Entry, day: Date) -> Bool {
+  match rival.event {
+    :introduction(it) => day <= it.period.last and @was_first(it)
+    :application(period) => day <= period.last and rival.strike is none
+    :hire(_) => rival.strike is none
+    else => false
+  }
+}
+
+// Something that came no later was in its way.
+spec fn Candidate.was_beaten(self, entry: Entry) -> Bool {
+  any rival in @entries { is_no_later(rival, entry) and @blocks(rival, entry.day) }
+}
+
+spec fn Candidate.stands(self, entry: Entry) -> Bool {
+  entry.event is :introduction(it) and @was_first(it)
+}
+
+// Each introduction that stood in `part` stands here too, unless it was beaten.
+spec fn Candidate.spares(self, part: Candidate) -> Bool {
+  every entry in part.entries {
+    if part.stands(entry) {
+      (@has_event(entry.event) and @stands(entry)) or @was_beaten(entry)
+    }
+  }
+}
+
+// No introduction that stands came after a hire, or after an application that was still running.
+spec fn Candidate.has_no_late_winner(self) -> Bool {
+  every entry in @entries {
+    every rival in @entries {
+      if @stands(entry) and rival.event is not :introduction(_) and @blocks(rival, entry.day) {
+        is_no_later(entry, rival)
+      }
+    }
+  }
+}
+
+// It differs from `before` only in introductions that had lost in that merge, and now stand.
+spec fn Candidate.only_restores(self, before: Candidate, merge_id: Str) -> Bool {
+  @entries.size == before.entries.size and every number, was in before.entries {
+    @entries[number] == was
+      or (lost_in(was, merge_id)
+        and @entries[number] == was.marked(none)
+        and @stands(@entries[number]))
+  }
+}

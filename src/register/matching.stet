@@ -12,6 +12,10 @@ pub fn mailbox_key(address: Str) -> Text {
   }
 }
 
+pub fn is_among(address: Str, others: [Text]) -> Bool {
+  others.any(other => mailbox_key(other) == mailbox_key(address))
+}
+
 const plus = ascii_set("+")
 
 // A tag follows a name, so a plus at the start doesn't begin one.

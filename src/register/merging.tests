@@ -150,7 +150,7 @@ test "a merge is refused if the same agency would earn at another rate" {
   introduce(edit one, "west", 5)
   _ = other.submit(Introduction { ..asking("west", 1), rate: 20.01 }, "", at(1, 9))
   one.hire(march(6), "Welder", each(Salary(50_000), Salary(1)), at(6, 9))
-  expect one.merge_obstacle(other) is some(:changed_fee(_, _))
+  expect one.pooled_with(other, "m").merge_obstacle() is some(:changed_fee(_, _))
 }
 
 test "a merge is refused if both have been hired" {
@@ -159,7 +159,8 @@ test "a merge is refused if both have been hired" {
   apply_on(edit other, 1)
   one.hire(march(2), "Welder", 50_000, at(2, 9))
   other.hire(march(2), "Welder", 50_000, at(2, 9))
-  expect one.merge_obstacle(other) == some(:both_hired) and merges(edit one, other) fails _
+  expect one.pooled_with(other, "m").merge_obstacle() == some(:both_hired)
+    and merges(edit one, other) fails _
 }
 
 test "a merge doesn't count as knowing a candidate" {

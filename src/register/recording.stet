@@ -191,8 +191,8 @@ pub fn Candidate.strike_out(edit self, number: Int, strike: Strike) {
       and introductions_take_turns(wanted))
   claim self == if fails { old self } else { wanted }
 
-  entry = @entries.get(number) else fail calls.not_found("There's no such entry.")
-  if @strike_refusal(entry) is some(reason) { fail calls.invalid(reason) }
+  if @entries.get(number) is none { fail calls.not_found("There's no such entry.") }
+  if @strike_refusal(number) is some(reason) { fail calls.invalid(reason) }
 
   // Without an application, whatever it overturned stands again.
   var struck = copy self
@@ -229,13 +229,14 @@ fn Candidate.is_promised_elsewhere(self, number: Int, period: Period) -> Bool {
   }
 }
 
-pub fn Candidate.strike_refusal(self, entry: Entry) -> Literal? {
+pub fn Candidate.strike_refusal(self, number: Int) -> Literal? {
+  entry = @entries[number]
   if entry.strike is not none { return "That has already been struck out." }
   match entry.event {
     :introduction(_) | :refused_submission(_) => "An agency's submission can't be struck out."
     :renaming(_) => "A correction can't be struck out. Correct the name again instead."
     :application(_) | :merge(_) if @hired() is not none => "Strike out the hire first."
-    :merge(_) if @entries.last_where(it => it.merge() is not none) != entry =>
+    :merge(_) if @entries.find_last_where(it => it.merge() is not none) != number =>
       "Strike out the later merge first."
     :hire(_) if @paid_on() is not none => "Strike out the payment first."
     else => none

@@ -5,7 +5,7 @@ import /share/money
 import /share/period { Period }
 import ./candidate { Candidate }
 import ./entry { Entry, Fee, Hire, Introduction, Party }
-import ./matching { mailbox_key }
+import ./matching { is_among }
 
 // A history begins empty, which is sound, so one that keeps to this is always sound.
 pub fn stays_sound(before: Candidate, after: Candidate) -> Bool {
@@ -39,7 +39,7 @@ pub fn others_keep_clear(person: Candidate, number: Int, period: Period) -> Bool
   }
 }
 
-fn hires_credit_holders(person: Candidate) -> Bool {
+pub fn hires_credit_holders(person: Candidate) -> Bool {
   person.entries.all(entry => {
     :hire(hire) = entry.event else return true
     entry.strike is not none or credits_holder(person, hire)
@@ -65,7 +65,7 @@ fn is_hired_and_paid_at_most_once(person: Candidate) -> Bool {
 }
 
 // A payment is for a hire that owes a fee, and isn't dated before it.
-fn payments_follow_hires(person: Candidate) -> Bool {
+pub fn payments_follow_hires(person: Candidate) -> Bool {
   person.entries.all(entry => {
     entry.event is not :payment or entry.strike is not none or person.has_earned_fee_by(entry.day)
   })
@@ -102,16 +102,28 @@ fn is_struck_out(was: Entry, now: Entry) -> Bool {
 pub fn is_merge_of(kept: Candidate, absorbed: Candidate, whole: Candidate) -> Bool {
   last = whole.entries.last() else return false
   :merge(merge) = last.event else return false
-  ours = kept.entries.map(entry => but_for(merge.id, entry, kept.email))
-  theirs = absorbed.entries.map(entry => but_for(merge.id, entry, absorbed.email))
-  both = whole.entries[..whole.entries.size - 1].map(entry => but_for(merge.id, entry, kept.email))
-  (both == ours + theirs or both == theirs + ours)
+  has_both(whole, kept, absorbed, merge.id)
+    and whole.entries.size == kept.entries.size + absorbed.entries.size + 1
     and last.strike is none
     and last.address is none
     and whole.email == kept.email
     and whole.name == kept.name
     and describes(merge.kept, kept)
     and describes(merge.absorbed, absorbed)
+}
+
+// It begins with the entries of one, and then those of the other.
+pub fn has_both(whole: Candidate, one: Candidate, other: Candidate, merge_id: Str) -> Bool {
+  (has_at(whole, 0, one, merge_id) and has_at(whole, one.entries.size, other, merge_id))
+    or (has_at(whole, 0, other, merge_id) and has_at(whole, other.entries.size, one, merge_id))
+}
+
+pub fn has_at(whole: Candidate, start: Size, part: Candidate, merge_id: Str) -> Bool {
+  every number, entry in part.entries {
+    whole.entries.get(start + number) is some(it)
+      and it.address is not none
+      and but_for(merge_id, it, "") == but_for(merge_id, entry, part.email)
+  }
 }
 
 // No hire stood, and the latest merge is struck out in both histories. Every other entry of `whole`
@@ -132,14 +144,13 @@ pub fn is_undoing_of(whole: Candidate, kept: Candidate, absorbed: Candidate) -> 
     and (absorbed.email, absorbed.name) == (merge.absorbed.email, merge.absorbed.name)
 }
 
-fn came_under(party: Party, entry: Entry) -> Bool {
+pub fn came_under(party: Party, entry: Entry) -> Bool {
   entry.address is some(address)
-    and (mailbox_key(address) == mailbox_key(party.email)
-      or party.other_emails.any(it => mailbox_key(address) == mailbox_key(it)))
+    and (is_among(address, [party.email]) or is_among(address, party.other_emails))
 }
 
 // An entry as it would be but for this merge, and with the address that it came under spelled out.
-fn but_for(merge_id: Str, entry: Entry, main_email: Str) -> Entry {
+pub fn but_for(merge_id: Str, entry: Entry, main_email: Str) -> Entry {
   match entry.event {
     :introduction(it) if it.lost_in == merge_id => Entry {
       ..entry,
@@ -154,7 +165,7 @@ fn but_for(merge_id: Str, entry: Entry, main_email: Str) -> Entry {
   }
 }
 
-fn describes(party: Party, person: Candidate) -> Bool {
+pub fn describes(party: Party, person: Candidate) -> Bool {
   gained = person.entries.filter_map(entry => {
     if entry.event is :merge(it) and entry.strike is none { some(it.absorbed.email) } else { none }
   })
