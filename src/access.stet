@@ -119,6 +119,9 @@ pub fn candidate_at(db: State, _: Staff, edit tx: Tx, email: Str, name: Str) -> 
 }
 
 pub fn stamp(edit tx: Tx) -> Stamp {
+  claim result.user_id == tx.user_id and result.at == tx.now
+  claim (tx.user_id, tx.role, tx.now) == old (tx.user_id, tx.role, tx.now)
+
   serial = tx.new_id()
   Stamp { user_id: tx.user_id, at: tx.now, serial }
 }

@@ -114,9 +114,6 @@ export mutation strike_out(
   position = person.places(current_id).find(Place { link: id, number })
     else fail calls.not_found("There's no such entry.")
   strike = Strike { reason, stamp: access.stamp(edit tx) }
-  prove not strike.reason.is_blank()
-    and strike.stamp.user_id == tx.user_id
-    and strike.stamp.at == tx.now
   if person.entries[position].event is :merge(_) {
     (other_id, other) = person.undo_merge(position, strike)
     prove other.entries.last()?.strike == strike

@@ -6,7 +6,7 @@ import ./access
 import ./badges { Badge }
 import ./history { Identity, Settlement }
 import ./register/candidate { trial_id }
-import ./register/entry { Merge }
+import ./register/entry { Entry, Merge }
 import ./standing { Standing }
 import ./state { Reason, State }
 
@@ -69,6 +69,8 @@ export mutation add(
   var (id, person) = access.candidate(db, staff, seen.value.kept.id)
   (other_id, other) = access.candidate(db, staff, seen.value.absorbed.id)
   merge = Merge { id: tx.new_id(), kept: person.as_party(id), absorbed: other.as_party(other_id) }
-  person.merge(other, merge, today, reason, access.stamp(edit tx))
+  stamp = access.stamp(edit tx)
+  person.merge(other, merge, today, reason, stamp)
+  prove person.entries.last() == Entry { day: today, event: :merge(merge), note: reason, stamp }
   access.save_merged(edit db, tx, id, other_id, person)
 }

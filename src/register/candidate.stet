@@ -1,7 +1,9 @@
 // A candidate's history, and whose claim it puts in force on each day.
 part definitions
 part merging
+part pooling
 part recording
+part undoing
 
 import calls
 import time { Date }
