@@ -58,4 +58,11 @@ with running_server() as (admin, log):
     assert len(admin.call("history/get", id=first["id"])["lines"]) == 1
     admin.call("entries/correct_name", id=first["id"], change={"was": first["name"], "now": "Jane"})
     assert admin.call("candidates/list", query={"search": "Jane"})["page"]["total"] == 1
+
+    shown = admin.call("merges/preview", id=first["id"], other_id=page["rows"][1]["id"])
+    admin.call("merges/add", seen=shown, reason="One person")
+    assert admin.call("agencies/list")[0]["score"]["sent"] == SUBMISSIONS - 1
+    merge = admin.call("history/get", id=first["id"])["lines"][-1]
+    admin.call("entries/strike_out", id=merge["link"], number=merge["number"], reason="Two people")
+    assert nora.call("submissions/offer")["submissions_left"] == 0
     print(f"the employer's screens still load after {SUBMISSIONS} submissions")

@@ -1,12 +1,10 @@
 #!/usr/bin/env python3
-"""Starts the built server on a store from before daily limits and corrected names.
-
-A build with the layout of saved/0002 wrote it. North has submitted one person, as "Candidate 17".
-"""
+"""Starts the built server on stores that older builds wrote."""
 from pathlib import Path
 
 from support.built_server import running_server
 
+# The layout of saved/0002, from before daily limits. North has submitted "Candidate 17".
 with running_server(Path(__file__).parent / "support/store_before_limits.zip") as (admin, _):
     [north] = admin.call("agencies/list")
     assert north["details"] == {"name": "North", "rate": 20, "is_paused": False, "daily_limit": 50}
@@ -15,3 +13,18 @@ with running_server(Path(__file__).parent / "support/store_before_limits.zip") a
     admin.call("entries/correct_name", id=person["id"], change={"was": "Candidate 17", "now": "Jane"})
     history = admin.call("history/get", id=person["id"])
     assert history["name"] == "Jane" and len(history["lines"]) == 2
+
+# The layout of saved/0003, from before merges. On one day, Jane Doe applied from work, and then
+# North submitted J. Doe at home. Their entries have no serials, and the application has no address.
+with running_server(Path(__file__).parent / "support/store_before_merges.zip") as (admin, _):
+    home, work = (row["id"] for row in admin.call("candidates/list", query={"sort": "name"})["page"]["rows"])
+    before = [admin.call("history/get", id=it)["lines"] for it in (home, work)]
+
+    shown = admin.call("merges/preview", id=home, other_id=work)
+    assert [loser["agency"]["name"] for loser in shown["losers"]] == ["North"]
+    admin.call("merges/add", seen=shown, reason="One person")
+    application, submission, merge = admin.call("history/get", id=work)["lines"]
+    assert (application["address"], submission["address"]) == ("jane@work.example", "jane@home.example")
+
+    admin.call("entries/strike_out", id=merge["link"], number=merge["number"], reason="Two people")
+    assert [admin.call("history/get", id=it)["lines"][:-1] for it in (home, work)] == before
