@@ -3,6 +3,7 @@
 ## Open questions
 - A merge can leave a hire with the same agency and amount but another rate, if the salary is tiny. Should it be accepted? It's refused, since a fee includes its rate.
 - An introduction may be overturned already when its candidate is merged with one whose application was recorded earlier on the same date. Should striking out everything that came before it restore it? It stays overturned until the merge is undone, like the merge's other losers.
+- Should a merge be refused if its hire could never be struck out afterward? That takes a backdated hire that overturned a later introduction, and a longer introduction by the credited agency under the other address, which covers that one's first day. It's accepted. Striking out the hire would then give two introductions a day, so that's refused, and so is undoing the merge.
 
 ## Rules that always hold
 ### Who may see and do what
