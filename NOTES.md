@@ -1,13 +1,12 @@
 # Notes
 
 ## Open questions
-- A merge can leave a hire with the same agency and amount but another rate, if the salary is tiny. Should it be accepted? It's refused, since a fee includes its rate.
-- An introduction may be overturned already when its candidate is merged with one whose application was recorded earlier on the same date. Should striking out everything that came before it restore it? It stays overturned until the merge is undone, like the merge's other losers.
-- Should a merge be refused if its hire could never be struck out afterward? That takes a backdated hire that overturned a later introduction, and a longer introduction by the credited agency under the other address, which covers that one's first day. It's accepted. Striking out the hire would then give two introductions a day, so that's refused, and so is undoing the merge.
+- Should an agency's statement tell the whole story, as the hiring team's does? That would show it its rivals, direct applications and interviews outside its periods, which the rules below forbid. So it leaves those out.
+- An agency may have submitted two addresses that were then merged. Should its statement list both, and open by either's link? That would tell it of the merge. So it has only the address of the introduction that earned the fee.
 
 ## Rules that always hold
 ### Who may see and do what
-- A **recruiter** works for one agency. They submit candidates in its name, and see its submissions and its fees.
+- A **recruiter** works for one agency. They submit candidates in its name, and see its submissions, its fees and their statements.
 - The **hiring team** sees the whole register. They record direct applications, interviews and hires, correct candidates' names, and invite recruiters.
 - An **admin** can also set the terms, add agencies, set their rates and daily limits, record payments, merge candidates, strike out mistakes and give roles.
 - Nobody else sees anything, and nobody joins without an invitation.
@@ -27,6 +26,8 @@
 - A hire credits no agency if a direct application was in force.
 - Nobody is hired twice. A hire closes the candidate's file, and later submissions earn nothing.
 - No fee is paid twice.
+- A statement's figures and payment always agree with that fee's row.
+- Opening a statement records nothing.
 
 ### Merges
 - An address belongs to just one candidate at a time, and nobody is merged with themselves.
@@ -72,6 +73,16 @@
 - The currency can't be changed while any hire stands.
 - A recruiter can't move to another agency or to the hiring team. They need a new account.
 
+### Statements
+- Each row under Fees and Earnings links to its statement, which reads well on a phone and prints without menus or buttons. The hiring team can open any, and a recruiter their agency's, even while it's paused.
+- A statement names the agency, the candidate, their address and the position. It gives the day of the hire, the salary, the rate, the fee, and whether that's owed or when it was paid.
+- It then lists the submissions, applications and interviews through the day of the hire, and the hire. They're oldest first, and on one date in the order recorded. Notes and struck-out entries are left out.
+- A submission says which agency sent it and what became of it. An introduction has its period, even if it was overturned, and the one that earned the fee is marked.
+- The hiring team's copy has the current name, the main address and the hire's position, and says that it isn't for an agency.
+- An agency's copy has the name, address and position that it typed for the introduction that earned the fee. It lists only its own submissions of that address, the interviews in those of their periods that stand, and the hire.
+- Both sides have the same link, which holds the address that the agency typed, and each gets its own copy. For the hiring team, any of the candidate's addresses will do.
+- A link says that there's no such fee while no hire stands, if the hire owes none, or if it's another agency's. It works again once another hire owes one.
+
 ### Merging
 - An admin merges another candidate into the one on the screen, with a reason, and picks them from the namesakes or by a search. A merged candidate can be merged again.
 - The admin is first shown both names, all the addresses, each introduction that would be overturned and who would hold the candidate today. If any of that changes before they accept, nothing is recorded and they're shown it again.
@@ -79,7 +90,9 @@
 - Its history has every entry of both, and the merge. While a candidate has several addresses, each submission and application shows the one that it came under. An application that's recorded from their own screen comes under the main one.
 - A merge goes through the standing introductions of both, even ended ones, oldest first. It overturns each that was made during an earlier one that still stands, even the same agency's, or during a direct application's period, or after the hire. On the same date, whichever was recorded first came first.
 - A loser loses its whole period and blocks nobody, and its agency sees "Overturned". It stays so until the merge is undone, whatever else is struck out. No refusal becomes an introduction.
-- A merge is refused if both have a standing hire. If one has, it's refused where that hire would then owe a different fee, counting no fee as one. The admin is shown both fees, and told to strike out the hire first.
+- An introduction that's overturned already still loses in a merge to the other candidate's application, if that was recorded earlier on the same date. It too stays overturned until the merge is undone.
+- A merge is refused if both have a standing hire. If one has, it's refused where that hire would then owe a different fee, counting no fee as one, and even the same amount at another rate. The admin is shown both fees, and told to strike out the hire first.
+- A merge is also refused if striking out its hire afterward would make two introductions share a day. The preview says so, and tells the admin to strike out the hire first.
 - The rules on repeats and interviews apply across all the addresses.
 
 ### Undoing a merge
