@@ -5,7 +5,7 @@ import ./entries
 import ./fees { pay_newest_fee }
 import ./history
 import ./main { play, rows, verdict }
-import ./merges { apply_at, east, id_at, merge, submit_at, two_janes }
+import ./merges { apply_at, east, id_at, janes_with_backdated_hire, merge, submit_at, two_janes }
 import ./office { Office, as_email, hire_on, open_office, outcomes, pass_days }
 import ./register/candidate { march }
 
@@ -198,5 +198,17 @@ test "a merge that would move a fee shows both, and works once the hire is struc
     hire_on(hal, id, 6)
     tab.reload()
     expect verdict(tab).starts_with("North is owed $10,000.00")
+  })
+}
+
+test "the preview says so if the hire couldn't be struck out after the merge" with test_tabs {
+  play(() => {
+    admin = janes_with_backdated_hire().admin
+    tab = admin.open_tab("/candidates/{id_at(admin, :work)}")
+    pick_home(tab)
+    expect preview(tab)[2..] == [
+      "They can't be merged, since striking out the hire afterward would make two introductions share a day. Strike out the hire first.",
+    ]
+    expect tab.is_disabled("Merge and overturn")
   })
 }

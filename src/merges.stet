@@ -12,7 +12,10 @@ import ./state { Reason, State }
 
 pub data Loser { agency: Badge, day: Date }
 
-pub type Refusal = both_hired | changed_fee(as_it_is: Settlement, as_it_would_be: Settlement)
+pub type Refusal =
+  | both_hired
+  | changed_fee(as_it_is: Settlement, as_it_would_be: Settlement)
+  | stuck_hire
 
 // All that an admin is shown before they accept a merge.
 pub data Preview {
@@ -47,6 +50,7 @@ fn Preview.new(db: State, staff: Staff, id: Str, other_id: Str, today: Date) -> 
         Settlement(hired, hire.day, hire.salary, hire.fee, agencies),
         Settlement(whole, hire.day, hire.salary, would_owe, agencies),
       )
+      :stuck_hire => Refusal.stuck_hire
     }),
   }
 }

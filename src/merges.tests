@@ -5,6 +5,7 @@ import server/scenarios { TestClient }
 import ../share/period { Period }
 import ./agencies { add_agency }
 import ./candidates
+import ./employer { change_terms }
 import ./entries
 import ./fees { pay_newest_fee }
 import ./hires
@@ -71,6 +72,24 @@ pub fn two_janes() -> Office {
   pass_days(4)
   _ = submit_at(cast.wes, :work)
   pass_days(1)
+  cast
+}
+
+// North holds home from March 1 to 10, and work from the 2nd to the 4th. Work's hire on the 3rd has
+// overturned West's introduction of the 6th, which is today.
+pub fn janes_with_backdated_hire() -> Office {
+  cast = open_office()
+  Office { admin, nora, wes, .. } = cast
+  _ = submit_at(nora, :home)
+  change_terms(admin, form => { form.introduction_days = 3 })
+  pass_days(1)
+  _ = submit_at(nora, :work)
+  pass_days(4)
+  _ = submit_at(wes, :work)
+  id = id_at(admin, :work)
+  quoted = Seen.of(admin.send(Server.hires.quote(id, march(3), 50_000)))
+  warning = "On 2027-03-06, West was told that its introduction stands. This earlier hire would overturn it."
+  admin.send(Server.hires.add(id, quoted, "Welder", warning))
   cast
 }
 
@@ -214,6 +233,22 @@ test "a merge is refused if it would move a fee, or if both were hired" {
     expect (preview_of(admin).refusal == some(:both_hired)) == are_both_hired
     expect merge(admin) fails e and e.message.contains("Strike out")
     expect outcomes(wes) == [:hired]
+  })
+}
+
+test "a merge is refused until a hire is struck out, if that couldn't be done afterward" {
+  (kept, other) = each((Address.work, Address.home), (Address.home, Address.work))
+  play(() => {
+    Office { admin, hal, nora, wes } = janes_with_backdated_hire()
+    expect preview_of(admin, kept, other).refusal == some(:stuck_hire)
+    expect merge(admin, kept, other) fails e and e.message.ends_with("Strike out the hire first.")
+    expect outcomes(nora) == [:hired, :protected] and outcomes(wes) == [:overturned]
+
+    admin.send(Server.entries.strike_out(id_at(admin, :work), 2, "To merge them"))
+    expect merge(admin, kept, other) == ["North 2", "West 6"]
+    hire_on(hal, id_at(hal, kept), 3)
+    [fee] = hal.send(Server.fees.list()) else panic("there should be one fee")
+    expect fee.credit.agency.name == "North" and fee.credit.amount == 10_000 and fee.paid_on is none
   })
 }
 

@@ -179,7 +179,13 @@ pub fn File.joined(self, other: File, turn: Int) -> (File, List<Record>) {
   (whole, losers)
 }
 
-pub fn File.keeps_fee(self) -> Bool {
+// Whether two files that have been joined may stay so.
+pub fn File.may_be_merged(self) -> Bool {
+  unhired = File { ..self, records: @records.filter(it => it.kind is not :hire) }
+  @keeps_fee() and not unhired.has_shared_day()
+}
+
+fn File.keeps_fee(self) -> Bool {
   @all(:hire).size <= 1 and @all(:hire).all(hire => {
     (agency, percent, _) = @quote(hire.day)
     agency == hire.agency and percent == hire.percent
@@ -215,6 +221,7 @@ data Preview {
   losers: List<Record>,
   holders: List<Record>,
   hires: List<Record>,
+  may_be_merged: Bool,
   direct_until: Int?,
 }
 
@@ -227,6 +234,7 @@ fn Model.preview(self, kept: Person, absorbed: Person) -> Preview {
     losers,
     holders: whole.holders(today),
     hires: whole.all(:hire),
+    may_be_merged: whole.may_be_merged(),
     direct_until: if whole.is_direct(today) {
       whole.all(:application).map(it => it.last).max()
     } else {
@@ -238,7 +246,7 @@ fn Model.preview(self, kept: Person, absorbed: Person) -> Preview {
 fn Model.merge(edit self, kept: File, absorbed: File) -> Answer {
   if kept.records.is_empty() or absorbed.records.is_empty() or kept == absorbed { return :declined }
   var (whole, _) = kept.joined(absorbed, @turn)
-  if not whole.keeps_fee() { return :declined }
+  if not whole.may_be_merged() { return :declined }
   whole.records.push(Record {
     kind: :merge,
     author: "admin",

@@ -114,6 +114,24 @@ test "a merge races a submission and a hire, one for each candidate" {
   )
 }
 
+test "a merge races a hire that it would leave stuck, and the striking out of that" {
+  race(
+    [
+      :set_calendar(Calendar { introduction_days: 5 }),
+      :submit(:north, :omar),
+      :set_calendar(Calendar { introduction_days: 1 }),
+      :next_day,
+      :submit(:north, :jane),
+      :next_day,
+      :submit(:west, :jane),
+    ],
+    [
+      :merge(:admin, :jane, :omar), :hire(:admin, :jane, 2, 5_000_000, true),
+      :strike(:admin, :jane, 2),
+    ],
+  )
+}
+
 test "three merges race, and two of them are opposites" {
   race(
     [:submit(:north, :jane), :submit(:west, :omar), :submit(:east, :pia)],

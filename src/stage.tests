@@ -128,7 +128,7 @@ fn Stage.preview(self, kept: Person, absorbed: Person) -> Preview {
   (whole, losers) = @model.file(kept).joined(@model.file(absorbed), @model.turn)
   expect shown.losers.map(it => (copy it.agency.name, it.day))
     == losers.map(it => (copy it.author, march(it.day)))
-  expect (shown.refusal is none) == whole.keeps_fee()
+  expect (shown.refusal is none) == whole.may_be_merged()
   if shown.refusal is none { expect shown.standing == standing_on(whole, @model.today()) }
   shown
 }

@@ -40,6 +40,8 @@ pub fn Candidate.merge(
       fail calls.invalid("Both have been hired. Strike out one of the hires first.")
     some(:changed_fee(_, _)) =>
       fail calls.invalid("That would change the fee for the hire. Strike out the hire first.")
+    some(:stuck_hire) =>
+      fail calls.invalid("The hire could then never be struck out. Strike out the hire first.")
     none => {}
   }
 
@@ -63,7 +65,7 @@ proof fn counts_hires(person: Candidate) {
   claim if is_sound(person) { 0 <= person.payment_count() <= person.hire_count() }
 }
 
-pub type Obstacle = both_hired | changed_fee(hire: Hire, would_owe: Fee?)
+pub type Obstacle = both_hired | changed_fee(hire: Hire, would_owe: Fee?) | stuck_hire
 
 // What stops a history that `pooled_with` made from being saved.
 pub fn Candidate.merge_obstacle(self) -> Obstacle? {
@@ -73,7 +75,16 @@ pub fn Candidate.merge_obstacle(self) -> Obstacle? {
   if @entries.count(entry => entry.hire() is not none) > 1 { return :both_hired }
   hire = try @hired()
   would_owe = @fee_on(hire.day, hire.salary)
-  if would_owe == hire.fee { none } else { :changed_fee(hire, would_owe) }
+  if would_owe != hire.fee { return :changed_fee(hire, would_owe) }
+  if @is_hire_stuck() { :stuck_hire } else { none }
+}
+
+// Whether striking out the hire would restore an introduction whose days belong to another.
+fn Candidate.is_hire_stuck(self) -> Bool {
+  number = @entries.find_where(entry => entry.hire() is not none) else return false
+  var trial = copy self
+  trial.entries[number].strike = Strike { reason: "", stamp: @entries[number].stamp }
+  trial.has_shared_day()
 }
 
 // The address that an entry came under.

@@ -153,6 +153,28 @@ test "a merge is refused if the same agency would earn at another rate" {
   expect one.pooled_with(other, "m").merge_obstacle() is some(:changed_fee(_, _))
 }
 
+test "a merge is refused just where its hire could then not be struck out" {
+  // Home's introduction runs through the 10th. Work's hire has overturned West's.
+  (west_day, is_paid) = (each(6, 10, 11), each(false, true))
+  var one = work(), other = home()
+  introduce(edit other, "north", 1)
+  _ = candidate.submits(edit one, "north", 2, days: 3)
+  introduce(edit one, "west", west_day)
+  one.hire(march(3), "Welder", 50_000, at(12, 9))
+  if is_paid { one.pay(march(12), "", at(12, 10)) }
+  if each(false, true) { (one, other) = (other, one) }
+
+  if west_day <= 10 {
+    expect one.pooled_with(other, "m").merge_obstacle() == some(:stuck_hire)
+    expect merges(edit one, other) fails _
+  } else {
+    merges(edit one, other)
+    if is_paid { candidate.strikes(edit one, 4) }
+    candidate.strikes(edit one, 3)
+    expect one.fee_on(march(11), 50_000)?.agency_id == "west"
+  }
+}
+
 test "a merge is refused if both have been hired" {
   var one = work(), other = home()
   apply_on(edit one, 1)
