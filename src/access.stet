@@ -2,13 +2,14 @@
 // test the user themselves.
 import calls
 import time { Date }
-import server/backend { Staff, Tx }
+import server/backend { Staff, Tx, User }
 import server/private_rows { Private }
 import ./register/matching
 import ./register/agency_view { Earning, Submission }
 import ./register/candidate { Candidate }
 import ./register/entry { Introduction, Stamp }
 import ./register/rules { is_merge_of, is_sound, is_undoing_of, keeps_history, stays_sound }
+import ./register/statement { Statement, whole_statement }
 import ./roles { Role }
 import ./state { Agency, State }
 
@@ -210,6 +211,21 @@ pub fn own_earnings(db: State, viewer: Recruiter) -> List<Earning> {
   }
 
   found.sorted_by(it => (it.day, it.email[..])).reversed()
+}
+
+// The hiring team gets any fee's whole statement, and a recruiter their agency's own copy.
+pub fn statement_at(db: State, user: User, address: Str) -> Statement? {
+  found = db.candidates.find(it => it.mailbox, matching.mailbox_key(address))
+  if user.role >= Role.staff.rank() {
+    (_, stored) = try found
+    return whole_statement(unseal(stored), id => {
+      db.agencies.get(id)?.name else panic("no agency is removed")
+    })
+  }
+
+  viewer = recruiter(db, user.id)
+  (_, stored) = try found
+  agency_view.own_statement(unseal(stored), viewer.agency_id, viewer.agency.name, address)
 }
 
 // An admin can lower a limit to less than has been used.

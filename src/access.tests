@@ -291,7 +291,7 @@ fn expect_no_entry(outsider: TestClient, id: Str) {
 // List what a lower role may use after `except`, so that a route that's added later is refused too.
 const only_for_staff = """
   /_calls/* except /_calls/submissions/* /_calls/account/* /_calls/reset/* /_calls/session
-  /_calls/sign_out
+  /_calls/sign_out /_calls/statements/get
   """
 
 const only_for_admins = """

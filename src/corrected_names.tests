@@ -37,7 +37,7 @@ test "the employer goes by a corrected name, and the agency by its own" with tes
     tab.visit("/candidates?search=Candidate%2017")
     expect tab.count(css(".row-link")) == 0
 
-    fee = "Mar 1, 2027 | $10,000.00 20% of $50,000.00 | Owed"
+    fee = "Mar 1, 2027 | $10,000.00 20% of $50,000.00 | Owed | Statement"
     expect rows(hal.open_tab("/fees")) == ["Jane Doe Welder | North | {fee}"]
     expect rows(nora.open_tab("/earnings")) == ["Candidate 17 Welder | {fee}"]
     expect nora.open_tab("/submissions").texts(css("tbody strong")) == ["Candidate 17"]

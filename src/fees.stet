@@ -14,6 +14,7 @@ import ./state { Note, State }
 pub data Placement {
   key id: Text,  // the candidate's
   name: Text,
+  address: Text,  // as the credited agency typed it, for a link that both sides can follow
   position: Text,
   day: Date,
   salary: Money,
@@ -26,13 +27,16 @@ pub Placement is fields.Fields
 // This is none unless they were hired through an agency.
 fn placement(id: Str, person: Candidate, agencies: Badges) -> Placement? {
   hire = try person.hired()
+  fee = try hire.fee
+  :agency(introduction) = person.holder_on(hire.day) else panic("a fee goes to the holder")
   Placement {
     id,
     name: person.name,
+    address: introduction.pitch.email,
     position: hire.position,
     day: hire.day,
     salary: hire.salary,
-    credit: Credit(try hire.fee, agencies),
+    credit: Credit(fee, agencies),
     paid_on: person.paid_on(),
   }
 }

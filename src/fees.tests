@@ -32,6 +32,7 @@ pub fn made_up_fee(id: Str) -> Placement {
   Placement {
     id,
     name: "Jane",
+    address: "jane@example.org",
     position: "Welder",
     day: march(1),
     salary: 50_000,
@@ -48,9 +49,9 @@ test "an admin records a payment, which moves a fee from owed to paid" with test
     tab.click("Save")
     expect stats(tab) == ["Owed $20,675.18", "Paid $8,000.00", "Hires 3"]
     expect rows(tab) == [
-      "Pia Welder | West | Mar 3, 2027 | $10,675.18 17.5% of $61,001.00 | Owed Record payment",
-      "Jane Welder | North | Mar 2, 2027 | $10,000.00 20% of $50,000.00 | Owed Record payment",
-      "Omar Welder | North | Mar 4, 2027 | $8,000.00 20% of $40,000.00 | Paid Mar 4, 2027",
+      "Pia Welder | West | Mar 3, 2027 | $10,675.18 17.5% of $61,001.00 | Owed Record payment | Statement",
+      "Jane Welder | North | Mar 2, 2027 | $10,000.00 20% of $50,000.00 | Owed Record payment | Statement",
+      "Omar Welder | North | Mar 4, 2027 | $8,000.00 20% of $40,000.00 | Paid Mar 4, 2027 | Statement",
     ]
     tab.click("Omar")
     expect verdict(tab).starts_with("North was paid $8,000.00")
@@ -80,8 +81,8 @@ test "each agency sees its own fees, and whether they've been paid" with test_ta
     tab = nora.open_tab("/earnings")
     expect stats(tab) == ["Owed $10,000.00", "Paid $8,000.00", "Hires 2"]
     expect rows(tab) == [
-      "Omar Welder | Mar 4, 2027 | $8,000.00 20% of $40,000.00 | Paid Mar 4, 2027",
-      "Jane Welder | Mar 2, 2027 | $10,000.00 20% of $50,000.00 | Owed",
+      "Omar Welder | Mar 4, 2027 | $8,000.00 20% of $40,000.00 | Paid Mar 4, 2027 | Statement",
+      "Jane Welder | Mar 2, 2027 | $10,000.00 20% of $50,000.00 | Owed | Statement",
     ]
     expect stats(wes.open_tab("/earnings")) == ["Owed $10,675.18", "Paid $0.00", "Hires 1"]
   })

@@ -14,6 +14,7 @@ import ./merges
 import ./people
 import ./reset
 import ./state { database }
+import ./statements
 import ./submissions
 
 // To keep one user from filling the server, add `calls_per_tenant` (`stet doc OVERLOAD`).
@@ -36,6 +37,7 @@ pub fn add(edit router: backend.Router) {
   merges.add_routes(edit router)
   people.add_routes(edit router)
   reset.add_routes(edit router)
+  statements.add_routes(edit router)
   submissions.add_routes(edit router)
   backend.add_sign_out(edit router, database)
   router.background(() => account_mail.send_links(database))

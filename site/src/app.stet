@@ -14,6 +14,7 @@ import ./fees_screen
 import ./people_screen
 import ./reset_screens
 import ./sign_in { SignInForm }
+import ./statement_screen
 import ./submissions_screen
 import ./terms_screen
 

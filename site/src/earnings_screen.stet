@@ -3,7 +3,7 @@ import locale
 import extra/data_table { column }
 import ../../src/account
 import ../../src/submissions
-import ./fee_parts { FeeAmount, FeeTotals, PaymentStatus }
+import ./fee_parts { FeeAmount, FeeTotals, PaymentStatus, StatementLink }
 import ./layout { Shell }
 
 view EarningsScreen() at "/earnings" in Shell {
@@ -14,6 +14,7 @@ view EarningsScreen() at "/earnings" in Shell {
     column("day", "Hired"),
     column("amount", "Fee"),
     column("paid_on", "Payment"),
+    data_table.actions_column("Statement", width: 112),
   ]
   live table = data_table.table(@earned, it => it.email, @columns)
 
@@ -39,6 +40,7 @@ view EarningsScreen() at "/earnings" in Shell {
           salary={row.salary}
           currency={@me.currency}
         />
+        "actions" => <StatementLink address={row.email} name={row.name}/>
         else => <PaymentStatus paid_on={row.paid_on}/>
       }
     }

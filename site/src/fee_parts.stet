@@ -30,3 +30,7 @@ pub view PaymentStatus(paid_on: Date?) {
     <span class="status warning">"Owed"</span>
   }
 }
+
+pub view StatementLink(address: Str, name: Str) {
+  <a href="/statements/{address}" aria-label="Statement for {name}">"Statement"</a>
+}

@@ -5,7 +5,7 @@ import extra/data_table { column }
 import widgets/dialog
 import ../../src/account { Me }
 import ../../src/fees { Placement }
-import ./fee_parts { FeeAmount, FeeTotals, PaymentStatus }
+import ./fee_parts { FeeAmount, FeeTotals, PaymentStatus, StatementLink }
 import ./forms { DayField, DialogButtons, Field }
 import ./labels { AgencyLabel }
 import ./layout { Shell }
@@ -20,6 +20,7 @@ view FeesScreen() at "/fees" in Shell {
     column("day", "Hired"),
     column("credit.amount", "Fee"),
     column("paid_on", "Payment"),
+    data_table.actions_column("Statement", width: 112),
   ]
   live table = data_table.table(@placements, it => it.id, @columns)
 
@@ -48,6 +49,7 @@ view FeesScreen() at "/fees" in Shell {
           salary={row.salary}
           currency={@me.currency}
         />
+        "actions" => <StatementLink address={row.address} name={row.name}/>
         else => <Payment placement={row} me={@me}/>
       }
     }

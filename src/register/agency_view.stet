@@ -7,7 +7,9 @@ import /share/money { Money, Rate, Salary }
 import /share/period { Period }
 import ./candidate { Candidate, is_from }
 import ./entry { Entry, Fee, Hire, Introduction, Pitch }
+import ./matching { is_among }
 import ./rules { is_sound }
+import ./statement { Statement }
 
 pub type Outcome = protected | hired | ended | overturned | refused
 
@@ -154,4 +156,12 @@ pub fn earning(person: Candidate, agency_id: Str) -> Earning? {
     amount,
     paid_on: person.paid_on(),
   }
+}
+
+// This is none unless the hire credits that agency, for an introduction at that address. To answer
+// for a candidate's other addresses would tell it of a merge.
+pub fn own_statement(person: Candidate, agency_id: Str, agency: Str, address: Str) -> Statement? {
+  earned = try earning(person, agency_id)
+  if not is_among(address, [earned.email]) { return none }
+  Statement { agency, earning: earned }
 }
