@@ -9,7 +9,7 @@ import ./candidate { Candidate, is_from }
 import ./entry { Entry, Fee, Hire, Introduction, Pitch }
 import ./matching { is_among }
 import ./rules { is_sound }
-import ./statement { Statement }
+import ./statement { Statement, story }
 
 pub type Outcome = protected | hired | ended | overturned | refused
 
@@ -163,5 +163,21 @@ pub fn earning(person: Candidate, agency_id: Str) -> Earning? {
 pub fn own_statement(person: Candidate, agency_id: Str, agency: Str, address: Str) -> Statement? {
   earned = try earning(person, agency_id)
   if not is_among(address, [earned.email]) { return none }
-  Statement { agency, earning: earned }
+  entries = own_entries(person, agency_id, address)
+  Statement { agency, earning: earned, steps: story(person, entries, earned.day, _ => agency) }
+}
+
+// The agency's submissions of that address, and the interviews and the hire in their periods.
+fn own_entries(person: Candidate, agency_id: Str, address: Str) -> List<Entry> {
+  periods = person.entries
+    .filter(entry => is_own(entry, agency_id, address))
+    .filter_map(entry => person.standing(entry)?.period)
+  person.entries.filter(entry => match entry.event {
+    :interview | :hire(_) => periods.any(period => period.covers(entry.day))
+    else => is_own(entry, agency_id, address)
+  })
+}
+
+fn is_own(entry: Entry, agency_id: Str, address: Str) -> Bool {
+  entry.pitch() is some(pitch) and pitch.agency_id == agency_id and is_among(address, [pitch.email])
 }
