@@ -68,6 +68,11 @@ td dialog { white-space: normal; text-align: start }
 
 .explainer small { white-space: normal }
 
+/* The look leaves the account's menu on a printout, and a statement has none. */
+@media print {
+  .shell:has(.statement) > header { display: none }
+}
+
 /* Signing in */
 .lobby { padding-top: 10vh }
 .sign-in { width: 100%; max-width: 24rem; margin-inline: auto }

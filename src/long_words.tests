@@ -58,7 +58,7 @@ test "no screen or dialog is made too wide by what's typed" with scenarios, test
 
     tab.click("Strike out: Hired as {word} on Mar 1, 2027")
     spills += spill(tab, "a strike")
-    for path in ["/candidates", "/agencies", "/people", "/fees"] {
+    for path in ["/candidates", "/agencies", "/people", "/statements/{addresses[0]}", "/fees"] {
       tab.visit(path)
       spills += spill(tab, path)
     }
@@ -68,17 +68,19 @@ test "no screen or dialog is made too wide by what's typed" with scenarios, test
 
     agency_tab = recruiter.open_tab("/")
     agency_tab.resize(width, 800)
-    for path in ["/submissions", "/earnings"] {
+    for path in ["/submissions", "/earnings", "/statements/{addresses[0]}"] {
       agency_tab.visit(path)
       spills += spill(agency_tab, path)
     }
 
-    expect spills == []
+    expect agency_tab.count(css(".statement")) == 1 and spills == []
   })
 }
 
 // Names the parts that hold something wider than themselves. Only a table may, since it scrolls.
 fn spill(tab: BrowserTab, place: Str) -> List<Text> {
-  parts = ["html", "h1", "dialog", ".alert", "[role=option]"].filter(it => tab.count(css(it)) > 0)
+  parts = ["html", "h1", "dialog", ".alert", "[role=option]", ".statement"].filter(
+    it => tab.count(css(it)) > 0
+  )
   parts.filter(it => tab.overflows_horizontally(css(it))).map(it => "{place}: {it}")
 }

@@ -248,3 +248,16 @@ test "after a merge, an agency's statement keeps to the address that earned the 
     expect steps(old_whole) == steps(whole) and has_no_fee(old_own)
   })
 }
+
+test "a statement prints without menus, buttons or links" with test_tabs {
+  width = each(1280, 390)
+  play(() => {
+    for tab in both_copies(jane_is_hired()) {
+      tab.resize(width, 800)
+      expect ["nav", "button", "a"].all(it => tab.is_visible(css(it)))
+      tab.set_printing(true)
+      expect not ["nav", "button", "a"].any(it => tab.is_visible(css(it)))
+      expect facts(tab).starts_with(jane) and steps(tab).size == 4
+    }
+  })
+}
