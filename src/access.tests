@@ -15,6 +15,7 @@ import ./office {
 }
 import ./people { invited, new_recruiter }
 import ./register/candidate { march }
+import ./statements
 import ./submissions
 
 // This fails if an agency can see or change what's another's, or use what's only for staff. It
@@ -123,6 +124,7 @@ test "an agency can't tell that a rival was credited with its old candidate" wit
     _ = worlds.secretly(owner: admin, outsiders: [copy nora], () => admin.post_call(hiring))
     expect nora.send(quoting) fails e and e.kind is :forbidden
     expect_no_merge(nora, id)
+    expect_no_statement(nora, "jane@example.org")
     expect nora.send(submitting("Jane")).outcome is :refused
   })
 }
@@ -212,6 +214,7 @@ test "an agency can't tell what the employer wrote, even about its own candidate
     )
     expect nora.send(submitting("Jane")).last_interview == march(1)
     expect nora.send(Server.submissions.earnings()).map(it => it.paid_on) == [some(march(1))]
+    expect nora.send(Server.statements.get("jane@example.org")).steps.size == 3
     expect_no_quote([nora, wes], id)
   })
 }
@@ -259,6 +262,54 @@ test "an agency can't tell of an interview on the day before its period, or the 
     expect_no_quote([copy nora], id)
     expect_no_entry(nora, id)
   })
+}
+
+test "an agency's statement doesn't tell it who came before, or what else happened" with scenarios {
+  set_time_limit(5m)
+  two_worlds.run(play, worlds => {
+    Office { admin, hal, nora, wes } = open_office()
+    _ = worlds.secretly_either(
+      owner: admin,
+      outsiders: [copy nora],
+      () => hal.post_call(applying("Jane", 0)),
+      () => {
+        _ = wes.send(submitting("Jane"))
+        hal.post_call(Server.entries.add_interview(id_of(hal, "Jane"), march(1), ""))
+      },
+    )
+    expect nora.send(submitting("Jane")).outcome is :refused
+    pass_days(10)
+    expect nora.send(submitting("Jane")).outcome is :protected
+    id = id_of(hal, "Jane")
+    hire_on(hal, id, 11)
+    expect nora.send(Server.statements.get("jane@example.org")).steps.size == 3
+    expect_no_quote([copy nora], id)
+    expect_no_entry(nora, id)
+  })
+}
+
+// As above, it can tell by submitting the other address.
+test "an agency's statement doesn't tell it that two of its candidates are one" with scenarios {
+  set_time_limit(5m)
+  two_worlds.run(play, except: ["POST /_calls/submissions/submit"], worlds => {
+    Office { admin, hal, nora, .. } = open_office()
+    _ = submit_at(nora, :home)
+    hal.send(Server.entries.add_interview(id_at(hal, :home), march(1), ""))
+    pass_days(10)
+    _ = submit_at(nora, :work)
+    id = id_at(hal, :work)
+    hire_on(hal, id, 11)
+    merging = accepting(preview_of(admin, :home, :work))
+    _ = worlds.secretly(owner: admin, outsiders: [copy nora], () => admin.post_call(merging))
+    expect nora.send(Server.statements.get("jane@work.example")).steps.size == 2
+    expect_no_statement(nora, "jane@home.example")
+    expect_no_quote([copy nora], id)
+    expect_no_entry(nora, id)
+  })
+}
+
+fn expect_no_statement(outsider: TestClient, address: Str) {
+  expect outsider.send(Server.statements.get(address)) fails e and e.kind is :not_found
 }
 
 // A quote has too many inputs for two_worlds to combine, so each outsider asks for a real one.

@@ -12,6 +12,7 @@ import ./main { play_within }
 import ./merges { accepting }
 import ./office { Office, email_of, hire_on, id_of, open_office }
 import ./people
+import ./statements
 import ./submissions
 
 const flood_size = 2_000
@@ -40,5 +41,6 @@ test "the employer's work needs no more memory after a flood of submissions" wit
     change_terms(admin, form => { form.currency = "EUR" })
     hire_on(admin, id, 1)
     pay_newest_fee(admin, 1)
+    expect admin.send(Server.statements.get("no7@example.org")).steps.size == 2
   })
 }

@@ -106,6 +106,24 @@ pub fn File.outcome(self, submission: Record, today: Int) -> Answer {
   if today <= submission.last { :protected } else { :ended }
 }
 
+// What the hiring team's statement lists for a hire on this day.
+pub fn File.story(self, day: Int) -> List<Record> {
+  @records
+    .filter(it => it.day <= day and not it.is_struck and it.kind is not :payment | :renaming | :merge)
+    .sorted_by(it => (it.day, it.turn))
+}
+
+// What the credited agency's lists.
+pub fn File.own_story(self, day: Int) -> List<Record> {
+  earner = @holders(day)[0]
+  sent = @under(earner.under).filter(it => it.author == earner.author)
+  periods = @standing().filter(it => sent.has(it))
+  @story(day).filter(record => {
+    was_held = periods.any(it => it.day <= record.day <= it.last)
+    sent.has(record) or record.kind is :hire or (record.kind is :interview and was_held)
+  })
+}
+
 fn File.submit(edit self, asked: Record) -> Answer {
   today = asked.day
   running = (@standing() + @all(:application)).filter(it => today <= it.last)

@@ -1,5 +1,6 @@
 // Reads back all that the agencies and the employer are shown, and compares it with the model.
 import extra/data_table { Query }
+import server/scenarios { TestClient }
 import ../share/money { Money, Percent }
 import ../share/period { Period }
 import ./agencies
@@ -10,14 +11,17 @@ import ./history { Credit, Happening, Identity, Sender, Settlement }
 import ./model { Agency, File, Model, Person, Record }
 import ./register/agency_view { Earning, Outcome, Submission }
 import ./register/candidate { march }
+import ./register/statement { Occurrence, Statement, Step }
 import ./scores { Score }
 import ./stage { Stage, unknown_id }
 import ./standing { Standing }
+import ./statements
 import ./submissions
 
 pub fn expect_agreement(stage: Stage) {
   for agency in Agency.all { expect_agency_rows(stage, agency) }
   for person in Person.all { expect_history(stage, person) }
+  for person in Person.all { expect_statements(stage, person) }
   total = stage.hal.send(Server.candidates.list(Query {})).page.total
   expect total == stage.model.files.count(it => not it.records.is_empty())
   scores = stage.hal.send(Server.agencies.list()).map(it => it.score)
@@ -53,18 +57,7 @@ fn expect_agency_rows(stage: Stage, agency: Agency) {
     }
 
     for hire in file.all(:hire).filter(it => it.agency == agency) {
-      (day, salary, amount) = (march(hire.day), Money.units(hire.salary), Money.units(hire.fee()))
-      paid_on = file.only(:payment).map(it => march(it.day))
-      earned.push(Earning {
-        name,
-        email: typed_address(file.holders(hire.day)[0]),
-        position,
-        day,
-        salary,
-        rate: rate_of(hire),
-        amount,
-        paid_on,
-      })
+      earned.push(earning_for(file, hire))
     }
   }
 
@@ -78,10 +71,77 @@ fn expect_agency_rows(stage: Stage, agency: Agency) {
   expect recruiter.send(Server.submissions.offer()).submissions_left == stage.model.left(agency)
 }
 
+fn earning_for(file: File, hire: Record) -> Earning {
+  earner = file.holders(hire.day)[0]
+  Earning {
+    name: "{earner.author}'s name",
+    email: typed_address(earner),
+    position: "{earner.author}'s job",
+    day: march(hire.day),
+    salary: Money.units(hire.salary),
+    rate: rate_of(hire),
+    amount: Money.units(hire.fee()),
+    paid_on: file.only(:payment).map(it => march(it.day)),
+  }
+}
+
 fn typed_address(record: Record) -> Text { "{record.under.name}+{record.author}@example.org" }
 
 fn in_fixed_order(rows: [Submission]) -> List<Submission> {
   rows.sorted_by(it => (it.email[..], it.day, Int(it.outcome)))
+}
+
+// ## What each side is shown at a statement's address
+
+fn expect_statements(stage: Stage, person: Person) {
+  file = stage.model.file(person)
+  if file.records.is_empty() { return }
+
+  whole = statement_at(stage.hal, person)
+  copies = stage.recruiters.map(it => statement_at(it, person))
+  hire = file.all(:hire).first_where(it => it.agency is not none) else {
+    expect whole is none and copies.all(it => it is none)
+    return
+  }
+
+  (earner, earning) = (copy file.holders(hire.day)[0], earning_for(file, hire))
+  expect whole == Statement {
+    agency: earner.author,
+    earning: Earning {
+      ..earning,
+      name: file.name(),
+      email: typed_address(file.under(file.person)[0]),
+      position: "{hire.author}'s job",
+    },
+    steps: file.story(hire.day).map(it => step_for(file, it, earner)),
+  }
+
+  steps = file.own_story(hire.day).map(it => step_for(file, it, earner))
+  own = Statement { agency: earner.author, earning, steps }
+  expect copies
+    == Agency.all.map(it => if it == hire.agency and person == earner.under { some(own) } else { none })
+}
+
+fn statement_at(reader: TestClient, person: Person) -> Statement? {
+  reader.send(Server.statements.get("{person.name}@example.org")) catch e {
+    expect e.kind is :not_found
+    return none
+  }
+}
+
+fn step_for(file: File, record: Record, earner: Record) -> Step {
+  what: Occurrence = match record.kind {
+    :introduction if file.is_overturned(record) =>
+      :overturned_introduction(record.author, period_of(record))
+    :introduction => :introduction(record.author, period_of(record), record == earner)
+    :refusal => :refused_submission(record.author)
+    :application => :application
+    :interview => :interview
+    :hire => :hire
+    else => panic("a story has no other kind")
+  }
+
+  Step { day: march(record.day), what }
 }
 
 // ## What the employer is shown
@@ -118,6 +178,7 @@ fn expect_history(stage: Stage, person: Person) {
 
   listed = stage.hal.send(Server.fees.list()).filter(it => it.id == id)
   expect listed.all(it => it.name == file.name())
+  expect listed.all(it => it.address == earning_for(file, file.all(:hire)[0]).email)
   expect listed.map(it => it.credit) == file.all(:hire).filter_map(credit_for)
   expect listed.filter_map(it => it.paid_on) == file.all(:payment).map(it => march(it.day))
 }
