@@ -215,6 +215,12 @@ pub fn own_earnings(db: State, viewer: Recruiter) -> List<Earning> {
 
 // The hiring team gets any fee's whole statement, and a recruiter their agency's own copy.
 pub fn statement_at(db: State, user: User, address: Str) -> Statement? {
+  claim if succeeds and user.role < Role.staff.rank() and result is some(shown) {
+    db.recruiters.row(user.id) is some(agency_id) and any person: Candidate {
+      agency_view.own_statement(person, agency_id, shown.agency, address) == shown
+    }
+  }
+
   found = db.candidates.find(it => it.mailbox, matching.mailbox_key(address))
   if user.role >= Role.staff.rank() {
     (_, stored) = try found

@@ -9,6 +9,7 @@ import ./badges { Badges }
 import ./entries { check_not_future }
 import ./history { Credit }
 import ./register/candidate { Candidate }
+import ./register/statement { Statement, whole_statement }
 import ./state { Note, State }
 
 pub data Placement {
@@ -39,6 +40,25 @@ fn placement(id: Str, person: Candidate, agencies: Badges) -> Placement? {
     credit: Credit(fee, agencies),
     paid_on: person.paid_on(),
   }
+}
+
+// A fee has a statement just when it has a row, and the two agree.
+pub proof fn statement_agrees_with_row(id: Str, person: Candidate, agencies: Badges) {
+  claim if placement(id, person, agencies) returns row {
+    if whole_statement(person, it => badges.of(agencies, it).name) returns shown {
+      agree(row, shown)
+    }
+  }
+}
+
+spec fn agree(row: Placement?, shown: Statement?) -> Bool {
+  listed = row else return shown is none
+  Statement { agency, earning, .. } = shown else return false
+  (listed.credit.agency.name, listed.name, listed.position)
+      == (agency, earning.name, earning.position)
+    and (listed.day, listed.salary, listed.paid_on)
+      == (earning.day, earning.salary, earning.paid_on)
+    and (listed.credit.rate, listed.credit.amount) == (earning.rate, earning.amount)
 }
 
 // Unpaid fees are first, and then the newest.

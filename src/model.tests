@@ -109,7 +109,9 @@ pub fn File.outcome(self, submission: Record, today: Int) -> Answer {
 // What the hiring team's statement lists for a hire on this day.
 pub fn File.story(self, day: Int) -> List<Record> {
   @records
-    .filter(it => it.day <= day and not it.is_struck and it.kind is not :payment | :renaming | :merge)
+    .filter(
+      it => it.day <= day and not it.is_struck and it.kind is not :payment | :renaming | :merge
+    )
     .sorted_by(it => (it.day, it.turn))
 }
 

@@ -118,8 +118,11 @@ fn expect_statements(stage: Stage, person: Person) {
 
   steps = file.own_story(hire.day).map(it => step_for(file, it, earner))
   own = Statement { agency: earner.author, earning, steps }
-  expect copies
-    == Agency.all.map(it => if it == hire.agency and person == earner.under { some(own) } else { none })
+  expect copies == Agency.all.map(it => if it == hire.agency and person == earner.under {
+    some(own)
+  } else {
+    none
+  })
 }
 
 fn statement_at(reader: TestClient, person: Person) -> Statement? {

@@ -146,8 +146,7 @@ fn explanation(refusal: Refusal, currency: Str) -> Text {
     :both_hired =>
       "They can't be merged, since both have been hired. Strike out one of the hires first."
     :changed_fee(as_it_is, as_it_would_be) => "They can't be merged, since the hire's fee would change. It's {fee(as_it_is, currency)}, and would be {fee(as_it_would_be, currency)}. Strike out the hire first."
-    :stuck_hire =>
-      "They can't be merged, since striking out the hire afterward would make two introductions share a day. Strike out the hire first."
+    :stuck_hire => "They can't be merged, since striking out the hire afterward would make two introductions share a day. Strike out the hire first."
   }
 }
 

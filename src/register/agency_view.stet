@@ -7,9 +7,9 @@ import /share/money { Money, Rate, Salary }
 import /share/period { Period }
 import ./candidate { Candidate, is_from }
 import ./entry { Entry, Fee, Hire, Introduction, Pitch }
-import ./matching { is_among }
+import ./matching { is_among, mailbox_key }
 import ./rules { is_sound }
-import ./statement { Statement, story }
+import ./statement { Statement, belongs, story, tells }
 
 pub type Outcome = protected | hired | ended | overturned | refused
 
@@ -161,6 +161,29 @@ pub fn earning(person: Candidate, agency_id: Str) -> Earning? {
 // This is none unless the hire credits that agency, for an introduction at that address. To answer
 // for a candidate's other addresses would tell it of a merge.
 pub fn own_statement(person: Candidate, agency_id: Str, agency: Str, address: Str) -> Statement? {
+  // It has the very figures and words of the agency's row.
+  spec row = earning(person, agency_id)
+  claim (result is not none) == (row is some(it) and mailbox_key(it.email) == mailbox_key(address))
+  claim if result is some(shown) { shown.earning == row and shown.agency == agency }
+
+  // Each step tells of an entry that the agency may learn of, and none of those is left out.
+  claim if result is some(shown) {
+    every step in shown.steps {
+      any entry in person.entries {
+        may_learn_of(person, entry, agency_id, address)
+          and tells(step, person, entry, shown.earning.day, _ => agency)
+      }
+    }
+  }
+
+  claim if result is some(shown) {
+    every entry in person.entries {
+      if may_learn_of(person, entry, agency_id, address) and belongs(entry, shown.earning.day) {
+        any step in shown.steps { tells(step, person, entry, shown.earning.day, _ => agency) }
+      }
+    }
+  }
+
   earned = try earning(person, agency_id)
   if not is_among(address, [earned.email]) { return none }
   entries = own_entries(person, agency_id, address)
@@ -169,9 +192,22 @@ pub fn own_statement(person: Candidate, agency_id: Str, agency: Str, address: St
 
 // The agency's submissions of that address, and the interviews and the hire in their periods.
 fn own_entries(person: Candidate, agency_id: Str, address: Str) -> List<Entry> {
-  periods = person.entries
-    .filter(entry => is_own(entry, agency_id, address))
-    .filter_map(entry => person.standing(entry)?.period)
+  claim every entry in result {
+    person.entries.has(entry) and may_learn_of(person, entry, agency_id, address)
+  }
+
+  claim every entry in person.entries {
+    if may_learn_of(person, entry, agency_id, address) { result.has(entry) }
+  }
+
+  periods = person.entries.filter_map(entry => {
+    if is_own(entry, agency_id, address) { person.standing(entry)?.period } else { none }
+  })
+
+  prove every day: Date {
+    periods.any(period => period.covers(day)) == holds(person, agency_id, address, day)
+  }
+
   person.entries.filter(entry => match entry.event {
     :interview | :hire(_) => periods.any(period => period.covers(entry.day))
     else => is_own(entry, agency_id, address)
@@ -179,5 +215,7 @@ fn own_entries(person: Candidate, agency_id: Str, address: Str) -> List<Entry> {
 }
 
 fn is_own(entry: Entry, agency_id: Str, address: Str) -> Bool {
+  claim result == (entry.pitch() is some(it) and was_sent(it, agency_id, address))
+
   entry.pitch() is some(pitch) and pitch.agency_id == agency_id and is_among(address, [pitch.email])
 }

@@ -126,6 +126,17 @@ spec fn Candidate.with_strike(self, number: Int, strike: Strike) -> Candidate {
   struck
 }
 
+// If a hire were struck out, the introductions would still take turns.
+spec fn Candidate.can_lose_hire(self) -> Bool {
+  every number, entry in @entries {
+    every strike: Strike {
+      if entry.event is :hire(_) and entry.strike is none {
+        introductions_take_turns(@with_strike(number, strike))
+      }
+    }
+  }
+}
+
 spec fn Candidate.hire_count(self) -> Int {
   @entries.count(entry => entry.event is :hire(_) and entry.strike is none)
 }

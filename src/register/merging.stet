@@ -28,6 +28,9 @@ pub fn Candidate.merge(
   // A hire keeps its fee, and that still has to be the fee of whoever held its day.
   claim if succeeds and is_sound(old self) and is_sound(other) { is_sound(self) }
 
+  // It never leaves a hire that would give two introductions a day if it were struck out.
+  claim if succeeds { @can_lose_hire() }
+
   // Only a hire can stop it.
   claim if (old self).has_hire() and other.has_hire() { fails }
   claim if not (old self).has_hire() and not other.has_hire() { succeeds }
@@ -54,9 +57,19 @@ pub fn Candidate.merge(
 fn Candidate.with_merge(self, entry: Entry) -> Candidate {
   proved require entry.event is :merge(_)
   claim result.has_gained(self, entry) and stays_sound(self, result)
+  claim if @can_lose_hire() { result.can_lose_hire() }
 
   var merged = copy self
   merged.entries.push(entry)
+  prove every number in 0..@entries.size {
+    every strike: Strike {
+      every it: Introduction {
+        merged.with_strike(number, strike).was_first(it)
+          == @with_strike(number, strike).was_first(it)
+      }
+    }
+  }
+
   merged
 }
 
@@ -70,6 +83,8 @@ pub type Obstacle = both_hired | changed_fee(hire: Hire, would_owe: Fee?) | stuc
 // What stops a history that `pooled_with` made from being saved.
 pub fn Candidate.merge_obstacle(self) -> Obstacle? {
   claim if result is none { @hire_count() <= 1 and hires_credit_holders(self) }
+  claim if result is none { @can_lose_hire() }
+  claim if result is some(:stuck_hire) { not @can_lose_hire() }
   claim if @hire_count() == 0 { result is none }
 
   if @entries.count(entry => entry.hire() is not none) > 1 { return :both_hired }
@@ -81,9 +96,21 @@ pub fn Candidate.merge_obstacle(self) -> Obstacle? {
 
 // Whether striking out the hire would restore an introduction whose days belong to another.
 fn Candidate.is_hire_stuck(self) -> Bool {
+  claim if @hire_count() <= 1 { result != @can_lose_hire() }
+
   number = @entries.find_where(entry => entry.hire() is not none) else return false
   var trial = copy self
   trial.entries[number].strike = Strike { reason: "", stamp: @entries[number].stamp }
+  prove every strike: Strike {
+    every it: Introduction {
+      @with_strike(number, strike).was_first(it) == trial.was_first(it)
+    }
+  }
+
+  prove every strike: Strike {
+    introductions_take_turns(@with_strike(number, strike)) == introductions_take_turns(trial)
+  }
+
   trial.has_shared_day()
 }
 

@@ -41,6 +41,29 @@ spec fn echo(pitch: Pitch, entry: Entry, outcome: Outcome) -> Submission {
   Submission { name, email, position, day: entry.day, sent_at: entry.stamp.at, outcome }
 }
 
+// On a statement, an agency may learn of its own submissions of that address, and of an interview
+// or a hire while one of them was in force. That's never a rival's entry, or an application.
+spec fn may_learn_of(person: Candidate, entry: Entry, agency_id: Str, address: Str) -> Bool {
+  match entry.event {
+    :introduction(Introduction { pitch, .. }) | :refused_submission(pitch) =>
+      was_sent(pitch, agency_id, address)
+    :interview | :hire(_) => holds(person, agency_id, address, entry.day)
+    else => false
+  }
+}
+
+spec fn holds(person: Candidate, agency_id: Str, address: Str, day: Date) -> Bool {
+  any entry in person.entries {
+    entry.event is :introduction(own)
+      and was_sent(own.pitch, agency_id, address)
+      and person.is_in_force(own, day)
+  }
+}
+
+spec fn was_sent(pitch: Pitch, agency_id: Str, address: Str) -> Bool {
+  pitch.agency_id == agency_id and mailbox_key(pitch.email) == mailbox_key(address)
+}
+
 // Two histories with the same facts give an introduction the same row, however else they differ.
 pub proof fn only_facts_show(
   person: Candidate,
