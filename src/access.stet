@@ -216,9 +216,12 @@ pub fn own_earnings(db: State, viewer: Recruiter) -> List<Earning> {
 // The hiring team gets any fee's whole statement, and a recruiter their agency's own copy.
 pub fn statement_at(db: State, user: User, address: Str) -> Statement? {
   claim if succeeds and user.role < Role.staff.rank() and result is some(shown) {
-    db.recruiters.row(user.id) is some(agency_id) and any person: Candidate {
-      agency_view.own_statement(person, agency_id, shown.agency, address) == shown
-    }
+    db.recruiters.row(user.id) is some(agency_id)
+      and db.agencies.row(agency_id) is some(own)
+      and any id: Text {
+        db.candidates.row(id) is some(row)
+          and agency_view.own_statement(unseal(row), agency_id, own.name, address) == shown
+      }
   }
 
   found = db.candidates.find(it => it.mailbox, matching.mailbox_key(address))

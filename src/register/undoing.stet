@@ -74,6 +74,8 @@ fn parted(entries: [Entry], absorbed: Party) -> (List<Entry>, List<Entry>) {
   for done, entry in entries {
     // Each list keeps the entries' order, which their places depend on.
     invariant theirs == entries[..done].filter(it => came_under(absorbed, it))
+
+    // What doesn't go back stays.
     invariant ours == entries[..done].filter(it => not came_under(absorbed, it))
 
     address = entry.address else never
