@@ -3,36 +3,19 @@
 
 This takes two minutes:  stet build && PROGRAM=tmp/main PORT=8090 slow/flooded_register.py
 """
-import re
 import sys
-import time
 import urllib.error
 from concurrent.futures import ThreadPoolExecutor
 from pathlib import Path
 
 sys.path.insert(0, str(Path(__file__).resolve().parent.parent / "test"))
-from support.built_server import Client, running_server
+from support.built_server import new_recruiter, running_server
 
 SUBMISSIONS = 100_000  # the highest daily limit
 WIDEST_CHARACTER = "\U0001F600"
 
-
-def new_recruiter(admin, log):
-    login = {"email": "nora@example.com", "password": "a-long-test-password"}
-    north = admin.call("agencies/add", details={"name": "North", "rate": 20, "daily_limit": SUBMISSIONS})
-    admin.call("people/invite", name="Nora", email=login["email"], role="recruiter", agency_id=north)
-    for _ in range(300):
-        if link := re.search(r"/reset#([\w.-]+)", log.read_text()):
-            recruiter = Client()
-            recruiter.call("reset/set_password", code=link[1], password=login["password"])
-            recruiter.call("account/sign_in", **login)
-            return recruiter
-        time.sleep(0.1)
-    raise SystemExit("no invitation was mailed")
-
-
 with running_server() as (admin, log):
-    nora = new_recruiter(admin, log)
+    nora = new_recruiter(admin, log, SUBMISSIONS)
 
     def submit(number):
         words = WIDEST_CHARACTER * 100
@@ -65,4 +48,10 @@ with running_server() as (admin, log):
     merge = admin.call("history/get", id=first["id"])["lines"][-1]
     admin.call("entries/strike_out", id=merge["link"], number=merge["number"], reason="Two people")
     assert nora.call("submissions/offer")["submissions_left"] == 0
+
+    quoted = admin.call("hires/quote", id=first["id"], day=merge["day"], salary=50000)
+    admin.call("hires/add", id=first["id"], quoted=quoted, position="Welder")
+    [fee] = admin.call("fees/list")
+    for reader in (admin, nora):
+        assert len(reader.call("statements/get", address=fee["address"])["steps"]) == 2
     print(f"the employer's screens still load after {SUBMISSIONS} submissions")

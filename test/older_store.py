@@ -14,6 +14,11 @@ with running_server(Path(__file__).parent / "support/store_before_limits.zip") a
     history = admin.call("history/get", id=person["id"])
     assert history["name"] == "Jane" and len(history["lines"]) == 2
 
+    quoted = admin.call("hires/quote", id=person["id"], day=history["lines"][0]["day"], salary=50000)
+    admin.call("hires/add", id=person["id"], quoted=quoted, position="Welder")
+    introduction, hire = admin.call("statements/get", address=history["email"])["steps"]
+    assert "introduction" in introduction["what"] and hire["what"] == "hire"
+
 # The layout of saved/0003, from before merges. On one day, Jane Doe applied from work, and then
 # North submitted J. Doe at home. Their entries have no serials, and the application has no address.
 with running_server(Path(__file__).parent / "support/store_before_merges.zip") as (admin, _):

@@ -2,6 +2,7 @@
 import contextlib
 import json
 import os
+import re
 import subprocess
 import tempfile
 import time
@@ -27,6 +28,11 @@ class Client:
                 time.sleep(0.1)
         raise SystemExit("the server didn't start")
 
+    def page(self, path):
+        request = urllib.request.Request(self.origin + path, headers={"cookie": self.cookie, "accept": "text/html"})
+        with self.opener.open(request, timeout=30) as reply:
+            return reply.read().decode()
+
     def call(self, export, **arguments):
         headers = {
             "content-type": "application/json",
@@ -41,6 +47,21 @@ class Client:
             if cookies:
                 self.cookie = "; ".join(cookie.split(";")[0] for cookie in cookies)
             return json.loads(reply.read() or "null")
+
+
+def new_recruiter(admin, log, daily_limit):
+    """Adds the agency North, and gives its recruiter's client."""
+    login = {"email": "nora@example.com", "password": "a-long-test-password"}
+    north = admin.call("agencies/add", details={"name": "North", "rate": 20, "daily_limit": daily_limit})
+    admin.call("people/invite", name="Nora", email=login["email"], role="recruiter", agency_id=north)
+    for _ in range(300):
+        if link := re.search(r"/reset#([\w.-]+)", log.read_text()):
+            recruiter = Client()
+            recruiter.call("reset/set_password", code=link[1], password=login["password"])
+            recruiter.call("account/sign_in", **login)
+            return recruiter
+        time.sleep(0.1)
+    raise SystemExit("no invitation was mailed")
 
 
 @contextlib.contextmanager
