@@ -1,15 +1,16 @@
 # Who Introduced This Candidate
 
-An employer's register of the candidates that recruiting agencies send it. An agency submits someone by email address, and is told at once whether its introduction stands. The employer records direct applications, interviews, hires and payments, and merges two candidates who are one person. The app draws each candidate's periods of protection, and names the agency that's owed a fee.
+An employer's register of the candidates that recruiting agencies send it. An agency submits someone by email address, and is told at once whether its introduction stands. The employer records direct applications, interviews, hires and payments, and merges two candidates who are one person. The app draws each candidate's periods of protection, and names the agency that's owed a fee. Each fee has a statement to go with its invoice, which both sides can open and print.
 
 NOTES.md has the rules.
 
 ## What it doesn't do
 - **It goes by dates, and not by times of day.** An earlier application overturns an introduction, once an admin records it. But on the same date the first recorded wins, so an agency earns its fee for someone who applied that morning and hadn't been recorded yet.
 - **Two addresses are two candidates until an admin merges them.** The employer is warned when two have the same name, but nothing is merged for them.
-- **A merge never moves a fee.** It's refused if both have been hired, or if the one hire would then owe another fee. Strike out the payment and the hire, merge, and record the hire again.
+- **A merge never moves a fee.** It's refused if both have been hired, or if the one hire would then owe another fee or could no longer be struck out. Strike out the payment and the hire, merge, and record the hire again. If an earlier build's merge has left a hire that can't be struck out, that stays so.
 - **A merge can't always be undone.** The latest has to be undone first. Undoing is refused while a hire stands, or if two introductions of one candidate would then share a day, as when a loser's days have since gone to another agency at the same address. Submissions and applications since the merge go with the address that was typed. Interviews, corrections of the name and other entries stay with the candidate that was kept, whoever they were about.
 - **Striking out an application never turns a refusal into an introduction.** Its dialog names the agencies that were refused, so that the admin can ask them to submit again, but a rival may get in first. And it can't be struck out at all if two introductions would then share a day.
+- **The two copies of a statement differ.** The hiring team's names rival agencies and direct applications, so send an agency the link, which opens its own copy, and not a printout. The link has the candidate's address in it. The server doesn't log that, but a proxy may.
 
 ## Starting it
 It's written in Stet. Its tests and `stet run --watch` need Node 22.15 or later.
@@ -33,7 +34,7 @@ To check a change, run `stet prove --thorough` and `stet test --thorough --scrip
 - The same introductions stand whichever candidate is kept, and no two share a day. None stands that came after the hire, or during an application.
 - An introduction that stood still does, unless a hire, or an application or a standing introduction that was still running, came no later than it did.
 - The result has the kept candidate's name and address, every entry of both, and the merge. Those entries change only by losing in it, so a hire keeps its fee and its payment, and no refusal becomes an introduction.
-- It's refused if both have been hired, and accepted if neither has. With one hire, it checks on every call that the fee is still the holder's. That it's then accepted is only tested.
+- It's refused if both have been hired, and accepted if neither has. With one hire, it checks on every call that the fee is still the holder's, and that striking out the hire would give no two introductions a day. That it's then accepted is only tested.
 - Undoing needs the latest merge, and no standing hire. It gives each entry to the candidate who has its address, as it would have been but for that merge, and gives the struck-out merge to both. The other candidate gets back their name, address and id. That no two introductions then share a day is checked on every call, and that nothing else stops it is only tested.
 - Only an admin merges or undoes, with a reason and in their own name, and the histories stay sound.
 
@@ -54,6 +55,13 @@ To check a change, run `stet prove --thorough` and `stet test --thorough --scrip
 - Correcting a name changes no submission's row and no earning.
 - An agency whose count has reached its limit gets no answer about a candidate from `access.submit`, since no route may then call that.
 
+**Proved of a statement**
+- The hiring team's copy exists exactly when the candidate has a row under Fees. It has that row's agency, name, position, day, salary, rate, fee and payment.
+- An agency's copy exists exactly when it has a row under Earnings with that address, and it has all of that row unchanged. Nobody but the hiring team gets anything except their own agency's copy.
+- The hiring team's copy lists just the submissions, applications, interviews and hire that aren't struck out, through the day of the hire, oldest day first. A submission has its sender and its outcome, and an introduction is marked exactly when it was in force for the hire. The order on one date is only tested.
+- Of those, an agency's copy lists just its own submissions of that address, and the interviews and the hire while one of them was in force.
+- Finding the candidate from a link, and looking up the agencies' names for the hiring team, are only tested. Opening a statement is a query, which the compiler doesn't let write.
+
 **Where the proofs stop**
 - They take each saved history to be sound, and trust Stet's store, and its sign-in to say who is calling.
 - Those about mutations are made at `access.save`, `save_merged` and `save_apart`, apart from the one about the terms, the agencies and the recruiters. The compiler checks that no other code can make a candidate's row, and that only src/access.stet and the rules can open one. That no row is removed except by a merge, or put in another's place, is only checked on each write.
@@ -66,7 +74,7 @@ To check a change, run `stet prove --thorough` and `stet test --thorough --scrip
 - A new build tests that every saved history is sound, and doesn't start if one isn't.
 
 **Only tested**
-- That the routes accept what they should, save it as it was typed, and show each person the right rows. 128 drawn histories of 120 steps are played against a plain model, with changes of terms, time zone, rates, limits and names, pauses and power cuts. Another 128, of 80 steps, merge and part three candidates too.
+- That the routes accept what they should, save it as it was typed, and show each person the right rows and statements. 128 drawn histories of 120 steps are played against a plain model, with changes of terms, time zone, rates, limits and names, pauses and power cuts. Another 128, of 80 steps, merge and part three candidates too.
 - That no route tells an agency about a rival, the employer's notes, a corrected name, or an interview or a hire outside its period, apart from what's said below. Scenes are played twice with a different secret, and the agency's replies are compared.
 - Races. Two or three people act at once, in some hundreds of runs each. With three, the ending has to be the model's for some order.
 - Matching addresses, in submissions and searches, and working out today in the employer's time zone. The proofs take both as given.
@@ -75,16 +83,16 @@ To check a change, run `stet prove --thorough` and `stet test --thorough --scrip
 - That entries are numbered in the order they were recorded, which settles a tie on one date, and that a strike from an old screen hits the entry that it showed.
 - Which submissions count toward a daily limit, and that the answer at the limit is the same for every candidate.
 - That the currency stays while a hire stands, that a new time zone leaves no entry in the future, and that a recruiter stays with one agency.
-- Accounts, lost replies and restarts, a register of 10,000 candidates, 100 merged into one, and stores from before there were daily limits or merges.
+- Accounts, lost replies and restarts, a register of 10,000 candidates, 100 merged into one, a statement of 2,000 interviews, and stores from before there were daily limits or merges.
 - That the employer's screens still load after one agency has sent 100,000 of the largest submissions. That's slow/flooded_register.py, which you run by hand, and the other tests have a small version. An agency's own list isn't sent in pages, so it does grow.
-- Everything on the screens, including the totals, the timeline, the agencies named before a strike, and that long words wrap.
+- Everything on the screens, including the totals, the timeline, the agencies named before a strike, a statement's printout, and that long words wrap.
 
 A refusal does tell an agency that the candidate is known, and by trying every day it can find out when they come free. An overturned introduction tells it that something came first, but not what. No agency is told of a merge, but one that submits two addresses of a merged candidate gets a repeat's answer, and can work it out. A test checks that a rival's submission sends nothing to an open page, but none checks what the time that a reply takes gives away.
 
 ## Reading the code
-- src/register/ has the rules, as plain functions. Start with entry.stet and candidate.stet. Merges are in merging.stet, pooling.stet and undoing.stet. The claims are stated in the terms of definitions.stet, rules.stet and secrecy.stet.
+- src/register/ has the rules, as plain functions. Start with entry.stet and candidate.stet. Merges are in merging.stet, pooling.stet and undoing.stet, and statements in statement.stet and agency_view.stet. The claims are stated in the terms of definitions.stet, rules.stet and secrecy.stet.
 - src/state.stet has the saved data, src/entry_rules.stet says who may record what, and src/access.stet says who may see it. The rest of src/ serves the page.
-- site/src/ is the page. Its tables, dialogs, menus, tooltips, toasts and pickers are Stet's own parts. The timeline is drawn by hand, since there's no part for charts. It doesn't use tabs, since each section has an address of its own.
+- site/src/ is the page. Its tables, dialogs, menus, tooltips, toasts and pickers are Stet's own parts. The timeline is drawn by hand, since there's no part for charts. It doesn't use tabs, since each section has an address of its own. A statement's story is a plain list and not a data table, since it has one order and is printed whole.
 
 ## Putting it online
 Stet's pages are experimental, and `stet doc KNOWN.pages` lists their known bugs.
