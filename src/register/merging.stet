@@ -51,9 +51,6 @@ pub fn Candidate.merge(
   prove if is_sound(self) and is_sound(other) { whole.payment_count() <= 1 }
   prove if is_sound(self) and is_sound(other) { payments_follow_hires(whole) }
   prove if is_sound(self) and is_sound(other) { is_sound(whole) }
-
-  // This only makes the proof quicker.
-  prove describes(merge.kept, self) and describes(merge.absorbed, other)
   self = whole.with_merge(Entry { day: today, event: :merge(merge), note: reason, stamp })
 }
 
