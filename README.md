@@ -22,60 +22,71 @@ Sign in at http://127.0.0.1:8081. Set your periods, time zone and currency under
 To check a change, run `stet prove --thorough` and `stet test --thorough --scripts`, and `stet accept` if a saved type has changed.
 
 ## What's proved, and what's only tested
-**Proved of a candidate's history**
-- A hire owes a fee exactly when an introduction is in force on its day. The fee goes to that agency at its rate, correctly rounded, and never while an earlier direct application is still running.
-- A submission for someone who is held or hired gains no introduction, and one for anybody else gains one. The answer is always an entry of the agency's own, and never an overturned introduction. An agency that holds the candidate never gets a refusal, and one that has been refused that day isn't recorded as refused again.
-- An introduction is overturned exactly when a hire has an earlier day, an application from an earlier day was still running, or it has lost in a merge. Every introduction that an application or a hire would overturn is found. Putting them in the warning is only tested.
-- An application is accepted unless a hire stands. An interview is accepted if the candidate was known by its day, and so is a hire unless one already stands. A payment is accepted if a fee is unpaid and it isn't dated before the hire. Each is then added just as it was given. Otherwise it's refused, and nothing changes.
-- A strike of anything but a merge changes just its own entry. It's refused only if that's a submission or a name's correction, is already struck out or is frozen by a hire or a payment, or if two introductions would then share a day. That last test is made on the result, on every call.
-- Correcting a name adds one entry with the old name and the new, or nothing if they're the same. It changes no introduction's days in force, no fee or payment, nor whether the candidate can be submitted.
+An entry *stands* unless it has been struck out or overturned. A candidate's history is *sound* if no two standing introductions share a day, at most one hire and one payment stand, the hire credits the agency in force on its day, and the payment isn't dated before the hire.
 
-**Proved of a merge**
-- The same introductions stand whichever candidate is kept, and no two share a day. None stands that came after the hire, or during an application.
-- An introduction that stood still does, unless a hire, or an application or a standing introduction that was still running, came no later than it did.
-- The result has the kept candidate's name and address, every entry of both, and the merge. Those entries change only by losing in it, so a hire keeps its fee and its payment, and no refusal becomes an introduction.
-- It's refused if both have been hired, and accepted if neither has. With one hire, it checks on every call that the fee is still the holder's, and that striking out the hire would give no two introductions a day. That it's then accepted is only tested.
-- Undoing needs the latest merge, and no standing hire. It gives each entry to the candidate who has its address, as it would have been but for that merge, and gives the struck-out merge to both. The other candidate gets back their name, address and id. That no two introductions then share a day is checked on every call, and that nothing else stops it is only tested.
+The proofs are about one candidate's history at a time, or two in a merge. Everything between that and the screen is only tested: finding the right candidate, passing on what was typed, and gathering the lists. So where a rule below says that something is accepted, the server may still refuse it for another reason, such as a date in the future or the person's role.
+
+**Proved of a candidate's history**
+- A hire owes a fee exactly when an introduction is in force on its day. The fee goes to that agency, at the introduction's rate, correctly rounded.
+- No fee is owed while a direct application that's dated before the introduction is still running. One from the introduction's own day, or later, doesn't stop the fee.
+- A submission becomes an introduction exactly when the candidate hasn't been hired, and no standing introduction or application has days left.
+- The answer to a submission is always about one of the agency's own, and is never an overturned introduction. An agency that holds the candidate is never refused, and one that has been refused that day isn't recorded as refused again.
+- An introduction is overturned exactly when the hire is dated before it, it was made while an application from an earlier day was running, or it has lost in a merge. Every introduction that a new application or hire would overturn is found. Naming them in the warning is only tested.
+- An application is accepted unless a hire stands. An interview is accepted if the candidate was known by its day, and so is a hire unless one already stands. A payment is accepted if a fee is unpaid and it isn't dated before the hire. Each is then added just as it was given. Otherwise it's refused, and nothing changes.
+- Striking out changes just that entry, unless it's a merge. It's refused only for a submission, a name's correction, an entry that's already struck out, an application while a hire stands, or a hire while its payment stands, or if two introductions would then share a day. That last is checked on every call.
+- Correcting a name adds one entry with the old name and the new, or nothing if they're the same. It changes no period, fee or payment, nor whether the candidate can be submitted.
+
+**Proved of a merge, at the moment that it's made**
+- The same introductions stand whichever of the two is kept. With three candidates, the order of the merges can matter.
+- No two of those introductions share a day, and none was made after the hire or during an earlier application.
+- A standing introduction loses only to something that came no later: the hire, or an application or a standing introduction that was still running.
+- The result has the kept candidate's name and address, every entry of both, and the merge. No entry changes, except that an introduction can lose, so no refusal becomes an introduction.
+- A hire keeps its fee and its payment. The fee may then rest on another of the same agency's introductions, which changes the name and the link in that agency's Earnings.
+- A merge is refused if both have been hired, and accepted if neither has. With one hire, two things are checked on every call: that the fee stays the same, and that striking out the hire wouldn't make two introductions share a day. That nothing else stops it is only tested.
+- Only the latest merge can be undone, and not while a hire stands. The other candidate gets back their name, address and link, and the entries that came under their addresses. The rest stay, and both get the struck-out merge.
+- Undoing restores what the merge overturned, unless that candidate's own application overturns it. That no two introductions then share a day is checked on every call, and that nothing else stops an undoing is only tested.
 - Only an admin merges or undoes, with a reason and in their own name, and the histories stay sound.
 
-**Proved of every other mutation**
-- It keeps a history sound: no two standing introductions share a day, a hire credits the agency in force, there's at most one hire and one payment, and a payment isn't dated before its hire.
+**Proved of every other change**
+- A sound history stays sound.
 - The candidate's address and earlier entries stay as they were, apart from being struck out. Their name changes only with a correction that has both names right.
-- An introduction that stood still stands, unless the caller is an admin.
+- Only an admin's change can overturn an introduction.
 - No submission is recorded once its agency's count for the day has reached its limit. Keeping that count is only tested.
 - Each entry is made by someone who may make it, in their own name, and never by a paused agency. A submission or a correction is dated today, and no entry is dated after the day that it's made.
 - An introduction gets the current length and its agency's current rate, and an application gets the current length.
 - Only an admin strikes out an entry, with a reason and in their own name.
-- Only an admin changes the terms or the agencies, and only staff say which agency a recruiter works for.
+- Only an admin changes the terms or the agencies, and only the hiring team says which agency a recruiter works for. Who may invite people and give roles is only tested.
 
-**Proved of each row that an agency is shown**
-- An entry becomes a row exactly when it's that agency's own. A refusal's row has only what the agency sent, and when.
-- An introduction's row depends on only three things in the rest of the history: whether an application or a hire came before it, whether a hire falls in its period, and the last interview in its period. So no rival's entry and no note can change it, unless it loses in a merge. Then it has the same row as after an earlier application.
-- An agency is shown an earning exactly when the hire credits it. The words in it are that agency's own, and the figures and days are those of the hire and the payment.
-- Correcting a name changes no submission's row and no earning.
-- An agency whose count has reached its limit gets no answer about a candidate from `access.submit`, since no route may then call that.
+**Proved of what an agency is shown**
+- An agency's Submissions have a row for an entry exactly when it's that agency's own. A refusal's row has only what the agency sent, and when.
+- An introduction's row tells just three things about the rest of the history: whether it has been overturned, whether the hire falls in its period, and the last interview in its period. It doesn't say what overturned it. So no note can change it, and a rival can only by winning in a merge.
+- Its Earnings have a row exactly when the hire credits it. The words in that row are the agency's own, and the figures and days are those of the hire and the payment.
+- Correcting a name changes no row of either list.
+- Once an agency's count for the day has reached its limit, its submissions don't get as far as looking up the candidate.
+- That a recruiter is sent their own agency's rows, and all of them, is only tested.
 
 **Proved of a statement**
-- The hiring team's copy exists exactly when the candidate has a row under Fees. It has that row's agency, name, position, day, salary, rate, fee and payment.
-- An agency's copy exists exactly when it has a row under Earnings with that address, and it has all of that row unchanged. Nobody but the hiring team gets anything except their own agency's copy.
-- The hiring team's copy lists just the submissions, applications, interviews and hire that aren't struck out, through the day of the hire, oldest day first. A submission has its sender and its outcome, and an introduction is marked exactly when it was in force for the hire. The order on one date is only tested.
-- Of those, an agency's copy lists just its own submissions of that address, and the interviews and the hire while one of them was in force.
-- Finding the candidate from a link, and looking up the agencies' names for the hiring team, are only tested. Opening a statement is a query, which the compiler doesn't let write.
+- The hiring team's copy exists exactly when the candidate has a row under Fees. It has that row's agency, name, position, day, salary, rate, fee and payment. That the row itself is there, and matches the hire and the payment, is only tested.
+- The hiring team's copy lists just the submissions, applications, interviews and hire that aren't struck out, through the day of the hire, oldest day first. The order on one date is only tested.
+- An agency's copy exists exactly when it has a row under Earnings with that address, and it has all of that row unchanged.
+- An agency's copy lists less: just its own submissions of that address, and the interviews and the hire while one of those was in force. That they're in order, and listed once each, is only tested.
+- In both, a submission has its sender and its outcome, and an introduction is marked exactly when it was in force for the hire. Looking up the agencies' names for the hiring team is only tested.
+- A recruiter never gets the hiring team's copy, or another agency's.
+- Opening a statement records nothing, since the compiler doesn't let a query write.
 
 **Where the proofs stop**
-- They take each saved history to be sound, and trust Stet's store, and its sign-in to say who is calling.
-- Those about mutations are made at `access.save`, `save_merged` and `save_apart`, apart from the one about the terms, the agencies and the recruiters. The compiler checks that no other code can make a candidate's row, and that only src/access.stet and the rules can open one. That no row is removed except by a merge, or put in another's place, is only checked on each write.
-- Any code can read the indexes, which say which agencies submitted an address, on which days, which addresses are one candidate's, and their current name. That no route passes this on is only tested.
-- They say what a history accepts, but a route could still refuse a valid request or pass on the wrong values. They cover each row of an agency's lists, but not how a route gathers, orders and sends those. Both are only tested.
+- They take each saved history to be sound. They trust Stet's store, and its sign-in to say who is calling.
+- Those about changes to a history are made where it's saved, in `access.save`, `save_merged` and `save_apart`. The compiler checks that no other code can make a saved history, and that only src/access.stet and the rules can open one. That none is removed except by a merge, or put in another's place, is only checked on each write.
+- Any of the server's code can read the indexes, which say which agencies submitted an address, on which days, which addresses are one candidate's, and their current name. That none of this reaches an agency is only tested.
 
 **Checked as it runs**
-- `State.rules` and `State.invariants` check on every write all that's proved of every other mutation. For a merge or its undoing they check who made it, that it keeps every entry and that the histories are sound, but not who should have won.
+- `State.rules` and `State.invariants` check on every write all that's proved of every other change. For a merge or its undoing they check who made it, that it keeps every entry and that the histories are sound, but not who should have won.
 - The store refuses any write that would give an address, or a merged candidate's link, to two candidates.
 - A new build tests that every saved history is sound, and doesn't start if one isn't.
 
 **Only tested**
-- That the routes accept what they should, save it as it was typed, and show each person the right rows and statements. 128 drawn histories of 120 steps are played against a plain model, with changes of terms, time zone, rates, limits and names, pauses and power cuts. Another 128, of 80 steps, merge and part three candidates too.
-- That no route tells an agency about a rival, the employer's notes, a corrected name, or an interview or a hire outside its period, apart from what's said below. Scenes are played twice with a different secret, and the agency's replies are compared.
+- That the server accepts what it should, saves it as it was typed, and shows each person the right rows and statements. 128 drawn histories of 120 steps are played against a plain model, with changes of terms, time zone, rates, limits and names, pauses and power cuts. Another 128, of 80 steps, merge and part three candidates too.
+- That no reply tells an agency about a rival, the employer's notes, a corrected name, or an interview or a hire outside its period, apart from what's said below. Scenes are played twice with a different secret, and the agency's replies are compared.
 - Races. Two or three people act at once, in some hundreds of runs each. With three, the ending has to be the model's for some order.
 - Matching addresses, in submissions and searches, and working out today in the employer's time zone. The proofs take both as given.
 - That an admin overturns only the introductions that they were warned of, and that a merge does what its preview showed.
@@ -87,7 +98,7 @@ To check a change, run `stet prove --thorough` and `stet test --thorough --scrip
 - That the employer's screens still load after one agency has sent 100,000 of the largest submissions. That's slow/flooded_register.py, which you run by hand, and the other tests have a small version. An agency's own list isn't sent in pages, so it does grow.
 - Everything on the screens, including the totals, the timeline, the agencies named before a strike, a statement's printout, and that long words wrap.
 
-A refusal does tell an agency that the candidate is known, and by trying every day it can find out when they come free. An overturned introduction tells it that something came first, but not what. No agency is told of a merge, but one that submits two addresses of a merged candidate gets a repeat's answer, and can work it out. A test checks that a rival's submission sends nothing to an open page, but none checks what the time that a reply takes gives away.
+A refusal does tell an agency that the candidate is known, and by trying every day it can find out when they come free. An overturned introduction tells it that something came first, but not what. No agency is told of a merge, but one that submits two addresses of a merged candidate can work it out from a repeat's answer, or from its fee moving to the other address. A test checks that a rival's submission sends nothing to an open page, but none checks what the time that a reply takes gives away.
 
 ## Reading the code
 - src/register/ has the rules, as plain functions. Start with entry.stet and candidate.stet. Merges are in merging.stet, pooling.stet and undoing.stet, and statements in statement.stet and agency_view.stet. The claims are stated in the terms of definitions.stet, rules.stet and secrecy.stet.
