@@ -16,7 +16,7 @@ remove_profile() {
 if PLAY_CHROMIUM=$(command -v "${CHROME:-${CHROME_PATH:-chromium}}"); then
   PLAY_PROFILE=$(mktemp -d) || exit
   trap remove_profile EXIT
-  export PLAY_CHROMIUM PLAY_PROFILE CHROME="$PWD/test/support/chromium.sh"
+  export PLAY_CHROMIUM PLAY_PROFILE CHROME="$PWD/scripts/chromium.sh"
 fi
 
 node "$STET_ROOT/web/browser/screenshots.mjs" --skip-without-chromium "$PROGRAM" tmp/frames.png
