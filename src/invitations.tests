@@ -1,4 +1,7 @@
 // An invitation works only while its sender may still send it.
+import random
+import sim
+import tasks
 import test_tabs { BrowserTab, css }
 import server/scenarios { TestClient, anonymous, checkpoint }
 import ./account { mailed_code, signed_in }
@@ -121,5 +124,144 @@ test "an invitation belongs to whoever sent it last" with test_tabs {
     listed = invitees(tab)
     expect codes.map(code => accept(code)) == [false, false, true]
     expect listed == ["sam sam@example.com | Recruiter | North | Invited by bob"]
+  })
+}
+
+test "an invitation that races its sender's loss of access is refused or withdrawn" {
+  (delays, is_disabling) = ([each(0..3), each(0..3)], each(false, true))
+  play(() => {
+    ((ann, ann_id), admin) = (invited("ann", :admin), signed_in("admin"))
+    inviting = ann.new_call(Server.people.invite("pat", "pat@example.com", :admin, none))
+    ending = if is_disabling {
+      admin.new_call(Server.people.set_disabled(ann_id, true))
+    } else {
+      admin.new_call(Server.people.set_role(ann_id, :staff))
+    }
+
+    writes = [inviting, ending]
+    statuses = simulate(only: [], () => {
+      tasks.map_index(2, i => {
+        scenarios.wait(1ms * delays[i])
+        writes[i].send().status()
+      })
+    })
+
+    expect statuses[0] is 200 | 401 | 403 and statuses[1] == 200
+    expect admin.send(Server.people.list()).map(it => it.name).sorted() == ["Admin", "ann"]
+  })
+}
+
+// ## Drawn changes to accounts, against a plain model
+
+data Account {
+  role: Role,
+  is_disabled: Bool = false,
+  sender: Text? = none,  // until they accept
+  code: Text? = none,    // of their one link that works
+}
+
+// By name.
+type Accounts = Map<Text, Account>
+
+fn may_send(sender: Account, role: Role) -> Bool {
+  not sender.is_disabled
+    and (sender.role is :admin or (sender.role is :staff and role is :recruiter))
+}
+
+// What's left once every invitation that its sender may no longer send has ended.
+fn settled(accounts: Accounts) -> Accounts {
+  var left = copy accounts
+  left.retain((_, it) => {
+    sender = it.sender else return true
+    may_send(accounts.get(sender) else panic("a sender has accepted"), it.role)
+  })
+
+  left
+}
+
+const cast: List<Text> = ["ann", "bob", "hal", "pat", "quinn", "ray"]
+
+data Run { accounts: Accounts, north: Text, codes: List<Text> = [] }
+
+// Someone who may make a change makes it, on the server and in the model.
+fn Run.step(edit self, edit dice: random.Rng) {
+  able = @accounts.keys().filter(name => {
+    @accounts.get(name) is some(it) and it.sender is none and may_send(it, :recruiter)
+  })
+
+  (actor, name) = (copy able[dice.below(able.size)], cast[dice.below(cast.size)])
+  (client, is_admin) = (signed_in(actor), @accounts.get(actor)?.role == Role.admin)
+  role = if is_admin { Role.all[dice.below(3)] } else { Role.recruiter }
+  var account = copy @accounts.get(name) else return @invite(client, actor, name, role)
+  if name == actor or not (is_admin or account.role is :recruiter) { return }
+
+  id = people.id_of(client, name)
+  is_pending = account.sender is not none
+  match dice.below(8) {
+    0..=1 if is_pending and not account.is_disabled => return @invite(client, actor, name, role)
+    2 if is_pending => {
+      client.send(Server.people.withdraw(id))
+      @accounts.retain((other, _) => other != name)
+      return
+    }
+    3 => return @follow(copy @codes[dice.below(@codes.size)])
+    4..=5 if account.role is not :recruiter => {
+      account.role = if account.role is :admin { :staff } else { :admin }
+      client.send(Server.people.set_role(id, account.role))
+    }
+    else => {
+      (account.is_disabled, account.code) = (not account.is_disabled, none)
+      client.send(Server.people.set_disabled(id, account.is_disabled))
+    }
+  }
+
+  @accounts[name] = account
+  @accounts = settled(@accounts)
+}
+
+fn Run.invite(edit self, client: TestClient, sender: Str, name: Str, role: Role) {
+  code = invite(client, name, role, @north)
+  @accounts[name] = Account { role, sender, code }
+  @codes.push(code)
+}
+
+fn Run.follow(edit self, code: Str) {
+  expect accept(code) == @accounts.any((_, it) => it.code == code)
+  for name in @accounts.keys() {
+    if edit @accounts.get(name) is some(it) and it.code == code {
+      (it.sender, it.code) = (none, none)
+    }
+  }
+}
+
+fn Run.expect_agreement(self, admin: TestClient) {
+  listed = admin.send(Server.people.list()).filter(it => it.name != "Admin")
+  expect listed.map(it => copy it.name).sorted()
+    == @accounts.keys().filter(it => it != "admin").sorted()
+  for person in listed {
+    account = @accounts.get(person.name) else never
+    expect (person.role, person.is_disabled) == (account.role, account.is_disabled)
+    expect person.is_invited == (account.sender is not none)
+  }
+}
+
+test "a link works only if its sender could have sent it at every moment since" (seed: sim.Seed) {
+  set_time_limit(120s)
+  play(() => {
+    admin = signed_in("admin")
+    var run = Run { accounts: Accounts(), north: add_agency(admin, "North") }
+    var dice = random.new(seed)
+    run.accounts["admin"] = Account { role: :admin }
+    for (name, role) in [("ann", Role.admin), ("bob", Role.admin), ("hal", Role.staff)] {
+      run.invite(admin, "admin", name, role)
+      run.follow(copy run.codes[run.codes.size - 1])
+    }
+
+    for _ in 0..30 {
+      run.step(edit dice)
+      run.expect_agreement(signed_in("admin"))
+    }
+
+    for code in copy run.codes { run.follow(code) }
   })
 }

@@ -19,7 +19,7 @@ pub fn new_recruiter(name: Str, agency_id: Text) -> TestClient {
   invited(name, :recruiter, agency_id).0
 }
 
-fn id_of(staff: TestClient, name: Str) -> Text {
+pub fn id_of(staff: TestClient, name: Str) -> Text {
   everyone = staff.send(Server.people.list())
   copy (everyone.first_where(it => it.email == "{name}@example.com") else panic("not listed")).id
 }
