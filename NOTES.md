@@ -10,6 +10,7 @@
 - The **hiring team** sees the whole register. They record direct applications, interviews and hires, correct candidates' names, and invite recruiters.
 - An **admin** can also set the terms, add agencies, set their rates and daily limits, record payments, merge candidates, strike out mistakes and give roles.
 - Nobody else sees anything, and nobody joins without an invitation.
+- An invitation works only while its sender may still send it. Its sender is whoever last sent it. Those from before senders were recorded have none, and stay until they're withdrawn by hand.
 
 ### Introductions
 - An agency never sees who else submitted a candidate. A refusal looks the same whether another agency came first, the candidate applied directly or they've been hired.
@@ -72,6 +73,12 @@
 - The time zone can't be changed while that would leave an entry dated in the future. Periods keep their dates, so a new zone moves the hour at which they end.
 - The currency can't be changed while any hire stands.
 - A recruiter can't move to another agency or to the hiring team. They need a new account.
+
+### Invitations
+- Disabling someone withdraws every invitation of theirs that hasn't been accepted, even one that has expired or whose account is disabled. Taking away admin withdraws theirs to admins and to the hiring team, and leaves those to recruiters.
+- Giving their access back revives none, and accepted accounts stay.
+- People shows who sent each invitation, until it's accepted. Changing an invited person's role doesn't change its sender, and nor does their asking for a forgotten password.
+- The menu's choices for disabling and for taking away admin say how many invitations would end, if any.
 
 ### Statements
 - Each row under Fees and Earnings links to its statement, which reads well on a phone and prints without menus or buttons. The hiring team can open any, and a recruiter their agency's, even while it's paused.

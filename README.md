@@ -11,6 +11,7 @@ NOTES.md has the rules.
 - **A merge can't always be undone.** The latest has to be undone first. Undoing is refused while a hire stands, or if two introductions of one candidate would then share a day, as when a loser's days have since gone to another agency at the same address. Submissions and applications since the merge go with the address that was typed. Interviews, corrections of the name and other entries stay with the candidate that was kept, whoever they were about.
 - **Striking out an application never turns a refusal into an introduction.** Its dialog names the agencies that were refused, so that the admin can ask them to submit again, but a rival may get in first. And it can't be struck out at all if two introductions would then share a day.
 - **The two copies of a statement differ.** The hiring team's names rival agencies and direct applications, so send an agency the link, which opens its own copy, and not a printout. The link has the candidate's address in it. The server doesn't log that, but a proxy may.
+- **Older invitations have no known sender.** Disabling or demoting someone withdraws the invitations that they may no longer send, but not those from before senders were recorded. People shows those as "Invited" with no name, and they stay until they're withdrawn by hand. So look through them after upgrading. Sending one again gives it a sender.
 
 ## Starting it
 It's written in Stet. Its tests and `stet run --watch` need Node 22.15 or later.
@@ -55,7 +56,7 @@ The proofs are about one candidate's history at a time, or two in a merge. Every
 - Each entry is made by someone who may make it, in their own name, and never by a paused agency. A submission or a correction is dated today, and no entry is dated after the day that it's made.
 - An introduction gets the current length and its agency's current rate, and an application gets the current length.
 - Only an admin strikes out an entry, with a reason and in their own name.
-- Only an admin changes the terms or the agencies, and only the hiring team says which agency a recruiter works for. Who may invite people and give roles is only tested.
+- Only an admin changes the terms or the agencies, and only the hiring team says which agency a recruiter works for. An invitation's sender is recorded only by the hiring team, in their own name. Who may invite people and give roles is only tested.
 
 **Proved of what an agency is shown**
 - An agency's Submissions have a row for an entry exactly when it's that agency's own. A refusal's row has only what the agency sent, and when.
@@ -94,7 +95,8 @@ The proofs are about one candidate's history at a time, or two in a merge. Every
 - That entries are numbered in the order they were recorded, which settles a tie on one date, and that a strike from an old screen hits the entry that it showed.
 - Which submissions count toward a daily limit, and that the answer at the limit is the same for every candidate.
 - That the currency stays while a hire stands, that a new time zone leaves no entry in the future, and that a recruiter stays with one agency.
-- Accounts, lost replies and restarts, a register of 10,000 candidates, 100 merged into one, a statement of 2,000 interviews, and stores from before there were daily limits or merges.
+- That an invitation works only while its sender may still send it, and that People has the right senders and counts. Drawn runs of 30 changes to accounts are played against a plain model, and every link is tried.
+- Accounts, lost replies and restarts, a register of 10,000 candidates, 100 merged into one, a statement of 2,000 interviews, and stores from before there were daily limits, merges or senders of invitations.
 - That the employer's screens still load after one agency has sent 100,000 of the largest submissions. That's slow/flooded_register.py, which you run by hand, and the other tests have a small version. An agency's own list isn't sent in pages, so it does grow.
 - Everything on the screens, including the totals, the timeline, the agencies named before a strike, a statement's printout, and that long words wrap.
 

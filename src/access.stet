@@ -24,6 +24,11 @@ pub fn check_staff(rank: Int) {
   if rank < Role.staff.rank() { fail calls.forbidden("Only the hiring team can do that.") }
 }
 
+// The hiring team invites recruiters, and an admin invites anyone.
+pub fn may_invite(sender_rank: Int, invited_rank: Int) -> Bool {
+  is_admin(sender_rank) or (sender_rank >= Role.staff.rank() and invited_rank < Role.staff.rank())
+}
+
 // ## Agencies
 
 // Every agency, by id. Recruiters never get these, since an agency isn't told who its rivals are.

@@ -234,6 +234,13 @@ fn Run.follow(edit self, code: Str) {
   }
 }
 
+fn Run.ended_if(self, name: Str, changed: Account) -> Int {
+  if changed.sender is not none { return 0 }
+  var after = copy @accounts
+  after[name] = changed
+  after.size - settled(after).size
+}
+
 fn Run.expect_agreement(self, admin: TestClient) {
   listed = admin.send(Server.people.list()).filter(it => it.name != "Admin")
   expect listed.map(it => copy it.name).sorted()
@@ -242,6 +249,10 @@ fn Run.expect_agreement(self, admin: TestClient) {
     account = @accounts.get(person.name) else never
     expect (person.role, person.is_disabled) == (account.role, account.is_disabled)
     expect person.is_invited == (account.sender is not none)
+    expect person.invited_by.map(it => it.lower_ascii()) == account.sender
+    expect person.ended_by_disabling
+      == @ended_if(person.name, Account { ..account, is_disabled: true })
+    expect person.ended_by_demoting == @ended_if(person.name, Account { ..account, role: :staff })
   }
 }
 

@@ -6,7 +6,7 @@ import ./agencies { add_agency }
 import ./entries
 import ./main { play }
 import ./office { as_email, hire_on }
-import ./people { new_recruiter }
+import ./people { invited, new_recruiter }
 import ./register/candidate { march }
 import ./submissions
 
@@ -65,6 +65,12 @@ test "no screen or dialog is made too wide by what's typed" with scenarios, test
 
     tab.click("Record payment for {"M".repeat(100)}")
     spills += spill(tab, "a payment")
+
+    sender = invited("m".repeat(50), :admin).0
+    sender.send(Server.people.invite(word, "{addresses[1]}", :admin, none))
+    tab.visit("/people")
+    tab.click("Change {"m".repeat(50)}@example.com")
+    spills += spill(tab, "an invitation's sender")
 
     agency_tab = recruiter.open_tab("/")
     agency_tab.resize(width, 800)

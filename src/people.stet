@@ -7,7 +7,7 @@
 import calls
 import fields
 import server/backend { After, Staff, Tx }
-import server/members
+import server/members { Member, Members }
 import server/password_reset
 import ./access
 import ./account
@@ -35,24 +35,44 @@ pub data Person {
   role: Role,
   agency: Text?,
   is_invited: Bool,
+  invited_by: Text?,  // until they accept, if it's known
   is_disabled: Bool,
   may_change: Bool,
+
+  // How many of the invitations that they've sent would end.
+  ended_by_disabling: Int,
+  ended_by_demoting: Int,
 }
 
 pub Person is fields.Fields
 
 export query list(staff: Staff) -> List<Person> {
-  database.members().list().items.map(member => Person {
-    id: member.id,
-    name: account.name_of(database.state(), member.id),
-    email: member.name,
-    role: roles.with_rank(member.role),
-    agency: access.find_recruiter(database.state(), member.id)?.agency.name,
-    is_invited: member.invited,
-    is_disabled: member.disabled,
-    may_change: member.role < staff.role
-      or (member.role == staff.role and staff.role >= Role.admin.rank() and member.id != staff.id),
+  database.members().list().items.map(member => {
+    sender_id = if member.invited { database.state().inviters.get(member.id) } else { none }
+    waiting = invitees_of(database.state(), database.members(), member.id)
+    Person {
+      id: member.id,
+      name: account.name_of(database.state(), member.id),
+      email: member.name,
+      role: roles.with_rank(member.role),
+      agency: access.find_recruiter(database.state(), member.id)?.agency.name,
+      is_invited: member.invited,
+      invited_by: sender_id.map(id => account.name_of(database.state(), id)),
+      is_disabled: member.disabled,
+      may_change: member.role < staff.role
+        or (member.role == staff.role
+          and staff.role >= Role.admin.rank()
+          and member.id != staff.id),
+      ended_by_disabling: waiting.size,
+      ended_by_demoting: waiting.count(it => not access.may_invite(Role.staff.rank(), it.role)),
+    }
   })
+}
+
+// Those whom this person was the last to invite, and who haven't accepted.
+fn invitees_of(db: State, everyone: Members, sender_id: Str) -> List<Member> {
+  ids = db.inviters.all_with_key(it => it.sender, sender_id).keys()
+  ids.filter_map(id => everyone.get(id)).filter(it => it.invited)
 }
 
 // Adds a member, and mails them a link. Until they've used it, inviting them again sends a new one.
@@ -73,10 +93,14 @@ data Invitation { name: Name, email: Text, role: Role, agency_id: Text? }
 
 Invitation is backend.Change {
   fn save(self, staff: Staff, edit db: State, edit tx: Tx) {
-    if @role is not :recruiter { access.check_admin(tx.role) }
+    if not access.may_invite(tx.role, @role.rank()) {
+      fail calls.forbidden("Only an admin can do that.")
+    }
+
     member = password_reset.invite(edit tx, @email, members.as_staff(staff), database)
     members.set_role(edit tx, member.id, @role.rank(), members.as_staff(staff), database)
     db.names.put(member.id, @name)
+    db.inviters.put(member.id, tx.user_id)
     db.recruiters.remove(member.id)
     if @role is :recruiter {
       agency_id = @agency_id else fail calls.invalid("Choose their agency.", field: "agency_id")
@@ -91,6 +115,7 @@ export mutation withdraw(staff: Staff, edit db: State, edit tx: Tx, id: Text) {
   members.withdraw_invitation(edit tx, id, members.as_staff(staff), database)
   db.names.remove(id)
   db.recruiters.remove(id)
+  db.inviters.remove(id)
 }
 
 // Nobody changes sides, since one slip would show an agency all of its rivals' candidates.
@@ -101,18 +126,25 @@ export mutation set_role(staff: Staff, edit db: State, edit tx: Tx, id: Text, ro
   }
 
   members.set_role(edit tx, id, role.rank(), members.as_staff(staff), database)
+  for invitee in invitees_of(db, tx.members, id) {
+    if not access.may_invite(role.rank(), invitee.role) {
+      withdraw(staff, edit db, edit tx, invitee.id)
+    }
+  }
 }
 
-// For someone who has left. They're signed out and can't sign in, and their rows stay.
+// For someone who has left. They're signed out and can't sign in, and their rows stay. Their
+// invitations are withdrawn, so enabling them again revives none.
 export mutation set_disabled(
   staff: Staff,
-  edit _db: State,
+  edit db: State,
   edit tx: Tx,
   id: Text,
   is_disabled: Bool,
 ) {
   if is_disabled {
     members.disable(edit tx, id, members.as_staff(staff), database)
+    for invitee in invitees_of(db, tx.members, id) { withdraw(staff, edit db, edit tx, invitee.id) }
   } else {
     members.enable(edit tx, id, members.as_staff(staff), database)
   }

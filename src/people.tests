@@ -56,7 +56,7 @@ test "the hiring team invites a recruiter to an agency, and can withdraw that"
     tab.type("Their email", "wes@example.com")
     tab.type("Their agency", west)
     tab.click("Invite")
-    expect rows(tab)[2] == "Wes wes@example.com | Recruiter | West | Invited"
+    expect rows(tab)[2] == "Wes wes@example.com | Recruiter | West | Invited by hal"
     tab.click("Change wes@example.com")
     tab.click("Withdraw the invitation")
     expect rows(tab).size == 2

@@ -63,11 +63,20 @@ pub CandidateIndexes is store.Indexes<Text, Private<Candidate>> {
 
 pub type Candidates = store.Table<Text, Private<Candidate>, store.InMemory, CandidateIndexes>
 
+pub data InviterIndexes { sender: store.Index<Text> }
+
+pub InviterIndexes is store.Indexes<Text, Text> {
+  fn add_keys(edit self, _id: Text, sender_id: Text) { @sender.add(sender_id) }
+}
+
 pub type State {
   pub terms: Terms = Terms {},
   pub names: store.Table<Text, Name> = store.Table(),       // by user id
   pub agencies: store.Table<Text, Agency> = store.Table(),  // by id
   pub recruiters: store.Table<Text, Text> = store.Table(),  // their agency's id, by user id
+
+  // The id of whoever last sent each user an invitation, by user id. Older invitations have no row.
+  pub inviters: store.Table<Text, Text, store.InMemory, InviterIndexes> = store.Table(),
 
   // By id. Only access.stet can look inside one.
   pub candidates: Candidates = store.Table(),
@@ -100,7 +109,7 @@ pub State is saved_state.Stored {
   // This runs after every change, whichever mutation made it. If a rule is broken, nothing is
   // saved. Where there's a `proved require`, it's also proved that no mutation breaks it.
   fn rules(before: State, after: State, edit tx: saved_state.Tx) {
-    State { terms: new_terms, names, agencies, recruiters, candidates } = after
+    State { terms: new_terms, names, agencies, recruiters, inviters, candidates } = after
     is_staff = tx.role >= Role.staff.rank()
     is_admin = tx.role >= Role.admin.rank()
 
@@ -124,6 +133,16 @@ pub State is saved_state.Stored {
     kept_recruiters =
       tx.keeps_rule("only staff say which agency a recruiter works for", staff_place_recruiters)
     proved require kept_recruiters
+
+    staff_sign_invitations = inviters.all_changes(before.inviters, (_, _, sender_id) => {
+      is_staff and (sender_id is none or sender_id == tx.user_id)
+    })
+
+    kept_inviters = tx.keeps_rule(
+      "only staff send or withdraw an invitation, and they send it in their own name",
+      staff_sign_invitations,
+    )
+    proved require kept_inviters
 
     // Only a merge or its undoing moves entries between histories. If it isn't fair, the rules
     // below refuse it.

@@ -69,6 +69,16 @@ test "only staff say which agency a recruiter works for" {
   expect not is_allowed("wes", :recruiter, db => db.recruiters.put("wes", "north"))
 }
 
+test "only staff send or withdraw an invitation, and they send it in their own name" {
+  var sent = sample_state()
+  sent.inviters.put("pat", "ada")
+  expect is_allowed("hal", :staff, sent, db => db.inviters.put("pat", "hal"))
+  expect is_allowed("hal", :staff, sent, db => db.inviters.remove("pat"))
+  expect not is_allowed("ada", :admin, sent, db => db.inviters.put("pat", "hal"))
+  expect not is_allowed("wes", :recruiter, sent, db => db.inviters.put("pat", "wes"))
+  expect not is_allowed("wes", :recruiter, sent, db => db.inviters.remove("pat"))
+}
+
 test "only an admin sets the terms" {
   expect is_allowed("ada", :admin, db => { db.terms.introduction_days = 1 })
   expect not is_allowed("hal", :staff, db => { db.terms.introduction_days = 1 })

@@ -33,3 +33,17 @@ with running_server(Path(__file__).parent / "support/store_before_merges.zip") a
 
     admin.call("entries/strike_out", id=merge["link"], number=merge["number"], reason="Two people")
     assert [admin.call("history/get", id=it)["lines"][:-1] for it in (home, work)] == before
+
+# The layout of saved/0004, from before invitations had senders. Ann has invited Pat and Ray as admins.
+with running_server(Path(__file__).parent / "support/store_before_senders.zip") as (admin, _):
+    def people():
+        return {person["name"]: person for person in admin.call("people/list")}
+
+    ann = people()["Ann"]
+    assert ann["ended_by_disabling"] == 0
+    admin.call("people/set_disabled", id=ann["id"], is_disabled=True)
+    assert [(it["is_invited"], it.get("invited_by")) for it in (people()["Pat"], people()["Ray"])] == [(True, None)] * 2
+
+    admin.call("people/withdraw", id=people()["Pat"]["id"])
+    admin.call("people/invite", name="Ray", email="ray@example.com", role="admin")
+    assert "Pat" not in people() and people()["Ray"]["invited_by"] == "Admin"

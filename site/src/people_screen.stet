@@ -63,13 +63,23 @@ view PeopleScreen() at "/people" in Shell {
 }
 
 view AccountStatus(person: Person) {
-  if person.is_disabled {
-    <span class="status">"Disabled"</span>
-  } else if person.is_invited {
-    <span class="status warning">"Invited"</span>
-  } else {
-    <span class="status success">"Active"</span>
-  }
+  <div class="two-lines">
+    if person.is_disabled {
+      <span class="status">"Disabled"</span>
+    } else if person.is_invited {
+      <span class="status warning">"Invited"</span>
+    } else {
+      <span class="status success">"Active"</span>
+    }
+    if person.invited_by is some(sender) {
+      <small>if person.is_disabled { "Invited by {sender}" } else { "by {sender}" }</small>
+    }
+  </div>
+}
+
+// A menu's choice, which says how many of the person's invitations it would end.
+fn with_ending(choice: Str, count: Int) -> Text {
+  if count == 0 { choice } else { "{choice} ({count.with_noun("invitation", "invitations")} would end)" }
 }
 
 view PersonMenu(person: Person, is_admin: Bool) {
@@ -82,11 +92,11 @@ view PersonMenu(person: Person, is_admin: Bool) {
     }
     if is_admin and person.role is :admin {
       <menus.MenuItem on.click={Server.people.set_role(person.id, :staff)}>
-        "Take away admin"
+        {with_ending("Take away admin", person.ended_by_demoting)}
       </menus.MenuItem>
     }
     <menus.MenuItem on.click={Server.people.set_disabled(person.id, not person.is_disabled)}>
-      if person.is_disabled { "Enable" } else { "Disable" }
+      if person.is_disabled { "Enable" } else { {with_ending("Disable", person.ended_by_disabling)} }
     </menus.MenuItem>
     if person.is_invited {
       <menus.MenuItem on.click={Server.people.withdraw(person.id)}>
