@@ -2,12 +2,16 @@ import tasks
 import test_tabs { BrowserTab, css }
 import server/scenarios
 import ./employer { change_terms }
+import ./fees
 import ./history { contested_jane, drawn }
 import ./main { play, rows, verdict }
 import ./office {
-  Office, applying, hire_on, id_of, insisting_on_hire, open_office, outcomes, pass_days, submitting,
+  Office, applying, email_of, hire_on, id_of, insisting_on_hire, open_office, outcomes, pass_days,
+  submitting,
 }
 import ./register/candidate { march }
+import ./statements
+import ./submissions
 
 with scenarios
 
@@ -109,6 +113,51 @@ test "the form shows who each day would credit, and the hire is saved as shown" 
     expect drawn(tab, ".marked") == "Hired, left: 82%;" and not tab.is_visible("Record a hire")
     tab.visit("/candidates")
     expect rows(tab) == ["Jane jane@example.org | Hired through West | 2 agencies | Mar 24, 2027"]
+  })
+}
+
+test "a refused submission doesn't change the position in an open form" with test_tabs {
+  position = each("Welder", "Fitter")
+  play(() => {
+    Office { hal, nora, wes, .. } = open_office()
+    _ = nora.send(submitting("Jane"))
+    pass_days(2)
+    tab = hal.open_tab("/candidates/{id_of(hal, "Jane")}")
+    tab.click("Record a hire")
+    if position != "Welder" { tab.type("Position", position) }
+    tab.type("Yearly salary (USD)", "50000")
+    _ = wes.send(Server.submissions.submit(email_of("Jane"), "Jane", "Cook", ""))
+    scenarios.wait(5s)
+    expect tab.has_text(css(".history"), "West submitted them for Cook")
+    expect tab.value("Position") == position
+
+    tab.click("Record the hire")
+    expect tab.texts(css(".history strong"))[0] == "Hired as {position}"
+    expect verdict(tab).starts_with("North is owed $10,000.00")
+    expect hal.send(Server.fees.list()).map(it => it.position) == [position]
+
+    // An agency's copy always has the position that it typed.
+    reading = Server.statements.get("jane@example.org")
+    expect hal.send(reading).earning.position == position
+    expect nora.send(reading).earning.position == "Welder"
+  })
+}
+
+test "the fee in an open form follows the history, while its position stays" with test_tabs {
+  play(() => {
+    Office { hal, wes, .. } = open_office()
+    tab = hal.open_tab("/candidates/{hal.send(applying("Jane", -20))}")
+    tab.click("Record a hire")
+    tab.type("Yearly salary (USD)", "50000")
+    expect tab.has_text(css("dialog .verdict"), "No agency is owed a fee")
+    _ = wes.send(submitting("Jane"))
+    scenarios.wait(5s)
+    expect tab.has_text(css("dialog .verdict"), "West is owed $8,750.00")
+    expect tab.value("Position") == ""
+
+    tab.click("Cancel")
+    tab.click("Record a hire")
+    expect tab.value("Position") == "Welder"
   })
 }
 
