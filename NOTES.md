@@ -25,6 +25,7 @@
 ### Hires and fees
 - A hire credits at most one agency: the one whose introduction was in force on the day of the hire.
 - A hire credits no agency if a direct application was in force.
+- A hire is saved with the position that its form opened with, or the one typed over it.
 - Nobody is hired twice. A hire closes the candidate's file, and later submissions earn nothing.
 - No fee is paid twice.
 - A statement's figures and payment always agree with that fee's row.
@@ -61,6 +62,7 @@
 - The credited agency sees the salary that its fee is worked out from.
 - An application can be dated up to two years back. An interview or a hire can't be dated before the candidate was known, nor a payment before the hire.
 - A hire is dated on the day that its offer was accepted, even if it's recorded late. An introduction made after that day earns nothing, and both its agency and the employer see it as overturned. Striking out the hire restores it.
+- A form may suggest values as it opens: today's date, and for a hire the position in the latest submission, even a refused one. From then on only the person changes its fields, even past midnight. The fee that it shows still follows the history.
 - The employer sees a candidate under the address that they were first recorded with. Its screens, the search and the namesakes go by the current name.
 - A name can be corrected even after a hire. The history shows the old name, the new one, who changed it and when. Giving the same name again records nothing, and a correction is undone by another.
 - A correction or a merge doesn't count as knowing a candidate, so it allows no interview or hire for someone whose other entries are all struck out.

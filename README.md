@@ -98,7 +98,7 @@ The proofs are about one candidate's history at a time, or two in a merge. Every
 - That an invitation works only while its sender may still send it, and that People has the right senders and counts. Drawn runs of 30 changes to accounts are played against a plain model, and every link is tried.
 - Accounts, lost replies and restarts, a register of 10,000 candidates, 100 merged into one, a statement of 2,000 interviews, and stores from before there were daily limits, merges or senders of invitations.
 - That the employer's screens still load after one agency has sent 100,000 of the largest submissions. That's slow/flooded_register.py, which you run by hand, and the other tests have a small version. An agency's own list isn't sent in pages, so it does grow.
-- Everything on the screens, including the totals, the timeline, the agencies named before a strike, a statement's printout, and that long words wrap.
+- Everything on the screens, including the totals, the timeline, the agencies named before a strike, a statement's printout, that nobody else's change alters an open form's fields, and that long words wrap.
 
 A refusal does tell an agency that the candidate is known, and by trying every day it can find out when they come free. An overturned introduction tells it that something came first, but not what. No agency is told of a merge, but one that submits two addresses of a merged candidate can work it out from a repeat's answer, or from its fee moving to the other address. A test checks that a rival's submission sends nothing to an open page, but none checks what the time that a reply takes gives away.
 

@@ -10,9 +10,12 @@ pub view Field(label: Str, hint: Str = "", ...input) {
   </div>
 }
 
-// The day that something happened, which is today unless the person says otherwise.
+// The day that something happened, which is the day that the form opened unless the person says
+// otherwise. It doesn't move on at midnight, since they may have read it by then.
 pub view DayField(label: Str, today: Date) {
-  <Field label={label} name="day" type="date" value="{today}" required/>
+  var suggested = today
+
+  <Field label={label} name="day" type="date" value="{@suggested}" required/>
 }
 
 // The buttons at the end of a form in a dialog.

@@ -14,7 +14,9 @@ import ./verdict { FeeVerdict }
 pub view HireDialog(person: History, me: Me, on.close) {
   var day: Date? = me.today
   var salary: Salary? = none
-  live latest_position =
+
+  // This isn't live, or a submission could change the field after it had been read.
+  var suggested_position =
     Text(person.lines.filter_map(line => sender_of(line.what)).last()?.position else "")
 
   // A query needs all of its arguments, so it has stand-ins until both fields are filled in. The
@@ -46,7 +48,7 @@ pub view HireDialog(person: History, me: Me, on.close) {
       <hgroup>
         <h2>"Hire {person.name}"</h2><p>"This settles who is owed a fee, and closes their file."</p>
       </hgroup>
-      <Field label="Position" name="position" value={@latest_position} required/>
+      <Field label="Position" name="position" value={@suggested_position} required/>
       <div class="field-row">
         <Field label="Offer accepted on" type="date" value={edit @day} required/>
         <Field
