@@ -3,9 +3,11 @@ import test_tabs { BrowserTab, css }
 import server/scenarios
 import ./entries
 import ./fees { pay_newest_fee }
-import ./history
+import ./history { drawn }
 import ./main { play, rows, verdict }
-import ./merges { apply_at, east, id_at, janes_with_backdated_hire, merge, submit_at, two_janes }
+import ./merges {
+  Address, apply_at, east, id_at, janes_with_backdated_hire, merge, submit_at, two_janes,
+}
 import ./office { Office, as_email, hire_on, open_office, outcomes, pass_days }
 import ./register/candidate { march }
 
@@ -55,8 +57,31 @@ test "an introduction that lost to its own agency's is drawn in a second lane" w
   })
 }
 
+test "an introduction that an application overturned isn't drawn over one that stands"
+    with test_tabs {
+  (kept, other) = each((Address.home, Address.work), (Address.work, Address.home))
+  play(() => {
+    Office { admin, nora, .. } = open_office()
+    _ = submit_at(nora, :home)
+    pass_days(1)
+    _ = submit_at(nora, :work)
+    warning = "On 2027-03-02, North was told that its introduction stands. This earlier application would overturn it."
+    _ = admin.send(
+      Server.entries.add_application(as_email("jane@work.example"), "Jane", march(1), "", warning)
+    )
+    _ = merge(admin, kept, other)
+    pass_days(3)
+    tab = admin.open_tab("/candidates/{id_at(admin, kept)}")
+    expect verdict(tab).starts_with("Introduced by North")
+    expect drawn(tab, ".protected").starts_with("Protected from Mar 1, 2027 through Mar 10, 2027")
+    expect drawn(tab, ".overturned").starts_with("Overturned from Mar 2, 2027 through Mar 11, 2027")
+    held = tab.bounding_box(css(".plot .protected"))
+    expect not tab.bounding_boxes(css(".bar:not(.protected)")).any(it => it.overlaps(held))
+  })
+}
+
 test "a strike from a screen that was loaded before a merge hits the entry that it showed" {
-  target = each(merges.Address.work, merges.Address.home)
+  target = each(Address.work, Address.home)
   play(() => {
     admin = open_office().admin
     apply_at(admin, :work, 1)
