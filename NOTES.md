@@ -66,6 +66,7 @@
 - The employer sees a candidate under the address that they were first recorded with. Its screens, the search and the namesakes go by the current name.
 - A name can be corrected even after a hire. The history shows the old name, the new one, who changed it and when. Giving the same name again records nothing, and a correction is undone by another.
 - A correction or a merge doesn't count as knowing a candidate, so it allows no interview or hire for someone whose other entries are all struck out.
+- The timeline draws the whole of every standing introduction as protected, with no other bar over it. Overturned ones are shown too, whatever overturned them, and an agency gets another lane wherever two of its bars would share a day.
 - A candidate's screen lists up to ten others with the same name, and links to a search for the rest.
 - While a hire stands, applications can't be added or struck out. A hire can't be struck out until its payment has been.
 - Before an application or a hire overturns any standing introduction, even an ended one, the warning names each agency and the day of its introduction. If those change before it's accepted, the admin is warned again. Anyone else on the hiring team is shown who would lose and told to ask an admin, and nothing is recorded.

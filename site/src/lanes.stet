@@ -21,13 +21,13 @@ pub data Figure { shape: Shape, period: Period }
 pub data Lane { owner: Badge, figures: List<Figure> = [] }
 
 pub fn of(lines: [Line]) -> List<Lane> {
-  var by_owner = Map<(Badge, Bool), Lane>()
+  var by_owner = Map<(Badge, Int), Lane>()
   for line in lines {
     if line.struck is not none { continue }
     owner = sender_of(line.what)?.agency
       else Badge { name: if line.what is :interview { "Interviews" } else { "Direct" }, tint: 0 }
-    by_owner.get_or_insert((owner, lost_to_itself(line, lines)), Lane { owner }).figures
-      .append(figures(line))
+    number = lane_number(line, lines, by_owner)
+    by_owner.get_or_insert((owner, number), Lane { owner }).figures.append(figures(line))
   }
 
   by_owner.values()
@@ -35,15 +35,25 @@ pub fn of(lines: [Line]) -> List<Lane> {
     .sorted_by(lane => lane.owner.tint == 0)
 }
 
-// A merge can overturn an introduction for its own agency's. It gets a second lane, or it would
-// hide the one that stands.
-fn lost_to_itself(line: Line, lines: [Line]) -> Bool {
-  :overturned_introduction(loser, lost, true) = line.what else return false
-  lines.any(it => {
+// Which of its owner's lanes a line goes in. An overturned introduction may share days with others
+// of its agency's, so it takes the first in which no bar would hide another.
+fn lane_number(line: Line, lines: [Line], so_far: Map<(Badge, Int), Lane>) -> Int {
+  :overturned_introduction(loser, lost, _) = line.what else return 0
+
+  // Those that stand all go in the first, including any that are still to come.
+  meets_standing = lines.any(it => {
     it.what is :introduction(holder, held, _)
       and holder.agency == loser.agency
       and held.overlaps(lost)
   })
+
+  var number = if meets_standing { 1 } else { 0 }
+  while so_far.get((loser.agency, number))?.has_bar_during(lost) == true { number += 1 }
+  number
+}
+
+fn Lane.has_bar_during(self, period: Period) -> Bool {
+  @figures.any(it => it.shape.is_bar and it.period.overlaps(period))
 }
 
 fn figures(line: Line) -> List<Figure> {
