@@ -1,7 +1,8 @@
 // A recruiter searches their agency's submissions.
 import test_tabs { BrowserTab, css }
 import server/scenarios { TestClient }
-import ./main { play, rows }
+import ./employer { change_terms }
+import ./main { play }
 import ./merges { Address, merge, submit_at }
 import ./office { Office, as_email, open_office, pass_days }
 import ./register/agency_view { Outcome }
@@ -53,5 +54,76 @@ test "a search doesn't find a row by another address of a merged candidate" {
     scenarios.wait(5s)
     expect found(tab, "jane@work.example") == "Jane Doe"
     expect found(tab, "jane+x@home.example") == "J. Doe"
+  })
+}
+
+data Spelling { before_tag: Text, tag: Text, domain: Text }
+
+fn Spelling.typed(self) -> Text { "{@before_tag}{@tag}@{@domain}" }
+
+// The rule for addresses, from NOTES.md. This doesn't share the code's own.
+fn Spelling.reaches_same_mailbox(self, other: Spelling) -> Bool {
+  (mine, theirs) = (@before_tag.lower_ascii(), other.before_tag.lower_ascii())
+  if @domain.starts_with("g") and other.domain.starts_with("g") {
+    mine.replace(".", "") == theirs.replace(".", "")
+  } else {
+    (mine, @domain) == (theirs, other.domain)
+  }
+}
+
+fn spellings(tags: [Str]) -> List<Spelling> {
+  var all = List<Spelling>()
+  for before_tag in ["jo.ann", "JoAnn", "ann", "+ann"] {
+    for domain in ["work.example", "gmail.com", "googlemail.com"] {
+      for tag in tags { all.push(Spelling { before_tag, tag, domain }) }
+    }
+  }
+
+  all
+}
+
+test "a search finds just the rows that have each of its words, or an address that matches it" {
+  set_time_limit(120s)
+  other_word = each("", "cook")
+  play(() => {
+    Office { admin, nora, .. } = open_office()
+    change_terms(admin, form => { form.introduction_days = 1 })  // so that none is a repeat
+    sent = spellings(["", "+cv"])
+    for i, spelling in sent {
+      _ = submit(nora, spelling.typed(), "Row {i}", if i % 3 == 0 { "Cook" } else { "Welder" })
+      pass_days(1)
+    }
+
+    tab = nora.open_tab("/submissions")
+    for asked in spellings(["", "+cv", "+a+b"]) {
+      var wanted = List<Text>()
+      for i, it in sent {
+        is_part = it.typed().lower_ascii().contains(asked.typed().lower_ascii())
+        has_other_word = other_word == "" or i % 3 == 0
+        if (is_part or it.reaches_same_mailbox(asked)) and has_other_word { wanted.push("Row {i}") }
+      }
+
+      typed = "{other_word} {asked.typed()}"
+      expect (typed, found(tab, typed)) == (typed, wanted.sorted().join(", "))
+    }
+
+    // Nothing else finds a row by a spelling that it doesn't have.
+    expect found(tab, "joann@gmail") == "Row 8"
+    expect found(tab, "").split(',').list().size == sent.size
+  })
+}
+
+test "a search finds a row by each of its other columns" {
+  play(() => {
+    Office { nora, wes, .. } = open_office()
+    _ = (submit(wes, "o@example.org", "Omar"), submit(nora, "j@example.org", "Zoë", "Cook"))
+    pass_days(1)
+    _ = submit(nora, "o@example.org", "Omar")
+    tab = nora.open_tab("/submissions")
+    for typed in ["zoe", "COOK", "2027-03-01", "protected", "2027-03-10", "j@ex"] {
+      expect (typed, found(tab, typed)) == (typed, "Zoë")
+    }
+
+    expect found(tab, "already known") == "Omar" and found(tab, "example") == "Omar, Zoë"
   })
 }
