@@ -72,14 +72,20 @@ view AccountStatus(person: Person) {
       <span class="status success">"Active"</span>
     }
     if person.invited_by is some(sender) {
-      <small>if person.is_disabled { "Invited by {sender}" } else { "by {sender}" }</small>
+      <small>
+        if person.is_disabled { "Invited by {sender}" } else { "by {sender}" }
+      </small>
     }
   </div>
 }
 
 // A menu's choice, which says how many of the person's invitations it would end.
 fn with_ending(choice: Str, count: Int) -> Text {
-  if count == 0 { choice } else { "{choice} ({count.with_noun("invitation", "invitations")} would end)" }
+  if count == 0 {
+    choice
+  } else {
+    "{choice} ({count.with_noun("invitation", "invitations")} would end)"
+  }
 }
 
 view PersonMenu(person: Person, is_admin: Bool) {
@@ -96,7 +102,11 @@ view PersonMenu(person: Person, is_admin: Bool) {
       </menus.MenuItem>
     }
     <menus.MenuItem on.click={Server.people.set_disabled(person.id, not person.is_disabled)}>
-      if person.is_disabled { "Enable" } else { {with_ending("Disable", person.ended_by_disabling)} }
+      if person.is_disabled {
+        "Enable"
+      } else {
+        {with_ending("Disable", person.ended_by_disabling)}
+      }
     </menus.MenuItem>
     if person.is_invited {
       <menus.MenuItem on.click={Server.people.withdraw(person.id)}>
