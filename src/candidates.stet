@@ -7,7 +7,7 @@ import server/backend { Now, Staff }
 import ./access
 import ./badges { Badges }
 import ./register/candidate { Candidate }
-import ./register/matching { mailbox_key }
+import ../share/matching { mailbox_key }
 import ./standing { Standing }
 import ./state { State }
 

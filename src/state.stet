@@ -10,7 +10,7 @@ import server/store
 import ../share/daily_limit { DailyLimit, first_daily_limit }
 import ../share/money { Rate }
 import ../share/period { Period }
-import ./register/matching
+import ../share/matching
 import ./register/candidate { Candidate }
 import ./register/entry { Entry, Introduction, Stamp }
 import ./register/rules { is_merge_of, is_sound, is_undoing_of, keeps_history }

@@ -7,7 +7,7 @@ import /share/money { Money, Rate, Salary }
 import /share/period { Period }
 import ./candidate { Candidate, is_from }
 import ./entry { Entry, Fee, Hire, Introduction, Pitch }
-import ./matching { is_among, mailbox_key }
+import /share/matching { is_among, mailbox_key }
 import ./rules { is_sound }
 import ./statement { Statement, belongs, story, tells }
 

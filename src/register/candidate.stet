@@ -10,7 +10,7 @@ import time { Date }
 import /share/money { Salary }
 import /share/period { Period }
 import ./entry { Entry, Event, Fee, Hire, Introduction, Merge, Party, Renaming, Stamp, Strike }
-import ./matching { is_among, mailbox_key }
+import /share/matching { is_among, mailbox_key }
 import ./rules {
   but_for, came_under, describes, has_at, has_both, hires_credit_holders, introductions_take_turns,
   is_merge_of, is_sound, is_undoing_of, keeps_history, others_keep_clear, payments_follow_hires,

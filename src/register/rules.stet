@@ -5,7 +5,7 @@ import /share/money
 import /share/period { Period }
 import ./candidate { Candidate }
 import ./entry { Entry, Fee, Hire, Introduction, Party }
-import ./matching { is_among }
+import /share/matching { is_among }
 
 // A history begins empty, which is sound, so one that keeps to this is always sound.
 pub fn stays_sound(before: Candidate, after: Candidate) -> Bool {
