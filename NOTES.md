@@ -14,6 +14,7 @@
 
 ### Introductions
 - An agency never sees who else submitted a candidate. A refusal looks the same whether another agency came first, the candidate applied directly or they've been hired.
+- An agency's search shows only its own rows, and tells it nothing of a merge.
 - The first introduction holds until its period ends, and submissions during that period earn nothing, then or later.
 - No two introductions of one candidate are ever in force on the same day.
 - An agency that submits someone whom nobody holds is never turned down, unless they've been hired, or the agency is paused or has reached its daily limit.
@@ -49,7 +50,8 @@
 - An application that's made during an introduction's period isn't in force until that period ends, and then only for what's left of its own.
 - An application that's recorded late overturns any introduction that was made on a later day of its period, and the agency sees that it was overturned. If both have the same date, the one that was recorded first wins.
 - An interview extends no period.
-- Addresses match, in a search too, without regard to capitals or a `+tag`, or to dots in a Gmail address. A plus at the start isn't a tag.
+- Addresses match, in a search of Candidates or Submissions too, without regard to capitals or a `+tag`, or to dots in a Gmail address. A plus at the start isn't a tag.
+- A recruiter's search finds a row by the address that was typed for it, and never by another address of a merged candidate.
 - Two addresses that don't match are two candidates, until an admin merges them.
 - Submitting your own candidate again doesn't extend your period, and you're shown your introduction again, even if it has only just been restored. Once it has ended, any agency may submit them, including yours.
 - A refused agency isn't told when to try again. Its repeats on the same day aren't recorded.

@@ -89,7 +89,7 @@ The proofs are about one candidate's history at a time, or two in a merge. Every
 - That the server accepts what it should, saves it as it was typed, and shows each person the right rows and statements. 128 drawn histories of 120 steps are played against a plain model, with changes of terms, time zone, rates, limits and names, pauses and power cuts. Another 128, of 80 steps, merge and part three candidates too.
 - That no reply tells an agency about a rival, the employer's notes, a corrected name, or an interview or a hire outside its period, apart from what's said below. Scenes are played twice with a different secret, and the agency's replies are compared.
 - Races. Two or three people act at once, in some hundreds of runs each. With three, the ending has to be the model's for some order.
-- Matching addresses, in submissions and searches, and working out today in the employer's time zone. The proofs take both as given.
+- Matching addresses, in submissions and searches, and working out today in the employer's time zone. The proofs take both as given. A recruiter's search runs in their page, on the rows that they've already been sent.
 - That an admin overturns only the introductions that they were warned of, and that a merge does what its preview showed.
 - That a merge's loser stays overturned whatever else is struck out, and that any of the addresses or links leads to the merged candidate.
 - That entries are numbered in the order they were recorded, which settles a tie on one date, and that a strike from an old screen hits the entry that it showed.
@@ -105,6 +105,7 @@ A refusal does tell an agency that the candidate is known, and by trying every d
 ## Reading the code
 - src/register/ has the rules, as plain functions. Start with entry.stet and candidate.stet. Merges are in merging.stet, pooling.stet and undoing.stet, and statements in statement.stet and agency_view.stet. The claims are stated in the terms of definitions.stet, rules.stet and secrecy.stet.
 - src/state.stet has the saved data, src/entry_rules.stet says who may record what, and src/access.stet says who may see it. The rest of src/ serves the page.
+- share/ has what both the server and the page use, including the rule for matching addresses.
 - site/src/ is the page. Its tables, dialogs, menus, tooltips, toasts and pickers are Stet's own parts. The timeline is drawn by hand, since there's no part for charts. It doesn't use tabs, since each section has an address of its own. A statement's story is a plain list and not a data table, since it has one order and is printed whole.
 
 ## Putting it online

@@ -127,3 +127,18 @@ test "a search finds a row by each of its other columns" {
     expect found(tab, "already known") == "Omar" and found(tab, "example") == "Omar, Zoë"
   })
 }
+
+test "the rows that a search finds can be sorted and paged" {
+  play(() => {
+    Office { nora, .. } = open_office()
+    for number in 10..40 { _ = submit(nora, "no{number}@example.org", "No {number}") }
+    tab = nora.open_tab("/submissions")
+    _ = found(tab, "no2")
+    tab.click(css("th button", text: "Candidate"))
+    expect tab.texts(css("tbody strong")) == List.filled_by(10, i => "No {20 + i}")
+    _ = found(tab, "example")
+    tab.click("Next page")
+    expect tab.texts(css("tbody strong")) == List.filled_by(5, i => "No {35 + i}")
+    expect found(tab, "no12+x@example.org") == "No 12"
+  })
+}
