@@ -5,7 +5,8 @@ import ./employer { change_terms }
 import ./history { contested_jane, drawn }
 import ./main { play, rows, stats, verdict }
 import ./office {
-  Office, applying, email_of, hire_on, insisting, open_office, outcomes, pass_days, submitting,
+  Office, applying, email_of, hire_on, id_of, insisting, open_office, outcomes, pass_days,
+  submitting,
 }
 import ./people { new_recruiter }
 import ./register/candidate { march }
@@ -13,10 +14,10 @@ import ./submissions
 
 with scenarios
 
-fn apply_by_form(tab: BrowserTab, day: Str) {
+fn apply_by_form(tab: BrowserTab, day: Str, name: Str = "Jane") {
   tab.click("Record a direct application")
-  tab.type("Email address", "jane@example.org")
-  tab.type("Full name", "Jane")
+  tab.type("Email address", "{email_of(name)}")
+  tab.type("Full name", name)
   tab.type("Applied on", day)
   tab.click("Save")
 }
@@ -103,6 +104,56 @@ test "the warning names every agency that would lose, even one that has just got
     for agency in ["North", "West"] { expect tab.has_text(css("dialog"), "{agency} was told") }
     tab.click("Save and overturn")
     expect outcomes(nora) == [:overturned] and outcomes(wes) == [:overturned]
+  })
+}
+
+test "nobody is warned of an application for someone who has been hired" with test_tabs {
+  play(() => {
+    Office { admin, hal, nora, .. } = open_office()
+    _ = nora.send(submitting("Omar"))
+    id = id_of(hal, "Omar")
+    hire_on(hal, id, 1)
+    tabs = [hal.open_tab("/candidates"), admin.open_tab("/candidates")]
+    for tab in tabs {
+      apply_by_form(tab, "2027-02-28", "Omar")
+      expect messages(tab) == ["Omar has already been hired."]
+      expect not tab.is_visible("Save and overturn")
+    }
+
+    expect hal.send(Server.history.get(id)).lines.size == 2
+    admin.send(Server.entries.strike_out(id, 1, "The wrong Omar"))
+    for tab in tabs { tab.click("Save") }
+    expect messages(tabs[0]) == ["{north_warning} Ask an admin to record it."]
+    expect messages(tabs[1]) == ["{north_warning} The agency will see that it was overturned."]
+    expect tabs[1].is_visible("Save and overturn") and outcomes(nora) == [:protected]
+  })
+}
+
+const north_warning = "On 2027-03-01, North was told that its introduction stands. This earlier application would overturn it."
+
+fn messages(tab: BrowserTab) -> List<Text> { tab.texts(css("dialog :is(.alert, .form-error)")) }
+
+test "a warning is taken back once the entry is refused for a hire made meanwhile" with test_tabs {
+  is_application = each(true, false)
+  play(() => {
+    Office { admin, hal, nora, .. } = open_office()
+    id = hal.send(applying("Jane", -20))
+    _ = nora.send(submitting("Jane"))
+    tab = admin.open_tab("/candidates/{id}")
+    (opener, day_field, first_try, second_try) = if is_application {
+      ("Record an application", "Applied on", "Save", "Save and overturn")
+    } else {
+      ("Record a hire", "Offer accepted on", "Record the hire", "Record and overturn")
+    }
+
+    tab.click(opener)
+    tab.type(day_field, "2027-02-28")
+    if not is_application { tab.type("Yearly salary (USD)", "50000") }
+    tab.click(first_try)
+    hire_on(hal, id, 1)
+    scenarios.wait(5s)
+    tab.click(second_try)
+    expect messages(tab) == ["Jane has already been hired."] and not tab.is_visible(second_try)
   })
 }
 
