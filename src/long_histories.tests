@@ -30,6 +30,26 @@ test "it agrees while three candidates are merged and parted" (seed: sim.Seed) w
   })
 }
 
+// Drawn histories seldom try to overturn an introduction with an entry that would be refused
+// anyway.
+test "only an entry that can be recorded gets a warning, or is sent to an admin" with scenarios {
+  (is_hired, was_known) = (each(false, true), each(false, true))
+  play(() => {
+    var stage = open_stage()
+    if was_known { stage.act(:apply(:hal, :jane, -5, false)) }
+    stage.act(:submit(:north, :jane))
+    if is_hired { stage.act(:hire(:hal, :jane, 1, 5_000_000, false)) }
+    for clerk in Clerk.all {
+      for day in [-800, -6, 0, 2] {
+        stage.act(:hire(clerk, :jane, day, 5_000_000, false))
+        stage.act(:apply(clerk, :jane, day, false))
+      }
+    }
+
+    expect_agreement(stage)
+  })
+}
+
 fn draw_with_merges(edit dice: random.Rng, model: Model) -> Action {
   (person, other) = (Person.all[dice.below(3)], Person.all[dice.below(3)])
   clerk: Clerk = if dice.below(10) == 0 { :hal } else { :admin }

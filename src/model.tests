@@ -28,8 +28,9 @@ pub data Calendar {
   is_honolulu: Bool = false,
 }
 
-// A submission that's refused is still saved. An action that's declined isn't.
-pub type Answer = saved | declined | protected | hired | ended | overturned | refused
+// A submission that's refused is still saved. An action that's declined isn't, and nor is one
+// that's answered with a warning, or by being sent to an admin.
+pub type Answer = saved | declined | warned | sent_to_admin | protected | hired | ended | overturned | refused
 
 pub type Kind = introduction | refusal | application | interview | hire | payment | renaming | merge
 
@@ -146,6 +147,14 @@ fn File.submit(edit self, asked: Record) -> Answer {
 
 fn File.add_if(edit self, is_allowed: Bool, record: Record) -> Answer {
   if not is_allowed { return :declined }
+  @records.push(record)
+  :saved
+}
+
+// For an entry that nothing else stands in the way of, since nobody is warned about any other.
+fn File.add_over(edit self, losers: [Record], clerk: Clerk, is_accepted: Bool, record: Record) -> Answer {
+  if not losers.is_empty() and clerk is :hal { return :sent_to_admin }
+  if not losers.is_empty() and not is_accepted { return :warned }
   @records.push(record)
   :saved
 }
@@ -346,11 +355,11 @@ fn Model.record(edit self, action: Action, seen: Model) -> Answer {
     :apply(clerk, person, day, insists) => {
       last = day + @calendar.application_days - 1
       edit file = @files[@slot(person)]
+      if not (today - 730 <= day <= today and file.only(:hire) is none) { return :declined }
       losers = file.at_risk(day, last)
       is_accepted = insists and losers == seen.file(person).at_risk(day, last)
-      if not losers.is_empty() and not (is_accepted and clerk is :admin) { return :declined }
       record = Record { kind: :application, author: clerk.name, day, last }
-      return file.add_if(today - 730 <= day <= today and file.only(:hire) is none, record)
+      return file.add_over(losers, clerk, is_accepted, record)
     }
     :interview(clerk, person, day) => {
       edit file = @files[@slot(person)]
@@ -360,12 +369,12 @@ fn Model.record(edit self, action: Action, seen: Model) -> Answer {
     :hire(clerk, person, day, salary, insists) => {
       edit file = @files[@slot(person)]
       if file.quote(day) != seen.file(person).quote(day) { return :declined }
+      if not (day <= today and file.is_known(day) and file.only(:hire) is none) { return :declined }
       losers = file.made_after(day)
       is_accepted = insists and losers == seen.file(person).made_after(day)
-      if not losers.is_empty() and not (is_accepted and clerk is :admin) { return :declined }
       (agency, percent, _) = file.quote(day)
       record = Record { kind: :hire, author: clerk.name, day, agency, percent, salary }
-      return file.add_if(day <= today and file.is_known(day) and file.only(:hire) is none, record)
+      return file.add_over(losers, clerk, is_accepted, record)
     }
     :pay(clerk, person, day) => {
       edit file = @files[@slot(person)]

@@ -48,6 +48,8 @@ pub fn Stage.act(edit self, action: Action) {
 }
 
 pub fn answer_in(reply: Reply, action: Action) -> Answer {
+  if reply.status() is 400 and reply.contains("would overturn") { return :warned }
+  if reply.status() is 403 and reply.contains("Ask an admin") { return :sent_to_admin }
   if reply.status() is 400 | 403 | 404 | 409 { return :declined }
   expect reply.status() == 200
   if action is not :submit(_, _) { return :saved }
