@@ -72,6 +72,7 @@
 - A candidate's screen lists up to ten others with the same name, and links to a search for the rest.
 - While a hire stands, applications can't be added or struck out. A hire can't be struck out until its payment has been.
 - Before an application or a hire overturns any standing introduction, even an ended one, the warning names each agency and the day of its introduction. If those change before it's accepted, the admin is warned again. Anyone else on the hiring team is shown who would lose and told to ask an admin, and nothing is recorded.
+- Nobody is warned, or sent to an admin, about an entry that can't be recorded anyway. They're told at once why it can't, as that the candidate has already been hired.
 - Striking out an application restores an introduction that it overturned. It's refused if another introduction has since been given any of the same days.
 - Striking out an application never turns a refusal into an introduction. Its dialog names, once each, the agencies with a refusal dated in its period, even on a day when it wasn't in force yet, so that the admin can ask them to submit again.
 - A paused agency can't submit, but keeps its periods and its fees.

@@ -90,7 +90,7 @@ The proofs are about one candidate's history at a time, or two in a merge. Every
 - That no reply tells an agency about a rival, the employer's notes, a corrected name, or an interview or a hire outside its period, apart from what's said below. Scenes are played twice with a different secret, and the agency's replies are compared.
 - Races. Two or three people act at once, in some hundreds of runs each. With three, the ending has to be the model's for some order.
 - Matching addresses, in submissions and searches, and working out today in the employer's time zone. The proofs take both as given. A recruiter's search runs in their page, on the rows that they've already been sent.
-- That an admin overturns only the introductions that they were warned of, and that a merge does what its preview showed.
+- That an admin overturns only the introductions that they were warned of, that nobody is warned of an entry that would be refused anyway, and that a merge does what its preview showed.
 - That a merge's loser stays overturned whatever else is struck out, and that any of the addresses or links leads to the merged candidate.
 - That entries are numbered in the order they were recorded, which settles a tie on one date, and that a strike from an old screen hits the entry that it showed.
 - Which submissions count toward a daily limit, and that the answer at the limit is the same for every candidate.

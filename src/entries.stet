@@ -34,15 +34,16 @@ export mutation add_application(
   var (id, person) = access.candidate_at(db, staff, edit tx, "{address}", name.trim())
   period = Period.lasting(day, db.terms.application_days)
   losers = person.application_would_overturn(period)
-  check_may_overturn(db, staff, tx, losers, :application, accepted_warning)
   person.apply(period, "{address}", note, access.stamp(edit tx))
+  check_may_overturn(db, staff, tx, losers, :application, accepted_warning)
   access.save(edit db, tx, id, person)
   id
 }
 
 pub type Overturner = application | hire
 
-// Passes if nobody would lose, or if an admin has sent back the warning that names just these.
+// Passes if nobody would lose, or if an admin has sent back the warning that names just these. Call
+// it last, so that nobody is warned of an entry that can't be recorded anyway.
 pub fn check_may_overturn(
   db: State,
   staff: Staff,

@@ -35,7 +35,6 @@ export mutation add(
     message: "Who would be owed a fee has just changed. Check it, and try again.",
   )
 
-  // The warning comes last, so that nobody is warned of a hire that can't be recorded anyway.
   losers = person.hire_would_overturn(day)
   person.hire(day, position.trim(), salary, access.stamp(edit tx))
   check_may_overturn(db, staff, tx, losers, :hire, accepted_warning)

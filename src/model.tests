@@ -30,7 +30,16 @@ pub data Calendar {
 
 // A submission that's refused is still saved. An action that's declined isn't, and nor is one
 // that's answered with a warning, or by being sent to an admin.
-pub type Answer = saved | declined | warned | sent_to_admin | protected | hired | ended | overturned | refused
+pub type Answer =
+  | saved
+  | declined
+  | warned
+  | sent_to_admin
+  | protected
+  | hired
+  | ended
+  | overturned
+  | refused
 
 pub type Kind = introduction | refusal | application | interview | hire | payment | renaming | merge
 
@@ -152,7 +161,13 @@ fn File.add_if(edit self, is_allowed: Bool, record: Record) -> Answer {
 }
 
 // For an entry that nothing else stands in the way of, since nobody is warned about any other.
-fn File.add_over(edit self, losers: [Record], clerk: Clerk, is_accepted: Bool, record: Record) -> Answer {
+fn File.add_over(
+  edit self,
+  losers: [Record],
+  clerk: Clerk,
+  is_accepted: Bool,
+  record: Record,
+) -> Answer {
   if not losers.is_empty() and clerk is :hal { return :sent_to_admin }
   if not losers.is_empty() and not is_accepted { return :warned }
   @records.push(record)

@@ -13,6 +13,7 @@ pub view ApplicationDialog(today: Date, known_name: Str = "", known_email: Str =
 
   fn record(address: Email, name: Name, day: Date, note: Note) {
     id = await Server.entries.add_application(address, name, day, note, @warning) catch error {
+      if error.kind is :invalid { @warning = none }  // The last one no longer applies.
       if error.code != "would_overturn" { fail error }
       @warning = error.message
       return

@@ -34,6 +34,7 @@ pub view HireDialog(person: History, me: Me, on.close) {
 
     // allow(unchecked-edit): the quote is meant to keep changing as they watch.
     await Server.hires.add(person.id, Seen.of(settlement), position, @warning) catch error {
+      if error.kind is :invalid { @warning = none }  // The last one no longer applies.
       if error.code != "would_overturn" { fail error }
       @warning = error.message
       return
