@@ -1,8 +1,7 @@
 # Notes
 
 ## Open questions
-- Should an agency's statement tell the whole story, as the hiring team's does? That would show it its rivals, direct applications and interviews outside its periods, which the rules below forbid. So it leaves those out.
-- An agency may have submitted two addresses that were then merged. Should its statement list both, and open by either's link? That would tell it of the merge. So it has only the address of the introduction that earned the fee.
+- Which position should "Record a hire" suggest as it opens? It's the one in the latest submission, even a refused one, so an agency that's refused beforehand still sets what's suggested. The introduction in force might be a better source.
 
 ## Rules that always hold
 ### Who may see and do what
@@ -31,6 +30,8 @@
 - No fee is paid twice.
 - A statement's figures and payment always agree with that fee's row.
 - Opening a statement records nothing.
+- An agency's copy of a statement leaves out its rivals, direct applications, and interviews outside its periods.
+- An agency's copy keeps to the address that earned the fee, even if it submitted another that has been merged with it.
 
 ### Merges
 - An address belongs to just one candidate at a time, and nobody is merged with themselves.
@@ -94,7 +95,7 @@
 - The hiring team's copy has the current name, the main address and the hire's position, and says that it isn't for an agency.
 - An agency's copy has the name, address and position that it typed for the introduction that earned the fee. It lists only its own submissions of that address, the interviews in those of their periods that stand, and the hire.
 - Both sides have the same link, which holds the address that the agency typed, and each gets its own copy. For the hiring team, any of the candidate's addresses will do.
-- A link says that there's no such fee while no hire stands, if the hire owes none, or if it's another agency's. It works again once another hire owes one.
+- A link says that there's no such fee while no hire stands, if the hire owes none, or if it's another agency's. It says the same to an agency if a merge has moved the fee to its other address. It works again once another hire owes one.
 
 ### Merging
 - An admin merges another candidate into the one on the screen, with a reason, and picks them from the namesakes or by a search. A merged candidate can be merged again.

@@ -8,10 +8,17 @@ NOTES.md has the rules.
 - **It goes by dates, and not by times of day.** An earlier application overturns an introduction, once an admin records it. But on the same date the first recorded wins, so an agency earns its fee for someone who applied that morning and hadn't been recorded yet.
 - **Two addresses are two candidates until an admin merges them.** The employer is warned when two have the same name, but nothing is merged for them.
 - **A merge never moves a fee.** It's refused if both have been hired, or if the one hire would then owe another fee or could no longer be struck out. Strike out the payment and the hire, merge, and record the hire again. If an earlier build's merge has left a hire that can't be struck out, that stays so.
-- **A merge can't always be undone.** The latest has to be undone first. Undoing is refused while a hire stands, or if two introductions of one candidate would then share a day, as when a loser's days have since gone to another agency at the same address. Submissions and applications since the merge go with the address that was typed. Interviews, corrections of the name and other entries stay with the candidate that was kept, whoever they were about.
-- **Striking out an application never turns a refusal into an introduction.** Its dialog names the agencies that were refused, so that the admin can ask them to submit again, but a rival may get in first. And it can't be struck out at all if two introductions would then share a day.
+- **A merge can end the link on an invoice, even a paid one.** If an agency submitted both addresses, its fee may move to the other. Its old link then says that there's no such fee, and its row under Earnings has the other name and link.
+- **The order of two merges can decide a fee.** An introduction that lost in the first stays overturned, even if its winner loses in the second.
+- **A merge's loser stays overturned after the reason is struck out,** such as a wrongly dated hire. To restore it, undo the merge before recording the hire again.
+- **A merge can't always be undone.** The latest has to be undone first. Undoing is refused while a hire stands, or if two introductions of one candidate would then share a day, as when a loser's days have since gone to another agency at the same address. So an agency's ordinary submission can make a mistaken merge permanent. Submissions and applications since the merge go with the address that was typed. Interviews, corrections of the name and other entries stay with the candidate that was kept, whoever they were about. An agency that was refused meanwhile stays refused, and the dialog doesn't name it.
+- **Striking out an application never turns a refusal into an introduction.** Its dialog names the agencies that were refused, so that the admin can ask them to submit again, but a rival may get in first. And it can't be struck out at all if two introductions would then share a day, so a mistaken one is permanent once a rival has been given the days of an introduction that it overturned.
+- **Striking out a hire doesn't name the agencies that it kept out.** They stay refused, and a rival may get in first.
+- **A new currency relabels struck-out hires.** Their salaries are shown in it, unconverted.
+- **Reply times can tell an agency whether an address is in the register,** and roughly how long its history is, even while it's paused. They don't tell who submitted it. The differences are a few microseconds, measured on the server's own machine.
 - **The two copies of a statement differ.** The hiring team's names rival agencies and direct applications, so send an agency the link, which opens its own copy, and not a printout. The link has the candidate's address in it. The server doesn't log that, but a proxy may.
 - **Older invitations have no known sender.** Disabling or demoting someone withdraws the invitations that they may no longer send, but not those from before senders were recorded. People shows those as "Invited" with no name, and they stay until they're withdrawn by hand. So look through them after upgrading. Sending one again gives it a sender.
+- **An invitation that the mail relay refuses still shows as "Invited".** Only the server's log says that it wasn't delivered.
 
 ## Starting it
 It's written in Stet. Its tests and `stet run --watch` need Node 22.15 or later.
