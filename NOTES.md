@@ -2,6 +2,7 @@
 
 ## Open questions
 - Which position should "Record a hire" suggest as it opens? It's the one in the latest submission, even a refused one, so an agency that's refused beforehand still sets what's suggested. The introduction in force might be a better source.
+- Should there be a limit on how many invitations one person may have waiting? There's none, and People fails to load once a script has sent some 200,000 of the longest.
 
 ## Rules that always hold
 ### Who may see and do what
@@ -84,6 +85,7 @@
 ### Invitations
 - Disabling someone withdraws every invitation of theirs that hasn't been accepted, even one that has expired or whose account is disabled. Taking away admin withdraws theirs to admins and to the hiring team, and leaves those to recruiters.
 - Giving their access back revives none, and accepted accounts stay.
+- One press withdraws up to 25,000. Any more stay on People but can't be accepted, and the menu offers the same choice again. Their sender's access can't be given back until they're gone.
 - People shows who sent each invitation, until it's accepted. Changing an invited person's role doesn't change its sender, and nor does their asking for a forgotten password.
 - The menu's choices for disabling and for taking away admin say how many invitations would end, if any.
 

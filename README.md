@@ -63,7 +63,7 @@ The proofs are about one candidate's history at a time, or two in a merge. Every
 - Each entry is made by someone who may make it, in their own name, and never by a paused agency. A submission or a correction is dated today, and no entry is dated after the day that it's made.
 - An introduction gets the current length and its agency's current rate, and an application gets the current length.
 - Only an admin strikes out an entry, with a reason and in their own name.
-- Only an admin changes the terms or the agencies, and only the hiring team says which agency a recruiter works for. An invitation's sender is recorded only by the hiring team, in their own name. Who may invite people and give roles is only tested.
+- Only an admin changes the terms or the agencies, and only the hiring team says which agency a recruiter works for. Only the hiring team records an invitation's sender, which is always themselves. Who may invite people and give roles is only tested.
 
 **Proved of what an agency is shown**
 - An agency's Submissions have a row for an entry exactly when it's that agency's own. A refusal's row has only what the agency sent, and when.
@@ -89,6 +89,7 @@ The proofs are about one candidate's history at a time, or two in a merge. Every
 
 **Checked as it runs**
 - `State.rules` and `State.invariants` check on every write all that's proved of every other change. For a merge or its undoing they check who made it, that it keeps every entry and that the histories are sound, but not who should have won.
+- Accepting an invitation checks that its sender, if it has one, may still send it.
 - The store refuses any write that would give an address, or a merged candidate's link, to two candidates.
 - A new build tests that every saved history is sound, and doesn't start if one isn't.
 
@@ -103,7 +104,7 @@ The proofs are about one candidate's history at a time, or two in a merge. Every
 - Which submissions count toward a daily limit, and that the answer at the limit is the same for every candidate.
 - That the currency stays while a hire stands, that a new time zone leaves no entry in the future, and that a recruiter stays with one agency.
 - That an invitation works only while its sender may still send it, and that People has the right senders and counts. Drawn runs of 30 changes to accounts are played against a plain model, and every link is tried.
-- Accounts, lost replies and restarts, a register of 10,000 candidates, 100 merged into one, a statement of 2,000 interviews, and stores from before there were daily limits, merges or senders of invitations.
+- Accounts, lost replies and restarts, disabling someone who has sent over 25,000 invitations, a register of 10,000 candidates, 100 merged into one, a statement of 2,000 interviews, and stores from before there were daily limits, merges or senders of invitations.
 - That the employer's screens still load after one agency has sent 100,000 of the largest submissions. That's slow/flooded_register.py, which you run by hand, and the other tests have a small version. An agency's own list isn't sent in pages, so it does grow.
 - Everything on the screens, including the totals, the timeline, the agencies named before a strike, a statement's printout, that nobody else's change alters an open form's fields, and that long words wrap.
 

@@ -5,6 +5,7 @@
 // Nothing here sets a password or an address, since whoever can do that can sign in as anyone, and
 // read what's private to them. People choose their own passwords, by a link that's mailed to them.
 import calls
+import error
 import fields
 import server/backend { After, Staff, Tx }
 import server/members { Member, Members }
@@ -48,7 +49,7 @@ pub Person is fields.Fields
 
 export query list(staff: Staff) -> List<Person> {
   database.members().list().items.map(member => {
-    sender_id = if member.invited { database.state().inviters.get(member.id) } else { none }
+    sender_id = database.state().inviters.get(member.id)
     waiting = invitees_of(database.state(), database.members(), member.id)
     Person {
       id: member.id,
@@ -71,8 +72,7 @@ export query list(staff: Staff) -> List<Person> {
 
 // Those whom this person was the last to invite, and who haven't accepted.
 fn invitees_of(db: State, everyone: Members, sender_id: Str) -> List<Member> {
-  ids = db.inviters.all_with_key(it => it.sender, sender_id).keys()
-  ids.filter_map(id => everyone.get(id)).filter(it => it.invited)
+  db.inviters.all_with_key(it => it.sender, sender_id).keys().filter_map(id => everyone.get(id))
 }
 
 // Adds a member, and mails them a link. Until they've used it, inviting them again sends a new one.
@@ -125,12 +125,9 @@ export mutation set_role(staff: Staff, edit db: State, edit tx: Tx, id: Text, ro
     fail calls.invalid("An account can't move between an agency and the hiring team.")
   }
 
+  if role is :admin { check_none_lapsed(db, tx.members, id) }
   members.set_role(edit tx, id, role.rank(), members.as_staff(staff), database)
-  for invitee in invitees_of(db, tx.members, id) {
-    if not access.may_invite(role.rank(), invitee.role) {
-      withdraw(staff, edit db, edit tx, invitee.id)
-    }
-  }
+  withdraw_lapsed(staff, edit db, edit tx, id)
 }
 
 // For someone who has left. They're signed out and can't sign in, and their rows stay. Their
@@ -144,8 +141,51 @@ export mutation set_disabled(
 ) {
   if is_disabled {
     members.disable(edit tx, id, members.as_staff(staff), database)
-    for invitee in invitees_of(db, tx.members, id) { withdraw(staff, edit db, edit tx, invitee.id) }
+    withdraw_lapsed(staff, edit db, edit tx, id)
   } else {
+    check_none_lapsed(db, tx.members, id)
     members.enable(edit tx, id, members.as_staff(staff), database)
   }
+}
+
+// ## Invitations that have lapsed, since their sender may no longer send them
+
+fn has_lapsed(everyone: Members, sender_id: Str, invitee_id: Str) -> Bool {
+  sender = everyone.get(sender_id) else panic("only the invited are removed")
+  invitee = everyone.get(invitee_id) else panic("an invitation goes with its account")
+  sender.disabled or not access.may_invite(sender.role, invitee.role)
+}
+
+// A change has only so much memory, and a flood of invitations mustn't keep its sender from being
+// disabled. Any beyond these wait for another press, and can't be accepted or revived meanwhile.
+const most_withdrawn_at_once = 25_000
+
+fn lapsed_ids(db: State, everyone: Members, sender_id: Str) -> List<Text> {
+  var ids = List<Text>()
+  for row in db.inviters.all_with_key(it => it.sender, sender_id) {
+    if has_lapsed(everyone, sender_id, row.key()) { ids.push(row.key()) }
+    if ids.size == most_withdrawn_at_once { break }
+  }
+
+  ids
+}
+
+fn withdraw_lapsed(staff: Staff, edit db: State, edit tx: Tx, sender_id: Str) {
+  for id in lapsed_ids(db, tx.members, sender_id) { withdraw(staff, edit db, edit tx, id) }
+}
+
+fn check_none_lapsed(db: State, everyone: Members, sender_id: Str) {
+  if not lapsed_ids(db, everyone, sender_id).is_empty() {
+    fail calls.invalid("Withdraw the rest of their invitations first.")
+  }
+}
+
+// For the change in which someone sets their password by a link, which may be an invitation's.
+pub fn accept_any_invitation(edit db: State, everyone: Members, id: Str) {
+  sender_id = db.inviters.get(id) else return
+  if has_lapsed(everyone, sender_id, id) {
+    fail error.forbidden("This invitation has been withdrawn.")
+  }
+
+  db.inviters.remove(id)
 }

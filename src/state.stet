@@ -75,7 +75,7 @@ pub type State {
   pub agencies: store.Table<Text, Agency> = store.Table(),  // by id
   pub recruiters: store.Table<Text, Text> = store.Table(),  // their agency's id, by user id
 
-  // The id of whoever last sent each user an invitation, by user id. Older invitations have no row.
+  // The id of whoever last sent each unaccepted invitation, by user id. Older ones have no row.
   pub inviters: store.Table<Text, Text, store.InMemory, InviterIndexes> = store.Table(),
 
   // By id. Only access.stet can look inside one.
@@ -134,12 +134,16 @@ pub State is saved_state.Stored {
       tx.keeps_rule("only staff say which agency a recruiter works for", staff_place_recruiters)
     proved require kept_recruiters
 
-    staff_sign_invitations = inviters.all_changes(before.inviters, (_, _, sender_id) => {
-      is_staff and (sender_id is none or sender_id == tx.user_id)
+    staff_sign_invitations = inviters.all_changes(before.inviters, (id, _, sender_id) => {
+      if sender_id is none {
+        is_staff or id == tx.user_id
+      } else {
+        is_staff and sender_id == tx.user_id
+      }
     })
 
     kept_inviters = tx.keeps_rule(
-      "only staff send or withdraw an invitation, and they send it in their own name",
+      "staff send an invitation in their own name, and only they or the invited end it",
       staff_sign_invitations,
     )
     proved require kept_inviters

@@ -69,11 +69,12 @@ test "only staff say which agency a recruiter works for" {
   expect not is_allowed("wes", :recruiter, db => db.recruiters.put("wes", "north"))
 }
 
-test "only staff send or withdraw an invitation, and they send it in their own name" {
+test "staff send an invitation in their own name, and only they or the invited end it" {
   var sent = sample_state()
   sent.inviters.put("pat", "ada")
   expect is_allowed("hal", :staff, sent, db => db.inviters.put("pat", "hal"))
   expect is_allowed("hal", :staff, sent, db => db.inviters.remove("pat"))
+  expect is_allowed("pat", :recruiter, sent, db => db.inviters.remove("pat"))
   expect not is_allowed("ada", :admin, sent, db => db.inviters.put("pat", "hal"))
   expect not is_allowed("wes", :recruiter, sent, db => db.inviters.put("pat", "wes"))
   expect not is_allowed("wes", :recruiter, sent, db => db.inviters.remove("pat"))

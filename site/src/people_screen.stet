@@ -89,24 +89,23 @@ fn with_ending(choice: Str, count: Int) -> Text {
 }
 
 view PersonMenu(person: Person, is_admin: Bool) {
+  // After a flood, it takes several presses to withdraw all of someone's invitations.
+  live may_demote = person.role is :admin or person.ended_by_demoting > 0
+  live may_disable = not person.is_disabled or person.ended_by_disabling > 0
+
   <menus.Menu aria-label="Change {person.email}" class="ghost icon small">
     view label() { <Icon name={icons.ellipsis}/> }
-    if is_admin and person.role is :staff {
+    if is_admin and @may_demote {
+      <menus.MenuItem on.click={Server.people.set_role(person.id, :staff)}>
+        {with_ending("Take away admin", person.ended_by_demoting)}
+      </menus.MenuItem>
+    } else if is_admin and person.role is :staff {
       <menus.MenuItem on.click={Server.people.set_role(person.id, :admin)}>
         "Make admin"
       </menus.MenuItem>
     }
-    if is_admin and person.role is :admin {
-      <menus.MenuItem on.click={Server.people.set_role(person.id, :staff)}>
-        {with_ending("Take away admin", person.ended_by_demoting)}
-      </menus.MenuItem>
-    }
-    <menus.MenuItem on.click={Server.people.set_disabled(person.id, not person.is_disabled)}>
-      if person.is_disabled {
-        "Enable"
-      } else {
-        {with_ending("Disable", person.ended_by_disabling)}
-      }
+    <menus.MenuItem on.click={Server.people.set_disabled(person.id, @may_disable)}>
+      if @may_disable { {with_ending("Disable", person.ended_by_disabling)} } else { "Enable" }
     </menus.MenuItem>
     if person.is_invited {
       <menus.MenuItem on.click={Server.people.withdraw(person.id)}>
