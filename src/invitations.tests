@@ -151,6 +151,29 @@ test "an invitation that races its sender's loss of access is refused or withdra
   })
 }
 
+test "a link that races its sender's disabling leaves an accepted account, or none" {
+  delays = [each(0..3), each(0..3)]
+  play(() => {
+    ((ann, ann_id), admin) = (invited("ann", :admin), signed_in("admin"))
+    writes = [
+      anonymous().new_call(Server.reset.set_password(invite(ann, "pat", :admin), "a-password")),
+      admin.new_call(Server.people.set_disabled(ann_id, true)),
+    ]
+
+    statuses = simulate(only: [], () => {
+      tasks.map_index(2, i => {
+        scenarios.wait(1ms * delays[i])
+        writes[i].send().status()
+      })
+    })
+
+    expect statuses[0] is 200 | 400 and statuses[1] == 200
+    listed = admin.send(Server.people.list())
+    expect listed.any(it => it.name == "pat") == (statuses[0] == 200)
+    expect not listed.any(it => it.is_invited)
+  })
+}
+
 // ## Drawn changes to accounts, against a plain model
 
 data Account {
