@@ -17,7 +17,10 @@ NOTES.md has the rules.
 - **A new currency relabels struck-out hires.** Their salaries are shown in it, unconverted.
 - **Reply times can tell an agency whether an address is in the register,** and roughly how long its history is, even while it's paused. They don't tell who submitted it. The differences are a few microseconds, measured on the server's own machine.
 - **The two copies of a statement differ.** The hiring team's names rival agencies and direct applications, so send an agency the link, which opens its own copy, and not a printout. The link has the candidate's address in it. The server doesn't log that, but a proxy may.
-- **Older invitations have no known sender.** Disabling or demoting someone withdraws the invitations that they may no longer send, but not those from before senders were recorded. People shows those as "Invited" with no name, and they stay until they're withdrawn by hand. So look through them after upgrading. Sending one again gives it a sender.
+- **"Record a hire" suggests the latest submission's position, even a refused one's.** So check it before saving.
+- **Older invitations have no known inviter.** Disabling or demoting someone withdraws the invitations that they may no longer send, but not those from before inviters were recorded. People shows those as "Invited" with no name, and they stay until they're withdrawn by hand. So look through them after upgrading. Sending one again gives it an inviter.
+- **There's no cap on waiting invitations,** so People stops loading at about 200,000 of the longest.
+- **Disabling or demoting someone withdraws at most 25,000 invitations at a press.** Any more stay on People but can't be accepted, and the menu offers the same choice again. Their inviter's access can't be given back until they're gone.
 - **An invitation that the mail relay refuses still shows as "Invited".** Only the server's log says that it wasn't delivered.
 
 ## Starting it
