@@ -1,8 +1,6 @@
 import server/access_test { Customer }
 import server/scenarios { Reply, TestClient, anonymous }
 import server/two_worlds
-import ./account { signed_in }
-import ./agencies { add_agency, set_limit }
 import ./entries
 import ./fees { made_up_fee }
 import ./hires
@@ -10,10 +8,11 @@ import ./history { Settlement }
 import ./main { play }
 import ./merges { accepting, id_at, made_up_preview, preview_of, submit_at }
 import ./office {
-  Office, applying, as_email, correcting, email_of, hire_on, id_of, insisting, insisting_on_hire,
-  open_office, pass_days, submitting,
+  Office, add_agency, applying, as_email, candidate_id_of, correcting, email_of, hire_on, insisting,
+  insisting_on_hire, invited, new_recruiter, open_office, pass_days, set_limit, signed_in,
+  submitting,
 }
-import ./people { invited, new_recruiter }
+import ./people
 import ./register/candidate { march }
 import ./statements
 import ./submissions
@@ -59,7 +58,7 @@ test "an agency can't tell which rival came first, or what it said" with scenari
       () => wes.post_call(Server.submissions.submit(tagged, "Janet", "Cook", "From West")),
     )
     expect eve.send(submitting("Jane")).outcome is :refused
-    expect_no_quote([eve, anonymous()], id_of(admin, "Jane"))
+    expect_no_quote([eve, anonymous()], candidate_id_of(admin, "Jane"))
   })
 }
 
@@ -73,7 +72,7 @@ test "an agency can't tell that a rival has tried its candidate" with scenarios 
       outsiders: [copy nora],
       () => wes.post_call(submitting("Jane")),
     )
-    expect_no_quote([nora], id_of(admin, "Jane"))
+    expect_no_quote([nora], candidate_id_of(admin, "Jane"))
   })
 }
 
@@ -88,7 +87,7 @@ test "an agency can't tell a rival from a direct application, or when either end
       () => hal.post_call(applying("Jane", 0)),
     )
     expect wes.send(submitting("Jane")).outcome is :refused
-    expect_no_quote([wes], id_of(admin, "Jane"))
+    expect_no_quote([wes], candidate_id_of(admin, "Jane"))
   })
 }
 
@@ -105,7 +104,7 @@ test "an agency that has reached its limit can't tell whether anyone holds an ad
       () => wes.post_call(submitting("Jane")),
     )
     expect nora.send(submitting("Jane")) fails e and e.kind is :forbidden
-    id = id_of(admin, "Ann")
+    id = candidate_id_of(admin, "Ann")
     expect_no_quote([copy nora], id)
     expect_no_entry(nora, id)
   })
@@ -118,7 +117,7 @@ test "an agency can't tell that a rival was credited with its old candidate" wit
     _ = nora.send(submitting("Jane"))
     pass_days(10)
     _ = wes.send(submitting("Jane"))
-    id = id_of(admin, "Jane")
+    id = candidate_id_of(admin, "Jane")
     quoting = Server.hires.quote(id, march(11), 50_000)
     hiring = Server.hires.add(id, calls.Seen.of(admin.send(quoting)), "Welder")
     _ = worlds.secretly(owner: admin, outsiders: [copy nora], () => admin.post_call(hiring))
@@ -134,7 +133,7 @@ test "a refused agency can't tell that the candidate was hired, or a rival paid"
   two_worlds.run(play, worlds => {
     Office { admin, nora, wes, .. } = open_office()
     _ = (nora.send(submitting("Jane")), wes.send(submitting("Jane")))
-    id = id_of(admin, "Jane")
+    id = candidate_id_of(admin, "Jane")
     _ = worlds.secretly(
       owner: admin,
       outsiders: [copy wes],
@@ -170,7 +169,7 @@ test "an overturned agency can't tell if it lost in a merge, or which was kept" 
   two_worlds.run(play, worlds => {
     Office { admin, nora, wes, .. } = open_office()
     _ = (submit_at(wes, :home), nora.send(submitting("Jane")))
-    (id, home_id) = (id_of(admin, "jane@example.org"), id_at(admin, :home))
+    (id, home_id) = (candidate_id_of(admin, "jane@example.org"), id_at(admin, :home))
     _ = worlds.secretly_either(
       owner: admin,
       outsiders: [copy nora],
@@ -205,7 +204,7 @@ test "an agency can't tell what the employer wrote, even about its own candidate
   two_worlds.run(play, worlds => {
     Office { admin, nora, wes, .. } = open_office()
     _ = (nora.send(submitting("Jane")), wes.send(submitting("Jane")))
-    id = id_of(admin, "Jane")
+    id = candidate_id_of(admin, "Jane")
     _ = worlds.secretly_either(
       owner: admin,
       outsiders: [copy nora, copy wes],
@@ -253,7 +252,7 @@ test "an agency can't tell of an interview on the day before its period, or the 
 
     // The first write after the clock jumps shifts the random numbers, so both worlds make one.
     _ = hal.send(applying("Omar", 22))
-    id = id_of(admin, "Jane")
+    id = candidate_id_of(admin, "Jane")
     _ = worlds.secretly(owner: admin, outsiders: [copy nora], () => {
       hal.send(Server.entries.add_interview(id, march(10), ""))
       hal.post_call(Server.entries.add_interview(id, march(21), ""))
@@ -274,13 +273,13 @@ test "an agency's statement doesn't tell it who came before, or what else happen
       () => hal.post_call(applying("Jane", 0)),
       () => {
         _ = wes.send(submitting("Jane"))
-        hal.post_call(Server.entries.add_interview(id_of(hal, "Jane"), march(1), ""))
+        hal.post_call(Server.entries.add_interview(candidate_id_of(hal, "Jane"), march(1), ""))
       },
     )
     expect nora.send(submitting("Jane")).outcome is :refused
     pass_days(10)
     expect nora.send(submitting("Jane")).outcome is :protected
-    id = id_of(hal, "Jane")
+    id = candidate_id_of(hal, "Jane")
     hire_on(hal, id, 11)
     expect nora.send(Server.statements.get("jane@example.org")).steps.size == 3
     expect_no_quote([copy nora], id)
@@ -363,7 +362,7 @@ fn set_up_users(name: Str) -> Customer {
   ((clerk, _), (leaver, leaver_id)) =
     (invited("clerk-{name}", :staff), invited("left-{name}", :staff))
   _ = user.send(submitting("{name} Smith"))
-  hire_on(admin, id_of(admin, "{name} Smith"), 1)
+  hire_on(admin, candidate_id_of(admin, "{name} Smith"), 1)
   applicant_id = admin.send(applying("{name} Jones", -200))
   _ = user.send(submitting("{name} Jones"))
   admin.send(insisting_on_hire(admin, applicant_id, "{name} agency"))

@@ -1,21 +1,7 @@
 import test_tabs
-import server/scenarios { TestClient }
-import ../share/money { Rate }
-import ./account { signed_in }
+import server/scenarios
 import ./main { play, rows }
-import ./people { invited }
-
-// Returns the new agency's id.
-pub fn add_agency(admin: TestClient, name: Str, rate: Rate = 20) -> Text {
-  admin.send(Server.agencies.add(Details { name, rate }))
-}
-
-pub fn set_limit(staff: TestClient, name: Str, daily_limit: DailyLimit) {
-  listed = staff.send(Server.agencies.list())
-  saved = listed.first_where(it => it.details.name == name) else panic("not listed")
-  typed = Details { ..saved.details, daily_limit }
-  _ = staff.send(Server.agencies.update(saved.id, Edit.of(saved.details, typed)))
-}
+import ./office { add_agency, invited, set_limit, signed_in }
 
 test "an admin adds an agency, changes its rate and pauses it" with scenarios, test_tabs {
   play(() => {

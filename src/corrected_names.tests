@@ -4,7 +4,9 @@ import server/scenarios
 import ./entries
 import ./history
 import ./main { play, rows }
-import ./office { Office, applying, as_email, correcting, hire_on, id_of, open_office, submitting }
+import ./office {
+  Office, applying, as_email, correcting, hire_on, candidate_id_of, open_office, submitting,
+}
 import ./register/candidate { march }
 import ./submissions
 
@@ -22,7 +24,7 @@ test "the employer goes by a corrected name, and the agency by its own" with tes
     (first, second) = (as_email("jd@example.org"), as_email("doe@example.org"))
     _ = nora.send(Server.submissions.submit(first, "Candidate 17", "Welder", ""))
     _ = wes.send(Server.submissions.submit(second, "Jane Doe", "Welder", ""))
-    id = id_of(hal, "Candidate 17")
+    id = candidate_id_of(hal, "Candidate 17")
     hire_on(hal, id, 1)
     tab = hal.open_tab("/candidates/{id}")
     correct_by_form(tab, "Jane Doe")
@@ -49,7 +51,7 @@ test "a name that's blank or too long is refused, and so is a recruiter's" with 
   play(() => {
     Office { hal, nora, .. } = open_office()
     _ = nora.send(submitting("Jane"))
-    id = id_of(hal, "Jane")
+    id = candidate_id_of(hal, "Jane")
     tab = hal.open_tab("/candidates/{id}")
     correct_by_form(tab, name)
     expect tab.is_visible("Enter a name of up to 100 characters.")

@@ -4,13 +4,14 @@ import tasks
 import test_tabs { css }
 import extra/data_table { Query }
 import server/scenarios { TestClient }
-import ./agencies { Details, set_limit }
+import ./agencies { Details }
 import ./candidates
-import ./employer { change_terms }
 import ./entries
 import ./main { play }
-import ./office { Office, applying, open_office, outcomes, pass_days, submitting }
-import ./people { new_recruiter }
+import ./office {
+  Office, applying, change_terms, new_recruiter, open_office, outcomes, pass_days, set_limit,
+  submitting,
+}
 import ./submissions { submit_by_form }
 
 with scenarios

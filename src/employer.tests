@@ -1,16 +1,8 @@
 import test_tabs
-import server/scenarios { TestClient }
-import ./account { signed_in }
+import server/scenarios
+import ./account
 import ./main { play }
-import ./office { Office, open_office, submitting }
-import ./people { invited }
-
-pub fn change_terms(client: TestClient, make_edit: fn(edit TermsForm)) {
-  saved = client.send(Server.employer.current_terms())
-  var typed = copy saved
-  make_edit(edit typed)
-  _ = client.send(Server.employer.set_terms(Edit.of(saved, typed)))
-}
+import ./office { Office, change_terms, invited, open_office, signed_in, submitting }
 
 test "an admin sets the terms, and the employer's zone decides what day it is"
     with scenarios, test_tabs {

@@ -1,14 +1,11 @@
 import test_tabs { BrowserTab, css }
 import server/scenarios
-import ./agencies { add_agency }
-import ./employer { change_terms }
 import ./history { contested_jane, drawn }
 import ./main { play, rows, stats, verdict }
 import ./office {
-  Office, applying, email_of, hire_on, id_of, insisting, open_office, outcomes, pass_days,
-  submitting,
+  Office, add_agency, applying, candidate_id_of, change_terms, email_of, hire_on, insisting,
+  new_recruiter, open_office, outcomes, pass_days, submitting,
 }
-import ./people { new_recruiter }
 import ./register/candidate { march }
 import ./submissions
 
@@ -111,7 +108,7 @@ test "nobody is warned of an application for someone who has been hired" with te
   play(() => {
     Office { admin, hal, nora, .. } = open_office()
     _ = nora.send(submitting("Omar"))
-    id = id_of(hal, "Omar")
+    id = candidate_id_of(hal, "Omar")
     hire_on(hal, id, 1)
     tabs = [hal.open_tab("/candidates"), admin.open_tab("/candidates")]
     for tab in tabs {

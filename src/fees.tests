@@ -2,7 +2,9 @@ import test_tabs
 import server/scenarios
 import ./entries
 import ./main { play, rows, stats, verdict }
-import ./office { Office, applying, email_of, hire_on, id_of, open_office, pass_days, submitting }
+import ./office {
+  Office, applying, email_of, hire_on, candidate_id_of, open_office, pass_days, submitting,
+}
 import ./register/candidate { march }
 import ./submissions
 
@@ -16,9 +18,9 @@ fn office_with_hires() -> Office {
   for name in ["Jane", "Pia"] { _ = wes.send(submitting(name)) }
   hire_on(hal, hal.send(applying("Raj", 1)), 1)
   pass_days(3)
-  hire_on(hal, id_of(hal, "Jane"), 2, 50_000)
-  hire_on(hal, id_of(hal, "Pia"), 3, 61_001)
-  hire_on(hal, id_of(hal, "Omar"), 4, 40_000)
+  hire_on(hal, candidate_id_of(hal, "Jane"), 2, 50_000)
+  hire_on(hal, candidate_id_of(hal, "Pia"), 3, 61_001)
+  hire_on(hal, candidate_id_of(hal, "Omar"), 4, 40_000)
   cast
 }
 
@@ -95,7 +97,7 @@ test "a position that a rival typed doesn't reach an agency by way of the hire" 
     _ = wes.send(Server.submissions.submit(email_of("Jane"), "Jane", "Welder (ref. West 12)", ""))
 
     // The form suggests the latest submission's position, and Hal leaves it as it is.
-    tab = hal.open_tab("/candidates/{id_of(hal, "Jane")}")
+    tab = hal.open_tab("/candidates/{candidate_id_of(hal, "Jane")}")
     tab.click("Record a hire")
     tab.type("Yearly salary (USD)", "50000")
     tab.click("Record the hire")

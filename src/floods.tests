@@ -2,15 +2,14 @@
 // would one day fail for good. Here a request has so little memory that a small flood shows that.
 import extra/data_table { Query }
 import server/scenarios
-import ./agencies { set_limit }
+import ./agencies
 import ./candidates
-import ./employer { change_terms }
 import ./entries
 import ./fees { pay_newest_fee }
 import ./history
 import ./main { play_within }
 import ./merges { accepting }
-import ./office { Office, email_of, hire_on, id_of, open_office }
+import ./office { Office, candidate_id_of, change_terms, email_of, hire_on, open_office, set_limit }
 import ./people
 import ./statements
 import ./submissions
@@ -33,9 +32,9 @@ test "the employer's work needs no more memory after a flood of submissions" wit
       expect admin.send(Server.candidates.list(Query { sort })).page.total == flood_size
     }
 
-    id = id_of(admin, "no7@")
+    id = candidate_id_of(admin, "no7@")
     expect admin.send(Server.history.get(id)).lines.size == 1
-    shown = admin.send(Server.merges.preview(id, id_of(admin, "no8@")))
+    shown = admin.send(Server.merges.preview(id, candidate_id_of(admin, "no8@")))
     admin.send(accepting(shown))
     admin.send(Server.entries.strike_out(id, 1, "Two people"))
     change_terms(admin, form => { form.currency = "EUR" })

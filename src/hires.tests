@@ -1,13 +1,12 @@
 import tasks
 import test_tabs { BrowserTab, css }
 import server/scenarios
-import ./employer { change_terms }
 import ./fees
 import ./history { contested_jane, drawn }
 import ./main { play, rows, verdict }
 import ./office {
-  Office, applying, email_of, hire_on, id_of, insisting_on_hire, open_office, outcomes, pass_days,
-  submitting,
+  Office, applying, candidate_id_of, change_terms, email_of, hire_on, insisting_on_hire,
+  open_office, outcomes, pass_days, submitting,
 }
 import ./register/candidate { march }
 import ./statements
@@ -122,7 +121,7 @@ test "a refused submission doesn't change the position in an open form" with tes
     Office { hal, nora, wes, .. } = open_office()
     _ = nora.send(submitting("Jane"))
     pass_days(2)
-    tab = hal.open_tab("/candidates/{id_of(hal, "Jane")}")
+    tab = hal.open_tab("/candidates/{candidate_id_of(hal, "Jane")}")
     tab.click("Record a hire")
     if position != "Welder" { tab.type("Position", position) }
     tab.type("Yearly salary (USD)", "50000")
@@ -229,7 +228,7 @@ fn twice_introduced_jane(today: Int) -> (Office, Text) {
   pass_days(12)
   _ = cast.wes.send(submitting("Jane"))
   pass_days(today - 13)
-  id = id_of(cast.hal, "Jane")
+  id = candidate_id_of(cast.hal, "Jane")
   (cast, id)
 }
 

@@ -1,7 +1,7 @@
 import test_tabs { BrowserTab, css }
 import server/scenarios
 import ./main { play, verdict }
-import ./office { Office, applying, as_email, id_of, open_office, pass_days, submitting }
+import ./office { Office, applying, as_email, candidate_id_of, open_office, pass_days, submitting }
 import ./submissions
 
 with scenarios
@@ -108,7 +108,7 @@ test "a name of 100 Ws wraps on the candidate's screen" with test_tabs {
     Office { hal, nora, .. } = open_office()
     name = "W".repeat(100)
     _ = nora.send(Server.submissions.submit(as_email("w@example.org"), name, "Welder", ""))
-    tab = hal.open_tab("/candidates/{id_of(hal, "w@")}")
+    tab = hal.open_tab("/candidates/{candidate_id_of(hal, "w@")}")
     for width in [1280, 390] {
       tab.resize(width, 800)
       expect tab.texts(css("h1")) == [name]

@@ -4,10 +4,10 @@ import sim
 import tasks
 import test_tabs { BrowserTab, css }
 import server/scenarios { TestClient, anonymous, checkpoint }
-import ./account { mailed_code, signed_in }
-import ./agencies { add_agency }
+import ./account
 import ./main { play, rows }
-import ./people { invited }
+import ./office { account_id_of, add_agency, invited, mailed_code, signed_in }
+import ./people
 import ./reset
 import ./roles { Role }
 
@@ -218,7 +218,7 @@ fn Run.step(edit self, edit dice: random.Rng) {
   var account = copy @accounts.get(name) else return @invite(client, actor, name, role)
   if name == actor or not (is_admin or account.role is :recruiter) { return }
 
-  id = people.id_of(client, name)
+  id = account_id_of(client, name)
   is_pending = account.sender is not none
   match dice.below(8) {
     0..=1 if is_pending and not account.is_disabled => return @invite(client, actor, name, role)

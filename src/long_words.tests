@@ -1,12 +1,10 @@
 // Every text that someone can type is one word here, as long and as wide as it may be.
 import test_tabs { BrowserTab, css }
 import server/scenarios
-import ./account { signed_in }
-import ./agencies { add_agency }
 import ./entries
 import ./main { play }
-import ./office { as_email, hire_on }
-import ./people { invited, new_recruiter }
+import ./office { add_agency, as_email, invited, new_recruiter, signed_in }
+import ./people
 import ./register/candidate { march }
 import ./submissions
 

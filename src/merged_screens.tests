@@ -5,10 +5,8 @@ import ./entries
 import ./fees { pay_newest_fee }
 import ./history { drawn }
 import ./main { play, rows, verdict }
-import ./merges {
-  Address, apply_at, east, id_at, janes_with_backdated_hire, merge, submit_at, two_janes,
-}
-import ./office { Office, as_email, hire_on, open_office, outcomes, pass_days }
+import ./merges { Address, apply_at, id_at, janes_with_backdated_hire, merge, submit_at, two_janes }
+import ./office { Office, as_email, east, hire_on, open_office, outcomes, pass_days }
 import ./register/candidate { march }
 
 with scenarios

@@ -3,15 +3,15 @@ import calls { ExportCall, Seen }
 import extra/data_table { Query }
 import server/scenarios { TestClient }
 import ../share/period { Period }
-import ./agencies { add_agency }
+import ./agencies
 import ./candidates
-import ./employer { change_terms }
 import ./entries
 import ./fees { pay_newest_fee }
 import ./hires
 import ./main { play }
-import ./office { Office, as_email, hire_on, id_of, open_office, outcomes, pass_days }
-import ./people { new_recruiter }
+import ./office {
+  Office, as_email, candidate_id_of, change_terms, east, hire_on, open_office, outcomes, pass_days,
+}
 import ./register/agency_view { Submission }
 import ./register/candidate { march }
 import ./submissions
@@ -36,9 +36,7 @@ pub fn apply_at(staff: TestClient, address: Address, day: Int) {
   )
 }
 
-pub fn id_at(staff: TestClient, address: Address) -> Text { id_of(staff, address.email) }
-
-pub fn east(admin: TestClient) -> TestClient { new_recruiter("eve", add_agency(admin, "East", 10)) }
+pub fn id_at(staff: TestClient, address: Address) -> Text { candidate_id_of(staff, address.email) }
 
 pub fn preview_of(admin: TestClient, kept: Address = :work, other: Address = :home) -> Preview {
   admin.send(Server.merges.preview(id_at(admin, kept), id_at(admin, other)))
@@ -131,7 +129,8 @@ test "the first introduction wins, whichever candidate is kept" {
     expect (row.name, row.email) == (Text(kept.typed_name), Text(kept.email))
     expect row.standing.agency?.name == "North" and row.standing.period == days(1, 10)
     expect listing.counts.introduced == 1 and row.agency_count == 2
-    expect id_of(hal, "JANE+x@home.example") == row.id and id_of(hal, "@work.ex") == row.id
+    expect candidate_id_of(hal, "JANE+x@home.example") == row.id
+      and candidate_id_of(hal, "@work.ex") == row.id
     expect hal.send(Server.history.get(old_link)).id == row.id
 
     expect outcomes(wes) == [:overturned]

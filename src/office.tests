@@ -2,19 +2,24 @@
 import calls { Edit, ExportCall, Seen }
 import email { Email }
 import extra/data_table { Query }
-import server/scenarios { TestClient, move_clock }
-import ../share/money { Salary }
-import ./account { signed_in }
-import ./agencies { add_agency }
+import server/scenarios {
+  Checkpoint, TestClient, anonymous, as_user, becomes_true, checkpoint, last_as_reply, move_clock,
+}
+import ../share/daily_limit { DailyLimit }
+import ../share/money { Rate, Salary }
+import ./account
+import ./agencies { Details }
 import ./candidates
-import ./employer { change_terms }
+import ./employer { TermsForm }
 import ./entries
 import ./hires
-import ./people { invited, new_recruiter }
+import ./people
 import ./register/agency_view { Outcome, Submission }
 import ./register/candidate { march }
+import ./roles { Role }
 import ./state { Name }
 import ./submissions
+import ./reset
 
 // Hal is on the hiring team. Nora works for North, at 20%, and Wes for West, at 17.5%.
 pub data Office { admin: TestClient, hal: TestClient, nora: TestClient, wes: TestClient }
@@ -31,7 +36,66 @@ pub fn open_office() -> Office {
   }
 }
 
+// Eve works for East, at 10%.
+pub fn east(admin: TestClient) -> TestClient { new_recruiter("eve", add_agency(admin, "East", 10)) }
+
 pub fn pass_days(count: Int) { move_clock(24h * count) }
+
+// ## Accounts
+
+// The settings in `play` add an admin, who is `signed_in("admin")`.
+pub fn signed_in(name: Str) -> TestClient {
+  signing_in = Server.account.sign_in("{name}@example.com", "a-password")
+  as_user(name).with_login(anonymous().post_call(signing_in))
+}
+
+// Returns the code at the end of the link in the newest mail to them.
+pub fn mailed_code(name: Str, since: Checkpoint) -> Text {
+  to_them: Text = "MAIL {name.lower_ascii()}@example.com"
+  expect becomes_true(20s, () => not since.outgoing_calls(to_them).is_empty())
+  line = copy last_as_reply(since.outgoing_calls(to_them)).body.lines()[0]
+  Text(line.cut('#').1 else line)
+}
+
+// Returns someone whom the admin has invited, and their account's id.
+pub fn invited(name: Str, role: Role, agency_id: Text? = none) -> (TestClient, Text) {
+  (admin, since) = (signed_in("admin"), checkpoint())
+  admin.send(Server.people.invite(name, "{name}@example.com", role, agency_id))
+  anonymous().send(Server.reset.set_password(mailed_code(name, since), "a-password"))
+  (signed_in(name), account_id_of(admin, name))
+}
+
+pub fn new_recruiter(name: Str, agency_id: Text) -> TestClient {
+  invited(name, :recruiter, agency_id).0
+}
+
+pub fn account_id_of(staff: TestClient, name: Str) -> Text {
+  everyone = staff.send(Server.people.list())
+  copy (everyone.first_where(it => it.email == "{name}@example.com") else panic("not listed")).id
+}
+
+// ## Agencies and terms
+
+// Returns the new agency's id.
+pub fn add_agency(admin: TestClient, name: Str, rate: Rate = 20) -> Text {
+  admin.send(Server.agencies.add(Details { name, rate }))
+}
+
+pub fn set_limit(staff: TestClient, name: Str, daily_limit: DailyLimit) {
+  listed = staff.send(Server.agencies.list())
+  saved = listed.first_where(it => it.details.name == name) else panic("not listed")
+  typed = Details { ..saved.details, daily_limit }
+  _ = staff.send(Server.agencies.update(saved.id, Edit.of(saved.details, typed)))
+}
+
+pub fn change_terms(client: TestClient, make_edit: fn(edit TermsForm)) {
+  saved = client.send(Server.employer.current_terms())
+  var typed = copy saved
+  make_edit(edit typed)
+  _ = client.send(Server.employer.set_terms(Edit.of(saved, typed)))
+}
+
+// ## Candidates
 
 pub fn as_email(text: Str) -> Email { Email.read(text) else panic("that's an address") }
 
@@ -81,6 +145,6 @@ pub fn hire_on(staff: TestClient, id: Str, day: Int, salary: Salary = 50_000) {
   staff.send(Server.hires.add(id, Seen.of(quoted), "Welder"))
 }
 
-pub fn id_of(staff: TestClient, name: Str) -> Text {
+pub fn candidate_id_of(staff: TestClient, name: Str) -> Text {
   staff.send(Server.candidates.list(Query { search: name })).page.rows[0].id
 }

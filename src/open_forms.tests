@@ -5,7 +5,9 @@ import server/scenarios
 import ./entries
 import ./main { play }
 import ./merges { accepting }
-import ./office { Office, correcting, email_of, hire_on, id_of, open_office, pass_days, submitting }
+import ./office {
+  Office, correcting, email_of, hire_on, candidate_id_of, open_office, pass_days, submitting,
+}
 import ./register/candidate { march }
 import ./submissions
 
@@ -31,9 +33,9 @@ test "nothing that happens elsewhere changes a field of an open form" with scena
     // North's introduction of Jane ends today, unless another is to follow it.
     Office { admin, hal, nora, wes } = open_office()
     _ = (nora.send(submitting("Jane")), nora.send(submitting("Omar")))
-    hire_on(hal, id_of(hal, "Omar"), 1)
+    hire_on(hal, candidate_id_of(hal, "Omar"), 1)
     pass_days(if meanwhile is :introduction { 10 } else { 9 })
-    id = id_of(hal, "Jane")
+    id = candidate_id_of(hal, "Jane")
     tab = admin.open_tab(opened.screen else "/candidates/{id}")
     tab.click(opened.opener)
     suggested = fields(tab)
@@ -46,7 +48,7 @@ test "nothing that happens elsewhere changes a field of an open form" with scena
       :correction => _ = hal.send(correcting(id, "Jane", "Joan"))
       :merge => {
         _ = wes.send(Server.submissions.submit(email_of("Pia"), "Pia", "Cook", ""))
-        admin.send(accepting(admin.send(Server.merges.preview(id, id_of(hal, "Pia")))))
+        admin.send(accepting(admin.send(Server.merges.preview(id, candidate_id_of(hal, "Pia")))))
       }
       :midnight => {
         pass_days(1)

@@ -1,10 +1,9 @@
 // A recruiter searches their agency's submissions.
 import test_tabs { BrowserTab, css }
 import server/scenarios { TestClient }
-import ./employer { change_terms }
 import ./main { play }
 import ./merges { Address, merge, submit_at }
-import ./office { Office, as_email, open_office, pass_days }
+import ./office { Office, as_email, change_terms, open_office, pass_days }
 import ./register/agency_view { Outcome }
 import ./submissions
 

@@ -3,8 +3,7 @@ import calls { Edit, Seen }
 import extra/data_table { Query }
 import server/scenarios { Call, Reply, TestClient }
 import ../share/money { Money, Percent }
-import ./account { signed_in }
-import ./agencies { Details, add_agency }
+import ./agencies { Details }
 import ./candidates
 import ./employer { TermsForm }
 import ./entries
@@ -13,8 +12,7 @@ import ./hires
 import ./history { Settlement }
 import ./merges { Preview, made_up_preview }
 import ./model { Action, Agency, Answer, Calendar, Clerk, Model, Person, Record }
-import ./office { as_email, correcting, pass_days }
-import ./people { invited, new_recruiter }
+import ./office { add_agency, as_email, correcting, invited, new_recruiter, pass_days, signed_in }
 import ./read_back { standing_on }
 import ./register/candidate { march }
 import ./submissions

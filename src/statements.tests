@@ -8,8 +8,10 @@ import ./entries
 import ./fees { pay_newest_fee }
 import ./history
 import ./main { play }
-import ./merges { apply_at, east, id_at, janes_with_backdated_hire, merge, submit_at }
-import ./office { Office, applying, as_email, correcting, hire_on, open_office, pass_days }
+import ./merges { apply_at, id_at, janes_with_backdated_hire, merge, submit_at }
+import ./office {
+  Office, applying, as_email, candidate_id_of, correcting, east, hire_on, open_office, pass_days,
+}
 import ./register/candidate { march }
 import ./submissions
 
@@ -143,7 +145,7 @@ test "each side reads its own words, and a link has only the credited agency's" 
       pass_days(10)
     }
 
-    id = office.id_of(cast.hal, "Doe")
+    id = candidate_id_of(cast.hal, "Doe")
     _ = cast.hal.send(correcting(id, "J. Doe", "Jane Doe"))
     hire_on(cast.hal, id, 11)
     [whole, own] = both_copies(cast) else never

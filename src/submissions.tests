@@ -3,10 +3,11 @@ import tasks
 import test_tabs { BrowserTab, css }
 import server/scenarios { anonymous }
 import ./agencies { Details }
-import ./employer { change_terms }
 import ./history
 import ./main { play, rows, stats, verdict }
-import ./office { Office, as_email, hire_on, id_of, open_office, pass_days, submitting }
+import ./office {
+  Office, as_email, candidate_id_of, change_terms, hire_on, open_office, pass_days, submitting,
+}
 import ./register/candidate { march }
 
 with scenarios
@@ -144,7 +145,7 @@ test "a note reaches the employer, or else stays in the form with a warning" wit
   play(() => {
     Office { hal, nora, wes, .. } = open_office()
     _ = (nora.send(submitting("Jane")), wes.send(submitting("Jane")))
-    id = id_of(hal, "Jane")
+    id = candidate_id_of(hal, "Jane")
     if is_hired { hire_on(hal, id, 1) }
     pass_days(days)
 

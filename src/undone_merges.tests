@@ -4,8 +4,8 @@ import server/scenarios { TestClient }
 import ./entries
 import ./history { Line }
 import ./main { play, verdict }
-import ./merges { Address, apply_at, days, east, id_at, merge, submit_at, two_janes }
-import ./office { Office, correcting, hire_on, open_office, outcomes, pass_days }
+import ./merges { Address, apply_at, days, id_at, merge, submit_at, two_janes }
+import ./office { Office, correcting, east, hire_on, open_office, outcomes, pass_days }
 import ./register/candidate { march }
 import ./submissions
 
