@@ -2,18 +2,19 @@ import server/access_test { Customer }
 import server/scenarios { Reply, TestClient, anonymous }
 import server/two_worlds
 import ./entries
-import ./fees { made_up_fee }
+import ./fees
 import ./hires
 import ./history { Settlement }
+import ./janes { id_at, preview_of, submit_at }
 import ./main { play }
-import ./merges { accepting, id_at, made_up_preview, preview_of, submit_at }
+import ./merges
 import ./office {
-  Office, add_agency, applying, as_email, candidate_id_of, correcting, email_of, hire_on, insisting,
-  insisting_on_hire, invited, new_recruiter, open_office, pass_days, set_limit, signed_in,
-  submitting,
+  Office, accepting, add_agency, applying, as_email, candidate_id_of, correcting, email_of, hire_on,
+  insisting, insisting_on_hire, invited, made_up_fee, made_up_preview, new_recruiter, open_office,
+  pass_days, set_limit, signed_in, submitting,
 }
 import ./people
-import ./register/candidate { march }
+import ./register/dates { march }
 import ./statements
 import ./submissions
 

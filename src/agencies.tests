@@ -1,7 +1,8 @@
 import test_tabs
 import server/scenarios
-import ./main { play, rows }
+import ./main { play }
 import ./office { add_agency, invited, set_limit, signed_in }
+import ./screens { rows }
 
 test "an admin adds an agency, changes its rate and pauses it" with scenarios, test_tabs {
   play(() => {

@@ -1,7 +1,8 @@
 import test_tabs { css }
 import server/scenarios
-import ./main { play, rows, stats }
+import ./main { play }
 import ./office { Office, as_email, open_office, pass_days, submitting }
+import ./screens { rows, stats }
 import ./submissions
 
 with scenarios

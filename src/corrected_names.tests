@@ -3,11 +3,12 @@ import test_tabs { BrowserTab, css }
 import server/scenarios
 import ./entries
 import ./history
-import ./main { play, rows }
+import ./main { play }
 import ./office {
-  Office, applying, as_email, correcting, hire_on, candidate_id_of, open_office, submitting,
+  Office, applying, as_email, candidate_id_of, correcting, hire_on, open_office, submitting,
 }
-import ./register/candidate { march }
+import ./register/dates { march }
+import ./screens { rows }
 import ./submissions
 
 with scenarios

@@ -12,7 +12,8 @@ import ./office {
   Office, applying, change_terms, new_recruiter, open_office, outcomes, pass_days, set_limit,
   submitting,
 }
-import ./submissions { submit_by_form }
+import ./screens { submit_by_form }
+import ./submissions
 
 with scenarios
 

@@ -1,12 +1,14 @@
 import test_tabs { BrowserTab, css }
 import server/scenarios
-import ./history { contested_jane, drawn }
-import ./main { play, rows, stats, verdict }
+import ./history
+import ./janes { contested_jane }
+import ./main { play }
 import ./office {
   Office, add_agency, applying, candidate_id_of, change_terms, email_of, hire_on, insisting,
   new_recruiter, open_office, outcomes, pass_days, submitting,
 }
-import ./register/candidate { march }
+import ./register/dates { march }
+import ./screens { drawn, rows, stats, verdict }
 import ./submissions
 
 with scenarios

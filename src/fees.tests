@@ -1,11 +1,13 @@
 import test_tabs
 import server/scenarios
 import ./entries
-import ./main { play, rows, stats, verdict }
+import ./main { play }
 import ./office {
-  Office, applying, email_of, hire_on, candidate_id_of, open_office, pass_days, submitting,
+  Office, applying, candidate_id_of, email_of, hire_on, open_office, pass_days, pay_newest_fee,
+  submitting,
 }
-import ./register/candidate { march }
+import ./register/dates { march }
+import ./screens { rows, stats, verdict }
 import ./submissions
 
 with scenarios
@@ -22,25 +24,6 @@ fn office_with_hires() -> Office {
   hire_on(hal, candidate_id_of(hal, "Pia"), 3, 61_001)
   hire_on(hal, candidate_id_of(hal, "Omar"), 4, 40_000)
   cast
-}
-
-pub fn pay_newest_fee(admin: scenarios.TestClient, day: Int) {
-  admin.send(Server.fees.pay(Seen.of(admin.send(Server.fees.list())[0]), march(day), ""))
-}
-
-// What someone might send who tries to pay a fee that isn't on their screen.
-pub fn made_up_fee(id: Str) -> Placement {
-  credit = Credit { agency: badges.Badge { name: "North", tint: 1 }, rate: 20, amount: 10_000 }
-  Placement {
-    id,
-    name: "Jane",
-    address: "jane@example.org",
-    position: "Welder",
-    day: march(1),
-    salary: 50_000,
-    credit,
-    paid_on: none,
-  }
 }
 
 test "an admin records a payment, which moves a fee from owed to paid" with test_tabs {

@@ -5,11 +5,13 @@ import server/scenarios
 import ./agencies
 import ./candidates
 import ./entries
-import ./fees { pay_newest_fee }
 import ./history
 import ./main { play_within }
-import ./merges { accepting }
-import ./office { Office, candidate_id_of, change_terms, email_of, hire_on, open_office, set_limit }
+import ./merges
+import ./office {
+  Office, accepting, candidate_id_of, change_terms, email_of, hire_on, open_office, pay_newest_fee,
+  set_limit,
+}
 import ./people
 import ./statements
 import ./submissions

@@ -2,13 +2,15 @@ import tasks
 import test_tabs { BrowserTab, css }
 import server/scenarios
 import ./fees
-import ./history { contested_jane, drawn }
-import ./main { play, rows, verdict }
+import ./history
+import ./janes { contested_jane }
+import ./main { play }
 import ./office {
   Office, applying, candidate_id_of, change_terms, email_of, hire_on, insisting_on_hire,
   open_office, outcomes, pass_days, submitting,
 }
-import ./register/candidate { march }
+import ./register/dates { march }
+import ./screens { drawn, rows, verdict }
 import ./statements
 import ./submissions
 

@@ -1,24 +1,12 @@
-import test_tabs { BrowserTab, css }
+import test_tabs { css }
 import server/scenarios
-import ./main { play, verdict }
+import ./janes { contested_jane }
+import ./main { play }
 import ./office { Office, applying, as_email, candidate_id_of, open_office, pass_days, submitting }
+import ./screens { drawn, verdict }
 import ./submissions
 
 with scenarios
-
-// North holds Jane from March 1 to 10, and West tries on the 5th. She applies on the 8th, which is
-// today. This also returns her id.
-pub fn contested_jane() -> (Office, Text) {
-  cast = open_office()
-  _ = cast.nora.send(submitting("Jane"))
-  pass_days(4)
-  _ = cast.wes.send(
-    Server.submissions.submit(as_email("jane@example.org"), "Janet", "Cook", "Keen")
-  )
-  pass_days(3)
-  id = cast.hal.send(applying("Jane", 8))
-  (cast, id)
-}
 
 test "a candidate's screen tells their story, newest first" with test_tabs {
   play(() => {
@@ -46,12 +34,6 @@ test "the verdict passes from the agency to the application, and then to nobody"
     tab.reload()
     expect verdict(tab).starts_with("Open to anyone")
   })
-}
-
-// Reads back one figure of the timeline: what it says, and where it is.
-pub fn drawn(tab: BrowserTab, selector: Str) -> Text {
-  figure = css(".plot {selector}")
-  "{tab.attribute(figure, "aria-label") else tab.texts(figure)[0]}, {tab.attribute(figure, "style") else ""}"
 }
 
 // The axis runs from February 28 through March 24, so each of its 25 days takes 4%.

@@ -5,11 +5,12 @@ import tasks
 import test_tabs { BrowserTab, css }
 import server/scenarios { TestClient, anonymous, checkpoint }
 import ./account
-import ./main { play, rows }
+import ./main { play }
 import ./office { account_id_of, add_agency, invited, mailed_code, signed_in }
 import ./people
 import ./reset
 import ./roles { Role }
+import ./screens { rows }
 
 with scenarios
 

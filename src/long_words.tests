@@ -5,7 +5,7 @@ import ./entries
 import ./main { play }
 import ./office { add_agency, as_email, invited, new_recruiter, signed_in }
 import ./people
-import ./register/candidate { march }
+import ./register/dates { march }
 import ./submissions
 
 test "no screen or dialog is made too wide by what's typed" with scenarios, test_tabs {

@@ -1,5 +1,4 @@
 // Scenes run the real main on a simulated network, disk and clock.
-import test_tabs { BrowserTab, css }
 import server/scenarios
 import ./office { signed_in }  // so that stet eval has it
 
@@ -28,18 +27,3 @@ fn with_settings(run: fn([Str])) {
     "SITE_URL=https://app.example",
   ])
 }
-
-// Reads back a screen's table, with a bar between the cells that have any text.
-pub fn rows(tab: BrowserTab) -> List<Text> {
-  List
-    .filled_by(tab.count(css("tbody tr")), i => {
-      tab.texts(css("tbody tr:nth-child({i + 1}) > *"))
-        .filter(cell => not cell.is_blank())
-        .join(" | ")
-    })
-    .filter(row => not row.is_empty())
-}
-
-pub fn stats(tab: BrowserTab) -> List<Text> { tab.texts(css(".stats > div")) }
-
-pub fn verdict(tab: BrowserTab) -> Text { tab.texts(css(".verdict > :is(strong, p)")).join(": ") }

@@ -2,12 +2,14 @@
 import test_tabs { BrowserTab, css }
 import server/scenarios
 import ./entries
-import ./fees { pay_newest_fee }
-import ./history { drawn }
-import ./main { play, rows, verdict }
-import ./merges { Address, apply_at, id_at, janes_with_backdated_hire, merge, submit_at, two_janes }
-import ./office { Office, as_email, east, hire_on, open_office, outcomes, pass_days }
-import ./register/candidate { march }
+import ./history
+import ./janes { Address, apply_at, id_at, janes_with_backdated_hire, merge, submit_at, two_janes }
+import ./main { play }
+import ./office {
+  Office, as_email, east, hire_on, open_office, outcomes, pass_days, pay_newest_fee,
+}
+import ./register/dates { march }
+import ./screens { drawn, rows, verdict }
 
 with scenarios
 

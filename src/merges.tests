@@ -1,103 +1,29 @@
 // An admin merges two candidates. Home is merged into work, unless a test says otherwise.
-import calls { ExportCall, Seen }
 import extra/data_table { Query }
 import server/scenarios { TestClient }
-import ../share/period { Period }
 import ./agencies
 import ./candidates
 import ./entries
-import ./fees { pay_newest_fee }
+import ./fees
 import ./hires
+import ./janes {
+  Address, apply_at, id_at, janes_with_backdated_hire, merge, preview_of, submit_at, two_janes,
+}
 import ./main { play }
 import ./office {
-  Office, as_email, candidate_id_of, change_terms, east, hire_on, open_office, outcomes, pass_days,
+  Office, accepting, candidate_id_of, east, hire_on, open_office, outcomes, pass_days,
+  pay_newest_fee,
 }
-import ./register/agency_view { Submission }
-import ./register/candidate { march }
+import ./register/dates { days, march }
 import ./submissions
 
 with scenarios
 
-pub table Address | email: Str          | typed_name: Str {
-  work            | "jane@work.example" | "Jane Doe"
-  home            | "jane@home.example" | "J. Doe"
-  club            | "jane@club.example" | "Janie"
-}
-
-pub fn submit_at(recruiter: TestClient, address: Address) -> Submission {
-  recruiter.send(
-    Server.submissions.submit(as_email(address.email), address.typed_name, "Welder", "")
-  )
-}
-
-pub fn apply_at(staff: TestClient, address: Address, day: Int) {
-  _ = staff.send(
-    Server.entries.add_application(as_email(address.email), address.typed_name, march(day), "")
-  )
-}
-
-pub fn id_at(staff: TestClient, address: Address) -> Text { candidate_id_of(staff, address.email) }
-
-pub fn preview_of(admin: TestClient, kept: Address = :work, other: Address = :home) -> Preview {
-  admin.send(Server.merges.preview(id_at(admin, kept), id_at(admin, other)))
-}
-
-pub fn accepting(shown: Preview) -> ExportCall<()> {
-  Server.merges.add(Seen.of(shown), "One person")
-}
-
-pub fn made_up_preview(id: Str, other_id: Str) -> Preview {
-  Preview {
-    kept: Identity { id, name: "Jane", emails: [] },
-    absorbed: Identity { id: other_id, name: "Jane", emails: [] },
-    losers: [],
-    standing: Standing { status: :open },
-    refusal: none,
-  }
-}
-
-// Returns the losers that the admin was shown.
-pub fn merge(admin: TestClient, kept: Address = :work, other: Address = :home) -> List<Text> {
-  shown = preview_of(admin, kept, other)
-  admin.send(accepting(shown))
-  shown.losers.map(it => "{it.agency.name} {it.day.day}")
-}
-
-// North submits home on March 1, and West submits work on the 5th. It's now the 6th.
-pub fn two_janes() -> Office {
-  cast = open_office()
-  _ = submit_at(cast.nora, :home)
-  pass_days(4)
-  _ = submit_at(cast.wes, :work)
-  pass_days(1)
-  cast
-}
-
-// North holds home from March 1 to 10, and work from the 2nd to the 4th. Work's hire on the 3rd has
-// overturned West's introduction of the 6th, which is today.
-pub fn janes_with_backdated_hire() -> Office {
-  cast = open_office()
-  Office { admin, nora, wes, .. } = cast
-  _ = submit_at(nora, :home)
-  change_terms(admin, form => { form.introduction_days = 3 })
-  pass_days(1)
-  _ = submit_at(nora, :work)
-  pass_days(4)
-  _ = submit_at(wes, :work)
-  id = id_at(admin, :work)
-  quoted = Seen.of(admin.send(Server.hires.quote(id, march(3), 50_000)))
-  warning = "On 2027-03-06, West was told that its introduction stands. This earlier hire would overturn it."
-  admin.send(Server.hires.add(id, quoted, "Welder", warning))
-  cast
-}
-
 // Who a hire on this day would owe, and how much.
-pub fn owed(staff: TestClient, address: Address, day: Int) -> Text {
+fn owed(staff: TestClient, address: Address, day: Int) -> Text {
   quoted = staff.send(Server.hires.quote(id_at(staff, address), march(day), 50_000))
   quoted.credit.map(it => "{it.agency.name} {it.amount}") else "nobody"
 }
-
-pub fn days(first: Int, last: Int) -> Period { Period { first: march(first), last: march(last) } }
 
 test "only an admin merges, and nobody is merged with themselves" {
   play(() => {

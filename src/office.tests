@@ -9,17 +9,22 @@ import ../share/daily_limit { DailyLimit }
 import ../share/money { Rate, Salary }
 import ./account
 import ./agencies { Details }
+import ./badges { Badge }
 import ./candidates
 import ./employer { TermsForm }
 import ./entries
+import ./fees { Placement }
 import ./hires
+import ./history { Credit, Identity }
+import ./merges { Preview }
 import ./people
 import ./register/agency_view { Outcome, Submission }
-import ./register/candidate { march }
+import ./register/dates { march }
+import ./reset
 import ./roles { Role }
+import ./standing { Standing }
 import ./state { Name }
 import ./submissions
-import ./reset
 
 // Hal is on the hiring team. Nora works for North, at 20%, and Wes for West, at 17.5%.
 pub data Office { admin: TestClient, hal: TestClient, nora: TestClient, wes: TestClient }
@@ -147,4 +152,40 @@ pub fn hire_on(staff: TestClient, id: Str, day: Int, salary: Salary = 50_000) {
 
 pub fn candidate_id_of(staff: TestClient, name: Str) -> Text {
   staff.send(Server.candidates.list(Query { search: name })).page.rows[0].id
+}
+
+// ## Fees and merges
+
+pub fn pay_newest_fee(admin: TestClient, day: Int) {
+  admin.send(Server.fees.pay(Seen.of(admin.send(Server.fees.list())[0]), march(day), ""))
+}
+
+// What someone might send who tries to pay a fee that isn't on their screen.
+pub fn made_up_fee(id: Str) -> Placement {
+  credit = Credit { agency: Badge { name: "North", tint: 1 }, rate: 20, amount: 10_000 }
+  Placement {
+    id,
+    name: "Jane",
+    address: "jane@example.org",
+    position: "Welder",
+    day: march(1),
+    salary: 50_000,
+    credit,
+    paid_on: none,
+  }
+}
+
+pub fn accepting(shown: Preview) -> ExportCall<()> {
+  Server.merges.add(Seen.of(shown), "One person")
+}
+
+// What someone might send who tries a merge that isn't on their screen.
+pub fn made_up_preview(id: Str, other_id: Str) -> Preview {
+  Preview {
+    kept: Identity { id, name: "Jane", emails: [] },
+    absorbed: Identity { id: other_id, name: "Jane", emails: [] },
+    losers: [],
+    standing: Standing { status: :open },
+    refusal: none,
+  }
 }

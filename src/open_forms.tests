@@ -4,11 +4,12 @@ import test_tabs { BrowserTab, css }
 import server/scenarios
 import ./entries
 import ./main { play }
-import ./merges { accepting }
+import ./merges
 import ./office {
-  Office, correcting, email_of, hire_on, candidate_id_of, open_office, pass_days, submitting,
+  Office, accepting, candidate_id_of, correcting, email_of, hire_on, open_office, pass_days,
+  submitting,
 }
-import ./register/candidate { march }
+import ./register/dates { march }
 import ./submissions
 
 table Form        | screen: Str?        | opener: Str {

@@ -1,8 +1,8 @@
 // A recruiter searches their agency's submissions.
 import test_tabs { BrowserTab, css }
 import server/scenarios { TestClient }
+import ./janes { Address, merge, submit_at }
 import ./main { play }
-import ./merges { Address, merge, submit_at }
 import ./office { Office, as_email, change_terms, open_office, pass_days }
 import ./register/agency_view { Outcome }
 import ./submissions

@@ -1,10 +1,11 @@
 import test_tabs
 import server/scenarios { anonymous, checkpoint }
 import ./account
-import ./main { play, rows }
+import ./main { play }
 import ./office { account_id_of, add_agency, invited, mailed_code, new_recruiter, signed_in }
 import ./people
 import ./reset
+import ./screens { rows }
 
 test "an admin invites another, demotes them, and disables them" with scenarios, test_tabs {
   play(() => {

@@ -10,7 +10,7 @@ import ./fees
 import ./history { Credit, Happening, Identity, Sender, Settlement }
 import ./model { Agency, File, Model, Person, Record }
 import ./register/agency_view { Earning, Outcome, Submission }
-import ./register/candidate { march }
+import ./register/dates { march }
 import ./register/statement { Occurrence, Statement, Step }
 import ./scores { Score }
 import ./stage { Stage, unknown_id }

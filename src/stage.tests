@@ -7,14 +7,17 @@ import ./agencies { Details }
 import ./candidates
 import ./employer { TermsForm }
 import ./entries
-import ./fees { made_up_fee }
+import ./fees
 import ./hires
 import ./history { Settlement }
-import ./merges { Preview, made_up_preview }
+import ./merges { Preview }
 import ./model { Action, Agency, Answer, Calendar, Clerk, Model, Person, Record }
-import ./office { add_agency, as_email, correcting, invited, new_recruiter, pass_days, signed_in }
+import ./office {
+  add_agency, as_email, correcting, invited, made_up_fee, made_up_preview, new_recruiter, pass_days,
+  signed_in,
+}
 import ./read_back { standing_on }
-import ./register/candidate { march }
+import ./register/dates { march }
 import ./submissions
 
 pub data Stage {

@@ -1,7 +1,8 @@
 // These tests break each rule in `State.rules` on purpose. The mutations never do, so nothing else
 // would notice if a rule were weakened or removed.
 
-import ./register/candidate { applies, asking, hires, jane, march, stamp_of, strikes, submits }
+import ./register/candidate { applies, asking, hires, jane, stamp_of, strikes, submits }
+import ./register/dates { march }
 import ./register/entry { Event, Fee, Hire, Merge, Party, Pitch, Renaming, Strike }
 
 // North introduced Jane for days 1 to 10, and it's now day 5. Each recruiter has their agency's id.

@@ -2,17 +2,17 @@
 import calls { Edit }
 import test_tabs { BrowserTab, css, open_tab }
 import server/scenarios { TestClient }
-import ./account { sign_in_by_form }
 import ./agencies { Details }
 import ./entries
-import ./fees { pay_newest_fee }
 import ./history
+import ./janes { apply_at, id_at, janes_with_backdated_hire, merge, submit_at }
 import ./main { play }
-import ./merges { apply_at, id_at, janes_with_backdated_hire, merge, submit_at }
 import ./office {
   Office, applying, as_email, candidate_id_of, correcting, east, hire_on, open_office, pass_days,
+  pay_newest_fee,
 }
-import ./register/candidate { march }
+import ./register/dates { march }
+import ./screens { sign_in_by_form }
 import ./submissions
 
 with scenarios

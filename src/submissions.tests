@@ -1,14 +1,15 @@
 import calls { Edit }
 import tasks
-import test_tabs { BrowserTab, css }
+import test_tabs { css }
 import server/scenarios { anonymous }
 import ./agencies { Details }
 import ./history
-import ./main { play, rows, stats, verdict }
+import ./main { play }
 import ./office {
   Office, as_email, candidate_id_of, change_terms, hire_on, open_office, pass_days, submitting,
 }
-import ./register/candidate { march }
+import ./register/dates { march }
+import ./screens { rows, stats, submit_by_form, verdict }
 
 with scenarios
 
@@ -97,13 +98,6 @@ test "only a recruiter can submit" {
 }
 
 // ## Through the page
-
-pub fn submit_by_form(tab: BrowserTab, name: Str, address: Str) {
-  tab.type("Email address", address)
-  tab.type("Full name", name)
-  tab.type("For the position of", "Welder")
-  tab.click("Submit")
-}
 
 test "a recruiter is told at once whether an introduction stands" with test_tabs {
   play(() => {

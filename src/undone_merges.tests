@@ -3,10 +3,11 @@ import test_tabs { css }
 import server/scenarios { TestClient }
 import ./entries
 import ./history { Line }
-import ./main { play, verdict }
-import ./merges { Address, apply_at, days, id_at, merge, submit_at, two_janes }
+import ./janes { Address, apply_at, id_at, merge, submit_at, two_janes }
+import ./main { play }
 import ./office { Office, correcting, east, hire_on, open_office, outcomes, pass_days }
-import ./register/candidate { march }
+import ./register/dates { days, march }
+import ./screens { verdict }
 import ./submissions
 
 with scenarios

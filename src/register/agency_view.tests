@@ -1,4 +1,5 @@
-import ./candidate { hires, march, stamp_of, strikes, submits }
+import ./candidate { hires, stamp_of, strikes, submits }
+import ./dates { march }
 
 test "an agency is shown the name and address that it typed, and not a rival's" {
   var person = Candidate { email: "jane+west@example.org", name: "Jane (from West)" }

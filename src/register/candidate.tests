@@ -1,10 +1,6 @@
+import ./dates { march }
 import ./entry { Pitch }
 import ./rules { is_sound }
-
-// Days are numbered from March 1, 2027, which is day 1.
-pub fn march(day: Int) -> Date {
-  (Date.of(2027, 3, 1)?.plus_days(day - 1)) else panic("that's a date")
-}
 
 pub fn stamp_of(user_id: Str) -> Stamp { Stamp { user_id, at: march(5).start_of_day() } }
 

@@ -1,4 +1,5 @@
-import ./candidate { asking, march }
+import ./candidate { asking }
+import ./dates { march }
 
 // The rules about dates read only an entry's `day`, so this is what stops a backdated period.
 test "an entry can only be dated on the day that its period starts, or its hire was made" {

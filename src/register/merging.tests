@@ -1,4 +1,5 @@
-import ./candidate { asking, march }
+import ./candidate { asking }
+import ./dates { march }
 import ./entry { Pitch }
 
 pub fn work() -> Candidate { Candidate { email: "jane@work.example", name: "Jane Doe" } }
