@@ -9,7 +9,7 @@ import ./janes { id_at, preview_of, submit_at }
 import ./main { play }
 import ./merges
 import ./office {
-  Office, accepting, add_agency, applying, as_email, candidate_id_of, correcting, email_of, hire_on,
+  Office, accepting, add_agency, applying, candidate_id_of, correcting, email_of, hire_on,
   insisting, insisting_on_hire, invited, made_up_fee, made_up_preview, new_recruiter, open_office,
   pass_days, set_limit, signed_in, submitting,
 }
@@ -51,12 +51,12 @@ test "an agency can't tell which rival came first, or what it said" with scenari
   two_worlds.run(play, worlds => {
     Office { admin, nora, wes, .. } = open_office()
     eve = new_recruiter("eve", add_agency(admin, "East"))
-    tagged = as_email("jane+west@example.org")
+    as_cook = submitting("Janet", at: "jane+west@example.org", position: "Cook", note: "From West")
     _ = worlds.secretly_either(
       owner: admin,
       outsiders: [copy eve, anonymous()],
       () => nora.post_call(submitting("Jane")),
-      () => wes.post_call(Server.submissions.submit(tagged, "Janet", "Cook", "From West")),
+      () => wes.post_call(as_cook),
     )
     expect eve.send(submitting("Jane")).outcome is :refused
     expect_no_quote([eve, anonymous()], candidate_id_of(admin, "Jane"))

@@ -58,7 +58,7 @@ test "the register can be searched, filtered and sorted" with test_tabs {
 test "a candidate who was submitted with a tag is found by their plain address" with test_tabs {
   play(() => {
     Office { hal, nora, .. } = open_office()
-    _ = nora.send(Server.submissions.submit(as_email("jane+north@example.org"), "Jane", "Cook", ""))
+    _ = nora.send(submitting("Jane", at: "jane+north@example.org", position: "Cook"))
     tab = hal.open_tab("/candidates?search=jane@example.org")
     expect tab.texts(css("tbody strong")) == ["Jane"]
   })
@@ -77,7 +77,7 @@ test "a search finds an address exactly when a submission of it is refused" {
           typed = "{second.replace("oe", "oe{number}")}@{domain}"
           _ = nora.send(Server.submissions.submit(saved, "Jane", "Cook", ""))
           found = hal.send(Server.candidates.list(Query { search: typed })).page.total
-          answer = wes.send(Server.submissions.submit(as_email(typed), "Jane", "Cook", ""))
+          answer = wes.send(submitting("Jane", at: typed, position: "Cook"))
           expect (typed, found) == (typed, if answer.outcome is :refused { 1 } else { 0 })
         }
       }

@@ -5,7 +5,7 @@ import ./janes { contested_jane }
 import ./main { play }
 import ./office {
   Office, add_agency, applying, candidate_id_of, change_terms, email_of, hire_on, insisting,
-  new_recruiter, open_office, outcomes, pass_days, submitting,
+  new_recruiter, open_office, outcomes, warning_of, pass_days, submitting,
 }
 import ./register/dates { march }
 import ./screens { drawn, rows, stats, verdict }
@@ -70,7 +70,7 @@ test "only an admin can overturn an introduction, and only after a warning" with
 
     tab = admin.open_tab("/candidates")
     apply_by_form(tab, "2027-02-28")
-    expect tab.has_text(css("dialog"), "North was told that its introduction stands")
+    expect tab.has_text(css("dialog"), warning_of("application", [("North", 1)]))
     expect outcomes(nora) == [:protected]
     tab.click("Save and overturn")
     expect verdict(tab).starts_with("Applied directly") and tab.count(css(".plot .protected")) == 0
@@ -122,13 +122,12 @@ test "nobody is warned of an application for someone who has been hired" with te
     expect hal.send(Server.history.get(id)).lines.size == 2
     admin.send(Server.entries.strike_out(id, 1, "The wrong Omar"))
     for tab in tabs { tab.click("Save") }
+    north_warning = warning_of("application", [("North", 1)])
     expect messages(tabs[0]) == ["{north_warning} Ask an admin to record it."]
     expect messages(tabs[1]) == ["{north_warning} The agency will see that it was overturned."]
     expect tabs[1].is_visible("Save and overturn") and outcomes(nora) == [:protected]
   })
 }
-
-const north_warning = "On 2027-03-01, North was told that its introduction stands. This earlier application would overturn it."
 
 fn messages(tab: BrowserTab) -> List<Text> { tab.texts(css("dialog :is(.alert, .form-error)")) }
 

@@ -3,8 +3,7 @@ import server/scenarios
 import ./entries
 import ./main { play }
 import ./office {
-  Office, applying, candidate_id_of, email_of, hire_on, open_office, pass_days, pay_newest_fee,
-  submitting,
+  Office, applying, candidate_id_of, hire_on, open_office, pass_days, pay_newest_fee, submitting,
 }
 import ./register/dates { march }
 import ./screens { rows, stats, verdict }
@@ -77,7 +76,7 @@ test "a position that a rival typed doesn't reach an agency by way of the hire" 
   play(() => {
     Office { hal, nora, wes, .. } = open_office()
     _ = nora.send(submitting("Jane"))
-    _ = wes.send(Server.submissions.submit(email_of("Jane"), "Jane", "Welder (ref. West 12)", ""))
+    _ = wes.send(submitting("Jane", position: "Welder (ref. West 12)"))
 
     // The form suggests the latest submission's position, and Hal leaves it as it is.
     tab = hal.open_tab("/candidates/{candidate_id_of(hal, "Jane")}")

@@ -6,13 +6,12 @@ import ./history
 import ./janes { contested_jane }
 import ./main { play }
 import ./office {
-  Office, applying, candidate_id_of, change_terms, email_of, hire_on, insisting_on_hire,
-  open_office, outcomes, pass_days, submitting,
+  Office, applying, candidate_id_of, change_terms, hire_on, hiring, insisting_on_hire, open_office,
+  outcomes, warning_of, pass_days, submitting,
 }
 import ./register/dates { march }
 import ./screens { drawn, rows, verdict }
 import ./statements
-import ./submissions
 
 with scenarios
 
@@ -61,13 +60,12 @@ test "of two people who record a hire at once, one is told that it's done" {
   delays = [each(0..4), each(0..4)]  // Each pair of head starts gets its own ten or so orders.
   play(() => {
     (Office { admin, hal, .. }, id) = contested_jane()
-    hiring =
-      Server.hires.add(id, Seen.of(hal.send(Server.hires.quote(id, march(8), 50_000))), "Welder")
+    same_hire = hiring(hal, id, 8)
     both = [admin, hal]
     simulate(only: [], () => {
       replies = tasks.map_index(2, i => {
         scenarios.wait(1ms * delays[i])
-        both[i].post_call(hiring)
+        both[i].post_call(same_hire)
       })
 
       expect replies.count(reply => reply.status() == 200) == 1
@@ -127,7 +125,7 @@ test "a refused submission doesn't change the position in an open form" with tes
     tab.click("Record a hire")
     if position != "Welder" { tab.type("Position", position) }
     tab.type("Yearly salary (USD)", "50000")
-    _ = wes.send(Server.submissions.submit(email_of("Jane"), "Jane", "Cook", ""))
+    _ = wes.send(submitting("Jane", position: "Cook"))
     scenarios.wait(5s)
     expect tab.has_text(css(".history"), "West submitted them for Cook")
     expect tab.value("Position") == position
@@ -243,15 +241,14 @@ fn hire_by_form(staff: scenarios.TestClient, id: Str, day: Int) -> BrowserTab {
   tab
 }
 
-const west_warning =
-  "On 2027-03-13, West was told that its introduction stands. This earlier hire would overturn it."
+fn west_warning() -> Text { warning_of("hire", [("West", 13)]) }
 
 test "the hiring team is shown who a hire would overturn, and told to ask an admin" with test_tabs {
   play(() => {
     (Office { hal, wes, .. }, id) = twice_introduced_jane(15)
     tab = hire_by_form(hal, id, 12)
     expect outcomes(wes) == [:protected] and hal.send(Server.history.get(id)).lines.size == 2
-    expect tab.has_text(css("dialog"), "{west_warning} Ask an admin to record it.")
+    expect tab.has_text(css("dialog"), "{west_warning()} Ask an admin to record it.")
   })
 }
 
@@ -260,7 +257,7 @@ test "an admin's hire overturns an introduction once its warning is accepted" wi
   play(() => {
     (Office { admin, wes, .. }, id) = twice_introduced_jane(15)
     tab = hire_by_form(admin, id, day)
-    expect warning(tab).starts_with(west_warning) and not warning(tab).contains("North")
+    expect warning(tab).starts_with(west_warning()) and not warning(tab).contains("North")
     expect outcomes(wes) == [:protected]
     tab.click("Record and overturn")
     expect verdict(tab).starts_with(settled) and outcomes(wes) == [:overturned]
@@ -283,7 +280,7 @@ test "a double click doesn't accept a warning unread" with test_tabs {
     tab = hire_by_form(cast.admin, id, 12)
     tab.type("Offer accepted on", "2027-03-11")
     tab.double_click("Record the hire")
-    expect warning(tab).starts_with(west_warning) and outcomes(cast.wes) == [:protected]
+    expect warning(tab).starts_with(west_warning()) and outcomes(cast.wes) == [:protected]
   })
 }
 
@@ -300,15 +297,13 @@ test "an admin is warned of an ended introduction, and again if another gets in"
   play(() => {
     (Office { admin, nora, wes, .. }, id) = twice_introduced_jane(23)
     tab = hire_by_form(admin, id, 12)
-    expect warning(tab).starts_with(west_warning)
+    expect warning(tab).starts_with(west_warning())
     expect nora.send(submitting("Jane")).outcome is :protected
     scenarios.wait(5s)
 
     tab.click("Record and overturn")
     expect outcomes(nora) == [:protected, :ended] and outcomes(wes) == [:ended]
-    expect warning(tab).starts_with(
-      "On 2027-03-13, West was told that its introduction stands. On 2027-03-23, North was told"
-    )
+    expect warning(tab).starts_with(warning_of("hire", [("West", 13), ("North", 23)]))
     tab.click("Record and overturn")
     expect outcomes(nora) == [:overturned, :ended] and outcomes(wes) == [:overturned]
   })

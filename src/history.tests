@@ -2,9 +2,8 @@ import test_tabs { css }
 import server/scenarios
 import ./janes { contested_jane }
 import ./main { play }
-import ./office { Office, applying, as_email, candidate_id_of, open_office, pass_days, submitting }
+import ./office { Office, applying, candidate_id_of, open_office, pass_days, submitting }
 import ./screens { drawn, verdict }
-import ./submissions
 
 with scenarios
 
@@ -62,7 +61,7 @@ test "the employer is warned of another candidate with the same name" with test_
     Office { hal, nora, .. } = open_office()
     tab = hal.open_tab("/candidates/{hal.send(applying("Jane Doe", 1))}")
     expect tab.count(css(".alert")) == 0
-    _ = nora.send(Server.submissions.submit(as_email("jd@example.net"), "JANE  doe", "Cook", ""))
+    _ = nora.send(submitting("JANE  doe", at: "jd@example.net", position: "Cook"))
     tab.reload()
     tab.click("jd@example.net")
     expect verdict(tab).starts_with("Introduced by North")
@@ -73,9 +72,7 @@ test "ten namesakes are listed, with a link to the rest" with test_tabs {
   play(() => {
     Office { hal, nora, .. } = open_office()
     for number in 0..12 {
-      _ = nora.send(
-        Server.submissions.submit(as_email("{number}@example.net"), "Jane Doe", "Cook", "")
-      )
+      _ = nora.send(submitting("Jane Doe", at: "{number}@example.net", position: "Cook"))
     }
 
     tab = hal.open_tab("/candidates/{hal.send(applying("Jane Doe", 1))}")
@@ -89,7 +86,7 @@ test "a name of 100 Ws wraps on the candidate's screen" with test_tabs {
   play(() => {
     Office { hal, nora, .. } = open_office()
     name = "W".repeat(100)
-    _ = nora.send(Server.submissions.submit(as_email("w@example.org"), name, "Welder", ""))
+    _ = nora.send(submitting(name, at: "w@example.org"))
     tab = hal.open_tab("/candidates/{candidate_id_of(hal, "w@")}")
     for width in [1280, 390] {
       tab.resize(width, 800)

@@ -1,16 +1,11 @@
 // Jane's addresses, and the histories of hers that several files' scenes start from.
-import calls { Seen }
 import server/scenarios { TestClient }
-import ./entries
-import ./hires
 import ./merges { Preview }
 import ./office {
-  Office, accepting, applying, as_email, candidate_id_of, change_terms, open_office, pass_days,
-  submitting,
+  Office, accepting, applying, candidate_id_of, change_terms, hiring, open_office, warning_of,
+  pass_days, submitting,
 }
 import ./register/agency_view { Submission }
-import ./register/dates { march }
-import ./submissions
 
 pub table Address | email: Str          | typed_name: Str {
   work            | "jane@work.example" | "Jane Doe"
@@ -19,15 +14,11 @@ pub table Address | email: Str          | typed_name: Str {
 }
 
 pub fn submit_at(recruiter: TestClient, address: Address) -> Submission {
-  recruiter.send(
-    Server.submissions.submit(as_email(address.email), address.typed_name, "Welder", "")
-  )
+  recruiter.send(submitting(address.typed_name, at: address.email))
 }
 
 pub fn apply_at(staff: TestClient, address: Address, day: Int) {
-  _ = staff.send(
-    Server.entries.add_application(as_email(address.email), address.typed_name, march(day), "")
-  )
+  _ = staff.send(applying(address.typed_name, day, at: address.email))
 }
 
 pub fn id_at(staff: TestClient, address: Address) -> Text { candidate_id_of(staff, address.email) }
@@ -51,9 +42,7 @@ pub fn contested_jane() -> (Office, Text) {
   cast = open_office()
   _ = cast.nora.send(submitting("Jane"))
   pass_days(4)
-  _ = cast.wes.send(
-    Server.submissions.submit(as_email("jane@example.org"), "Janet", "Cook", "Keen")
-  )
+  _ = cast.wes.send(submitting("Janet", at: "jane@example.org", position: "Cook", note: "Keen"))
   pass_days(3)
   id = cast.hal.send(applying("Jane", 8))
   (cast, id)
@@ -80,9 +69,7 @@ pub fn janes_with_backdated_hire() -> Office {
   _ = submit_at(nora, :work)
   pass_days(4)
   _ = submit_at(wes, :work)
-  id = id_at(admin, :work)
-  quoted = Seen.of(admin.send(Server.hires.quote(id, march(3), 50_000)))
-  warning = "On 2027-03-06, West was told that its introduction stands. This earlier hire would overturn it."
-  admin.send(Server.hires.add(id, quoted, "Welder", warning))
+  warning = warning_of("hire", [("West", 6)])
+  admin.send(hiring(admin, id_at(admin, :work), 3, warning: warning))
   cast
 }

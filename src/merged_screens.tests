@@ -6,9 +6,8 @@ import ./history
 import ./janes { Address, apply_at, id_at, janes_with_backdated_hire, merge, submit_at, two_janes }
 import ./main { play }
 import ./office {
-  Office, as_email, east, hire_on, open_office, outcomes, pass_days, pay_newest_fee,
+  Office, applying, east, hire_on, open_office, outcomes, warning_of, pass_days, pay_newest_fee,
 }
-import ./register/dates { march }
 import ./screens { drawn, rows, verdict }
 
 with scenarios
@@ -18,9 +17,7 @@ test "a merged candidate has one screen, with every address and every entry" wit
     Office { admin, hal, wes, .. } = two_janes()
     (work_id, home_id) = (id_at(hal, :work), id_at(hal, :home))
     _ = merge(admin)
-    _ = hal.send(
-      Server.entries.add_application(as_email("jane+x@home.example"), "Jo", march(6), "")
-    )
+    _ = hal.send(applying("Jo", 6, at: "jane+x@home.example"))
     tab = hal.open_tab("/candidates/{home_id}")
     expect tab.address() == "/candidates/{work_id}"
     expect tab.texts(css("hgroup > *"))
@@ -65,10 +62,8 @@ test "an introduction that an application overturned isn't drawn over one that s
     _ = submit_at(nora, :home)
     pass_days(1)
     _ = submit_at(nora, :work)
-    warning = "On 2027-03-02, North was told that its introduction stands. This earlier application would overturn it."
-    _ = admin.send(
-      Server.entries.add_application(as_email("jane@work.example"), "Jane", march(1), "", warning)
-    )
+    warning = warning_of("application", [("North", 2)])
+    _ = admin.send(applying("Jane", 1, at: "jane@work.example", warning: warning))
     _ = merge(admin, kept, other)
     pass_days(3)
     tab = admin.open_tab("/candidates/{id_at(admin, kept)}")
@@ -149,9 +144,7 @@ test "the namesakes are offered first, and a search leaves out the candidate the
     Office { admin, .. } = open_office()
     apply_at(admin, :work, 1)
     apply_at(admin, :home, 1)
-    _ = admin.send(
-      Server.entries.add_application(as_email("jd@example.org"), "DOE, Jane", march(1), "")
-    )
+    _ = admin.send(applying("DOE, Jane", 1, at: "jd@example.org"))
     tab = admin.open_tab("/candidates/{id_at(admin, :work)}")
     tab.click("Merge with another")
     expect tab.texts(css("[role=option]")) == ["DOE, Jane jd@example.org"]

@@ -106,34 +106,62 @@ pub fn as_email(text: Str) -> Email { Email.read(text) else panic("that's an add
 
 pub fn email_of(name: Str) -> Email { as_email("{name.replace(" ", ".")}@example.org") }
 
-pub fn submitting(name: Str) -> ExportCall<Submission> {
-  Server.submissions.submit(email_of(name), name, "Welder", "")
+pub fn candidate_id_of(staff: TestClient, name: Str) -> Text {
+  staff.send(Server.candidates.list(Query { search: name })).page.rows[0].id
+}
+
+// In these two, the address is `email_of(name)` unless `at` gives another.
+pub fn submitting(
+  name: Str,
+  at: Str? = none,
+  position: Str = "Welder",
+  note: Str = "",
+) -> ExportCall<Submission> {
+  Server.submissions.submit(address_or_own(at, name), name, position, note)
 }
 
 // `day` is a day of March.
-pub fn applying(name: Str, day: Int) -> ExportCall<Text> {
-  Server.entries.add_application(email_of(name), name, march(day), "")
+pub fn applying(name: Str, day: Int, at: Str? = none, warning: Text? = none) -> ExportCall<Text> {
+  Server.entries.add_application(address_or_own(at, name), name, march(day), "", warning)
+}
+
+fn address_or_own(at: Str?, name: Str) -> Email { at.map(it => as_email(it)) else email_of(name) }
+
+// This is at the fee that the server quotes now.
+pub fn hiring(
+  staff: TestClient,
+  id: Str,
+  day: Int,
+  salary: Salary = 50_000,
+  warning: Text? = none,
+) -> ExportCall<()> {
+  quoted = staff.send(Server.hires.quote(id, march(day), salary))
+  Server.hires.add(id, Seen.of(quoted), "Welder", warning)
+}
+
+pub fn hire_on(staff: TestClient, id: Str, day: Int, salary: Salary = 50_000) {
+  staff.send(hiring(staff, id, day, salary))
+}
+
+// Each loser is an agency, and the day of its introduction. The model's warning, in stage.tests, is
+// written apart from this one on purpose.
+pub fn warning_of(cause: Str, losers: [(Str, Int)]) -> Text {
+  promises = losers.map(((agency, day)) => {
+    "On {march(day)}, {agency} was told that its introduction stands."
+  })
+
+  pronoun = if losers.size == 1 { "it" } else { "them" }
+  "{promises.join(" ")} This earlier {cause} would overturn {pronoun}."
 }
 
 // Jane applied on February 28, and the sender accepts that this overturns North's of March 1.
 pub fn insisting() -> ExportCall<Text> {
-  Server.entries.add_application(
-    email_of("Jane"),
-    "Jane",
-    march(0),
-    "",
-    warning("North", "application"),
-  )
+  applying("Jane", 0, warning: warning_of("application", [("North", 1)]))
 }
 
 // The same, for her hire on that day.
 pub fn insisting_on_hire(staff: TestClient, id: Str, agency: Str = "North") -> ExportCall<()> {
-  quoted = staff.send(Server.hires.quote(id, march(0), 50_000))
-  Server.hires.add(id, Seen.of(quoted), "Welder", warning(agency, "hire"))
-}
-
-fn warning(agency: Str, cause: Str) -> Text {
-  "On 2027-03-01, {agency} was told that its introduction stands. This earlier {cause} would overturn it."
+  hiring(staff, id, 0, warning: warning_of("hire", [(agency, 1)]))
 }
 
 pub fn correcting(id: Str, old_name: Str, new_name: Str) -> ExportCall<Name> {
@@ -143,15 +171,6 @@ pub fn correcting(id: Str, old_name: Str, new_name: Str) -> ExportCall<Name> {
 // What has become of an agency's submissions, newest first.
 pub fn outcomes(recruiter: TestClient) -> List<Outcome> {
   recruiter.send(Server.submissions.list()).map(it => it.outcome)
-}
-
-pub fn hire_on(staff: TestClient, id: Str, day: Int, salary: Salary = 50_000) {
-  quoted = staff.send(Server.hires.quote(id, march(day), salary))
-  staff.send(Server.hires.add(id, Seen.of(quoted), "Welder"))
-}
-
-pub fn candidate_id_of(staff: TestClient, name: Str) -> Text {
-  staff.send(Server.candidates.list(Query { search: name })).page.rows[0].id
 }
 
 // ## Fees and merges

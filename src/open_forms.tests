@@ -6,11 +6,9 @@ import ./entries
 import ./main { play }
 import ./merges
 import ./office {
-  Office, accepting, candidate_id_of, correcting, email_of, hire_on, open_office, pass_days,
-  submitting,
+  Office, accepting, candidate_id_of, correcting, hire_on, open_office, pass_days, submitting,
 }
 import ./register/dates { march }
-import ./submissions
 
 table Form        | screen: Str?        | opener: Str {
   hire            | none                | "Record a hire"
@@ -41,14 +39,14 @@ test "nothing that happens elsewhere changes a field of an open form" with scena
     tab.click(opened.opener)
     suggested = fields(tab)
 
-    as_cook = Server.submissions.submit(email_of("Jane"), "Janet", "Cook", "")
+    as_cook = submitting("Janet", at: "jane@example.org", position: "Cook")
     match meanwhile {
       :refusal => expect wes.send(as_cook).outcome is :refused
       :introduction => expect wes.send(as_cook).outcome is :protected
       :interview => hal.send(Server.entries.add_interview(id, march(2), "Keen"))
       :correction => _ = hal.send(correcting(id, "Jane", "Joan"))
       :merge => {
-        _ = wes.send(Server.submissions.submit(email_of("Pia"), "Pia", "Cook", ""))
+        _ = wes.send(submitting("Pia", position: "Cook"))
         admin.send(accepting(admin.send(Server.merges.preview(id, candidate_id_of(hal, "Pia")))))
       }
       :midnight => {

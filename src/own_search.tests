@@ -1,17 +1,11 @@
 // A recruiter searches their agency's submissions.
 import test_tabs { BrowserTab, css }
-import server/scenarios { TestClient }
+import server/scenarios
 import ./janes { Address, merge, submit_at }
 import ./main { play }
-import ./office { Office, as_email, change_terms, open_office, pass_days }
-import ./register/agency_view { Outcome }
-import ./submissions
+import ./office { Office, change_terms, open_office, pass_days, submitting }
 
 with scenarios, test_tabs
-
-fn submit(recruiter: TestClient, address: Str, name: Str, position: Str = "Welder") -> Outcome {
-  recruiter.send(Server.submissions.submit(as_email(address), name, position, "")).outcome
-}
 
 // The names in the rows that a search finds.
 fn found(tab: BrowserTab, typed: Str) -> Text {
@@ -23,8 +17,9 @@ fn found(tab: BrowserTab, typed: Str) -> Text {
 test "a search finds the agency's own row by any spelling of its address" {
   play(() => {
     Office { nora, wes, .. } = open_office()
-    _ = (submit(nora, "jane.doe@gmail.com", "Jane"), submit(nora, "omar+cv@work.example", "Omar"))
-    _ = submit(wes, "pia@example.org", "Pia")
+    _ = nora.send(submitting("Jane", at: "jane.doe@gmail.com"))
+    _ = nora.send(submitting("Omar", at: "omar+cv@work.example"))
+    _ = wes.send(submitting("Pia", at: "pia@example.org"))
     (north, west) = (nora.open_tab("/submissions"), wes.open_tab("/submissions"))
     for (typed, names) in [
       ("janedoe@gmail.com", "Jane"),
@@ -89,7 +84,8 @@ test "a search finds just the rows that have each of its words, or an address th
     change_terms(admin, form => { form.introduction_days = 1 })  // so that none is a repeat
     sent = spellings(["", "+cv"])
     for i, spelling in sent {
-      _ = submit(nora, spelling.typed(), "Row {i}", if i % 3 == 0 { "Cook" } else { "Welder" })
+      position = if i % 3 == 0 { "Cook" } else { "Welder" }
+      _ = nora.send(submitting("Row {i}", at: spelling.typed(), position: position))
       pass_days(1)
     }
 
@@ -115,9 +111,10 @@ test "a search finds just the rows that have each of its words, or an address th
 test "a search finds a row by each of its other columns" {
   play(() => {
     Office { nora, wes, .. } = open_office()
-    _ = (submit(wes, "o@example.org", "Omar"), submit(nora, "j@example.org", "Zoë", "Cook"))
+    _ = wes.send(submitting("Omar", at: "o@example.org"))
+    _ = nora.send(submitting("Zoë", at: "j@example.org", position: "Cook"))
     pass_days(1)
-    _ = submit(nora, "o@example.org", "Omar")
+    _ = nora.send(submitting("Omar", at: "o@example.org"))
     tab = nora.open_tab("/submissions")
     for typed in ["zoe", "COOK", "2027-03-01", "protected", "2027-03-10", "j@ex"] {
       expect (typed, found(tab, typed)) == (typed, "Zoë")
@@ -130,7 +127,10 @@ test "a search finds a row by each of its other columns" {
 test "the rows that a search finds can be sorted and paged" {
   play(() => {
     Office { nora, .. } = open_office()
-    for number in 10..40 { _ = submit(nora, "no{number}@example.org", "No {number}") }
+    for number in 10..40 {
+      _ = nora.send(submitting("No {number}", at: "no{number}@example.org"))
+    }
+
     tab = nora.open_tab("/submissions")
     _ = found(tab, "no2")
     tab.click(css("th button", text: "Candidate"))

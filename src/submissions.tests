@@ -6,7 +6,7 @@ import ./agencies { Details }
 import ./history
 import ./main { play }
 import ./office {
-  Office, as_email, candidate_id_of, change_terms, hire_on, open_office, pass_days, submitting,
+  Office, candidate_id_of, change_terms, hire_on, open_office, pass_days, submitting,
 }
 import ./register/dates { march }
 import ./screens { rows, stats, submit_by_form, verdict }
@@ -30,8 +30,8 @@ test "a rival is refused through the last day of a period, and gets in on the ne
 test "another spelling of an address is the same candidate" {
   play(() => {
     Office { nora, wes, .. } = open_office()
-    _ = nora.send(Server.submissions.submit(as_email("j.doe+north@gmail.com"), "Jane", "Cook", ""))
-    answer = wes.send(Server.submissions.submit(as_email("JDoe@gmail.com"), "J Doe", "Chef", ""))
+    _ = nora.send(submitting("Jane", at: "j.doe+north@gmail.com", position: "Cook"))
+    answer = wes.send(submitting("J Doe", at: "JDoe@gmail.com", position: "Chef"))
     expect answer.outcome is :refused
     expect (answer.name, answer.email, answer.position) == ("J Doe", "jdoe@gmail.com", "Chef")
   })
