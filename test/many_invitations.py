@@ -1,23 +1,13 @@
 #!/usr/bin/env python3
 """Has an admin send more invitations than one change withdraws, and disables her."""
 import re
-import time
 import urllib.error
 from concurrent.futures import ThreadPoolExecutor
 
-from support.built_server import ADMIN, Client, running_server
+from support.built_server import ADMIN, LINK, Client, invited, mailed_codes, running_server
 
 AT_ONCE = 25_000
 LEFT_OVER = 20
-LINK = r"/reset#([\w.-]+)"
-
-
-def wait_for_mail(log, count):
-    for _ in range(600):
-        if len(codes := re.findall(LINK, log.read_text())) >= count:
-            return codes
-        time.sleep(0.2)
-    raise SystemExit("the invitations weren't all mailed")
 
 
 def refusal(client, export, **arguments):
@@ -29,10 +19,7 @@ def refusal(client, export, **arguments):
 
 
 with running_server() as (admin, log):
-    ann = Client()
-    admin.call("people/invite", name="Ann", email="ann@example.com", role="admin")
-    ann.call("reset/set_password", code=wait_for_mail(log, 1)[0], password=ADMIN["password"])
-    ann.call("account/sign_in", email="ann@example.com", password=ADMIN["password"])
+    ann = invited(admin, log, "Ann", "admin")
 
     def invite(number):
         address = f"{number:w>64}@{'w' * 60}.{'w' * 60}.{'w' * 60}.org"
@@ -43,7 +30,7 @@ with running_server() as (admin, log):
 
     with ThreadPoolExecutor(16) as pool:
         list(pool.map(invite, range(AT_ONCE + LEFT_OVER)))
-    wait_for_mail(log, 1 + AT_ONCE + LEFT_OVER)
+    mailed_codes(log, 1 + AT_ONCE + LEFT_OVER)
     ann_id = listed_ann()["id"]
 
     admin.call("people/set_disabled", id=ann_id, is_disabled=True)

@@ -12,6 +12,7 @@ import zipfile
 from pathlib import Path
 
 ADMIN = {"email": "admin@example.com", "password": "a-long-test-password"}
+LINK = r"/reset#([\w.-]+)"
 
 
 class Client:
@@ -49,19 +50,30 @@ class Client:
             return json.loads(reply.read() or "null")
 
 
+def mailed_codes(log, count):
+    """Waits until that many links have been mailed, and gives their codes, oldest first."""
+    for _ in range(1200):
+        if len(codes := re.findall(LINK, log.read_text())) >= count:
+            return codes
+        time.sleep(0.1)
+    raise SystemExit("the invitations weren't all mailed")
+
+
+def invited(admin, log, name, role, agency_id=None):
+    """Gives the client of someone who has accepted the admin's invitation."""
+    login = {"email": f"{name.lower()}@example.com", "password": ADMIN["password"]}
+    earlier = len(mailed_codes(log, 0))
+    admin.call("people/invite", name=name, email=login["email"], role=role, agency_id=agency_id)
+    client = Client()
+    client.call("reset/set_password", code=mailed_codes(log, earlier + 1)[-1], password=login["password"])
+    client.call("account/sign_in", **login)
+    return client
+
+
 def new_recruiter(admin, log, daily_limit):
     """Adds the agency North, and gives its recruiter's client."""
-    login = {"email": "nora@example.com", "password": "a-long-test-password"}
     north = admin.call("agencies/add", details={"name": "North", "rate": 20, "daily_limit": daily_limit})
-    admin.call("people/invite", name="Nora", email=login["email"], role="recruiter", agency_id=north)
-    for _ in range(300):
-        if link := re.search(r"/reset#([\w.-]+)", log.read_text()):
-            recruiter = Client()
-            recruiter.call("reset/set_password", code=link[1], password=login["password"])
-            recruiter.call("account/sign_in", **login)
-            return recruiter
-        time.sleep(0.1)
-    raise SystemExit("no invitation was mailed")
+    return invited(admin, log, "Nora", "recruiter", north)
 
 
 @contextlib.contextmanager
