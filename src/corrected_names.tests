@@ -4,12 +4,9 @@ import server/scenarios
 import ./entries
 import ./history
 import ./main { play }
-import ./office {
-  Office, applying, as_email, candidate_id_of, correcting, hire_on, open_office, submitting,
-}
+import ./office { Office, applying, candidate_id_of, correcting, hire_on, open_office, submitting }
 import ./register/dates { march }
 import ./screens { rows }
-import ./submissions
 
 with scenarios
 
@@ -22,9 +19,8 @@ fn correct_by_form(tab: BrowserTab, name: Str) {
 test "the employer goes by a corrected name, and the agency by its own" with test_tabs {
   play(() => {
     Office { hal, nora, wes, .. } = open_office()
-    (first, second) = (as_email("jd@example.org"), as_email("doe@example.org"))
-    _ = nora.send(Server.submissions.submit(first, "Candidate 17", "Welder", ""))
-    _ = wes.send(Server.submissions.submit(second, "Jane Doe", "Welder", ""))
+    _ = nora.send(submitting("Candidate 17", at: "jd@example.org"))
+    _ = wes.send(submitting("Jane Doe", at: "doe@example.org"))
     id = candidate_id_of(hal, "Candidate 17")
     hire_on(hal, id, 1)
     tab = hal.open_tab("/candidates/{id}")

@@ -8,12 +8,11 @@ import ./history
 import ./janes { apply_at, id_at, janes_with_backdated_hire, merge, submit_at }
 import ./main { play }
 import ./office {
-  Office, applying, as_email, candidate_id_of, correcting, east, hire_on, open_office, pass_days,
-  pay_newest_fee,
+  Office, applying, candidate_id_of, correcting, east, hire_on, open_office, pass_days,
+  pay_newest_fee, submitting,
 }
 import ./register/dates { march }
 import ./screens { sign_in_by_form }
-import ./submissions
 
 with scenarios
 
@@ -140,8 +139,7 @@ test "each side reads its own words, and a link has only the credited agency's" 
   play(() => {
     cast = open_office()
     for (recruiter, tag, position) in [(cast.wes, "west", "Cook"), (cast.nora, "n#&'=", "Smith")] {
-      address = as_email("jane+{tag}@work.example")
-      _ = recruiter.send(Server.submissions.submit(address, "J. Doe", position, ""))
+      _ = recruiter.send(submitting("J. Doe", at: "jane+{tag}@work.example", position: position))
       pass_days(10)
     }
 
