@@ -1,8 +1,11 @@
-import test_tabs
+import test_tabs { css }
 import server/scenarios
 import ./main { play }
-import ./office { add_agency, invited, set_limit, signed_in }
-import ./screens { rows }
+import ./office {
+  Office, add_agency, candidate_id_of, hire_on, invited, open_office, set_limit, signed_in,
+  submitting,
+}
+import ./screens { rows, verdict }
 
 test "an admin adds an agency, changes its rate and pauses it" with scenarios, test_tabs {
   play(() => {
@@ -57,6 +60,34 @@ test "two agencies can't have the same name" with scenarios {
     admin = signed_in("admin")
     _ = add_agency(admin, "North")
     expect add_agency(admin, " NORTH ") fails e and e.message.contains("already an agency")
+  })
+}
+
+test "an agency's new name is used for what it did under its old one" with scenarios, test_tabs {
+  play(() => {
+    Office { admin, nora, .. } = open_office()
+    _ = nora.send(submitting("Jane"))
+    id = candidate_id_of(admin, "Jane")
+    hire_on(admin, id, 1)
+    tab = admin.open_tab("/agencies")
+    tab.click("Edit North")
+    tab.type("Name", "west")
+    tab.click("Save")
+    expect tab.is_visible("There's already an agency with that name.")
+    tab.type("Name", "Polar")
+    tab.click("Save")
+
+    tab.visit("/candidates/{id}")
+    expect verdict(tab).starts_with("Polar is owed $10,000.00")
+    expect tab.texts(css(".owner")) == ["Polar"]
+    expect tab.is_visible("Polar introduced them for Welder")
+    expect tab.is_visible("On $50,000.00 a year, credited to Polar.")
+    tab.visit("/fees")
+    expect rows(tab)[0].starts_with("Jane Welder | Polar | Mar 1, 2027 | $10,000.00")
+    for reader in [admin, nora] {
+      facts = reader.open_tab("/statements/jane@example.org").texts(css(".statement dd"))
+      expect facts[0] == "Polar" and facts.has("$10,000.00")
+    }
   })
 }
 

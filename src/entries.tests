@@ -52,6 +52,19 @@ test "an application can't be dated tomorrow or long ago, or come from a recruit
   })
 }
 
+test "an application can be two years old to the day, and no older" with test_tabs {
+  play(() => {
+    tab = open_office().hal.open_tab("/candidates")
+    apply_by_form(tab, "2025-03-01")
+    expect verdict(tab).starts_with("Open to anyone")
+    tab.visit("/candidates")
+    apply_by_form(tab, "2025-02-28", "Omar")
+    expect tab.is_visible("Enter a day in the last two years.")
+    tab.reload()
+    expect tab.texts(css("tbody strong")) == ["Jane"]
+  })
+}
+
 test "an application on the day of an introduction, or after it, leaves it standing" {
   play(() => {
     Office { hal, nora, .. } = open_office()
@@ -79,6 +92,28 @@ test "only an admin can overturn an introduction, and only after a warning" with
     expect rows(nora.open_tab("/submissions")) == [
       "Jane jane@example.org | Welder | Mar 1, 2027 | Overturned | The employer already knew them",
     ]
+  })
+}
+
+test "changing an application's day takes its warning away" with test_tabs {
+  play(() => {
+    Office { admin, nora, .. } = open_office()
+    _ = nora.send(submitting("Jane"))
+    tab = admin.open_tab("/candidates/{candidate_id_of(admin, "Jane")}")
+    tab.click("Record an application")
+    tab.type("Applied on", "2027-02-28")
+    tab.click("Save")
+    expect tab.has_text(css("dialog .alert"), warning_of("application", [("North", 1)]))
+    expect tab.texts(css("dialog .primary")) == ["Save and overturn"]
+
+    tab.type("Applied on", "2027-03-01")
+    expect messages(tab) == [] and tab.texts(css("dialog .primary")) == ["Save"]
+    tab.click("Save")
+    expect tab.texts(css(".history .detail")) == [
+      "Never in force, since an agency's earlier introduction outlasts it.",
+      "Protected through Mar 10, 2027, at 20%.",
+    ]
+    expect outcomes(nora) == [:protected]
   })
 }
 

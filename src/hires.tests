@@ -83,6 +83,19 @@ test "the currency can't change after a hire" {
   })
 }
 
+test "the currency can change once the hire is struck out, and relabels it" with test_tabs {
+  play(() => {
+    Office { admin, nora, .. } = open_office()
+    _ = nora.send(submitting("Jane"))
+    id = candidate_id_of(admin, "Jane")
+    hire_on(admin, id, 1)
+    admin.send(Server.entries.strike_out(id, 1, "The wrong Jane"))
+    change_terms(admin, form => { form.currency = "EUR" })
+    expect admin.open_tab("/candidates/{id}").texts(css(".struck .detail"))
+      == ["On €50,000.00 a year, credited to North."]
+  })
+}
+
 // ## Through the page
 
 test "the form shows who each day would credit, and the hire is saved as shown" with test_tabs {

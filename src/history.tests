@@ -1,8 +1,13 @@
 import test_tabs { css }
 import server/scenarios
+import ./entries
 import ./janes { contested_jane }
 import ./main { play }
-import ./office { Office, applying, candidate_id_of, open_office, pass_days, submitting }
+import ./office {
+  Office, add_agency, applying, candidate_id_of, correcting, hire_on, new_recruiter, open_office,
+  pass_days, submitting,
+}
+import ./register/dates { march }
 import ./screens { drawn, verdict }
 
 with scenarios
@@ -53,6 +58,40 @@ test "the timeline puts each period in its owner's lane, to scale" with test_tab
     expect drawn(tab, ".tint-0 .direct").ends_with("through Mar 13, 2027, left: 44%; width: 12%;")
     expect drawn(tab, ".marked") == "Today, left: 58%;"
     expect drawn(tab, ".tick:nth-child(2)") == "Mar 8, left: 32%;"
+  })
+}
+
+test "seven agencies get seven lanes, though they have only six tints" with test_tabs {
+  play(() => {
+    Office { admin, nora, wes, .. } = open_office()
+    others = ["East", "South", "Hill", "Dale", "Bay"]
+    recruiters = others.map(it => new_recruiter(it.lower_ascii(), add_agency(admin, it)))
+    for recruiter in [nora] + recruiters.reversed() + [wes] {
+      _ = recruiter.send(submitting("Jane"))
+    }
+
+    id = candidate_id_of(admin, "Jane")
+    hire_on(admin, id, 1)
+    tab = admin.open_tab("/candidates/{id}")
+    expect tab.texts(css(".owner")) == ["North", "Bay", "Dale", "Hill", "South", "East", "West"]
+    expect tab.texts(css(".lane.tint-1 .owner")) == ["North", "Bay"]
+    expect tab.count(css(".plot .protected")) == 1 and tab.count(css(".plot .refused")) == 6
+  })
+}
+
+test "the employer's lanes are in the order of its entries, even one that isn't drawn"
+    with test_tabs {
+  is_corrected = each(false, true)
+  play(() => {
+    Office { hal, nora, .. } = open_office()
+    _ = nora.send(submitting("Jane"))
+    id = candidate_id_of(hal, "Jane")
+    if is_corrected { _ = hal.send(correcting(id, "Jane", "Joan")) }
+    hal.send(Server.entries.add_interview(id, march(1), ""))
+    _ = hal.send(applying("Jane", 1))
+    lanes = hal.open_tab("/candidates/{id}").texts(css(".owner")).join(", ")
+    expect lanes
+      == if is_corrected { "North, Direct, Interviews" } else { "North, Interviews, Direct" }
   })
 }
 

@@ -111,6 +111,21 @@ test "taking away admin leaves only the invitations to recruiters, even after a 
   })
 }
 
+test "an invitation is withdrawn even if its account has been disabled" with test_tabs {
+  play(() => {
+    Team { ann, bob, .. } = new_team()
+    _ = invite(ann, "pat", :staff)
+    tab = bob.open_tab("/people")
+    choose(tab, "pat", "Disable")
+    expect invitees(tab) == ["pat pat@example.com | Hiring team | Disabled Invited by ann"]
+    choices = menu_of(tab, "ann")
+    expect choices
+      == ["Take away admin (1 invitation would end)", "Disable (1 invitation would end)"]
+    choose(tab, "ann", choices[0])
+    expect tab.texts(css("tbody strong")) == ["Admin", "ann", "bob", "hal"]
+  })
+}
+
 test "an invitation belongs to whoever sent it last" with test_tabs {
   play(() => {
     Team { ann, bob, hal, north } = new_team()

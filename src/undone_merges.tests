@@ -60,6 +60,25 @@ test "both candidates come back with their own entries, and show the struck-out 
   })
 }
 
+test "striking out another entry of a merged candidate leaves the merge" with test_tabs {
+  play(() => {
+    Office { admin, hal, nora, wes } = two_janes()
+    hal.send(Server.entries.add_interview(id_at(hal, :home), march(6), ""))
+    _ = merge(admin)
+    tab = admin.open_tab("/candidates/{id_at(admin, :work)}")
+    tab.click("Strike out: Merged on Mar 6, 2027")
+    expect tab.has_text(css("dialog"), "They'll be two candidates again")
+    tab.click("Cancel")
+
+    tab.click("Strike out: Interviewed on Mar 6, 2027")
+    expect tab.count(css("dialog .alert")) == 0
+    tab.type("Reason", "A slip")
+    tab.click("Strike it out")
+    expect tab.texts(css(".struck strong")) == ["Interviewed"]
+    expect outcomes(nora) == [:protected] and outcomes(wes) == [:overturned]
+  })
+}
+
 test "a loser stays overturned until the merge is struck out" {
   play(() => {
     Office { admin, hal, nora, .. } = open_office()
