@@ -269,8 +269,8 @@ pub fn submit(
 
   var (id, person) = find_or_start(db, edit tx, asked.pitch.email, asked.pitch.name)
   earlier_count = person.entries.size
-  position = person.submit(asked, note, stamp(edit tx))
+  index = person.submit(asked, note, stamp(edit tx))
   save(edit db, tx, id, person)
-  answer = agency_view.answer(person, position, sender.agency_id, asked.period.first)
-  Submission { ..answer, is_repeat: position < earlier_count }
+  answer = agency_view.answer(person, index, sender.agency_id, asked.period.first)
+  Submission { ..answer, is_repeat: index < earlier_count }
 }

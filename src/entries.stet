@@ -112,16 +112,16 @@ export mutation strike_out(
 ) {
   access.check_admin(tx.role)
   var (current_id, person) = access.candidate(db, staff, id)
-  position = person.places(current_id).find(Place { link: id, number })
+  index = person.places(current_id).find(Place { link: id, number })
     else fail calls.not_found("There's no such entry.")
   strike = Strike { reason, stamp: access.stamp(edit tx) }
-  if person.entries[position].event is :merge(_) {
-    (other_id, other) = person.undo_merge(position, strike)
+  if person.entries[index].event is :merge(_) {
+    (other_id, other) = person.undo_merge(index, strike)
     prove other.entries.last()?.strike == strike
     prove other.entries.last()?.event is some(:merge(it)) and it.absorbed.id == other_id
     access.save_apart(edit db, tx, current_id, person, other_id, other)
   } else {
-    person.strike_out(position, strike)
+    person.strike_out(index, strike)
     access.save(edit db, tx, current_id, person)
   }
 }

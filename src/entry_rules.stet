@@ -66,8 +66,8 @@ pub fn overturns_fairly(tx: saved_state.Tx, was: Candidate, now: Candidate) -> B
 }
 
 pub fn strikes_fairly(tx: saved_state.Tx, was: Candidate, now: Candidate) -> Bool {
-  every number, entry in was.entries {
-    match now.entries.get(number)?.strike {
+  every index, entry in was.entries {
+    match now.entries.get(index)?.strike {
       some(strike) if entry.strike is none => tx.role >= Role.admin.rank()
         and is_signed(tx, strike.stamp)
         and not strike.reason.is_blank()

@@ -38,7 +38,7 @@ pub type Happening =
 
 pub data Signature { name: Text, at: Moment }
 
-pub data Correction { reason: Text, signature: Signature }
+pub data SignedStrike { reason: Text, signature: Signature }
 
 pub data Line {
   link: Text,  // This and the number are the entry's `Place`.
@@ -48,7 +48,7 @@ pub data Line {
   address: Text?,  // of a submission or an application, if the candidate has several
   note: Text,
   recorded: Signature,
-  struck: Correction?,
+  struck: SignedStrike?,
   may_strike: Bool,
 }
 
@@ -76,8 +76,8 @@ export query get(staff: Staff, db: State, now: Now, id: Text) -> History {
   agencies = badges.all(db, staff)
   (places, other_emails) = (person.places(current_id), person.other_emails())
   var lines = List<Line>(), merge_ids = Set<Text>()
-  for position in oldest_first(person.entries) {
-    (entry, place) = (person.entries[position], places[position])
+  for index in oldest_first(person.entries) {
+    (entry, place) = (person.entries[index], places[index])
 
     // An undone merge is in both histories, so it's here twice if they've been merged again.
     if entry.event is :merge(merge) {
@@ -98,11 +98,11 @@ export query get(staff: Staff, db: State, now: Now, id: Text) -> History {
       },
       note: entry.note,
       recorded: Signature(db, entry.stamp),
-      struck: entry.strike.map(it => Correction {
+      struck: entry.strike.map(it => SignedStrike {
         reason: it.reason,
         signature: Signature(db, it.stamp),
       }),
-      may_strike: access.is_admin(staff.role) and person.strike_refusal(position) is none,
+      may_strike: access.is_admin(staff.role) and person.strike_refusal(index) is none,
     })
   }
 

@@ -288,10 +288,10 @@ test "a strike has a reason, and the name and the time of its own change" {
     == (strike == fair)
 }
 
-fn may_strike(before: State, number: Int) -> Bool {
+fn may_strike(before: State, index: Int) -> Bool {
   strike = Strike { reason: "A slip", stamp: stamp_of("ada") }
   is_allowed("ada", :admin, before, db => {
-    change_jane(edit db, person => { person.entries[number].strike = strike })
+    change_jane(edit db, person => { person.entries[index].strike = strike })
   })
 }
 

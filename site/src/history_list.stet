@@ -31,10 +31,8 @@ view HistoryLine(person: History, line: Line, me: Me) {
       }
       if not line.note.is_blank() { <p class="note">{line.note}</p> }
       <small>"Recorded by {signed(line.recorded, me)}"</small>
-      if line.struck is some(correction) {
-        <p class="danger">
-          "Struck out by {signed(correction.signature, me)}: {correction.reason}"
-        </p>
+      if line.struck is some(strike) {
+        <p class="danger">"Struck out by {signed(strike.signature, me)}: {strike.reason}"</p>
       }
     </div>
     if line.may_strike {

@@ -6,7 +6,7 @@ import widgets/combobox
 import widgets/dialog
 import ../../src/account { Me }
 import ../../src/candidates
-import ../../src/history { History, Identity, Namesake, Settlement }
+import ../../src/history { History, Identity, Settlement }
 import ../../src/merges { Preview, Refusal }
 import ../../src/standing { Standing }
 import ./forms { DialogButtons, Field }
@@ -33,6 +33,8 @@ pub view MergeDialog(person: History, me: Me, on.close) {
   </dialog.Dialog>
 }
 
+data Choice { key id: Text, name: Text, email: Text }
+
 // Offers the namesakes until something is typed. Typing again takes back a pick.
 view Picker(person: History, edit picked: Text?) {
   var search = ""
@@ -41,12 +43,12 @@ view Picker(person: History, edit picked: Text?) {
   live choices = if @picked is not none {
     []
   } else if @search.is_blank() {
-    person.namesakes.listed
+    person.namesakes.listed.map(it => Choice { id: it.id, name: it.name, email: it.email })
   } else {
     rows = @found.value?.page.rows else []
     rows
       .filter(it => it.id != person.id)
-      .map(it => Namesake { id: it.id, name: it.name, email: it.email })
+      .map(it => Choice { id: it.id, name: it.name, email: it.email })
   }
 
   <div class="field">

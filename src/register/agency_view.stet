@@ -72,11 +72,11 @@ pub fn submission(person: Candidate, entry: Entry, agency_id: Str, today: Date) 
 }
 
 // The row for the entry that answers an agency's submission.
-pub fn answer(person: Candidate, number: Int, agency_id: Str, today: Date) -> Submission {
-  proved require person.entries.get(number) is some(entry) and is_from(entry, agency_id)
+pub fn answer(person: Candidate, index: Int, agency_id: Str, today: Date) -> Submission {
+  proved require person.entries.get(index) is some(entry) and is_from(entry, agency_id)
   claim never panics
 
-  submission(person, person.entries[number], agency_id, today) else never
+  submission(person, person.entries[index], agency_id, today) else never
 }
 
 // An agency isn't told of a hire after its period.

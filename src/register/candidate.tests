@@ -13,8 +13,8 @@ pub fn asking(agency_id: Str, day: Int, days: Int = 10) -> Introduction {
 
 // Returns whether the agency is told that its introduction stands.
 pub fn submits(edit person: Candidate, agency_id: Str, day: Int, days: Int = 10) -> Bool {
-  position = person.submit(asking(agency_id, day, days), "", stamp_of(agency_id))
-  person.entries[position].event is :introduction(_)
+  index = person.submit(asking(agency_id, day, days), "", stamp_of(agency_id))
+  person.entries[index].event is :introduction(_)
 }
 
 pub fn applies(edit person: Candidate, day: Int, days: Int = 10) {
@@ -27,8 +27,8 @@ pub fn hires(edit person: Candidate, day: Int) -> Text? {
   person.hired()?.fee?.agency_id
 }
 
-pub fn strikes(edit person: Candidate, number: Int) {
-  person.strike_out(number, Strike { reason: "A slip", stamp: stamp_of("ada") })
+pub fn strikes(edit person: Candidate, index: Int) {
+  person.strike_out(index, Strike { reason: "A slip", stamp: stamp_of("ada") })
 }
 
 fn holders(person: Candidate, days: [Int]) -> List<Text> {
@@ -148,9 +148,9 @@ test "a payment, a hire and an application are struck out in that order" {
   applies(edit person, 2)
   _ = hires(edit person, 3)
   person.pay(march(4), "", stamp_of("hal"))
-  for number in [3, 2, 1] {
-    expect strikes(edit person, number - 1) fails _
-    strikes(edit person, number)
+  for index in [3, 2, 1] {
+    expect strikes(edit person, index - 1) fails _
+    strikes(edit person, index)
   }
 
   expect person.paid_on() is none and hires(edit person, 11) is none

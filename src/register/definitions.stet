@@ -120,18 +120,18 @@ spec fn Candidate.has_gained(self, before: Candidate, entry: Entry) -> Bool {
   @email == before.email and @name == before.name and @entries == before.entries + [entry]
 }
 
-spec fn Candidate.with_strike(self, number: Int, strike: Strike) -> Candidate {
+spec fn Candidate.with_strike(self, index: Int, strike: Strike) -> Candidate {
   var struck = copy self
-  if 0 <= number < @entries.size { struck.entries[number].strike = strike }
+  if 0 <= index < @entries.size { struck.entries[index].strike = strike }
   struck
 }
 
 // If a hire were struck out, the introductions would still take turns.
 spec fn Candidate.can_lose_hire(self) -> Bool {
-  every number, entry in @entries {
+  every index, entry in @entries {
     every strike: Strike {
       if entry.event is :hire(_) and entry.strike is none {
-        introductions_take_turns(@with_strike(number, strike))
+        introductions_take_turns(@with_strike(index, strike))
       }
     }
   }
@@ -194,10 +194,10 @@ spec fn Candidate.has_no_late_winner(self) -> Bool {
 
 // It differs from `before` only in introductions that had lost in that merge, and now stand.
 spec fn Candidate.only_restores(self, before: Candidate, merge_id: Str) -> Bool {
-  @entries.size == before.entries.size and every number, was in before.entries {
-    @entries[number] == was
+  @entries.size == before.entries.size and every index, was in before.entries {
+    @entries[index] == was
       or (lost_in(was, merge_id)
-        and @entries[number] == was.marked(none)
-        and @stands(@entries[number]))
+        and @entries[index] == was.marked(none)
+        and @stands(@entries[index]))
   }
 }

@@ -61,11 +61,10 @@ fn Candidate.with_merge(self, entry: Entry) -> Candidate {
 
   var merged = copy self
   merged.entries.push(entry)
-  prove every number in 0..@entries.size {
+  prove every index in 0..@entries.size {
     every strike: Strike {
       every it: Introduction {
-        merged.with_strike(number, strike).was_first(it)
-          == @with_strike(number, strike).was_first(it)
+        merged.with_strike(index, strike).was_first(it) == @with_strike(index, strike).was_first(it)
       }
     }
   }
@@ -98,17 +97,17 @@ pub fn Candidate.merge_obstacle(self) -> Obstacle? {
 fn Candidate.is_hire_stuck(self) -> Bool {
   claim if @hire_count() <= 1 { result != @can_lose_hire() }
 
-  number = @entries.find_where(entry => entry.hire() is not none) else return false
+  index = @entries.find_where(entry => entry.hire() is not none) else return false
   var trial = copy self
-  trial.entries[number].strike = Strike { reason: "", stamp: @entries[number].stamp }
+  trial.entries[index].strike = Strike { reason: "", stamp: @entries[index].stamp }
   prove every strike: Strike {
     every it: Introduction {
-      @with_strike(number, strike).was_first(it) == trial.was_first(it)
+      @with_strike(index, strike).was_first(it) == trial.was_first(it)
     }
   }
 
   prove every strike: Strike {
-    introductions_take_turns(@with_strike(number, strike)) == introductions_take_turns(trial)
+    introductions_take_turns(@with_strike(index, strike)) == introductions_take_turns(trial)
   }
 
   trial.has_shared_day()
@@ -129,7 +128,7 @@ pub fn Candidate.as_party(self, id: Str) -> Party {
 }
 
 // An entry's number among those of one address, and the id that that address was first given. A
-// merge moves entries about, but a place always means the same one.
+// merge changes an entry's index in the history, but a place always means the same one.
 pub data Place { link: Text, number: Int }
 
 // One for each entry. `id` is this candidate's own.

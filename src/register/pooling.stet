@@ -53,28 +53,28 @@ fn pool(first: Candidate, second: Candidate, merge_id: Str) -> Candidate {
 
   start = all_losing(first, second, merge_id)
   whole = start.with_winners(merge_id)
-  prove every number, entry in first.entries {
+  prove every index, entry in first.entries {
     if first.stands(entry) {
-      whole.stands(whole.entries[number]) or whole.was_beaten(whole.entries[number])
+      whole.stands(whole.entries[index]) or whole.was_beaten(whole.entries[index])
     }
   }
 
-  prove every number, entry in first.entries {
-    if first.stands(entry) and whole.stands(whole.entries[number]) {
-      whole.entries[number].event == entry.event
+  prove every index, entry in first.entries {
+    if first.stands(entry) and whole.stands(whole.entries[index]) {
+      whole.entries[index].event == entry.event
     }
   }
 
-  prove every number, entry in second.entries {
+  prove every index, entry in second.entries {
     if second.stands(entry) {
-      whole.stands(whole.entries[first.entries.size + number])
-        or whole.was_beaten(whole.entries[first.entries.size + number])
+      whole.stands(whole.entries[first.entries.size + index])
+        or whole.was_beaten(whole.entries[first.entries.size + index])
     }
   }
 
-  prove every number, entry in second.entries {
-    if second.stands(entry) and whole.stands(whole.entries[first.entries.size + number]) {
-      whole.entries[first.entries.size + number].event == entry.event
+  prove every index, entry in second.entries {
+    if second.stands(entry) and whole.stands(whole.entries[first.entries.size + index]) {
+      whole.entries[first.entries.size + index].event == entry.event
     }
   }
 
@@ -83,13 +83,13 @@ fn pool(first: Candidate, second: Candidate, merge_id: Str) -> Candidate {
 
 fn all_losing(first: Candidate, second: Candidate, merge_id: Str) -> Candidate {
   claim every entry in result.entries { not result.stands(entry) }
-  claim every number, entry in first.entries {
-    if first.stands(entry) { lost_in(result.entries[number], merge_id) }
+  claim every index, entry in first.entries {
+    if first.stands(entry) { lost_in(result.entries[index], merge_id) }
   }
 
-  claim every number, entry in second.entries {
+  claim every index, entry in second.entries {
     if second.stands(entry) {
-      lost_in(result.entries[first.entries.size + number], merge_id)
+      lost_in(result.entries[first.entries.size + index], merge_id)
     }
   }
 
@@ -123,7 +123,7 @@ fn Candidate.with_winners(self, merge_id: Str) -> Candidate {
 
   var whole = copy self
   order = oldest_first(@entries)
-  for done, number in order {
+  for done, index in order {
     invariant whole.only_restores(self, merge_id)
     invariant every it in whole.entries {
       if whole.stands(it) { done > 0 and is_no_later(it, @entries[order[done - 1]]) }
@@ -133,7 +133,7 @@ fn Candidate.with_winners(self, merge_id: Str) -> Candidate {
       if lost_in(whole.entries[order[k]], merge_id) { whole.was_beaten(@entries[order[k]]) }
     }
 
-    whole.restore_if_first(number, merge_id)
+    whole.restore_if_first(index, merge_id)
   }
 
   whole
@@ -141,31 +141,31 @@ fn Candidate.with_winners(self, merge_id: Str) -> Candidate {
 
 // Every winner so far is older, so sharing a day with one means that it was made during that
 // period.
-fn Candidate.restore_if_first(edit self, number: Int, merge_id: Str) {
-  proved require 0 <= number < @entries.size
+fn Candidate.restore_if_first(edit self, index: Int, merge_id: Str) {
+  proved require 0 <= index < @entries.size
   proved require every it in @entries {
-    if @stands(it) { is_no_later(it, @entries[number]) }
+    if @stands(it) { is_no_later(it, @entries[index]) }
   }
 
   spec was = old self
   claim @entries.size == was.entries.size
-    and every i, it in @entries { i == number or it == was.entries[i] }
+    and every i, it in @entries { i == index or it == was.entries[i] }
   claim every it: Introduction { @was_first(it) == was.was_first(it) }
   claim @only_restores(was, merge_id)
   claim if introductions_take_turns(was) { introductions_take_turns(self) }
   claim if was.has_no_late_winner() { @has_no_late_winner() }
-  claim if lost_in(@entries[number], merge_id) { @was_beaten(was.entries[number]) }
+  claim if lost_in(@entries[index], merge_id) { @was_beaten(was.entries[index]) }
   claim every it: Entry {
     if was.was_beaten(it) { @was_beaten(it) }
   }
 
   claim @hire_count() == was.hire_count() and @payment_count() == was.payment_count()
 
-  entry = copy @entries[number]
+  entry = copy @entries[index]
   :introduction(it) = entry.event else return
   if it.lost_in != merge_id or @was_known_before(entry) { return }
-  if @is_promised_elsewhere(number, it.period) { return }
-  @entries[number] = entry.marked(none)
+  if @is_promised_elsewhere(index, it.period) { return }
+  @entries[index] = entry.marked(none)
   prove every held: Introduction { @was_first(held) == was.was_first(held) }
 }
 
@@ -186,13 +186,13 @@ fn Candidate.is_at_stake(self, entry: Entry, rival: Candidate) -> Bool {
   })
 }
 
-// The entries' positions.
+// The entries' indexes.
 pub fn oldest_first(entries: [Entry]) -> List<Int> {
-  claim every number in result { 0 <= number < entries.size }
-  claim every number in 0..entries.size { result.has(number) }
+  claim every index in result { 0 <= index < entries.size }
+  claim every index in 0..entries.size { result.has(index) }
   claim every k in 1..result.size { is_no_later(entries[result[k - 1]], entries[result[k]]) }
 
-  List.filled_by(entries.size, number => number).sorted_by(number => entries[number].turn())
+  List.filled_by(entries.size, index => index).sorted_by(index => entries[index].turn())
 }
 
 // Whether it was made during a direct application's period, or after the hire.

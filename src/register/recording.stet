@@ -2,7 +2,7 @@
 part of candidate
 
 // Gives an agency the introduction that it asks for if the candidate is open, and otherwise records
-// that it was refused. Returns the position of the entry that answers it.
+// that it was refused. Returns the index of the entry that answers it.
 pub fn Candidate.submit(edit self, asked: Introduction, note: Str, stamp: Stamp) -> Int {
   proved require asked.lost_in is none
   claim stays_sound(old self, self) and keeps_history(old self, self)
@@ -63,8 +63,8 @@ pub fn Candidate.submit(edit self, asked: Introduction, note: Str, stamp: Stamp)
   day = asked.period.first
   if @is_open_on(day) {
     @entries.push(Entry { day, event: :introduction(asked), note, stamp })
-  } else if @earlier_answer(asked.pitch.agency_id, day) is some(position) {
-    return position
+  } else if @earlier_answer(asked.pitch.agency_id, day) is some(index) {
+    return index
   } else {
     @entries.push(Entry { day, event: :refused_submission(asked.pitch), note, stamp })
   }
@@ -179,24 +179,24 @@ pub fn Candidate.rename(edit self, name: Str, today: Date, stamp: Stamp) {
   @name = name
 }
 
-pub fn Candidate.strike_out(edit self, number: Int, strike: Strike) {
-  proved require @entries.get(number)?.event is not some(:merge(_))  // That's for `undo_merge`.
+pub fn Candidate.strike_out(edit self, index: Int, strike: Strike) {
+  proved require @entries.get(index)?.event is not some(:merge(_))  // That's for `undo_merge`.
   claim stays_sound(old self, self) and keeps_history(old self, self)
 
   // It strikes out just that entry, if it can be spared and no day would then have two holders.
-  spec wanted = (old self).with_strike(number, strike)
+  spec wanted = (old self).with_strike(index, strike)
   claim succeeds
-    == ((old @entries).get(number) is some(it)
+    == ((old @entries).get(index) is some(it)
       and (old self).can_spare(it)
       and introductions_take_turns(wanted))
   claim self == if fails { old self } else { wanted }
 
-  if @entries.get(number) is none { fail calls.not_found("There's no such entry.") }
-  if @strike_refusal(number) is some(reason) { fail calls.invalid(reason) }
+  if @entries.get(index) is none { fail calls.not_found("There's no such entry.") }
+  if @strike_refusal(index) is some(reason) { fail calls.invalid(reason) }
 
   // Without an application, whatever it overturned stands again.
   var struck = copy self
-  struck.entries[number].strike = strike
+  struck.entries[index].strike = strike
   if struck.has_shared_day() { fail calls.invalid(days_are_taken) }
   self = struck
 }
@@ -206,37 +206,37 @@ const days_are_taken = "That would restore an introduction whose days now belong
 fn Candidate.has_shared_day(self) -> Bool {
   claim result != introductions_take_turns(self)
 
-  for number, entry in @entries {
-    invariant every earlier in 0..number {
+  for index, entry in @entries {
+    invariant every earlier in 0..index {
       if @entries[earlier].event is :introduction(it) and @was_first(it) {
         others_keep_clear(self, earlier, it.period)
       }
     }
 
     introduction = @standing(entry) else continue
-    if @is_promised_elsewhere(number, introduction.period) { return true }
+    if @is_promised_elsewhere(index, introduction.period) { return true }
   }
 
   false
 }
 
 // Whether any entry but this one holds a day of the period.
-fn Candidate.is_promised_elsewhere(self, number: Int, period: Period) -> Bool {
-  claim result != others_keep_clear(self, number, period)
+fn Candidate.is_promised_elsewhere(self, index: Int, period: Period) -> Bool {
+  claim result != others_keep_clear(self, index, period)
 
   any other, entry in @entries {
-    other != number and @standing(entry) is some(held) and held.period.overlaps(period)
+    other != index and @standing(entry) is some(held) and held.period.overlaps(period)
   }
 }
 
-pub fn Candidate.strike_refusal(self, number: Int) -> Literal? {
-  entry = @entries[number]
+pub fn Candidate.strike_refusal(self, index: Int) -> Literal? {
+  entry = @entries[index]
   if entry.strike is not none { return "That has already been struck out." }
   match entry.event {
     :introduction(_) | :refused_submission(_) => "An agency's submission can't be struck out."
     :renaming(_) => "A correction can't be struck out. Correct the name again instead."
     :application(_) | :merge(_) if @hired() is not none => "Strike out the hire first."
-    :merge(_) if @entries.find_last_where(it => it.merge() is not none) != number =>
+    :merge(_) if @entries.find_last_where(it => it.merge() is not none) != index =>
       "Strike out the later merge first."
     :hire(_) if @paid_on() is not none => "Strike out the payment first."
     else => none

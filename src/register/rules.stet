@@ -21,18 +21,18 @@ pub fn is_sound(person: Candidate) -> Bool {
 
 // No two entries have introductions that stand and have a day in common, even if they're equal.
 pub fn introductions_take_turns(person: Candidate) -> Bool {
-  for number, entry in person.entries {
+  for index, entry in person.entries {
     :introduction(it) = entry.event else continue
-    if person.was_first(it) and not others_keep_clear(person, number, it.period) { return false }
+    if person.was_first(it) and not others_keep_clear(person, index, it.period) { return false }
   }
 
   true
 }
 
-pub fn others_keep_clear(person: Candidate, number: Int, period: Period) -> Bool {
+pub fn others_keep_clear(person: Candidate, index: Int, period: Period) -> Bool {
   every other, entry in person.entries {
     match entry.event {
-      :introduction(it) if other != number and person.was_first(it) =>
+      :introduction(it) if other != index and person.was_first(it) =>
         it.period.last < period.first or period.last < it.period.first
       else => true
     }
@@ -74,8 +74,8 @@ pub fn payments_follow_hires(person: Candidate) -> Bool {
 pub fn keeps_history(before: Candidate, after: Candidate) -> Bool {
   if after.email != before.email or not accounts_for_name(before, after) { return false }
   if after.entries.size < before.entries.size { return false }
-  for number, was in before.entries {
-    now = after.entries[number]
+  for index, was in before.entries {
+    now = after.entries[index]
     if now != was and not is_struck_out(was, now) { return false }
   }
 
@@ -119,8 +119,8 @@ pub fn has_both(whole: Candidate, one: Candidate, other: Candidate, merge_id: St
 }
 
 pub fn has_at(whole: Candidate, start: Size, part: Candidate, merge_id: Str) -> Bool {
-  every number, entry in part.entries {
-    whole.entries.get(start + number) is some(it)
+  every index, entry in part.entries {
+    whole.entries.get(start + index) is some(it)
       and it.address is not none
       and but_for(merge_id, it, "") == but_for(merge_id, entry, part.email)
   }
@@ -129,13 +129,13 @@ pub fn has_at(whole: Candidate, start: Size, part: Candidate, merge_id: Str) -> 
 // No hire stood, and the latest merge is struck out in both histories. Every other entry of `whole`
 // has gone to the one who has its address, and is as it would have been but for that merge.
 pub fn is_undoing_of(whole: Candidate, kept: Candidate, absorbed: Candidate) -> Bool {
-  number = whole.entries.find_last_where(it => it.event is :merge(_) and it.strike is none)
+  index = whole.entries.find_last_where(it => it.event is :merge(_) and it.strike is none)
     else return false
-  :merge(merge) = whole.entries[number].event else return false
+  :merge(merge) = whole.entries[index].event else return false
   strike = absorbed.entries.last()?.strike else return false
   var entries = whole.entries.map(entry => but_for(merge.id, entry, whole.email))
-  entries[number].strike = strike
-  second_copy = Entry { ..entries[number], address: absorbed.email }
+  entries[index].strike = strike
+  second_copy = Entry { ..entries[index], address: absorbed.email }
   not whole.has_hire()
     and kept.entries == entries.filter(entry => not came_under(merge.absorbed, entry))
     and absorbed.entries

@@ -1,9 +1,9 @@
 // Taking a merged history apart again.
 part of candidate
 
-// Strikes out the merge at that position, and returns the other candidate, with their id.
-pub fn Candidate.undo_merge(edit self, number: Int, strike: Strike) -> (Text, Candidate) {
-  proved require @entries.get(number)?.event is some(:merge(_))
+// Strikes out the merge at that index, and returns the other candidate, with their id.
+pub fn Candidate.undo_merge(edit self, index: Int, strike: Strike) -> (Text, Candidate) {
+  proved require @entries.get(index)?.event is some(:merge(_))
 
   // Each entry goes to the one who has its address, and the merge goes to both.
   claim if fails {
@@ -12,20 +12,20 @@ pub fn Candidate.undo_merge(edit self, number: Int, strike: Strike) -> (Text, Ca
     is_undoing_of(old self, self, result.1)
       and result.1.entries.last() is some(struck)
       and struck.strike == strike
-      and struck.event == (old @entries)[number].event
+      and struck.event == (old @entries)[index].event
       and struck.event is :merge(it)
       and result.0 == it.absorbed.id
   }
 
   claim if succeeds and is_sound(old self) { is_sound(self) and is_sound(result.1) }
 
-  :merge(merge) = copy @entries[number].event else never
-  if @strike_refusal(number) is some(reason) { fail calls.invalid(reason) }
+  :merge(merge) = copy @entries[index].event else never
+  if @strike_refusal(index) is some(reason) { fail calls.invalid(reason) }
 
   var restored = @entries.map(entry => @restored(entry, merge.id))
   prove restored == @entries.map(entry => but_for(merge.id, entry, @email))
-  prove @entries.find_last_where(it => it.event is :merge(_) and it.strike is none) == number
-  restored[number].strike = strike
+  prove @entries.find_last_where(it => it.event is :merge(_) and it.strike is none) == index
+  restored[index].strike = strike
   prove every entry in restored { entry.hire() is none }
   prove if is_sound(self) {
     every entry in restored { not entry.is_payment() }
@@ -33,7 +33,7 @@ pub fn Candidate.undo_merge(edit self, number: Int, strike: Strike) -> (Text, Ca
 
   Party { id, name, email, .. } = merge.absorbed
   var (ours, theirs) = parted(restored, merge.absorbed)
-  theirs.push(Entry { ..restored[number], address: email })
+  theirs.push(Entry { ..restored[index], address: email })
   prove every entry in theirs { entry.hire() is none }
   prove if is_sound(self) {
     every entry in theirs { not entry.is_payment() }
