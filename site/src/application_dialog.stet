@@ -5,18 +5,15 @@ import time { Date }
 import widgets/dialog
 import ../../src/entries
 import ../../src/state { Name, Note }
-import ./forms { DayField, DialogButtons, Field, OverturnWarning }
+import ./forms { DayField, Field }
+import ./overturning_form { OverturningForm, Warning }
 
 pub view ApplicationDialog(today: Date, known_name: Str = "", known_email: Str = "", on.close) {
-  // The server's warning that this would overturn an introduction. Sending it again accepts that.
-  var warning: Text? = none
+  var warning = Warning()
 
   fn record(address: Email, name: Name, day: Date, note: Note) {
-    id = await Server.entries.add_application(address, name, day, note, @warning) catch error {
-      if error.kind is :invalid { @warning = none }  // The last one no longer applies.
-      if error.code != "would_overturn" { fail error }
-      @warning = error.message
-      return
+    id = await Server.entries.add_application(address, name, day, note, @warning.text) catch error {
+      return @warning.show_or_fail(error)
     }
 
     router.push("/candidates/{id}")
@@ -25,7 +22,13 @@ pub view ApplicationDialog(today: Date, known_name: Str = "", known_email: Str =
 
   <dialog.Dialog aria-label="Direct application" on.close={on.close()}>
     // allow(unchecked-edit): this adds an entry, and the saved address only says whose it is.
-    <form on.submit={await record(form)} on.input={@warning = none}>
+    <OverturningForm
+      warning={edit @warning}
+      submit="Save"
+      submit_anyway="Save and overturn"
+      on.submit={await record(form)}
+      on.cancel={on.close()}
+    >
       <hgroup>
         <h2>"Direct application"</h2><p>"No agency can introduce them while it's in force."</p>
       </hgroup>
@@ -53,11 +56,6 @@ pub view ApplicationDialog(today: Date, known_name: Str = "", known_email: Str =
         name="note"
         autocomplete="off"
       />
-      if @warning is some(warning) { <OverturnWarning warning={warning}/> }
-      <DialogButtons
-        submit={if @warning is none { "Save" } else { "Save and overturn" }}
-        on.cancel={on.close()}
-      />
-    </form>
+    </OverturningForm>
   </dialog.Dialog>
 }

@@ -25,8 +25,3 @@ pub view DialogButtons(submit: Str, is_ready: Bool = true, on.cancel) {
     <button class="primary" disabled={not is_ready}>{submit}</button>
   </footer>
 }
-
-// The server's warning that what's about to be recorded would overturn an introduction.
-pub view OverturnWarning(warning: Str) {
-  <p class="alert warning" role="alert">"{warning} The agency will see that it was overturned."</p>
-}

@@ -7,13 +7,15 @@ import ../../src/account { Me }
 import ../../src/hires
 import ../../src/history { History }
 import ../../src/state { Position }
-import ./forms { DialogButtons, Field, OverturnWarning }
+import ./forms { Field }
 import ./history_list { sender_of }
+import ./overturning_form { OverturningForm, Warning }
 import ./verdict { FeeVerdict }
 
 pub view HireDialog(person: History, me: Me, on.close) {
   var day: Date? = me.today
   var salary: Salary? = none
+  var warning = Warning()
 
   // This isn't live, or a submission could change the field after it had been read.
   var suggested_position =
@@ -25,19 +27,13 @@ pub view HireDialog(person: History, me: Me, on.close) {
   live kept = calls.keep_previous(@latest)
   live quoted = if @day is not none and @salary is not none { @kept.value } else { none }
 
-  // The server's warning that this would overturn an introduction. Sending it again accepts that.
-  var warning: Text? = none
-
   fn record(position: Position) {
     settlement =
       @quoted else fail calls.invalid("Enter the day, and a yearly salary such as 65000.")
 
     // allow(unchecked-edit): the quote is meant to keep changing as they watch.
-    await Server.hires.add(person.id, Seen.of(settlement), position, @warning) catch error {
-      if error.kind is :invalid { @warning = none }  // The last one no longer applies.
-      if error.code != "would_overturn" { fail error }
-      @warning = error.message
-      return
+    await Server.hires.add(person.id, Seen.of(settlement), position, @warning.text) catch error {
+      return @warning.show_or_fail(error)
     }
 
     await on.close()
@@ -45,7 +41,14 @@ pub view HireDialog(person: History, me: Me, on.close) {
 
   <dialog.Dialog aria-label="New hire" on.close={on.close()}>
     // allow(unchecked-edit): this adds an entry, and only suggests a position.
-    <form on.submit={await record(form)} on.input={@warning = none}>
+    <OverturningForm
+      warning={edit @warning}
+      submit="Record the hire"
+      submit_anyway="Record and overturn"
+      is_ready={not @kept.is_stale}
+      on.submit={await record(form)}
+      on.cancel={on.close()}
+    >
       <hgroup>
         <h2>"Hire {person.name}"</h2><p>"This settles who is owed a fee, and closes their file."</p>
       </hgroup>
@@ -68,12 +71,6 @@ pub view HireDialog(person: History, me: Me, on.close) {
           </p>
         }
       </div>
-      if @warning is some(warning) { <OverturnWarning warning={warning}/> }
-      <DialogButtons
-        submit={if @warning is none { "Record the hire" } else { "Record and overturn" }}
-        is_ready={not @kept.is_stale}
-        on.cancel={on.close()}
-      />
-    </form>
+    </OverturningForm>
   </dialog.Dialog>
 }
