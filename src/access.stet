@@ -194,6 +194,10 @@ pub fn save_apart(
   db.candidates.insert(absorbed_id, Private(state.employer, absorbed))
 }
 
+pub spec fn is_saved_as(db: State, id: Str, person: Candidate) -> Bool {
+  db.candidates.row(id) is some(row) and identical(person, unseal(row))
+}
+
 spec fn saved_history(db: State, id: Str, person: Candidate) -> Candidate {
   stored = db.candidates.row(id) else return Candidate { ..person, entries: [] }
   unseal(stored)

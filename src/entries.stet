@@ -5,9 +5,12 @@ import time { Date }
 import server/backend { Staff, Tx }
 import ../share/period { Period }
 import ./access
+import ./merges
+import ./overturning { check_may_overturn }
 import ./register/candidate { Place }
-import ./register/entry { Introduction, Strike }
+import ./register/entry { Strike }
 import ./state { Name, Note, Reason, State }
+import ./terms { check_not_future }
 
 // No period is longer than this, so an older date is a slip of the finger.
 const oldest_application_days = 730
@@ -38,34 +41,6 @@ export mutation add_application(
   check_may_overturn(db, staff, tx, losers, :application, accepted_warning)
   access.save(edit db, tx, id, person)
   id
-}
-
-pub type Overturner = application | hire
-
-// Passes if nobody would lose, or if an admin has sent back the warning that names just these. Call
-// it last, so that nobody is warned of an entry that can't be recorded anyway.
-pub fn check_may_overturn(
-  db: State,
-  staff: Staff,
-  tx: Tx,
-  losers: [Introduction],
-  cause: Overturner,
-  accepted_warning: Text?,
-) {
-  if losers.is_empty() { return }
-  warning = overturn_warning(db, staff, losers, cause)
-  if not access.is_admin(tx.role) { fail calls.forbidden("{warning} Ask an admin to record it.") }
-  if accepted_warning != warning { fail calls.invalid(warning).with_code("would_overturn") }
-}
-
-fn overturn_warning(db: State, staff: Staff, losers: [Introduction], cause: Overturner) -> Text {
-  promises = losers.map(it => {
-    agency = access.agency(db, staff, it.pitch.agency_id)
-    "On {it.period.first}, {agency.name} was told that its introduction stands."
-  })
-
-  pronoun = if losers.size == 1 { "it" } else { "them" }
-  "{promises.join(" ")} This earlier {cause.name} would overturn {pronoun}."
 }
 
 export mutation add_interview(
@@ -101,7 +76,7 @@ export mutation correct_name(
 }
 
 // The id and the number are a `Place`, which always means the same entry. So this is safe from a
-// screen that's out of date.
+// screen that's out of date. Striking out a merge undoes it.
 export mutation strike_out(
   staff: Staff,
   edit db: State,
@@ -116,18 +91,9 @@ export mutation strike_out(
     else fail calls.not_found("There's no such entry.")
   strike = Strike { reason, stamp: access.stamp(edit tx) }
   if person.entries[index].event is :merge(_) {
-    (other_id, other) = person.undo_merge(index, strike)
-    prove other.entries.last()?.strike == strike
-    prove other.entries.last()?.event is some(:merge(it)) and it.absorbed.id == other_id
-    access.save_apart(edit db, tx, current_id, person, other_id, other)
+    merges.undo(edit db, tx, current_id, person, index, strike)
   } else {
     person.strike_out(index, strike)
     access.save(edit db, tx, current_id, person)
-  }
-}
-
-pub fn check_not_future(day: Date, today: Date) {
-  if day > today {
-    fail calls.invalid("That day hasn't come yet.", field: "day")
   }
 }

@@ -6,11 +6,11 @@ import server/backend { Staff, Tx }
 import ../share/money { Money }
 import ./access
 import ./badges { Badges }
-import ./entries { check_not_future }
 import ./history { Credit }
 import ./register/candidate { Candidate }
 import ./register/statement { Statement, whole_statement }
 import ./state { Note, State }
+import ./terms { check_not_future }
 
 pub data Placement {
   key id: Text,  // the candidate's

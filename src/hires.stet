@@ -5,9 +5,10 @@ import server/backend { Staff, Tx }
 import ../share/money { Salary }
 import ./access
 import ./badges
-import ./entries { check_may_overturn, check_not_future }
 import ./history { Settlement }
+import ./overturning { check_may_overturn }
 import ./state { Position, State }
+import ./terms { check_not_future }
 
 // What a hire on this day, at this salary, would owe.
 export query quote(staff: Staff, db: State, id: Text, day: Date, salary: Salary) -> Settlement {

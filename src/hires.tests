@@ -12,6 +12,7 @@ import ./office {
 import ./register/dates { march }
 import ./screens { drawn, rows, verdict }
 import ./statements
+import ./entries
 
 with scenarios
 

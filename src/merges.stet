@@ -1,12 +1,12 @@
-// Merging two candidates who are one person.
+// Merging two candidates who are one person, and undoing that.
 import calls { Seen }
 import time { Date }
 import server/backend { Now, Staff, Tx }
 import ./access
 import ./badges { Badge }
 import ./history { Identity, Settlement }
-import ./register/candidate { trial_id }
-import ./register/entry { Entry, Merge }
+import ./register/candidate { Candidate, trial_id }
+import ./register/entry { Entry, Merge, Strike }
 import ./standing { Standing }
 import ./state { Reason, State }
 
@@ -75,6 +75,24 @@ export mutation add(
   merge = Merge { id: tx.new_id(), kept: person.as_party(id), absorbed: other.as_party(other_id) }
   stamp = access.stamp(edit tx)
   person.merge(other, merge, today, reason, stamp)
+
+  // `save_merged` asks who made the merge, and when, which it reads from the last entry.
   prove person.entries.last() == Entry { day: today, event: :merge(merge), note: reason, stamp }
   access.save_merged(edit db, tx, id, other_id, person)
+}
+
+// Strikes out the merge at that index, and saves the two candidates that it leaves.
+pub fn undo(edit db: State, tx: Tx, id: Str, take person: Candidate, index: Int, strike: Strike) {
+  proved require access.is_saved_as(db, id, person)
+  proved require person.entries.get(index)?.event is some(:merge(_))
+  proved require access.is_admin(tx.role) and not strike.reason.is_blank()
+  proved require strike.stamp.user_id == tx.user_id and strike.stamp.at == tx.now
+
+  (other_id, other) = person.undo_merge(index, strike)
+
+  // `save_apart` asks who undid the merge, and that the other candidate gets their own id back. It
+  // reads both from their last entry, so these point the prover at that.
+  prove other.entries.last()?.strike == strike
+  prove other.entries.last()?.event is some(:merge(it)) and it.absorbed.id == other_id
+  access.save_apart(edit db, tx, id, person, other_id, other)
 }

@@ -1,4 +1,5 @@
 // The employer's terms, which are the same for every agency.
+import calls
 import time { Date }
 import tzdata
 
@@ -18,4 +19,10 @@ pub data Terms {
 pub fn Terms.day_at(self, moment: Moment) -> Date {
   zone = tzdata.load(@zone) else panic("a zone is checked before it's saved")
   zone.to_local(moment).date
+}
+
+pub fn check_not_future(day: Date, today: Date) {
+  if day > today {
+    fail calls.invalid("That day hasn't come yet.", field: "day")
+  }
 }
