@@ -1,4 +1,4 @@
-// An invitation works only while its sender may still send it.
+// An invitation works only while its inviter may still send it.
 import random
 import sim
 import tasks
@@ -27,9 +27,9 @@ fn new_team() -> Team {
 }
 
 // Returns the code in their link.
-fn invite(sender: TestClient, name: Str, role: Role, agency_id: Text? = none) -> Text {
+fn invite(inviter: TestClient, name: Str, role: Role, agency_id: Text? = none) -> Text {
   since = checkpoint()
-  sender.send(Server.people.invite(name, "{name}@example.com", role, agency_id))
+  inviter.send(Server.people.invite(name, "{name}@example.com", role, agency_id))
   mailed_code(name, since)
 }
 
@@ -143,18 +143,18 @@ test "an invitation belongs to whoever sent it last" with test_tabs {
   })
 }
 
-test "an invitation that races its sender's loss of access is refused or withdrawn" {
+test "an invitation that races its inviter's loss of access is refused or withdrawn" {
   (delays, is_disabling) = ([each(0..3), each(0..3)], each(false, true))
   play(() => {
     ((ann, ann_id), admin) = (invited("ann", :admin), signed_in("admin"))
     inviting = ann.new_call(Server.people.invite("pat", "pat@example.com", :admin, none))
-    ending = if is_disabling {
+    revoking = if is_disabling {
       admin.new_call(Server.people.set_disabled(ann_id, true))
     } else {
       admin.new_call(Server.people.set_role(ann_id, :staff))
     }
 
-    writes = [inviting, ending]
+    writes = [inviting, revoking]
     statuses = simulate(only: [], () => {
       tasks.map_index(2, i => {
         scenarios.wait(1ms * delays[i])
@@ -167,7 +167,7 @@ test "an invitation that races its sender's loss of access is refused or withdra
   })
 }
 
-test "a link that races its sender's disabling leaves an accepted account, or none" {
+test "a link that races its inviter's disabling leaves an accepted account, or none" {
   delays = [each(0..3), each(0..3)]
   play(() => {
     ((ann, ann_id), admin) = (invited("ann", :admin), signed_in("admin"))
@@ -195,24 +195,24 @@ test "a link that races its sender's disabling leaves an accepted account, or no
 data Account {
   role: Role,
   is_disabled: Bool = false,
-  sender: Text? = none,  // until they accept
-  code: Text? = none,    // of their one link that works
+  inviter: Text? = none,  // until they accept
+  code: Text? = none,     // of their one link that works
 }
 
 // By name.
 type Accounts = Map<Text, Account>
 
-fn may_send(sender: Account, role: Role) -> Bool {
-  not sender.is_disabled
-    and (sender.role is :admin or (sender.role is :staff and role is :recruiter))
+fn may_send(inviter: Account, role: Role) -> Bool {
+  not inviter.is_disabled
+    and (inviter.role is :admin or (inviter.role is :staff and role is :recruiter))
 }
 
-// What's left once every invitation that its sender may no longer send has ended.
+// What's left once every invitation that its inviter may no longer send is withdrawn.
 fn settled(accounts: Accounts) -> Accounts {
   var left = copy accounts
   left.retain((_, it) => {
-    sender = it.sender else return true
-    may_send(accounts.get(sender) else panic("a sender has accepted"), it.role)
+    inviter = it.inviter else return true
+    may_send(accounts.get(inviter) else panic("an inviter has accepted"), it.role)
   })
 
   left
@@ -225,7 +225,7 @@ data Run { accounts: Accounts, north: Text, codes: List<Text> = [] }
 // Someone who may make a change makes it, on the server and in the model.
 fn Run.step(edit self, edit dice: random.Rng) {
   able = @accounts.keys().filter(name => {
-    @accounts.get(name) is some(it) and it.sender is none and may_send(it, :recruiter)
+    @accounts.get(name) is some(it) and it.inviter is none and may_send(it, :recruiter)
   })
 
   (actor, name) = (copy able[dice.below(able.size)], cast[dice.below(cast.size)])
@@ -235,7 +235,7 @@ fn Run.step(edit self, edit dice: random.Rng) {
   if name == actor or not (is_admin or account.role is :recruiter) { return }
 
   id = account_id_of(client, name)
-  is_pending = account.sender is not none
+  is_pending = account.inviter is not none
   match dice.below(8) {
     0..=1 if is_pending and not account.is_disabled => return @invite(client, actor, name, role)
     2 if is_pending => {
@@ -258,9 +258,9 @@ fn Run.step(edit self, edit dice: random.Rng) {
   @accounts = settled(@accounts)
 }
 
-fn Run.invite(edit self, client: TestClient, sender: Str, name: Str, role: Role) {
+fn Run.invite(edit self, client: TestClient, inviter: Str, name: Str, role: Role) {
   code = invite(client, name, role, @north)
-  @accounts[name] = Account { role, sender, code }
+  @accounts[name] = Account { role, inviter, code }
   @codes.push(code)
 }
 
@@ -268,13 +268,13 @@ fn Run.follow(edit self, code: Str) {
   expect accept(code) == @accounts.any((_, it) => it.code == code)
   for name in @accounts.keys() {
     if edit @accounts.get(name) is some(it) and it.code == code {
-      (it.sender, it.code) = (none, none)
+      (it.inviter, it.code) = (none, none)
     }
   }
 }
 
-fn Run.ended_if(self, name: Str, changed: Account) -> Int {
-  if changed.sender is not none { return 0 }
+fn Run.withdrawn_if(self, name: Str, changed: Account) -> Int {
+  if changed.inviter is not none { return 0 }
   var after = copy @accounts
   after[name] = changed
   after.size - settled(after).size
@@ -287,15 +287,16 @@ fn Run.expect_agreement(self, admin: TestClient) {
   for person in listed {
     account = @accounts.get(person.name) else never
     expect (person.role, person.is_disabled) == (account.role, account.is_disabled)
-    expect person.is_invited == (account.sender is not none)
-    expect person.invited_by.map(it => it.lower_ascii()) == account.sender
+    expect person.is_invited == (account.inviter is not none)
+    expect person.invited_by.map(it => it.lower_ascii()) == account.inviter
     expect person.ended_by_disabling
-      == @ended_if(person.name, Account { ..account, is_disabled: true })
-    expect person.ended_by_demoting == @ended_if(person.name, Account { ..account, role: :staff })
+      == @withdrawn_if(person.name, Account { ..account, is_disabled: true })
+    expect person.ended_by_demoting
+      == @withdrawn_if(person.name, Account { ..account, role: :staff })
   }
 }
 
-test "a link works only if its sender could have sent it at every moment since" (seed: sim.Seed) {
+test "a link works only if its inviter could have sent it at every moment since" (seed: sim.Seed) {
   set_time_limit(120s)
   play(() => {
     admin = signed_in("admin")

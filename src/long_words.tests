@@ -64,11 +64,11 @@ test "no screen or dialog is made too wide by what's typed" with scenarios, test
     tab.click("Record payment for {"M".repeat(100)}")
     spills += spill(tab, "a payment")
 
-    sender = invited("m".repeat(50), :admin).0
-    sender.send(Server.people.invite(word, "{addresses[1]}", :admin, none))
+    inviter = invited("m".repeat(50), :admin).0
+    inviter.send(Server.people.invite(word, "{addresses[1]}", :admin, none))
     tab.visit("/people")
     tab.click("Change {"m".repeat(50)}@example.com")
-    spills += spill(tab, "an invitation's sender")
+    spills += spill(tab, "an invitation's inviter")
 
     agency_tab = recruiter.open_tab("/")
     agency_tab.resize(width, 800)

@@ -2,7 +2,7 @@
 import server/backend { Password, Session }
 import server/backend_password_reset
 import ./account_mail
-import ./people
+import ./invitations
 import ./state { database }
 
 // This succeeds whether or not the address has an account, so it can't be used to look for members.
@@ -14,6 +14,6 @@ export mutation send_link(edit session: Session, email: Text) by anyone {
 // A link works once. This signs the member out everywhere, and doesn't sign them in.
 export mutation set_password(edit session: Session, code: Text, password: Password) by anyone {
   backend_password_reset.finish(session, code, password, database, (draft, _) => {
-    people.accept_any_invitation(edit draft.state, draft.tx.members, draft.tx.user_id)
+    invitations.accept_if_any(edit draft.state, draft.tx.members, draft.tx.user_id)
   })
 }

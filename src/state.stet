@@ -63,10 +63,10 @@ pub CandidateIndexes is store.Indexes<Text, Private<Candidate>> {
 
 pub type Candidates = store.Table<Text, Private<Candidate>, store.InMemory, CandidateIndexes>
 
-pub data InviterIndexes { sender: store.Index<Text> }
+pub data InviterIndexes { inviter: store.Index<Text> }
 
 pub InviterIndexes is store.Indexes<Text, Text> {
-  fn add_keys(edit self, _id: Text, sender_id: Text) { @sender.add(sender_id) }
+  fn add_keys(edit self, _id: Text, inviter_id: Text) { @inviter.add(inviter_id) }
 }
 
 pub type State {
@@ -134,16 +134,16 @@ pub State is saved_state.Stored {
       tx.keeps_rule("only staff say which agency a recruiter works for", staff_place_recruiters)
     proved require kept_recruiters
 
-    staff_sign_invitations = inviters.all_changes(before.inviters, (id, _, sender_id) => {
-      if sender_id is none {
+    staff_sign_invitations = inviters.all_changes(before.inviters, (id, _, inviter_id) => {
+      if inviter_id is none {
         is_staff or id == tx.user_id
       } else {
-        is_staff and sender_id == tx.user_id
+        is_staff and inviter_id == tx.user_id
       }
     })
 
     kept_inviters = tx.keeps_rule(
-      "staff send an invitation in their own name, and only they or the invited end it",
+      "staff send an invitation in their own name, and only they or the invited remove it",
       staff_sign_invitations,
     )
     proved require kept_inviters

@@ -70,7 +70,7 @@ test "only staff say which agency a recruiter works for" {
   expect not is_allowed("wes", :recruiter, db => db.recruiters.put("wes", "north"))
 }
 
-test "staff send an invitation in their own name, and only they or the invited end it" {
+test "staff send an invitation in their own name, and only they or the invited remove it" {
   var sent = sample_state()
   sent.inviters.put("pat", "ada")
   expect is_allowed("hal", :staff, sent, db => db.inviters.put("pat", "hal"))

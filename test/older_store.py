@@ -4,6 +4,11 @@ from pathlib import Path
 
 from support.built_server import running_server
 
+
+def people(admin):
+    return {person["name"]: person for person in admin.call("people/list")}
+
+
 # The layout of saved/0002, from before daily limits. North has submitted "Candidate 17".
 with running_server(Path(__file__).parent / "support/store_before_limits.zip") as (admin, _):
     [north] = admin.call("agencies/list")
@@ -34,16 +39,21 @@ with running_server(Path(__file__).parent / "support/store_before_merges.zip") a
     admin.call("entries/strike_out", id=merge["link"], number=merge["number"], reason="Two people")
     assert [admin.call("history/get", id=it)["lines"][:-1] for it in (home, work)] == before
 
-# The layout of saved/0004, from before invitations had senders. Ann has invited Pat and Ray as admins.
+# The layout of saved/0004, from before invitations had inviters. Ann has invited Pat and Ray as admins.
 with running_server(Path(__file__).parent / "support/store_before_senders.zip") as (admin, _):
-    def people():
-        return {person["name"]: person for person in admin.call("people/list")}
-
-    ann = people()["Ann"]
+    ann = people(admin)["Ann"]
     assert ann["ended_by_disabling"] == 0
     admin.call("people/set_disabled", id=ann["id"], is_disabled=True)
-    assert [(it["is_invited"], it.get("invited_by")) for it in (people()["Pat"], people()["Ray"])] == [(True, None)] * 2
+    assert [(it["is_invited"], it.get("invited_by")) for it in (people(admin)["Pat"], people(admin)["Ray"])] == [(True, None)] * 2
 
-    admin.call("people/withdraw", id=people()["Pat"]["id"])
+    admin.call("people/withdraw", id=people(admin)["Pat"]["id"])
     admin.call("people/invite", name="Ray", email="ray@example.com", role="admin")
-    assert "Pat" not in people() and people()["Ray"]["invited_by"] == "Admin"
+    assert "Pat" not in people(admin) and people(admin)["Ray"]["invited_by"] == "Admin"
+
+# The layout of saved/0006, whose index of inviters had another name. Ann has invited Pat as an admin,
+# and Quinn as a recruiter.
+with running_server(Path(__file__).parent / "support/store_with_inviters.zip") as (admin, _):
+    ann = people(admin)["Ann"]
+    assert (ann["ended_by_demoting"], ann["ended_by_disabling"]) == (1, 2)
+    admin.call("people/set_role", id=ann["id"], role="staff")
+    assert "Pat" not in people(admin) and people(admin)["Quinn"]["invited_by"] == "Ann"

@@ -71,16 +71,16 @@ view AccountStatus(person: Person) {
     } else {
       <span class="status success">"Active"</span>
     }
-    if person.invited_by is some(sender) {
+    if person.invited_by is some(inviter) {
       <small>
-        if person.is_disabled { "Invited by {sender}" } else { "by {sender}" }
+        if person.is_disabled { "Invited by {inviter}" } else { "by {inviter}" }
       </small>
     }
   </div>
 }
 
-// A menu's choice, which says how many of the person's invitations it would end.
-fn with_ending(choice: Str, count: Int) -> Text {
+// A menu's choice, which says how many of the person's invitations it would withdraw.
+fn with_count(choice: Str, count: Int) -> Text {
   if count == 0 {
     choice
   } else {
@@ -89,23 +89,23 @@ fn with_ending(choice: Str, count: Int) -> Text {
 }
 
 view PersonMenu(person: Person, is_admin: Bool) {
-  // After a flood, it takes several presses to withdraw all of someone's invitations.
-  live may_demote = person.role is :admin or person.ended_by_demoting > 0
-  live may_disable = not person.is_disabled or person.ended_by_disabling > 0
+  // A choice is offered again while it has invitations left to withdraw, as it may after a flood.
+  live offers_demoting = person.role is :admin or person.ended_by_demoting > 0
+  live offers_disabling = not person.is_disabled or person.ended_by_disabling > 0
 
   <menus.Menu aria-label="Change {person.email}" class="ghost icon small">
     view label() { <Icon name={icons.ellipsis}/> }
-    if is_admin and @may_demote {
+    if is_admin and @offers_demoting {
       <menus.MenuItem on.click={Server.people.set_role(person.id, :staff)}>
-        {with_ending("Take away admin", person.ended_by_demoting)}
+        {with_count("Take away admin", person.ended_by_demoting)}
       </menus.MenuItem>
     } else if is_admin and person.role is :staff {
       <menus.MenuItem on.click={Server.people.set_role(person.id, :admin)}>
         "Make admin"
       </menus.MenuItem>
     }
-    <menus.MenuItem on.click={Server.people.set_disabled(person.id, @may_disable)}>
-      if @may_disable { {with_ending("Disable", person.ended_by_disabling)} } else { "Enable" }
+    <menus.MenuItem on.click={Server.people.set_disabled(person.id, @offers_disabling)}>
+      if @offers_disabling { {with_count("Disable", person.ended_by_disabling)} } else { "Enable" }
     </menus.MenuItem>
     if person.is_invited {
       <menus.MenuItem on.click={Server.people.withdraw(person.id)}>
