@@ -3,6 +3,7 @@
 import calls
 import time { Date }
 import server/backend { Staff, Tx, User }
+import server/members { Member }
 import server/private_rows { Private }
 import ../share/matching
 import ./register/agency_view { Earning, Submission }
@@ -13,6 +14,8 @@ import ./register/statement { Statement, whole_statement }
 import ./roles { Role }
 import ./state { Agency, State }
 
+pub fn is_staff(rank: Int) -> Bool { rank >= Role.staff.rank() }
+
 pub fn is_admin(rank: Int) -> Bool { rank >= Role.admin.rank() }
 
 pub fn check_admin(rank: Int) {
@@ -21,12 +24,19 @@ pub fn check_admin(rank: Int) {
 
 // Taking a `Staff` already refuses anyone else, but the proof of `save` has to see it tested.
 pub fn check_staff(rank: Int) {
-  if rank < Role.staff.rank() { fail calls.forbidden("Only the hiring team can do that.") }
+  if not is_staff(rank) { fail calls.forbidden("Only the hiring team can do that.") }
 }
 
 // The hiring team invites recruiters, and an admin invites anyone.
-pub fn may_invite(sender_rank: Int, invited_rank: Int) -> Bool {
-  is_admin(sender_rank) or (sender_rank >= Role.staff.rank() and invited_rank < Role.staff.rank())
+pub fn may_invite(inviter_rank: Int, invitee_rank: Int) -> Bool {
+  is_admin(inviter_rank) or (is_staff(inviter_rank) and not is_staff(invitee_rank))
+}
+
+// Staff change the accounts of a lower rank, and admins also each other's. This only says where
+// People offers a menu, since server/members refuses the rest by itself.
+pub fn may_change_account(staff: Staff, member: Member) -> Bool {
+  is_fellow_admin = is_admin(staff.role) and member.role == staff.role and member.id != staff.id
+  member.role < staff.role or is_fellow_admin
 }
 
 // ## Agencies

@@ -2,7 +2,6 @@
 import time { Date }
 import server/backend { Now, Password, Session, User }
 import ./access
-import ./roles { Role }
 import ./state { database, State }
 
 pub fn name_of(db: State, user_id: Str) -> Text { db.names.get(user_id) else "" }
@@ -22,7 +21,7 @@ export query me(user: User, db: State, now: Now) -> Me {
   Me {
     name: name_of(db, user.id),
     agency: access.find_recruiter(db, user.id)?.agency.name,
-    is_staff: user.role >= Role.staff.rank(),
+    is_staff: access.is_staff(user.role),
     is_admin: access.is_admin(user.role),
     today: db.terms.day_at(now),
     zone: db.terms.zone,

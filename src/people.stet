@@ -58,10 +58,7 @@ export query list(staff: Staff) -> List<Person> {
       is_invited: member.invited,
       invited_by: inviter_id.map(id => account.name_of(database.state(), id)),
       is_disabled: member.disabled,
-      may_change: member.role < staff.role
-        or (member.role == staff.role
-          and staff.role >= Role.admin.rank()
-          and member.id != staff.id),
+      may_change: access.may_change_account(staff, member),
       ended_by_disabling: at_stake.if_disabled,
       ended_by_demoting: at_stake.if_demoted,
     }

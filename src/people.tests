@@ -80,6 +80,18 @@ test "staff can't give a role, or change their equals or an admin" with scenario
   })
 }
 
+test "People offers to change just those of a lower rank, and an admin's equals" with scenarios {
+  play(() => {
+    ((ann, _), (hal, _), _) =
+      (invited("ann", :admin), invited("hal", :staff), invited("bo", :staff))
+    _ = new_recruiter("nora", add_agency(ann, "North"))
+    for (viewer, names) in [(ann, "Admin bo hal nora"), (hal, "nora")] {
+      offered = viewer.send(Server.people.list()).filter(it => it.may_change)
+      expect offered.map(it => copy it.name).sorted().join(" ") == names
+    }
+  })
+}
+
 test "an admin can disable another, even the first, but not themselves" with scenarios {
   play(() => {
     ((ann, ann_id), first) = (invited("ann", :admin), signed_in("admin"))
