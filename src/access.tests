@@ -4,7 +4,6 @@ import server/two_worlds
 import ./entries
 import ./fees
 import ./hires
-import ./history { Settlement }
 import ./janes { id_at, preview_of, submit_at }
 import ./main { play }
 import ./merges
@@ -15,6 +14,7 @@ import ./office {
 }
 import ./people
 import ./register/dates { march }
+import ./settlement { Settlement }
 import ./statements
 import ./submissions
 

@@ -6,9 +6,9 @@ import server/backend { Staff, Tx }
 import ../share/money { Money }
 import ./access
 import ./badges { Badges }
-import ./history { Credit }
 import ./register/candidate { Candidate }
 import ./register/statement { Statement, whole_statement }
+import ./settlement { Credit }
 import ./state { Note, State }
 import ./terms { check_not_future }
 

@@ -5,8 +5,8 @@ import server/backend { Staff, Tx }
 import ../share/money { Salary }
 import ./access
 import ./badges
-import ./history { Settlement }
 import ./overturning { check_may_overturn }
+import ./settlement { Settlement }
 import ./state { Position, State }
 import ./terms { check_not_future }
 

@@ -1,29 +1,19 @@
 // One candidate's whole history, as the employer sees it.
 import time { Date }
 import server/backend { Now, Staff }
-import ../share/money { Money, Rate, Salary }
+import ../share/money { Rate }
 import ../share/period { Period }
 import ./access
 import ./account
 import ./badges { Badge, Badges }
+import ./identity { Identity }
 import ./register/candidate { Candidate, oldest_first }
-import ./register/entry { Entry, Fee, Party, Pitch, Stamp }
+import ./register/entry { Entry, Pitch, Stamp, Strike }
+import ./settlement { Settlement }
 import ./standing { Standing }
 import ./state { State }
 
 pub data Sender { agency: Badge, name: Text, position: Text }
-
-pub data Credit { agency: Badge, rate: Rate, amount: Money }
-
-// Who is owed what for a hire.
-pub data Settlement { day: Date, salary: Salary, credit: Credit?, was_direct: Bool }
-
-// A candidate's name and addresses. The main one is first.
-pub data Identity { id: Text, name: Text, emails: List<Text> }
-
-pub fn Identity.new(party: Party) -> Identity {
-  Identity { id: party.id, name: party.name, emails: [party.email] + party.other_emails }
-}
 
 pub type Happening =
   | introduction(sender: Sender, period: Period, rate: Rate)
@@ -74,49 +64,57 @@ pub data History {
 export query get(staff: Staff, db: State, now: Now, id: Text) -> History {
   (current_id, person) = access.candidate(db, staff, id)
   agencies = badges.all(db, staff)
-  (places, other_emails) = (person.places(current_id), person.other_emails())
-  var lines = List<Line>(), merge_ids = Set<Text>()
-  for index in oldest_first(person.entries) {
-    (entry, place) = (person.entries[index], places[index])
-
-    // An undone merge is in both histories, so it's here twice if they've been merged again.
-    if entry.event is :merge(merge) {
-      if merge_ids.has(merge.id) { continue }
-      merge_ids.add(merge.id)
-    }
-
-    was_addressed = entry.event is :introduction(_) | :refused_submission(_) | :application(_)
-    lines.push(Line {
-      link: place.link,
-      number: place.number,
-      day: entry.day,
-      what: happening(person, entry, agencies),
-      address: if was_addressed and not other_emails.is_empty() {
-        person.address_of(entry)
-      } else {
-        none
-      },
-      note: entry.note,
-      recorded: Signature(db, entry.stamp),
-      struck: entry.strike.map(it => SignedStrike {
-        reason: it.reason,
-        signature: Signature(db, it.stamp),
-      }),
-      may_strike: access.is_admin(staff.role) and person.strike_refusal(index) is none,
-    })
-  }
-
   History {
     id: current_id,
     name: person.name,
     email: person.email,
-    other_emails,
+    other_emails: person.other_emails(),
     standing: Standing(person, db.terms.day_at(now), agencies),
     settlement: person.hired().map(it => Settlement(person, it.day, it.salary, it.fee, agencies)),
     is_paid: person.paid_on() is not none,
-    lines,
+    lines: lines(db, staff, current_id, person, agencies),
     namesakes: namesakes(db, staff, current_id, person.name),
   }
+}
+
+fn lines(db: State, staff: Staff, id: Str, person: Candidate, agencies: Badges) -> List<Line> {
+  (places, has_other_emails) = (person.places(id), not person.other_emails().is_empty())
+  shown_indexes(person).map(index => {
+    (entry, place) = (person.entries[index], places[index])
+    Line {
+      link: place.link,
+      number: place.number,
+      day: entry.day,
+      what: happening(person, entry, agencies),
+      address: if has_other_emails { typed_address(person, entry) } else { none },
+      note: entry.note,
+      recorded: Signature(db, entry.stamp),
+      struck: entry.strike.map(it => SignedStrike(db, it)),
+      may_strike: access.is_admin(staff.role) and person.strike_refusal(index) is none,
+    }
+  })
+}
+
+// The oldest is first. An undone merge is in both histories, so it's here twice if they've been
+// merged again, and is only shown once.
+fn shown_indexes(person: Candidate) -> List<Int> {
+  var indexes = List<Int>(), merge_ids = Set<Text>()
+  for index in oldest_first(person.entries) {
+    if person.entries[index].event is :merge(merge) {
+      if merge_ids.has(merge.id) { continue }
+      merge_ids.add(merge.id)
+    }
+
+    indexes.push(index)
+  }
+
+  indexes
+}
+
+// Only a submission or an application has one.
+fn typed_address(person: Candidate, entry: Entry) -> Text? {
+  if entry.event is not :introduction(_) | :refused_submission(_) | :application(_) { return none }
+  person.address_of(entry)
 }
 
 fn namesakes(db: State, staff: Staff, own_id: Str, name: Str) -> Namesakes {
@@ -156,21 +154,10 @@ fn Sender.new(pitch: Pitch, agencies: Badges) -> Sender {
   }
 }
 
-pub fn Settlement.new(
-  person: Candidate,
-  day: Date,
-  salary: Salary,
-  fee: Fee?,
-  agencies: Badges,
-) -> Settlement {
-  credit = fee.map(it => Credit(it, agencies))
-  Settlement { day, salary, credit, was_direct: person.holder_on(day) is :direct(_) }
-}
-
-pub fn Credit.new(fee: Fee, agencies: Badges) -> Credit {
-  Credit { agency: badges.of(agencies, fee.agency_id), rate: fee.rate, amount: fee.amount }
-}
-
 fn Signature.new(db: State, stamp: Stamp) -> Signature {
   Signature { name: account.name_of(db, stamp.user_id), at: stamp.at }
+}
+
+fn SignedStrike.new(db: State, strike: Strike) -> SignedStrike {
+  SignedStrike { reason: strike.reason, signature: Signature(db, strike.stamp) }
 }

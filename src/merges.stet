@@ -4,9 +4,10 @@ import time { Date }
 import server/backend { Now, Staff, Tx }
 import ./access
 import ./badges { Badge }
-import ./history { Identity, Settlement }
+import ./identity { Identity }
 import ./register/candidate { Candidate, trial_id }
 import ./register/entry { Entry, Merge, Strike }
+import ./settlement { Settlement }
 import ./standing { Standing }
 import ./state { Reason, State }
 

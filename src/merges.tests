@@ -6,6 +6,7 @@ import ./candidates
 import ./entries
 import ./fees
 import ./hires
+import ./history
 import ./janes {
   Address, apply_at, id_at, janes_with_backdated_hire, merge, preview_of, submit_at, two_janes,
 }

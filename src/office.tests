@@ -15,13 +15,14 @@ import ./employer { TermsForm }
 import ./entries
 import ./fees { Placement }
 import ./hires
-import ./history { Credit, Identity }
+import ./identity { Identity }
 import ./merges { Preview }
 import ./people
 import ./register/agency_view { Outcome, Submission }
 import ./register/dates { march }
 import ./reset
 import ./roles { Role }
+import ./settlement { Credit }
 import ./standing { Standing }
 import ./state { Name }
 import ./submissions

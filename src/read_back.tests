@@ -7,12 +7,14 @@ import ./agencies
 import ./badges { Badge }
 import ./candidates
 import ./fees
-import ./history { Credit, Happening, Identity, Sender, Settlement }
+import ./history { Happening, Sender }
+import ./identity { Identity }
 import ./model { Agency, File, Model, Person, Record }
 import ./register/agency_view { Earning, Outcome, Submission }
 import ./register/dates { march }
 import ./register/statement { Occurrence, Statement, Step }
 import ./scores { Score }
+import ./settlement { Credit, Settlement }
 import ./stage { Stage, unknown_id }
 import ./standing { Standing }
 import ./statements

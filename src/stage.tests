@@ -9,7 +9,7 @@ import ./employer { TermsForm }
 import ./entries
 import ./fees
 import ./hires
-import ./history { Settlement }
+import ./history
 import ./merges { Preview }
 import ./model { Action, Agency, Answer, Calendar, Clerk, Model, Person, Record }
 import ./office {
@@ -18,6 +18,7 @@ import ./office {
 }
 import ./read_back { standing_on }
 import ./register/dates { march }
+import ./settlement { Settlement }
 import ./submissions
 
 pub data Stage {

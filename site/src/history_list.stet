@@ -2,7 +2,8 @@
 import icons { Icon }
 import locale
 import ../../src/account { Me }
-import ../../src/history { Happening, History, Identity, Line, Sender, Signature }
+import ../../src/history { Happening, History, Line, Sender, Signature }
+import ../../src/identity { Identity }
 import ./strike_dialog { StrikeDialog }
 import ./words
 

@@ -6,8 +6,10 @@ import widgets/combobox
 import widgets/dialog
 import ../../src/account { Me }
 import ../../src/candidates
-import ../../src/history { History, Identity, Settlement }
+import ../../src/history { History }
+import ../../src/identity { Identity }
 import ../../src/merges { Preview, Refusal }
+import ../../src/settlement { Settlement }
 import ../../src/standing { Standing }
 import ./forms { DialogButtons, Field }
 import ./words

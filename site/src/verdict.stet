@@ -2,7 +2,7 @@
 import icons { Icon }
 import locale
 import ../../src/account { Me }
-import ../../src/history { Settlement }
+import ../../src/settlement { Settlement }
 import ../../src/standing { Standing }
 import ./words
 
