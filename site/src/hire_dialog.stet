@@ -8,8 +8,8 @@ import ../../src/hires
 import ../../src/history { History }
 import ../../src/state { Position }
 import ./forms { Field }
-import ./history_list { sender_of }
 import ./overturning_form { OverturningForm, Warning }
+import ./senders { sender_of }
 import ./verdict { FeeVerdict }
 
 pub view HireDialog(person: History, me: Me, on.close) {

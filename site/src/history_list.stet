@@ -4,6 +4,7 @@ import locale
 import ../../src/account { Me }
 import ../../src/history { Happening, History, Line, Sender, Signature }
 import ../../src/identity { Identity }
+import ./senders { sender_of }
 import ./strike_dialog { StrikeDialog }
 import ./words
 
@@ -84,16 +85,7 @@ view Symbol(what: Happening) {
   }
 }
 
-pub fn sender_of(what: Happening) -> Sender? {
-  match what {
-    :introduction(sender, _, _)
-      | :overturned_introduction(sender, _, _)
-      | :refused_submission(sender) => sender
-    else => none
-  }
-}
-
-pub fn headline(what: Happening) -> Text {
+fn headline(what: Happening) -> Text {
   match what {
     :introduction(sender, _, _) => "{sender.agency.name} introduced them for {sender.position}"
     :overturned_introduction(sender, _, _) | :refused_submission(sender) =>

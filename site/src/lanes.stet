@@ -2,8 +2,8 @@
 import locale
 import ../../share/period { Period }
 import ../../src/badges { Badge }
-import ../../src/history { Line }
-import ./history_list { sender_of }
+import ../../src/history { Happening, Line }
+import ./senders { sender_of }
 import ./words
 
 pub table Shape | label: Str                            | is_bar: Bool {
@@ -20,19 +20,28 @@ pub data Figure { shape: Shape, period: Period }
 
 pub data Lane { owner: Badge, figures: List<Figure> = [] }
 
+// The agencies' lanes come first. Each side's are in the order of their first entries.
 pub fn of(lines: [Line]) -> List<Lane> {
   var by_owner = Map<(Badge, Int), Lane>()
   for line in lines {
     if line.struck is not none { continue }
-    owner = sender_of(line.what)?.agency
-      else Badge { name: if line.what is :interview { "Interviews" } else { "Direct" }, tint: 0 }
-    number = lane_number(line, lines, by_owner)
+    (owner, number) = (owner_of(line.what), lane_number(line, lines, by_owner))
     by_owner.get_or_insert((owner, number), Lane { owner }).figures.append(figures(line))
   }
 
+  // Without an application, "Direct" has nothing to draw.
   by_owner.values()
     .filter(lane => not lane.figures.is_empty())
-    .sorted_by(lane => lane.owner.tint == 0)
+    .sorted_by(lane => lane.owner.tint == employer_tint)
+}
+
+const employer_tint = 0
+
+// A hire, a payment, a correction and a merge have no figure. They're filed with the applications,
+// so all that they do is put "Direct" above "Interviews" if one came before the first interview.
+fn owner_of(what: Happening) -> Badge {
+  if sender_of(what) is some(sender) { return sender.agency }
+  Badge { name: if what is :interview { "Interviews" } else { "Direct" }, tint: employer_tint }
 }
 
 // Which of its owner's lanes a line goes in. An overturned introduction may share days with others

@@ -1,5 +1,5 @@
 import time { Date }
-import ../../src/history { Happening, Sender, Signature }
+import ../../src/history { Sender, Signature }
 
 type Fate = stands | lost_in_merge | overturned_otherwise
 type Days = Int where 1 <= it <= 8
