@@ -107,9 +107,10 @@ pub State is saved_state.Stored {
   staff_role = Role.staff.rank()  // The lowest rank for an export that takes `Staff`.
 
   // This runs after every change, whichever mutation made it. If a rule is broken, nothing is
-  // saved. Where there's a `proved require`, it's also proved that no mutation breaks it.
+  // saved. Where there's a `proved require`, it's also proved that no mutation breaks it. That only
+  // works in this function, so the tables' rules are here, and the histories' are further down.
   fn rules(before: State, after: State, edit tx: saved_state.Tx) {
-    State { terms: new_terms, names, agencies, recruiters, inviters, candidates } = after
+    State { terms: new_terms, names, agencies, recruiters, inviters, candidates: _ } = after
     is_staff = tx.role >= Role.staff.rank()
     is_admin = tx.role >= Role.admin.rank()
 
@@ -148,58 +149,12 @@ pub State is saved_state.Stored {
     )
     proved require kept_inviters
 
-    // Only a merge or its undoing moves entries between histories. If it isn't fair, the rules
-    // below refuse it.
+    // Only a merge or its undoing moves entries between histories. If it isn't fair, the rules for
+    // every other change refuse it.
     reader = private_rows.read_as(employer)
-    if is_fair_regrouping(before, after, tx, reader) { return }
-
-    history_stays = all_histories(before.candidates, candidates, reader, keeps_history)
-    tx.guard_rule("nothing in a history is edited or deleted", history_stays)
-
-    all_allowed = all_added(
-      before.candidates,
-      candidates,
-      reader,
-      (was, entry) => before.may_record(tx, was, entry),
-    )
-    tx.guard_rule("people record only what they may", all_allowed)
-
-    all_dated = all_added(
-      before.candidates,
-      candidates,
-      reader,
-      (_, entry) => is_truly_dated(tx, entry, before.terms.day_at(tx.now)),
-    )
-    tx.guard_rule("an entry is truly signed and dated", all_dated)
-
-    all_on_terms = all_added(
-      before.candidates,
-      candidates,
-      reader,
-      (was, entry) => before.follows_terms(was, entry),
-    )
-    tx.guard_rule("an entry follows the terms, and the history so far", all_on_terms)
-
-    // This counts after the change, so it also stops one that submits many candidates at once.
-    all_in_limits =
-      all_added(before.candidates, candidates, reader, (_, entry) => after.keeps_to_limit(entry))
-    tx.guard_rule("no submission is recorded beyond its agency's daily limit", all_in_limits)
-
-    fair_strikes = all_histories(
-      before.candidates,
-      candidates,
-      reader,
-      (was, now) => strikes_fairly(tx, was, now),
-    )
-    tx.guard_rule("an admin signs each strike, of an entry that nothing rests on", fair_strikes)
-
-    fair_overturns = all_histories(
-      before.candidates,
-      candidates,
-      reader,
-      (was, now) => overturns_fairly(tx, was, now),
-    )
-    tx.guard_rule("only an admin overturns an introduction", fair_overturns)
+    if not is_fair_regrouping(before, after, tx, reader) {
+      guard_history_rules(before, after, edit tx, reader)
+    }
   }
 
   // The proofs take a saved history to be sound. So besides each change, this tests every row when
@@ -212,6 +167,61 @@ pub State is saved_state.Stored {
 
     checks.guard_rule("one agency holds a day, and only it is credited and paid", all_sound)
   }
+}
+
+// How each history may change. These are proved where one is saved, in `access.save`.
+fn guard_history_rules(before: State, after: State, edit tx: saved_state.Tx, reader: Reader) {
+  history_stays = all_histories(before.candidates, after.candidates, reader, keeps_history)
+  tx.guard_rule("nothing in a history is edited or deleted", history_stays)
+
+  all_allowed = all_added(
+    before.candidates,
+    after.candidates,
+    reader,
+    (was, entry) => before.may_record(tx, was, entry),
+  )
+  tx.guard_rule("people record only what they may", all_allowed)
+
+  all_dated = all_added(
+    before.candidates,
+    after.candidates,
+    reader,
+    (_, entry) => is_truly_dated(tx, entry, before.terms.day_at(tx.now)),
+  )
+  tx.guard_rule("an entry is truly signed and dated", all_dated)
+
+  all_on_terms = all_added(
+    before.candidates,
+    after.candidates,
+    reader,
+    (was, entry) => before.follows_terms(was, entry),
+  )
+  tx.guard_rule("an entry follows the terms, and the history so far", all_on_terms)
+
+  // This counts after the change, so it also stops one that submits many candidates at once.
+  all_in_limits = all_added(
+    before.candidates,
+    after.candidates,
+    reader,
+    (_, entry) => after.keeps_to_limit(entry),
+  )
+  tx.guard_rule("no submission is recorded beyond its agency's daily limit", all_in_limits)
+
+  fair_strikes = all_histories(
+    before.candidates,
+    after.candidates,
+    reader,
+    (was, now) => strikes_fairly(tx, was, now),
+  )
+  tx.guard_rule("an admin signs each strike, of an entry that nothing rests on", fair_strikes)
+
+  fair_overturns = all_histories(
+    before.candidates,
+    after.candidates,
+    reader,
+    (was, now) => overturns_fairly(tx, was, now),
+  )
+  tx.guard_rule("only an admin overturns an introduction", fair_overturns)
 }
 
 // Whether a change merges two candidates as it may, or undoes that, and touches no other.
