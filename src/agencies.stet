@@ -9,6 +9,8 @@ import ./access
 import ./scores { Score }
 import ./state { Agency, Name, State }
 
+// What the page reads and edits. It's apart from the saved `Agency`, so that a field that's added
+// there isn't sent to the page, or set by a caller, unless it's added here too.
 pub data Details {
   name: Name,
   rate: Rate,

@@ -17,7 +17,7 @@ pub fn play_within(bytes: http.PositiveSize, scene: fn()) {
   })
 }
 
-// Put any settings that the server needs here, as in "LIMIT=5".
+// The first admin, and a simulated relay for the mail.
 fn with_settings(run: fn([Str])) {
   run([
     "ADMIN_EMAIL=admin@example.com",

@@ -4,7 +4,7 @@
 // A recruiter works for an agency. Staff are the employer's hiring team.
 pub type Role = recruiter | staff | admin
 
-// The gap is for roles that you add later, since a saved rank can't change its meaning.
+// Accounts are saved with these numbers, so they can't change.
 pub table Role.rank(self) -> Int {
   :recruiter => 0
   :staff     => 1

@@ -17,10 +17,9 @@ import ./state { database }
 import ./statements
 import ./submissions
 
-// To keep one user from filling the server, add `calls_per_tenant` (`stet doc OVERLOAD`).
 pub fn config() -> http.Config {
   http.Config {
-    logged_params: ["id"],  // The log shows each mutation's id, so it mustn't be a secret.
+    logged_params: ["id"],  // The log shows ids, and never a statement's address.
   }
 }
 

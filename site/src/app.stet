@@ -18,7 +18,6 @@ import ./statement_screen
 import ./submissions_screen
 import ./terms_screen
 
-// The page's settings, which an ordinary app leaves as they are.
 const config = site.Config {}
 
 // Each side of the register has a first screen of its own.
